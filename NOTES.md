@@ -1,0 +1,28 @@
+# Notes
+
+## Open questions
+The brief leaves these open. Each says what the app does until the owner decides otherwise.
+
+- **What is the walk-away point?** It's an amount in the terms. The deal is off when the deductions for failed claims add up to that amount *or more*. An offer may leave it out, and then the sale always goes ahead, even at a price of zero.
+- **Can someone back out after accepting?** Yes, until the ticks are confirmed, since people fail to turn up and disagree about what held. Calling it off ends the deal and never changes its terms. The same two people can then start a new one.
+- **What if the two disagree about the ticks?** The other side sends their own in place of confirming, and then the first has to confirm those. Nobody arbitrates.
+- **Which currency?** US dollars, from $0 to $1,000,000. The app takes no payments.
+
+## Rules that must always hold
+### Who may see and do what
+- A **visitor** can read the board and its listings, and can change nothing.
+- A **member** can list things, and make offers on other people's. Only its seller can edit a listing.
+- Only **a deal's buyer and seller** can see it or act on it. That covers its amounts, its ticks, its messages and where they meet.
+- **Staff** can also take a listing down and restore it, and manage accounts. They can't see other people's deals. A seller can't put back what staff have taken down.
+- Members see each other's names, and never their email addresses.
+
+### Deals
+- The final price is the agreed price less the deductions for the claims that failed. It's never below zero, and never above the agreed price.
+- There's no sale if the walk-away point was reached, and no walk-away if it wasn't.
+- Nobody makes an offer, or ticks, in someone else's name.
+- Nobody accepts their own offer, or an offer other than the one that they saw.
+- Terms can't change after acceptance.
+- A deal is about the claims that the buyer saw when they first offered, whatever happens to the listing later.
+- Nobody confirms their own ticks, and a confirmation counts only for the exact ticks that the person saw.
+- A finished deal never changes, and no deal is ever deleted.
+- An item is never promised or sold to two buyers at once.
