@@ -1,0 +1,57 @@
+import test_tabs { css, open_tab }
+import server/scenarios
+import ../share/item { Claim }
+import ./account { join_by_form, joined }
+import ./listings { bicycle }
+import ./main { play }
+
+fn cafe_table() -> Item {
+  claims = [Claim { id: 1, text: "It doesn't wobble" }]
+  Item { ..bicycle(), title: "Café table", category: :furniture, asking_price: 1234.50, claims }
+}
+
+test "a visitor browses the board, newest first, and narrows it" with scenarios, test_tabs {
+  play(() => {
+    ann = joined("ann")
+    for item in [bicycle(), cafe_table()] { _ = ann.send(Server.listings.add(item)) }
+    tab = open_tab("/")
+    expect tab.texts(css(".tile h2")) == ["Café table", "Blue bicycle"]
+    expect tab.texts(css(".tile .price-tag")) == ["$1,234.50", "$200"]
+
+    tab.type("Search", "CAFE wobble")
+    expect tab.texts(css(".tile h2")) == ["Café table"]
+    tab.click("Bikes")
+    expect tab.is_visible("Nothing matches that.")
+    tab.type("Search", "")
+    expect tab.texts(css(".tile h2")) == ["Blue bicycle"]
+  })
+}
+
+test "the second page starts where the first ends, and a search starts over"
+    with scenarios, test_tabs {
+  play(() => {
+    ann = joined("ann")
+    for number in 1..=26 {
+      _ = ann.send(Server.listings.add(Item { ..bicycle(), title: "No. {number}" }))
+    }
+
+    tab = open_tab("/")
+    expect tab.texts(css(".tile h2")).last() == "No. 3"
+    tab.click("Older listings")
+    expect tab.texts(css(".tile h2")) == ["No. 2", "No. 1"]
+    tab.type("Search", "26")
+    expect tab.texts(css(".tile h2")) == ["No. 26"]
+  })
+}
+
+test "a visitor joins from an empty board, and signs out again" with scenarios, test_tabs {
+  play(() => {
+    tab = open_tab("/")
+    expect tab.is_visible("Nothing is for sale yet.")
+    tab.click("Sign in or join")
+    join_by_form(tab, "ann")
+    expect tab.address() == "/"
+    tab.click("Sign out")
+    expect tab.is_visible("Sign in or join")
+  })
+}
