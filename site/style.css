@@ -73,3 +73,6 @@ fieldset[name=code] { display: contents }
 .tile h2 a::after { content: ""; position: absolute; inset: 0 }
 .tile .claims { font-size: .875rem }
 .tile .claims span { overflow: hidden; text-overflow: ellipsis; white-space: nowrap }
+
+/* Forms */
+.money input { min-width: 0; font-variant-numeric: tabular-nums }

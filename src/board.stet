@@ -1,6 +1,9 @@
 // The board, which anyone can read.
 import text_search
+import server/backend { User }
 import ../share/item { Category, Item }
+import ./access
+import ./account
 import ./state { State }
 
 pub data Card { key id: Text, item: Item, listed_at: Moment }
@@ -21,10 +24,10 @@ export query browse(
   before: Text?,
 ) -> BoardPage by anyone {
   words = search.first_bytes(max_search_bytes)
-  page = db.listings.all().reversed().page<Card>(before else "", page_size, (id, listing) => {
-    is_in_category = category is none or category == listing.item.category
-    if not is_in_category or not mentions(listing.item, words) { return none }
-    Card { id, item: listing.item, listed_at: listing.listed_at }
+  page = db.listings.all().reversed().page<Card>(before else "", page_size, (id, saved) => {
+    is_in_category = category is none or category == saved.item.category
+    if not is_in_category or not mentions(saved.item, words) { return none }
+    Card { id, item: saved.item, listed_at: saved.listed_at }
   })
 
   BoardPage { cards: page.items, next: page.next }
@@ -34,4 +37,15 @@ fn mentions(item: Item, words: Str) -> Bool {
   claims = item.claims.map(it => it.text).join(" ")
   text = "{item.title} {item.area} {item.description} {claims}"
   words.words().all(word => text_search.contains(text, word))
+}
+
+pub data ListingPage { card: Card, seller: Text, is_mine: Bool }
+
+export query listing(user: User?, db: State, id: Text) -> ListingPage by anyone {
+  saved = access.listing(db, id)
+  ListingPage {
+    card: Card { id, item: saved.item, listed_at: saved.listed_at },
+    seller: account.name_of(db, saved.seller_id),
+    is_mine: access.is_seller(user, saved),
+  }
 }

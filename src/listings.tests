@@ -1,3 +1,4 @@
+import test_tabs { css, open_tab }
 import server/scenarios { anonymous, kill, start }
 import ../share/item { Claim }
 import ./account { joined }
@@ -33,5 +34,54 @@ test "a listing is added once, even if it's sent again after the server is kille
 test "a visitor can't list anything" with scenarios {
   play(() => {
     expect anonymous().send(Server.listings.add(bicycle())) fails e and e.kind is :signed_out
+  })
+}
+
+test "only its seller can edit a listing, and not over an edit that they haven't seen"
+    with scenarios {
+  play(() => {
+    (ann, bo) = (joined("ann"), joined("bo"))
+    id = ann.send(Server.listings.add(bicycle()))
+    cheaper = Server.listings.update(id, Edit.of(bicycle(), Item { ..bicycle(), asking_price: 1 }))
+    renamed = Server.listings.update(id, Edit.of(bicycle(), Item { ..bicycle(), title: "Bike" }))
+    expect bo.send(cheaper) fails e and e.message == "That isn't your listing."
+    _ = ann.send(cheaper)
+    expect ann.send(renamed) fails _
+    expect ann.send(Server.listings.own_item(id)).asking_price == 1
+  })
+}
+
+test "a seller lists something, mends their mistakes, and a visitor reads it"
+    with scenarios, test_tabs {
+  play(() => {
+    tab = joined("ann").open_tab("/sell")
+    tab.type("What is it?", "Red tandem")
+    tab.type("Asking price", "-5")
+    tab.type("Area", "Old Town")
+    tab.click("Add the claim The brakes work")
+    tab.click("Add a claim")
+    tab.click("Put it on the board")
+    expect tab.is_visible("Enter an amount from $0 to $1,000,000.")
+    expect tab.is_visible("Write a claim of up to 120 characters.")
+
+    tab.type("Asking price", "349.99")
+    tab.type("Claim 2", "It seats two")
+    tab.click("Put it on the board")
+    visitor = open_tab(tab.address(), browser: "phone")
+    expect visitor.texts(css("h1")) == ["Red tandem"]
+    expect visitor.texts(css(".price-tag")) == ["$349.99"]
+    expect visitor.texts(css(".claims li")) == ["The brakes work", "It seats two"]
+    expect not visitor.is_visible("Edit")
+  })
+}
+
+test "a seller takes back a claim" with scenarios, test_tabs {
+  play(() => {
+    ann = joined("ann")
+    tab = ann.open_tab("/listings/{ann.send(Server.listings.add(bicycle()))}")
+    tab.click("Edit")
+    tab.click("Remove claim 2")
+    tab.click("Save")
+    expect tab.texts(css(".claims li")) == ["The brakes work", "The bell rings"]
   })
 }

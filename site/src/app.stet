@@ -5,6 +5,8 @@ import site
 import ./layout { Layout }
 import ./account_screen
 import ./board_screen
+import ./listing_screen
+import ./sell_screens
 import ./people_screen
 import ./reset_screens
 import ./sign_in { SignInForm }

@@ -23,6 +23,7 @@ pub view Layout(children: view()) {
       <a class="brand" href="/"><Icon name={icons.tag}/>"As Described"</a>
       <nav>
         <a href="/" aria-current={current_if("")}><Icon name={icons.layout_grid}/>"Board"</a>
+        <a href="/sell" aria-current={current_if("sell")}><Icon name={icons.plus}/>"Sell"</a>
       </nav>
       <AccountLinks name={@name}/>
     </header>
@@ -58,3 +59,9 @@ view AccountLinks(name: Text?) {
 // An input and its label. If what's typed is refused, Stet puts the reason after the label, inside
 // the div.
 pub view Field(label: Str, ...input) {<div><label>{label} <input .../></label></div>}
+
+pub view MoneyInput(...input) {
+  <span class="input money">
+    <span aria-hidden="true">"$"</span><input inputmode="decimal" autocomplete="off" .../>
+  </span>
+}

@@ -1,0 +1,50 @@
+// One listing, as a visitor, a buyer or its seller sees it.
+import avatar { Avatar }
+import icons { Icon }
+import widgets/relative_time { RelativeTime }
+import ../../share/item { Claim }
+import ../../src/board { ListingPage }
+import ./format { dollars }
+import ./layout { Layout }
+import ./tiles { Cover }
+
+view ListingScreen(id: Text) at "/listings/{id}" in Layout {
+  live listing = await Server.board.listing(id)
+  live item = @listing.card.item
+
+  <title>{@item.title}</title>
+  <main class="flow">
+    <header>
+      <hgroup>
+        <h1>{@item.title}</h1>
+        <p>
+          "{@item.category.label} · {@item.area} · "
+          <RelativeTime at={@listing.card.listed_at} is_past={true}/>
+        </p>
+      </hgroup>
+      <span class="price-tag">{dollars(@item.asking_price)}</span>
+    </header>
+    <div class="halves">
+      <div class="stack">
+        <div class="picture"><Cover category={@item.category}/></div>
+        <p class="description">{@item.description}</p>
+      </div>
+      <div class="stack">
+        <ClaimsCard seller={@listing.seller} claims={@item.claims}/>
+        if @listing.is_mine { <a class="button" href="/listings/{id}/edit">"Edit"</a> }
+      </div>
+    </div>
+  </main>
+}
+
+view ClaimsCard(seller: Str, claims: [Claim]) {
+  <div class="card stack">
+    <div class="seller">
+      <Avatar name={seller}/>
+      <h2>"{seller} claims"</h2>
+    </div>
+    <ul class="claims">
+      for stated in claims { <li><Icon name={icons.square_check}/>{stated.text}</li> }
+    </ul>
+  </div>
+}
