@@ -1,0 +1,68 @@
+// What the two sides agree, and the price that follows from it. The page previews a price with the
+// same code that the server settles one with.
+import ./item { max_claims }
+import ./money { Amount, Money }
+
+pub type WalkAwayPoint = Money
+  where 0 < it <= 1_000_000, "Enter an amount from $0.01 to $1,000,000, or leave this blank."
+
+// These each have one entry for each claim, in the claims' order. A tick is true if its claim held.
+pub type Deductions = List<Amount> where it.size <= max_claims
+pub type Ticks = List<Bool> where it.size <= max_claims
+
+pub data Terms { price: Amount, deductions: Deductions, walk_away_at: WalkAwayPoint? }
+
+pub type Outcome = sale(price: Money) | walk_away
+
+// Adds up the deductions for the claims that failed.
+pub fn Terms.deducted(self, held: [Bool]) -> Money {
+  claim result.units == cents_off(self, held, @deductions.size)
+  claim result >= 0
+
+  var total: Money = 0
+  for i, deduction in @deductions {
+    if held.get(i) == false { total += deduction }
+  }
+
+  total
+}
+
+pub fn Terms.is_walk_away(self, deducted: Money) -> Bool {
+  @walk_away_at is some(point) and deducted >= point
+}
+
+pub fn Terms.outcome(self, held: [Bool]) -> Outcome {
+  spec off = cents_off(self, held, @deductions.size)
+  claim (result is :walk_away) == (@walk_away_at is some(point) and off >= point.units)
+  claim if result is :sale(price) { price.units == max(0, @price.units - off) }
+
+  // The seller never pays the buyer, and the buyer never pays more than they agreed to.
+  claim if result is :sale(price) { 0 <= price <= @price }
+
+  deducted = @deducted(held)
+  if @is_walk_away(deducted) { return :walk_away }
+  :sale(if deducted < @price { @price - deducted } else { 0 })
+}
+
+// What the failures among the first `count` claims take off.
+spec fn cents_off(terms: Terms, held: [Bool], count: Int) -> Int {
+  if count <= 0 or count > terms.deductions.size { return 0 }
+  last = count - 1
+  has_failed = last < held.size and not held[last]
+  cents_off(terms, held, last) + if has_failed { terms.deductions[last].units } else { 0 }
+}
+
+// An honest seller gets the whole price, and is never walked away from.
+pub proof fn full_price_if_all_held(terms: Terms, held: [Bool]) {
+  require held.all(it => it)
+  claim terms.outcome(held) == :sale(terms.price)
+
+  nothing_off(terms, held, terms.deductions.size)
+}
+
+proof fn nothing_off(terms: Terms, held: [Bool], count: Int) {
+  require held.all(it => it)
+  claim cents_off(terms, held, count) == 0
+
+  if count > 0 { nothing_off(terms, held, count - 1) }
+}

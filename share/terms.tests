@@ -1,0 +1,32 @@
+// The brakes take off $50, the tires $30 and the bell $4.50.
+pub fn bike_terms() -> Terms {
+  Terms { price: 180, deductions: [50, 30, 4.50], walk_away_at: 80 }
+}
+
+test "each failed claim takes off its own deduction" {
+  expect bike_terms().outcome([true, true, true]) == :sale(180)
+  expect bike_terms().outcome([false, true, true]) == :sale(130)
+  expect bike_terms().outcome([true, false, false]) == :sale(145.50)
+}
+
+test "the walk-away point is reached at exactly that amount, and not a cent sooner" {
+  held = [false, false, true]
+  expect bike_terms().outcome(held) == :walk_away
+  expect Terms { ..bike_terms(), walk_away_at: 80.01 }.outcome(held) == :sale(100)
+}
+
+test "the price stops at zero, unless the walk-away point comes first" {
+  cheap = Terms { ..bike_terms(), price: 40, walk_away_at: none }
+  expect cheap.outcome([false, false, false]) == :sale(0)
+  expect Terms { ..cheap, walk_away_at: 84.50 }.outcome([false, false, false]) == :walk_away
+}
+
+test "the largest terms that anyone can offer add up" {
+  largest = Terms {
+    price: 1_000_000,
+    deductions: List.filled(12, Amount(1_000_000)),
+    walk_away_at: none,
+  }
+
+  expect largest.deducted([false; 12]) == 12_000_000
+}
