@@ -1,0 +1,77 @@
+// What each side may do to a bargain, and when.
+import calls
+import ../share/bargain { Bargain, Inspection, Offer, Side, Stage }
+import ../share/terms { Terms, Ticks }
+
+pub type Move = offer(terms: Terms) | accept | tick(held: Ticks) | confirm | end
+
+// Gives the bargain that follows a move, or fails with the reason that it can't be made.
+pub fn apply(current: Bargain, side: Side, move: Move) -> Bargain {
+  // The store's rules would all hold if every move were refused, so these say when one goes
+  // through.
+  claim if move is :accept {
+    succeeds == (current.stage is :offered and current.offer.by != side)
+  }
+
+  claim if move is :confirm {
+    succeeds == (current.stage is :ticked(ticks) and ticks.by != side)
+  }
+
+  claim if move is :end { succeeds == not current.stage.is_finished() }
+
+  if current.stage.is_finished() { fail calls.invalid("This deal is over.") }
+
+  var next = Bargain { ..current, revision: current.revision + 1 }
+  match move {
+    :offer(offered) => next.offer = counter(current, side, offered)
+    :accept => next.stage = accept(current, side)
+    :tick(held) => next.stage = tick(current, side, held)
+    :confirm => next.stage = confirm(current, side)
+    :end => next.stage = if current.stage is :offered { :dropped(side) } else { :called_off(side) }
+  }
+
+  next
+}
+
+pub fn check_fit(offered: Terms, claim_count: Int) {
+  if offered.deductions.size != claim_count {
+    fail calls.invalid("Give one deduction for each claim.")
+  }
+}
+
+fn counter(current: Bargain, side: Side, offered: Terms) -> Offer {
+  if current.stage is not :offered {
+    fail calls.invalid("The terms have been accepted, so they can't change.")
+  }
+
+  check_fit(offered, current.offer.terms.deductions.size)
+  if offered == current.offer.terms {
+    fail calls.invalid("Those terms are already on offer. Change an amount first.")
+  }
+
+  Offer { by: side, terms: offered }
+}
+
+fn accept(current: Bargain, side: Side) -> Stage {
+  if current.stage is not :offered { fail calls.invalid("The terms have already been accepted.") }
+  if current.offer.by == side { fail calls.forbidden("You can't accept your own offer.") }
+  :agreed
+}
+
+fn tick(current: Bargain, side: Side, held: Ticks) -> Stage {
+  if not current.stage.is_meeting() {
+    fail calls.invalid("Agree on the terms before you check the claims.")
+  }
+
+  if held.size != current.offer.terms.deductions.size {
+    fail calls.invalid("Say whether each claim held.")
+  }
+
+  :ticked(Inspection { by: side, held })
+}
+
+fn confirm(current: Bargain, side: Side) -> Stage {
+  :ticked(inspection) = current.stage else fail calls.invalid("There are no ticks to confirm yet.")
+  if inspection.by == side { fail calls.forbidden("You can't confirm your own ticks.") }
+  :settled(inspection, current.offer.terms.outcome(inspection.held))
+}
