@@ -1,9 +1,12 @@
 // What the server saves, and the rules that it follows. Rows are held in memory, and each change is
 // synced to a log on disk before the reply is sent.
 import server/members
+import server/private_rows { Private, Reader }
 import server/saved_state
 import server/store
+import ../share/bargain { Bargain }
 import ../share/item { Item }
+import ./deal_rules { Step }
 import ./roles { Role }
 
 // A form shows the message that follows each `where`.
@@ -12,10 +15,39 @@ pub type UserName = Text
 
 pub data Listing { seller_id: Text, item: Item, listed_at: Moment }
 
+// One buyer's dealings over one listing. `item` is the listing as they saw it when they first
+// offered.
+pub data Deal { listing_id: Text, buyer_id: Text, seller_id: Text, item: Item, bargain: Bargain }
+  where buyer_id != seller_id and bargain.offer.terms.deductions.size == item.claims.size
+
+// A private row has one owner, but a deal has two sides. So all deals share this made-up owner, and
+// access.stet decides who may look inside each.
+pub const deal_owner = "deals"
+
+pub data DealIndexes {
+  member: store.Index<Text>,
+  // By listing, the deal for which it's kept or was sold. There can only be one.
+  holder: store.Index<Text>,
+  // By listing and buyer. There can only be one of these too.
+  unfinished: store.Index<(Text, Text)>,
+}
+
+pub DealIndexes is store.Indexes<Text, Private<Deal>> {
+  fn add_keys(edit self, _id: Text, stored: Private<Deal>) {
+    deal = stored.read_for_index(@member)
+    @member.add(deal.buyer_id)
+    @member.add(deal.seller_id)
+    stage = deal.bargain.stage
+    if stage.holds_item() { @holder.add_unique(deal.listing_id) }
+    if not stage.is_finished() { @unfinished.add_unique((deal.listing_id, deal.buyer_id)) }
+  }
+}
+
 pub type State {
   // By user id. Show these to others, and not email addresses.
   pub names: store.Table<Text, UserName> = store.Table(),
   pub listings: store.Table<Text, Listing> = store.Table(),  // by id
+  pub deals: store.Table<Text, Private<Deal>, store.InMemory, DealIndexes> = store.Table(),
 }
 
 pub State is store.Tables
@@ -42,7 +74,7 @@ pub State is saved_state.Stored {
   // nothing is saved. To add a rule, copy one of these, and test it in state.tests.
   fn rules(before: State, after: State, edit tx: saved_state.Tx) {
     // A new table won't compile until it's listed here. Give it a rule, or write `name: _`.
-    State { names, listings } = after
+    State { names, listings, deals } = after
 
     only_own_name = names.all_changes(before.names, (member_id, _, _) => member_id == tx.user_id)
     tx.guard_rule(
@@ -55,5 +87,80 @@ pub State is saved_state.Stored {
     })
 
     tx.guard_rule("only its seller can add or edit a listing", only_own_listings)
+
+    reader = private_rows.read_as(deal_owner)
+    begins_as_offer = deals.all_changes(before.deals, (_, earlier, later) => {
+      earlier is not none
+        or (later?.read(reader) is some(deal) and before.is_first_offer(deal, tx.user_id))
+    })
+
+    kept_beginning =
+      tx.keeps_rule("a deal begins as its buyer's offer on a listing", begins_as_offer)
+    proved require kept_beginning
+
+    is_by_a_side = all_steps(before, after, reader, tx.user_id, step => step.is_by_a_side())
+    kept_sides = tx.keeps_rule("only its buyer and seller can change a deal", is_by_a_side)
+    proved require kept_sides
+
+    keeps_people_and_item =
+      all_steps(before, after, reader, tx.user_id, step => step.keeps_people_and_item())
+    kept_subject = tx.keeps_rule("a deal's people and claims never change", keeps_people_and_item)
+    proved require kept_subject
+
+    is_in_own_name = all_steps(before, after, reader, tx.user_id, step => step.is_in_own_name())
+    kept_own_name = tx.keeps_rule("nobody offers or ticks in someone else's name", is_in_own_name)
+    proved require kept_own_name
+
+    is_fair_acceptance =
+      all_steps(before, after, reader, tx.user_id, step => step.is_fair_acceptance())
+    kept_acceptance =
+      tx.keeps_rule("an offer is accepted as it is, by the other side", is_fair_acceptance)
+    proved require kept_acceptance
+
+    keeps_accepted_terms =
+      all_steps(before, after, reader, tx.user_id, step => step.keeps_accepted_terms())
+    kept_terms = tx.keeps_rule("terms can't change after acceptance", keeps_accepted_terms)
+    proved require kept_terms
+
+    is_fair_confirmation =
+      all_steps(before, after, reader, tx.user_id, step => step.is_fair_confirmation())
+    kept_confirmation =
+      tx.keeps_rule("ticks are confirmed as they are, by the other side", is_fair_confirmation)
+    proved require kept_confirmation
+
+    has_right_outcome =
+      all_steps(before, after, reader, tx.user_id, step => step.has_right_outcome())
+    kept_outcome =
+      tx.keeps_rule("the outcome follows from the terms and the ticks", has_right_outcome)
+    proved require kept_outcome
+
+    was_unfinished = all_steps(before, after, reader, tx.user_id, step => step.was_unfinished())
+    kept_finished = tx.keeps_rule("a finished deal never changes", was_unfinished)
+    proved require kept_finished
   }
+}
+
+fn State.is_first_offer(self, deal: Deal, user_id: Str) -> Bool {
+  listing = @listings.get(deal.listing_id) else return false
+  deal.buyer_id == user_id
+    and deal.seller_id == listing.seller_id
+    and deal.item == listing.item
+    and deal.bargain.stage is :offered
+    and deal.bargain.offer.by is :buyer
+}
+
+// Whether every edit to a deal follows `rule`. Deleting a deal breaks all of them.
+fn all_steps(
+  before: State,
+  after: State,
+  reader: Reader,
+  user_id: Str,
+  rule: fn(Step) -> Bool,
+) -> Bool {
+  after.deals.all_changes(before.deals, (_, old_row, new_row) => {
+    if old_row is none { return true }
+    earlier = old_row?.read(reader) else return false
+    later = new_row?.read(reader) else return false
+    rule(Step { earlier, later, user_id })
+  })
 }

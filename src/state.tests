@@ -2,7 +2,7 @@
 // would notice if a rule were weakened or removed.
 import ./listings { bicycle }
 
-fn listing_by(seller_id: Str) -> Listing {
+pub fn listing_by(seller_id: Str) -> Listing {
   Listing { seller_id, item: bicycle(), listed_at: Moment.epoch() }
 }
 

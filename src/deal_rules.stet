@@ -1,0 +1,60 @@
+// The rules about a saved deal, which `State.rules` applies to every change. They're written apart
+// from moves.stet, and mustn't call it, so that a slip there breaks a rule here.
+import ../share/bargain { Side }
+import ./state { Deal }
+
+// One edit to a deal, and who made it.
+pub data Step { earlier: Deal, later: Deal, user_id: Text }
+
+fn Step.is_by(self, side: Side) -> Bool {
+  match side {
+    :buyer => @user_id == @earlier.buyer_id
+    :seller => @user_id == @earlier.seller_id
+  }
+}
+
+pub fn Step.is_by_a_side(self) -> Bool { @is_by(:buyer) or @is_by(:seller) }
+
+pub fn Step.keeps_people_and_item(self) -> Bool {
+  @later.listing_id == @earlier.listing_id
+    and @later.buyer_id == @earlier.buyer_id
+    and @later.seller_id == @earlier.seller_id
+    and @later.item == @earlier.item
+}
+
+pub fn Step.is_in_own_name(self) -> Bool {
+  (was, now) = (@earlier.bargain, @later.bargain)
+  if now.offer != was.offer and not @is_by(now.offer.by) { return false }
+  if now.stage is :ticked(inspection) and now.stage != was.stage {
+    @is_by(inspection.by)
+  } else {
+    true
+  }
+}
+
+// The only way on from an offer, but for dropping it, is the other side's accepting it as it is.
+pub fn Step.is_fair_acceptance(self) -> Bool {
+  (was, now) = (@earlier.bargain, @later.bargain)
+  if was.stage is not :offered or now.stage is :offered | :dropped(_) { return true }
+  now.stage is :agreed and now.offer == was.offer and not @is_by(was.offer.by)
+}
+
+// Going back to an offer would let a second step change the terms.
+pub fn Step.keeps_accepted_terms(self) -> Bool {
+  (was, now) = (@earlier.bargain, @later.bargain)
+  was.stage is :offered or (now.offer == was.offer and now.stage is not :offered)
+}
+
+pub fn Step.is_fair_confirmation(self) -> Bool {
+  :settled(inspection, _) = @later.bargain.stage else return true
+  @earlier.bargain.stage == :ticked(inspection) and not @is_by(inspection.by)
+}
+
+pub fn Step.has_right_outcome(self) -> Bool {
+  :settled(inspection, outcome) = @later.bargain.stage else return true
+  outcome == @later.bargain.offer.terms.outcome(inspection.held)
+}
+
+pub fn Step.was_unfinished(self) -> Bool {
+  @earlier.bargain.stage is :offered | :agreed | :ticked(_)
+}

@@ -1,0 +1,102 @@
+// These tests break each rule about deals on purpose, and check that it's the one that objects. The
+// mutations never break one, so nothing else would notice if a rule were weakened or left out.
+import server/private_rows { Private }
+import server/saved_state
+import ../share/bargain { Bargain, Inspection, Offer, Stage }
+import ../share/terms { bike_terms }
+import ./listings { bicycle }
+import ./moves { dearer_terms }
+import ./state { deal_owner, listing_by, State }
+
+// Bo's offer on Ann's bicycle.
+fn deal_at(stage: Stage) -> Deal {
+  position = Bargain { offer: Offer { by: :buyer, terms: bike_terms() }, stage }
+  Deal { listing_id: "bike", buyer_id: "bo", seller_id: "ann", item: bicycle(), bargain: position }
+}
+
+fn repriced(stage: Stage, by: Side) -> Deal {
+  Deal { ..deal_at(stage), bargain: Bargain { offer: Offer { by, terms: dearer_terms() }, stage } }
+}
+
+// Names the first rule that's broken if this user replaces one deal with another.
+fn objection(user_id: Str, earlier: Deal?, later: Deal?) -> Text? {
+  var before = State {}
+  before.listings.insert("bike", listing_by("ann"))
+  if earlier is some(deal) { before.deals.insert("1", Private(deal_owner, deal)) }
+  var after = copy before, tx = saved_state.fake_tx(user_id, Moment.epoch())
+  if later is some(deal) {
+    after.deals.put("1", Private(deal_owner, deal))
+  } else {
+    after.deals.remove("1")
+  }
+
+  saved_state.run_rules(before, after, edit tx)
+  tx.broken_rule.map(rule => "{rule.text()}")
+}
+
+const bad_tires = Inspection { by: :buyer, held: [true, false, true] }
+
+test "a deal begins as its buyer's offer on a listing" {
+  rule = "a deal begins as its buyer's offer on a listing"
+  offered = deal_at(:offered)
+  expect objection("bo", none, offered) is none
+  expect objection("ann", none, offered) == rule
+  expect objection("bo", none, each(deal_at(:agreed), repriced(:offered, :seller))) == rule
+  expect objection("bo", none, Deal { ..offered, seller_id: "cy" }) == rule
+}
+
+test "a stranger can't change a deal, and nobody can delete one" {
+  rule = "only its buyer and seller can change a deal"
+  expect objection("cy", deal_at(:offered), deal_at(:agreed)) == rule
+  expect objection(each("ann", "bo"), deal_at(:offered), none) is not none
+}
+
+test "a deal's people and claims never change" {
+  rule = "a deal's people and claims never change"
+  var reworded = deal_at(:agreed)
+  reworded.item.claims[0].text = "It has brakes"
+  expect objection("ann", deal_at(:agreed), reworded) == rule
+  expect objection("ann", deal_at(:agreed), Deal { ..deal_at(:agreed), buyer_id: "cy" }) == rule
+}
+
+test "nobody offers or ticks in someone else's name" {
+  rule = "nobody offers or ticks in someone else's name"
+  expect objection("ann", deal_at(:offered), repriced(:offered, :seller)) is none
+  expect objection("ann", deal_at(:offered), repriced(:offered, :buyer)) == rule
+  expect objection("ann", deal_at(:agreed), deal_at(:ticked(bad_tires))) == rule
+}
+
+test "an offer is accepted as it is, by the other side" {
+  rule = "an offer is accepted as it is, by the other side"
+  expect objection("ann", deal_at(:offered), deal_at(:agreed)) is none
+  expect objection("bo", deal_at(:offered), deal_at(each(:agreed, :ticked(bad_tires)))) == rule
+  expect objection("ann", deal_at(:offered), repriced(:agreed, :seller)) == rule
+}
+
+test "terms can't change after acceptance" {
+  rule = "terms can't change after acceptance"
+  stage = each(Stage.agreed, Stage.ticked(bad_tires))
+  expect objection("ann", deal_at(stage), repriced(stage, :seller)) == rule
+  expect objection("ann", deal_at(stage), deal_at(:offered)) == rule
+}
+
+test "ticks are confirmed as they are, by the other side" {
+  rule = "ticks are confirmed as they are, by the other side"
+  (ticked, settled) = (deal_at(:ticked(bad_tires)), deal_at(:settled(bad_tires, :sale(150))))
+  all_held = Inspection { by: :buyer, held: [true, true, true] }
+  expect objection("ann", ticked, settled) is none
+  expect objection("bo", ticked, settled) == rule
+  expect objection("ann", deal_at(:agreed), settled) == rule
+  expect objection("ann", ticked, deal_at(:settled(all_held, :sale(180)))) == rule
+}
+
+test "the outcome follows from the terms and the ticks" {
+  wrong = deal_at(:settled(bad_tires, each(:sale(150.01), :walk_away)))
+  expect objection("ann", deal_at(:ticked(bad_tires)), wrong)
+    == "the outcome follows from the terms and the ticks"
+}
+
+test "a finished deal never changes" {
+  finished = deal_at(each(:settled(bad_tires, :sale(150)), :dropped(:buyer), :called_off(:buyer)))
+  expect objection("ann", finished, deal_at(:agreed)) == "a finished deal never changes"
+}
