@@ -39,3 +39,9 @@ pub data Item {
   description: Description,
   claims: Claims,
 }
+
+pub table Availability | label: Str {
+  for_sale             | "For sale"
+  reserved             | "Reserved"
+  sold                 | "Sold"
+}

@@ -2,7 +2,11 @@
 // test the user themselves.
 import calls
 import server/backend { User }
-import ./state { Listing, State }
+import server/private_rows
+import ../share/bargain { Side }
+import ./state { Deal, deal_owner, Listing, State }
+
+// ## Listings
 
 pub fn is_seller(user: User?, saved: Listing) -> Bool { user?.id == saved.seller_id }
 
@@ -14,4 +18,37 @@ pub fn own_listing(db: State, user: User, id: Str) -> Listing {
   saved = listing(db, id)
   if saved.seller_id != user.id { fail calls.forbidden("That isn't your listing.") }
   saved
+}
+
+pub fn listing_to_buy(db: State, user: User, id: Str) -> Listing {
+  saved = listing(db, id)
+  if saved.seller_id == user.id {
+    fail calls.forbidden("You can't make an offer on your own listing.")
+  }
+
+  saved
+}
+
+// ## Deals
+
+// This is the only way for a query or a mutation to look inside a deal. Staff get no exception.
+pub fn find_deal(db: State, user: User, id: Str) -> Deal? {
+  claim if result is some(found) { found.buyer_id == user.id or found.seller_id == user.id }
+
+  stored = try db.deals.get(id)
+  saved = try stored.read(private_rows.read_as(deal_owner))
+  if saved.buyer_id == user.id or saved.seller_id == user.id { saved } else { none }
+}
+
+pub fn deal(db: State, user: User, id: Str) -> Deal {
+  find_deal(db, user, id) else fail calls.not_found("That isn't one of your deals.")
+}
+
+pub fn side(user: User, own_deal: Deal) -> Side {
+  if own_deal.buyer_id == user.id { :buyer } else { :seller }
+}
+
+// The deal that this user has going as the buyer of a listing.
+pub fn unfinished_deal_id(db: State, user: User, listing_id: Str) -> Text? {
+  db.deals.find(it => it.unfinished, (listing_id, user.id))?.0
 }

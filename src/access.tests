@@ -1,8 +1,14 @@
+import calls { Seen }
 import server/access_test { Customer }
-import server/scenarios { anonymous }
+import server/scenarios { TestClient, anonymous }
 import server/two_worlds
+import ../share/item { Item }
+import ../share/terms { bike_terms }
 import ./account { joined, signed_in }
+import ./deals { seen_by }
+import ./listings { bicycle }
 import ./main { play }
+import ./moves { dearer_terms }
 import ./people { invited }
 
 // This fails if a user can see or change what's another's, or use what's only for staff. It finds
@@ -13,12 +19,12 @@ test "each route keeps users apart" with scenarios {
     :shared("/_calls/account/join"),
     :shared("/_calls/reset/*"),
     :shared("/_calls/board/*"),
+    :shared("/_calls/deals/offer"),
   ])
 }
 
 // The test above lets a `:shared` route send anything. This one plays a scene twice, changing only
-// a secret, and fails if any route then sends an outsider something different. Copy it for each
-// thing that your app hides, such as a private title or a bid.
+// a secret, and fails if any route then sends an outsider something different.
 test "only staff can tell what a member's email address is" with scenarios {
   set_time_limit(5m)
   two_worlds.run(play, worlds => {
@@ -28,6 +34,19 @@ test "only staff can tell what a member's email address is" with scenarios {
       outsiders: [bo, anonymous()],
       () => admin.post_call(Server.people.invite("Ann", "ann@example.com", :member)),
       () => admin.post_call(Server.people.invite("Ann", "amy@example.com", :member)),
+    )
+  })
+}
+
+test "no rival, admin or visitor can tell what a buyer has offered" with scenarios {
+  set_time_limit(5m)
+  two_worlds.run(play, worlds => {
+    (id, bo) = (joined("ann").send(Server.listings.add(bicycle())), joined("bo"))
+    _ = worlds.secretly_either(
+      owner: bo,
+      outsiders: [joined("cy"), signed_in("admin"), anonymous()],
+      () => bo.post_call(Server.deals.offer(id, Seen.of(bicycle()), bike_terms())),
+      () => bo.post_call(Server.deals.offer(id, Seen.of(bicycle()), dearer_terms())),
     )
   })
 }
@@ -45,11 +64,29 @@ fn set_up_users(name: Str) -> Customer {
   expect signed_out.post("/_calls/sign_out", "").status() == 204
   ((clerk, _), (leaver, leaver_id)) =
     (invited("clerk-{name}", :staff), invited("left-{name}", :staff))
+  buyer = joined("buyer-{name}")
+  make_every_move(user, buyer, name)
   Customer {
-    people: [user],
+    people: [user, buyer],
     staff: [copy admin, copy clerk],  // They may see every user's data.
     staff_only: ["/_calls/people/*"],
     refused: [(signed_out, "/_calls/account/my_name"), (clerk, only_for_admins)],
     leavers: [(leaver, admin.new_call(Server.people.set_disabled(leaver_id, true)))],
   }
+}
+
+// Leaves one deal that was declined, one that was walked away from, and one that's on offer.
+fn make_every_move(seller: TestClient, buyer: TestClient, name: Str) {
+  listed = Item { ..bicycle(), title: "{name}'s bicycle" }
+  listing_id = seller.send(Server.listings.add(listed))
+  offering = Server.deals.offer(listing_id, Seen.of(listed), bike_terms())
+  declined = buyer.send(offering)
+  seller.send(Server.deals.end(declined, seen_by(seller, declined)))
+
+  id = buyer.send(offering)
+  seller.send(Server.deals.counter(id, seen_by(seller, id), dearer_terms()))
+  buyer.send(Server.deals.accept(id, seen_by(buyer, id)))
+  buyer.send(Server.deals.tick(id, seen_by(buyer, id), [false, false, false]))
+  seller.send(Server.deals.confirm(id, seen_by(seller, id)))
+  _ = buyer.send(offering)
 }

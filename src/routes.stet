@@ -4,6 +4,8 @@ import server/http
 import ./account
 import ./account_mail
 import ./board
+import ./deal_pages
+import ./deals
 import ./listings
 import ./people
 import ./reset
@@ -20,6 +22,8 @@ pub fn config() -> http.Config {
 pub fn add(edit router: backend.Router) {
   account.add_routes(edit router)
   board.add_routes(edit router)
+  deal_pages.add_routes(edit router)
+  deals.add_routes(edit router)
   listings.add_routes(edit router)
   people.add_routes(edit router)
   reset.add_routes(edit router)

@@ -4,8 +4,8 @@ import server/members
 import server/private_rows { Private, Reader }
 import server/saved_state
 import server/store
-import ../share/bargain { Bargain }
-import ../share/item { Item }
+import ../share/bargain { Bargain, Side }
+import ../share/item { Availability, Item }
 import ./deal_rules { Step }
 import ./roles { Role }
 
@@ -20,6 +20,10 @@ pub data Listing { seller_id: Text, item: Item, listed_at: Moment }
 pub data Deal { listing_id: Text, buyer_id: Text, seller_id: Text, item: Item, bargain: Bargain }
   where buyer_id != seller_id and bargain.offer.terms.deductions.size == item.claims.size
 
+pub fn Deal.id_of(self, side: Side) -> Text {
+  if side is :buyer { @buyer_id } else { @seller_id }
+}
+
 // A private row has one owner, but a deal has two sides. So all deals share this made-up owner, and
 // access.stet decides who may look inside each.
 pub const deal_owner = "deals"
@@ -28,6 +32,8 @@ pub data DealIndexes {
   member: store.Index<Text>,
   // By listing, the deal for which it's kept or was sold. There can only be one.
   holder: store.Index<Text>,
+  // By listing, the deal in which it was sold.
+  sale: store.Index<Text>,
   // By listing and buyer. There can only be one of these too.
   unfinished: store.Index<(Text, Text)>,
 }
@@ -39,6 +45,7 @@ pub DealIndexes is store.Indexes<Text, Private<Deal>> {
     @member.add(deal.seller_id)
     stage = deal.bargain.stage
     if stage.holds_item() { @holder.add_unique(deal.listing_id) }
+    if stage.is_sold() { @sale.add(deal.listing_id) }
     if not stage.is_finished() { @unfinished.add_unique((deal.listing_id, deal.buyer_id)) }
   }
 }
@@ -51,6 +58,12 @@ pub type State {
 }
 
 pub State is store.Tables
+
+// This is worked out from the deals, and isn't saved, so the two can't disagree.
+pub fn State.availability(self, listing_id: Str) -> Availability {
+  if @deals.count_by(it => it.sale, listing_id) > 0 { return :sold }
+  if @deals.count_by(it => it.holder, listing_id) > 0 { :reserved } else { :for_sale }
+}
 
 pub const database = saved_state.Database<State>.new()
 

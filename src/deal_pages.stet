@@ -1,0 +1,37 @@
+// What a buyer or a seller reads about their deals.
+import server/backend { User }
+import ../share/bargain { Bargain, Side }
+import ../share/item { Availability, Item }
+import ./access
+import ./account
+import ./state { Deal, State }
+
+// A deal as one of its sides sees it.
+pub data MyDeal {
+  key id: Text,
+  listing_id: Text,
+  item: Item,
+  bargain: Bargain,
+  my_side: Side,
+  other_name: Text,
+  availability: Availability,
+  is_listing_edited: Bool,
+}
+
+export query one(user: User, db: State, id: Text) -> MyDeal {
+  shown(db, user, id, access.deal(db, user, id))
+}
+
+fn shown(db: State, user: User, id: Str, deal: Deal) -> MyDeal {
+  my_side = access.side(user, deal)
+  MyDeal {
+    id,
+    listing_id: deal.listing_id,
+    item: deal.item,
+    bargain: deal.bargain,
+    my_side,
+    other_name: account.name_of(db, deal.id_of(my_side.other())),
+    availability: db.availability(deal.listing_id),
+    is_listing_edited: db.listings.get(deal.listing_id)?.item != deal.item,
+  }
+}

@@ -1,0 +1,99 @@
+// Making an offer, and each move that follows it. Every one takes what its maker was looking at,
+// and is refused if that has changed.
+import calls { Seen }
+import server/backend { Tx, User }
+import server/private_rows { Private }
+import ../share/bargain { Bargain, Offer }
+import ../share/item { Item }
+import ../share/terms { Terms, Ticks }
+import ./access
+import ./moves { Move }
+import ./state { Deal, deal_owner, State }
+
+// Starts a deal, and returns its id.
+export mutation offer(
+  user: User,
+  edit db: State,
+  edit tx: Tx,
+  listing_id: Text,
+  seen: Seen<Item>,
+  terms: Terms,
+) -> Text {
+  listing = access.listing_to_buy(db, user, listing_id)
+  check_for_sale(db, listing_id)
+  seen.check_unchanged(
+    listing.item,
+    message: "The seller has changed this listing. Read it again before you offer.",
+  )
+  moves.check_fit(terms, listing.item.claims.size)
+  if access.unfinished_deal_id(db, user, listing_id) is not none {
+    fail calls.invalid("You already have an offer on this. You'll find it under Deals.")
+  }
+
+  deal = Deal {
+    listing_id,
+    buyer_id: user.id,
+    seller_id: listing.seller_id,
+    item: listing.item,
+    bargain: Bargain { offer: Offer { by: :buyer, terms } },
+  }
+
+  id = tx.new_id()
+  db.deals.insert(id, Private(deal_owner, deal))
+  id
+}
+
+export mutation counter(user: User, edit db: State, id: Text, seen: Seen<Bargain>, terms: Terms) {
+  make_move(user, edit db, id, seen, :offer(terms))
+}
+
+export mutation accept(user: User, edit db: State, id: Text, seen: Seen<Bargain>) {
+  // The terms that are agreed are the ones that this person saw.
+  claim if succeeds {
+    access.find_deal(db, user, id) is some(deal)
+      and deal.bargain.stage is :agreed
+      and deal.bargain.offer == seen.value.offer
+  }
+
+  make_move(user, edit db, id, seen, :accept)
+}
+
+export mutation tick(user: User, edit db: State, id: Text, seen: Seen<Bargain>, held: Ticks) {
+  make_move(user, edit db, id, seen, :tick(held))
+}
+
+export mutation confirm(user: User, edit db: State, id: Text, seen: Seen<Bargain>) {
+  // The ticks that the deal is settled on are the ones that this person saw.
+  claim if succeeds {
+    access.find_deal(db, user, id) is some(deal)
+      and deal.bargain.stage is :settled(inspection, _)
+      and seen.value.stage == :ticked(inspection)
+  }
+
+  make_move(user, edit db, id, seen, :confirm)
+}
+
+// Withdraws or declines an offer, or calls off a deal that was accepted.
+export mutation end(user: User, edit db: State, id: Text, seen: Seen<Bargain>) {
+  make_move(user, edit db, id, seen, :end)
+}
+
+fn make_move(user: User, edit db: State, id: Str, seen: Seen<Bargain>, move: Move) {
+  deal = access.deal(db, user, id)
+  seen.check_unchanged(
+    deal.bargain,
+    message: "This deal has changed since you saw it, so nothing was saved. Please look again.",
+  )
+  if deal.bargain.stage is :offered and move is not :end { check_for_sale(db, deal.listing_id) }
+
+  next = moves.apply(deal.bargain, access.side(user, deal), move)
+  db.deals.put(id, Private(deal_owner, Deal { ..deal, bargain: next }))
+}
+
+fn check_for_sale(db: State, listing_id: Str) {
+  match db.availability(listing_id) {
+    :for_sale => {}
+    :reserved => fail calls.invalid("This is promised to another buyer for now.")
+    :sold => fail calls.invalid("This has been sold.")
+  }
+}

@@ -1,0 +1,194 @@
+// These scenes call the server directly, as anyone could.
+import tasks
+import server/scenarios { TestClient, kill, start }
+import ../share/bargain { Inspection }
+import ../share/terms { bike_terms }
+import ./account { joined, signed_in }
+import ./deal_pages
+import ./listings { bicycle }
+import ./main { play }
+import ./moves { dearer_terms }
+
+with scenarios
+
+// Ann is selling a bicycle, and Bo is buying it.
+pub data Sale { ann: TestClient, bo: TestClient, listing_id: Text, id: Text }
+
+pub fn offered_sale() -> Sale {
+  (ann, bo) = (joined("ann"), joined("bo"))
+  listing_id = ann.send(Server.listings.add(bicycle()))
+  id = offer_on(bo, listing_id)
+  Sale { ann, bo, listing_id, id }
+}
+
+pub fn agreed_sale() -> Sale {
+  sale = offered_sale()
+  sale.ann.send(Server.deals.accept(sale.id, sale.seen()))
+  sale
+}
+
+pub fn offer_on(buyer: TestClient, listing_id: Str) -> Text {
+  buyer.send(Server.deals.offer(listing_id, Seen.of(bicycle()), bike_terms()))
+}
+
+pub fn seen_by(member: TestClient, id: Str) -> Seen<Bargain> {
+  Seen.of(member.send(Server.deal_pages.one(id)).bargain)
+}
+
+pub fn Sale.seen(self) -> Seen<Bargain> { seen_by(@ann, @id) }
+
+pub fn Sale.settle(self, held: Ticks) {
+  @bo.send(Server.deals.tick(@id, @seen(), held))
+  @ann.send(Server.deals.confirm(@id, @seen()))
+}
+
+fn is_out_of_date(refusal: calls.CallError) -> Bool { refusal.code == "changed_elsewhere" }
+
+test "a deal goes from offer to sale, with a restart in the middle" {
+  play(() => {
+    sale = agreed_sale()
+    kill()
+    start([])
+    sale.settle([true, false, false])
+    expect sale.seen().value.stage
+      == :settled(Inspection { by: :buyer, held: [true, false, false] }, :sale(145.50))
+    expect offer_on(joined("cy"), sale.listing_id) fails e and e.message == "This has been sold."
+  })
+}
+
+test "nobody offers on their own listing, twice at once, or on claims that they haven't read" {
+  play(() => {
+    sale = offered_sale()
+    expect offer_on(sale.ann, sale.listing_id) fails e and e.kind is :forbidden
+    expect offer_on(sale.bo, sale.listing_id) fails e
+      and e.message.contains("already have an offer")
+
+    var reworded = bicycle()
+    reworded.claims[0].text = "It has brakes"
+    _ = sale.ann.send(Server.listings.update(sale.listing_id, calls.Edit.of(bicycle(), reworded)))
+    expect offer_on(joined("cy"), sale.listing_id) fails e and is_out_of_date(e)
+    expect sale.bo.send(Server.deal_pages.one(sale.id)).item == bicycle()
+  })
+}
+
+test "an offer that has been replaced can't be accepted" {
+  play(() => {
+    sale = offered_sale()
+    first = sale.seen()
+    sale.bo.send(Server.deals.counter(sale.id, first, Terms { ..bike_terms(), price: 1 }))
+    expect sale.ann.send(Server.deals.accept(sale.id, first)) fails e and is_out_of_date(e)
+  })
+}
+
+test "a confirmation is refused once the ticks have changed, even if they've changed back" {
+  play(() => {
+    sale = agreed_sale()
+    sale.bo.send(Server.deals.tick(sale.id, sale.seen(), [true, true, true]))
+    confirming = Server.deals.confirm(sale.id, sale.seen())
+    for do_brakes_work in [false, true] {
+      sale.bo.send(Server.deals.tick(sale.id, sale.seen(), [do_brakes_work, true, true]))
+      expect sale.ann.send(confirming) fails e and is_out_of_date(e)
+    }
+  })
+}
+
+test "nobody can confirm ticks that they've made up" {
+  play(() => {
+    sale = agreed_sale()
+    sale.bo.send(Server.deals.tick(sale.id, sale.seen(), [false, true, true]))
+    forged = Bargain {
+      ..sale.seen().value,
+      stage: :ticked(Inspection { by: :buyer, held: [true, true, true] }),
+    }
+
+    expect sale.ann.send(Server.deals.confirm(sale.id, Seen.of(forged))) fails e
+      and is_out_of_date(e)
+  })
+}
+
+test "neither a stranger nor an admin can read a deal or act on it" {
+  play(() => {
+    sale = offered_sale()
+    (id, seen) = (sale.id, sale.seen())
+    for outsider in [joined("cy"), signed_in("admin")] {
+      expect outsider.send(Server.deal_pages.one(id)) fails e and e.kind is :not_found
+      for call in [
+        Server.deals.counter(id, seen, dearer_terms()),
+        Server.deals.accept(id, seen),
+        Server.deals.tick(id, seen, [true, true, true]),
+        Server.deals.confirm(id, seen),
+        Server.deals.end(id, seen),
+      ] {
+        expect outsider.send(call) fails e and e.kind is :not_found
+      }
+    }
+  })
+}
+
+test "a second offer waits while the item is promised, and can be taken if that falls through" {
+  play(() => {
+    sale = offered_sale()
+    second = offer_on(joined("cy"), sale.listing_id)
+    accepting = Server.deals.accept(second, seen_by(sale.ann, second))
+    sale.ann.send(Server.deals.accept(sale.id, sale.seen()))
+    expect sale.ann.send(accepting) fails e
+      and e.message == "This is promised to another buyer for now."
+
+    if each(true, false) {
+      sale.settle([false, false, true])
+    } else {
+      sale.bo.send(Server.deals.end(sale.id, sale.seen()))
+    }
+
+    sale.ann.send(accepting)
+  })
+}
+
+test "of three offers that are accepted at once, just one is" {
+  play(() => {
+    sale = offered_sale()
+    ids = [
+      copy sale.id,
+      offer_on(joined("cy"), sale.listing_id),
+      offer_on(joined("di"), sale.listing_id),
+    ]
+    seen = sale.seen()
+    simulate(only: [], () => {
+      replies = tasks.map_index(3, i => sale.ann.post_call(Server.deals.accept(ids[i], seen)))
+      expect replies.count(reply => reply.contains("promised to another buyer")) == 2
+      expect ids.count(id => seen_by(sale.ann, id).value.stage is :agreed) == 1
+    })
+  })
+}
+
+test "a confirmation that races with new ticks never settles on the new ones" {
+  play(() => {
+    sale = agreed_sale()
+    sale.bo.send(Server.deals.tick(sale.id, sale.seen(), [true, true, true]))
+    seen = sale.seen()
+    simulate(only: [], () => {
+      _ = tasks.map_index(2, i => {
+        if i == 0 {
+          return sale.ann.post_call(Server.deals.confirm(sale.id, seen))
+        }
+
+        sale.bo.post_call(Server.deals.tick(sale.id, seen, [false, true, true]))
+      })
+
+      stage = sale.seen().value.stage
+      expect stage == :settled(Inspection { by: :buyer, held: [true, true, true] }, :sale(180))
+        or stage == :ticked(Inspection { by: :buyer, held: [false, true, true] })
+    })
+  })
+}
+
+test "an acceptance is saved once, even if the server crashes or its disk fails" {
+  play(() => {
+    sale = offered_sale()
+    (same_call, accepting) =
+      (sale.ann.with_header("idempotency-key", "k1"), Server.deals.accept(sale.id, sale.seen()))
+    _ = simulate(() => same_call.post_call(accepting))
+    same_call.send(accepting)
+    expect sale.seen().value.stage is :agreed and sale.seen().value.revision == 2
+  })
+}
