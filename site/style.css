@@ -76,3 +76,24 @@ fieldset[name=code] { display: contents }
 
 /* Forms */
 .money input { min-width: 0; font-variant-numeric: tabular-nums }
+main form { max-width: none }
+.actions > :is(button, .button) { min-height: 2.75rem; padding-inline: 1.1rem }
+
+/* Terms and ticks, set out as on a receipt */
+.sheet { display: grid; gap: .7rem; padding: 1.25rem 1.5rem; border: 1px solid var(--border); border-top: .4rem solid var(--tag); border-radius: .6rem; background: var(--card) }
+.sheet h3 { margin-top: .3rem; padding-top: 1rem; border-top: 1px dashed var(--input); color: var(--muted-foreground); font-size: .75rem; letter-spacing: .06em; text-transform: uppercase }
+.sheet small { display: block }
+.sheet .badge { margin-inline-start: .5rem }
+.sheet .field-error { text-align: end }
+.line { display: flex; align-items: center; gap: .75rem; max-width: none; font-size: 1rem; font-weight: normal }
+.line > span:first-of-type { flex: 1 }
+.line > b { font-variant-numeric: tabular-nums; white-space: nowrap }
+.line > .money { flex: none; width: 7.5rem }
+.line small { color: var(--muted-foreground) }
+.line input { text-align: end }
+.line.total { font-weight: 600 }
+.line.total > b { font: 700 2.2rem/1 var(--font-heading) }
+
+@media (max-width: 40rem) {
+  .sheet { padding: 1rem }
+}

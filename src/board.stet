@@ -1,12 +1,16 @@
 // The board, which anyone can read.
 import text_search
 import server/backend { User }
-import ../share/item { Category, Item }
+import ../share/item { Availability, Category, Item }
 import ./access
 import ./account
-import ./state { State }
+import ./state { Listing, State }
 
-pub data Card { key id: Text, item: Item, listed_at: Moment }
+pub data Card { key id: Text, item: Item, listed_at: Moment, availability: Availability }
+
+fn card(db: State, id: Str, saved: Listing) -> Card {
+  Card { id, item: saved.item, listed_at: saved.listed_at, availability: db.availability(id) }
+}
 
 // `next` is what to pass as `before` for the following page, if there is one.
 pub data BoardPage { cards: List<Card>, next: Text? }
@@ -16,7 +20,7 @@ const page_size = 24
 // Each word is looked for in every listing, so a pasted essay mustn't count in full.
 const max_search_bytes = 100
 
-// Gives the newest listings first.
+// Gives what's for sale, newest first.
 export query browse(
   db: State,
   search: Text,
@@ -25,9 +29,10 @@ export query browse(
 ) -> BoardPage by anyone {
   words = search.first_bytes(max_search_bytes)
   page = db.listings.all().reversed().page<Card>(before else "", page_size, (id, saved) => {
+    if db.availability(id) is not :for_sale { return none }
     is_in_category = category is none or category == saved.item.category
     if not is_in_category or not mentions(saved.item, words) { return none }
-    Card { id, item: saved.item, listed_at: saved.listed_at }
+    card(db, id, saved)
   })
 
   BoardPage { cards: page.items, next: page.next }
@@ -39,13 +44,14 @@ fn mentions(item: Item, words: Str) -> Bool {
   words.words().all(word => text_search.contains(text, word))
 }
 
-pub data ListingPage { card: Card, seller: Text, is_mine: Bool }
+pub data ListingPage { card: Card, seller: Text, is_mine: Bool, my_deal_id: Text? }
 
 export query listing(user: User?, db: State, id: Text) -> ListingPage by anyone {
   saved = access.listing(db, id)
   ListingPage {
-    card: Card { id, item: saved.item, listed_at: saved.listed_at },
+    card: card(db, id, saved),
     seller: account.name_of(db, saved.seller_id),
     is_mine: access.is_seller(user, saved),
+    my_deal_id: if user is some(buyer) { access.unfinished_deal_id(db, buyer, id) } else { none },
   }
 }

@@ -10,6 +10,10 @@ import ./access
 import ./moves { Move }
 import ./state { Deal, deal_owner, State }
 
+export query item_to_buy(user: User, db: State, listing_id: Text) -> Item {
+  access.listing_to_buy(db, user, listing_id).item
+}
+
 // Starts a deal, and returns its id.
 export mutation offer(
   user: User,

@@ -5,10 +5,12 @@ import site
 import ./layout { Layout }
 import ./account_screen
 import ./board_screen
+import ./deal_screen
 import ./listing_screen
-import ./sell_screens
+import ./offer_screen
 import ./people_screen
 import ./reset_screens
+import ./sell_screens
 import ./sign_in { SignInForm }
 
 const config = site.Config {}

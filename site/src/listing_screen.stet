@@ -31,7 +31,14 @@ view ListingScreen(id: Text) at "/listings/{id}" in Layout {
       </div>
       <div class="stack">
         <ClaimsCard seller={@listing.seller} claims={@item.claims}/>
-        if @listing.is_mine { <a class="button" href="/listings/{id}/edit">"Edit"</a> }
+        if @listing.card.availability is not :for_sale {
+          <p class="alert warning">{@listing.card.availability.label}</p>
+        }
+        if @listing.is_mine {
+          <a class="button" href="/listings/{id}/edit">"Edit"</a>
+        } else {
+          <BuyerActions listing={@listing}/>
+        }
       </div>
     </div>
   </main>
@@ -46,5 +53,18 @@ view ClaimsCard(seller: Str, claims: [Claim]) {
     <ul class="claims">
       for stated in claims { <li><Icon name={icons.square_check}/>{stated.text}</li> }
     </ul>
+  </div>
+}
+
+view BuyerActions(listing: ListingPage) {
+  <div class="stack actions">
+    if listing.my_deal_id is some(id) {
+      <a class="button primary" href="/deals/{id}">"Go to your deal"</a>
+    } else if listing.card.availability is :for_sale {
+      <a class="button primary" href="/listings/{listing.card.id}/offer">"Make an offer"</a>
+      <p class="muted">
+        "You name a price, and what each claim takes off it if it turns out to be false."
+      </p>
+    }
   </div>
 }
