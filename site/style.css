@@ -93,6 +93,13 @@ main form { max-width: none }
 .line input { text-align: end }
 .line.total { font-weight: 600 }
 .line.total > b { font: 700 2.2rem/1 var(--font-heading) }
+.line > svg { flex: none; width: 1.25rem; height: 1.25rem }
+.finding > :is(svg, b) { color: var(--primary-text) }
+.finding.failed > :is(svg, b) { color: var(--destructive) }
+.outcome { margin-top: .3rem; padding: 1rem; border-radius: .5rem; background: var(--muted) }
+.outcome small { color: inherit; font-weight: normal }
+.outcome.final { background: var(--tag); color: var(--tag-ink) }
+.outcome.no-sale { background: color-mix(in oklab, var(--destructive) 10%, var(--card)); color: var(--destructive) }
 
 @media (max-width: 40rem) {
   .sheet { padding: 1rem }

@@ -4,7 +4,7 @@ import test_tabs { BrowserTab, css, open_tab }
 import server/scenarios { wait }
 import ../share/terms { bike_terms, Terms }
 import ./account { join_by_form, joined }
-import ./deals { offered_sale, Sale }
+import ./deals { agreed_sale, offered_sale, Sale }
 import ./listings { bicycle }
 import ./main { play }
 
@@ -71,11 +71,14 @@ test "the seller counters, the buyer accepts, and neither can counter again" wit
     ann.click("Send these terms")
     wait(1s)
     expect bo.is_visible("ann's offer")
+    expect figures(bo) == ["$195", "$50", "$30", "$4.50", "None"]
     bo.click("Accept")
     bo.click("Accept the terms")
     wait(1s)
     for tab in [ann, bo] {
-      expect figures(tab) == ["$195", "$50", "$30", "$4.50", "None"]
+      expect figures(tab) == ["$195", "None"]
+      expect tab.texts(css(".question small"))
+        == ["$50", "$30", "$4.50"].map(it => "{it} off if it's false")
       expect tab.is_visible("The agreed terms") and not tab.is_visible("Counter")
     }
   })
@@ -90,5 +93,126 @@ test "an offer that's swapped while the seller is deciding isn't accepted" with 
     wait(1s)
     ann.click("Accept the terms")
     expect shows(ann, "changed") and sale.seen().value.stage is :offered
+  })
+}
+
+test "both sides are told who ended a deal, and how" with test_tabs {
+  play(() => {
+    (button, heading) = each(
+      ("Withdraw", "withdrew this offer"),
+      ("Decline", "declined this offer"),
+      ("Call off", "called off this deal"),
+    )
+    sale = if button == "Call off" { agreed_sale() } else { offered_sale() }
+    (ann, bo) = tabs_of(sale)
+    (ender, other, name) = if button == "Withdraw" { (bo, ann, "bo") } else { (ann, bo, "ann") }
+    ender.click(button)
+    ender.click(css("dialog .danger"))
+    wait(1s)
+    expect ender.is_visible("You {heading}") and other.is_visible("{name} {heading}")
+  })
+}
+
+// ## The meeting
+
+fn answer(tab: BrowserTab, held: [Bool]) {
+  for i, stated in bicycle().claims {
+    tab.click("{if held[i] { "Held" } else { "Failed" }}: {stated.text}")
+  }
+}
+
+fn send_ticks(tab: BrowserTab, held: [Bool]) {
+  answer(tab, held)
+  tab.click("Send ticks to confirm")
+  wait(1s)
+}
+
+fn confirm(tab: BrowserTab) {
+  tab.click("Confirm these ticks")
+  tab.click(css("dialog .primary"))
+  wait(1s)
+}
+
+test "one side ticks, the other corrects, and both see the same final price" with test_tabs {
+  play(() => {
+    (ann, bo) = tabs_of(agreed_sale())
+    ann.click("Held: The brakes work")
+    expect ann.is_disabled("Send ticks to confirm")
+    send_ticks(ann, [true, true, true])
+    expect not ann.is_visible("Confirm these ticks")
+
+    bo.click("Tick differently")
+    answer(bo, [true, false, false])
+    expect figures(bo) == ["$180", "$34.50", "$80", "$145.50"]
+    send_ticks(bo, [true, false, false])
+    expect not ann.is_visible("Final price")
+    confirm(ann)
+    expect ann.is_visible("bo pays you $145.50") and bo.is_visible("You pay ann $145.50")
+    for tab in [ann, bo] {
+      expect figures(tab)
+        == ["$180", "Held", "Failed: −$30", "Failed: −$4.50", "$34.50", "$80", "$145.50"]
+    }
+  })
+}
+
+test "at the walk-away point there's no sale, and the item goes back on the board" with test_tabs {
+  play(() => {
+    (ann, bo) = tabs_of(agreed_sale())
+    visitor = open_tab("/", browser: "phone")
+    expect not visitor.is_visible("Blue bicycle")
+    send_ticks(bo, [false, false, true])
+    confirm(ann)
+    expect bo.is_visible("The walk-away point was reached")
+    expect figures(bo)[4..] == ["$80", "$80", "No sale"]
+    expect visitor.is_visible("Blue bicycle")
+  })
+}
+
+test "deductions that are more than the price leave nothing to pay" with test_tabs {
+  play(() => {
+    sale = offered_sale()
+    sale.bo.send(Server.deals.counter(sale.id, sale.seen(), Terms { ..bike_terms(), price: 40 }))
+    sale.ann.send(Server.deals.accept(sale.id, sale.seen()))
+    sale.settle([false, true, true])
+    (_, bo) = tabs_of(sale)
+    expect bo.is_visible("You pay ann $0") and bo.is_visible("It never drops below zero.")
+  })
+}
+
+test "ticks that are swapped on someone's screen need a second look" with test_tabs {
+  play(() => {
+    sale = agreed_sale()
+    (ann, bo) = tabs_of(sale)
+    send_ticks(bo, [true, true, true])
+    bo.click("Tick differently")
+    send_ticks(bo, [false, true, true])
+    confirm(ann)
+    expect shows(ann, "changed") and sale.seen().value.stage is :ticked(_)
+    confirm(ann)
+    expect ann.is_visible("bo pays you $130")
+  })
+}
+
+test "a confirmation that new ticks overtake on the network doesn't count" with test_tabs {
+  play(() => {
+    sale = agreed_sale()
+    (ann, bo) = tabs_of(sale)
+    send_ticks(bo, [true, true, true])
+    ann.set_network(:late_request(5s))
+    confirm(ann)
+    sale.bo.send(Server.deals.tick(sale.id, sale.seen(), [false, true, true]))
+    wait(15s)
+    expect shows(ann, "nothing was saved") and sale.seen().value.stage is :ticked(_)
+  })
+}
+
+test "a confirmation whose reply is lost still shows the price, and no error" with test_tabs {
+  play(() => {
+    (ann, bo) = tabs_of(agreed_sale())
+    send_ticks(bo, [true, true, false])
+    ann.set_network(:lost_reply(1))
+    confirm(ann)
+    wait(45s)
+    expect ann.is_visible("bo pays you $175.50") and not shows(ann, "changed")
   })
 }

@@ -1,31 +1,111 @@
 // One deal, from its first offer to its final price.
-import ../../src/deal_pages
+import icons { Icon }
+import ../../share/bargain { Inspection, Side, Stage }
+import ../../share/terms { Outcome }
+import ../../src/deal_pages { MyDeal }
+import ./checking { Checking }
+import ./format { dollars }
 import ./layout { Layout }
 import ./negotiation { Negotiation }
-import ./sheets { TermsSheet }
+import ./sheets { Receipt, TermsSheet }
 
 view DealScreen(id: Text) at "/deals/{id}" in Layout {
   live deal = await Server.deal_pages.one(id)
 
   <title>"{@deal.item.title}, with {@deal.other_name}"</title>
   <main class="flow">
-    <hgroup>
-      <h1>{@deal.item.title}</h1>
-      <p>
-        if @deal.my_side is :buyer { "Buying from" } else { "Selling to" }
-        " {@deal.other_name} · "
-        <a href="/listings/{@deal.listing_id}">"See the listing"</a>
-      </p>
-    </hgroup>
-    <div class="stack">
-      if @deal.bargain.stage is :offered {
-        <Negotiation deal={@deal}/>
-      } else {
-        <h2>
-          if @deal.bargain.stage.is_finished() { "This deal is over" } else { "The agreed terms" }
-        </h2>
-        <TermsSheet claims={@deal.item.claims} terms={@deal.bargain.offer.terms}/>
-      }
-    </div>
+    <header>
+      <hgroup>
+        <h1>{@deal.item.title}</h1>
+        <p>
+          if @deal.my_side is :buyer { "Buying from" } else { "Selling to" }
+          " {@deal.other_name} · "
+          <a href="/listings/{@deal.listing_id}">"See the listing"</a>
+        </p>
+      </hgroup>
+      <Progress stage={@deal.bargain.stage}/>
+    </header>
+    <CurrentStage key={@deal.id} deal={@deal}/>
   </main>
+}
+
+view CurrentStage(deal: MyDeal) {
+  <div class="stack">
+    if deal.is_listing_edited and not deal.bargain.stage.is_finished() {
+      <p class="alert">
+        "The listing has been edited since the first offer. This deal is still about the claims below."
+      </p>
+    }
+    match deal.bargain.stage {
+      :offered => <Negotiation deal={deal}/>
+      :agreed | :ticked(_) => <Checking deal={deal}/>
+      :settled(inspection, outcome) => <Settled
+        deal={deal}
+        inspection={inspection}
+        outcome={outcome}
+      />
+      :dropped(by) if by == deal.bargain.offer.by => <Ended
+        deal={deal}
+        by={by}
+        how="withdrew this offer"
+      />
+      :dropped(by) => <Ended deal={deal} by={by} how="declined this offer"/>
+      :called_off(by) => <Ended deal={deal} by={by} how="called off this deal"/>
+    }
+  </div>
+}
+
+view Settled(deal: MyDeal, inspection: Inspection, outcome: Outcome) {
+  <hgroup>
+    <h2>
+      match outcome {
+        :walk_away => "The walk-away point was reached"
+        :sale(price) if deal.my_side is :buyer => "You pay {deal.other_name} {dollars(price)}"
+        :sale(price) => "{deal.other_name} pays you {dollars(price)}"
+      }
+    </h2>
+    <p>
+      if inspection.by == deal.my_side {
+        "You ticked, and {deal.other_name} confirmed."
+      } else {
+        "{deal.other_name} ticked, and you confirmed."
+      }
+    </p>
+  </hgroup>
+  <Receipt
+    claims={deal.item.claims}
+    terms={deal.bargain.offer.terms}
+    held={inspection.held}
+    is_final={true}
+  />
+}
+
+view Ended(deal: MyDeal, by: Side, how: Str) {
+  <h2>
+    if by == deal.my_side { "You {how}" } else { "{deal.other_name} {how}" }
+  </h2>
+  <div class="void"><TermsSheet claims={deal.item.claims} terms={deal.bargain.offer.terms}/></div>
+}
+
+view Progress(stage: Stage) {
+  done = steps_done(stage) else return
+
+  <ol class="steps" aria-label="Progress">
+    for i, step in ["Agree", "Meet and tick", "Confirm"] key i {
+      <li class.done={i < done} aria-current={if i == done { "step" }}>
+        <span>
+          if i < done { <Icon name={icons.check}/> } else { "{i + 1}" }
+        </span>
+        {step}
+      </li>
+    }
+  </ol>
+}
+
+table steps_done(stage: Stage) -> Int? {
+  :offered       => 0
+  :agreed        => 1
+  :ticked(_)     => 2
+  :settled(_, _) => 3
+  else           => none
 }

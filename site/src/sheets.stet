@@ -1,4 +1,5 @@
-// Terms, set out as on a receipt.
+// Terms and ticks, set out as on a receipt.
+import icons { Icon }
 import ../../share/item { Claim }
 import ../../share/terms { Terms }
 import ./format { dollars }
@@ -16,17 +17,74 @@ pub view TermsSheet(claims: [Claim], terms: Terms) {
         <b>{dollars(terms.deductions[i])}</b>
       </p>
     }
-    <h3>"Walk-away point"</h3>
-    <p class="line">
-      if terms.walk_away_at is some(point) {
-        <span>"No sale if the deductions reach"</span>
-        <b>{dollars(point)}</b>
-      } else {
-        <span>"The sale goes ahead whatever fails"</span>
-        <b>"None"</b>
-      }
-    </p>
+    <WalkAwayLine terms={terms}/>
   </div>
+}
+
+pub view WalkAwayLine(terms: Terms) {
+  <h3>"Walk-away point"</h3>
+  <p class="line">
+    if terms.walk_away_at is some(point) {
+      <span>"No sale if the deductions reach"</span>
+      <b>{dollars(point)}</b>
+    } else {
+      <span>"The sale goes ahead whatever fails"</span>
+      <b>"None"</b>
+    }
+  </p>
+}
+
+pub view Receipt(claims: [Claim], terms: Terms, held: [Bool], is_final: Bool) {
+  <div class="sheet">
+    <AgreedPrice terms={terms}/>
+    <h3>"What was found"</h3>
+    for i, stated in claims key i {
+      <p class="line finding" class.failed={not held[i]}>
+        <Icon name={if held[i] { icons.circle_check } else { icons.circle_x }}/>
+        <span>{stated.text}</span>
+        <b>
+          if held[i] { "Held" } else { "Failed: −{dollars(terms.deductions[i])}" }
+        </b>
+      </p>
+    }
+    <Totals terms={terms} held={held} is_final={is_final}/>
+  </div>
+}
+
+pub view AgreedPrice(terms: Terms) {
+  <p class="line">
+    <Icon name={icons.lock}/><span>"Agreed price"</span><b>{dollars(terms.price)}</b>
+  </p>
+}
+
+pub view Totals(terms: Terms, held: [Bool], is_final: Bool) {
+  deducted = terms.deducted(held)
+
+  <h3>"What it comes to"</h3>
+  <p class="line"><span>"Deductions"</span><b>{dollars(deducted)}</b></p>
+  if terms.walk_away_at is some(point) {
+    <p class="line muted"><span>"Walk-away point"</span><b>{dollars(point)}</b></p>
+  }
+  <p
+    class="line total outcome"
+    class.final={is_final}
+    class.no-sale={terms.is_walk_away(deducted)}
+    role="status"
+  >
+    match terms.outcome(held) {
+      :walk_away => {
+        <span>"Walk-away point reached"</span>
+        <b>"No sale"</b>
+      }
+      :sale(price) => {
+        <span>
+          if is_final { "Final price" } else { "Price, once confirmed" }
+          if deducted > terms.price { <small>"It never drops below zero."</small> }
+        </span>
+        <b>{dollars(price)}</b>
+      }
+    }
+  </p>
 }
 
 pub view DealBreaker() {

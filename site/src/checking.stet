@@ -1,0 +1,164 @@
+// A deal at the meeting: one side ticks which claims held, and the other confirms.
+import calls { Seen }
+import icons { Icon }
+import widgets/dialog
+import ../../share/bargain { Inspection }
+import ../../share/terms { Outcome, Ticks }
+import ../../src/deal_pages { MyDeal }
+import ../../src/deals
+import ./format { dollars }
+import ./sheets { AgreedPrice, DealBreaker, Receipt, Totals, WalkAwayLine }
+
+pub view Checking(deal: MyDeal) {
+  var is_correcting = false
+
+  if deal.bargain.stage is :ticked(inspection) and not @is_correcting {
+    <SentTicks deal={deal} inspection={inspection} on.correct={@is_correcting = true}/>
+  } else {
+    <Checklist deal={deal} on.close={@is_correcting = false}/>
+  }
+}
+
+view Checklist(deal: MyDeal, on.close) {
+  live terms = deal.bargain.offer.terms
+  live decision = calls.deciding_on(deal.bargain)
+  var answers = first_answers(deal)
+  live held: Ticks? = if @answers.has(none) {
+    none
+  } else {
+    Ticks.of(@answers.map(it => it == true))
+  }
+
+  <hgroup>
+    <h2>"The agreed terms"</h2>
+    <p>
+      "These are locked. When you meet, one of you ticks which claims held, and the other confirms."
+    </p>
+  </hgroup>
+  <div class="sheet">
+    <AgreedPrice terms={@terms}/>
+    <h3>"Did it hold?"</h3>
+    for i, stated in deal.item.claims key i {
+      <div class="line question">
+        <span>
+          {stated.text}
+          if @terms.is_walk_away(@terms.deductions[i]) { <DealBreaker/> }
+          <small>"{dollars(@terms.deductions[i])} off if it's false"</small>
+        </span>
+        <Answer about={stated.text} answer={edit @answers[i]}/>
+      </div>
+    }
+    if @held is some(ticks) {
+      <Totals terms={@terms} held={ticks} is_final={false}/>
+    } else {
+      <WalkAwayLine terms={@terms}/>
+    }
+  </div>
+  <div class="row actions">
+    <button
+      class="primary"
+      disabled={@held is none}
+      on.click={
+        await Server.deals.tick(deal.id, @decision.seen, @held else return)
+        on.close()
+      }
+    >
+      "Send ticks to confirm"
+    </button>
+    if deal.bargain.stage is :agreed {
+      <CallOffButton deal={deal}/>
+    } else {
+      <button on.click={on.close()}>"Cancel"</button>
+    }
+  </div>
+}
+
+// No claim starts out answered, so that none is passed or failed by oversight.
+fn first_answers(deal: MyDeal) -> List<Bool?> {
+  if deal.bargain.stage is :ticked(inspection) { return inspection.held.map(it => some(it)) }
+  List.filled(deal.item.claims.size, none)
+}
+
+view Answer(about: Str, edit answer: Bool?) {
+  <div class="answer">
+    <button
+      class="yes"
+      aria-label="Held: {about}"
+      aria-pressed={@answer == true}
+      on.click={@answer = true}
+    >
+      <Icon name={icons.check}/>"Held"
+    </button>
+    <button
+      class="no"
+      aria-label="Failed: {about}"
+      aria-pressed={@answer == false}
+      on.click={@answer = false}
+    >
+      <Icon name={icons.x}/>"Failed"
+    </button>
+  </div>
+}
+
+view SentTicks(deal: MyDeal, inspection: Inspection, on.correct) {
+  live is_mine = inspection.by == deal.my_side
+  live terms = deal.bargain.offer.terms
+
+  <hgroup>
+    if @is_mine {
+      <h2>"Your ticks"</h2>
+      <p>"Nothing is final until {deal.other_name} confirms them."</p>
+    } else {
+      <h2>"{deal.other_name}'s ticks"</h2>
+      <p>"Confirm these only if they're what you found too."</p>
+    }
+  </hgroup>
+  <Receipt claims={deal.item.claims} terms={@terms} held={inspection.held} is_final={false}/>
+  <div class="row actions">
+    if not @is_mine {
+      <ConfirmButton deal={deal} outcome={@terms.outcome(inspection.held)}/>
+    }
+    <button on.click={on.correct()}>"Tick differently"</button>
+    <CallOffButton deal={deal}/>
+  </div>
+}
+
+// If the ticks are replaced while this is on the screen, the next press is stopped and explained.
+view ConfirmButton(deal: MyDeal, outcome: Outcome) {
+  live decision = calls.deciding_on(deal.bargain)
+  live question: Text = match outcome {
+    :sale(price) => "Settle at {dollars(price)}?"
+    :walk_away => "Confirm that there's no sale?"
+  }
+
+  <button
+    class="primary"
+    on.click={
+      if await dialog.confirm(@question, detail: "This can't be undone.", accept: "Confirm") {
+        await Server.deals.confirm(deal.id, @decision.seen)
+      }
+    }
+  >
+    "Confirm these ticks"
+  </button>
+}
+
+view CallOffButton(deal: MyDeal) {
+  <button
+    class="ghost end"
+    on.click={
+      seen = Seen.of(deal.bargain)
+      detail = "There will be no sale, and other buyers can make offers again."
+      if await dialog.confirm(
+        "Call off this deal?",
+        detail: detail,
+        accept: "Call it off",
+        is_destructive: true,
+      ) {
+        await Server.deals.end(deal.id, seen)
+      }
+    }
+  >
+    "Call off"
+  </button>
+}
