@@ -24,5 +24,13 @@ The brief leaves these open. Each says what the app does until the owner decides
 - Terms can't change after acceptance.
 - A deal is about the claims that the buyer saw when they first offered, whatever happens to the listing later.
 - Nobody confirms their own ticks, and a confirmation counts only for the exact ticks that the person saw.
-- A finished deal never changes, and no deal is ever deleted.
+- A finished deal never changes, and no deal is ever deleted. Nor is a deal's history ever rewritten.
 - An item is never promised or sold to two buyers at once.
+
+## Other rules that a user would notice
+- A listing makes from 1 to 12 claims. An offer needs a deduction for each, which may be $0.
+- A buyer has one unfinished deal on a listing at a time.
+- Before acceptance, either side can replace the offer on the table, even their own.
+- Accepting an offer reserves the item and takes it off the board. Other offers on it can't be accepted or countered until that deal is called off or walked away from, which puts the item back.
+- Either side can set or change the meeting's place and time, from acceptance until the deal is over. The time can't be in the past. Ticks needn't wait for it.
+- Messages can be sent even after a deal is over. A deal shows its latest 500 moves and messages.

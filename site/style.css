@@ -16,6 +16,13 @@ main { overflow-wrap: anywhere }
 .brand { font: 700 1.25rem var(--font-heading); white-space: nowrap }
 .account { text-decoration: none }
 
+/* A wide column and a narrow one, which stack on a phone */
+.halves { display: grid; grid-template-columns: minmax(0, 3fr) minmax(0, 2fr); align-items: start; gap: 2rem }
+
+@media (max-width: 48rem) {
+  .halves { grid-template-columns: minmax(0, 1fr); gap: 1.25rem }
+}
+
 /* Signing in */
 .sign-in { width: 100%; max-width: 24rem; margin-inline: auto }
 .signed-out { visibility: hidden }

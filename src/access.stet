@@ -4,7 +4,7 @@ import calls
 import server/backend { User }
 import server/private_rows
 import ../share/bargain { Side }
-import ./state { Deal, deal_owner, Listing, State }
+import ./state { Deal, deal_owner, Event, Listing, State }
 
 // ## Listings
 
@@ -42,6 +42,16 @@ pub fn find_deal(db: State, user: User, id: Str) -> Deal? {
 
 pub fn deal(db: State, user: User, id: Str) -> Deal {
   find_deal(db, user, id) else fail calls.not_found("That isn't one of your deals.")
+}
+
+// Gives up to `count` of a deal's latest events, oldest first.
+pub fn latest_events(db: State, user: User, id: Str, count: Size) -> List<Event> {
+  claim if find_deal(db, user, id) is none { result.is_empty() }
+
+  if find_deal(db, user, id) is none { return [] }
+  reader = private_rows.read_as(deal_owner)
+  newest_first = db.events.all().under(id).reversed().limit(count).values()
+  newest_first.reversed().filter_map(stored => stored.read(reader).map(it => copy it))
 }
 
 pub fn side(user: User, own_deal: Deal) -> Side {

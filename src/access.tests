@@ -2,6 +2,7 @@ import calls { Seen }
 import server/access_test { Customer }
 import server/scenarios { TestClient, anonymous }
 import server/two_worlds
+import ../share/acts { Meeting }
 import ../share/item { Item }
 import ../share/terms { bike_terms }
 import ./account { joined, signed_in }
@@ -10,6 +11,7 @@ import ./listings { bicycle }
 import ./main { play }
 import ./moves { dearer_terms }
 import ./people { invited }
+import ./history
 
 // This fails if a user can see or change what's another's, or use what's only for staff. It finds
 // each export by itself, and the list has what the app is meant to share.
@@ -87,6 +89,8 @@ fn make_every_move(seller: TestClient, buyer: TestClient, name: Str) {
   id = buyer.send(offering)
   seller.send(Server.deals.counter(id, seen_by(seller, id), dearer_terms()))
   buyer.send(Server.deals.accept(id, seen_by(buyer, id)))
+  meeting = Meeting { place: "{name}'s porch", at: Clock.now() + 48h }
+  seller.send(Server.history.plan(id, Seen.of(none), meeting))
   buyer.send(Server.deals.tick(id, seen_by(buyer, id), [false, false, false]))
   seller.send(Server.deals.confirm(id, seen_by(seller, id)))
   _ = buyer.send(offering)

@@ -1,10 +1,13 @@
 // What a buyer or a seller reads about their deals.
 import server/backend { User }
 import ../share/bargain { Bargain, Side }
+import ../share/acts { Act, Meeting }
 import ../share/item { Availability, Item }
 import ./access
 import ./account
 import ./state { Deal, State }
+
+pub data HistoryLine { key number: Int, is_mine: Bool, at: Moment, act: Act }
 
 // A deal as one of its sides sees it.
 pub data MyDeal {
@@ -16,7 +19,11 @@ pub data MyDeal {
   other_name: Text,
   availability: Availability,
   is_listing_edited: Bool,
+  meeting: Meeting?,
+  history: List<HistoryLine>,
 }
+
+const max_events_shown = 500
 
 export query one(user: User, db: State, id: Text) -> MyDeal {
   shown(db, user, id, access.deal(db, user, id))
@@ -33,5 +40,12 @@ fn shown(db: State, user: User, id: Str, deal: Deal) -> MyDeal {
     other_name: account.name_of(db, deal.id_of(my_side.other())),
     availability: db.availability(deal.listing_id),
     is_listing_edited: db.listings.get(deal.listing_id)?.item != deal.item,
+    meeting: deal.meeting,
+    history: access.latest_events(db, user, id, max_events_shown).map(it => HistoryLine {
+      number: it.number,
+      is_mine: it.by == my_side,
+      at: it.at,
+      act: it.act,
+    }),
   }
 }

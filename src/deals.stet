@@ -4,10 +4,12 @@ import calls { Seen }
 import server/backend { Tx, User }
 import server/private_rows { Private }
 import ../share/bargain { Bargain, Offer }
+import ../share/acts { Move }
 import ../share/item { Item }
 import ../share/terms { Terms, Ticks }
 import ./access
-import ./moves { Move }
+import ./history
+import ./moves
 import ./state { Deal, deal_owner, State }
 
 export query item_to_buy(user: User, db: State, listing_id: Text) -> Item {
@@ -44,14 +46,22 @@ export mutation offer(
 
   id = tx.new_id()
   db.deals.insert(id, Private(deal_owner, deal))
+  history.record(user, edit db, edit tx, id, :moved(:offer(terms)))
   id
 }
 
-export mutation counter(user: User, edit db: State, id: Text, seen: Seen<Bargain>, terms: Terms) {
-  make_move(user, edit db, id, seen, :offer(terms))
+export mutation counter(
+  user: User,
+  edit db: State,
+  edit tx: Tx,
+  id: Text,
+  seen: Seen<Bargain>,
+  terms: Terms,
+) {
+  make_move(user, edit db, edit tx, id, seen, :offer(terms))
 }
 
-export mutation accept(user: User, edit db: State, id: Text, seen: Seen<Bargain>) {
+export mutation accept(user: User, edit db: State, edit tx: Tx, id: Text, seen: Seen<Bargain>) {
   // The terms that are agreed are the ones that this person saw.
   claim if succeeds {
     access.find_deal(db, user, id) is some(deal)
@@ -59,14 +69,21 @@ export mutation accept(user: User, edit db: State, id: Text, seen: Seen<Bargain>
       and deal.bargain.offer == seen.value.offer
   }
 
-  make_move(user, edit db, id, seen, :accept)
+  make_move(user, edit db, edit tx, id, seen, :accept)
 }
 
-export mutation tick(user: User, edit db: State, id: Text, seen: Seen<Bargain>, held: Ticks) {
-  make_move(user, edit db, id, seen, :tick(held))
+export mutation tick(
+  user: User,
+  edit db: State,
+  edit tx: Tx,
+  id: Text,
+  seen: Seen<Bargain>,
+  held: Ticks,
+) {
+  make_move(user, edit db, edit tx, id, seen, :tick(held))
 }
 
-export mutation confirm(user: User, edit db: State, id: Text, seen: Seen<Bargain>) {
+export mutation confirm(user: User, edit db: State, edit tx: Tx, id: Text, seen: Seen<Bargain>) {
   // The ticks that the deal is settled on are the ones that this person saw.
   claim if succeeds {
     access.find_deal(db, user, id) is some(deal)
@@ -74,15 +91,15 @@ export mutation confirm(user: User, edit db: State, id: Text, seen: Seen<Bargain
       and seen.value.stage == :ticked(inspection)
   }
 
-  make_move(user, edit db, id, seen, :confirm)
+  make_move(user, edit db, edit tx, id, seen, :confirm)
 }
 
 // Withdraws or declines an offer, or calls off a deal that was accepted.
-export mutation end(user: User, edit db: State, id: Text, seen: Seen<Bargain>) {
-  make_move(user, edit db, id, seen, :end)
+export mutation end(user: User, edit db: State, edit tx: Tx, id: Text, seen: Seen<Bargain>) {
+  make_move(user, edit db, edit tx, id, seen, :end)
 }
 
-fn make_move(user: User, edit db: State, id: Str, seen: Seen<Bargain>, move: Move) {
+fn make_move(user: User, edit db: State, edit tx: Tx, id: Str, seen: Seen<Bargain>, move: Move) {
   deal = access.deal(db, user, id)
   seen.check_unchanged(
     deal.bargain,
@@ -92,6 +109,7 @@ fn make_move(user: User, edit db: State, id: Str, seen: Seen<Bargain>, move: Mov
 
   next = moves.apply(deal.bargain, access.side(user, deal), move)
   db.deals.put(id, Private(deal_owner, Deal { ..deal, bargain: next }))
+  history.record(user, edit db, edit tx, id, :moved(move))
 }
 
 fn check_for_sale(db: State, listing_id: Str) {

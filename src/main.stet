@@ -17,8 +17,13 @@ import ./people
 import ./routes
 import ./state { database }
 
-// Nothing else can look inside a saved deal. This doesn't cover a copy of what's in one.
-claim never uses private_rows.read_as except [access.find_deal, state.State.rules]
+// Nothing else can look inside a saved deal or its history. This doesn't cover a copy of what's in
+// one.
+claim never uses private_rows.read_as except [
+  access.find_deal,
+  access.latest_events,
+  state.State.rules,
+]
 
 fn main() {
   system.private_file_modes()  // so that this machine's other users can't read what it saves

@@ -1,9 +1,8 @@
 // What each side may do to a bargain, and when.
 import calls
 import ../share/bargain { Bargain, Inspection, Offer, Side, Stage }
+import ../share/acts { Move }
 import ../share/terms { Terms, Ticks }
-
-pub type Move = offer(terms: Terms) | accept | tick(held: Ticks) | confirm | end
 
 // Gives the bargain that follows a move, or fails with the reason that it can't be made.
 pub fn apply(current: Bargain, side: Side, move: Move) -> Bargain {

@@ -6,6 +6,7 @@ import ./account_mail
 import ./board
 import ./deal_pages
 import ./deals
+import ./history
 import ./listings
 import ./people
 import ./reset
@@ -24,6 +25,7 @@ pub fn add(edit router: backend.Router) {
   board.add_routes(edit router)
   deal_pages.add_routes(edit router)
   deals.add_routes(edit router)
+  history.add_routes(edit router)
   listings.add_routes(edit router)
   people.add_routes(edit router)
   reset.add_routes(edit router)

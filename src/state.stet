@@ -5,6 +5,7 @@ import server/private_rows { Private, Reader }
 import server/saved_state
 import server/store
 import ../share/bargain { Bargain, Side }
+import ../share/acts { Act, Meeting }
 import ../share/item { Availability, Item }
 import ./deal_rules { Step }
 import ./roles { Role }
@@ -17,15 +18,24 @@ pub data Listing { seller_id: Text, item: Item, listed_at: Moment }
 
 // One buyer's dealings over one listing. `item` is the listing as they saw it when they first
 // offered.
-pub data Deal { listing_id: Text, buyer_id: Text, seller_id: Text, item: Item, bargain: Bargain }
-  where buyer_id != seller_id and bargain.offer.terms.deductions.size == item.claims.size
+pub data Deal {
+  listing_id: Text,
+  buyer_id: Text,
+  seller_id: Text,
+  item: Item,
+  bargain: Bargain,
+  meeting: Meeting? = none,
+} where buyer_id != seller_id and bargain.offer.terms.deductions.size == item.claims.size
 
 pub fn Deal.id_of(self, side: Side) -> Text {
   if side is :buyer { @buyer_id } else { @seller_id }
 }
 
-// A private row has one owner, but a deal has two sides. So all deals share this made-up owner, and
-// access.stet decides who may look inside each.
+// A deal's events are numbered from 0.
+pub data Event { number: Int, by: Side, at: Moment, act: Act }
+
+// A private row has one owner, but a deal has two sides. So deals and their events share this
+// made-up owner, and access.stet decides who may look inside each.
 pub const deal_owner = "deals"
 
 pub data DealIndexes {
@@ -55,6 +65,7 @@ pub type State {
   pub names: store.Table<Text, UserName> = store.Table(),
   pub listings: store.Table<Text, Listing> = store.Table(),  // by id
   pub deals: store.Table<Text, Private<Deal>, store.InMemory, DealIndexes> = store.Table(),
+  pub events: store.Table<(Text, Int), Private<Event>> = store.Table(),  // by deal and number
 }
 
 pub State is store.Tables
@@ -87,7 +98,7 @@ pub State is saved_state.Stored {
   // nothing is saved. To add a rule, copy one of these, and test it in state.tests.
   fn rules(before: State, after: State, edit tx: saved_state.Tx) {
     // A new table won't compile until it's listed here. Give it a rule, or write `name: _`.
-    State { names, listings, deals } = after
+    State { names, listings, deals, events } = after
 
     only_own_name = names.all_changes(before.names, (member_id, _, _) => member_id == tx.user_id)
     tx.guard_rule(
@@ -100,6 +111,10 @@ pub State is saved_state.Stored {
     })
 
     tx.guard_rule("only its seller can add or edit a listing", only_own_listings)
+
+    is_history_kept = events.all_old_rows(before.events, _ => false)
+    kept_history = tx.keeps_rule("a deal's history is never rewritten", is_history_kept)
+    proved require kept_history
 
     reader = private_rows.read_as(deal_owner)
     begins_as_offer = deals.all_changes(before.deals, (_, earlier, later) => {

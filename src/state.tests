@@ -6,11 +6,16 @@ pub fn listing_by(seller_id: Str) -> Listing {
   Listing { seller_id, item: bicycle(), listed_at: Moment.epoch() }
 }
 
+fn message(text: Str) -> Private<Event> {
+  Private(deal_owner, Event { number: 0, by: :seller, at: Moment.epoch(), act: :said(text) })
+}
+
 // Returns whether the rules let `user_id` make this edit, starting from a State in which Ann has
-// one listing.
+// one listing and one message.
 fn is_allowed(user_id: Str, role: Int = 0, make_edit: fn(edit State)) -> Bool {
   var before = State {}
   before.listings.insert("bike", listing_by("ann"))
+  before.events.insert(("deal", 0), message("Hello"))
   var after = copy before, tx = saved_state.fake_tx(user_id, Moment.epoch(), role)
   make_edit(edit after)
   saved_state.run_rules(before, after, edit tx)
@@ -28,4 +33,10 @@ test "only its seller can add or edit a listing" {
   expect is_allowed("ann", current => current.listings.put(id, listing_by("ann")))
   expect not is_allowed("bo", current => current.listings.put("another", listing_by("ann")))
   expect not is_allowed("bo", current => current.listings.put("bike", listing_by("bo")))
+}
+
+test "a deal's history is never rewritten" {
+  expect is_allowed("ann", current => current.events.put(("deal", 1), message("Bye")))
+  expect not is_allowed("ann", current => current.events.put(("deal", 0), message("Bye")))
+  expect not is_allowed("ann", current => current.events.remove(("deal", 0)))
 }

@@ -4,6 +4,7 @@ import ../../share/bargain { Inspection, Side, Stage }
 import ../../share/terms { Outcome }
 import ../../src/deal_pages { MyDeal }
 import ./checking { Checking }
+import ./conversation { Conversation, MeetingCard }
 import ./format { dollars }
 import ./layout { Layout }
 import ./negotiation { Negotiation }
@@ -25,7 +26,13 @@ view DealScreen(id: Text) at "/deals/{id}" in Layout {
       </hgroup>
       <Progress stage={@deal.bargain.stage}/>
     </header>
-    <CurrentStage key={@deal.id} deal={@deal}/>
+    <div class="halves">
+      <CurrentStage key={@deal.id} deal={@deal}/>
+      <aside class="stack">
+        if @deal.bargain.stage.is_meeting() { <MeetingCard deal={@deal}/> }
+        <Conversation deal={@deal}/>
+      </aside>
+    </div>
   </main>
 }
 

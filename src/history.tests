@@ -1,0 +1,71 @@
+import test_tabs { css, open_blank_tab }
+import time
+import server/scenarios { wait }
+import ./account { joined, sign_in_by_form }
+import ./deal_pages { tabs_of }
+import ./deals { agreed_sale, offer_on, offered_sale }
+import ./main { play }
+
+with scenarios
+
+fn tomorrow_at(place: Str) -> Meeting { Meeting { place, at: Clock.now() + 24h } }
+
+test "each side reads their own deal's moves and messages, in order" with test_tabs {
+  play(() => {
+    sale = offered_sale()
+    other_deal = offer_on(joined("cy"), sale.listing_id)
+    sale.ann.send(Server.history.say(other_deal, "This is for Cy."))
+    sale.ann.send(Server.deals.accept(sale.id, sale.seen()))
+    (ann, bo) = tabs_of(sale)
+    bo.type("Message", "I'm outside")
+    bo.click("Send")
+    sale.settle([true, false, true])
+    wait(1s)
+    expect ann.texts(css(".history p")) == [
+      "bo proposed $180, less up to $84.50",
+      "You accepted the terms",
+      "bo: I'm outside",
+      "bo ticked 2 of 3 as held",
+      "You confirmed the ticks",
+    ]
+  })
+}
+
+test "a meeting can't be in the past, and goes by the person's own clock" with test_tabs {
+  play(() => {
+    (sale, bo) = (agreed_sale(), open_blank_tab())
+    bo.set_time_zone("Europe/Berlin")
+    bo.visit("/deals/{sale.id}")
+    sign_in_by_form(bo, "bo", "a-password")
+    bo.type("Where", "The library steps")
+    bo.type("When", "2027-02-28T15:00")
+    bo.click("Set the meeting")
+    expect bo.is_visible("That time has already passed.")
+
+    bo.type("When", "2027-03-06T15:00")
+    bo.click("Set the meeting")
+    expect bo.texts(css(".plan li")) == ["Saturday, March 6, 2027 at 3:00 PM", "The library steps"]
+    expect sale.ann.send(Server.deal_pages.one(sale.id)).meeting?.at
+      == time.parse("2027-03-06T14:00:00Z")
+  })
+}
+
+test "a plan isn't replaced by someone who hasn't seen it" {
+  play(() => {
+    sale = agreed_sale()
+    sale.ann.send(Server.history.plan(sale.id, Seen.of(none), tomorrow_at("Mine")))
+    expect sale.bo.send(
+      Server.history.plan(sale.id, Seen.of(none), tomorrow_at("No, mine"))
+    ) fails e and e.code == "changed_elsewhere"
+  })
+}
+
+test "there's no meeting before acceptance, and a stranger can neither plan nor write" {
+  play(() => {
+    (sale, cy) = (offered_sale(), joined("cy"))
+    planning = Server.history.plan(sale.id, Seen.of(none), tomorrow_at("The park"))
+    expect sale.bo.send(planning) fails e and e.message.contains("only plan a meeting")
+    expect cy.send(planning) fails e and e.kind is :not_found
+    expect cy.send(Server.history.say(sale.id, "Hi")) fails e and e.kind is :not_found
+  })
+}
