@@ -34,3 +34,5 @@ The brief leaves these open. Each says what the app does until the owner decides
 - Accepting an offer reserves the item and takes it off the board. Other offers on it can't be accepted or countered until that deal is called off or walked away from, which puts the item back.
 - Either side can set or change the meeting's place and time, from acceptance until the deal is over. The time can't be in the past. Ticks needn't wait for it.
 - Messages can be sent even after a deal is over. A deal shows its latest 500 moves and messages.
+- A listing can't be edited or withdrawn while it's reserved, or once it's sold. Listings are never deleted.
+- While a listing is withdrawn or taken down, others can't read it, and its offers wait. A deal that was already accepted goes on.

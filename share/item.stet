@@ -44,4 +44,6 @@ pub table Availability | label: Str {
   for_sale             | "For sale"
   reserved             | "Reserved"
   sold                 | "Sold"
+  withdrawn            | "Withdrawn"
+  taken_down           | "Taken down by staff"
 }

@@ -4,24 +4,44 @@ import calls
 import server/backend { User }
 import server/private_rows
 import ../share/bargain { Side }
+import ./roles { Role }
 import ./state { Deal, deal_owner, Event, Listing, State }
 
 // ## Listings
 
 pub fn is_seller(user: User?, saved: Listing) -> Bool { user?.id == saved.seller_id }
 
-pub fn listing(db: State, id: Str) -> Listing {
-  db.listings.get(id) else fail calls.not_found("That listing isn't on the board.")
+pub fn is_staff(user: User?) -> Bool { user is some(member) and member.role >= Role.staff.rank() }
+
+// A listing that's off the board is only for its seller, and for staff if they took it down.
+pub fn listing(db: State, user: User?, id: Str) -> Listing {
+  if db.listings.get(id) is some(saved) {
+    is_public = not saved.is_withdrawn and not saved.is_taken_down
+    if is_public or is_seller(user, saved) or (saved.is_taken_down and is_staff(user)) {
+      return saved
+    }
+  }
+
+  fail calls.not_found("That listing isn't on the board.")
 }
 
 pub fn own_listing(db: State, user: User, id: Str) -> Listing {
-  saved = listing(db, id)
+  saved = listing(db, user, id)
   if saved.seller_id != user.id { fail calls.forbidden("That isn't your listing.") }
   saved
 }
 
+pub fn listing_to_edit(db: State, user: User, id: Str) -> Listing {
+  saved = own_listing(db, user, id)
+  if db.is_held(id) {
+    fail calls.invalid("You've accepted an offer on this, so the listing can't change.")
+  }
+
+  saved
+}
+
 pub fn listing_to_buy(db: State, user: User, id: Str) -> Listing {
-  saved = listing(db, id)
+  saved = listing(db, user, id)
   if saved.seller_id == user.id {
     fail calls.forbidden("You can't make an offer on your own listing.")
   }

@@ -44,14 +44,21 @@ fn mentions(item: Item, words: Str) -> Bool {
   words.words().all(word => text_search.contains(text, word))
 }
 
-pub data ListingPage { card: Card, seller: Text, is_mine: Bool, my_deal_id: Text? }
+pub data ListingPage {
+  card: Card,
+  seller: Text,
+  is_mine: Bool,
+  may_moderate: Bool,
+  my_deal_id: Text?,
+}
 
 export query listing(user: User?, db: State, id: Text) -> ListingPage by anyone {
-  saved = access.listing(db, id)
+  saved = access.listing(db, user, id)
   ListingPage {
     card: card(db, id, saved),
     seller: account.name_of(db, saved.seller_id),
     is_mine: access.is_seller(user, saved),
+    may_moderate: access.is_staff(user),
     my_deal_id: if user is some(buyer) { access.unfinished_deal_id(db, buyer, id) } else { none },
   }
 }

@@ -116,6 +116,7 @@ fn check_for_sale(db: State, listing_id: Str) {
   match db.availability(listing_id) {
     :for_sale => {}
     :reserved => fail calls.invalid("This is promised to another buyer for now.")
+    :withdrawn | :taken_down => fail calls.invalid("This has been taken off the board.")
     :sold => fail calls.invalid("This has been sold.")
   }
 }

@@ -1,6 +1,6 @@
-// What a seller does with their own listings.
+// Adding and changing listings.
 import calls { Edit }
-import server/backend { Tx, User }
+import server/backend { Staff, Tx, User }
 import ../share/item { Item }
 import ./access
 import ./state { Listing, State }
@@ -16,8 +16,18 @@ export query own_item(user: User, db: State, id: Text) -> Item {
 }
 
 export mutation update(user: User, edit db: State, id: Text, change: Edit<Item>) -> Item {
-  saved = access.own_listing(db, user, id)
+  saved = access.listing_to_edit(db, user, id)
   edited = change.over(saved.item)
   db.listings.put(id, Listing { ..saved, item: edited })
   edited
+}
+
+export mutation set_withdrawn(user: User, edit db: State, id: Text, is_withdrawn: Bool) {
+  db.listings.put(id, Listing { ..access.listing_to_edit(db, user, id), is_withdrawn })
+}
+
+// A deal that has already been accepted goes on.
+export mutation set_taken_down(_: Staff, edit db: State, id: Text, is_taken_down: Bool) {
+  saved = db.listings.get(id) else fail calls.not_found("There's no such listing.")
+  db.listings.put(id, Listing { ..saved, is_taken_down })
 }

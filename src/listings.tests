@@ -1,8 +1,9 @@
 import test_tabs { css, open_tab }
 import server/scenarios { anonymous, kill, start }
 import ../share/item { Claim }
-import ./account { joined }
+import ./account { joined, signed_in }
 import ./board
+import ./deals { agreed_sale, offer_on, offered_sale }
 import ./main { play }
 
 pub fn bicycle() -> Item {
@@ -83,5 +84,51 @@ test "a seller takes back a claim" with scenarios, test_tabs {
     tab.click("Remove claim 2")
     tab.click("Save")
     expect tab.texts(css(".claims li")) == ["The brakes work", "The bell rings"]
+  })
+}
+
+test "a withdrawn listing is hidden, and its offers wait until it's back"
+    with scenarios, test_tabs {
+  play(() => {
+    sale = offered_sale()
+    tab = sale.ann.open_tab("/listings/{sale.listing_id}")
+    tab.click("Take it off the board")
+    expect anonymous().send(Server.board.browse("", none, none)).cards.is_empty()
+    expect sale.bo.send(Server.board.listing(sale.listing_id)) fails e and e.kind is :not_found
+    expect offer_on(joined("cy"), sale.listing_id) fails e and e.kind is :not_found
+    accepting = Server.deals.accept(sale.id, sale.seen())
+    expect sale.ann.send(accepting) fails e and e.message == "This has been taken off the board."
+
+    tab.click("Put it back on the board")
+    sale.ann.send(accepting)
+  })
+}
+
+test "a reserved listing can't be edited or withdrawn" with scenarios {
+  play(() => {
+    sale = agreed_sale()
+    reason = "You've accepted an offer on this, so the listing can't change."
+    renamed = Edit.of(bicycle(), Item { ..bicycle(), title: "Bike" })
+    expect sale.ann.send(Server.listings.update(sale.listing_id, renamed)) fails e
+      and e.message == reason
+    expect sale.ann.send(Server.listings.set_withdrawn(sale.listing_id, true)) fails e
+      and e.message == reason
+  })
+}
+
+test "what staff take down stays down until they restore it" with scenarios, test_tabs {
+  play(() => {
+    ann = joined("ann")
+    id = ann.send(Server.listings.add(bicycle()))
+    office = signed_in("admin").open_tab("/listings/{id}")
+    office.click("Take down")
+    expect ann.send(Server.listings.set_taken_down(id, false)) fails e and e.kind is :forbidden
+    ann.send(Server.listings.set_withdrawn(id, false))
+    expect anonymous().send(Server.board.listing(id)) fails e and e.kind is :not_found
+    expect anonymous().send(Server.board.browse("", none, none)).cards.is_empty()
+    expect ann.open_tab("/listings/{id}").is_visible("Taken down by staff")
+
+    office.click("Restore")
+    expect anonymous().send(Server.board.browse("", none, none)).cards.size == 1
   })
 }

@@ -14,7 +14,14 @@ import ./roles { Role }
 pub type UserName = Text
   where not it.is_blank() and it.char_count() <= 100, "Enter a name of up to 100 characters."
 
-pub data Listing { seller_id: Text, item: Item, listed_at: Moment }
+// A listing is withdrawn by its seller, and taken down by staff.
+pub data Listing {
+  seller_id: Text,
+  item: Item,
+  listed_at: Moment,
+  is_withdrawn: Bool = false,
+  is_taken_down: Bool = false,
+}
 
 // One buyer's dealings over one listing. `item` is the listing as they saw it when they first
 // offered.
@@ -70,10 +77,17 @@ pub type State {
 
 pub State is store.Tables
 
-// This is worked out from the deals, and isn't saved, so the two can't disagree.
+// Whether it's reserved or sold is worked out from the deals, so the two can't disagree.
 pub fn State.availability(self, listing_id: Str) -> Availability {
+  listing = @listings.get(listing_id) else panic("a listing is never deleted")
+  if listing.is_taken_down { return :taken_down }
   if @deals.count_by(it => it.sale, listing_id) > 0 { return :sold }
-  if @deals.count_by(it => it.holder, listing_id) > 0 { :reserved } else { :for_sale }
+  if @is_held(listing_id) { return :reserved }
+  if listing.is_withdrawn { :withdrawn } else { :for_sale }
+}
+
+pub fn State.is_held(self, listing_id: Str) -> Bool {
+  @deals.count_by(it => it.holder, listing_id) > 0
 }
 
 pub const database = saved_state.Database<State>.new()
@@ -95,9 +109,8 @@ pub State is saved_state.Stored {
   staff_role = Role.staff.rank()  // The lowest rank for an export that takes `Staff`.
 
   // This runs after every change, whichever mutation, job or sign-up made it. If a rule is broken,
-  // nothing is saved. To add a rule, copy one of these, and test it in state.tests.
+  // nothing is saved.
   fn rules(before: State, after: State, edit tx: saved_state.Tx) {
-    // A new table won't compile until it's listed here. Give it a rule, or write `name: _`.
     State { names, listings, deals, events } = after
 
     only_own_name = names.all_changes(before.names, (member_id, _, _) => member_id == tx.user_id)
@@ -106,11 +119,25 @@ pub State is saved_state.Stored {
       only_own_name or tx.role >= Role.staff.rank(),
     )
 
-    only_own_listings = listings.all_changes(before.listings, (_, earlier, later) => {
-      later?.seller_id == tx.user_id and (earlier is none or earlier?.seller_id == tx.user_id)
+    only_own_listings = listings.all_changes(before.listings, (_, old_row, new_row) => {
+      later = new_row else return false
+      earlier = old_row else return later.seller_id == tx.user_id
+      is_own = earlier.seller_id == tx.user_id and later.seller_id == tx.user_id
+      is_own or later == Listing { ..earlier, is_taken_down: later.is_taken_down }
     })
 
-    tx.guard_rule("only its seller can add or edit a listing", only_own_listings)
+    kept_listings = tx.keeps_rule("only its seller can add or edit a listing", only_own_listings)
+    proved require kept_listings
+
+    is_unmoderated = listings.all_changes(before.listings, (_, earlier, later) => {
+      later?.is_taken_down == (earlier?.is_taken_down else false)
+    })
+
+    kept_moderation = tx.keeps_rule(
+      "only staff take down or restore a listing",
+      is_unmoderated or tx.role >= Role.staff.rank(),
+    )
+    proved require kept_moderation
 
     is_history_kept = events.all_old_rows(before.events, _ => false)
     kept_history = tx.keeps_rule("a deal's history is never rewritten", is_history_kept)

@@ -40,3 +40,12 @@ test "a deal's history is never rewritten" {
   expect not is_allowed("ann", current => current.events.put(("deal", 0), message("Bye")))
   expect not is_allowed("ann", current => current.events.remove(("deal", 0)))
 }
+
+test "only staff take down or restore a listing, and that's all that they can do to one" {
+  (taken_down, staff) = (Listing { ..listing_by("ann"), is_taken_down: true }, Role.staff.rank())
+  expect is_allowed("bo", staff, current => current.listings.put("bike", taken_down))
+  expect not is_allowed(each("ann", "bo"), current => current.listings.put("bike", taken_down))
+
+  withdrawn = Listing { ..taken_down, is_withdrawn: true }
+  expect not is_allowed("bo", staff, current => current.listings.put("bike", withdrawn))
+}

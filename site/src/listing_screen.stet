@@ -3,7 +3,8 @@ import avatar { Avatar }
 import icons { Icon }
 import widgets/relative_time { RelativeTime }
 import ../../share/item { Claim }
-import ../../src/board { ListingPage }
+import ../../src/board { Card, ListingPage }
+import ../../src/listings
 import ./format { dollars }
 import ./layout { Layout }
 import ./tiles { Cover }
@@ -35,10 +36,11 @@ view ListingScreen(id: Text) at "/listings/{id}" in Layout {
           <p class="alert warning">{@listing.card.availability.label}</p>
         }
         if @listing.is_mine {
-          <a class="button" href="/listings/{id}/edit">"Edit"</a>
+          <SellerActions card={@listing.card}/>
         } else {
           <BuyerActions listing={@listing}/>
         }
+        if @listing.may_moderate { <StaffActions card={@listing.card}/> }
       </div>
     </div>
   </main>
@@ -66,5 +68,35 @@ view BuyerActions(listing: ListingPage) {
         "You name a price, and what each claim takes off it if it turns out to be false."
       </p>
     }
+  </div>
+}
+
+view SellerActions(card: Card) {
+  if card.availability is :reserved | :sold { return }
+  <div class="row actions">
+    <a class="button" href="/listings/{card.id}/edit"><Icon name={icons.pencil}/>"Edit"</a>
+    if card.availability is :for_sale {
+      <button on.click={await Server.listings.set_withdrawn(card.id, true)}>
+        "Take it off the board"
+      </button>
+    } else if card.availability is :withdrawn {
+      <button class="primary" on.click={await Server.listings.set_withdrawn(card.id, false)}>
+        "Put it back on the board"
+      </button>
+    }
+  </div>
+}
+
+view StaffActions(card: Card) {
+  is_taken_down = card.availability is :taken_down
+
+  <div class="row">
+    <span class="muted">"For staff:"</span>
+    <button
+      class="small"
+      on.click={await Server.listings.set_taken_down(card.id, not is_taken_down)}
+    >
+      if is_taken_down { "Restore" } else { "Take down" }
+    </button>
   </div>
 }

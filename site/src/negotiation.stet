@@ -76,6 +76,9 @@ view Obstacle(deal: MyDeal) {
     :reserved => <p class="alert warning">
       "This is promised to another buyer. The offer can be taken up again if that falls through."
     </p>
+    :withdrawn | :taken_down => <p class="alert warning">
+      "This has been taken off the board. The offer can be taken up again if it comes back."
+    </p>
     :sold => <p class="alert">"This was sold to another buyer."</p>
   }
 }
