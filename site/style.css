@@ -14,6 +14,7 @@ h1 { font-size: 2rem }
 h2 { font-size: 1.3rem }
 main { overflow-wrap: anywhere }
 .brand { font: 700 1.25rem var(--font-heading); white-space: nowrap }
+.count { min-width: 1.5em; padding-inline: .35em; border-radius: 1em; background: var(--tag); color: var(--tag-ink); font-size: .8rem; font-weight: 700; line-height: 1.5; text-align: center }
 .account { text-decoration: none }
 
 /* A wide column and a narrow one, which stack on a phone */

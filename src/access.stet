@@ -64,6 +64,10 @@ pub fn deal(db: State, user: User, id: Str) -> Deal {
   find_deal(db, user, id) else fail calls.not_found("That isn't one of your deals.")
 }
 
+pub fn deal_ids(db: State, user: User) -> List<Text> {
+  db.deals.all_with_key(it => it.member, user.id).keys()
+}
+
 // Gives up to `count` of a deal's latest events, oldest first.
 pub fn latest_events(db: State, user: User, id: Str, count: Size) -> List<Event> {
   claim if find_deal(db, user, id) is none { result.is_empty() }

@@ -4,6 +4,7 @@ import server/http
 import ./account
 import ./account_mail
 import ./board
+import ./deal_lists
 import ./deal_pages
 import ./deals
 import ./history
@@ -23,6 +24,7 @@ pub fn config() -> http.Config {
 pub fn add(edit router: backend.Router) {
   account.add_routes(edit router)
   board.add_routes(edit router)
+  deal_lists.add_routes(edit router)
   deal_pages.add_routes(edit router)
   deals.add_routes(edit router)
   history.add_routes(edit router)

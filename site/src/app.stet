@@ -6,6 +6,7 @@ import ./layout { Layout }
 import ./account_screen
 import ./board_screen
 import ./deal_screen
+import ./deals_screen
 import ./listing_screen
 import ./offer_screen
 import ./people_screen

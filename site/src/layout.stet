@@ -6,11 +6,13 @@ import widgets/dialog
 import widgets/toasts
 import widgets/tooltips
 import ../../src/account
+import ../../src/deal_lists
 import ./sign_in { SignInAgain }
 
 // Goes around every screen.
 pub view Layout(children: view()) {
   live name = await Server.account.signed_in_name()
+  live moves_waiting = await Server.deal_lists.moves_waiting()
 
   task live { await Server.follow_changes() }
 
@@ -21,10 +23,7 @@ pub view Layout(children: view()) {
   <div class="shell" class.signed-out={Server.session_ended}>
     <header>
       <a class="brand" href="/"><Icon name={icons.tag}/>"As Described"</a>
-      <nav>
-        <a href="/" aria-current={current_if("")}><Icon name={icons.layout_grid}/>"Board"</a>
-        <a href="/sell" aria-current={current_if("sell")}><Icon name={icons.plus}/>"Sell"</a>
-      </nav>
+      <Navigation moves_waiting={@moves_waiting}/>
       <AccountLinks name={@name}/>
     </header>
     children()
@@ -35,6 +34,20 @@ pub view Layout(children: view()) {
 
   // The last title wins, and the screen's may be private.
   if Server.session_ended { <title>"Sign in again"</title> }
+}
+
+view Navigation(moves_waiting: Int) {
+  <nav>
+    <a href="/" aria-current={current_if("")}><Icon name={icons.layout_grid}/>"Board"</a>
+    <a href="/deals" aria-current={current_if("deals")}>
+      <Icon name={icons.handshake}/>
+      "Deals"
+      if moves_waiting > 0 {
+        <span class="count" data-tip="Waiting for you">"{moves_waiting}"</span>
+      }
+    </a>
+    <a href="/sell" aria-current={current_if("sell")}><Icon name={icons.plus}/>"Sell"</a>
+  </nav>
 }
 
 // Gives a link's `aria-current`, by the first segment of its path.

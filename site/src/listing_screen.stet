@@ -4,7 +4,9 @@ import icons { Icon }
 import widgets/relative_time { RelativeTime }
 import ../../share/item { Claim }
 import ../../src/board { Card, ListingPage }
+import ../../src/deal_lists
 import ../../src/listings
+import ./deal_tables { OffersTable }
 import ./format { dollars }
 import ./layout { Layout }
 import ./tiles { Cover }
@@ -43,6 +45,7 @@ view ListingScreen(id: Text) at "/listings/{id}" in Layout {
         if @listing.may_moderate { <StaffActions card={@listing.card}/> }
       </div>
     </div>
+    if @listing.is_mine { <Offers listing_id={id}/> }
   </main>
 }
 
@@ -99,4 +102,19 @@ view StaffActions(card: Card) {
       if is_taken_down { "Restore" } else { "Take down" }
     </button>
   </div>
+}
+
+view Offers(listing_id: Str) {
+  live all = Server.deal_lists.mine()
+
+  rows = (@all else return).filter(it => it.listing_id == listing_id)
+
+  <section class="stack">
+    <h2>"Offers"</h2>
+    if rows.is_empty() {
+      <p class="empty">"Nobody has made an offer yet."</p>
+    } else {
+      <OffersTable rows={rows}/>
+    }
+  </section>
 }

@@ -1,0 +1,60 @@
+import test_tabs { BrowserTab, css }
+import server/scenarios { wait }
+import ../share/terms { Terms }
+import ./account { joined }
+import ./deals { offer_on, offered_sale, seen_by }
+import ./listings { bicycle }
+import ./main { play }
+
+with scenarios
+
+fn column(tab: BrowserTab, number: Int) -> List<Text> {
+  tab.texts(css("tbody tr:has(a) > :nth-child({number})"))
+}
+
+fn nav_count(tab: BrowserTab) -> List<Text> { tab.texts(css("nav .count")) }
+
+test "each person's list follows a deal, and counts the moves that wait for them" with test_tabs {
+  play(() => {
+    (sale, rival) = (offered_sale(), joined("cy"))
+    _ = offer_on(rival, sale.listing_id)
+    (ann, bo, cy) =
+      (sale.ann.open_tab("/deals"), sale.bo.open_tab("/deals"), rival.open_tab("/deals"))
+    expect column(ann, 2) == ["cy (buyer)", "bo (buyer)"] and nav_count(ann) == ["2"]
+    expect column(bo, 3) == ["Offer sent"] and nav_count(bo).is_empty()
+
+    sale.ann.send(Server.deals.accept(sale.id, sale.seen()))
+    wait(1s)
+    expect column(ann, 3) == ["Ready to meet", "On hold"] and nav_count(ann).is_empty()
+
+    sale.bo.send(Server.deals.tick(sale.id, sale.seen(), [true, false, true]))
+    wait(1s)
+    expect column(ann, 3) == ["Confirm the ticks", "On hold"] and nav_count(ann) == ["1"]
+    expect column(bo, 3) == ["Ticks sent"] and column(bo, 4) == ["$180"]
+
+    sale.ann.send(Server.deals.confirm(sale.id, sale.seen()))
+    wait(1s)
+    expect bo.is_visible("Offers that you make or get will be here.")
+    for tab in [bo, cy] { tab.click("Finished (1)") }
+    expect column(bo, 3) == ["Bought"] and column(bo, 4) == ["$150"]
+    expect column(cy, 3) == ["Sold to someone else"] and column(cy, 4) == ["No sale"]
+  })
+}
+
+test "a seller compares the offers on one listing, and a buyer doesn't see them" with test_tabs {
+  play(() => {
+    (sale, cy) = (offered_sale(), joined("cy"))
+    _ = offer_on(cy, sale.ann.send(Server.listings.add(bicycle())))
+    id = offer_on(cy, sale.listing_id)
+    cy.send(Server.deals.counter(id, seen_by(cy, id), Terms {
+      price: 195,
+      deductions: [100, 50, 0],
+      walk_away_at: none,
+    }))
+
+    tab = sale.ann.open_tab("/listings/{sale.listing_id}")
+    expect column(tab, 1) == ["cy", "bo"] and column(tab, 3) == ["$195", "$180"]
+    expect column(tab, 4) == ["$150", "$84.50"] and column(tab, 5) == ["None", "$80"]
+    expect sale.bo.open_tab("/listings/{sale.listing_id}").count(css("table")) == 0
+  })
+}
