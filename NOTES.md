@@ -36,3 +36,4 @@ The brief leaves these open. Each says what the app does until the owner decides
 - Messages can be sent even after a deal is over. A deal shows its latest 500 moves and messages.
 - A listing can't be edited or withdrawn while it's reserved, or once it's sold. Listings are never deleted.
 - While a listing is withdrawn or taken down, others can't read it, and its offers wait. A deal that was already accepted goes on.
+- Anyone can see whether a listing is reserved or sold, and at how many of its seller's confirmed meetings every claim held. A deal that was called off doesn't count in that, even if it had ticks.

@@ -74,6 +74,7 @@ fieldset[name=code] { display: contents }
 .tile { position: relative; display: flex; flex-direction: column; margin: 0; overflow: hidden; border: 1px solid var(--border); border-radius: .8rem; background: var(--card) }
 .tile:hover { border-color: var(--primary); box-shadow: 0 6px 18px #0002 }
 .tile > .price-tag { position: absolute; top: .8rem; right: .8rem; rotate: -3deg }
+.ribbon { position: absolute; top: .9rem; left: 0; padding: .25em .8em; background: var(--foreground); color: var(--background); font-size: .8rem; font-weight: 600 }
 .tile-text { display: flex; flex: 1; flex-direction: column; gap: .6rem; padding: 1rem }
 .tile-text > small { margin-top: auto }
 .tile h2 { font-size: 1.15rem }

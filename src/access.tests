@@ -20,7 +20,8 @@ test "each route keeps users apart" with scenarios {
   access_test.run(play, set_up_users, [
     :shared("/_calls/account/join"),
     :shared("/_calls/reset/*"),
-    :shared("/_calls/board/*"),
+    :shared("/_calls/board/browse"),
+    :shared("/_calls/board/listing"),
     :shared("/_calls/deals/item_to_buy"),
     :shared("/_calls/deals/offer"),
   ])

@@ -44,9 +44,29 @@ fn mentions(item: Item, words: Str) -> Bool {
   words.words().all(word => text_search.contains(text, word))
 }
 
+// Gives a member's own listings, newest first, including those that are off the board.
+export query mine(user: User, db: State) -> List<Card> {
+  db.listings
+    .all_with_key(it => it.seller, user.id)
+    .reversed()
+    .map(row => card(db, row.key(), row.value()))
+}
+
+// How many of a seller's meetings were confirmed, and at how many of those every claim held.
+pub data Record { meetings: Int, as_described: Int }
+
+fn record_of(db: State, seller_id: Str) -> Record {
+  as_described = db.deals.count_by(it => it.record, (seller_id, true))
+  Record {
+    meetings: as_described + db.deals.count_by(it => it.record, (seller_id, false)),
+    as_described,
+  }
+}
+
 pub data ListingPage {
   card: Card,
   seller: Text,
+  record: Record,
   is_mine: Bool,
   may_moderate: Bool,
   my_deal_id: Text?,
@@ -57,6 +77,7 @@ export query listing(user: User?, db: State, id: Text) -> ListingPage by anyone 
   ListingPage {
     card: card(db, id, saved),
     seller: account.name_of(db, saved.seller_id),
+    record: record_of(db, saved.seller_id),
     is_mine: access.is_seller(user, saved),
     may_moderate: access.is_staff(user),
     my_deal_id: if user is some(buyer) { access.unfinished_deal_id(db, buyer, id) } else { none },

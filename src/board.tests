@@ -2,6 +2,7 @@ import test_tabs { css, open_tab }
 import server/scenarios
 import ../share/item { Claim }
 import ./account { join_by_form, joined }
+import ./deals { agreed_sale, offer_on }
 import ./listings { bicycle }
 import ./main { play }
 
@@ -53,5 +54,34 @@ test "a visitor joins from an empty board, and signs out again" with scenarios, 
     expect tab.address() == "/"
     tab.click("Sign out")
     expect tab.is_visible("Sign in or join")
+  })
+}
+
+test "a seller's own page has just their listings, and says which are off the board"
+    with scenarios, test_tabs {
+  play(() => {
+    sale = agreed_sale()
+    _ = sale.ann.send(Server.listings.add(cafe_table()))
+    tab = sale.ann.open_tab("/selling")
+    expect tab.texts(css(".tile h2, .ribbon")) == ["Café table", "Reserved", "Blue bicycle"]
+    expect sale.bo.open_tab("/selling").is_visible("You haven't listed anything yet.")
+  })
+}
+
+test "a seller's record counts confirmed meetings, walk-aways too" with scenarios, test_tabs {
+  play(() => {
+    var sale = agreed_sale()
+    tab = open_tab("/listings/{sale.listing_id}")
+    expect tab.is_visible("No confirmed meetings yet")
+    for _ in 0..2 {
+      sale.settle([false, false, true])
+      sale.id = offer_on(sale.bo, sale.listing_id)
+      sale.ann.send(Server.deals.accept(sale.id, sale.seen()))
+    }
+
+    sale.settle([true, true, true])
+    tab.reload()
+    expect tab.is_visible("Every claim held at 1 of 3 meetings")
+    expect tab.is_visible("Sold") and not tab.is_visible("Make an offer")
   })
 }

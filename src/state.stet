@@ -23,6 +23,12 @@ pub data Listing {
   is_taken_down: Bool = false,
 }
 
+pub data ListingIndexes { seller: store.Index<Text> }
+
+pub ListingIndexes is store.Indexes<Text, Listing> {
+  fn add_keys(edit self, _id: Text, listing: Listing) { @seller.add(listing.seller_id) }
+}
+
 // One buyer's dealings over one listing. `item` is the listing as they saw it when they first
 // offered.
 pub data Deal {
@@ -53,6 +59,8 @@ pub data DealIndexes {
   sale: store.Index<Text>,
   // By listing and buyer. There can only be one of these too.
   unfinished: store.Index<(Text, Text)>,
+  // Confirmed deals, by their seller and whether every claim held.
+  record: store.Index<(Text, Bool)>,
 }
 
 pub DealIndexes is store.Indexes<Text, Private<Deal>> {
@@ -62,6 +70,10 @@ pub DealIndexes is store.Indexes<Text, Private<Deal>> {
     @member.add(deal.seller_id)
     stage = deal.bargain.stage
     if stage.holds_item() { @holder.add_unique(deal.listing_id) }
+    if stage is :settled(inspection, _) {
+      @record.add((deal.seller_id, not inspection.held.has(false)))
+    }
+
     if stage.is_sold() { @sale.add(deal.listing_id) }
     if not stage.is_finished() { @unfinished.add_unique((deal.listing_id, deal.buyer_id)) }
   }
@@ -70,7 +82,8 @@ pub DealIndexes is store.Indexes<Text, Private<Deal>> {
 pub type State {
   // By user id. Show these to others, and not email addresses.
   pub names: store.Table<Text, UserName> = store.Table(),
-  pub listings: store.Table<Text, Listing> = store.Table(),  // by id
+  // by id
+  pub listings: store.Table<Text, Listing, store.InMemory, ListingIndexes> = store.Table(),
   pub deals: store.Table<Text, Private<Deal>, store.InMemory, DealIndexes> = store.Table(),
   pub events: store.Table<(Text, Int), Private<Event>> = store.Table(),  // by deal and number
 }

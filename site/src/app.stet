@@ -12,6 +12,7 @@ import ./offer_screen
 import ./people_screen
 import ./reset_screens
 import ./sell_screens
+import ./selling_screen
 import ./sign_in { SignInForm }
 
 const config = site.Config {}

@@ -46,6 +46,9 @@ view Navigation(moves_waiting: Int) {
         <span class="count" data-tip="Waiting for you">"{moves_waiting}"</span>
       }
     </a>
+    <a href="/selling" aria-current={current_if("selling")}>
+      <Icon name={icons.store}/>"My listings"
+    </a>
     <a href="/sell" aria-current={current_if("sell")}><Icon name={icons.plus}/>"Sell"</a>
   </nav>
 }

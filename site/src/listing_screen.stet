@@ -3,7 +3,7 @@ import avatar { Avatar }
 import icons { Icon }
 import widgets/relative_time { RelativeTime }
 import ../../share/item { Claim }
-import ../../src/board { Card, ListingPage }
+import ../../src/board { Card, ListingPage, Record }
 import ../../src/deal_lists
 import ../../src/listings
 import ./deal_tables { OffersTable }
@@ -33,7 +33,7 @@ view ListingScreen(id: Text) at "/listings/{id}" in Layout {
         <p class="description">{@item.description}</p>
       </div>
       <div class="stack">
-        <ClaimsCard seller={@listing.seller} claims={@item.claims}/>
+        <ClaimsCard seller={@listing.seller} record={@listing.record} claims={@item.claims}/>
         if @listing.card.availability is not :for_sale {
           <p class="alert warning">{@listing.card.availability.label}</p>
         }
@@ -49,11 +49,20 @@ view ListingScreen(id: Text) at "/listings/{id}" in Layout {
   </main>
 }
 
-view ClaimsCard(seller: Str, claims: [Claim]) {
+view ClaimsCard(seller: Str, record: Record, claims: [Claim]) {
   <div class="card stack">
     <div class="seller">
       <Avatar name={seller}/>
-      <h2>"{seller} claims"</h2>
+      <div>
+        <h2>"{seller} claims"</h2>
+        <small class="muted">
+          if record.meetings == 0 {
+            "No confirmed meetings yet"
+          } else {
+            "Every claim held at {record.as_described} of {record.meetings.with_noun("meeting", "meetings")}"
+          }
+        </small>
+      </div>
     </div>
     <ul class="claims">
       for stated in claims { <li><Icon name={icons.square_check}/>{stated.text}</li> }

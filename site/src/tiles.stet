@@ -13,6 +13,7 @@ pub view Tile(card: Card) {
   <li class="tile">
     <Cover category={card.item.category}/>
     <span class="price-tag">{dollars(card.item.asking_price)}</span>
+    if card.availability is not :for_sale { <span class="ribbon">{card.availability.label}</span> }
     <div class="tile-text">
       <h2><a href="/listings/{card.id}">{card.item.title}</a></h2>
       <ul class="claims">
