@@ -3,6 +3,7 @@
 import ./money { Amount }
 
 pub const max_claims = 12
+pub const max_photos = 6
 
 pub table Category | label: Str {
   bikes            | "Bikes"

@@ -73,6 +73,7 @@ fieldset[name=code] { display: contents }
 .tiles { display: grid; grid-template-columns: repeat(auto-fill, minmax(15rem, 1fr)); gap: 1.25rem; padding: 0; list-style: none }
 .tile { position: relative; display: flex; flex-direction: column; margin: 0; overflow: hidden; border: 1px solid var(--border); border-radius: .8rem; background: var(--card) }
 .tile:hover { border-color: var(--primary); box-shadow: 0 6px 18px #0002 }
+.tile > img { width: 100%; aspect-ratio: 3 / 2; min-height: 0; object-fit: cover }
 .tile > .price-tag { position: absolute; top: .8rem; right: .8rem; rotate: -3deg }
 .ribbon { position: absolute; top: .9rem; left: 0; padding: .25em .8em; background: var(--foreground); color: var(--background); font-size: .8rem; font-weight: 600 }
 .tile-text { display: flex; flex: 1; flex-direction: column; gap: .6rem; padding: 1rem }

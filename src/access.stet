@@ -14,15 +14,14 @@ pub fn is_seller(user: User?, saved: Listing) -> Bool { user?.id == saved.seller
 pub fn is_staff(user: User?) -> Bool { user is some(member) and member.role >= Role.staff.rank() }
 
 // A listing that's off the board is only for its seller, and for staff if they took it down.
-pub fn listing(db: State, user: User?, id: Str) -> Listing {
-  if db.listings.get(id) is some(saved) {
-    is_public = not saved.is_withdrawn and not saved.is_taken_down
-    if is_public or is_seller(user, saved) or (saved.is_taken_down and is_staff(user)) {
-      return saved
-    }
-  }
+pub fn find_listing(db: State, user: User?, id: Str) -> Listing? {
+  saved = try db.listings.get(id)
+  may_see = saved.is_public() or is_seller(user, saved) or (saved.is_taken_down and is_staff(user))
+  if may_see { saved } else { none }
+}
 
-  fail calls.not_found("That listing isn't on the board.")
+pub fn listing(db: State, user: User?, id: Str) -> Listing {
+  find_listing(db, user, id) else fail calls.not_found("That listing isn't on the board.")
 }
 
 pub fn own_listing(db: State, user: User, id: Str) -> Listing {

@@ -11,6 +11,7 @@ import ./listings { bicycle }
 import ./main { play }
 import ./moves { dearer_terms }
 import ./people { invited }
+import ./photos { tiny_picture, upload }
 import ./history
 
 // This fails if a user can see or change what's another's, or use what's only for staff. It finds
@@ -24,6 +25,9 @@ test "each route keeps users apart" with scenarios {
     :shared("/_calls/board/listing"),
     :shared("/_calls/deals/item_to_buy"),
     :shared("/_calls/deals/offer"),
+    // Both of these send a public listing's photos to anyone. photos.tests tries a hidden one's.
+    :shared("/photos/*"),
+    :shared("/hidden-photos/*"),
   ])
 }
 
@@ -83,6 +87,7 @@ fn set_up_users(name: Str) -> Customer {
 fn make_every_move(seller: TestClient, buyer: TestClient, name: Str) {
   listed = Item { ..bicycle(), title: "{name}'s bicycle" }
   listing_id = seller.send(Server.listings.add(listed))
+  seller.send(Server.photos.add(listing_id, upload(tiny_picture())))
   offering = Server.deals.offer(listing_id, Seen.of(listed), bike_terms())
   declined = buyer.send(offering)
   seller.send(Server.deals.end(declined, seen_by(seller, declined)))

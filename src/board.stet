@@ -6,10 +6,24 @@ import ./access
 import ./account
 import ./state { Listing, State }
 
-pub data Card { key id: Text, item: Item, listed_at: Moment, availability: Availability }
+pub data Card {
+  key id: Text,
+  item: Item,
+  listed_at: Moment,
+  availability: Availability,
+  is_public: Bool,
+  photo_ids: List<Text>,
+}
 
 fn card(db: State, id: Str, saved: Listing) -> Card {
-  Card { id, item: saved.item, listed_at: saved.listed_at, availability: db.availability(id) }
+  Card {
+    id,
+    item: saved.item,
+    listed_at: saved.listed_at,
+    availability: db.availability(id),
+    is_public: saved.is_public(),
+    photo_ids: saved.photos.map(it => it.id),
+  }
 }
 
 // `next` is what to pass as `before` for the following page, if there is one.
@@ -69,6 +83,7 @@ pub data ListingPage {
   record: Record,
   is_mine: Bool,
   may_moderate: Bool,
+  is_taken_down: Bool,
   my_deal_id: Text?,
 }
 
@@ -80,6 +95,7 @@ export query listing(user: User?, db: State, id: Text) -> ListingPage by anyone 
     record: record_of(db, saved.seller_id),
     is_mine: access.is_seller(user, saved),
     may_moderate: access.is_staff(user),
+    is_taken_down: saved.is_taken_down,
     my_deal_id: if user is some(buyer) { access.unfinished_deal_id(db, buyer, id) } else { none },
   }
 }

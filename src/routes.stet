@@ -1,6 +1,7 @@
 // The server's routes.
 import server/backend
 import server/http
+import server/verbs { Verbs }
 import ./account
 import ./account_mail
 import ./board
@@ -10,6 +11,7 @@ import ./deals
 import ./history
 import ./listings
 import ./people
+import ./photos
 import ./reset
 import ./state { database }
 
@@ -30,7 +32,10 @@ pub fn add(edit router: backend.Router) {
   history.add_routes(edit router)
   listings.add_routes(edit router)
   people.add_routes(edit router)
+  photos.add_routes(edit router)
   reset.add_routes(edit router)
+  router.stream("GET /photos/:id/:photo_id", photos.send_public)
+  router.stream("GET /hidden-photos/:id/:photo_id", photos.send_hidden)
   backend.add_sign_out(edit router, database)
   router.background(() => account_mail.send_codes(database))
   router.background(() => account_mail.send_links(database))

@@ -1,5 +1,7 @@
 // What the server saves, and the rules that it follows. Rows are held in memory, and each change is
 // synced to a log on disk before the reply is sent.
+import server/attachments
+import server/backend_uploads { SavedFile }
 import server/members
 import server/private_rows { Private, Reader }
 import server/saved_state
@@ -14,14 +16,19 @@ import ./roles { Role }
 pub type UserName = Text
   where not it.is_blank() and it.char_count() <= 100, "Enter a name of up to 100 characters."
 
+pub data Photo { id: Text, file: SavedFile }
+
 // A listing is withdrawn by its seller, and taken down by staff.
 pub data Listing {
   seller_id: Text,
   item: Item,
   listed_at: Moment,
+  photos: List<Photo> = [],
   is_withdrawn: Bool = false,
   is_taken_down: Bool = false,
 }
+
+pub fn Listing.is_public(self) -> Bool { not @is_withdrawn and not @is_taken_down }
 
 pub data ListingIndexes { seller: store.Index<Text> }
 
@@ -93,9 +100,9 @@ pub State is store.Tables
 // Whether it's reserved or sold is worked out from the deals, so the two can't disagree.
 pub fn State.availability(self, listing_id: Str) -> Availability {
   listing = @listings.get(listing_id) else panic("a listing is never deleted")
-  if listing.is_taken_down { return :taken_down }
   if @deals.count_by(it => it.sale, listing_id) > 0 { return :sold }
   if @is_held(listing_id) { return :reserved }
+  if listing.is_taken_down { return :taken_down }
   if listing.is_withdrawn { :withdrawn } else { :for_sale }
 }
 
@@ -107,11 +114,12 @@ pub const database = saved_state.Database<State>.new()
 
 // Users sign in with an email address that they've shown is theirs. Their session is in a cookie.
 pub const store_options: saved_state.Options = saved_state.Options {
+  files: attachments.Options { max_bytes_per_owner: 200_000_000, max_files_per_owner: 600 },
   members: members.Options {
     token_transport: :cookie,
     names: :confirmed_emails,
     // So that an admin who leaves can be removed by another. Any admin can then demote or disable
-    // the rest, so say that in your README.
+    // the rest.
     top_role: Role.admin.rank(),
   },
 }
@@ -119,6 +127,7 @@ pub const store_options: saved_state.Options = saved_state.Options {
 pub State is saved_state.Stored {
   keeps_members = true
   keeps_jobs = true
+  keeps_files = true
   staff_role = Role.staff.rank()  // The lowest rank for an export that takes `Staff`.
 
   // This runs after every change, whichever mutation, job or sign-up made it. If a rule is broken,

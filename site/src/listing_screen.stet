@@ -8,8 +8,8 @@ import ../../src/deal_lists
 import ../../src/listings
 import ./deal_tables { OffersTable }
 import ./format { dollars }
+import ./gallery { Gallery }
 import ./layout { Layout }
-import ./tiles { Cover }
 
 view ListingScreen(id: Text) at "/listings/{id}" in Layout {
   live listing = await Server.board.listing(id)
@@ -29,7 +29,7 @@ view ListingScreen(id: Text) at "/listings/{id}" in Layout {
     </header>
     <div class="halves">
       <div class="stack">
-        <div class="picture"><Cover category={@item.category}/></div>
+        <Gallery card={@listing.card} is_mine={@listing.is_mine}/>
         <p class="description">{@item.description}</p>
       </div>
       <div class="stack">
@@ -42,7 +42,9 @@ view ListingScreen(id: Text) at "/listings/{id}" in Layout {
         } else {
           <BuyerActions listing={@listing}/>
         }
-        if @listing.may_moderate { <StaffActions card={@listing.card}/> }
+        if @listing.may_moderate {
+          <StaffActions listing_id={id} is_taken_down={@listing.is_taken_down}/>
+        }
       </div>
     </div>
     if @listing.is_mine { <Offers listing_id={id}/> }
@@ -99,14 +101,12 @@ view SellerActions(card: Card) {
   </div>
 }
 
-view StaffActions(card: Card) {
-  is_taken_down = card.availability is :taken_down
-
+view StaffActions(listing_id: Str, is_taken_down: Bool) {
   <div class="row">
     <span class="muted">"For staff:"</span>
     <button
       class="small"
-      on.click={await Server.listings.set_taken_down(card.id, not is_taken_down)}
+      on.click={await Server.listings.set_taken_down(listing_id, not is_taken_down)}
     >
       if is_taken_down { "Restore" } else { "Take down" }
     </button>

@@ -11,7 +11,11 @@ pub view Tile(card: Card) {
   live claims = card.item.claims
 
   <li class="tile">
-    <Cover category={card.item.category}/>
+    if card.photo_ids.first() is some(photo_id) {
+      <Photo card={card} photo_id={photo_id} alt=""/>
+    } else {
+      <Cover category={card.item.category}/>
+    }
     <span class="price-tag">{dollars(card.item.asking_price)}</span>
     if card.availability is not :for_sale { <span class="ribbon">{card.availability.label}</span> }
     <div class="tile-text">
@@ -29,6 +33,15 @@ pub view Tile(card: Card) {
   </li>
 }
 
+pub view Photo(card: Card, photo_id: Str, alt: Str) {
+  if card.is_public {
+    <img src="/photos/{card.id}/{photo_id}" alt={alt} loading="lazy"/>
+  } else {
+    <img src="/hidden-photos/{card.id}/{photo_id}" alt={alt} loading="lazy"/>
+  }
+}
+
+// Stands in for a photo.
 pub view Cover(category: Category) {
   <div class="cover cover-{category.name}"><CategoryIcon category={category}/></div>
 }

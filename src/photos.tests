@@ -1,0 +1,70 @@
+import codec
+import test_tabs { css, open_tab }
+import server/scenarios { TestClient, anonymous, becomes_true }
+import ./account { joined }
+import ./listings { bicycle }
+import ./main { play }
+import ./board
+
+with scenarios
+
+// A GIF of one pixel, with a comment that says where it was taken.
+pub fn tiny_picture() -> List<u8> {
+  pixel = codec.from_hex(
+    "47494638396101000100800000ff0000ffffff2c00000000010001000002024401" + "0021fe0c"
+  ) else never
+  concat([pixel, "12 Elm Close", [0, ';']])
+}
+
+pub fn upload(bytes: [u8]) -> calls.Upload<2_000_000> {
+  calls.Upload { client_file_name: "a.gif", client_content_type: "image/gif", bytes }
+}
+
+fn photo_ids(member: TestClient, id: Str) -> List<Text> {
+  member.send(Server.board.listing(id)).card.photo_ids
+}
+
+test "a photo reaches the board without where it was taken, and can be removed" with test_tabs {
+  set_time_limit(2m)
+  play(() => {
+    ann = joined("ann")
+    id = ann.send(Server.listings.add(bicycle()))
+    tab = ann.open_tab("/listings/{id}")
+    tab.add_file("bike.gif", "image/gif", tiny_picture())
+    tab.drop_files(css(".drop-zone"), ["bike.gif"])
+    expect becomes_true(20s, () => tab.is_visible("Remove this photo"))
+
+    address = open_tab("/", browser: "phone").attribute(css(".tile img"), "src") else never
+    served = anonymous().get(address)
+    expect served.status() == 200 and not served.contains("Elm Close")
+    tab.click("Remove this photo")
+    expect anonymous().get(address).status() == 404
+  })
+}
+
+test "only its seller changes a listing's photos, which are at most six pictures" {
+  play(() => {
+    (ann, bo) = (joined("ann"), joined("bo"))
+    id = ann.send(Server.listings.add(bicycle()))
+    adding = Server.photos.add(id, upload(tiny_picture()))
+    expect bo.send(adding) fails e and e.kind is :forbidden
+    expect ann.send(Server.photos.add(id, upload("<script>"))) fails e
+      and e.message == "That file isn't a picture."
+    for _ in 0..6 { ann.send(adding) }
+    expect ann.send(adding) fails e and e.message == "A listing can have up to 6 photos."
+    expect bo.send(Server.photos.remove(id, photo_ids(bo, id)[0])) fails e and e.kind is :forbidden
+  })
+}
+
+test "only its seller sees a withdrawn listing's photos" {
+  play(() => {
+    (ann, bo) = (joined("ann"), joined("bo"))
+    id = ann.send(Server.listings.add(bicycle()))
+    ann.send(Server.photos.add(id, upload(tiny_picture())))
+    ann.send(Server.listings.set_withdrawn(id, true))
+    path = "{id}/{photo_ids(ann, id)[0]}"
+    expect ann.get("/hidden-photos/{path}").status() == 200
+    expect bo.get("/hidden-photos/{path}").status() == 404
+    expect anonymous().get("/photos/{path}").status() == 404
+  })
+}
