@@ -17,6 +17,12 @@ main { overflow-wrap: anywhere }
 .count { min-width: 1.5em; padding-inline: .35em; border-radius: 1em; background: var(--tag); color: var(--tag-ink); font-size: .8rem; font-weight: 700; line-height: 1.5; text-align: center }
 .account { text-decoration: none }
 
+/* On a phone, a link's icon is above its name, so its count goes on the icon's corner. */
+@media (max-width: 48rem) {
+  a:has(> .count) { position: relative }
+  .count { position: absolute; top: .1rem; left: calc(50% + .45rem); font-size: .7rem }
+}
+
 /* A wide column and a narrow one, which stack on a phone */
 .halves { display: grid; grid-template-columns: minmax(0, 3fr) minmax(0, 2fr); align-items: start; gap: 2rem }
 
@@ -73,12 +79,12 @@ fieldset[name=code] { display: contents }
 .tiles { display: grid; grid-template-columns: repeat(auto-fill, minmax(15rem, 1fr)); gap: 1.25rem; padding: 0; list-style: none }
 .tile { position: relative; display: flex; flex-direction: column; margin: 0; overflow: hidden; border: 1px solid var(--border); border-radius: .8rem; background: var(--card) }
 .tile:hover { border-color: var(--primary); box-shadow: 0 6px 18px #0002 }
-.tile > img { width: 100%; aspect-ratio: 3 / 2; min-height: 0; object-fit: cover }
+.tile > :is(img, .cover) { width: 100%; height: 11.5rem; object-fit: cover }
 .tile > .price-tag { position: absolute; top: .8rem; right: .8rem; rotate: -3deg }
 .ribbon { position: absolute; top: .9rem; left: 0; padding: .25em .8em; background: var(--foreground); color: var(--background); font-size: .8rem; font-weight: 600 }
 .tile-text { display: flex; flex: 1; flex-direction: column; gap: .6rem; padding: 1rem }
 .tile-text > small { margin-top: auto }
-.tile h2 { font-size: 1.15rem }
+.tile h2 { margin: 0; font-size: 1.15rem }
 .tile h2 a { color: inherit; text-decoration: none }
 .tile h2 a::after { content: ""; position: absolute; inset: 0 }
 .tile .claims { font-size: .875rem }
@@ -93,9 +99,8 @@ main form { max-width: none }
 .sheet { display: grid; gap: .7rem; padding: 1.25rem 1.5rem; border: 1px solid var(--border); border-top: .4rem solid var(--tag); border-radius: .6rem; background: var(--card) }
 .sheet h3 { margin-top: .3rem; padding-top: 1rem; border-top: 1px dashed var(--input); color: var(--muted-foreground); font-size: .75rem; letter-spacing: .06em; text-transform: uppercase }
 .sheet small { display: block }
-.sheet .badge { margin-inline-start: .5rem }
 .sheet .field-error { text-align: end }
-.line { display: flex; align-items: center; gap: .75rem; max-width: none; font-size: 1rem; font-weight: normal }
+.line { display: flex; margin: 0; align-items: center; gap: .75rem; max-width: none; font-size: 1rem; font-weight: normal }
 .line > span:first-of-type { flex: 1 }
 .line > b { font-variant-numeric: tabular-nums; white-space: nowrap }
 .line > .money { flex: none; width: 7.5rem }
@@ -113,4 +118,5 @@ main form { max-width: none }
 
 @media (max-width: 40rem) {
   .sheet { padding: 1rem }
+  .actions > .primary { width: 100% }
 }

@@ -22,7 +22,7 @@ test "each side reads their own deal's moves and messages, in order" with test_t
     sale.settle([true, false, true])
     wait(1s)
     expect ann.texts(css(".history p")) == [
-      "bo proposed $180, less up to $84.50",
+      "bo proposed $180, with $84.50 in possible deductions",
       "You accepted the terms",
       "bo: I'm outside",
       "bo ticked 2 of 3 as held",

@@ -8,7 +8,7 @@ import ./format { dollars }
 
 pub view DealsTable(rows: List<DealRow>) {
   live columns = [
-    column("title", "Item"),
+    column("title", "Item", width: 400),
     column("other_name", "With"),
     column("status", "Status"),
     column("price", "Price", numeric: true),

@@ -1,4 +1,5 @@
 .price-tag { font-size: 1.5rem; rotate: -3deg }
 .description { white-space: pre-line }
 .seller { display: flex; align-items: center; gap: .75rem }
+.seller h2 { margin: 0 }
 .claims { gap: .7rem; font-size: 1.05rem }

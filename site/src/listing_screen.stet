@@ -21,12 +21,13 @@ view ListingScreen(id: Text) at "/listings/{id}" in Layout {
       <hgroup>
         <h1>{@item.title}</h1>
         <p>
-          "{@item.category.label} · {@item.area} · "
+          "{@item.category.label} · {@item.area} · Listed "
           <RelativeTime at={@listing.card.listed_at} is_past={true}/>
         </p>
       </hgroup>
       <span class="price-tag">{dollars(@item.asking_price)}</span>
     </header>
+    if @listing.is_mine { <Offers listing_id={id}/> }
     <div class="halves">
       <div class="stack">
         <Gallery card={@listing.card} is_mine={@listing.is_mine}/>
@@ -47,7 +48,6 @@ view ListingScreen(id: Text) at "/listings/{id}" in Layout {
         }
       </div>
     </div>
-    if @listing.is_mine { <Offers listing_id={id}/> }
   </main>
 }
 
@@ -118,12 +118,9 @@ view Offers(listing_id: Str) {
 
   rows = (@all else return).filter(it => it.listing_id == listing_id)
 
-  <section class="stack">
+  if rows.is_empty() { return }
+  <div class="card stack">
     <h2>"Offers"</h2>
-    if rows.is_empty() {
-      <p class="empty">"Nobody has made an offer yet."</p>
-    } else {
-      <OffersTable rows={rows}/>
-    }
-  </section>
+    <OffersTable rows={rows}/>
+  </div>
 }

@@ -2,6 +2,7 @@
 import drafts
 import editing { Draft }
 import router
+import widgets/toasts
 import ../../share/item { Item }
 import ../../src/account
 import ../../src/listings
@@ -19,13 +20,14 @@ view SellScreen() at "/sell" in Layout {
   <main class="flow narrow">
     <hgroup>
       <h1>"Sell something"</h1>
-      <p>"Anyone will be able to read this, and see your name, {@name}."</p>
+      <p>"This will be public, under the name {@name}. You can add photos next."</p>
     </hgroup>
     <form
       edits={edit @draft}
       key="new"
       on.submit={
         id = await Server.listings.add(form)
+        toasts.show("It's on the board. Now add some photos.", kind: :success)
         router.push("/listings/{id}")
       }
     >

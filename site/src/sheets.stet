@@ -88,6 +88,7 @@ pub view Totals(terms: Terms, held: [Bool], is_final: Bool) {
 }
 
 pub view DealBreaker() {
+  " "
   <span class="badge warning" data-tip="This one reaches the walk-away point by itself.">
     "Deal-breaker"
   </span>
