@@ -108,6 +108,7 @@ main form { max-width: none }
 .line input { text-align: end }
 .line.total { font-weight: 600 }
 .line.total > b { font: 700 2.2rem/1 var(--font-heading) }
+.was { padding: .1em .5em; border-radius: .3em; background: var(--tag); color: var(--tag-ink); font-size: .8rem; font-weight: normal; white-space: nowrap }
 .line > svg { flex: none; width: 1.25rem; height: 1.25rem }
 .finding > :is(svg, b) { color: var(--primary-text) }
 .finding.failed > :is(svg, b) { color: var(--destructive) }

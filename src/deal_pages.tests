@@ -84,6 +84,20 @@ test "the seller counters, the buyer accepts, and neither can counter again" wit
   })
 }
 
+test "everything that a counter changed is marked, even if it came in two parts" with test_tabs {
+  play(() => {
+    sale = offered_sale()
+    first = Terms { price: 180, deductions: [50, 3, 4.50], walk_away_at: none }
+    for sent in [copy first, Terms { ..first, price: 175 }] {
+      sale.ann.send(Server.deals.counter(sale.id, sale.seen(), sent))
+    }
+
+    (_, bo) = tabs_of(sale)
+    expect bo.texts(css(".was, .line > b"))
+      == ["was $180", "$175", "$50", "was $30", "$3", "$4.50", "was $80", "None"]
+  })
+}
+
 test "an offer that's swapped while the seller is deciding isn't accepted" with test_tabs {
   play(() => {
     sale = offered_sale()

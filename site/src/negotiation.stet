@@ -2,6 +2,7 @@
 import calls { Seen }
 import editing { Draft }
 import widgets/dialog
+import ../../share/terms { Terms }
 import ../../src/deal_pages { MyDeal }
 import ../../src/deals
 import ./format { dollars }
@@ -24,7 +25,7 @@ pub view Negotiation(deal: MyDeal) {
       if @is_mine { "Your offer" } else { "{deal.other_name}'s offer" }
     </h2>
     <Obstacle deal={deal}/>
-    <TermsSheet claims={deal.item.claims} terms={@offer.terms}/>
+    <TermsSheet claims={deal.item.claims} terms={@offer.terms} earlier={earlier_terms(deal)}/>
     <WorstCase terms={@offer.terms}/>
     <div class="row actions">
       if @is_for_sale {
@@ -37,6 +38,20 @@ pub view Negotiation(deal: MyDeal) {
       <button class="ghost end" on.click={await drop_offer(deal, verb)}>{verb}</button>
     </div>
   }
+}
+
+// The terms that the offer on the table answers. If one side has sent several in a row, it's
+// compared with the other side's last, so that sending two can't hide a change.
+fn earlier_terms(deal: MyDeal) -> Terms? {
+  is_mine = deal.bargain.offer.by == deal.my_side
+  var found: Terms? = none
+  for line in reverse deal.history {
+    :moved(:offer(terms)) = line.act else continue
+    found = terms
+    if line.is_mine != is_mine { break }
+  }
+
+  found
 }
 
 // If the offer is replaced while this is on the screen, the next press is stopped and explained.

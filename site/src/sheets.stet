@@ -1,12 +1,19 @@
 // Terms and ticks, set out as on a receipt.
 import icons { Icon }
 import ../../share/item { Claim }
+import ../../share/money { Money }
 import ../../share/terms { Terms }
 import ./format { dollars }
 
-pub view TermsSheet(claims: [Claim], terms: Terms) {
+// Each amount that differs from `earlier` is marked, so that a counter can't slip one past its
+// reader.
+pub view TermsSheet(claims: [Claim], terms: Terms, earlier: Terms? = none) {
   <div class="sheet">
-    <p class="line total"><span>"Price"</span><b>{dollars(terms.price)}</b></p>
+    <p class="line total">
+      <span>"Price"</span>
+      if earlier is some(was) { <Was earlier={was.price} now={terms.price}/> }
+      <b>{dollars(terms.price)}</b>
+    </p>
     <h3>"Taken off if it's false"</h3>
     for i, stated in claims key i {
       <p class="line">
@@ -14,23 +21,36 @@ pub view TermsSheet(claims: [Claim], terms: Terms) {
           {stated.text}
           if terms.is_walk_away(terms.deductions[i]) { <DealBreaker/> }
         </span>
+        if earlier is some(was) {
+          <Was earlier={was.deductions[i]} now={terms.deductions[i]}/>
+        }
         <b>{dollars(terms.deductions[i])}</b>
       </p>
     }
-    <WalkAwayLine terms={terms}/>
+    <WalkAwayLine terms={terms} earlier={earlier}/>
   </div>
 }
 
-pub view WalkAwayLine(terms: Terms) {
+view Was(earlier: Money?, now: Money?) {
+  if earlier != now {
+    <span class="was">"was {earlier.map(it => dollars(it)) else "none"}"</span>
+  }
+}
+
+pub view WalkAwayLine(terms: Terms, earlier: Terms? = none) {
+  point = terms.walk_away_at
+
   <h3>"Walk-away point"</h3>
   <p class="line">
-    if terms.walk_away_at is some(point) {
-      <span>"No sale if the deductions reach"</span>
-      <b>{dollars(point)}</b>
-    } else {
-      <span>"The sale goes ahead whatever fails"</span>
-      <b>"None"</b>
-    }
+    <span>
+      if point is none {
+        "The sale goes ahead whatever fails"
+      } else {
+        "No sale if the deductions reach"
+      }
+    </span>
+    if earlier is some(was) { <Was earlier={was.walk_away_at} now={point}/> }
+    <b>{point.map(it => dollars(it)) else "None"}</b>
   </p>
 }
 
