@@ -4,7 +4,10 @@ import server/backend { Tx, User }
 import server/private_rows { Private }
 import ../share/acts { Act, Meeting, Message }
 import ./access
+import ./deal_mail { Notice }
 import ./state { Deal, deal_owner, Event, State }
+
+const follow_up_time = 15m
 
 // The two sides can still write to each other once their deal is over.
 export mutation say(user: User, edit db: State, edit tx: Tx, id: Text, text: Message) {
@@ -38,9 +41,17 @@ export mutation plan(
   record(user, edit db, edit tx, id, :planned(meeting))
 }
 
+// Adds to a deal's history, and tells the other side if that's worth a mail.
 pub fn record(user: User, edit db: State, edit tx: Tx, id: Str, act: Act) {
   deal = access.deal(db, user, id)
+  side = access.side(user, deal)
+  is_follow_up = access.latest_events(db, user, id, 1)
+    .any(it => it.by == side and tx.now - it.at < follow_up_time)
+  if deal_mail.subject_for(act, is_follow_up) is some(subject) {
+    member_id = deal.id_of(side.other())
+    deal_mail.add(db, edit tx, Notice { member_id, deal_id: id, title: deal.item.title, subject })
+  }
+
   number = db.events.count_under(id)
-  happened = Event { number, by: access.side(user, deal), at: tx.now, act }
-  db.events.insert((id, number), Private(deal_owner, happened))
+  db.events.insert((id, number), Private(deal_owner, Event { number, by: side, at: tx.now, act }))
 }

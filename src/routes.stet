@@ -6,6 +6,7 @@ import ./account
 import ./account_mail
 import ./board
 import ./deal_lists
+import ./deal_mail
 import ./deal_pages
 import ./deals
 import ./history
@@ -27,6 +28,7 @@ pub fn add(edit router: backend.Router) {
   account.add_routes(edit router)
   board.add_routes(edit router)
   deal_lists.add_routes(edit router)
+  deal_mail.add_routes(edit router)
   deal_pages.add_routes(edit router)
   deals.add_routes(edit router)
   history.add_routes(edit router)
@@ -39,6 +41,7 @@ pub fn add(edit router: backend.Router) {
   backend.add_sign_out(edit router, database)
   router.background(() => account_mail.send_codes(database))
   router.background(() => account_mail.send_links(database))
+  router.background(() => deal_mail.send_all())
 }
 
 // Says who sent each request.

@@ -90,6 +90,7 @@ pub type State {
   // By user id. Show these to others, and not email addresses.
   pub names: store.Table<Text, UserName> = store.Table(),
   // by id
+  pub wants_mail: store.Table<Text, Bool> = store.Table(),  // by user id, and true if it's missing
   pub listings: store.Table<Text, Listing, store.InMemory, ListingIndexes> = store.Table(),
   pub deals: store.Table<Text, Private<Deal>, store.InMemory, DealIndexes> = store.Table(),
   pub events: store.Table<(Text, Int), Private<Event>> = store.Table(),  // by deal and number
@@ -133,13 +134,16 @@ pub State is saved_state.Stored {
   // This runs after every change, whichever mutation, job or sign-up made it. If a rule is broken,
   // nothing is saved.
   fn rules(before: State, after: State, edit tx: saved_state.Tx) {
-    State { names, listings, deals, events } = after
+    State { names, wants_mail, listings, deals, events } = after
 
     only_own_name = names.all_changes(before.names, (member_id, _, _) => member_id == tx.user_id)
     tx.guard_rule(
       "only staff can set someone else's name",
       only_own_name or tx.role >= Role.staff.rank(),
     )
+
+    only_own_choice = wants_mail.all_changes(before.wants_mail, (id, _, _) => id == tx.user_id)
+    tx.guard_rule("nobody turns someone else's mail on or off", only_own_choice)
 
     only_own_listings = listings.all_changes(before.listings, (_, old_row, new_row) => {
       later = new_row else return false

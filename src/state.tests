@@ -28,6 +28,11 @@ test "only staff can set someone else's name" {
   expect is_allowed("bo", Role.staff.rank(), current => current.names.put("ann", "Ann"))
 }
 
+test "nobody turns someone else's mail on or off" {
+  expect is_allowed("ann", current => current.wants_mail.put("ann", false))
+  expect not is_allowed("bo", current => current.wants_mail.put("ann", false))
+}
+
 test "only its seller can add or edit a listing" {
   id = each("bike", "another")
   expect is_allowed("ann", current => current.listings.put(id, listing_by("ann")))

@@ -1,9 +1,11 @@
 // A user's own account.
 import ../../src/account
+import ../../src/deal_mail
 import ./layout { Field, Layout }
 
 view AccountScreen() at "/account" in Layout {
   live is_staff = await Server.account.is_staff()
+  live is_mail_on = await Server.deal_mail.is_on()
   var is_changed = false
 
   <title>"Your account"</title>
@@ -12,6 +14,15 @@ view AccountScreen() at "/account" in Layout {
       <h1>"Your account"</h1>
       if @is_staff { <a class="button" href="/people">"People"</a> }
     </header>
+    <label>
+      <input
+        type="checkbox"
+        role="switch"
+        checked={@is_mail_on}
+        on.change={await Server.deal_mail.set_on(checked)}
+      />
+      "Email me about my deals"
+    </label>
     <form
       class="card"
       on.submit={
