@@ -1,6 +1,6 @@
 // The board, which anyone can read.
 import text_search
-import server/backend { User }
+import server/backend { Staff, User }
 import ../share/item { Availability, Category, Item }
 import ./access
 import ./account
@@ -64,6 +64,15 @@ export query mine(user: User, db: State) -> List<Card> {
     .all_with_key(it => it.seller, user.id)
     .reversed()
     .map(row => card(db, row.key(), row.value()))
+}
+
+export query taken_down(_: Staff, db: State) -> List<Card> {
+  var cards = List<Card>()
+  for row in db.listings.all().reversed() {
+    if row.value().is_taken_down { cards.push(card(db, row.key(), row.value())) }
+  }
+
+  cards
 }
 
 // How many of a seller's meetings were confirmed, and at how many of those every claim held.

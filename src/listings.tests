@@ -128,7 +128,11 @@ test "what staff take down stays down until they restore it" with scenarios, tes
     expect anonymous().send(Server.board.browse("", none, none)).cards.is_empty()
     expect ann.open_tab("/listings/{id}").is_visible("Taken down by staff")
 
+    _ = ann.send(Server.listings.add(Item { ..bicycle(), title: "Tandem" }))
+    office.visit("/taken-down")
+    expect office.texts(css(".tile h2")) == ["Blue bicycle"]
+    office.click("Blue bicycle")
     office.click("Restore")
-    expect anonymous().send(Server.board.browse("", none, none)).cards.size == 1
+    expect anonymous().send(Server.board.browse("", none, none)).cards.size == 2
   })
 }

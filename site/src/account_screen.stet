@@ -12,7 +12,10 @@ view AccountScreen() at "/account" in Layout {
   <main class="flow narrow">
     <header>
       <h1>"Your account"</h1>
-      if @is_staff { <a class="button" href="/people">"People"</a> }
+      if @is_staff {
+        <a class="button" href="/people">"People"</a>
+        <a class="button" href="/taken-down">"Taken down"</a>
+      }
     </header>
     <label>
       <input

@@ -14,6 +14,7 @@ import ./reset_screens
 import ./sell_screens
 import ./selling_screen
 import ./sign_in { SignInForm }
+import ./taken_down_screen
 
 const config = site.Config {}
 
