@@ -1,5 +1,6 @@
 import calls { Seen }
 import server/access_test { Customer }
+import server/request_search
 import server/scenarios { TestClient, anonymous }
 import server/two_worlds
 import ../share/acts { Meeting }
@@ -57,6 +58,13 @@ test "no rival, admin or visitor can tell what a buyer has offered" with scenari
       () => bo.post_call(Server.deals.offer(id, Seen.of(bicycle()), dearer_terms())),
     )
   })
+}
+
+// This sends generated requests, and fails if one panics or breaks a rule in place of being
+// refused.
+test "no request breaks a rule" (seed: request_search.Seed) with scenarios {
+  set_time_limit(5m)
+  request_search.run(play, seed, set_up_users, requests: 250)
 }
 
 // List what a lower role may use after `except`, so that a route that's added later is refused too.

@@ -58,3 +58,7 @@ pub fn Step.has_right_outcome(self) -> Bool {
 pub fn Step.was_unfinished(self) -> Bool {
   @earlier.bargain.stage is :offered | :agreed | :ticked(_)
 }
+
+pub fn Step.takes_item(self) -> Bool {
+  @later.bargain.stage.holds_item() and not @earlier.bargain.stage.holds_item()
+}

@@ -100,3 +100,14 @@ test "a finished deal never changes" {
   finished = deal_at(each(:settled(bad_tires, :sale(150)), :dropped(:buyer), :called_off(:buyer)))
   expect objection("ann", finished, deal_at(:agreed)) == "a finished deal never changes"
 }
+
+test "an item is never promised to two buyers" {
+  var before = State {}
+  first = deal_at(each(:agreed, :ticked(bad_tires), :settled(bad_tires, :sale(150))))
+  before.deals.insert("1", Private(deal_owner, Deal { ..first, buyer_id: "cy" }))
+  before.deals.insert("2", Private(deal_owner, deal_at(:offered)))
+  var after = copy before, tx = saved_state.fake_tx("ann", Moment.epoch())
+  after.deals.put("2", Private(deal_owner, deal_at(:agreed)))
+  saved_state.run_rules(before, after, edit tx)
+  expect tx.broken_rule.map(rule => "{rule.text()}") == "an item is never promised to two buyers"
+}

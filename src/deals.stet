@@ -113,6 +113,8 @@ fn make_move(user: User, edit db: State, edit tx: Tx, id: Str, seen: Seen<Bargai
 }
 
 fn check_for_sale(db: State, listing_id: Str) {
+  claim if succeeds { not db.is_held(listing_id) }
+
   match db.availability(listing_id) {
     :for_sale => {}
     :reserved => fail calls.invalid("This is promised to another buyer for now.")

@@ -43,6 +43,8 @@ export mutation plan(
 
 // Adds to a deal's history, and tells the other side if that's worth a mail.
 pub fn record(user: User, edit db: State, edit tx: Tx, id: Str, act: Act) {
+  claim identical(db, State { ..old db, events: db.events })
+
   deal = access.deal(db, user, id)
   side = access.side(user, deal)
   is_follow_up = access.latest_events(db, user, id, 1)

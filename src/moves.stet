@@ -18,6 +18,15 @@ pub fn apply(current: Bargain, side: Side, move: Move) -> Bargain {
 
   claim if move is :end { succeeds == not current.stage.is_finished() }
 
+  // An offer is saved as it was sent, and then waits for an answer.
+  claim if succeeds and move is :offer(sent) {
+    result.offer.terms == sent and result.stage is :offered
+  }
+
+  claim if succeeds and move is :tick(sent) {
+    result.stage is :ticked(saved) and saved.held == sent
+  }
+
   if current.stage.is_finished() { fail calls.invalid("This deal is over.") }
 
   var next = Bargain { ..current, revision: current.revision + 1 }

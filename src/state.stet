@@ -60,11 +60,11 @@ pub const deal_owner = "deals"
 
 pub data DealIndexes {
   member: store.Index<Text>,
-  // By listing, the deal for which it's kept or was sold. There can only be one.
+  // By listing, the deal for which it's kept or was sold. A rule allows only one.
   holder: store.Index<Text>,
   // By listing, the deal in which it was sold.
   sale: store.Index<Text>,
-  // By listing and buyer. There can only be one of these too.
+  // By listing and buyer. There can only be one.
   unfinished: store.Index<(Text, Text)>,
   // Confirmed deals, by their seller and whether every claim held.
   record: store.Index<(Text, Bool)>,
@@ -76,7 +76,7 @@ pub DealIndexes is store.Indexes<Text, Private<Deal>> {
     @member.add(deal.buyer_id)
     @member.add(deal.seller_id)
     stage = deal.bargain.stage
-    if stage.holds_item() { @holder.add_unique(deal.listing_id) }
+    if stage.holds_item() { @holder.add(deal.listing_id) }
     if stage is :settled(inspection, _) {
       @record.add((deal.seller_id, not inspection.held.has(false)))
     }
@@ -218,6 +218,13 @@ pub State is saved_state.Stored {
     was_unfinished = all_steps(before, after, reader, tx.user_id, step => step.was_unfinished())
     kept_finished = tx.keeps_rule("a finished deal never changes", was_unfinished)
     proved require kept_finished
+
+    has_one_holder = all_steps(before, after, reader, tx.user_id, step => {
+      not step.takes_item() or deals.count_by(it => it.holder, step.later.listing_id) <= 1
+    })
+
+    kept_one_holder = tx.keeps_rule("an item is never promised to two buyers", has_one_holder)
+    proved require kept_one_holder
   }
 }
 
