@@ -110,6 +110,21 @@ test "an offer that's swapped while the seller is deciding isn't accepted" with 
   })
 }
 
+test "a counter that's being typed when another arrives is stopped once, and kept" with test_tabs {
+  play(() => {
+    sale = offered_sale()
+    (ann, _) = tabs_of(sale)
+    ann.click("Counter")
+    ann.type("Price", "190")
+    sale.bo.send(Server.deals.counter(sale.id, sale.seen(), Terms { ..bike_terms(), price: 185 }))
+    wait(1s)
+    ann.click("Send these terms")
+    expect shows(ann, "changed") and sale.seen().value.offer.terms.price == 185
+    ann.click("Send these terms")
+    expect sale.seen().value.offer.terms.price == 190
+  })
+}
+
 test "both sides are told who ended a deal, and how" with test_tabs {
   play(() => {
     (button, heading) = each(

@@ -1,11 +1,12 @@
 // A deal at the meeting: one side ticks which claims held, and the other confirms.
-import calls { Seen }
+import calls
 import icons { Icon }
 import widgets/dialog
 import ../../share/bargain { Inspection }
 import ../../share/terms { Outcome, Ticks }
 import ../../src/deal_pages { MyDeal }
 import ../../src/deals
+import ./end_button { EndButton }
 import ./format { dollars }
 import ./sheets { AgreedPrice, DealBreaker, Receipt, Totals, WalkAwayLine }
 
@@ -66,7 +67,7 @@ view Checklist(deal: MyDeal, on.close) {
       "Send ticks to confirm"
     </button>
     if deal.bargain.stage is :agreed {
-      <CallOffButton deal={deal}/>
+      <EndButton deal={deal}/>
     } else {
       <button on.click={on.close()}>"Cancel"</button>
     }
@@ -119,7 +120,7 @@ view SentTicks(deal: MyDeal, inspection: Inspection, on.correct) {
       <ConfirmButton deal={deal} outcome={@terms.outcome(inspection.held)}/>
     }
     <button on.click={on.correct()}>"Tick differently"</button>
-    <CallOffButton deal={deal}/>
+    <EndButton deal={deal}/>
   </div>
 }
 
@@ -140,25 +141,5 @@ view ConfirmButton(deal: MyDeal, outcome: Outcome) {
     }
   >
     "Confirm these ticks"
-  </button>
-}
-
-view CallOffButton(deal: MyDeal) {
-  <button
-    class="ghost end"
-    on.click={
-      seen = Seen.of(deal.bargain)
-      detail = "There will be no sale, and other buyers can make offers again."
-      if await dialog.confirm(
-        "Call off this deal?",
-        detail: detail,
-        accept: "Call it off",
-        is_destructive: true,
-      ) {
-        await Server.deals.end(deal.id, seen)
-      }
-    }
-  >
-    "Call off"
   </button>
 }

@@ -1,10 +1,11 @@
 // A deal before acceptance: the offer on the table, and the answers to it.
-import calls { Seen }
+import calls
 import editing { Draft }
 import widgets/dialog
 import ../../share/terms { Terms }
 import ../../src/deal_pages { MyDeal }
 import ../../src/deals
+import ./end_button { EndButton }
 import ./format { dollars }
 import ./sheets { TermsSheet }
 import ./terms_fields { TermsFields, WorstCase }
@@ -34,8 +35,7 @@ pub view Negotiation(deal: MyDeal) {
           if @is_mine { "Change it" } else { "Counter" }
         </button>
       }
-      verb = if @is_mine { "Withdraw" } else { "Decline" }
-      <button class="ghost end" on.click={await drop_offer(deal, verb)}>{verb}</button>
+      <EndButton deal={deal}/>
     </div>
   }
 }
@@ -72,18 +72,6 @@ view AcceptButton(deal: MyDeal) {
   </button>
 }
 
-fn drop_offer(deal: MyDeal, verb: Str) {
-  seen = Seen.of(deal.bargain)
-  if await dialog.confirm(
-    "{verb} this offer?",
-    detail: "That ends the deal.",
-    accept: "{verb} it",
-    is_destructive: true,
-  ) {
-    await Server.deals.end(deal.id, seen)
-  }
-}
-
 // Says why an offer can't be answered, if it can't.
 view Obstacle(deal: MyDeal) {
   match deal.availability {
@@ -100,7 +88,7 @@ view Obstacle(deal: MyDeal) {
 
 view CounterForm(deal: MyDeal, on.close) {
   live decision = calls.deciding_on(deal.bargain)
-  var draft = Draft.of(deal.bargain.offer.terms)
+  var draft = Draft<Terms>.blank().preset((edit new) => new.set(deal.bargain.offer.terms))
 
   <form
     edits={edit @draft}
