@@ -41,7 +41,7 @@ export query browse(
   category: Category?,
   before: Text?,
 ) -> BoardPage by anyone {
-  words = search.first_bytes(max_search_bytes)
+  words = text_search.fold(search.first_bytes(max_search_bytes))
   page = db.listings.all().reversed().page<Card>(before else "", page_size, (id, saved) => {
     if db.availability(id) is not :for_sale { return none }
     is_in_category = category is none or category == saved.item.category
@@ -52,10 +52,11 @@ export query browse(
   BoardPage { cards: page.items, next: page.next }
 }
 
+// `words` has already been folded, which takes away case and accents.
 fn mentions(item: Item, words: Str) -> Bool {
   claims = item.claims.map(it => it.text).join(" ")
-  text = "{item.title} {item.area} {item.description} {claims}"
-  words.words().all(word => text_search.contains(text, word))
+  text = text_search.fold("{item.title} {item.area} {item.description} {claims}")
+  words.words().all(word => text.contains(word))
 }
 
 // Gives a member's own listings, newest first, including those that are off the board.
