@@ -1,4 +1,4 @@
-import calls { Seen }
+import calls { Edit, Seen }
 import server/access_test { Customer }
 import server/request_search
 import server/scenarios { TestClient, anonymous }
@@ -7,7 +7,7 @@ import ../share/acts { Meeting }
 import ../share/item { Item }
 import ../share/terms { bike_terms }
 import ./account { joined, signed_in }
-import ./deals { seen_by }
+import ./deals { agreed_sale, seen_by }
 import ./listings { bicycle }
 import ./main { play }
 import ./moves { dearer_terms }
@@ -60,6 +60,28 @@ test "no rival, admin or visitor can tell what a buyer has offered" with scenari
   })
 }
 
+test "no stranger, admin or visitor can tell where two people will meet" with scenarios {
+  set_time_limit(5m)
+  two_worlds.run(play, worlds => {
+    (sale, outsiders) = (agreed_sale(), [joined("cy"), signed_in("admin"), anonymous()])
+    at = Clock.now() + 48h
+    at_home = Server.history.plan(sale.id, Seen.of(none), Meeting { place: "12 Elm Close", at })
+    at_work = Server.history.plan(sale.id, Seen.of(none), Meeting { place: "40 Mill Lane", at })
+    _ = worlds.secretly_either(
+      owner: sale.ann,
+      outsiders: outsiders,
+      () => sale.ann.post_call(at_home),
+      () => sale.ann.post_call(at_work),
+    )
+
+    // A refusal mustn't say whether this guess at the plan is right.
+    guess = Meeting { place: "12 Elm Close", at }
+    for outsider in outsiders {
+      _ = outsider.post_call(Server.history.plan(sale.id, Seen.of(some(guess)), guess))
+    }
+  })
+}
+
 // This sends generated requests, and fails if one panics or breaks a rule in place of being
 // refused.
 test "no request breaks a rule" (seed: request_search.Seed) with scenarios {
@@ -94,7 +116,9 @@ fn set_up_users(name: Str) -> Customer {
 // Leaves one deal that was declined, one that was walked away from, and one that's on offer.
 fn make_every_move(seller: TestClient, buyer: TestClient, name: Str) {
   listed = Item { ..bicycle(), title: "{name}'s bicycle" }
-  listing_id = seller.send(Server.listings.add(listed))
+  first_draft = Item { ..listed, asking_price: 250 }
+  listing_id = seller.send(Server.listings.add(first_draft))
+  _ = seller.send(Server.listings.update(listing_id, Edit.of(first_draft, listed)))
   seller.send(Server.photos.add(listing_id, upload(tiny_picture())))
   offering = Server.deals.offer(listing_id, Seen.of(listed), bike_terms())
   declined = buyer.send(offering)
