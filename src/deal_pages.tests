@@ -62,6 +62,21 @@ test "deductions don't slide onto other claims when the seller edits the listing
   })
 }
 
+test "a buyer can still read what they offered on after the listing is edited" with test_tabs {
+  play(() => {
+    sale = offered_sale()
+    (_, bo) = tabs_of(sale)
+    notice = "The listing has been edited since the first offer."
+    expect not bo.is_visible(notice)
+    edited = Item { ..bicycle(), description: "Kept outside.", claims: bicycle().claims[1..] }
+    _ = sale.ann.send(Server.listings.update(sale.listing_id, Edit.of(bicycle(), edited)))
+    wait(2s)
+    bo.click(notice)
+    expect bo.is_visible("The description said: “Kept indoors.”")
+      and bo.is_visible("The brakes work")
+  })
+}
+
 test "the seller counters, the buyer accepts, and neither can counter again" with test_tabs {
   play(() => {
     (ann, bo) = tabs_of(offered_sale())

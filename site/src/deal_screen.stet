@@ -38,11 +38,7 @@ view DealScreen(id: Text) at "/deals/{id}" in Layout {
 
 view CurrentStage(deal: MyDeal) {
   <div class="stack">
-    if deal.is_listing_edited and not deal.bargain.stage.is_finished() {
-      <p class="alert">
-        "The listing has been edited since the first offer. This deal is still about the claims below."
-      </p>
-    }
+    if deal.is_listing_edited { <EditedNotice description={deal.item.description}/> }
     match deal.bargain.stage {
       :offered => <Negotiation deal={deal}/>
       :agreed | :ticked(_) => <Checking deal={deal}/>
@@ -60,6 +56,14 @@ view CurrentStage(deal: MyDeal) {
       :called_off(by) => <Ended deal={deal} by={by} how="called off this deal"/>
     }
   </div>
+}
+
+view EditedNotice(description: Str) {
+  <details class="card">
+    <summary>"The listing has been edited since the first offer."</summary>
+    <p>"This deal is still about the claims below."</p>
+    if not description.is_blank() { <p>"The description said: “{description}”"</p> }
+  </details>
 }
 
 view Settled(deal: MyDeal, inspection: Inspection, outcome: Outcome) {
