@@ -5,6 +5,7 @@ import ./account { joined }
 import ./deals { offer_on, offered_sale, seen_by }
 import ./listings { bicycle }
 import ./main { play }
+import ./history
 
 with scenarios
 
@@ -56,5 +57,17 @@ test "a seller compares the offers on one listing, and a buyer doesn't see them"
     expect column(tab, 1) == ["cy", "bo"] and column(tab, 3) == ["$195", "$180"]
     expect column(tab, 4) == ["$150", "$84.50"] and column(tab, 5) == ["None", "$80"]
     expect sale.bo.open_tab("/listings/{sale.listing_id}").count(css("table")) == 0
+  })
+}
+
+test "a message is flagged for the one who got it, until they answer" with test_tabs {
+  play(() => {
+    sale = offered_sale()
+    sale.bo.send(Server.history.say(sale.id, "Is Saturday good?"))
+    (ann, bo) = (sale.ann.open_tab("/deals"), sale.bo.open_tab("/deals"))
+    expect ann.is_visible("Message") and not bo.is_visible("Message")
+    sale.ann.send(Server.history.say(sale.id, "Yes."))
+    wait(1s)
+    expect bo.is_visible("Message") and not ann.is_visible("Message")
   })
 }

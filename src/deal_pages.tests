@@ -40,7 +40,8 @@ test "a visitor joins in order to offer, and sees what their terms would come to
     expect tab.is_visible("If every claim fails, there's no sale.")
     tab.click("Send offer")
     expect figures(tab) == ["$180", "$60", "$30", "$4.50", "$60"]
-    expect tab.count(css(".line .badge")) == 1 and not tab.is_visible("Accept")
+    expect tab.texts(css(".line > span:has(.badge)")) == ["The brakes work Deal-breaker"]
+    expect not tab.is_visible("Accept")
     tab.click("See the listing")
     expect tab.is_visible("Go to your deal")
   })
@@ -190,7 +191,11 @@ test "one side ticks, the other corrects, and both see the same final price" wit
     expect figures(bo) == ["$180", "$34.50", "$80", "$145.50"]
     send_ticks(bo, [true, false, false])
     expect not ann.is_visible("Final price")
-    confirm(ann)
+      and ann.has_text(css(".steps [aria-current]"), "Confirm")
+    ann.click("Confirm these ticks")
+    expect ann.is_visible("Settle at $145.50?")
+    ann.click(css("dialog .primary"))
+    wait(1s)
     expect ann.is_visible("bo pays you $145.50") and bo.is_visible("You pay ann $145.50")
     for tab in [ann, bo] {
       expect figures(tab)
