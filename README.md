@@ -21,7 +21,7 @@ These hold on the server for every input, trusting Stet's own store and sign-in.
 | Only its two sides can make a move in a deal. Nobody offers or ticks in the other's name, accepts their own offer or confirms their own ticks. | `State.rules` |
 | An offer isn't accepted while another deal holds the item. Which deals count as holding it is only tested. | `State.rules` |
 | Only its seller edits a listing, and only staff take one down or restore it. | `State.rules` |
-| A query can only open a deal or its history for its buyer or its seller. That each query asks as the real caller, and that nothing leaks by another way, is only tested. | src/access.stet, src/main.stet |
+| A query can only open a deal for its buyer or its seller, and asking for its history gives anyone else nothing. It's only tested that each query asks as the real caller, that a history has just its own deal's lines, and that nothing leaks in another way. | src/access.stet, src/main.stet |
 
 ## What's only tested
 Everything else. That includes that the mutations let a fair move through, every screen and its figures, who can read a hidden listing, who can write a message, search, a seller's record, photos and mail. The scenes cover screens that are out of date, two people acting at once, lost replies, strangers and crashes.
