@@ -2,7 +2,7 @@
 import calls { Edit }
 import test_tabs { BrowserTab, css, open_tab }
 import server/scenarios { wait }
-import ../share/terms { bike_terms, Terms }
+import ../share/terms { bike_terms, Terms, Ticks }
 import ./account { join_by_form, joined }
 import ./deals { agreed_sale, offered_sale, Sale }
 import ./listings { bicycle }
@@ -239,6 +239,47 @@ test "ticks that are swapped on someone's screen need a second look" with test_t
     expect shows(ann, "changed") and sale.seen().value.stage is :ticked(_)
     confirm(ann)
     expect ann.is_visible("bo pays you $130")
+  })
+}
+
+test "ticks that are swapped while the question is open aren't confirmed" with test_tabs {
+  play(() => {
+    // The last of these puts the first ticks back.
+    swaps: List<Ticks> =
+      each([[false, true, true]], [[false, false, true]], [[false, true, true], [true, true, true]])
+    sale = agreed_sale()
+    (ann, bo) = tabs_of(sale)
+    send_ticks(bo, [true, true, true])
+    ann.click("Confirm these ticks")
+    for held in swaps { sale.bo.send(Server.deals.tick(sale.id, sale.seen(), held)) }
+    wait(1s)
+    swapped = sale.seen().value
+    expect ann.is_visible("Settle at $180?")
+    ann.click(css("dialog .primary"))
+    wait(1s)
+    expect shows(ann, "changed") and sale.seen().value == swapped
+
+    confirm(ann)
+    expect sale.seen().value.stage is :settled(inspection, _) and inspection.held == swaps.last()
+  })
+}
+
+// Ann's own ticks, from her phone, take away the button that asked. Bo's bring a new one, which has
+// seen no change.
+test "an open question goes away with the button that asked it" with test_tabs {
+  play(() => {
+    sale = agreed_sale()
+    (ann, bo) = tabs_of(sale)
+    send_ticks(bo, [true, true, true])
+    ann.click("Confirm these ticks")
+    sale.ann.send(Server.deals.tick(sale.id, sale.seen(), [true, true, false]))
+    wait(2s)
+    expect shows(ann, "Your ticks")
+    sale.bo.send(Server.deals.tick(sale.id, sale.seen(), [false, true, true]))
+    wait(2s)
+    expect ann.is_visible("This page changed before you could answer “Settle at $180?”")
+    expect not ann.is_visible(css("dialog .primary"))
+    expect sale.seen().value.stage is :ticked(_)
   })
 }
 
