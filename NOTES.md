@@ -28,7 +28,7 @@ The brief leaves these open. Each says what the app does until the owner decides
 - An item is never promised or sold to two buyers at once.
 
 ## Other rules that a user would notice
-- A listing makes from 1 to 12 claims. An offer needs a deduction for each, which may be $0.
+- A listing makes from 1 to 12 claims, and is refused if two have the same id. An offer needs a deduction for each, which may be $0.
 - A buyer has one unfinished deal on a listing at a time.
 - Before acceptance, either side can replace the offer on the table, even their own.
 - Accepting an offer reserves the item and takes it off the board. Other offers on it can't be accepted or countered until that deal is called off or walked away from, which puts the item back.

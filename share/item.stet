@@ -27,10 +27,18 @@ pub type Description = Text where it.char_count() <= 2_000, "Keep this to 2,000 
 pub type ClaimText = Text
   where not it.is_blank() and it.char_count() <= 120, "Write a claim of up to 120 characters."
 
-// The id only tells a form's rows apart.
+// The id only tells the page's rows apart.
 pub data Claim { key id: Int, text: ClaimText }
 
 pub type Claims = List<Claim> where 1 <= it.size <= max_claims, "Make from 1 to 12 claims."
+
+pub fn has_distinct_ids(claims: [Claim]) -> Bool {
+  for i, later in claims {
+    if claims[..i].any(earlier => earlier.id == later.id) { return false }
+  }
+
+  true
+}
 
 pub data Item {
   title: Title,

@@ -1,11 +1,12 @@
 // Adding and changing listings.
 import calls { Edit }
 import server/backend { Staff, Tx, User }
-import ../share/item { Item }
+import ../share/item { has_distinct_ids, Item }
 import ./access
 import ./state { Listing, State }
 
 export mutation add(user: User, edit db: State, edit tx: Tx, item: Item) -> Text {
+  check_claim_ids(item)
   id = tx.new_id()
   db.listings.insert(id, Listing { seller_id: user.id, item, listed_at: tx.now })
   id
@@ -18,6 +19,7 @@ export query own_item(user: User, db: State, id: Text) -> Item {
 export mutation update(user: User, edit db: State, id: Text, change: Edit<Item>) -> Item {
   saved = access.listing_to_edit(db, user, id)
   edited = change.over(saved.item)
+  check_claim_ids(edited)
   db.listings.put(id, Listing { ..saved, item: edited })
   edited
 }
@@ -30,4 +32,15 @@ export mutation set_withdrawn(user: User, edit db: State, id: Text, is_withdrawn
 export mutation set_taken_down(_: Staff, edit db: State, id: Text, is_taken_down: Bool) {
   saved = db.listings.get(id) else fail calls.not_found("There's no such listing.")
   db.listings.put(id, Listing { ..saved, is_taken_down })
+}
+
+// This isn't a `where` on Claims, since a listing that was saved without it still has to be read.
+fn check_claim_ids(item: Item) {
+  claim succeeds == every i in 0..item.claims.size {
+    every j in 0..i { item.claims[i].id != item.claims[j].id }
+  }
+
+  if not has_distinct_ids(item.claims) {
+    fail calls.invalid("Two of these claims have the same id. Remove one, and add it again.")
+  }
 }

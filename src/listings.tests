@@ -1,5 +1,5 @@
 import test_tabs { css, open_tab }
-import server/scenarios { anonymous, kill, start }
+import server/scenarios { anonymous, kill, start, wait }
 import ../share/item { Claim }
 import ./account { joined, signed_in }
 import ./board
@@ -73,6 +73,41 @@ test "a seller lists something, mends their mistakes, and a visitor reads it"
     expect visitor.texts(css(".price-tag")) == ["$349.99"]
     expect visitor.texts(css(".claims li")) == ["The brakes work", "It seats two"]
     expect not visitor.is_visible("Edit")
+  })
+}
+
+test "two claims can't share an id, in a new listing or in an edit" with scenarios {
+  play(() => {
+    ann = joined("ann")
+    id = ann.send(Server.listings.add(bicycle()))
+    reason = "Two of these claims have the same id. Remove one, and add it again."
+    for (first, second) in [(0, 1), (0, 2), (1, 2)] {
+      var twins = bicycle()
+      twins.claims[second].id = twins.claims[first].id
+      expect ann.send(Server.listings.add(twins)) fails e and e.message == reason
+      expect ann.send(Server.listings.update(id, Edit.of(bicycle(), twins))) fails e
+        and e.message == reason
+    }
+
+    expect ann.send(Server.board.mine()).map(it => it.item) == [bicycle()]
+  })
+}
+
+test "the form gives each claim its own id, even across a reload" with scenarios, test_tabs {
+  play(() => {
+    tab = joined("ann").open_tab("/sell")
+    tab.type("What is it?", "Red tandem")
+    tab.type("Asking price", "350")
+    tab.type("Area", "Old Town")
+    tab.type("Claim 1", "It's red")
+    tab.click("Add a claim")
+    tab.type("Claim 2", "It seats two")
+    wait(5s)
+    tab.reload()
+    tab.click("Add a claim")
+    tab.type("Claim 3", "It has a bell")
+    tab.click("Put it on the board")
+    expect tab.texts(css(".claims li")) == ["It's red", "It seats two", "It has a bell"]
   })
 }
 

@@ -8,7 +8,7 @@ import server/saved_state
 import server/store
 import ../share/bargain { Bargain, Side }
 import ../share/acts { Act, Meeting }
-import ../share/item { Availability, Item }
+import ../share/item { Availability, has_distinct_ids, Item }
 import ./deal_rules { Step }
 import ./roles { Role }
 
@@ -164,6 +164,11 @@ pub State is saved_state.Stored {
       is_unmoderated or tx.role >= Role.staff.rank(),
     )
     proved require kept_moderation
+
+    has_own_ids =
+      listings.all_new_values(before.listings, it => it.item.claims, it => has_distinct_ids(it))
+    kept_own_ids = tx.keeps_rule("no two of a listing's claims have the same id", has_own_ids)
+    proved require kept_own_ids
 
     is_history_kept = events.all_old_rows(before.events, _ => false)
     kept_history = tx.keeps_rule("a deal's history is never rewritten", is_history_kept)

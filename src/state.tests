@@ -40,6 +40,23 @@ test "only its seller can add or edit a listing" {
   expect not is_allowed("bo", current => current.listings.put("bike", listing_by("bo")))
 }
 
+test "no two of a listing's claims have the same id" {
+  var twins = listing_by("ann")
+  twins.item.claims[2].id = twins.item.claims[0].id
+  id = each("bike", "another")
+  expect not is_allowed("ann", current => current.listings.put(id, twins))
+}
+
+test "staff can take down a listing that was saved with the same id twice" {
+  var twins = listing_by("ann"), before = State {}
+  twins.item.claims[2].id = twins.item.claims[0].id
+  before.listings.insert("bike", twins)
+  var after = copy before, tx = saved_state.fake_tx("bo", Moment.epoch(), Role.staff.rank())
+  after.listings.put("bike", Listing { ..twins, is_taken_down: true })
+  saved_state.run_rules(before, after, edit tx)
+  expect tx.broken_rule is none
+}
+
 test "a deal's history is never rewritten" {
   expect is_allowed("ann", current => current.events.put(("deal", 1), message("Bye")))
   expect not is_allowed("ann", current => current.events.put(("deal", 0), message("Bye")))
