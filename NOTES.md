@@ -31,6 +31,7 @@ The brief leaves these open. Each says what the app does until the owner decides
 - A listing makes from 1 to 12 claims, and is refused if two have the same id. An offer needs a deduction for each, which may be $0.
 - A buyer has one unfinished deal on a listing at a time.
 - Before acceptance, either side can replace the offer on the table, even their own.
+- An offer marks each amount that differs from the other side's last offer, however long ago that was. If they've made none, it's compared with the deal's first.
 - Accepting an offer reserves the item and takes it off the board. Other offers on it can't be accepted or countered until that deal is called off or walked away from, which puts the item back.
 - Either side can set or change the meeting's place and time, from acceptance until the deal is over. The time can't be in the past. Ticks needn't wait for it.
 - Messages can be sent even after a deal is over. A deal shows its latest 500 moves and messages.

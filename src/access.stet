@@ -4,6 +4,7 @@ import calls
 import server/backend { User }
 import server/private_rows
 import ../share/bargain { Side }
+import ../share/terms { Terms }
 import ./roles { Role }
 import ./state { Deal, deal_owner, Event, Listing, State }
 
@@ -75,6 +76,19 @@ pub fn latest_events(db: State, user: User, id: Str, count: Size) -> List<Event>
   reader = private_rows.read_as(deal_owner)
   newest_first = db.events.all().under(id).reversed().limit(count).values()
   newest_first.reversed().filter_map(stored => stored.read(reader).map(it => copy it))
+}
+
+// The terms that the offer on the table answers. Those are the other side's last, so that sending
+// two in a row can't hide a change. If the other side has sent none, they're the deal's first.
+pub fn answered_terms(db: State, user: User, id: Str) -> Terms? {
+  claim if find_deal(db, user, id) is none { result is none }
+
+  answered_side = (try find_deal(db, user, id)).bargain.offer.by.other()
+  theirs = db.events.all_with_key(it => it.offers, (id, answered_side is :buyer))
+  number = theirs.reversed().limit(1).keys().first()?.1 else 0
+  stored = try db.events.get((id, number))
+  event = try stored.read(private_rows.read_as(deal_owner))
+  if event.act is :moved(:offer(terms)) { terms } else { none }
 }
 
 pub fn side(user: User, own_deal: Deal) -> Side {

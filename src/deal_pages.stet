@@ -3,6 +3,7 @@ import server/backend { User }
 import ../share/bargain { Bargain, Side }
 import ../share/acts { Act, Meeting }
 import ../share/item { Availability, Item }
+import ../share/terms { Terms }
 import ./access
 import ./account
 import ./state { Deal, State }
@@ -15,6 +16,8 @@ pub data MyDeal {
   listing_id: Text,
   item: Item,
   bargain: Bargain,
+  // The page marks what the latest offer changed from these, which may be older than `history`.
+  answered_terms: Terms?,
   my_side: Side,
   other_name: Text,
   availability: Availability,
@@ -36,6 +39,7 @@ fn shown(db: State, user: User, id: Str, deal: Deal) -> MyDeal {
     listing_id: deal.listing_id,
     item: deal.item,
     bargain: deal.bargain,
+    answered_terms: access.answered_terms(db, user, id),
     my_side,
     other_name: account.name_of(db, deal.id_of(my_side.other())),
     availability: db.availability(deal.listing_id),

@@ -2,9 +2,11 @@
 import calls { Edit }
 import test_tabs { BrowserTab, css, open_tab }
 import server/scenarios { wait }
+import ../share/money { Amount }
 import ../share/terms { bike_terms, Terms, Ticks }
 import ./account { join_by_form, joined }
-import ./deals { agreed_sale, offered_sale, Sale }
+import ./deals { agreed_sale, offer_on, offered_sale, Sale, seen_by }
+import ./history
 import ./listings { bicycle }
 import ./main { play }
 
@@ -111,6 +113,45 @@ test "everything that a counter changed is marked, even if it came in two parts"
     (_, bo) = tabs_of(sale)
     expect bo.texts(css(".was, .line > b"))
       == ["was $180", "$175", "$50", "was $30", "$3", "$4.50", "was $80", "None"]
+  })
+}
+
+test "a counter's changes are marked after the offer has left the history that's shown"
+    with test_tabs {
+  set_time_limit(2m)
+  play(() => {
+    sale = offered_sale()
+    for _ in 0..500 { sale.ann.send(Server.history.say(sale.id, "Hello?")) }
+    smaller = Terms { ..bike_terms(), deductions: [5, 30, 4.50] }
+    sale.ann.send(Server.deals.counter(sale.id, sale.seen(), smaller))
+    lines = sale.bo.send(Server.deal_pages.one(sale.id)).history
+    expect lines.size == 500 and lines[0].number == 2
+    expect sale.bo.open_tab("/deals/{sale.id}").texts(css(".was, .line > b"))
+      == ["$180", "was $50", "$5", "$30", "$4.50", "$80"]
+  })
+}
+
+test "an offer is compared with the other side's last in the same deal, or else with the first" {
+  play(() => {
+    sale = offered_sale()
+    rival = offer_on(joined("cy"), sale.listing_id)
+    steps: List<(Side, Amount, Amount)> = [
+      (:buyer, 181, 180),
+      (:buyer, 182, 180),
+      (:seller, 199, 182),
+      (:seller, 198, 182),
+      (:buyer, 183, 198),
+      (:seller, 197, 183),
+    ]
+    for (side, price, was) in steps {
+      sender = if side is :buyer { sale.bo } else { sale.ann }
+      sender.send(Server.deals.counter(sale.id, sale.seen(), Terms { ..bike_terms(), price }))
+      to_rival = Terms { ..bike_terms(), price: price + 100 }
+      sale.ann.send(Server.deals.counter(rival, seen_by(sale.ann, rival), to_rival))
+      for reader in [sale.ann, sale.bo] {
+        expect reader.send(Server.deal_pages.one(sale.id)).answered_terms?.price == was
+      }
+    }
   })
 }
 

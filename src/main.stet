@@ -20,6 +20,7 @@ import ./state { database }
 // Nothing else can look inside a saved deal or its history. This doesn't cover a copy of what's in
 // one.
 claim never uses private_rows.read_as except [
+  access.answered_terms,
   access.find_deal,
   access.latest_events,
   state.State.rules,

@@ -86,6 +86,18 @@ pub DealIndexes is store.Indexes<Text, Private<Deal>> {
   }
 }
 
+pub data EventIndexes {
+  // Offers and counters, by their deal and whether its buyer made them.
+  offers: store.Index<(Text, Bool)>,
+}
+
+pub EventIndexes is store.Indexes<(Text, Int), Private<Event>> {
+  fn add_keys(edit self, key: (Text, Int), stored: Private<Event>) {
+    event = stored.read_for_index(@offers)
+    if event.act is :moved(:offer(_)) { @offers.add((key.0, event.by is :buyer)) }
+  }
+}
+
 pub type State {
   // By user id. Show these to others, and not email addresses.
   pub names: store.Table<Text, UserName> = store.Table(),
@@ -93,7 +105,8 @@ pub type State {
   pub wants_mail: store.Table<Text, Bool> = store.Table(),  // by user id, and true if it's missing
   pub listings: store.Table<Text, Listing, store.InMemory, ListingIndexes> = store.Table(),
   pub deals: store.Table<Text, Private<Deal>, store.InMemory, DealIndexes> = store.Table(),
-  pub events: store.Table<(Text, Int), Private<Event>> = store.Table(),  // by deal and number
+  // by deal and number
+  pub events: store.Table<(Text, Int), Private<Event>, store.InMemory, EventIndexes> = store.Table(),
 }
 
 pub State is store.Tables

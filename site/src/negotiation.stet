@@ -26,7 +26,7 @@ pub view Negotiation(deal: MyDeal) {
       if @is_mine { "Your offer" } else { "{deal.other_name}'s offer" }
     </h2>
     <Obstacle deal={deal}/>
-    <TermsSheet claims={deal.item.claims} terms={@offer.terms} earlier={earlier_terms(deal)}/>
+    <TermsSheet claims={deal.item.claims} terms={@offer.terms} earlier={deal.answered_terms}/>
     <WorstCase terms={@offer.terms}/>
     <div class="row actions">
       if @is_for_sale {
@@ -38,20 +38,6 @@ pub view Negotiation(deal: MyDeal) {
       <EndButton deal={deal}/>
     </div>
   }
-}
-
-// The terms that the offer on the table answers. If one side has sent several in a row, it's
-// compared with the other side's last, so that sending two can't hide a change.
-fn earlier_terms(deal: MyDeal) -> Terms? {
-  is_mine = deal.bargain.offer.by == deal.my_side
-  var found: Terms? = none
-  for line in reverse deal.history {
-    :moved(:offer(terms)) = line.act else continue
-    found = terms
-    if line.is_mine != is_mine { break }
-  }
-
-  found
 }
 
 // If the offer is replaced while this is on the screen, the next press is stopped and explained.
