@@ -19,7 +19,7 @@ The brief leaves these open. Each says what the app does until the owner decides
 ### Deals
 - The final price is the agreed price less the deductions for the claims that failed. It's never below zero, and never above the agreed price.
 - There's no sale if the walk-away point was reached, and no walk-away if it wasn't.
-- Nobody makes an offer, or ticks, in someone else's name.
+- Nobody makes an offer, ticks or ends a deal in someone else's name.
 - Nobody accepts their own offer, or an offer other than the one that they saw.
 - Terms can't change after acceptance.
 - A deal is about the claims that the buyer saw when they first offered, whatever happens to the listing later.

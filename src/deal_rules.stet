@@ -25,11 +25,18 @@ pub fn Step.keeps_people_and_item(self) -> Bool {
 pub fn Step.is_in_own_name(self) -> Bool {
   (was, now) = (@earlier.bargain, @later.bargain)
   if now.offer != was.offer and not @is_by(now.offer.by) { return false }
-  if now.stage is :ticked(inspection) and now.stage != was.stage {
-    @is_by(inspection.by)
-  } else {
-    true
+  if now.stage == was.stage { return true }
+  match now.stage {
+    :ticked(inspection) => @is_by(inspection.by)
+    :dropped(by) | :called_off(by) => @is_by(by)
+    :offered | :agreed | :settled(_, _) => true
   }
+}
+
+// Otherwise ticks that were changed and changed back would pass for the ones that someone saw.
+pub fn Step.raises_revision(self) -> Bool {
+  (was, now) = (@earlier.bargain, @later.bargain)
+  now == was or now.revision > was.revision
 }
 
 // The only way on from an offer, but for dropping it, is the other side's accepting it as it is.
@@ -39,10 +46,17 @@ pub fn Step.is_fair_acceptance(self) -> Bool {
   now.stage is :agreed and now.offer == was.offer and not @is_by(was.offer.by)
 }
 
-// Going back to an offer would let a second step change the terms.
+// Going back to an offer would let a second step change the terms, and dropping the deal would say
+// that they were never agreed.
 pub fn Step.keeps_accepted_terms(self) -> Bool {
   (was, now) = (@earlier.bargain, @later.bargain)
-  was.stage is :offered or (now.offer == was.offer and now.stage is not :offered)
+  was.stage is :offered or (now.offer == was.offer and now.stage is not :offered | :dropped(_))
+}
+
+// A claim with no tick would be priced as if it had held.
+pub fn Step.ticks_each_claim(self) -> Bool {
+  :ticked(inspection) = @later.bargain.stage else return true
+  @later.bargain.stage == @earlier.bargain.stage or inspection.held.size == @later.item.claims.size
 }
 
 pub fn Step.is_fair_confirmation(self) -> Bool {

@@ -18,8 +18,10 @@ fn repriced(stage: Stage, by: Side) -> Deal {
   Deal { ..deal_at(stage), bargain: Bargain { offer: Offer { by, terms: dearer_terms() }, stage } }
 }
 
-// Names the first rule that's broken if this user replaces one deal with another.
-fn objection(user_id: Str, earlier: Deal?, later: Deal?) -> Text? {
+// Names the first rule that's broken if this user replaces one deal with another, and gives that
+// one the next revision.
+fn objection(user_id: Str, earlier: Deal?, take later: Deal?, revision: Int = 2) -> Text? {
+  if edit later is some(deal) { deal.bargain.revision = revision }
   var before = State {}
   before.listings.insert("bike", listing_by("ann"))
   if earlier is some(deal) { before.deals.insert("1", Private(deal_owner, deal)) }
@@ -59,11 +61,29 @@ test "a deal's people and claims never change" {
   expect objection("ann", deal_at(:agreed), Deal { ..deal_at(:agreed), buyer_id: "cy" }) == rule
 }
 
-test "nobody offers or ticks in someone else's name" {
-  rule = "nobody offers or ticks in someone else's name"
+test "nobody offers, ticks or ends a deal in someone else's name" {
+  rule = "nobody offers, ticks or ends a deal in someone else's name"
   expect objection("ann", deal_at(:offered), repriced(:offered, :seller)) is none
   expect objection("ann", deal_at(:offered), repriced(:offered, :buyer)) == rule
   expect objection("ann", deal_at(:agreed), deal_at(:ticked(bad_tires))) == rule
+  (user_id, own) = each(("ann", Side.seller), ("bo", Side.buyer))
+  expect objection(user_id, deal_at(:offered), deal_at(:dropped(own))) is none
+  expect objection(user_id, deal_at(:offered), deal_at(:dropped(own.other()))) == rule
+  expect objection(user_id, deal_at(:agreed), deal_at(:called_off(own))) is none
+  expect objection(user_id, deal_at(:agreed), deal_at(:called_off(own.other()))) == rule
+}
+
+test "each move raises the revision" {
+  moved = each(repriced(:offered, :seller), deal_at(:agreed), deal_at(:dropped(:seller)))
+  expect objection("ann", deal_at(:offered), moved, revision: each(0, 1))
+    == "each move raises the revision"
+}
+
+test "there's one tick for each claim" {
+  expect objection("bo", deal_at(:agreed), deal_at(:ticked(bad_tires))) is none
+  uneven = Inspection { by: :buyer, held: List.filled(each(0, 2, 4), true) }
+  expect objection("bo", deal_at(:agreed), deal_at(:ticked(uneven)))
+    == "there's one tick for each claim"
 }
 
 test "an offer is accepted as it is, by the other side" {
@@ -77,7 +97,7 @@ test "terms can't change after acceptance" {
   rule = "terms can't change after acceptance"
   stage = each(Stage.agreed, Stage.ticked(bad_tires))
   expect objection("ann", deal_at(stage), repriced(stage, :seller)) == rule
-  expect objection("ann", deal_at(stage), deal_at(:offered)) == rule
+  expect objection("ann", deal_at(stage), deal_at(each(:offered, :dropped(:seller)))) == rule
 }
 
 test "ticks are confirmed as they are, by the other side" {
@@ -107,7 +127,9 @@ test "an item is never promised to two buyers" {
   before.deals.insert("1", Private(deal_owner, Deal { ..first, buyer_id: "cy" }))
   before.deals.insert("2", Private(deal_owner, deal_at(:offered)))
   var after = copy before, tx = saved_state.fake_tx("ann", Moment.epoch())
-  after.deals.put("2", Private(deal_owner, deal_at(:agreed)))
+  var second = deal_at(:agreed)
+  second.bargain.revision += 1
+  after.deals.put("2", Private(deal_owner, second))
   saved_state.run_rules(before, after, edit tx)
   expect tx.broken_rule.map(rule => "{rule.text()}") == "an item is never promised to two buyers"
 }

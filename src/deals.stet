@@ -100,6 +100,14 @@ export mutation end(user: User, edit db: State, edit tx: Tx, id: Text, seen: See
 }
 
 fn make_move(user: User, edit db: State, edit tx: Tx, id: Str, seen: Seen<Bargain>, move: Move) {
+  claim if succeeds { db.deals.differs_only_at(old db.deals, id) }
+  claim if succeeds {
+    (old db).deal(id) is some(earlier)
+      and db.deal(id) is some(later)
+      and identical(later, Deal { ..earlier, bargain: later.bargain })
+      and identical(later.bargain, moves.apply(earlier.bargain, access.side(user, earlier), move))
+  }
+
   deal = access.deal(db, user, id)
   seen.check_unchanged(
     deal.bargain,

@@ -27,6 +27,8 @@ pub fn apply(current: Bargain, side: Side, move: Move) -> Bargain {
     result.stage is :ticked(saved) and saved.held == sent
   }
 
+  claim if succeeds { result.revision == current.revision + 1 }
+
   if current.stage.is_finished() { fail calls.invalid("This deal is over.") }
 
   var next = Bargain { ..current, revision: current.revision + 1 }

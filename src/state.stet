@@ -111,6 +111,11 @@ pub type State {
 
 pub State is store.Tables
 
+// What's saved, whoever is asking. Only a claim can use this.
+pub spec fn State.deal(self, id: Str) -> Deal? {
+  @deals.row(id)?.read(private_rows.read_as(deal_owner))
+}
+
 // Whether it's reserved or sold is worked out from the deals, so the two can't disagree.
 pub fn State.availability(self, listing_id: Str) -> Availability {
   listing = @listings.get(listing_id) else panic("a listing is never deleted")
@@ -207,8 +212,12 @@ pub State is saved_state.Stored {
     proved require kept_subject
 
     is_in_own_name = all_steps(before, after, reader, tx.user_id, step => step.is_in_own_name())
-    kept_own_name = tx.keeps_rule("nobody offers or ticks in someone else's name", is_in_own_name)
+    kept_own_name = tx.keeps_rule("nobody offers, ticks or ends a deal in someone else's name", is_in_own_name)
     proved require kept_own_name
+
+    raises_revision = all_steps(before, after, reader, tx.user_id, step => step.raises_revision())
+    kept_revision = tx.keeps_rule("each move raises the revision", raises_revision)
+    proved require kept_revision
 
     is_fair_acceptance =
       all_steps(before, after, reader, tx.user_id, step => step.is_fair_acceptance())
@@ -220,6 +229,10 @@ pub State is saved_state.Stored {
       all_steps(before, after, reader, tx.user_id, step => step.keeps_accepted_terms())
     kept_terms = tx.keeps_rule("terms can't change after acceptance", keeps_accepted_terms)
     proved require kept_terms
+
+    ticks_each_claim = all_steps(before, after, reader, tx.user_id, step => step.ticks_each_claim())
+    kept_ticks = tx.keeps_rule("there's one tick for each claim", ticks_each_claim)
+    proved require kept_ticks
 
     is_fair_confirmation =
       all_steps(before, after, reader, tx.user_id, step => step.is_fair_confirmation())
