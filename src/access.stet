@@ -16,6 +16,14 @@ pub fn is_staff(user: User?) -> Bool { user is some(member) and member.role >= R
 
 // A listing that's off the board is only for its seller, and for staff if they took it down.
 pub fn find_listing(db: State, user: User?, id: Str) -> Listing? {
+  claim (result is not none)
+    == (db.listings.row(id) is some(row)
+      and (not (row.is_withdrawn or row.is_taken_down)
+        or (user is some(member)
+          and (member.id == row.seller_id
+            or (row.is_taken_down and member.role >= Role.staff.rank())))))
+  claim if result is not none { identical(result, db.listings.row(id)) }
+
   saved = try db.listings.get(id)
   may_see = saved.is_public() or is_seller(user, saved) or (saved.is_taken_down and is_staff(user))
   if may_see { saved } else { none }

@@ -1,9 +1,9 @@
 // Making an offer, and each move that follows it. Every one takes what its maker was looking at,
-// and is refused if that has changed.
+// and is refused if that has changed. Its claims say just when it goes through, and what it saves.
 import calls { Seen }
 import server/backend { Tx, User }
 import server/private_rows { Private }
-import ../share/bargain { Bargain, Offer }
+import ../share/bargain { Bargain, Offer, Side }
 import ../share/acts { Move }
 import ../share/item { Item }
 import ../share/terms { Terms, Ticks }
@@ -25,6 +25,26 @@ export mutation offer(
   seen: Seen<Item>,
   terms: Terms,
 ) -> Text {
+  claim succeeds
+    == ((old db).listings.row(listing_id) is some(listed)
+      and listed.seller_id != user.id
+      and listed.is_public()
+      and (old db).availability(listing_id) is :for_sale
+      and listed.item == seen.value
+      and terms.deductions.size == listed.item.claims.size
+      and access.unfinished_deal_id(old db, user, listing_id) is none)
+
+  // It's a new deal, on the listing that this person saw, with the terms that they sent.
+  claim if succeeds {
+    (old db).deal(result) is none
+      and db.deal(result) is some(made)
+      and made.listing_id == listing_id
+      and made.buyer_id == user.id
+      and made.item == seen.value
+      and made.bargain.offer.terms == terms
+      and made.bargain.stage is :offered
+  }
+
   listing = access.listing_to_buy(db, user, listing_id)
   check_for_sale(db, listing_id)
   seen.check_unchanged(
@@ -58,10 +78,26 @@ export mutation counter(
   seen: Seen<Bargain>,
   terms: Terms,
 ) {
+  claim succeeds
+    == (is_current(old db, user, id, seen)
+      and is_on_board(old db, id)
+      and moves.may_counter(seen.value, terms))
+  claim if succeeds {
+    db.deal(id) is some(deal)
+      and deal.bargain.offer.terms == terms
+      and deal.bargain.stage is :offered
+  }
+
   make_move(user, edit db, edit tx, id, seen, :offer(terms))
 }
 
 export mutation accept(user: User, edit db: State, edit tx: Tx, id: Text, seen: Seen<Bargain>) {
+  claim succeeds
+    == (is_current(old db, user, id, seen)
+      and is_on_board(old db, id)
+      and seen.value.stage is :offered
+      and not is_side(old db, user, id, seen.value.offer.by))
+
   // The terms that are agreed are the ones that this person saw.
   claim if succeeds {
     access.find_deal(db, user, id) is some(deal)
@@ -80,10 +116,20 @@ export mutation tick(
   seen: Seen<Bargain>,
   held: Ticks,
 ) {
+  claim succeeds == (is_current(old db, user, id, seen) and moves.may_tick(seen.value, held))
+  claim if succeeds {
+    db.deal(id)?.bargain.stage is some(:ticked(saved)) and saved.held == held
+  }
+
   make_move(user, edit db, edit tx, id, seen, :tick(held))
 }
 
 export mutation confirm(user: User, edit db: State, edit tx: Tx, id: Text, seen: Seen<Bargain>) {
+  claim succeeds
+    == (is_current(old db, user, id, seen)
+      and seen.value.stage is :ticked(ticks)
+      and not is_side(old db, user, id, ticks.by))
+
   // The ticks that the deal is settled on are the ones that this person saw.
   claim if succeeds {
     access.find_deal(db, user, id) is some(deal)
@@ -96,7 +142,28 @@ export mutation confirm(user: User, edit db: State, edit tx: Tx, id: Text, seen:
 
 // Withdraws or declines an offer, or calls off a deal that was accepted.
 export mutation end(user: User, edit db: State, edit tx: Tx, id: Text, seen: Seen<Bargain>) {
+  claim succeeds
+    == (is_current(old db, user, id, seen) and seen.value.stage is :offered | :agreed | :ticked(_))
+  claim if succeeds {
+    db.deal(id)?.bargain.stage is some(:dropped(_) | :called_off(_))
+  }
+
   make_move(user, edit db, edit tx, id, seen, :end)
+}
+
+spec fn is_side(db: State, user: User, id: Str, side: Side) -> Bool {
+  db.deal(id) is some(deal)
+    and user.id == if side is :buyer { deal.buyer_id } else { deal.seller_id }
+}
+
+// Whether this is one of the user's deals, and still stands as they saw it.
+spec fn is_current(db: State, user: User, id: Str, seen: Seen<Bargain>) -> Bool {
+  (is_side(db, user, id, :buyer) or is_side(db, user, id, :seller))
+    and db.deal(id)?.bargain == seen.value
+}
+
+spec fn is_on_board(db: State, id: Str) -> Bool {
+  db.deal(id) is some(deal) and db.availability(deal.listing_id) is :for_sale
 }
 
 fn make_move(user: User, edit db: State, edit tx: Tx, id: Str, seen: Seen<Bargain>, move: Move) {

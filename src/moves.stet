@@ -8,6 +8,8 @@ import ../share/terms { Terms, Ticks }
 pub fn apply(current: Bargain, side: Side, move: Move) -> Bargain {
   // The store's rules would all hold if every move were refused, so these say when one goes
   // through.
+  claim if move is :offer(sent) { succeeds == may_counter(current, sent) }
+  claim if move is :tick(sent) { succeeds == may_tick(current, sent) }
   claim if move is :accept {
     succeeds == (current.stage is :offered and current.offer.by != side)
   }
@@ -16,7 +18,9 @@ pub fn apply(current: Bargain, side: Side, move: Move) -> Bargain {
     succeeds == (current.stage is :ticked(ticks) and ticks.by != side)
   }
 
-  claim if move is :end { succeeds == not current.stage.is_finished() }
+  claim if move is :end {
+    succeeds == (current.stage is :offered | :agreed | :ticked(_))
+  }
 
   // An offer is saved as it was sent, and then waits for an answer.
   claim if succeeds and move is :offer(sent) {
@@ -41,6 +45,16 @@ pub fn apply(current: Bargain, side: Side, move: Move) -> Bargain {
   }
 
   next
+}
+
+pub spec fn may_counter(current: Bargain, sent: Terms) -> Bool {
+  current.stage is :offered
+    and sent.deductions.size == current.offer.terms.deductions.size
+    and sent != current.offer.terms
+}
+
+pub spec fn may_tick(current: Bargain, sent: Ticks) -> Bool {
+  current.stage is :agreed | :ticked(_) and sent.size == current.offer.terms.deductions.size
 }
 
 pub fn check_fit(offered: Terms, claim_count: Int) {

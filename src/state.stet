@@ -106,7 +106,8 @@ pub type State {
   pub listings: store.Table<Text, Listing, store.InMemory, ListingIndexes> = store.Table(),
   pub deals: store.Table<Text, Private<Deal>, store.InMemory, DealIndexes> = store.Table(),
   // by deal and number
-  pub events: store.Table<(Text, Int), Private<Event>, store.InMemory, EventIndexes> = store.Table(),
+  pub events: store.Table<(Text, Int), Private<Event>, store.InMemory, EventIndexes> =
+    store.Table(),
 }
 
 pub State is store.Tables
@@ -212,7 +213,8 @@ pub State is saved_state.Stored {
     proved require kept_subject
 
     is_in_own_name = all_steps(before, after, reader, tx.user_id, step => step.is_in_own_name())
-    kept_own_name = tx.keeps_rule("nobody offers, ticks or ends a deal in someone else's name", is_in_own_name)
+    kept_own_name =
+      tx.keeps_rule("nobody offers, ticks or ends a deal in someone else's name", is_in_own_name)
     proved require kept_own_name
 
     raises_revision = all_steps(before, after, reader, tx.user_id, step => step.raises_revision())
