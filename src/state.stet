@@ -10,6 +10,7 @@ import ../share/bargain { Bargain, Side }
 import ../share/acts { Act, Meeting }
 import ../share/item { Availability, has_distinct_ids, Item }
 import ./deal_rules { Step }
+import ./promises
 import ./roles { Role }
 
 // A form shows the message that follows each `where`.
@@ -119,6 +120,18 @@ pub spec fn State.deal(self, id: Str) -> Deal? {
 
 // Whether it's reserved or sold is worked out from the deals, so the two can't disagree.
 pub fn State.availability(self, listing_id: Str) -> Availability {
+  claim (result is :for_sale)
+    == (@listings.row(listing_id) is some(row)
+      and not row.is_withdrawn
+      and not row.is_taken_down
+      and not promises.is_promised(self, listing_id))
+
+  spec sales = @deals.rows_with(it => it.sale, listing_id)
+  prove every id: Text {
+    if sales.has(id) { promises.is_promise(self, id, listing_id) }
+  }
+
+  prove if sales.size() > 0 { promises.is_promise(self, sales.keys()[0], listing_id) }
   listing = @listings.get(listing_id) else panic("a listing is never deleted")
   if @deals.count_by(it => it.sale, listing_id) > 0 { return :sold }
   if @is_held(listing_id) { return :reserved }
@@ -127,6 +140,18 @@ pub fn State.availability(self, listing_id: Str) -> Availability {
 }
 
 pub fn State.is_held(self, listing_id: Str) -> Bool {
+  claim every id: Text {
+    if promises.is_promise(self, id, listing_id) { result }
+  }
+
+  claim if result { promises.is_promised(self, listing_id) }
+
+  spec holders = @deals.rows_with(it => it.holder, listing_id)
+  prove every id: Text {
+    if holders.has(id) { promises.is_promise(self, id, listing_id) }
+  }
+
+  prove if holders.size() > 0 { promises.is_promise(self, holders.keys()[0], listing_id) }
   @deals.count_by(it => it.holder, listing_id) > 0
 }
 
@@ -258,6 +283,11 @@ pub State is saved_state.Stored {
 
     kept_one_holder = tx.keeps_rule("an item is never promised to two buyers", has_one_holder)
     proved require kept_one_holder
+
+    // The guard above trusts the index, and this doesn't.
+    if not tx.skips_proof {
+      proved require if promises.none_twice(before) { promises.none_twice(after) }
+    }
   }
 }
 
