@@ -3,10 +3,12 @@
 import server/private_rows { Private }
 import server/saved_state
 import ../share/bargain { Bargain, Inspection, Offer, Stage }
+import ../share/item { Availability }
 import ../share/terms { bike_terms }
 import ./listings { bicycle }
 import ./moves { dearer_terms }
-import ./state { deal_owner, listing_by, State }
+import ./roles { Role }
+import ./state { deal_owner, Listing, listing_by, State }
 
 // Bo's offer on Ann's bicycle.
 fn deal_at(stage: Stage) -> Deal {
@@ -22,16 +24,24 @@ fn repriced(stage: Stage, by: Side) -> Deal {
 // one the next revision.
 fn objection(user_id: Str, earlier: Deal?, take later: Deal?, revision: Int = 2) -> Text? {
   if edit later is some(deal) { deal.bargain.revision = revision }
-  var before = State {}
-  before.listings.insert("bike", listing_by("ann"))
-  if earlier is some(deal) { before.deals.insert("1", Private(deal_owner, deal)) }
-  var after = copy before, tx = saved_state.fake_tx(user_id, Moment.epoch())
-  if later is some(deal) {
-    after.deals.put("1", Private(deal_owner, deal))
-  } else {
-    after.deals.remove("1")
-  }
+  broken_rule(user_id, state_with(earlier), after => {
+    if later is some(deal) { save(edit after, "1", deal) } else { after.deals.remove("1") }
+  })
+}
 
+// Ann's listing, and any deal on it under the id "1".
+fn state_with(deal: Deal?) -> State {
+  var made = State {}
+  made.listings.insert("bike", listing_by("ann"))
+  if deal is some(only) { save(edit made, "1", only) }
+  made
+}
+
+fn save(edit db: State, id: Str, deal: Deal) { db.deals.put(id, Private(deal_owner, deal)) }
+
+fn broken_rule(user_id: Str, before: State, role: Int = 0, make_edit: fn(edit State)) -> Text? {
+  var after = copy before, tx = saved_state.fake_tx(user_id, Moment.epoch(), role)
+  make_edit(edit after)
   saved_state.run_rules(before, after, edit tx)
   tx.broken_rule.map(rule => "{rule.text()}")
 }
@@ -132,4 +142,44 @@ test "an item is never promised to two buyers" {
   after.deals.put("2", Private(deal_owner, second))
   saved_state.run_rules(before, after, edit tx)
   expect tx.broken_rule.map(rule => "{rule.text()}") == "an item is never promised to two buyers"
+}
+
+test "a reserved or sold listing isn't edited or withdrawn" {
+  rule = "a reserved or sold listing isn't edited or withdrawn"
+  (stage, is_held) = each(
+    (Stage.offered, false),
+    (Stage.agreed, true),
+    (Stage.ticked(bad_tires), true),
+    (Stage.settled(bad_tires, :sale(150)), true),
+    (Stage.settled(bad_tires, :walk_away), false),
+    (Stage.dropped(:buyer), false),
+    (Stage.called_off(:buyer), false),
+  )
+  (before, listed) = (state_with(deal_at(stage)), listing_by("ann"))
+  var reworded = copy listed
+  reworded.item.claims[0].text = "It has brakes"
+  for changed in [reworded, Listing { ..listed, is_withdrawn: true }] {
+    broken = broken_rule("ann", before, after => after.listings.put("bike", changed))
+    expect if is_held { broken == rule } else { broken is none }
+  }
+
+  taken_down = Listing { ..listed, is_taken_down: true }
+  expect broken_rule("cy", before, Role.staff.rank(), it => it.listings.put("bike", taken_down))
+    is none
+}
+
+test "offers wait while their listing is off the board" {
+  rule = "offers wait while their listing is off the board"
+  var before = state_with(deal_at(:offered))
+  match each(Availability.withdrawn, Availability.taken_down, Availability.reserved) {
+    :withdrawn => before.listings.put("bike", Listing { ..listing_by("ann"), is_withdrawn: true })
+    :taken_down => before.listings.put("bike", Listing { ..listing_by("ann"), is_taken_down: true })
+    else => save(edit before, "2", Deal { ..deal_at(:agreed), buyer_id: "cy" })
+  }
+
+  first_offer = Deal { ..deal_at(:offered), buyer_id: "di" }
+  expect broken_rule("di", before, after => save(edit after, "3", first_offer)) == rule
+  var countered = repriced(:offered, :seller)
+  countered.bargain.revision += 1
+  expect broken_rule("ann", before, after => save(edit after, "1", countered)) == rule
 }

@@ -3,6 +3,7 @@ import server/scenarios { anonymous, kill, start, wait }
 import ../share/item { Claim }
 import ./account { joined, signed_in }
 import ./board
+import ./deal_pages
 import ./deals { agreed_sale, offer_on, offered_sale }
 import ./main { play }
 
@@ -139,9 +140,10 @@ test "a withdrawn listing is hidden, and its offers wait until it's back"
   })
 }
 
-test "a reserved listing can't be edited or withdrawn" with scenarios {
+test "a reserved or sold listing can't be edited or withdrawn" with scenarios {
   play(() => {
     sale = agreed_sale()
+    if each(false, true) { sale.settle([true, true, true]) }
     reason = "You've accepted an offer on this, so the listing can't change."
     renamed = Edit.of(bicycle(), Item { ..bicycle(), title: "Bike" })
     expect sale.ann.send(Server.listings.update(sale.listing_id, renamed)) fails e
@@ -169,5 +171,15 @@ test "what staff take down stays down until they restore it" with scenarios, tes
     office.click("Blue bicycle")
     office.click("Restore")
     expect anonymous().send(Server.board.browse("", none, none)).cards.size == 2
+  })
+}
+
+test "a deal that was accepted goes on after staff take its listing down" with scenarios {
+  play(() => {
+    sale = agreed_sale()
+    signed_in("admin").send(Server.listings.set_taken_down(sale.listing_id, true))
+    sale.settle([true, false, true])
+    expect sale.bo.send(Server.deal_pages.one(sale.id)).bargain.stage is :settled(_, :sale(price))
+      and price == 150
   })
 }

@@ -2,6 +2,7 @@ import codec
 import test_tabs { css, open_tab }
 import server/scenarios { TestClient, anonymous, becomes_true }
 import ./account { joined }
+import ./deals { agreed_sale }
 import ./listings { bicycle }
 import ./main { play }
 import ./board
@@ -66,5 +67,16 @@ test "only its seller sees a withdrawn listing's photos" {
     expect ann.get("/hidden-photos/{path}").status() == 200
     expect bo.get("/hidden-photos/{path}").status() == 404
     expect anonymous().get("/photos/{path}").status() == 404
+  })
+}
+
+test "a seller can add and remove photos after a sale" {
+  play(() => {
+    sale = agreed_sale()
+    sale.settle([true, true, true])
+    (ann, id) = (sale.ann, sale.listing_id)
+    ann.send(Server.photos.add(id, upload(tiny_picture())))
+    ann.send(Server.photos.remove(id, photo_ids(ann, id)[0]))
+    expect photo_ids(ann, id).is_empty()
   })
 }

@@ -209,6 +209,16 @@ pub State is saved_state.Stored {
     )
     proved require kept_moderation
 
+    is_held_item_fixed = listings.all_changes(before.listings, (id, old_row, new_row) => {
+      earlier = old_row else return true
+      later = new_row else return false
+      (later.item == earlier.item and later.is_withdrawn == earlier.is_withdrawn)
+        or not (before.is_held(id) or after.is_held(id))
+    })
+
+    kept_held_item = tx.keeps_rule("a reserved or sold listing isn't edited or withdrawn", is_held_item_fixed)
+    proved require kept_held_item
+
     has_own_ids =
       listings.all_new_values(before.listings, it => it.item.claims, it => has_distinct_ids(it))
     kept_own_ids = tx.keeps_rule("no two of a listing's claims have the same id", has_own_ids)
@@ -288,7 +298,20 @@ pub State is saved_state.Stored {
     if not tx.skips_proof {
       proved require if promises.none_twice(before) { promises.none_twice(after) }
     }
+
+    offers_wait = deals.all_changes(before.deals, (_, old_row, new_row) => {
+      later = new_row?.read(reader) else return false
+      was_on_offer = old_row is none or old_row?.read(reader)?.bargain.stage is some(:offered)
+      not was_on_offer or later.bargain.stage is :dropped(_) or before.is_on_board(later.listing_id)
+    })
+
+    kept_waiting = tx.keeps_rule("offers wait while their listing is off the board", offers_wait)
+    proved require kept_waiting
   }
+}
+
+fn State.is_on_board(self, listing_id: Str) -> Bool {
+  @listings.get(listing_id) is some(listing) and listing.is_public() and not @is_held(listing_id)
 }
 
 fn State.is_first_offer(self, deal: Deal, user_id: Str) -> Bool {
