@@ -25,6 +25,7 @@ The brief leaves these open. Each says what the app does until the owner decides
 - A deal is about the claims that the buyer saw when they first offered, whatever happens to the listing later.
 - Nobody confirms their own ticks, and a confirmation counts only for the exact ticks that the person saw.
 - A finished deal never changes, and no deal is ever deleted. Nor is a deal's history ever rewritten.
+- Each move and each plan to meet adds a true line to the end of the deal's history. Only its two sides add lines, each in their own name.
 - An item is never promised or sold to two buyers at once.
 
 ## Other rules that a user would notice

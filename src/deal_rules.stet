@@ -1,7 +1,7 @@
 // The rules about a saved deal, which `State.rules` applies to every change. They're written apart
 // from moves.stet, and mustn't call it, so that a slip there breaks a rule here.
-import ../share/bargain { Side }
-import ./state { Deal }
+import ../share/bargain { Bargain, Side }
+import ./state { Deal, Event }
 
 // One edit to a deal, and who made it.
 pub data Step { earlier: Deal, later: Deal, user_id: Text }
@@ -75,4 +75,33 @@ pub fn Step.was_unfinished(self) -> Bool {
 
 pub fn Step.takes_item(self) -> Bool {
   @later.bargain.stage.holds_item() and not @earlier.bargain.stage.holds_item()
+}
+
+// One line that a change adds to a deal's history. `was` is none if that change began the deal.
+pub data NewLine { event: Event, position: Int, lines_before: Int, was: Bargain?, later: Deal }
+
+pub fn NewLine.is_by(self, user_id: Str) -> Bool {
+  match @event.by {
+    :buyer => user_id == @later.buyer_id
+    :seller => user_id == @later.seller_id
+  }
+}
+
+pub fn NewLine.is_latest(self, now: Moment) -> Bool {
+  @position == @lines_before and @event.number == @position and @event.at == now
+}
+
+pub fn NewLine.is_true(self) -> Bool {
+  now = @later.bargain
+  has_moved = @was?.revision != now.revision
+  if has_moved != (@event.act is :moved(_)) { return false }
+  match @event.act {
+    :moved(:offer(terms)) => now.stage is :offered and now.offer.terms == terms
+    :moved(:accept) => now.stage is :agreed
+    :moved(:tick(held)) => now.stage is :ticked(inspection) and inspection.held == held
+    :moved(:confirm) => now.stage is :settled(_, _)
+    :moved(:end) => now.stage is :dropped(_) | :called_off(_)
+    :planned(meeting) => now.stage is :agreed | :ticked(_) and @later.meeting == meeting
+    :said(_) => true
+  }
 }

@@ -2,6 +2,7 @@
 // mutations never break one, so nothing else would notice if a rule were weakened or left out.
 import server/private_rows { Private }
 import server/saved_state
+import ../share/acts { Act, Meeting, Move }
 import ../share/bargain { Bargain, Inspection, Offer, Stage }
 import ../share/item { Availability }
 import ../share/terms { bike_terms }
@@ -20,13 +21,34 @@ fn repriced(stage: Stage, by: Side) -> Deal {
   Deal { ..deal_at(stage), bargain: Bargain { offer: Offer { by, terms: dearer_terms() }, stage } }
 }
 
-// Names the first rule that's broken if this user replaces one deal with another, and gives that
-// one the next revision.
+// Names the first rule that's broken if this user replaces one deal with another. As a mutation
+// would, they raise its revision and add the move to its history.
 fn objection(user_id: Str, earlier: Deal?, take later: Deal?, revision: Int = 2) -> Text? {
   if edit later is some(deal) { deal.bargain.revision = revision }
   broken_rule(user_id, state_with(earlier), after => {
-    if later is some(deal) { save(edit after, "1", deal) } else { after.deals.remove("1") }
+    deal = later else return after.deals.remove("1")
+    save(edit after, "1", deal)
+    add_line(
+      edit after,
+      line_by(if user_id == "bo" { :buyer } else { :seller }, :moved(move_to(deal.bargain))),
+    )
   })
+}
+
+fn move_to(reached: Bargain) -> Move {
+  match reached.stage {
+    :offered => :offer(reached.offer.terms)
+    :agreed => :accept
+    :ticked(inspection) => :tick(inspection.held)
+    :settled(_, _) => :confirm
+    :dropped(_) | :called_off(_) => :end
+  }
+}
+
+fn line_by(by: Side, act: Act) -> Event { Event { number: 0, by, at: Moment.epoch(), act } }
+
+fn add_line(edit db: State, line: Event) {
+  db.events.put(("1", line.number), Private(deal_owner, line))
 }
 
 // Ann's listing, and any deal on it under the id "1".
@@ -182,4 +204,94 @@ test "offers wait while their listing is off the board" {
   var countered = repriced(:offered, :seller)
   countered.bargain.revision += 1
   expect broken_rule("ann", before, after => save(edit after, "1", countered)) == rule
+}
+
+// ## History
+
+test "a deal's history is never rewritten" {
+  rule = "a deal's history is never rewritten"
+  var before = state_with(deal_at(:offered))
+  add_line(edit before, line_by(:seller, :said("Hello")))
+  bye = line_by(:seller, :said("Bye"))
+  expect broken_rule("ann", before, after => add_line(edit after, Event { ..bye, number: 1 }))
+    is none
+  expect broken_rule("ann", before, after => add_line(edit after, bye)) == rule
+  expect broken_rule("ann", before, after => after.events.remove(("1", 0))) == rule
+}
+
+// Names the first rule that's broken if this user adds a line, and leaves the deal as it is.
+fn objection_to_line(user_id: Str, deal: Deal?, line: Event) -> Text? {
+  broken_rule(user_id, state_with(deal), after => add_line(edit after, line))
+}
+
+test "a line of history is one side's, in their own name" {
+  rule = "a line of history is one side's, in their own name"
+  (author, other, side) = each(("ann", "bo", Side.seller), ("bo", "ann", Side.buyer))
+  (deal, line) = (deal_at(each(:offered, :dropped(:buyer))), line_by(side, :said("Hello")))
+  expect objection_to_line(author, deal, line) is none
+  expect objection_to_line(each(other, "cy", ""), deal, line) == rule
+  expect objection_to_line(author, none, line) == rule
+}
+
+test "a line of history is added at the end, with its real time" {
+  rule = "a line of history is added at the end, with its real time"
+  (deal, line) = (deal_at(:offered), line_by(:seller, :said("Hello")))
+  expect objection_to_line("ann", deal, Event { ..line, number: each(-1, 1) }) == rule
+  expect objection_to_line("ann", deal, Event { ..line, at: line.at + 1s }) == rule
+  misnumbered = Private(deal_owner, Event { ..line, number: 1 })
+  expect broken_rule("ann", state_with(deal), it => it.events.put(("1", 0), misnumbered)) == rule
+}
+
+const on_the_porch = Meeting { place: "The porch", at: Moment.epoch() }
+
+test "a history can't tell of a move or a plan that wasn't made" {
+  deal = deal_at(:agreed)
+  expect objection_to_line(
+    "ann",
+    deal,
+    line_by(:seller, each(:moved(:accept), :planned(on_the_porch))),
+  ) == "a line of history says what happened to the deal"
+}
+
+test "a history can't tell of one change as another" {
+  all_held = Inspection { by: :seller, held: [true, true, true] }
+  changes: List<(Stage, Deal, Act)> = [
+    (:offered, repriced(:offered, :seller), :moved(:offer(dearer_terms()))),
+    (:offered, deal_at(:agreed), :moved(:accept)),
+    (:agreed, deal_at(:ticked(all_held)), :moved(:tick(all_held.held))),
+    (:ticked(bad_tires), deal_at(:settled(bad_tires, :sale(150))), :moved(:confirm)),
+    (:agreed, deal_at(:called_off(:seller)), :moved(:end)),
+    (:agreed, Deal { ..deal_at(:agreed), meeting: on_the_porch }, :planned(on_the_porch)),
+  ]
+  near_misses: List<Act> = [
+    :moved(:offer(bike_terms())),
+    :moved(:tick(bad_tires.held)),
+    :planned(Meeting { ..on_the_porch, place: "The park" }),
+  ]
+  for (stage, reached, real_act) in changes {
+    var later = copy reached
+    if real_act is :moved(_) { later.bargain.revision += 1 }
+    for act in changes.map(it => it.2) + near_misses {
+      broken = broken_rule("ann", state_with(deal_at(stage)), after => {
+        save(edit after, "1", later)
+        add_line(edit after, line_by(:seller, act))
+      })
+
+      if act == real_act {
+        expect broken is none
+      } else {
+        expect broken == "a line of history says what happened to the deal"
+      }
+    }
+  }
+}
+
+test "each change to a deal is in its history" {
+  has_message = each(false, true)
+  broken = broken_rule("ann", state_with(deal_at(:agreed)), after => {
+    save(edit after, "1", Deal { ..deal_at(:agreed), meeting: on_the_porch })
+    if has_message { add_line(edit after, line_by(:seller, :said("Hello"))) }
+  })
+
+  expect broken == "each change to a deal is in its history"
 }

@@ -169,6 +169,10 @@ spec fn is_on_board(db: State, id: Str) -> Bool {
 fn make_move(user: User, edit db: State, edit tx: Tx, id: Str, seen: Seen<Bargain>, move: Move) {
   claim if succeeds { db.deals.differs_only_at(old db.deals, id) }
   claim if succeeds {
+    history.has_added(old db, db, user, old tx.now, id, :moved(move))
+  }
+
+  claim if succeeds {
     (old db).deal(id) is some(earlier)
       and db.deal(id) is some(later)
       and identical(later, Deal { ..earlier, bargain: later.bargain })

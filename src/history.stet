@@ -11,6 +11,10 @@ const follow_up_time = 15m
 
 // The two sides can still write to each other once their deal is over.
 export mutation say(user: User, edit db: State, edit tx: Tx, id: Text, text: Message) {
+  claim succeeds
+    == ((old db).deal(id) is some(deal) and (user.id == deal.buyer_id or user.id == deal.seller_id))
+  claim if succeeds { has_added(old db, db, user, old tx.now, id, :said(text)) }
+
   record(user, edit db, edit tx, id, :said(text))
 }
 
@@ -44,6 +48,7 @@ export mutation plan(
 // Adds to a deal's history, and tells the other side if that's worth a mail.
 pub fn record(user: User, edit db: State, edit tx: Tx, id: Str, act: Act) {
   claim identical(db, State { ..old db, events: db.events })
+  claim if succeeds { has_added(old db, db, user, old tx.now, id, act) }
 
   deal = access.deal(db, user, id)
   side = access.side(user, deal)
@@ -56,4 +61,21 @@ pub fn record(user: User, edit db: State, edit tx: Tx, id: Str, act: Act) {
 
   number = db.events.count_under(id)
   db.events.insert((id, number), Private(deal_owner, Event { number, by: side, at: tx.now, act }))
+}
+
+// Whether the histories differ by just this line, at the end of this deal's.
+pub spec fn has_added(
+  before: State,
+  after: State,
+  user: User,
+  at: Moment,
+  id: Str,
+  act: Act,
+) -> Bool {
+  number = before.events.count_under(id)
+  after.events.differs_only_at(before.events, (id, number))
+    and before.events.row((id, number)) is none
+    and after.deal(id) is some(deal)
+    and after.event(id, number) is some(added)
+    and identical(added, Event { number, by: access.side(user, deal), at, act })
 }

@@ -9,7 +9,7 @@ import server/store
 import ../share/bargain { Bargain, Side }
 import ../share/acts { Act, Meeting }
 import ../share/item { Availability, has_distinct_ids, Item }
-import ./deal_rules { Step }
+import ./deal_rules { NewLine, Step }
 import ./promises
 import ./roles { Role }
 
@@ -113,9 +113,13 @@ pub type State {
 
 pub State is store.Tables
 
-// What's saved, whoever is asking. Only a claim can use this.
+// What's saved, whoever is asking. Only a claim can use these two.
 pub spec fn State.deal(self, id: Str) -> Deal? {
   @deals.row(id)?.read(private_rows.read_as(deal_owner))
+}
+
+pub spec fn State.event(self, deal_id: Str, number: Int) -> Event? {
+  @events.row((deal_id, number))?.read(private_rows.read_as(deal_owner))
 }
 
 // Whether it's reserved or sold is worked out from the deals, so the two can't disagree.
@@ -216,7 +220,8 @@ pub State is saved_state.Stored {
         or not (before.is_held(id) or after.is_held(id))
     })
 
-    kept_held_item = tx.keeps_rule("a reserved or sold listing isn't edited or withdrawn", is_held_item_fixed)
+    kept_held_item =
+      tx.keeps_rule("a reserved or sold listing isn't edited or withdrawn", is_held_item_fixed)
     proved require kept_held_item
 
     has_own_ids =
@@ -307,6 +312,28 @@ pub State is saved_state.Stored {
 
     kept_waiting = tx.keeps_rule("offers wait while their listing is off the board", offers_wait)
     proved require kept_waiting
+
+    is_by_its_author = all_new_lines(before, after, reader, line => line.is_by(tx.user_id))
+    kept_author =
+      tx.keeps_rule("a line of history is one side's, in their own name", is_by_its_author)
+    proved require kept_author
+
+    is_latest = all_new_lines(before, after, reader, line => line.is_latest(tx.now))
+    kept_order =
+      tx.keeps_rule("a line of history is added at the end, with its real time", is_latest)
+    proved require kept_order
+
+    is_true = all_new_lines(before, after, reader, line => line.is_true())
+    kept_truth = tx.keeps_rule("a line of history says what happened to the deal", is_true)
+    proved require kept_truth
+
+    is_recorded = deals.all_changes(before.deals, (id, _, _) => {
+      events.get((id, before.events.count_under(id)))?.read(reader) is some(line)
+        and line.act is not :said(_)
+    })
+
+    kept_record = tx.keeps_rule("each change to a deal is in its history", is_recorded)
+    proved require kept_record
   }
 }
 
@@ -336,5 +363,16 @@ fn all_steps(
     earlier = old_row?.read(reader) else return false
     later = new_row?.read(reader) else return false
     rule(Step { earlier, later, user_id })
+  })
+}
+
+// Whether every line that's added to a history follows `rule`. One with no deal breaks all of them.
+fn all_new_lines(before: State, after: State, reader: Reader, rule: fn(NewLine) -> Bool) -> Bool {
+  after.events.all_changes(before.events, (key, _, new_row) => {
+    (id, position) = key
+    event = new_row?.read(reader) else return false
+    later = after.deals.get(id)?.read(reader) else return false
+    was = before.deals.get(id)?.read(reader)?.bargain
+    rule(NewLine { event, position, lines_before: before.events.count_under(id), was, later })
   })
 }

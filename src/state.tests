@@ -6,16 +6,11 @@ pub fn listing_by(seller_id: Str) -> Listing {
   Listing { seller_id, item: bicycle(), listed_at: Moment.epoch() }
 }
 
-fn message(text: Str) -> Private<Event> {
-  Private(deal_owner, Event { number: 0, by: :seller, at: Moment.epoch(), act: :said(text) })
-}
-
 // Returns whether the rules let `user_id` make this edit, starting from a State in which Ann has
-// one listing and one message.
+// one listing.
 fn is_allowed(user_id: Str, role: Int = 0, make_edit: fn(edit State)) -> Bool {
   var before = State {}
   before.listings.insert("bike", listing_by("ann"))
-  before.events.insert(("deal", 0), message("Hello"))
   var after = copy before, tx = saved_state.fake_tx(user_id, Moment.epoch(), role)
   make_edit(edit after)
   saved_state.run_rules(before, after, edit tx)
@@ -55,12 +50,6 @@ test "staff can take down a listing that was saved with the same id twice" {
   after.listings.put("bike", Listing { ..twins, is_taken_down: true })
   saved_state.run_rules(before, after, edit tx)
   expect tx.broken_rule is none
-}
-
-test "a deal's history is never rewritten" {
-  expect is_allowed("ann", current => current.events.put(("deal", 1), message("Bye")))
-  expect not is_allowed("ann", current => current.events.put(("deal", 0), message("Bye")))
-  expect not is_allowed("ann", current => current.events.remove(("deal", 0)))
 }
 
 test "only staff take down or restore a listing, and that's all that they can do to one" {
