@@ -3,6 +3,7 @@
 import calls
 import server/backend { User }
 import server/private_rows
+import ../share/acts { Act }
 import ../share/bargain { Side }
 import ../share/terms { Terms }
 import ./roles { Role }
@@ -79,10 +80,17 @@ pub fn deal_ids(db: State, user: User) -> List<Text> {
 // Gives up to `count` of a deal's latest events, oldest first.
 pub fn latest_events(db: State, user: User, id: Str, count: Size) -> List<Event> {
   claim if find_deal(db, user, id) is none { result.is_empty() }
+  claim every line in result {
+    any number: Int { identical(db.event(id, number), some(line)) }
+  }
 
   if find_deal(db, user, id) is none { return [] }
   reader = private_rows.read_as(deal_owner)
   newest_first = db.events.all().under(id).reversed().limit(count).values()
+  prove every stored in newest_first {
+    any key: (Text, Int) { key.0 == id and identical(db.events.row(key), some(stored)) }
+  }
+
   newest_first.reversed().filter_map(stored => stored.read(reader).map(it => copy it))
 }
 
@@ -90,6 +98,9 @@ pub fn latest_events(db: State, user: User, id: Str, count: Size) -> List<Event>
 // two in a row can't hide a change. If the other side has sent none, they're the deal's first.
 pub fn answered_terms(db: State, user: User, id: Str) -> Terms? {
   claim if find_deal(db, user, id) is none { result is none }
+  claim if result is some(found) {
+    any position: Int { db.event(id, position)?.act == Act.moved(:offer(found)) }
+  }
 
   answered_side = (try find_deal(db, user, id)).bargain.offer.by.other()
   theirs = db.events.all_with_key(it => it.offers, (id, answered_side is :buyer))
