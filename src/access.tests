@@ -3,14 +3,16 @@ import server/access_test { Customer }
 import server/request_search
 import server/scenarios { TestClient, anonymous }
 import server/two_worlds
-import ../share/acts { Meeting }
+import ../share/acts { Meeting, Move }
+import ../share/bargain { Bargain, Side }
 import ../share/item { Item }
-import ../share/terms { bike_terms }
+import ../share/terms { bike_terms, Ticks }
 import ./account { joined, signed_in }
-import ./deals { agreed_sale, seen_by }
+import ./deal_lists
+import ./deals { agreed_sale, offer_on, offered_sale, Sale, seen_by }
 import ./listings { bicycle }
 import ./main { play }
-import ./moves { dearer_terms }
+import ./moves { dearer_terms, played }
 import ./people { invited }
 import ./photos { tiny_picture, upload }
 import ./history
@@ -50,13 +52,18 @@ test "only staff can tell what a member's email address is" with scenarios {
 test "no rival, admin or visitor can tell what a buyer has offered" with scenarios {
   set_time_limit(5m)
   two_worlds.run(play, worlds => {
-    (id, bo) = (joined("ann").send(Server.listings.add(bicycle())), joined("bo"))
+    (ann, bo) = (joined("ann"), joined("bo"))
+    id = ann.send(Server.listings.add(bicycle()))
+    outsiders = [joined("cy"), signed_in("admin"), anonymous()]
     _ = worlds.secretly_either(
       owner: bo,
-      outsiders: [joined("cy"), signed_in("admin"), anonymous()],
+      outsiders: outsiders,
       () => bo.post_call(Server.deals.offer(id, Seen.of(bicycle()), bike_terms())),
       () => bo.post_call(Server.deals.offer(id, Seen.of(bicycle()), dearer_terms())),
     )
+
+    sale = Sale { ann, bo, listing_id: id, id: bo.send(Server.deal_lists.mine())[0].id }
+    pry(outsiders, sale, played([]))
   })
 }
 
@@ -79,7 +86,113 @@ test "no stranger, admin or visitor can tell where two people will meet" with sc
     for outsider in outsiders {
       _ = outsider.post_call(Server.history.plan(sale.id, Seen.of(some(guess)), guess))
     }
+
+    pry(outsiders, sale, played([(:seller, :accept)]))
   })
+}
+
+test "no rival, admin or visitor can tell that a message was sent, or what it said" with scenarios {
+  set_time_limit(5m)
+  two_worlds.run(play, worlds => {
+    sale = offered_sale()
+    outsiders = outsiders_to(sale)
+    _ = worlds.secretly(
+      owner: sale.ann,
+      outsiders: outsiders,
+      () => sale.ann.post_call(Server.history.say(sale.id, "The key is under the mat")),
+    )
+
+    pry(outsiders, sale, played([]))
+  })
+}
+
+test "no rival, admin or visitor can tell what has been ticked" with scenarios {
+  set_time_limit(5m)
+  keeps_ticks_secret([true, true, true], [false, false, true], is_confirmed: false)
+}
+
+// The board does show that it sold, and the seller's record whether every claim held.
+test "no rival, admin or visitor can tell which claims failed, or the final price" with scenarios {
+  set_time_limit(5m)
+  keeps_ticks_secret([false, true, true], [true, false, false], is_confirmed: true)
+}
+
+fn keeps_ticks_secret(first: Ticks, second: Ticks, is_confirmed: Bool) {
+  two_worlds.run(play, worlds => {
+    sale = offered_sale()
+    outsiders = outsiders_to(sale)
+    sale.ann.send(Server.deals.accept(sale.id, sale.seen()))
+    agreed = sale.seen()
+    _ = worlds.secretly_either(
+      owner: sale.bo,
+      outsiders: outsiders,
+      () => sale.bo.post_call(Server.deals.tick(sale.id, agreed, first)),
+      () => sale.bo.post_call(Server.deals.tick(sale.id, agreed, second)),
+    )
+
+    var steps: List<(Side, Move)> = [(:seller, :accept), (:buyer, :tick(first))]
+    if is_confirmed {
+      sale.ann.send(Server.deals.confirm(sale.id, sale.seen()))
+      steps.push((:seller, :confirm))
+    }
+
+    pry(outsiders, sale, played(steps))
+  })
+}
+
+// A rival who has a deal of their own on the same listing, an admin and a visitor.
+fn outsiders_to(sale: Sale) -> List<TestClient> {
+  rival = joined("cy")
+  _ = offer_on(rival, sale.listing_id)
+  [rival, signed_in("admin"), anonymous()]
+}
+
+// Makes the calls that two_worlds can't make up. Each move comes with a guess at how the deal
+// stands, and no refusal may say whether that's right.
+fn pry(outsiders: [TestClient], sale: Sale, guess: Bargain) {
+  (id, seen) = (sale.id, Seen.of(guess))
+  meeting = Meeting { place: "The park", at: Clock.now() + 48h }
+  for outsider in outsiders {
+    for call in [
+      Server.deals.counter(id, seen, bike_terms()),
+      Server.deals.accept(id, seen),
+      Server.deals.tick(id, seen, [true, true, true]),
+      Server.deals.confirm(id, seen),
+      Server.deals.end(id, seen),
+      Server.history.plan(id, Seen.of(none), meeting),
+      Server.photos.add(sale.listing_id, upload(tiny_picture())),
+    ] {
+      _ = outsider.post_call(call)
+    }
+  }
+}
+
+// Staff are meant to be able to read it once they've taken it down.
+test "nobody else can tell what a withdrawn listing now says" with scenarios {
+  set_time_limit(5m)
+  two_worlds.run(
+    play,
+    worlds => {
+      sale = offered_sale()
+      outsiders = [copy sale.bo, joined("cy"), signed_in("admin"), anonymous()]
+      sale.ann.send(Server.listings.set_withdrawn(sale.listing_id, true))
+      (tandem, tricycle) =
+        (Item { ..bicycle(), title: "Tandem" }, Item { ..bicycle(), title: "Tricycle" })
+      _ = worlds.secretly_either(
+        owner: sale.ann,
+        outsiders: outsiders,
+        () => sale.ann.post_call(
+          Server.listings.update(sale.listing_id, Edit.of(bicycle(), tandem))
+        ),
+        () => sale.ann.post_call(
+          Server.listings.update(sale.listing_id, Edit.of(bicycle(), tricycle))
+        ),
+      )
+
+      pry(outsiders, sale, played([]))
+    },
+    except: ["POST /_calls/listings/set_taken_down"],
+  )
 }
 
 // This sends generated requests, and fails if one panics or breaks a rule in place of being
