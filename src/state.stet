@@ -191,7 +191,8 @@ pub State is saved_state.Stored {
     )
 
     only_own_choice = wants_mail.all_changes(before.wants_mail, (id, _, _) => id == tx.user_id)
-    tx.guard_rule("nobody turns someone else's mail on or off", only_own_choice)
+    kept_choice = tx.keeps_rule("nobody turns someone else's mail on or off", only_own_choice)
+    proved require kept_choice
 
     only_own_listings = listings.all_changes(before.listings, (_, old_row, new_row) => {
       later = new_row else return false
