@@ -85,3 +85,13 @@ test "a seller's record counts confirmed meetings, walk-aways too" with scenario
     expect tab.is_visible("Sold") and not tab.is_visible("Make an offer")
   })
 }
+
+test "ticks that were never confirmed don't count in a seller's record" with scenarios {
+  play(() => {
+    sale = agreed_sale()
+    sale.ann.send(Server.deals.tick(sale.id, sale.seen(), [true, true, each(true, false)]))
+    if each(false, true) { sale.bo.send(Server.deals.end(sale.id, sale.seen())) }
+    expect sale.bo.send(Server.board.listing(sale.listing_id)).record
+      == Record { meetings: 0, as_described: 0 }
+  })
+}

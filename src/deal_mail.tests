@@ -1,6 +1,9 @@
+import calls { Seen }
 import test_tabs
 import server/scenarios { Checkpoint, checkpoint, last_as_reply, wait }
-import ./deals { offered_sale }
+import ../share/acts { Meeting }
+import ../share/terms { bike_terms, Terms }
+import ./deals { offered_sale, Sale }
 import ./history
 import ./main { play }
 
@@ -32,6 +35,58 @@ test "a burst of messages brings one mail, and a later message another" {
     sale.ann.send(Server.history.say(sale.id, "Still there?"))
     expect mail_count("bo", since) == 2
   })
+}
+
+test "each act is mailed to the other side alone, with no amount, place or message" {
+  play(() => {
+    sale = offered_sale()
+    (id, cheaper) = (sale.id, Terms { ..bike_terms(), price: 170 })
+    expect_mail(
+      sale,
+      "ann",
+      "You have an offer",
+      () => sale.bo.send(Server.deals.counter(id, sale.seen(), cheaper)),
+    )
+    expect_mail(
+      sale,
+      "bo",
+      "Your offer was accepted",
+      () => sale.ann.send(Server.deals.accept(id, sale.seen())),
+    )
+    meeting = Meeting { place: "12 Elm Close", at: Clock.now() + 48h }
+    expect_mail(
+      sale,
+      "bo",
+      "A meeting has been set",
+      () => sale.ann.send(Server.history.plan(id, Seen.of(none), meeting)),
+    )
+    expect_mail(
+      sale,
+      "ann",
+      "A deal has ended",
+      () => sale.bo.send(Server.deals.end(id, sale.seen())),
+    )
+    expect_mail(
+      sale,
+      "ann",
+      "You have a message",
+      () => sale.bo.send(Server.history.say(id, "Sorry!")),
+    )
+  })
+}
+
+fn expect_mail(sale: Sale, name: Str, subject: Str, act: fn()) {
+  wait(15m)
+  since = checkpoint()
+  act()
+  expect mail_count(name, since) == 1
+  expect mail_count(if name == "ann" { "bo" } else { "ann" }, since) == 0
+  body = last_as_reply(since.outgoing_calls("MAIL {name}@example.com")).body
+  expect body.lines().filter(it => not it.is_blank()).map(it => Text(it)) == [
+    "{subject}: Blue bicycle",
+    "https://app.example/deals/{sale.id}",
+    "You can turn these off in your account.",
+  ]
 }
 
 test "someone who turns mail off gets none" with test_tabs {

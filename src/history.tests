@@ -1,3 +1,4 @@
+import tasks
 import test_tabs { css, open_blank_tab }
 import time
 import server/scenarios { wait }
@@ -28,6 +29,26 @@ test "each side reads their own deal's moves and messages, in order" with test_t
       "bo ticked 2 of 3 as held",
       "You confirmed the ticks",
     ]
+  })
+}
+
+test "messages that race with a move each get their own line" {
+  play(() => {
+    sale = offered_sale()
+    seen = sale.seen()
+    simulate(only: [], () => {
+      _ = tasks.map_index(3, i => match i {
+        0 => sale.ann.post_call(Server.deals.accept(sale.id, seen))
+        1 => sale.ann.post_call(Server.history.say(sale.id, "Done"))
+        else => sale.bo.post_call(Server.history.say(sale.id, "Well?"))
+      })
+
+      lines = sale.ann.send(Server.deal_pages.one(sale.id)).history
+      expect lines.map(it => it.number) == [0, 1, 2, 3]
+      added = lines.map(it => (it.is_mine, it.act))
+      expect added.has((true, :moved(:accept)))
+      expect added.has((true, :said("Done"))) and added.has((false, :said("Well?")))
+    })
   })
 }
 
