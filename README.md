@@ -11,20 +11,39 @@ Listings have photos and search, and each deal has messages, a plan to meet and 
 Anyone can browse and join. Staff take listings down and disable members, and admins also give roles, and can demote or disable each other. ADMIN_EMAIL, below, adds the first admin.
 
 ## What's proved
-These hold on the server for every input, trusting Stet's own store and sign-in.
+These hold on the server for every input. Those in `State.rules` cover every mutation and job, even one that's added later, and are also checked on each change.
 
 | Rule | Where |
 |-|-|
 | The final price is the agreed price less the failed claims' deductions, and is never below zero or above the agreed price. There's no sale exactly when the walk-away point is reached. If every claim held, it sells at the full price. | share/terms.stet, and `State.rules` for what's saved |
-| A confirmation settles on just the ticks that were sent with it, and an acceptance on just the terms that were. That the page sends the ones that it showed is only tested. | src/deals.stet |
-| No mutation changes terms after acceptance, changes a deal's people or claims, changes a finished deal, deletes a deal or rewrites its history. | `State.rules` |
-| Only its two sides can make a move in a deal. Nobody offers or ticks in the other's name, accepts their own offer or confirms their own ticks. | `State.rules` |
-| An offer isn't accepted while another deal holds the item. Which deals count as holding it is only tested. | `State.rules` |
-| Only its seller edits a listing, and only staff take one down or restore it. | `State.rules` |
-| A query can only open a deal for its buyer or its seller, and asking for its history gives anyone else nothing. It's only tested that each query asks as the real caller, that a history has just its own deal's lines, and that nothing leaks in another way. | src/access.stet, src/main.stet |
+| An offer or a counter saves the terms that were sent, and ticking saves the ticks that were. An acceptance is of just the terms that were sent with it, and a confirmation of just the ticks that were. | src/deals.stet |
+| An offer, a counter, an acceptance, ticks, a confirmation and an ending each go through exactly when they're allowed. None does if the deal, or for a first offer the item, differs from the one that was sent as seen. | src/deals.stet |
+| Each move raises the deal's revision, so ticks that are changed and changed back don't pass for the old ones. | `State.rules` |
+| Nothing changes terms after acceptance, changes a deal's people or claims, changes a finished deal or deletes a deal. There's one tick for each claim. | `State.rules` |
+| Only its two sides can make a move in a deal. Nobody offers, ticks or ends it in the other's name, accepts their own offer or confirms their own ticks. | `State.rules` |
+| Each change to a deal adds a line to the end of its history, with what happened and when. Only its two sides add lines, each in their own name, and no line is ever rewritten. | `State.rules` |
+| Either side can always send a message, and it's saved as it was sent. | src/history.stet |
+| Of the deals on one listing, at most one is accepted, ticked or sold. | src/promises.stet, `State.rules` |
+| No offer is made, countered or accepted while its listing is reserved, sold, withdrawn or taken down. | `State.rules` |
+| Only its seller edits a listing, and only staff take one down or restore it. One that's reserved or sold isn't edited or withdrawn, apart from its photos. No listing is given two claims with the same id. | `State.rules` |
+| Anyone but a deal's two sides who tries to open it, move in it, write in it or plan its meeting gets the same refusal, whatever is in it and whether or not it exists. | src/privacy.stet |
+| Outside the rules and the indexes, three functions can look inside a deal or its history. They give an outsider nothing, and the lines and the earlier terms that they give are that deal's own. | src/main.stet, src/access.stet |
+| Looking up a listing finds it for anyone if it isn't withdrawn or taken down. Otherwise only its seller finds it, and staff if it's taken down. | src/access.stet |
+
+### Where the proofs stop
+- They trust Stet's own store and sign-in, and say nothing of a call that panics or a disk that fails.
+- `State.rules` is about this build's changes, and not about rows that an earlier one saved. A listing that already has two claims with the same id keeps them until it's edited.
+- A first offer is refused if its buyer already has an unfinished deal on the listing. Finding that deal is only tested.
+- src/privacy.stet covers the calls that it lists, so add each new one that takes a deal's id. It's only tested that the other queries ask as the real caller, and that they leave out hidden listings.
+- Nothing is proved of the page. That it sends the terms and ticks that it showed is only tested.
+
+## What's checked at run time
+That only staff set someone else's name is checked on each change, and isn't proved. The store also refuses a buyer's second unfinished deal on a listing.
 
 ## What's only tested
-Everything else. That includes that the mutations let a fair move through, every screen and its figures, who can read a hidden listing, who can write a message, search, a seller's record, photos and mail. The scenes cover screens that are out of date, two people acting at once, lost replies, strangers and crashes.
+Everything else. That includes every screen and its figures, which earlier offer a counter's marks compare with, that a history shows its latest lines in order, when a plan to meet or an edit to a listing goes through, search, a seller's record, photos and mail. The scenes cover screens and questions that are out of date, two people acting at once, lost replies, strangers and crashes. Each rule in `State.rules` is also broken on purpose, to see that it objects.
+
+src/access.tests plays scenes that differ only in a secret, and finds no difference in what an outsider is sent. The secrets are an offer's amounts, a message, ticks, a final price, a meeting's place, a withdrawn listing and an email address.
 
 It's the page that removes a photo's location, so a photo that's sent straight to the server keeps it. Nothing limits how many listings, offers or messages a member sends, so staff have to disable one who floods the board.
 
