@@ -50,6 +50,10 @@ pub fn listing_to_edit(db: State, user: User, id: Str) -> Listing {
 }
 
 pub fn listing_to_buy(db: State, user: User, id: Str) -> Listing {
+  claim if db.listings.row(id) is some(row) and row.is_public() and row.seller_id != user.id {
+    succeeds
+  }
+
   saved = listing(db, user, id)
   if saved.seller_id == user.id {
     fail calls.forbidden("You can't make an offer on your own listing.")
@@ -63,6 +67,10 @@ pub fn listing_to_buy(db: State, user: User, id: Str) -> Listing {
 // This is the only way for a query or a mutation to look inside a deal. Staff get no exception.
 pub fn find_deal(db: State, user: User, id: Str) -> Deal? {
   claim if result is some(found) { found.buyer_id == user.id or found.seller_id == user.id }
+  claim if result is not none { identical(result, db.deal(id)) }
+  claim if db.deal(id) is some(row) and (row.buyer_id == user.id or row.seller_id == user.id) {
+    result is not none
+  }
 
   stored = try db.deals.get(id)
   saved = try stored.read(private_rows.read_as(deal_owner))

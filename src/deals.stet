@@ -192,6 +192,7 @@ fn make_move(user: User, edit db: State, edit tx: Tx, id: Str, seen: Seen<Bargai
 }
 
 fn check_for_sale(db: State, listing_id: Str) {
+  claim succeeds == (db.availability(listing_id) is :for_sale)
   claim if succeeds { not db.is_held(listing_id) }
 
   match db.availability(listing_id) {
