@@ -167,6 +167,25 @@ test "an offer that's swapped while the seller is deciding isn't accepted" with 
   })
 }
 
+test "a seller can't hide a swapped offer by taking the listing off the board" with test_tabs {
+  play(() => {
+    sale = offered_sale()
+    fair = Terms { ..bike_terms(), price: 190 }
+    sale.ann.send(Server.deals.counter(sale.id, sale.seen(), fair))
+    bo = sale.bo.open_tab("/deals/{sale.id}")
+    sly = Terms { ..fair, deductions: [5, 30, 4.50] }
+    sale.ann.send(Server.deals.counter(sale.id, sale.seen(), sly))
+    for is_withdrawn in [true, false] {
+      sale.ann.send(Server.listings.set_withdrawn(sale.listing_id, is_withdrawn))
+      wait(2s)
+    }
+
+    bo.click("Accept")
+    bo.click("Accept the terms")
+    expect shows(bo, "changed") and sale.seen().value.stage is :offered
+  })
+}
+
 test "a counter that's being typed when another arrives is stopped once, and kept" with test_tabs {
   play(() => {
     sale = offered_sale()
@@ -280,6 +299,20 @@ test "ticks that are swapped on someone's screen need a second look" with test_t
     expect shows(ann, "changed") and sale.seen().value.stage is :ticked(_)
     confirm(ann)
     expect ann.is_visible("bo pays you $130")
+  })
+}
+
+test "ticks that are swapped behind someone's checklist need a second look" with test_tabs {
+  play(() => {
+    sale = agreed_sale()
+    (ann, bo) = tabs_of(sale)
+    send_ticks(bo, [true, true, false])
+    ann.click("Tick differently")
+    sale.bo.send(Server.deals.tick(sale.id, sale.seen(), [false, true, false]))
+    wait(2s)
+    ann.click("Cancel")
+    confirm(ann)
+    expect shows(ann, "changed") and sale.seen().value.stage is :ticked(_)
   })
 }
 
