@@ -13,9 +13,12 @@ import ./sheets { AgreedPrice, DealBreaker, Receipt, Totals, WalkAwayLine }
 pub view Checking(deal: MyDeal) {
   var is_correcting = false
 
-  if deal.bargain.stage is :ticked(inspection) and not @is_correcting {
-    <SentTicks deal={deal} inspection={inspection} on.correct={@is_correcting = true}/>
-  } else {
+  if deal.bargain.stage is :ticked(inspection) {
+    <div class="stack" hidden={@is_correcting}>
+      <SentTicks deal={deal} inspection={inspection} on.correct={@is_correcting = true}/>
+    </div>
+  }
+  if deal.bargain.stage is :agreed or @is_correcting {
     <Checklist deal={deal} on.close={@is_correcting = false}/>
   }
 }
@@ -124,7 +127,8 @@ view SentTicks(deal: MyDeal, inspection: Inspection, on.correct) {
   </div>
 }
 
-// If the ticks are replaced while this is on the screen, the next press is stopped and explained.
+// If the ticks are replaced, the next press is stopped and explained. A new button wouldn't know of
+// that, so while the ticks are the other side's, hide this one and don't remove it.
 view ConfirmButton(deal: MyDeal, outcome: Outcome) {
   live decision = calls.deciding_on(deal.bargain)
   live question: Text = match outcome {

@@ -15,13 +15,15 @@ pub view Negotiation(deal: MyDeal) {
   live is_mine = @offer.by == deal.my_side
   live is_for_sale = deal.availability is :for_sale
   var is_countering = false
+  live has_form = @is_countering and @is_for_sale
 
-  if @is_countering and @is_for_sale {
+  if @has_form {
     <h2>
       if @is_mine { "Change your offer" } else { "Your counter" }
     </h2>
     <CounterForm deal={deal} on.close={@is_countering = false}/>
-  } else {
+  }
+  <div class="stack" hidden={@has_form}>
     <h2>
       if @is_mine { "Your offer" } else { "{deal.other_name}'s offer" }
     </h2>
@@ -29,23 +31,25 @@ pub view Negotiation(deal: MyDeal) {
     <TermsSheet claims={deal.item.claims} terms={@offer.terms} earlier={deal.answered_terms}/>
     <WorstCase terms={@offer.terms}/>
     <div class="row actions">
+      if not @is_mine { <AcceptButton deal={deal} is_hidden={not @is_for_sale}/> }
       if @is_for_sale {
-        if not @is_mine { <AcceptButton deal={deal}/> }
         <button on.click={@is_countering = true}>
           if @is_mine { "Change it" } else { "Counter" }
         </button>
       }
       <EndButton deal={deal}/>
     </div>
-  }
+  </div>
 }
 
-// If the offer is replaced while this is on the screen, the next press is stopped and explained.
-view AcceptButton(deal: MyDeal) {
+// If the offer is replaced, the next press is stopped and explained. A new button wouldn't know of
+// that, so while the offer is the other side's, hide this one and don't remove it.
+view AcceptButton(deal: MyDeal, is_hidden: Bool) {
   live decision = calls.deciding_on(deal.bargain)
 
   <button
     class="primary"
+    hidden={is_hidden}
     on.click={
       question = "Accept {dollars(deal.bargain.offer.terms.price)}, with these deductions?"
       detail = "Neither of you can change the terms afterward."
