@@ -264,6 +264,16 @@ test "one side ticks, the other corrects, and both see the same final price" wit
   })
 }
 
+test "a buyer's findings aren't replaced by the seller's ticks that arrive first" with test_tabs {
+  play(() => {
+    (ann, bo) = tabs_of(agreed_sale())
+    answer(bo, [false, true, false])
+    send_ticks(ann, [true, true, true])
+    bo.click("Tick differently")
+    expect figures(bo) == ["$180", "$54.50", "$80", "$125.50"]
+  })
+}
+
 test "at the walk-away point there's no sale, and the item goes back on the board" with test_tabs {
   play(() => {
     (ann, bo) = tabs_of(agreed_sale())
