@@ -5,6 +5,7 @@ import server/scenarios { wait }
 import ../share/acts { Meeting }
 import ./deals { agreed_sale, Sale }
 import ./history
+import ./listings { bicycle }
 import ./main { play }
 import ./deal_pages
 
@@ -61,6 +62,18 @@ test "once answers are sent or canceled, the checklist starts from the latest ti
     open_checklist(bo)
     bo.click("Failed: The brakes work")
     bo.click(each("Send ticks to confirm", "Cancel"))
+    have_ann_send(sale, :ticks)
+    open_checklist(bo)
+    expect answers(bo) == ["Held", "Failed", "Held"]
+  })
+}
+
+test "the first ticks that are sent don't linger as answers either" with test_tabs {
+  play(() => {
+    sale = agreed_sale()
+    bo = sale.bo.open_tab("/deals/{sale.id}")
+    for stated in bicycle().claims { bo.click("Failed: {stated.text}") }
+    bo.click("Send ticks to confirm")
     have_ann_send(sale, :ticks)
     open_checklist(bo)
     expect answers(bo) == ["Held", "Failed", "Held"]

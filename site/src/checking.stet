@@ -13,20 +13,29 @@ import ./sheets { AgreedPrice, DealBreaker, Receipt, Totals, WalkAwayLine }
 pub view Checking(deal: MyDeal) {
   var is_correcting = false
 
+  // These outlive the checklist, which gives way to the other side's ticks if those come first.
+  var answers = no_answers(deal)
+
+  fn open_checklist(latest: Ticks) {
+    if @answers == no_answers(deal) { @answers = latest.map(it => some(it)) }
+    @is_correcting = true
+  }
+
+  fn close_checklist() { (@is_correcting, @answers) = (false, no_answers(deal)) }
+
   if deal.bargain.stage is :ticked(inspection) {
     <div class="stack" hidden={@is_correcting}>
-      <SentTicks deal={deal} inspection={inspection} on.correct={@is_correcting = true}/>
+      <SentTicks deal={deal} inspection={inspection} on.correct={open_checklist(inspection.held)}/>
     </div>
   }
   if deal.bargain.stage is :agreed or @is_correcting {
-    <Checklist deal={deal} on.close={@is_correcting = false}/>
+    <Checklist deal={deal} answers={edit @answers} on.close={close_checklist()}/>
   }
 }
 
-view Checklist(deal: MyDeal, on.close) {
+view Checklist(deal: MyDeal, edit answers: List<Bool?>, on.close) {
   live terms = deal.bargain.offer.terms
   live decision = calls.deciding_on(deal.bargain)
-  var answers = first_answers(deal)
   live held: Ticks? = if @answers.has(none) {
     none
   } else {
@@ -64,7 +73,7 @@ view Checklist(deal: MyDeal, on.close) {
       disabled={@held is none}
       on.click={
         await Server.deals.tick(deal.id, @decision.seen, @held else return)
-        on.close()
+        await on.close()
       }
     >
       "Send ticks to confirm"
@@ -78,10 +87,7 @@ view Checklist(deal: MyDeal, on.close) {
 }
 
 // No claim starts out answered, so that none is passed or failed by oversight.
-fn first_answers(deal: MyDeal) -> List<Bool?> {
-  if deal.bargain.stage is :ticked(inspection) { return inspection.held.map(it => some(it)) }
-  List.filled(deal.item.claims.size, none)
-}
+fn no_answers(deal: MyDeal) -> List<Bool?> { List.filled(deal.item.claims.size, none) }
 
 view Answer(about: Str, edit answer: Bool?) {
   <div class="answer">
