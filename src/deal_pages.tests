@@ -65,6 +65,19 @@ test "deductions don't slide onto other claims when the seller edits the listing
   })
 }
 
+test "the offer form has a field for each claim after the seller splits one" with test_tabs {
+  play(() => {
+    ann = joined("ann")
+    var merged = Item { ..bicycle(), claims: bicycle().claims[..2] }
+    merged.claims[1].text = "The tires are new\nThe bell rings"
+    id = ann.send(Server.listings.add(merged))
+    tab = joined("bo").open_tab("/listings/{id}/offer")
+    _ = ann.send(Server.listings.update(id, Edit.of(merged, bicycle())))
+    wait(1s)
+    expect tab.value("Deduction: The bell rings") == ""
+  })
+}
+
 test "a buyer can still read what they offered on after the listing is edited" with test_tabs {
   play(() => {
     sale = offered_sale()
