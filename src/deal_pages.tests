@@ -2,6 +2,7 @@
 import calls { Edit }
 import test_tabs { BrowserTab, css, open_tab }
 import server/scenarios { wait }
+import ../share/item { Claim, ClaimText }
 import ../share/money { Amount }
 import ../share/terms { bike_terms, Terms, Ticks }
 import ./account { join_by_form, joined }
@@ -75,6 +76,33 @@ test "the offer form has a field for each claim after the seller splits one" wit
     _ = ann.send(Server.listings.update(id, Edit.of(merged, bicycle())))
     wait(1s)
     expect tab.value("Deduction: The bell rings") == ""
+  })
+}
+
+fn claiming(texts: [Str]) -> Item {
+  claims = List.filled_by(texts.size, i => Claim { id: i, text: ClaimText.of(texts[i]) else never })
+  Item { ..bicycle(), claims }
+}
+
+test "typed deductions stay just as long as the claims are word for word the same" with test_tabs {
+  set_time_limit(2m)
+  play(() => {
+    gap = each("", " ", ",", "\n")
+    first = claiming(["A{gap}B", "C"])
+    second = each(
+      claiming(["A", "B{gap}C"]),
+      claiming(["A", "B", "C"]),
+      claiming(["C", "A{gap}B"]),
+      Item { ..first, title: "Bike" },
+    )
+    ann = joined("ann")
+    id = ann.send(Server.listings.add(first))
+    tab = joined("bo").open_tab("/listings/{id}/offer")
+    tab.type("Deduction: C", "60")
+    _ = ann.send(Server.listings.update(id, Edit.of(first, second)))
+    wait(1s)
+    expect tab.count(css("[aria-label^=Deduction]")) == second.claims.size
+    expect tab.screen().contains(`"60"`) == (second.claims == first.claims)
   })
 }
 
