@@ -24,7 +24,7 @@ view OfferScreen(id: Text) at "/listings/{id}/offer" in Layout {
     </hgroup>
     // Deductions go by position, so the form has to start over if the seller edits the claims.
     <OfferForm
-      key={@listed.claims.map(it => it.text).join("\n")}
+      key={@listed.claims.map(it => it.text)}
       item={@listed}
       on.send={
         deal_id = await Server.deals.offer(id, @decision.seen, value)
