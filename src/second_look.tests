@@ -7,7 +7,6 @@ import ../share/item { Item }
 import ../share/terms { bike_terms, Terms }
 import ./account { joined, signed_in }
 import ./deals { agreed_sale, offer_on, offered_sale, Sale, seen_by }
-import ./history
 import ./listings { bicycle }
 import ./main { play }
 
