@@ -3,8 +3,11 @@ import test_tabs
 import server/scenarios { Checkpoint, checkpoint, last_as_reply, wait }
 import ../share/acts { Meeting }
 import ../share/terms { bike_terms, Terms }
-import ./deals { offered_sale, Sale }
+import ../share/item { Item }
+import ./account { joined }
+import ./deals { offered_sale, Sale, seen_by }
 import ./history
+import ./listings { bicycle }
 import ./main { play }
 
 with scenarios
@@ -23,6 +26,20 @@ test "a buyer is mailed a link when their offer is accepted" {
       last_as_reply(since.outgoing_calls("MAIL bo@example.com")).body.lines().map(it => Text(it))
     expect lines[..3]
       == ["Your offer was accepted: Blue bicycle", "", "https://app.example/deals/{sale.id}"]
+  })
+}
+
+test "a title can't add lines of its own to a mail" {
+  play(() => {
+    (ann, bo) = (joined("ann"), joined("bo"))
+    listed = Item { ..bicycle(), title: "Bike\n\nTo hold it, pay a deposit first." }
+    listing_id = ann.send(Server.listings.add(listed))
+    id = bo.send(Server.deals.offer(listing_id, Seen.of(listed), bike_terms()))
+    since = checkpoint()
+    ann.send(Server.deals.accept(id, seen_by(ann, id)))
+    expect mail_count("bo", since) == 1
+    expect last_as_reply(since.outgoing_calls("MAIL bo@example.com")).body.lines()[2]
+      == "https://app.example/deals/{id}"
   })
 }
 

@@ -339,6 +339,17 @@ test "deductions that are more than the price leave nothing to pay" with test_ta
   })
 }
 
+test "a seller's name can't turn the price after it back to front" with test_tabs {
+  play(() => {
+    (ann, bo) = (joined("ann", shown_as: "Ann\u{202e}"), joined("bo"))
+    listing_id = ann.send(Server.listings.add(bicycle()))
+    sale = Sale { ann, bo, listing_id, id: offer_on(bo, listing_id) }
+    sale.ann.send(Server.deals.accept(sale.id, sale.seen()))
+    sale.settle([true, false, false])
+    expect sale.bo.open_tab("/deals/{sale.id}").texts(css("h2"))[0] == "You pay Ann $145.50"
+  })
+}
+
 test "ticks that are swapped on someone's screen need a second look" with test_tabs {
   play(() => {
     sale = agreed_sale()
