@@ -6,6 +6,7 @@ import server/backend { Tx, User }
 import server/jobs
 import server/mail
 import ../share/acts { Act }
+import ../share/inline_text { InlineText }
 import ./mail_settings { Mailer }
 import ./state { database, State }
 
@@ -63,10 +64,14 @@ fn send(mailer: Mailer, site_url: Href, job: jobs.Job<Notice>) {
     sender: smtp.Mailbox { name: "As Described", address: mailer.sender },
     to: [smtp.Mailbox { name: "", address }],
     subject: notice.subject,
-    text: "{notice.subject}: {notice.title}\n\n{link}\n\nYou can turn these off in your account.\n",
+    text: body(notice.subject, notice.title, link),
   }
 
   with mail.Transport = mailer.relay {
     jobs.require_sent(mail.try_send(job.idempotency_key, message))
   }
+}
+
+fn body(subject: Str, title: InlineText, link: Href) -> Text {
+  "{subject}: {title}\n\n{link}\n\nYou can turn these off in your account.\n"
 }

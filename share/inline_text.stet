@@ -1,0 +1,11 @@
+// A member's words, as they go inside one of the site's own sentences. A line break or a change of
+// direction would act on the words and the amounts that follow them.
+pub type InlineText = Text where is_inline(it)
+
+fn is_inline(text: Str) -> Bool {
+  for character in text.chars {
+    if character.is_unsafe_to_print() { return false }
+  }
+
+  true
+}
