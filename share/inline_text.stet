@@ -9,3 +9,12 @@ fn is_inline(text: Str) -> Bool {
 
   true
 }
+
+pub fn inlined(text: Str) -> InlineText {
+  var plain = ""
+  for character in text.chars {
+    plain.push_char(if character.is_unsafe_to_print() { ' ' } else { character })
+  }
+
+  InlineText.of(plain.trim()) else panic("each unsafe character has been replaced")
+}

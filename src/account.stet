@@ -1,7 +1,7 @@
 // Joining, signing in, and a user's own account.
 import calls
 import server/backend { Password, Session, User }
-import ../share/inline_text { InlineText }
+import ../share/inline_text { inlined, InlineText }
 import ../share/joining { anyone_may_join }
 import ./account_mail
 import ./roles { Role }
@@ -9,7 +9,7 @@ import ./state { database, State }
 
 pub type UserName = state.UserName
 
-pub fn name_of(db: State, user_id: Str) -> InlineText { db.names.get(user_id) else "" }
+pub fn name_of(db: State, user_id: Str) -> InlineText { inlined(db.names.get(user_id) else "") }
 
 export query my_name(user: User, db: State) -> Text { name_of(db, user.id) }
 

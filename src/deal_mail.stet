@@ -6,7 +6,7 @@ import server/backend { Tx, User }
 import server/jobs
 import server/mail
 import ../share/acts { Act }
-import ../share/inline_text { InlineText }
+import ../share/inline_text { inlined, InlineText }
 import ./mail_settings { Mailer }
 import ./state { database, State }
 
@@ -64,7 +64,7 @@ fn send(mailer: Mailer, site_url: Href, job: jobs.Job<Notice>) {
     sender: smtp.Mailbox { name: "As Described", address: mailer.sender },
     to: [smtp.Mailbox { name: "", address }],
     subject: notice.subject,
-    text: body(notice.subject, notice.title, link),
+    text: body(notice.subject, inlined(notice.title), link),
   }
 
   with mail.Transport = mailer.relay {

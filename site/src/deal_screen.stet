@@ -1,6 +1,7 @@
 // One deal, from its first offer to its final price.
 import icons { Icon }
 import ../../share/bargain { Inspection, Side, Stage }
+import ../../share/inline_text { inlined }
 import ../../share/terms { Outcome }
 import ../../src/deal_pages { MyDeal }
 import ./checking { Checking }
@@ -13,7 +14,7 @@ import ./sheets { Receipt, TermsSheet }
 view DealScreen(id: Text) at "/deals/{id}" in Layout {
   live deal = await Server.deal_pages.one(id)
 
-  <title>"{@deal.item.title}, with {@deal.other_name}"</title>
+  <title>"{inlined(@deal.item.title)}, with {@deal.other_name}"</title>
   <main class="flow">
     <header>
       <hgroup>

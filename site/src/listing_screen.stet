@@ -2,6 +2,7 @@
 import avatar { Avatar }
 import icons { Icon }
 import widgets/relative_time { RelativeTime }
+import ../../share/inline_text { inlined }
 import ../../share/item { Claim }
 import ../../src/board { Card, ListingPage, Record }
 import ../../src/deal_lists
@@ -21,7 +22,7 @@ view ListingScreen(id: Text) at "/listings/{id}" in Layout {
       <hgroup>
         <h1>{@item.title}</h1>
         <p>
-          "{@item.category.label} · {@item.area} · Listed "
+          "{@item.category.label} · {inlined(@item.area)} · Listed "
           <RelativeTime at={@listing.card.listed_at} is_past={true}/>
         </p>
       </hgroup>

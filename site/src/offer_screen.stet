@@ -2,6 +2,7 @@
 import calls
 import editing { Draft }
 import router
+import ../../share/inline_text { inlined }
 import ../../share/item { Item }
 import ../../share/terms { Terms }
 import ../../src/deals
@@ -18,7 +19,7 @@ view OfferScreen(id: Text) at "/listings/{id}/offer" in Layout {
       <h1>"Make an offer"</h1>
       <p>
         "Say what you'd pay for "
-        <a href="/listings/{id}">{@listed.title}</a>
+        <a href="/listings/{id}">{inlined(@listed.title)}</a>
         ", and what each flaw would take off. The seller can accept or counter."
       </p>
     </hgroup>

@@ -1,6 +1,7 @@
 // A listing as it's shown in a grid.
 import icons { Icon }
 import widgets/relative_time { RelativeTime }
+import ../../share/inline_text { inlined }
 import ../../share/item { Category }
 import ../../src/board { Card }
 import ./format { dollars }
@@ -26,7 +27,7 @@ pub view Tile(card: Card) {
         }
       </ul>
       <small class="muted">
-        "{@claims.size.with_noun("claim", "claims")} · {card.item.area} · "
+        "{@claims.size.with_noun("claim", "claims")} · {inlined(card.item.area)} · "
         <RelativeTime at={card.listed_at} is_past={true}/>
       </small>
     </div>
