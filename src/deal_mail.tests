@@ -5,7 +5,8 @@ import ../share/acts { Meeting }
 import ../share/terms { bike_terms, Terms }
 import ../share/item { Item }
 import ./account { joined }
-import ./deals { offered_sale, Sale, seen_by }
+import ./deal_lists
+import ./deals { offer_on, offered_sale, Sale, seen_by }
 import ./history
 import ./listings { bicycle }
 import ./main { play }
@@ -51,6 +52,22 @@ test "a burst of messages brings one mail, and a later message another" {
     wait(15m)
     sale.ann.send(Server.history.say(sale.id, "Still there?"))
     expect mail_count("bo", since) == 2
+  })
+}
+
+test "a buyer can't bury a seller by offering and withdrawing over and over" {
+  set_time_limit(2m)
+  play(() => {
+    (ann, bo) = (joined("ann"), joined("bo"))
+    listing_id = ann.send(Server.listings.add(bicycle()))
+    since = checkpoint()
+    for _ in 0..50 {
+      id = offer_on(bo, listing_id) catch _ { break }
+      bo.send(Server.deals.end(id, seen_by(bo, id)))
+    }
+
+    expect mail_count("ann", since) == 40
+    expect ann.send(Server.deal_lists.mine()).size == 20
   })
 }
 
