@@ -79,6 +79,25 @@ test "a deal begins as its buyer's offer on a listing" {
   expect objection("bo", none, Deal { ..offered, seller_id: "cy" }) == rule
 }
 
+test "a buyer starts only so many deals on a listing" {
+  (count, buyer_id) = (each(19, 20), each("bo", "cy"))
+  var before = state_with(none)
+  for i in 0..count {
+    save(edit before, "old {i}", Deal { ..deal_at(:dropped(:buyer)), buyer_id })
+  }
+
+  broken = broken_rule("bo", before, after => {
+    save(edit after, "1", deal_at(:offered))
+    add_line(edit after, line_by(:buyer, :moved(:offer(bike_terms()))))
+  })
+
+  if count == 20 and buyer_id == "bo" {
+    expect broken == "a buyer starts only so many deals on a listing"
+  } else {
+    expect broken is none
+  }
+}
+
 test "a stranger can't change a deal, and nobody can delete one" {
   rule = "only its buyer and seller can change a deal"
   expect objection("cy", deal_at(:offered), deal_at(:agreed)) == rule

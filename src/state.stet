@@ -52,6 +52,9 @@ pub fn Deal.id_of(self, side: Side) -> Text {
   if side is :buyer { @buyer_id } else { @seller_id }
 }
 
+// How many deals a buyer may start on one listing. Each mails the seller, and stays in their list.
+pub const max_tries = 20
+
 // A deal's events are numbered from 0.
 pub data Event { number: Int, by: Side, at: Moment, act: Act }
 
@@ -67,6 +70,8 @@ pub data DealIndexes {
   sale: store.Index<Text>,
   // By listing and buyer. There can only be one.
   unfinished: store.Index<(Text, Text)>,
+  // By listing and buyer, finished or not.
+  tries: store.Index<(Text, Text)>,
   // Confirmed deals, by their seller and whether every claim held.
   record: store.Index<(Text, Bool)>,
 }
@@ -76,6 +81,7 @@ pub DealIndexes is store.Indexes<Text, Private<Deal>> {
     deal = stored.read_for_index(@member)
     @member.add(deal.buyer_id)
     @member.add(deal.seller_id)
+    @tries.add((deal.listing_id, deal.buyer_id))
     stage = deal.bargain.stage
     if stage.holds_item() { @holder.add(deal.listing_id) }
     if stage is :settled(inspection, _) {
@@ -243,6 +249,15 @@ pub State is saved_state.Stored {
     kept_beginning =
       tx.keeps_rule("a deal begins as its buyer's offer on a listing", begins_as_offer)
     proved require kept_beginning
+
+    has_tries_left = deals.all_changes(before.deals, (_, earlier, later) => {
+      earlier is not none
+        or (later?.read(reader) is some(deal)
+          and deals.count_by(it => it.tries, (deal.listing_id, deal.buyer_id)) <= max_tries)
+    })
+
+    kept_tries = tx.keeps_rule("a buyer starts only so many deals on a listing", has_tries_left)
+    proved require kept_tries
 
     is_by_a_side = all_steps(before, after, reader, tx.user_id, step => step.is_by_a_side())
     kept_sides = tx.keeps_rule("only its buyer and seller can change a deal", is_by_a_side)
