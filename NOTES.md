@@ -30,7 +30,7 @@ The brief leaves these open. Each says what the app does until the owner decides
 
 ## Other rules that a user would notice
 - A listing makes from 1 to 12 claims, and is refused if two have the same id. An offer needs a deduction for each, which may be $0.
-- A buyer has one unfinished deal on a listing at a time.
+- A buyer has one unfinished deal on a listing at a time, and can start 20 on it in all. Counters don't count toward that.
 - Before acceptance, either side can replace the offer on the table, even their own.
 - An offer marks each amount that differs from the other side's last offer, however long ago that was. If they've made none, it's compared with the deal's first.
 - Accepting an offer reserves the item and takes it off the board. Other offers on it can't be accepted or countered until that deal is called off or walked away from, which puts the item back.

@@ -126,3 +126,8 @@ pub fn side(user: User, own_deal: Deal) -> Side {
 pub fn unfinished_deal_id(db: State, user: User, listing_id: Str) -> Text? {
   db.deals.find(it => it.unfinished, (listing_id, user.id))?.0
 }
+
+// How many deals this user has started on a listing.
+pub fn tries(db: State, user: User, listing_id: Str) -> Int {
+  db.deals.count_by(it => it.tries, (listing_id, user.id))
+}

@@ -10,7 +10,7 @@ import ../share/terms { Terms, Ticks }
 import ./access
 import ./history
 import ./moves
-import ./state { Deal, deal_owner, State }
+import ./state { Deal, deal_owner, max_tries, State }
 
 export query item_to_buy(user: User, db: State, listing_id: Text) -> Item {
   access.listing_to_buy(db, user, listing_id).item
@@ -32,7 +32,8 @@ export mutation offer(
       and (old db).availability(listing_id) is :for_sale
       and listed.item == seen.value
       and terms.deductions.size == listed.item.claims.size
-      and access.unfinished_deal_id(old db, user, listing_id) is none)
+      and access.unfinished_deal_id(old db, user, listing_id) is none
+      and access.tries(old db, user, listing_id) < 20)
 
   // It's a new deal, on the listing that this person saw, with the terms that they sent.
   claim if succeeds {
@@ -54,6 +55,10 @@ export mutation offer(
   moves.check_fit(terms, listing.item.claims.size)
   if access.unfinished_deal_id(db, user, listing_id) is not none {
     fail calls.invalid("You already have an offer on this. You'll find it under Deals.")
+  }
+
+  if access.tries(db, user, listing_id) >= max_tries {
+    fail calls.invalid("You've had {max_tries} deals on this listing, so you can't start another.")
   }
 
   deal = Deal {

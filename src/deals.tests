@@ -71,6 +71,25 @@ test "nobody offers on their own listing, twice at once, or on claims that they 
   })
 }
 
+test "a buyer's twentieth deal on a listing is their last, and holds up nobody else" {
+  set_time_limit(2m)
+  play(() => {
+    var sale = offered_sale()
+    for _ in 2..=20 {
+      sale.ann.send(Server.deals.end(sale.id, sale.seen()))
+      sale.id = offer_on(sale.bo, sale.listing_id)
+    }
+
+    sale.ann.send(Server.deals.counter(sale.id, sale.seen(), dearer_terms()))
+    sale.bo.send(Server.deals.accept(sale.id, sale.seen()))
+    sale.bo.send(Server.deals.end(sale.id, sale.seen()))
+    expect offer_on(sale.bo, sale.listing_id) fails e
+      and e.message == "You've had 20 deals on this listing, so you can't start another."
+    _ = offer_on(joined("cy"), sale.listing_id)
+    _ = offer_on(sale.bo, sale.ann.send(Server.listings.add(bicycle())))
+  })
+}
+
 test "an offer that has been replaced can't be accepted" {
   play(() => {
     sale = offered_sale()
