@@ -2,7 +2,7 @@ import codec
 import test_tabs { css, open_tab }
 import server/scenarios { TestClient, anonymous, becomes_true }
 import ./account { joined }
-import ./deals { agreed_sale }
+import ./deals { agreed_sale, offered_sale }
 import ./listings { bicycle }
 import ./main { play }
 import ./board
@@ -67,6 +67,24 @@ test "only its seller sees a withdrawn listing's photos" {
     expect ann.get("/hidden-photos/{path}").status() == 200
     expect bo.get("/hidden-photos/{path}").status() == 404
     expect anonymous().get("/photos/{path}").status() == 404
+  })
+}
+
+test "a seller can't swap the photos between acceptance and the meeting" {
+  play(() => {
+    sale = offered_sale()
+    (ann, id) = (sale.ann, sale.listing_id)
+    adding = Server.photos.add(id, upload(tiny_picture()))
+    ann.send(adding)
+    removing = Server.photos.remove(id, photo_ids(ann, id)[0])
+    ann.send(Server.deals.accept(sale.id, sale.seen()))
+    for call in [copy adding, copy removing] {
+      expect ann.send(call) fails e
+        and e.message == "The photos can't change while this is reserved."
+    }
+
+    ann.send(Server.deals.end(sale.id, sale.seen()))
+    for call in [adding, removing] { ann.send(call) }
   })
 }
 
