@@ -1,5 +1,7 @@
 // These tests break each rule about deals on purpose, and check that it's the one that objects. The
 // mutations never break one, so nothing else would notice if a rule were weakened or left out.
+import server/attachments
+import server/backend_uploads { SavedFile }
 import server/private_rows { Private }
 import server/saved_state
 import ../share/acts { Act, Meeting, Move }
@@ -9,7 +11,7 @@ import ../share/terms { bike_terms }
 import ./listings { bicycle }
 import ./moves { dearer_terms }
 import ./roles { Role }
-import ./state { deal_owner, Listing, listing_by, State }
+import ./state { deal_owner, Listing, listing_by, Photo, State }
 
 // Bo's offer on Ann's bicycle.
 fn deal_at(stage: Stage) -> Deal {
@@ -207,6 +209,24 @@ test "a reserved or sold listing isn't edited or withdrawn" {
   taken_down = Listing { ..listed, is_taken_down: true }
   expect broken_rule("cy", before, Role.staff.rank(), it => it.listings.put("bike", taken_down))
     is none
+}
+
+test "a reserved listing's photos don't change" {
+  (stage, is_reserved) = each(
+    (Stage.offered, false),
+    (Stage.agreed, true),
+    (Stage.ticked(bad_tires), true),
+    (Stage.settled(bad_tires, :sale(150)), false),
+    (Stage.called_off(:buyer), false),
+  )
+  file = SavedFile { file: attachments.fake_file(), name: "a.gif", media_type: "image/gif" }
+  pictured = Listing { ..listing_by("ann"), photos: [Photo { id: "1", file }] }
+  broken = broken_rule("ann", state_with(deal_at(stage)), it => it.listings.put("bike", pictured))
+  expect if is_reserved {
+    broken == "a reserved listing's photos don't change"
+  } else {
+    broken is none
+  }
 }
 
 test "offers wait while their listing is off the board" {

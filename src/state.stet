@@ -231,6 +231,15 @@ pub State is saved_state.Stored {
       tx.keeps_rule("a reserved or sold listing isn't edited or withdrawn", is_held_item_fixed)
     proved require kept_held_item
 
+    are_photos_fixed = listings.all_changes(before.listings, (id, earlier, later) => {
+      earlier is none
+        or later?.photos == earlier?.photos
+        or before.availability(id) is not :reserved
+    })
+
+    kept_photos = tx.keeps_rule("a reserved listing's photos don't change", are_photos_fixed)
+    proved require kept_photos
+
     has_own_ids =
       listings.all_new_values(before.listings, it => it.item.claims, it => has_distinct_ids(it))
     kept_own_ids = tx.keeps_rule("no two of a listing's claims have the same id", has_own_ids)
