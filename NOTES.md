@@ -39,6 +39,6 @@ The brief leaves these open. Each says what the app does until the owner decides
 - A listing can't be edited or withdrawn while it's reserved, or once it's sold. Listings are never deleted.
 - While a listing is withdrawn or taken down, only its seller can read it, and staff if they took it down. Its offers wait. A deal that was already accepted goes on.
 - Anyone can see whether a listing is reserved or sold, and at how many of its seller's confirmed meetings every claim held. A deal that was called off doesn't count in that, even if it had ticks.
-- A listing has up to 6 photos, and a member up to 600, or 200 MB. A seller can add and remove photos even after a sale. They aren't part of a deal's terms.
+- A listing has up to 6 photos, and a member up to 600, or 200 MB. A seller can't add or remove photos while the listing is reserved, and can again after a sale.
 - The other side is mailed about an offer, an acceptance, a meeting, a message or an ending, unless they've turned that off. An offer, a meeting or a message isn't mailed if the deal's last line is the same person's, and is under 15 minutes old.
 - Disabling a member leaves their listings and deals as they are, so staff take those listings down separately.

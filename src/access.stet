@@ -49,6 +49,16 @@ pub fn listing_to_edit(db: State, user: User, id: Str) -> Listing {
   saved
 }
 
+// A claim may refer to the photos, so they stay as they are until the meeting is over.
+pub fn listing_to_photograph(db: State, user: User, id: Str) -> Listing {
+  saved = own_listing(db, user, id)
+  if db.availability(id) is :reserved {
+    fail calls.invalid("The photos can't change while this is reserved.")
+  }
+
+  saved
+}
+
 pub fn listing_to_buy(db: State, user: User, id: Str) -> Listing {
   claim if db.listings.row(id) is some(row) and row.is_public() and row.seller_id != user.id {
     succeeds

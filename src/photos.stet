@@ -19,7 +19,7 @@ data NewPhoto { listing_id: Text, photo: calls.Upload<2_000_000> }
 
 NewPhoto is backend_uploads.Change {
   fn save(self, user: User, edit db: State, edit tx: Tx, file: SavedFile) {
-    var listing = access.own_listing(db, user, @listing_id)
+    var listing = access.listing_to_photograph(db, user, @listing_id)
     if not file.is_picture() { fail calls.invalid("That file isn't a picture.") }
     if listing.photos.size >= max_photos {
       fail calls.invalid("A listing can have up to {max_photos} photos.")
@@ -31,7 +31,7 @@ NewPhoto is backend_uploads.Change {
 }
 
 export mutation remove(user: User, edit db: State, id: Text, photo_id: Text) {
-  var listing = access.own_listing(db, user, id)
+  var listing = access.listing_to_photograph(db, user, id)
   listing.photos.retain(it => it.id != photo_id)
   db.listings.put(id, listing)
 }

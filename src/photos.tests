@@ -70,7 +70,8 @@ test "only its seller sees a withdrawn listing's photos" {
   })
 }
 
-test "a seller can't swap the photos between acceptance and the meeting" {
+test "a seller can't swap the photos between acceptance and the meeting" with test_tabs {
+  set_time_limit(2m)
   play(() => {
     sale = offered_sale()
     (ann, id) = (sale.ann, sale.listing_id)
@@ -83,7 +84,13 @@ test "a seller can't swap the photos between acceptance and the meeting" {
         and e.message == "The photos can't change while this is reserved."
     }
 
+    tab = ann.open_tab("/listings/{id}")
+    expect not tab.is_visible("Remove this photo") and not tab.is_visible(css(".drop-zone"))
     ann.send(Server.deals.end(sale.id, sale.seen()))
+    expect becomes_true(
+      5s,
+      () => tab.is_visible("Remove this photo") and tab.is_visible(css(".drop-zone")),
+    )
     for call in [adding, removing] { ann.send(call) }
   })
 }

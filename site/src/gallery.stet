@@ -12,6 +12,7 @@ import ./tiles { Cover, Photo }
 pub view Gallery(card: Card, is_mine: Bool) {
   var chosen: Size = 0
   live count = card.photo_ids.size
+  live may_change = is_mine and card.availability is not :reserved
 
   // The one that was chosen may have been removed since.
   live index: Size = if @chosen < @count { @chosen } else { 0 }
@@ -39,22 +40,22 @@ pub view Gallery(card: Card, is_mine: Bool) {
           <Photo card={card} photo_id={id} alt=""/>
         </button>
       }
-      if is_mine {
+      if @may_change {
         <button class="ghost end" on.click={await Server.photos.remove(card.id, photo_id)}>
           "Remove this photo"
         </button>
       }
     </div>
-  } else if not is_mine {
+  } else if not @may_change {
     <div class="picture"><Cover category={card.item.category}/></div>
   }
   if is_mine {
-    <PhotoDrop listing_id={card.id} has_room={@count < max_photos}/>
+    <PhotoDrop listing_id={card.id} may_add={@may_change and @count < max_photos}/>
   }
 }
 
-view PhotoDrop(listing_id: Str, has_room: Bool) {
-  if has_room {
+view PhotoDrop(listing_id: Str, may_add: Bool) {
+  if may_add {
     <uploads.DropZone class="empty" on.files={for file in value { attach(file, listing_id) }}>
       <uploads.FileButton
         accept="image/*"

@@ -89,5 +89,5 @@ table suggestions(category: Category) -> List<ClaimText> {
   :music       => ["Every note plays", "There are no cracks", "The case is included"]
   :outdoors    => ["There are no rips", "Every zipper closes", "No parts are missing"]
   :tools       => ["It starts the first time", "There's no rust", "The charger is included"]
-  :other       => ["It matches the photos", "No parts are missing", "I have the receipt"]
+  :other       => ["Nothing is broken", "No parts are missing", "I have the receipt"]
 }
