@@ -1,6 +1,6 @@
 // The rules about a saved deal, which `State.rules` applies to every change. They're written apart
 // from moves.stet, and mustn't call it, so that a slip there breaks a rule here.
-import ../share/bargain { Bargain, Side }
+import ../share/bargain { Side }
 import ./state { Deal, Event }
 
 // One edit to a deal, and who made it.
@@ -77,8 +77,8 @@ pub fn Step.takes_item(self) -> Bool {
   @later.bargain.stage.holds_item() and not @earlier.bargain.stage.holds_item()
 }
 
-// One line that a change adds to a deal's history. `was` is none if that change began the deal.
-pub data NewLine { event: Event, position: Int, lines_before: Int, was: Bargain?, later: Deal }
+// One line that a change adds to a deal's history. `earlier` is none if that change began the deal.
+pub data NewLine { event: Event, position: Int, lines_before: Int, earlier: Deal?, later: Deal }
 
 pub fn NewLine.is_by(self, user_id: Str) -> Bool {
   match @event.by {
@@ -93,11 +93,18 @@ pub fn NewLine.is_latest(self, now: Moment) -> Bool {
 
 pub fn NewLine.is_true(self) -> Bool {
   now = @later.bargain
-  has_moved = @was?.revision != now.revision
+  has_moved = @earlier?.bargain.revision != now.revision
   if has_moved != (@event.act is :moved(_)) { return false }
+  keeps_plan = if @earlier is some(was) {
+    @later.meeting == was.meeting
+  } else {
+    @later.meeting is none
+  }
+
+  if has_moved and not keeps_plan { return false }
   match @event.act {
     :moved(:offer(terms)) => now.stage is :offered and now.offer.terms == terms
-    :moved(:accept) => now.stage is :agreed
+    :moved(:accept) => now.stage is :agreed and @earlier?.bargain.stage is some(:offered)
     :moved(:tick(held)) => now.stage is :ticked(inspection) and inspection.held == held
     :moved(:confirm) => now.stage is :settled(_, _)
     :moved(:end) => now.stage is :dropped(_) | :called_off(_)

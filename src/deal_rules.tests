@@ -325,6 +325,15 @@ test "a history can't tell of one change as another" {
   }
 }
 
+test "a move can't carry a change that its line doesn't tell of" {
+  rule = "a line of history says what happened to the deal"
+  expect objection("bo", none, Deal { ..deal_at(:offered), meeting: on_the_porch }) == rule
+  planned = Deal { ..deal_at(:agreed), meeting: on_the_porch }
+  expect objection("ann", deal_at(:offered), planned) == rule
+  expect objection("bo", planned, deal_at(:ticked(bad_tires))) == rule
+  expect objection("ann", deal_at(:ticked(bad_tires)), deal_at(:agreed)) == rule
+}
+
 test "each change to a deal is in its history" {
   has_message = each(false, true)
   broken = broken_rule("ann", state_with(deal_at(:agreed)), after => {

@@ -44,6 +44,7 @@ export mutation offer(
       and made.item == seen.value
       and made.bargain.offer.terms == terms
       and made.bargain.stage is :offered
+      and made.meeting is none
   }
 
   listing = access.listing_to_buy(db, user, listing_id)

@@ -397,7 +397,7 @@ fn all_new_lines(before: State, after: State, reader: Reader, rule: fn(NewLine) 
     (id, position) = key
     event = new_row?.read(reader) else return false
     later = after.deals.get(id)?.read(reader) else return false
-    was = before.deals.get(id)?.read(reader)?.bargain
-    rule(NewLine { event, position, lines_before: before.events.count_under(id), was, later })
+    earlier = before.deals.get(id)?.read(reader)
+    rule(NewLine { event, position, lines_before: before.events.count_under(id), earlier, later })
   })
 }
