@@ -29,6 +29,17 @@ pub data MyDeal {
 const max_events_shown = 500
 
 export query one(user: User, db: State, id: Text) -> MyDeal {
+  // Deductions and ticks go by position, so they'd mean something else beside any other claims.
+  claim if succeeds {
+    db.deal(id) is some(deal)
+      and identical(result.item, deal.item)
+      and identical(result.bargain, deal.bargain)
+      and (result.my_side is :buyer) == (user.id == deal.buyer_id)
+  }
+
+  claim succeeds
+    == (db.deal(id) is some(deal) and (user.id == deal.buyer_id or user.id == deal.seller_id))
+
   shown(db, user, id, access.deal(db, user, id))
 }
 
