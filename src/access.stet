@@ -134,6 +134,16 @@ pub fn side(user: User, own_deal: Deal) -> Side {
 
 // The deal that this user has going as the buyer of a listing.
 pub fn unfinished_deal_id(db: State, user: User, listing_id: Str) -> Text? {
+  claim if result is some(id) { db.deals.row(id) is not none }
+  claim every id: Text {
+    if db.deal(id) is some(found) {
+      (result == id)
+        == (found.listing_id == listing_id
+          and found.buyer_id == user.id
+          and found.bargain.stage is :offered | :agreed | :ticked(_))
+    }
+  }
+
   db.deals.find(it => it.unfinished, (listing_id, user.id))?.0
 }
 

@@ -191,10 +191,11 @@ pub State is saved_state.Stored {
     State { names, wants_mail, listings, deals, events } = after
 
     only_own_name = names.all_changes(before.names, (member_id, _, _) => member_id == tx.user_id)
-    tx.guard_rule(
+    kept_names = tx.keeps_rule(
       "only staff can set someone else's name",
       only_own_name or tx.role >= Role.staff.rank(),
     )
+    proved require kept_names
 
     only_own_choice = wants_mail.all_changes(before.wants_mail, (id, _, _) => id == tx.user_id)
     kept_choice = tx.keeps_rule("nobody turns someone else's mail on or off", only_own_choice)
