@@ -1,16 +1,7 @@
 # Notes
 
 ## Open questions
-The brief leaves these open. Each says what the app does until the owner decides otherwise.
-
-- **What is the walk-away point?** It's an amount in the terms. The deal is off when the deductions for failed claims add up to that amount *or more*. An offer may leave it out, and then the sale always goes ahead, even at a price of zero.
-- **Can someone back out after accepting?** Yes, until the ticks are confirmed, since people fail to turn up and disagree about what held. Calling it off ends the deal and never changes its terms. The same two people can then start a new one. So a seller who dislikes the ticks can call off at no cost, and their record doesn't show it. It could count deals that they called off after ticks.
-- **What if the two disagree about the ticks?** The other side sends their own in place of confirming, and then the first has to confirm those. Nobody arbitrates.
-- **Which currency?** US dollars, from $0 to $1,000,000. The app takes no payments.
-- **Should a deal keep the photos that its buyer saw?** It doesn't. They're fixed while the item is reserved, but a seller can swap them between an offer and its acceptance, and the buyer isn't told. That matters for a claim such as "It matches the photos". If deals kept them, a seller could never take one back.
-- **How much may one member send?** A buyer can start 20 deals on a listing, a number that's only a guess. Listings and messages have no limit, and staff take listings down one at a time. So a script can bury the board, slow every search and fill the server's memory. A daily quota would stop that, and would also stop a dealer with a large stock.
-- **May staff read a withdrawn listing?** They can, by taking it down, even if it has been edited since it was public. If they couldn't take it down, a seller could dodge them by withdrawing it for a while.
-- **Should every change of meeting be mailed?** One that comes within 15 minutes of the same person's last line isn't, so someone who has already read the first plan may miss the second. Nor is a message that follows ticks, though those weren't mailed either.
+There are none.
 
 ## Rules that must always hold
 ### Who may see and do what
@@ -31,10 +22,19 @@ The brief leaves these open. Each says what the app does until the owner decides
 - A finished deal never changes, and no deal is ever deleted. Nor is a deal's history ever rewritten.
 - Each move and each plan to meet adds a true line to the end of the deal's history. Only its two sides add lines, each in their own name.
 - An item is never promised or sold to two buyers at once.
+- No limit ever stops someone accepting, confirming or ending a deal, and nothing that the other side sends uses up their allowance.
+- Every change of meeting is mailed to the other side, unless they've turned mail off or been disabled.
+- A seller's count of deals called off never goes down, and tells an outsider nothing about which claims were ticked.
 
 ## Other rules that a user would notice
+- Amounts are US dollars, from $0 to $1,000,000.
+- The walk-away point is an optional amount. It's reached when the deductions for failed claims add up to that or more. Without one, the sale always goes ahead, even at a price of zero.
+- Either side may call off until the ticks are confirmed, and the same two people can then start a new deal. Nobody arbitrates: someone who disagrees with the ticks sends their own, for the other to confirm.
 - A listing makes from 1 to 12 claims, and is refused if two have the same id. An offer needs a deduction for each, which may be $0.
 - A buyer has one unfinished deal on a listing at a time, and can start 20 on it in all. Counters don't count toward that.
+- In any 24 hours, a member may add 50 listings. Withdrawing one, selling it or having it taken down frees no place, and edits don't count.
+- In any 24 hours, each side of a deal may send 10 plans to meet, 100 messages, 100 counters and 100 sets of ticks in it. Each kind is counted apart. The first offer isn't a counter, but replacing one's own offer is, and a plan that changes nothing is still a plan.
+- Something stops counting toward those limits when it's exactly 24 hours old. One too many is refused with a sentence that gives the limit, and what was typed stays in the form. A refusal saves nothing, mails nothing and doesn't count.
 - Before acceptance, either side can replace the offer on the table, even their own.
 - An offer marks each amount that differs from the other side's last offer, however long ago that was. If they've made none, it's compared with the deal's first.
 - If the other side replaces their offer or their ticks while a deal is open on someone's screen, that person's next answer is stopped once, and they're told why.
@@ -43,9 +43,12 @@ The brief leaves these open. Each says what the app does until the owner decides
 - Either side can set or change the meeting's place and time, from acceptance until the deal is over. The time can't be in the past. Ticks needn't wait for it.
 - Messages can be sent even after a deal is over. A deal shows its latest 500 moves and messages.
 - A listing can't be edited or withdrawn while it's reserved, or once it's sold. Listings are never deleted.
-- While a listing is withdrawn or taken down, only its seller can read it, and staff if they took it down. Its offers wait. A deal that was already accepted goes on.
+- While a listing is withdrawn or taken down, only its seller can read it, and staff if they took it down. So staff may read a withdrawn listing by taking it down. Its offers wait. A deal that was already accepted goes on.
 - Anyone can see whether a listing is reserved or sold, and at how many of its seller's confirmed meetings every claim held. A deal that was called off doesn't count in that, even if it had ticks.
+- Under that, anyone can see how many deals the seller called off once either side had sent ticks, whatever those said. Nothing is shown at zero. A buyer's calling off doesn't count, nor does one from before the app kept this count.
 - A listing has up to 6 photos, and a member up to 600, or 200 MB. A seller can't add or remove photos while the listing is reserved, and can again after a sale.
-- The other side is mailed about an offer, an acceptance, a meeting, a message or an ending, unless they've turned that off. An offer, a meeting or a message isn't mailed if the deal's last line is the same person's, and is under 15 minutes old.
+- A deal doesn't keep photos. While it's unfinished, and the listing's photos aren't exactly those that it had when the deal began, both sides are told so above the terms. A counter or an acceptance doesn't clear that, and it stops no move. A picture that's removed and uploaded again is a new photo. A deal from before the app noted photos shows no such notice.
+- The other side is mailed about an offer, an acceptance, a meeting, a message or an ending, unless they've turned that off. An offer or a message isn't mailed if the deal's last line is the same person's, and is under 15 minutes old.
+- A deal's first plan to meet is mailed as "A meeting has been set", and one that changes the place or the time as "The meeting has changed", whatever line came before it. One that changes neither isn't mailed. No mail names a place or a time.
 - A line break, a control character or a mark that changes the direction of text is shown as a space in a name, and in a title or an area that's inside one of the site's own sentences.
 - Disabling a member leaves their listings and deals as they are, so staff take those listings down separately.

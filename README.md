@@ -2,7 +2,7 @@
 
 A used goods board where nobody haggles on the doorstep. A seller lists something with plain claims. A buyer offers a price, a deduction for each claim, and a walk-away point, and the two counter until one accepts. When they meet, one ticks which claims held and the other confirms. Both then see the same receipt: the final price, or no sale.
 
-Listings have photos and search, and each deal has messages, a plan to meet and mail. The app takes no payments. NOTES.md has its rules, and the questions that the brief left open.
+Listings have photos and search, and each deal has messages, a plan to meet and mail. The app takes no payments. NOTES.md has its rules.
 
     stet run --watch    # serves it at http://127.0.0.1:8081, and prints the code that it would mail you to join
     stet test           # needs Node 22.15 or later, and Chromium
