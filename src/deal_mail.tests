@@ -1,11 +1,12 @@
 import calls { Seen }
 import test_tabs
-import server/scenarios { Checkpoint, checkpoint, last_as_reply, wait }
+import server/scenarios { Checkpoint, TestClient, checkpoint, last_as_reply, wait }
 import ../share/acts { Meeting }
 import ../share/terms { bike_terms, Terms }
 import ../share/item { Item }
 import ./account { joined }
 import ./deal_lists
+import ./deal_pages
 import ./deals { offer_on, offered_sale, Sale, seen_by }
 import ./history
 import ./listings { bicycle }
@@ -129,5 +130,43 @@ test "someone who turns mail off gets none" with test_tabs {
     sale.bo.open_tab("/account").click("Email me about my deals")
     sale.ann.send(Server.deals.accept(sale.id, sale.seen()))
     expect mail_count("bo", since) == 0
+  })
+}
+
+// ## Meetings
+
+// What they've been mailed about, in order. A mail's text begins with its subject.
+pub fn subjects(name: Str, since: Checkpoint) -> List<Text> {
+  wait(20s)
+  since.outgoing_calls("MAIL {name}@example.com").map(it => Text(it.body.cut(':').0))
+}
+
+pub fn send_plan(member: TestClient, id: Str, meeting: Meeting) {
+  seen = Seen.of(member.send(Server.deal_pages.one(id)).meeting)
+  member.send(Server.history.plan(id, seen, meeting))
+}
+
+test "a meeting that's moved at once is mailed again, unless it's the same or mail is off" {
+  play(() => {
+    (sale, since, noon) = (offered_sale(), checkpoint(), Clock.now() + 27h)
+    sale.ann.send(Server.deals.accept(sale.id, sale.seen()))
+    for meeting in [
+      Meeting { place: "The library", at: noon },
+      Meeting { place: "The park", at: noon },
+      Meeting { place: "The park", at: noon + 1h },
+      Meeting { place: "The park", at: noon + 1h },
+    ] {
+      wait(1m)
+      send_plan(sale.ann, sale.id, meeting)
+    }
+
+    sale.bo.send(Server.deal_mail.set_on(false))
+    send_plan(sale.ann, sale.id, Meeting { place: "The station", at: noon + 1h })
+    expect subjects("bo", since) == [
+      "Your offer was accepted",
+      "A meeting has been set",
+      "The meeting has changed",
+      "The meeting has changed",
+    ]
   })
 }
