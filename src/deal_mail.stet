@@ -39,10 +39,10 @@ Notices is jobs.Queue {
 }
 
 pub fn add(db: State, edit tx: Tx, notice: Notice) {
-  if db.wants_mail.get(notice.member_id) != false {
-    Notices {}.add(edit tx, notice.member_id, notice)
-  }
+  if db.wants_mail.get(notice.member_id) != false { queue(edit tx, notice) }
 }
+
+fn queue(edit tx: Tx, notice: Notice) { Notices {}.add(edit tx, notice.member_id, notice) }
 
 // Sends the notices until the server stops. If it has no mail settings, they're dropped.
 pub fn send_all() {

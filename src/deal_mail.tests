@@ -2,12 +2,13 @@ import calls { Seen }
 import test_tabs
 import server/scenarios { Checkpoint, TestClient, checkpoint, last_as_reply, wait }
 import ../share/acts { Meeting }
+import ../share/bargain { Side }
 import ../share/terms { bike_terms, Terms }
 import ../share/item { Item }
 import ./account { joined }
 import ./deal_lists
 import ./deal_pages
-import ./deals { offer_on, offered_sale, Sale, seen_by }
+import ./deals { agreed_sale, offer_on, offered_sale, Sale, seen_by }
 import ./history
 import ./listings { bicycle }
 import ./main { play }
@@ -168,5 +169,48 @@ test "a meeting that's moved at once is mailed again, unless it's the same or ma
       "The meeting has changed",
       "The meeting has changed",
     ]
+  })
+}
+
+type Doing = plan(is_at_park: Bool, is_late: Bool) | say | tick | pause | switch_mail
+type Doings = List<(Side, Doing)> where it.size <= 10
+
+test "a plan is mailed just when it changes the meeting, whatever came before" (doings: Doings) {
+  set_time_limit(2m)
+  play(() => {
+    (sale, noon) = (agreed_sale(), Clock.now() + 27h)
+    var agreed: Meeting? = none, wants_mail = [true, true]
+    for (side, doing) in doings + [(Side.seller, Doing.plan(true, true))] {
+      member = sale.member(side)
+      match doing {
+        :say => member.send(Server.history.say(sale.id, "Hello"))
+        :tick => member.send(Server.deals.tick(sale.id, sale.seen(), [true, true, true]))
+        :pause => wait(15m)
+        :switch_mail => {
+          wants_mail[Int(side)] = not wants_mail[Int(side)]
+          member.send(Server.deal_mail.set_on(wants_mail[Int(side)]))
+        }
+        :plan(is_at_park, is_late) => {
+          meeting = Meeting {
+            place: if is_at_park { "The park" } else { "The library" },
+            at: if is_late { noon + 1h } else { noon },
+          }
+
+          var expected = List<Text>()
+          if agreed != meeting and wants_mail[Int(side.other())] {
+            expected.push(
+              if agreed is none { "A meeting has been set" } else { "The meeting has changed" }
+            )
+          }
+
+          wait(20s)  // so that any earlier mail has gone
+          since = checkpoint()
+          send_plan(member, sale.id, meeting)
+          agreed = meeting
+          (sender, other) = if side is :buyer { ("bo", "ann") } else { ("ann", "bo") }
+          expect subjects(other, since) == expected and subjects(sender, since).is_empty()
+        }
+      }
+    }
   })
 }

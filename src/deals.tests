@@ -37,6 +37,10 @@ pub fn seen_by(member: TestClient, id: Str) -> Seen<Bargain> {
 
 pub fn Sale.seen(self) -> Seen<Bargain> { seen_by(@ann, @id) }
 
+pub fn Sale.member(self, side: Side) -> TestClient {
+  if side is :buyer { @bo } else { @ann }
+}
+
 pub fn Sale.settle(self, held: Ticks) {
   @bo.send(Server.deals.tick(@id, @seen(), held))
   @ann.send(Server.deals.confirm(@id, @seen()))

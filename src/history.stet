@@ -27,6 +27,14 @@ export mutation plan(
   seen: Seen<Meeting?>,
   meeting: Meeting,
 ) {
+  // Nobody is left to turn up at the old place or time.
+  claim if succeeds and (old db).deal(id) is some(earlier) and earlier.meeting != meeting {
+    other_id = if user.id == earlier.buyer_id { earlier.seller_id } else { earlier.buyer_id }
+    db.wants_mail.row(other_id) == false or any deal_mail.queue(_, notice) returned _ {
+      notice.member_id == other_id and notice.deal_id == id
+    }
+  }
+
   deal = access.deal(db, user, id)
   if not deal.bargain.stage.is_meeting() {
     fail calls.invalid("You can only plan a meeting for a deal that's accepted and isn't over.")
