@@ -5,7 +5,7 @@ import smtp
 import server/backend { Tx, User }
 import server/jobs
 import server/mail
-import ../share/acts { Act }
+import ../share/acts { Act, Meeting }
 import ../share/inline_text { inlined, InlineText }
 import ./mail_settings { Mailer }
 import ./state { database, State }
@@ -17,14 +17,19 @@ export mutation set_on(user: User, edit db: State, is_wanted: Bool) {
 }
 
 // Gives none for what isn't worth a mail. A follow-up comes soon after the same person's last act.
-pub table subject_for(act: Act, is_follow_up: Bool) -> Str? {
-  :moved(:accept)                      | _     => "Your offer was accepted"
-  :moved(:end)                         | _     => "A deal has ended"
-  :moved(:tick(_)) or :moved(:confirm) | _     => none  // The two are standing together.
-  _                                    | true  => none
-  :moved(:offer(_))                    | false => "You have an offer"
-  :planned(_)                          | false => "A meeting has been set"
-  :said(_)                             | false => "You have a message"
+pub table subject_for(act: Act, is_follow_up: Bool, old_plan: Meeting?) -> Str? {
+  :planned(plan)                       | _     | _ => subject_for_plan(old_plan, plan)
+  :moved(:accept)                      | _     | _ => "Your offer was accepted"
+  :moved(:end)                         | _     | _ => "A deal has ended"
+  :moved(:tick(_)) or :moved(:confirm) | _     | _ => none  // The two are standing together.
+  _                                    | true  | _ => none
+  :moved(:offer(_))                    | false | _ => "You have an offer"
+  :said(_)                             | false | _ => "You have a message"
+}
+
+fn subject_for_plan(old_plan: Meeting?, plan: Meeting) -> Literal? {
+  if old_plan is none { return "A meeting has been set" }
+  if old_plan == plan { none } else { "The meeting has changed" }
 }
 
 pub data Notice { member_id: Text, deal_id: Text, title: Text, subject: Text }

@@ -5,13 +5,14 @@ import ../share/acts { Meeting }
 import ../share/bargain { Side }
 import ../share/terms { bike_terms, Terms }
 import ../share/item { Item }
-import ./account { joined }
+import ./account { joined, signed_in }
 import ./deal_lists
 import ./deal_pages
 import ./deals { agreed_sale, offer_on, offered_sale, Sale, seen_by }
 import ./history
 import ./listings { bicycle }
 import ./main { play }
+import ./people { invited }
 
 with scenarios
 
@@ -96,6 +97,8 @@ test "each act is mailed to the other side alone, with no amount, place or messa
       "A meeting has been set",
       () => sale.ann.send(Server.history.plan(id, Seen.of(none), meeting)),
     )
+    moved = Meeting { place: "40 Mill Lane", at: meeting.at + 1h }
+    expect_mail(sale, "ann", "The meeting has changed", () => send_plan(sale.bo, id, moved))
     expect_mail(
       sale,
       "ann",
@@ -169,6 +172,19 @@ test "a meeting that's moved at once is mailed again, unless it's the same or ma
       "The meeting has changed",
       "The meeting has changed",
     ]
+  })
+}
+
+test "a plan isn't mailed to someone who has been disabled" {
+  play(() => {
+    (ann, (bo, bo_id)) = (joined("ann"), invited("bo"))
+    id = offer_on(bo, ann.send(Server.listings.add(bicycle())))
+    ann.send(Server.deals.accept(id, seen_by(ann, id)))
+    wait(20s)
+    signed_in("admin").send(Server.people.set_disabled(bo_id, true))
+    since = checkpoint()
+    send_plan(ann, id, Meeting { place: "The park", at: Clock.now() + 27h })
+    expect subjects("bo", since).is_empty()
   })
 }
 

@@ -49,8 +49,9 @@ export mutation plan(
     message: "The plan has changed since you saw it. Please look again.",
   )
 
-  db.deals.put(id, Private(deal_owner, Deal { ..deal, meeting }))
+  // This comes first, since its mail depends on the plan that's being replaced.
   record(user, edit db, edit tx, id, :planned(meeting))
+  db.deals.put(id, Private(deal_owner, Deal { ..deal, meeting }))
 }
 
 // Adds to a deal's history, and tells the other side if that's worth a mail.
@@ -62,7 +63,7 @@ pub fn record(user: User, edit db: State, edit tx: Tx, id: Str, act: Act) {
   side = access.side(user, deal)
   is_follow_up = access.latest_events(db, user, id, 1)
     .any(it => it.by == side and tx.now - it.at < follow_up_time)
-  if deal_mail.subject_for(act, is_follow_up) is some(subject) {
+  if deal_mail.subject_for(act, is_follow_up, deal.meeting) is some(subject) {
     member_id = deal.id_of(side.other())
     deal_mail.add(db, edit tx, Notice { member_id, deal_id: id, title: deal.item.title, subject })
   }
