@@ -2,7 +2,7 @@ import test_tabs { css, open_tab }
 import server/scenarios
 import ../share/item { Claim }
 import ./account { join_by_form, joined }
-import ./deals { agreed_sale, offer_on }
+import ./deals { agreed_sale, offer_on, offered_sale, Sale }
 import ./listings { bicycle }
 import ./main { play }
 
@@ -93,5 +93,55 @@ test "ticks that were never confirmed don't count in a seller's record" with sce
     if each(false, true) { sale.bo.send(Server.deals.end(sale.id, sale.seen())) }
     expect sale.bo.send(Server.board.listing(sale.listing_id)).record
       == Record { meetings: 0, as_described: 0 }
+  })
+}
+
+// ## Calling off
+
+// What a visitor reads under the seller's name.
+fn record_on(listing_id: Str) -> List<Text> {
+  open_tab("/listings/{listing_id}").texts(css(".seller small"))
+}
+
+fn agree_again(edit sale: Sale) {
+  sale.id = offer_on(sale.bo, sale.listing_id)
+  sale.ann.send(Server.deals.accept(sale.id, sale.seen()))
+}
+
+test "a seller who calls off after ticks has that on each of their listings"
+    with scenarios, test_tabs {
+  play(() => {
+    var sale = agreed_sale()
+    other_listing = sale.ann.send(Server.listings.add(cafe_table()))
+    sale.bo.send(Server.deals.tick(sale.id, sale.seen(), [false, true, true]))
+    for deals in ["1 deal", "2 deals"] {
+      sale.ann.send(Server.deals.tick(sale.id, sale.seen(), [true, true, true]))
+      sale.ann.send(Server.deals.end(sale.id, sale.seen()))
+      for id in [copy sale.listing_id, copy other_listing] {
+        expect record_on(id)
+          == ["No confirmed meetings yet", "Called off {deals} after the claims were checked"]
+      }
+
+      agree_again(edit sale)
+    }
+
+    expect record_on(sale.bo.send(Server.listings.add(bicycle()))) == ["No confirmed meetings yet"]
+  })
+}
+
+test "declining, calling off before ticks and a buyer's calling off leave no mark"
+    with scenarios, test_tabs {
+  play(() => {
+    var sale = offered_sale()
+    sale.ann.send(Server.deals.end(sale.id, sale.seen()))
+    agree_again(edit sale)
+    sale.ann.send(Server.deals.end(sale.id, sale.seen()))
+    agree_again(edit sale)
+    sale.bo.send(Server.deals.tick(sale.id, sale.seen(), [false, true, true]))
+    sale.bo.send(Server.deals.end(sale.id, sale.seen()))
+    agree_again(edit sale)
+    sale.settle([true, true, true])
+    expect record_on(sale.listing_id) == ["Every claim held at 1 of 1 meeting"]
+    expect record_on(sale.bo.send(Server.listings.add(bicycle()))) == ["No confirmed meetings yet"]
   })
 }
