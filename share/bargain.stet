@@ -24,7 +24,12 @@ pub type Stage =
 
 // `offer` is the latest one, so from acceptance on it has the agreed terms. `revision` goes up with
 // each move, so that what has been changed and changed back doesn't pass for what someone saw.
-pub data Bargain { offer: Offer, stage: Stage = :offered, revision: Int = 1 }
+pub data Bargain {
+  offer: Offer,
+  stage: Stage = :offered,
+  revision: Int = 1,
+  is_called_off_after_ticks: Bool = false,
+}
 
 pub fn Stage.is_finished(self) -> Bool { self is :settled(_, _) | :dropped(_) | :called_off(_) }
 

@@ -69,6 +69,12 @@ pub fn Step.has_right_outcome(self) -> Bool {
   outcome == @later.bargain.offer.terms.outcome(inspection.held)
 }
 
+// Otherwise a seller could back out of ticks that they dislike, and keep that off their record.
+pub fn Step.marks_late_call_off(self) -> Bool {
+  (was, now) = (@earlier.bargain, @later.bargain)
+  now.stage is not :called_off(_) or now.is_called_off_after_ticks == (was.stage is :ticked(_))
+}
+
 pub fn Step.was_unfinished(self) -> Bool {
   @earlier.bargain.stage is :offered | :agreed | :ticked(_)
 }

@@ -174,6 +174,18 @@ test "a finished deal never changes" {
   expect objection("ann", finished, deal_at(:agreed)) == "a finished deal never changes"
 }
 
+test "a deal that's called off says whether it had ticks" {
+  (had_ticks, is_marked) = (each(false, true), each(false, true))
+  var later = deal_at(:called_off(:seller))
+  later.bargain.is_called_off_after_ticks = is_marked
+  broken = objection("ann", deal_at(if had_ticks { :ticked(bad_tires) } else { :agreed }), later)
+  expect if is_marked == had_ticks {
+    broken is none
+  } else {
+    broken == "a deal that's called off says whether it had ticks"
+  }
+}
+
 test "an item is never promised to two buyers" {
   var before = State {}
   first = deal_at(each(:agreed, :ticked(bad_tires), :settled(bad_tires, :sale(150))))

@@ -318,6 +318,12 @@ pub State is saved_state.Stored {
     kept_finished = tx.keeps_rule("a finished deal never changes", was_unfinished)
     proved require kept_finished
 
+    marks_late_call_off =
+      all_steps(before, after, reader, tx.user_id, step => step.marks_late_call_off())
+    kept_mark =
+      tx.keeps_rule("a deal that's called off says whether it had ticks", marks_late_call_off)
+    proved require kept_mark
+
     has_one_holder = all_steps(before, after, reader, tx.user_id, step => {
       not step.takes_item() or deals.count_by(it => it.holder, step.later.listing_id) <= 1
     })
