@@ -108,16 +108,23 @@ test "no rival, admin or visitor can tell that a message was sent, or what it sa
 
 test "no rival, admin or visitor can tell what has been ticked" with scenarios {
   set_time_limit(5m)
-  keeps_ticks_secret([true, true, true], [false, false, true], is_confirmed: false)
+  keeps_ticks_secret([true, true, true], [false, false, true], answer: none)
 }
 
 // The board does show that it sold, and the seller's record whether every claim held.
 test "no rival, admin or visitor can tell which claims failed, or the final price" with scenarios {
   set_time_limit(5m)
-  keeps_ticks_secret([false, true, true], [true, false, false], is_confirmed: true)
+  keeps_ticks_secret([false, true, true], [true, false, false], answer: :confirm)
 }
 
-fn keeps_ticks_secret(first: Ticks, second: Ticks, is_confirmed: Bool) {
+// The seller's record does show that there were ticks.
+test "no rival, admin or visitor can tell what was ticked in a deal that's called off"
+    with scenarios {
+  set_time_limit(5m)
+  keeps_ticks_secret([true, true, true], [false, false, true], answer: :end)
+}
+
+fn keeps_ticks_secret(first: Ticks, second: Ticks, answer: Move?) {
   two_worlds.run(play, worlds => {
     sale = offered_sale()
     outsiders = outsiders_to(sale)
@@ -131,11 +138,9 @@ fn keeps_ticks_secret(first: Ticks, second: Ticks, is_confirmed: Bool) {
     )
 
     var steps: List<(Side, Move)> = [(:seller, :accept), (:buyer, :tick(first))]
-    if is_confirmed {
-      sale.ann.send(Server.deals.confirm(sale.id, sale.seen()))
-      steps.push((:seller, :confirm))
-    }
-
+    if answer is some(:confirm) { sale.ann.send(Server.deals.confirm(sale.id, sale.seen())) }
+    if answer is some(:end) { sale.ann.send(Server.deals.end(sale.id, sale.seen())) }
+    if answer is some(move) { steps.push((:seller, move)) }
     pry(outsiders, sale, played(steps))
   })
 }

@@ -77,13 +77,15 @@ export query taken_down(_: Staff, db: State) -> List<Card> {
 }
 
 // How many of a seller's meetings were confirmed, and at how many of those every claim held.
-pub data Record { meetings: Int, as_described: Int }
+// `called_off` is how many deals they called off after ticks, and those aren't among the meetings.
+pub data Record { meetings: Int, as_described: Int, called_off: Int }
 
 fn record_of(db: State, seller_id: Str) -> Record {
   as_described = db.deals.count_by(it => it.record, (seller_id, true))
   Record {
     meetings: as_described + db.deals.count_by(it => it.record, (seller_id, false)),
     as_described,
+    called_off: db.deals.count_by(it => it.called_off, seller_id),
   }
 }
 

@@ -1,10 +1,12 @@
 import test_tabs { css, open_tab }
-import server/scenarios
+import server/scenarios { anonymous, kill, start }
+import ../share/bargain { Side }
 import ../share/item { Claim }
 import ./account { join_by_form, joined }
 import ./deals { agreed_sale, offer_on, offered_sale, Sale }
 import ./listings { bicycle }
 import ./main { play }
+import ./history
 
 fn cafe_table() -> Item {
   claims = [Claim { id: 1, text: "It doesn't wobble" }]
@@ -92,7 +94,7 @@ test "ticks that were never confirmed don't count in a seller's record" with sce
     sale.ann.send(Server.deals.tick(sale.id, sale.seen(), [true, true, each(true, false)]))
     if each(false, true) { sale.bo.send(Server.deals.end(sale.id, sale.seen())) }
     expect sale.bo.send(Server.board.listing(sale.listing_id)).record
-      == Record { meetings: 0, as_described: 0 }
+      == Record { meetings: 0, as_described: 0, called_off: 0 }
   })
 }
 
@@ -143,5 +145,26 @@ test "declining, calling off before ticks and a buyer's calling off leave no mar
     sale.settle([true, true, true])
     expect record_on(sale.listing_id) == ["Every claim held at 1 of 1 meeting"]
     expect record_on(sale.bo.send(Server.listings.add(bicycle()))) == ["No confirmed meetings yet"]
+  })
+}
+
+test "a calling off counts just if it's the seller's and follows ticks, and outlasts its listing"
+    with scenarios {
+  play(() => {
+    tickers: List<Side> = each([], [:buyer], [:seller], [:seller, :buyer])
+    (sale, ender, has_held) = (agreed_sale(), each(Side.all), each(false, true))
+    for side in tickers {
+      sale.member(side).send(Server.deals.tick(sale.id, sale.seen(), [has_held, has_held, true]))
+    }
+
+    sale.member(ender).send(Server.history.say(sale.id, "Never mind."))
+    sale.member(ender).send(Server.deals.end(sale.id, sale.seen()))
+    sale.ann.send(Server.listings.set_withdrawn(sale.listing_id, true))
+    kill()
+    start([])
+    id = sale.ann.send(Server.listings.add(cafe_table()))
+    called_off = if ender is :seller and not tickers.is_empty() { 1 } else { 0 }
+    expect anonymous().send(Server.board.listing(id)).record
+      == Record { meetings: 0, as_described: 0, called_off }
   })
 }

@@ -41,7 +41,11 @@ pub fn apply(current: Bargain, side: Side, move: Move) -> Bargain {
     :accept => next.stage = accept(current, side)
     :tick(held) => next.stage = tick(current, side, held)
     :confirm => next.stage = confirm(current, side)
-    :end => next.stage = if current.stage is :offered { :dropped(side) } else { :called_off(side) }
+    :end if current.stage is :offered => next.stage = :dropped(side)
+    :end => {
+      next.stage = :called_off(side)
+      next.is_called_off_after_ticks = current.stage is :ticked(_)
+    }
   }
 
   next

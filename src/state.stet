@@ -74,6 +74,8 @@ pub data DealIndexes {
   tries: store.Index<(Text, Text)>,
   // Confirmed deals, by their seller and whether every claim held.
   record: store.Index<(Text, Bool)>,
+  // By seller, the deals that they called off after ticks.
+  called_off: store.Index<Text>,
 }
 
 pub DealIndexes is store.Indexes<Text, Private<Deal>> {
@@ -86,6 +88,10 @@ pub DealIndexes is store.Indexes<Text, Private<Deal>> {
     if stage.holds_item() { @holder.add(deal.listing_id) }
     if stage is :settled(inspection, _) {
       @record.add((deal.seller_id, not inspection.held.has(false)))
+    }
+
+    if stage is :called_off(:seller) and deal.bargain.is_called_off_after_ticks {
+      @called_off.add(deal.seller_id)
     }
 
     if stage.is_sold() { @sale.add(deal.listing_id) }

@@ -65,6 +65,11 @@ view ClaimsCard(seller: Str, record: Record, claims: [Claim]) {
             "Every claim held at {record.as_described} of {record.meetings.with_noun("meeting", "meetings")}"
           }
         </small>
+        if record.called_off > 0 {
+          <small class="muted">
+            "Called off {record.called_off.with_noun("deal", "deals")} after the claims were checked"
+          </small>
+        }
       </div>
     </div>
     <ul class="claims">
