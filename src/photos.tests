@@ -1,8 +1,9 @@
 import codec
-import test_tabs { css, open_tab }
-import server/scenarios { TestClient, anonymous, becomes_true }
+import test_tabs { BrowserTab, css, open_tab }
+import server/scenarios { TestClient, anonymous, becomes_true, wait }
 import ./account { joined }
-import ./deals { agreed_sale, offered_sale }
+import ./deal_pages { tabs_of }
+import ./deals { agreed_sale, offer_on, offered_sale, Sale }
 import ./listings { bicycle }
 import ./main { play }
 import ./board
@@ -103,5 +104,45 @@ test "a seller can add and remove photos after a sale" {
     ann.send(Server.photos.add(id, upload(tiny_picture())))
     ann.send(Server.photos.remove(id, photo_ids(ann, id)[0]))
     expect photo_ids(ann, id).is_empty()
+  })
+}
+
+// ## Photos that change during a deal
+
+const notice = "The listing's photos have changed since this deal began."
+
+fn is_warned(tab: BrowserTab) -> Bool {
+  wait(2s)
+  tab.is_visible(notice)
+}
+
+test "both sides are told that the photos have changed, until their deal is over" with test_tabs {
+  set_time_limit(2m)
+  play(() => {
+    (ann, bo, cy) = (joined("ann"), joined("bo"), joined("cy"))
+    listing_id = ann.send(Server.listings.add(bicycle()))
+    adding = Server.photos.add(listing_id, upload(tiny_picture()))
+    ann.send(adding)
+    first = photo_ids(ann, listing_id)[0]
+    sale = Sale { ann, bo, listing_id, id: offer_on(bo, listing_id) }
+    (seller, buyer) = tabs_of(sale)
+    expect not is_warned(seller) and not is_warned(buyer)
+    ann.send(adding)
+    expect is_warned(seller) and is_warned(buyer)
+    ann.send(Server.photos.remove(listing_id, photo_ids(ann, listing_id)[1]))
+    expect not is_warned(seller) and not is_warned(buyer)
+
+    ann.send(Server.photos.remove(listing_id, first))
+    ann.send(adding)
+    rival = cy.open_tab("/deals/{offer_on(cy, listing_id)}")
+    expect is_warned(seller)
+    seller.click("Accept")
+    seller.click("Accept the terms")
+    expect is_warned(seller) and is_warned(buyer) and not is_warned(rival)
+    expect buyer.texts(css(".alert, h2"))[..2] == [notice, "The agreed terms"]
+    expect anonymous().get("/photos/{listing_id}/{first}").status() == 404
+
+    sale.settle([true, true, true])
+    expect not is_warned(seller) and not is_warned(buyer)
   })
 }
