@@ -22,7 +22,7 @@ fn card(db: State, id: Str, saved: Listing) -> Card {
     listed_at: saved.listed_at,
     availability: db.availability(id),
     is_public: saved.is_public(),
-    photo_ids: saved.photos.map(it => it.id),
+    photo_ids: saved.photo_ids(),
   }
 }
 

@@ -22,6 +22,7 @@ pub data MyDeal {
   other_name: Text,
   availability: Availability,
   is_listing_edited: Bool,
+  has_photo_notice: Bool = false,
   meeting: Meeting?,
   history: List<HistoryLine>,
 }
@@ -35,6 +36,16 @@ export query one(user: User, db: State, id: Text) -> MyDeal {
       and identical(result.item, deal.item)
       and identical(result.bargain, deal.bargain)
       and (result.my_side is :buyer) == (user.id == deal.buyer_id)
+  }
+
+  // Nobody goes on with a deal unaware that its photos have changed, and nobody is told so wrongly.
+  claim if succeeds
+      and db.deal(id) is some(deal)
+      and db.listings.row(deal.listing_id) is some(listed) {
+    result.has_photo_notice
+      == (deal.bargain.stage is :offered | :agreed | :ticked(_)
+        and deal.photo_ids is some(at_first)
+        and at_first != listed.photos.map(it => it.id))
   }
 
   claim succeeds

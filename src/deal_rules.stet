@@ -20,6 +20,7 @@ pub fn Step.keeps_people_and_item(self) -> Bool {
     and @later.buyer_id == @earlier.buyer_id
     and @later.seller_id == @earlier.seller_id
     and @later.item == @earlier.item
+    and @later.photo_ids == @earlier.photo_ids
 }
 
 pub fn Step.is_in_own_name(self) -> Bool {

@@ -16,7 +16,14 @@ import ./state { deal_owner, Listing, listing_by, Photo, State }
 // Bo's offer on Ann's bicycle.
 fn deal_at(stage: Stage) -> Deal {
   position = Bargain { offer: Offer { by: :buyer, terms: bike_terms() }, stage }
-  Deal { listing_id: "bike", buyer_id: "bo", seller_id: "ann", item: bicycle(), bargain: position }
+  Deal {
+    listing_id: "bike",
+    buyer_id: "bo",
+    seller_id: "ann",
+    item: bicycle(),
+    bargain: position,
+    photo_ids: some([]),
+  }
 }
 
 fn repriced(stage: Stage, by: Side) -> Deal {
@@ -79,6 +86,7 @@ test "a deal begins as its buyer's offer on a listing" {
   expect objection("ann", none, offered) == rule
   expect objection("bo", none, each(deal_at(:agreed), repriced(:offered, :seller))) == rule
   expect objection("bo", none, Deal { ..offered, seller_id: "cy" }) == rule
+  expect objection("bo", none, Deal { ..offered, photo_ids: each(none, some(["1"])) }) == rule
 }
 
 test "a buyer starts only so many deals on a listing" {
@@ -112,6 +120,8 @@ test "a deal's people and claims never change" {
   reworded.item.claims[0].text = "It has brakes"
   expect objection("ann", deal_at(:agreed), reworded) == rule
   expect objection("ann", deal_at(:agreed), Deal { ..deal_at(:agreed), buyer_id: "cy" }) == rule
+  repictured = Deal { ..deal_at(:agreed), photo_ids: each(none, some(["1"])) }
+  expect objection("ann", deal_at(:offered), repictured) == rule
 }
 
 test "nobody offers, ticks or ends a deal in someone else's name" {

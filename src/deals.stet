@@ -68,6 +68,7 @@ export mutation offer(
     seller_id: listing.seller_id,
     item: listing.item,
     bargain: Bargain { offer: Offer { by: :buyer, terms } },
+    photo_ids: listing.photo_ids(),
   }
 
   id = tx.new_id()

@@ -31,6 +31,8 @@ pub data Listing {
 
 pub fn Listing.is_public(self) -> Bool { not @is_withdrawn and not @is_taken_down }
 
+pub fn Listing.photo_ids(self) -> List<Text> { @photos.map(it => it.id) }
+
 pub data ListingIndexes { seller: store.Index<Text> }
 
 pub ListingIndexes is store.Indexes<Text, Listing> {
@@ -46,6 +48,9 @@ pub data Deal {
   item: Item,
   bargain: Bargain,
   meeting: Meeting? = none,
+  // The listing's photos when the deal began, or none if it began before these were noted. It keeps
+  // just their ids, so that a seller can take one back.
+  photo_ids: List<Text>? = none,
 } where buyer_id != seller_id and bargain.offer.terms.deductions.size == item.claims.size
 
 pub fn Deal.id_of(self, side: Side) -> Text {
@@ -384,6 +389,7 @@ fn State.is_first_offer(self, deal: Deal, user_id: Str) -> Bool {
   deal.buyer_id == user_id
     and deal.seller_id == listing.seller_id
     and deal.item == listing.item
+    and deal.photo_ids == listing.photo_ids()
     and deal.bargain.stage is :offered
     and deal.bargain.offer.by is :buyer
 }
