@@ -22,7 +22,7 @@ pub data MyDeal {
   other_name: Text,
   availability: Availability,
   is_listing_edited: Bool,
-  has_photo_notice: Bool = false,
+  has_photo_notice: Bool,
   meeting: Meeting?,
   history: List<HistoryLine>,
 }
@@ -56,6 +56,7 @@ export query one(user: User, db: State, id: Text) -> MyDeal {
 
 fn shown(db: State, user: User, id: Str, deal: Deal) -> MyDeal {
   my_side = access.side(user, deal)
+  listing = db.listings.get(deal.listing_id) else panic("a listing is never deleted")
   MyDeal {
     id,
     listing_id: deal.listing_id,
@@ -65,7 +66,10 @@ fn shown(db: State, user: User, id: Str, deal: Deal) -> MyDeal {
     my_side,
     other_name: account.name_of(db, deal.id_of(my_side.other())),
     availability: db.availability(deal.listing_id),
-    is_listing_edited: db.listings.get(deal.listing_id)?.item != deal.item,
+    is_listing_edited: listing.item != deal.item,
+    has_photo_notice: not deal.bargain.stage.is_finished()
+      and deal.photo_ids is some(ids)
+      and ids != listing.photo_ids(),
     meeting: deal.meeting,
     history: access.latest_events(db, user, id, max_events_shown).map(it => HistoryLine {
       number: it.number,

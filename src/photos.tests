@@ -6,6 +6,7 @@ import ./deal_pages { tabs_of }
 import ./deals { agreed_sale, offer_on, offered_sale, Sale }
 import ./listings { bicycle }
 import ./main { play }
+import ./moves { dearer_terms }
 import ./board
 
 with scenarios
@@ -144,5 +145,19 @@ test "both sides are told that the photos have changed, until their deal is over
 
     sale.settle([true, true, true])
     expect not is_warned(seller) and not is_warned(buyer)
+  })
+}
+
+test "a first photo is a change too, which no counter or ticks clear" {
+  play(() => {
+    sale = offered_sale()
+    (ann, bo, id) = (sale.ann, sale.bo, sale.id)
+    ann.send(Server.photos.add(sale.listing_id, upload(tiny_picture())))
+    bo.send(Server.deals.counter(id, sale.seen(), dearer_terms()))
+    ann.send(Server.deals.accept(id, sale.seen()))
+    bo.send(Server.deals.tick(id, sale.seen(), [true, true, true]))
+    expect bo.send(Server.deal_pages.one(id)).has_photo_notice
+    bo.send(Server.deals.end(id, sale.seen()))
+    expect not bo.send(Server.deal_pages.one(id)).has_photo_notice
   })
 }

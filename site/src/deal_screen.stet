@@ -40,6 +40,9 @@ view DealScreen(id: Text) at "/deals/{id}" in Layout {
 view CurrentStage(deal: MyDeal) {
   <div class="stack">
     if deal.is_listing_edited { <EditedNotice description={deal.item.description}/> }
+    if deal.has_photo_notice {
+      <p class="alert warning">"The listing's photos have changed since this deal began."</p>
+    }
     match deal.bargain.stage {
       :offered => <Negotiation deal={deal}/>
       :agreed | :ticked(_) => <Checking deal={deal}/>
