@@ -1,11 +1,16 @@
 import tasks
 import test_tabs { css, open_blank_tab }
 import time
-import server/scenarios { wait }
+import server/scenarios { checkpoint, wait }
+import ../share/money { Money }
+import ../share/terms { bike_terms, Terms }
 import ./account { joined, sign_in_by_form }
+import ./deal_mail { send_plan, subjects }
 import ./deal_pages { tabs_of }
 import ./deals { agreed_sale, offer_on, offered_sale }
+import ./listings { bicycle }
 import ./main { play }
+import ./moves { dearer_terms }
 
 with scenarios
 
@@ -88,5 +93,53 @@ test "there's no meeting before acceptance, and a stranger can neither plan nor 
     expect sale.bo.send(planning) fails e and e.message.contains("only plan a meeting")
     expect cy.send(planning) fails e and e.kind is :not_found
     expect cy.send(Server.history.say(sale.id, "Hi")) fails e and e.kind is :not_found
+  })
+}
+
+// ## Daily limits
+
+// Each number gives other terms, since a counter has to change something.
+fn numbered_terms(number: Int) -> Terms { Terms { ..bike_terms(), price: Money.units(number) } }
+
+test "a buyer's 101st message and 11th plan are refused, and nothing else is" {
+  set_time_limit(2m)
+  play(() => {
+    sale = agreed_sale()
+    (ann, bo, id) = (sale.ann, sale.bo, sale.id)
+    for _ in 0..100 { bo.send(Server.history.say(id, "Hello?")) }
+    for number in 1..=10 { send_plan(bo, id, tomorrow_at("Gate {number}")) }
+    wait(15m)
+    (before, since) = (ann.send(Server.deal_pages.one(id)), checkpoint())
+    expect bo.send(Server.history.say(id, "Hello?")) fails e
+      and e.message == "You can send up to 100 messages in one deal in any 24 hours."
+    expect send_plan(bo, id, tomorrow_at("Gate 11")) fails e
+      and e.message == "You can send up to 10 plans to meet in one deal in any 24 hours."
+    expect ann.send(Server.deal_pages.one(id)) == before and before.meeting?.place == "Gate 10"
+    expect subjects("ann", since).is_empty()
+
+    ann.send(Server.history.say(id, "I'm here."))
+    send_plan(ann, id, tomorrow_at("The park"))
+    bo.send(Server.history.say(offer_on(bo, ann.send(Server.listings.add(bicycle()))), "Hello?"))
+    for member in [copy bo, copy ann] {
+      member.send(Server.deals.tick(id, sale.seen(), [true, true, true]))
+    }
+
+    bo.send(each(Server.deals.confirm(id, sale.seen()), Server.deals.end(id, sale.seen())))
+  })
+}
+
+test "a buyer's 101st counter is refused, and they can still accept the seller's" {
+  set_time_limit(2m)
+  play(() => {
+    sale = offered_sale()
+    for number in 1..=100 {
+      sale.bo.send(Server.deals.counter(sale.id, sale.seen(), numbered_terms(number)))
+    }
+
+    countering = Server.deals.counter(sale.id, sale.seen(), dearer_terms())
+    expect sale.bo.send(countering) fails e
+      and e.message == "You can send up to 100 counters in one deal in any 24 hours."
+    sale.ann.send(countering)
+    sale.bo.send(Server.deals.accept(sale.id, sale.seen()))
   })
 }

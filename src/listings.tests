@@ -183,3 +183,34 @@ test "a deal that was accepted goes on after staff take its listing down" with s
       and price == 150
   })
 }
+
+// ## The daily limit
+
+const too_many = "You can add up to 50 listings in any 24 hours."
+
+test "a member adds 50 listings in any 24 hours, and no more" with scenarios {
+  set_time_limit(2m)
+  play(() => {
+    (ann, adding) = (joined("ann"), Server.listings.add(bicycle()))
+    id = ann.send(adding)
+    first_at = Clock.now()
+    wait(1h)
+    for _ in 0..49 { _ = ann.send(adding) }
+    ann.send(Server.listings.set_withdrawn(id, true))
+    expect ann.send(adding) fails e and e.message == too_many
+    kill()
+    start([])
+    expect ann.send(adding) fails e and e.message == too_many
+    _ = ann.send(Server.listings.update(id, Edit.of(bicycle(), Item {
+      ..bicycle(),
+      title: "Bike",
+    })))
+
+    _ = joined("bo").send(adding)
+
+    wait(first_at + 24h - Clock.now())
+    _ = ann.send(adding)
+    expect ann.send(adding) fails e and e.message == too_many
+    expect ann.send(Server.board.mine()).size == 51
+  })
+}
