@@ -1,7 +1,8 @@
 // The rules about a saved deal, which `State.rules` applies to every change. They're written apart
 // from moves.stet, and mustn't call it, so that a slip there breaks a rule here.
 import ../share/bargain { Side }
-import ./state { Deal, Event }
+import ./limits
+import ./state { Deal, Event, State }
 
 // One edit to a deal, and who made it.
 pub data Step { earlier: Deal, later: Deal, user_id: Text }
@@ -85,7 +86,14 @@ pub fn Step.takes_item(self) -> Bool {
 }
 
 // One line that a change adds to a deal's history. `earlier` is none if that change began the deal.
-pub data NewLine { event: Event, position: Int, lines_before: Int, earlier: Deal?, later: Deal }
+pub data NewLine {
+  deal_id: Text,
+  event: Event,
+  position: Int,
+  lines_before: Int,
+  earlier: Deal?,
+  later: Deal,
+}
 
 pub fn NewLine.is_by(self, user_id: Str) -> Bool {
   match @event.by {
@@ -96,6 +104,11 @@ pub fn NewLine.is_by(self, user_id: Str) -> Bool {
 
 pub fn NewLine.is_latest(self, now: Moment) -> Bool {
   @position == @lines_before and @event.number == @position and @event.at == now
+}
+
+pub fn NewLine.is_within_limit(self, before: State) -> Bool {
+  allowance = limits.allowance_for(@event) else return true
+  limits.counted_lines(before, @deal_id, @event.by, allowance, @event.at).size < allowance.limit
 }
 
 pub fn NewLine.is_true(self) -> Bool {

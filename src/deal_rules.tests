@@ -365,3 +365,17 @@ test "each change to a deal is in its history" {
 
   expect broken == "each change to a deal is in its history"
 }
+
+test "a side sends only so much in a deal in a day" {
+  (count, sender) = (each(99, 100), each(Side.all))
+  var before = state_with(deal_at(:offered))
+  hello = line_by(:seller, :said("Hello"))
+  for number in 0..count { add_line(edit before, Event { ..hello, number, by: sender }) }
+  broken =
+    broken_rule("ann", before, after => add_line(edit after, Event { ..hello, number: count }))
+  if count == 100 and sender is :seller {
+    expect broken == "a side sends only so much in a deal in a day"
+  } else {
+    expect broken is none
+  }
+}

@@ -10,6 +10,7 @@ import ../share/bargain { Bargain, Side }
 import ../share/acts { Act, Meeting }
 import ../share/item { Availability, has_distinct_ids, Item }
 import ./deal_rules { NewLine, Step }
+import ./limits
 import ./promises
 import ./roles { Role }
 
@@ -33,10 +34,17 @@ pub fn Listing.is_public(self) -> Bool { not @is_withdrawn and not @is_taken_dow
 
 pub fn Listing.photo_ids(self) -> List<Text> { @photos.map(it => it.id) }
 
-pub data ListingIndexes { seller: store.Index<Text> }
+pub data ListingIndexes {
+  seller: store.Index<Text>,
+  // By seller, and when it was listed.
+  added: store.Index<(Text, Moment)>,
+}
 
 pub ListingIndexes is store.Indexes<Text, Listing> {
-  fn add_keys(edit self, _id: Text, listing: Listing) { @seller.add(listing.seller_id) }
+  fn add_keys(edit self, _id: Text, listing: Listing) {
+    @seller.add(listing.seller_id)
+    @added.add((listing.seller_id, listing.listed_at))
+  }
 }
 
 // One buyer's dealings over one listing. `item` is the listing as they saw it when they first
@@ -107,12 +115,18 @@ pub DealIndexes is store.Indexes<Text, Private<Deal>> {
 pub data EventIndexes {
   // Offers and counters, by their deal and whether its buyer made them.
   offers: store.Index<(Text, Bool)>,
+  // Lines that have a limit, by their deal, whether its buyer sent them, their allowance and their
+  // time.
+  sent: store.Index<(Text, Bool, Int, Moment)>,
 }
 
 pub EventIndexes is store.Indexes<(Text, Int), Private<Event>> {
   fn add_keys(edit self, key: (Text, Int), stored: Private<Event>) {
     event = stored.read_for_index(@offers)
     if event.act is :moved(:offer(_)) { @offers.add((key.0, event.by is :buyer)) }
+    if limits.allowance_for(event) is some(allowance) {
+      @sent.add((key.0, event.by is :buyer, Int(allowance), event.at))
+    }
   }
 }
 
@@ -257,6 +271,22 @@ pub State is saved_state.Stored {
     kept_own_ids = tx.keeps_rule("no two of a listing's claims have the same id", has_own_ids)
     proved require kept_own_ids
 
+    has_real_time = listings.all_changes(before.listings, (_, earlier, later) => {
+      later?.listed_at == (earlier?.listed_at else tx.now)
+    })
+
+    kept_time = tx.keeps_rule("a listing keeps the time at which it was added", has_real_time)
+    proved require kept_time
+
+    has_listings_left = listings.size() <= before.listings.size()
+      or limits.counted_listings(before, tx.user_id, tx.now).size
+          + listings.size()
+          - before.listings.size()
+        <= limits.max_listings
+    kept_listing_limit =
+      tx.keeps_rule("a member adds only so many listings a day", has_listings_left)
+    proved require kept_listing_limit
+
     is_history_kept = events.all_old_rows(before.events, _ => false)
     kept_history = tx.keeps_rule("a deal's history is never rewritten", is_history_kept)
     proved require kept_history
@@ -370,6 +400,11 @@ pub State is saved_state.Stored {
     kept_truth = tx.keeps_rule("a line of history says what happened to the deal", is_true)
     proved require kept_truth
 
+    has_allowance_left = all_new_lines(before, after, reader, line => line.is_within_limit(before))
+    kept_allowance =
+      tx.keeps_rule("a side sends only so much in a deal in a day", has_allowance_left)
+    proved require kept_allowance
+
     is_recorded = deals.all_changes(before.deals, (id, _, _) => {
       events.get((id, before.events.count_under(id)))?.read(reader) is some(line)
         and line.act is not :said(_)
@@ -417,6 +452,13 @@ fn all_new_lines(before: State, after: State, reader: Reader, rule: fn(NewLine) 
     event = new_row?.read(reader) else return false
     later = after.deals.get(id)?.read(reader) else return false
     earlier = before.deals.get(id)?.read(reader)
-    rule(NewLine { event, position, lines_before: before.events.count_under(id), earlier, later })
+    rule(NewLine {
+      deal_id: id,
+      event,
+      position,
+      lines_before: before.events.count_under(id),
+      earlier,
+      later,
+    })
   })
 }

@@ -60,3 +60,18 @@ test "only staff take down or restore a listing, and that's all that they can do
   withdrawn = Listing { ..taken_down, is_withdrawn: true }
   expect not is_allowed("bo", staff, current => current.listings.put("bike", withdrawn))
 }
+
+test "a listing keeps the time at which it was added" {
+  backdated = Listing { ..listing_by("ann"), listed_at: Moment.epoch() - 24h }
+  id = each("bike", "another")
+  expect not is_allowed("ann", current => current.listings.put(id, backdated))
+}
+
+test "a member adds only so many listings a day" {
+  count = each(49, 50)
+  has_passed = is_allowed("ann", current => {
+    for i in 0..count { current.listings.put("{i}", listing_by("ann")) }
+  })
+
+  expect has_passed == (count == 49)
+}
