@@ -3,10 +3,19 @@ import calls { Edit }
 import server/backend { Staff, Tx, User }
 import ../share/item { has_distinct_ids, Item }
 import ./access
+import ./limits { max_listings }
 import ./state { Listing, State }
 
 export mutation add(user: User, edit db: State, edit tx: Tx, item: Item) -> Text {
+  claim succeeds
+    == (has_distinct_ids(item.claims)
+      and limits.counted_listings(old db, user.id, old tx.now).size < 50)
+
   check_claim_ids(item)
+  if limits.counted_listings(db, user.id, tx.now).size >= max_listings {
+    fail calls.invalid("You can add up to {max_listings} listings in any 24 hours.")
+  }
+
   id = tx.new_id()
   db.listings.insert(id, Listing { seller_id: user.id, item, listed_at: tx.now })
   id

@@ -1,3 +1,4 @@
+import tasks
 import test_tabs { css, open_tab }
 import server/scenarios { anonymous, kill, start, wait }
 import ../share/item { Claim }
@@ -212,5 +213,42 @@ test "a member adds 50 listings in any 24 hours, and no more" with scenarios {
     _ = ann.send(adding)
     expect ann.send(adding) fails e and e.message == too_many
     expect ann.send(Server.board.mine()).size == 51
+  })
+}
+
+test "selling or taking down frees no place, and a refused listing stays in its form"
+    with scenarios, test_tabs {
+  set_time_limit(2m)
+  play(() => {
+    sale = agreed_sale()
+    ids = List.filled_by(49, _ => sale.ann.send(Server.listings.add(bicycle())))
+    sale.settle([true, true, true])
+    signed_in("admin").send(Server.listings.set_taken_down(ids[0], true))
+    tab = sale.ann.open_tab("/sell")
+    typed: [(Str, Str)] = [
+      ("What is it?", "Red tandem"), ("Asking price", "350"), ("Area", "Old Town"),
+      ("Claim 1", "It's red"),
+    ]
+    for (field, text) in typed { tab.type(field, text) }
+    tab.click("Put it on the board")
+    expect tab.is_visible(too_many)
+    for (field, text) in typed { expect tab.value(field) == text }
+
+    wait(24h)
+    tab.click("Put it on the board")
+    expect tab.texts(css("h1")) == ["Red tandem"]
+  })
+}
+
+test "of three listings that race for the last place, just one gets it" with scenarios {
+  set_time_limit(2m)
+  play(() => {
+    (ann, adding) = (joined("ann"), Server.listings.add(bicycle()))
+    for _ in 0..49 { _ = ann.send(adding) }
+    simulate(only: [], () => {
+      replies = tasks.map_index(3, _ => ann.post_call(adding))
+      expect replies.count(reply => reply.contains(too_many)) == 2
+      expect ann.send(Server.board.mine()).size == 50
+    })
   })
 }
