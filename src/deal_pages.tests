@@ -162,7 +162,11 @@ test "a counter's changes are marked after the offer has left the history that's
   set_time_limit(2m)
   play(() => {
     sale = offered_sale()
-    for _ in 0..500 { sale.ann.send(Server.history.say(sale.id, "Hello?")) }
+    for _ in 0..5 {
+      for _ in 0..100 { sale.ann.send(Server.history.say(sale.id, "Hello?")) }
+      wait(24h)
+    }
+
     smaller = Terms { ..bike_terms(), deductions: [5, 30, 4.50] }
     sale.ann.send(Server.deals.counter(sale.id, sale.seen(), smaller))
     lines = sale.bo.send(Server.deal_pages.one(sale.id)).history

@@ -72,6 +72,10 @@ export mutation offer(
   }
 
   id = tx.new_id()
+  if db.events.count_under(id) > 0 {
+    panic("a new deal has no history, so its offer isn't a counter")
+  }
+
   db.deals.insert(id, Private(deal_owner, deal))
   history.record(user, edit db, edit tx, id, :moved(:offer(terms)))
   id
@@ -88,7 +92,8 @@ export mutation counter(
   claim succeeds
     == (is_current(old db, user, id, seen)
       and is_on_board(old db, id)
-      and moves.may_counter(seen.value, terms))
+      and moves.may_counter(seen.value, terms)
+      and history.used(old db, user, old tx.now, id, :counters) < 100)
   claim if succeeds {
     db.deal(id) is some(deal)
       and deal.bargain.offer.terms == terms
@@ -123,7 +128,10 @@ export mutation tick(
   seen: Seen<Bargain>,
   held: Ticks,
 ) {
-  claim succeeds == (is_current(old db, user, id, seen) and moves.may_tick(seen.value, held))
+  claim succeeds
+    == (is_current(old db, user, id, seen)
+      and moves.may_tick(seen.value, held)
+      and history.used(old db, user, old tx.now, id, :ticks) < 100)
   claim if succeeds {
     db.deal(id)?.bargain.stage is some(:ticked(saved)) and saved.held == held
   }

@@ -3,8 +3,10 @@ import calls { Seen }
 import server/backend { Tx, User }
 import server/private_rows { Private }
 import ../share/acts { Act, Meeting, Message }
+import ../share/bargain { Side }
 import ./access
 import ./deal_mail { Notice }
+import ./limits { Allowance }
 import ./state { Deal, deal_owner, Event, State }
 
 const follow_up_time = 15m
@@ -12,7 +14,9 @@ const follow_up_time = 15m
 // The two sides can still write to each other once their deal is over.
 export mutation say(user: User, edit db: State, edit tx: Tx, id: Text, text: Message) {
   claim succeeds
-    == ((old db).deal(id) is some(deal) and (user.id == deal.buyer_id or user.id == deal.seller_id))
+    == ((old db).deal(id) is some(deal)
+      and (user.id == deal.buyer_id or user.id == deal.seller_id)
+      and used(old db, user, old tx.now, id, :messages) < 100)
   claim if succeeds { has_added(old db, db, user, old tx.now, id, :said(text)) }
 
   record(user, edit db, edit tx, id, :said(text))
@@ -27,6 +31,14 @@ export mutation plan(
   seen: Seen<Meeting?>,
   meeting: Meeting,
 ) {
+  claim succeeds
+    == ((old db).deal(id) is some(earlier)
+      and (user.id == earlier.buyer_id or user.id == earlier.seller_id)
+      and earlier.bargain.stage is :agreed | :ticked(_)
+      and earlier.meeting == seen.value
+      and meeting.at >= old tx.now
+      and used(old db, user, old tx.now, id, :plans) < 10)
+
   // Nobody is left to turn up at the old place or time.
   claim if succeeds and (old db).deal(id) is some(earlier) and earlier.meeting != meeting {
     other_id = if user.id == earlier.buyer_id { earlier.seller_id } else { earlier.buyer_id }
@@ -54,13 +66,28 @@ export mutation plan(
   db.deals.put(id, Private(deal_owner, Deal { ..deal, meeting }))
 }
 
-// Adds to a deal's history, and tells the other side if that's worth a mail.
+// Adds to a deal's history, and tells the other side if that's worth a mail. It fails if that would
+// be one too many for the day.
 pub fn record(user: User, edit db: State, edit tx: Tx, id: Str, act: Act) {
   claim identical(db, State { ..old db, events: db.events })
   claim if succeeds { has_added(old db, db, user, old tx.now, id, act) }
+  claim if access.find_deal(old db, user, id) is some(own) {
+    sent = Event {
+      number: (old db).events.count_under(id),
+      by: access.side(user, own),
+      at: old tx.now,
+      act,
+    }
+
+    fails
+      == (limits.allowance_for(sent) is some(allowance)
+        and used(old db, user, old tx.now, id, allowance) >= allowance.limit)
+  }
 
   deal = access.deal(db, user, id)
   side = access.side(user, deal)
+  line = Event { number: db.events.count_under(id), by: side, at: tx.now, act }
+  limits.check_allowance(db, id, line)
   is_follow_up = access.latest_events(db, user, id, 1)
     .any(it => it.by == side and tx.now - it.at < follow_up_time)
   if deal_mail.subject_for(act, is_follow_up, deal.meeting) is some(subject) {
@@ -68,8 +95,13 @@ pub fn record(user: User, edit db: State, edit tx: Tx, id: Str, act: Act) {
     deal_mail.add(db, edit tx, Notice { member_id, deal_id: id, title: deal.item.title, subject })
   }
 
-  number = db.events.count_under(id)
-  db.events.insert((id, number), Private(deal_owner, Event { number, by: side, at: tx.now, act }))
+  db.events.insert((id, line.number), Private(deal_owner, line))
+}
+
+// How much of an allowance this user has used in one of their deals.
+pub spec fn used(db: State, user: User, now: Moment, id: Str, allowance: Allowance) -> Int {
+  side: Side = if db.deal(id)?.buyer_id == user.id { :buyer } else { :seller }
+  limits.counted_lines(db, id, side, allowance, now).size
 }
 
 // Whether the histories differ by just this line, at the end of this deal's.

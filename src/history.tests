@@ -128,7 +128,7 @@ test "a buyer's 101st message and 11th plan are refused, and nothing else is" {
   })
 }
 
-test "a buyer's 101st counter is refused, and they can still accept the seller's" {
+test "a buyer's 101st counter is refused, and they can still accept the seller's" with test_tabs {
   set_time_limit(2m)
   play(() => {
     sale = offered_sale()
@@ -139,7 +139,52 @@ test "a buyer's 101st counter is refused, and they can still accept the seller's
     countering = Server.deals.counter(sale.id, sale.seen(), dearer_terms())
     expect sale.bo.send(countering) fails e
       and e.message == "You can send up to 100 counters in one deal in any 24 hours."
+    tab = sale.bo.open_tab("/deals/{sale.id}")
+    tab.click("Change it")
+    tab.type("Price", "170")
+    tab.click("Send these terms")
+    expect tab.is_visible("You can send up to 100 counters in one deal in any 24 hours.")
+    expect tab.value("Price") == "170"
+
+    tab.click("Cancel")
     sale.ann.send(countering)
-    sale.bo.send(Server.deals.accept(sale.id, sale.seen()))
+    wait(2s)
+    tab.click("Accept")
+    tab.click("Accept the terms")
+    expect sale.seen().value.stage is :agreed
+  })
+}
+
+test "a refused message, plan or set of ticks stays in its form" with test_tabs {
+  set_time_limit(2m)
+  play(() => {
+    sale = agreed_sale()
+    for _ in 0..10 { send_plan(sale.bo, sale.id, tomorrow_at("The park")) }
+    for _ in 0..100 {
+      sale.bo.send(Server.history.say(sale.id, "Hello?"))
+      sale.bo.send(Server.deals.tick(sale.id, sale.seen(), [true, true, true]))
+    }
+
+    tab = sale.bo.open_tab("/deals/{sale.id}")
+    for button in ["Change the plan", "Tick differently", "Failed: The bell rings"] {
+      tab.click(button)
+    }
+
+    typed: [(Str, Str)] = [
+      ("Message", "One more"), ("Where", "The station"), ("When", "2027-03-06T15:00"),
+    ]
+    for (field, text) in typed { tab.type(field, text) }
+    refusals: [(Str, Str)] = [
+      ("Send", "100 messages"),
+      ("Set the meeting", "10 plans to meet"),
+      ("Send ticks to confirm", "100 sets of ticks"),
+    ]
+    for (button, limit) in refusals {
+      tab.click(button)
+      expect tab.is_visible("You can send up to {limit} in one deal in any 24 hours.")
+    }
+
+    for (field, text) in typed { expect tab.value(field) == text }
+    expect tab.attribute("Failed: The bell rings", "aria-pressed") == "true"
   })
 }

@@ -1,5 +1,6 @@
 // How much one member may send in any 24 hours. It's counted from what's saved, so a refusal uses
 // up nothing and a restart frees nothing.
+import calls
 import server/private_rows
 import ../share/bargain { Side }
 import ./state { Event, State }
@@ -41,6 +42,15 @@ spec fn is_counted_listing(db: State, id: Str, member_id: Str, now: Moment) -> B
   db.listings.row(id) is some(listing)
     and listing.seller_id == member_id
     and listing.listed_at > now - 24h
+}
+
+pub fn check_allowance(db: State, id: Str, line: Event) {
+  allowance = allowance_for(line) else return
+  if counted_lines(db, id, line.by, allowance, line.at).size >= allowance.limit {
+    fail calls.invalid(
+      "You can send up to {allowance.limit} {allowance.label} in one deal in any 24 hours."
+    )
+  }
 }
 
 // The keys of the lines that count toward one of a side's allowances in a deal.
