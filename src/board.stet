@@ -1,6 +1,7 @@
 // The board, which anyone can read.
 import text_search
 import server/backend { Staff, User }
+import server/private_rows
 import ../share/item { Availability, Category, Item }
 import ./access
 import ./account
@@ -87,6 +88,37 @@ fn record_of(db: State, seller_id: Str) -> Record {
     as_described,
     called_off: db.deals.count_by(it => it.called_off, seller_id),
   }
+}
+
+spec fn has_backed_out(db: State, seller_id: Str, deal_id: Str) -> Bool {
+  db.deals.row(deal_id) is some(stored)
+    and stored.read(private_rows.read_as(stored.owner)) is some(deal)
+    and deal.seller_id == seller_id
+    and deal.bargain.stage is :called_off(:seller)
+    and deal.bargain.is_called_off_after_ticks
+}
+
+// Nobody can clean their record, since `State.rules` lets nothing change or delete a finished deal.
+pub proof fn called_off_never_drops(before: State, after: State, seller_id: Str) {
+  require every id: Text {
+    if has_backed_out(before, seller_id, id) {
+      identical(after.deals.row(id), before.deals.row(id))
+    }
+  }
+
+  claim record_of(before, seller_id).called_off <= record_of(after, seller_id).called_off
+
+  earlier = before.deals.rows_with(it => it.called_off, seller_id)
+  later = after.deals.rows_with(it => it.called_off, seller_id)
+  prove every id: Text {
+    if earlier.has(id) { has_backed_out(before, seller_id, id) }
+  }
+
+  prove every id: Text {
+    if earlier.has(id) { later.has(id) }
+  }
+
+  pigeonhole(earlier.keys(), id => id, later.keys())
 }
 
 pub data ListingPage {
