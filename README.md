@@ -17,14 +17,19 @@ These hold on the server for every input. Those in `State.rules` cover every mut
 |-|-|
 | The final price is the agreed price less the failed claims' deductions, and is never below zero or above the agreed price. There's no sale exactly when the walk-away point is reached. If every claim held, it sells at the full price. | share/terms.stet, and `State.rules` for what's saved |
 | An offer or a counter saves the terms that were sent, and ticking saves the ticks that were. An acceptance is of just the terms that were sent with it, and a confirmation of just the ticks that were. | src/deals.stet |
-| An offer, a counter, an acceptance, ticks, a confirmation and an ending each go through exactly when they're allowed. None does if the deal, or for a first offer the item, differs from the one that was sent as seen. | src/deals.stet |
+| An offer, a counter, an acceptance, ticks, a confirmation and an ending each go through exactly when they're allowed. None does if the deal, or for a first offer the item, differs from the one that was sent as seen. No limit stops an acceptance, a confirmation or an ending. | src/deals.stet |
 | Either side can always open a deal, and is sent its own claims, terms and ticks, whatever the listing now says. | src/deal_pages.stet |
+| A new deal notes which photos its listing has, and that never changes. Each side is sent the notice exactly when the deal is unfinished and the listing's photos differ from those. | `State.rules`, src/deal_pages.stet |
 | A buyer can't start a deal on a listing if they have an unfinished one there, or have had 20. | src/deals.stet, src/access.stet, and `State.rules` for the 20 |
 | Each move raises the deal's revision, so ticks that are changed and changed back don't pass for the old ones. | `State.rules` |
 | Nothing changes terms after acceptance, changes a deal's people or claims, changes a finished deal or deletes a deal. There's one tick for each claim. | `State.rules` |
 | Only its two sides can make a move in a deal. Nobody offers, ticks or ends it in the other's name, accepts their own offer or confirms their own ticks. | `State.rules` |
 | Each change to a deal adds a line to the end of its history, with what happened and when. Only its two sides add lines, each in their own name, and no line is ever rewritten. | `State.rules` |
-| Either side can always send a message, and it's saved as it was sent. | src/history.stet |
+| Either side can send a message whenever they're under the daily limit, and it's saved as it was sent. A plan to meet goes through exactly when it's allowed. | src/history.stet |
+| A plan that sets or changes the meeting queues a mail to the other side, unless they've turned mail off. | src/history.stet |
+| A deal that's called off says whether it had ticks. A seller's count of those can't go down, given that finished deals never change. | `State.rules`, src/board.stet |
+| No listing, plan, message, counter or set of ticks is saved once its count has reached the daily limit, and the limit refuses none before that. | `State.rules`, src/listings.stet, src/history.stet, src/deals.stet |
+| The listings that are counted are just that member's from the last 24 hours, whatever has become of them. In a deal, nothing is counted that's the other side's or another deal's. | src/limits.stet |
 | Of the deals on one listing, at most one is accepted, ticked or sold. | src/promises.stet, `State.rules` |
 | No offer is made, countered or accepted while its listing is reserved, sold, withdrawn or taken down. | `State.rules` |
 | Only its seller edits a listing, and only staff take one down or restore it. One that's reserved or sold isn't edited or withdrawn, apart from a sold one's photos. No listing is given two claims with the same id. | `State.rules` |
@@ -37,21 +42,23 @@ These hold on the server for every input. Those in `State.rules` cover every mut
 - They trust Stet's own store and sign-in, and say nothing of a call that panics or a disk that fails.
 - `State.rules` is about this build's changes, and not about rows that an earlier one saved. A listing that already has two claims with the same id keeps them until it's edited.
 - The limit of 20 deals goes by an index, and the rule about photos by whether a listing is called reserved or sold. That the index counts the right deals, and which of those two it's called, are only tested.
+- For the daily limits, it's only tested that nothing is counted twice, which kind a line is, and that a deal's count has all of the last 24 hours and nothing older.
+- That a seller's count leaves out no deal that they called off after ticks is only tested. So are a mail's subject, and its being sent once it's queued.
 - src/privacy.stet covers the calls that it lists, so add each new one that takes a deal's id. It's only tested that the other queries ask as the real caller, and that they leave out hidden listings.
 - Nothing is proved of the page. That it sends the terms and ticks that it showed, and warns when they've been replaced, is only tested.
 
 ## What's checked at run time
-That a name, or a title in a mail, has no line break or change of direction left in it is checked each time that one is shown (share/inline_text.stet).
+That a name, or a title in a mail, has no line break or change of direction left in it is checked each time that one is shown (share/inline_text.stet). That a new deal's id has no history yet is checked at each first offer.
 
 ## What's only tested
-Everything else. That includes every screen and its figures, which earlier offer a counter's marks compare with, that a history shows its latest lines in order, when a plan to meet or an edit to a listing goes through, search, a seller's record, photos and mail. The scenes cover screens and questions that are out of date, two people acting at once, lost replies, strangers and crashes. Each rule in `State.rules` is also broken on purpose, to see that it objects.
+Everything else. That includes every screen and its figures, which earlier offer a counter's marks compare with, that a history shows its latest lines in order, when an edit to a listing goes through, search, and the rest of a seller's record, photos and mail. The scenes cover screens and questions that are out of date, two people acting at once, lost replies, strangers and crashes. Each rule in `State.rules` is also broken on purpose, to see that it objects. src/limits.tests compares the daily limits with a plain list, to the millisecond.
 
-src/access.tests plays scenes that differ only in a secret, and finds no difference in what an outsider is sent. The secrets are an offer's amounts, a message, ticks, a final price, a meeting's place, a withdrawn listing and an email address.
+src/access.tests plays scenes that differ only in a secret, and finds no difference in what an outsider is sent. The secrets are an offer's amounts, a message, ticks (even in a deal that's called off), a final price, a meeting's place, a withdrawn listing and an email address.
 
-It's the page that removes a photo's location and shrinks it, so one that's sent straight to the server keeps its location, and may have any number of pixels. Nothing limits how many listings, counters or messages a member sends, so staff have to disable one who floods the board.
+It's the page that removes a photo's location and shrinks it, so one that's sent straight to the server keeps its location, and may have any number of pixels. The daily limits are for each account or deal, so they don't stop someone who has many.
 
 ## Reading the code
-Start with share/terms.stet, which works out the price, and src/moves.stet, which says who may do what to a deal. src/state.stet has the saved data and, with src/deal_rules.stet, its rules. src/access.stet says who may see what. The page starts in site/src/app.stet.
+Start with share/terms.stet, which works out the price, and src/moves.stet, which says who may do what to a deal. src/state.stet has the saved data and, with src/deal_rules.stet, its rules. src/access.stet says who may see what, and src/limits.stet how much they may send. The page starts in site/src/app.stet.
 
 The page uses Stet's look, data_table, zoomable, uploads, icons, dialog, toasts, tabs and tooltips. These parts were left:
 - data_table for the terms and the receipt, which are a form and a sum in a fixed order, and not rows to sort.
