@@ -114,10 +114,6 @@ pub proof fn called_off_never_drops(before: State, after: State, seller_id: Str)
     if earlier.has(id) { has_backed_out(before, seller_id, id) }
   }
 
-  prove every id: Text {
-    if earlier.has(id) { later.has(id) }
-  }
-
   pigeonhole(earlier.keys(), id => id, later.keys())
 }
 
