@@ -7,17 +7,20 @@ There are none.
 ### Who may see and do what
 - A **visitor** can read the board and its listings, and can change nothing.
 - A **member** can list things, and make offers on other people's. Only its seller can edit a listing.
-- Only **a deal's buyer and seller** can see it or act on it. That covers its amounts, its ticks, its messages and where they meet.
+- Only **a deal's buyer and seller** can see it or act on it. That covers its amounts, its added claims, its ticks, its messages and where they meet. No mail has an added claim's wording or deduction.
 - **Staff** can also take a listing down and restore it, and manage accounts. They can't see other people's deals. A seller can't put back what staff have taken down.
 - Members see each other's names, and never their email addresses.
 
 ### Deals
-- The final price is the agreed price less the deductions for the claims that failed. It's never below zero, and never above the agreed price.
+- The final price is the agreed price less the deductions for the claims that failed, listed or added. It's never below zero, and never above the agreed price.
 - There's no sale if the walk-away point was reached, and no walk-away if it wasn't.
 - Nobody makes an offer, ticks or ends a deal in someone else's name.
 - Nobody accepts their own offer, or an offer other than the one that they saw.
-- Terms can't change after acceptance.
-- A deal is about the claims that the buyer saw when they first offered, whatever happens to the listing later.
+- Terms can't change after acceptance. Added claims are part of them, so none is added, removed or changed after that.
+- A deal's listed claims are those that the buyer saw when they first offered, whatever happens to the listing later. Added claims belong to their deal alone, and never change the listing.
+- The claims that are ticked and priced are exactly the deal's listed ones and the added ones that the accepter saw, word for word, each with its own deduction.
+- No added claim repeats another claim of the same offer, listed or added.
+- An added claim that fails never counts against its seller's record of meetings.
 - Nobody confirms their own ticks, and a confirmation counts only for the exact ticks that the person saw.
 - A finished deal never changes, and no deal is ever deleted. Nor is a deal's history ever rewritten.
 - Each move and each plan to meet adds a true line to the end of the deal's history. Only its two sides add lines, each in their own name.
@@ -31,12 +34,18 @@ There are none.
 - The walk-away point is an optional amount. It's reached when the deductions for failed claims add up to that or more. Without one, the sale always goes ahead, even at a price of zero.
 - Either side may call off until the ticks are confirmed, and the same two people can then start a new deal. Nobody arbitrates: someone who disagrees with the ticks sends their own, for the other to confirm.
 - A listing makes from 1 to 12 claims, and is refused if two have the same id. An offer needs a deduction for each, which may be $0.
+- A first offer, or a counter from either side, may add up to 6 claims, however many are listed. Each has a wording of up to 120 characters that isn't blank, and a deduction, which starts blank and may be $0.
+- The terms, the checklist and the receipt show added claims after the listed ones, in the order sent, under "Added to this deal". With none to show, there's no such heading. Each needs a tick, and counts like a listed one toward the walk-away point, the Deal-breaker badge, the worst case and every total.
+- A claim repeats another if they differ only in case, in white space at the ends or in their runs of white space, in any script. An accented letter is the same however it was typed. Two listed claims that repeat each other stop no offer. A refusal says what's wrong, saves nothing, and leaves what was typed in the form.
+- A counter starts from the added claims on the table, and may add, remove, reword or reprice any of them. That alone makes it a counter. One that only changes their order is refused, like one that changes nothing.
 - A buyer has one unfinished deal on a listing at a time, and can start 20 on it in all. Counters don't count toward that.
 - In any 24 hours, a member may add 50 listings. Withdrawing one, selling it or having it taken down frees no place, and edits don't count.
 - In any 24 hours, each side of a deal may send 10 plans to meet, 100 messages, 100 counters and 100 sets of ticks in it. Each kind is counted apart. The first offer isn't a counter, but replacing one's own offer is, and a plan that changes nothing is still a plan.
 - Something stops counting toward those limits when it's exactly 24 hours old. One too many is refused with a sentence that gives the limit, and what was typed stays in the form. A refusal saves nothing, mails nothing and doesn't count.
 - Before acceptance, either side can replace the offer on the table, even their own.
 - An offer marks each amount that differs from the other side's last offer, however long ago that was. If they've made none, it's compared with the deal's first.
+- Added claims are compared with that same offer, by their exact wording, wherever they stand. One that it lacked is marked "New", and one whose deduction differs "was $15". One that's gone is struck through and marked "Removed", after the rest, and counts for nothing. That's shown under the heading even if none is left, and only while the deal is on offer.
+- The question before accepting says how many added claims the terms have, unless there are none.
 - If the other side replaces their offer or their ticks while a deal is open on someone's screen, that person's next answer is stopped once, and they're told why.
 - Answers that haven't been sent are kept if the other side's ticks arrive first, and "Tick differently" brings them back. Cancel or a reload drops them.
 - Accepting an offer reserves the item and takes it off the board. Other offers on it can't be accepted or countered until that deal is called off or walked away from, which puts the item back.
@@ -44,8 +53,8 @@ There are none.
 - Messages can be sent even after a deal is over. A deal shows its latest 500 moves and messages.
 - A listing can't be edited or withdrawn while it's reserved, or once it's sold. Listings are never deleted.
 - While a listing is withdrawn or taken down, only its seller can read it, and staff if they took it down. So staff may read a withdrawn listing by taking it down. Its offers wait. A deal that was already accepted goes on.
-- Anyone can see whether a listing is reserved or sold, and at how many of its seller's confirmed meetings every claim held. A deal that was called off doesn't count in that, even if it had ticks.
-- Under that, anyone can see how many deals the seller called off once either side had sent ticks, whatever those said. Nothing is shown at zero. A buyer's calling off doesn't count, nor does one from before the app kept this count.
+- Anyone can see whether a listing is reserved or sold, and at how many of its seller's confirmed meetings every listed claim held, even if an added one caused a walk-away. A deal that was called off doesn't count in that, even if it had ticks.
+- Under that, anyone can see how many deals the seller called off once either side had sent ticks, whatever those said. Nothing is shown at zero. A buyer's calling off doesn't count, nor does one from before the app kept this count. The question before calling off says "This will show on your listings." just when it would count.
 - A listing has up to 6 photos, and a member up to 600, or 200 MB. A seller can't add or remove photos while the listing is reserved, and can again after a sale.
 - A deal doesn't keep photos. While it's unfinished, and the listing's photos aren't exactly those that it had when the deal began, both sides are told so above the terms. A counter or an acceptance doesn't clear that, and it stops no move. A picture that's removed and uploaded again is a new photo. A deal from before the app noted photos shows no such notice.
 - The other side is mailed about an offer, an acceptance, a meeting, a message or an ending, unless they've turned that off. An offer or a message isn't mailed if the deal's last line is the same person's, and is under 15 minutes old.
