@@ -1,26 +1,48 @@
 // What the two sides agree, and the price that follows from it. The page previews a price with the
 // same code that the server settles one with.
-import ./item { max_claims }
+import ./item { ClaimText, max_claims }
 import ./money { Amount, Money }
 
 pub type WalkAwayPoint = Money
   where 0 < it <= 1_000_000, "Enter an amount from $0.01 to $1,000,000, or leave this blank."
 
-// These each have one entry for each claim, in the claims' order. A tick is true if its claim held.
+// There's one for each listed claim, in the claims' order.
 pub type Deductions = List<Amount> where it.size <= max_claims
-pub type Ticks = List<Bool> where it.size <= max_claims
 
-pub data Terms { price: Amount, deductions: Deductions, walk_away_at: WalkAwayPoint? }
+pub data PricedClaim { text: ClaimText, deduction: Amount }
+
+pub const max_added = 6
+
+// Claims that aren't in the listing, and that either side has put in this deal's terms.
+pub type AddedClaims = List<PricedClaim> where it.size <= max_added, "Add up to 6 claims."
+
+// There's one for each listed claim, and then one for each added claim. It's true if that held.
+pub type Ticks = List<Bool> where it.size <= max_claims + max_added
+
+pub data Terms {
+  price: Amount,
+  deductions: Deductions,
+  walk_away_at: WalkAwayPoint?,
+  added: AddedClaims = [],
+}
 
 pub type Outcome = sale(price: Money) | walk_away
 
+// Gives the deduction for each claim, listed or added, in the order of the ticks.
+pub fn Terms.all_deductions(self) -> List<Amount> {
+  claim result.size == @deductions.size + @added.size
+  claim every i in 0..result.size { result[i] == deduction_at(self, i) }
+
+  @deductions + @added.map(it => it.deduction)
+}
+
 // Adds up the deductions for the claims that failed.
 pub fn Terms.deducted(self, held: [Bool]) -> Money {
-  claim result.units == cents_off(self, held, @deductions.size)
+  claim result.units == cents_off(self, held, @deductions.size + @added.size)
   claim result >= 0
 
   var total: Money = 0
-  for i, deduction in @deductions {
+  for i, deduction in @all_deductions() {
     if held.get(i) == false { total += deduction }
   }
 
@@ -32,7 +54,7 @@ pub fn Terms.is_walk_away(self, deducted: Money) -> Bool {
 }
 
 pub fn Terms.outcome(self, held: [Bool]) -> Outcome {
-  spec off = cents_off(self, held, @deductions.size)
+  spec off = cents_off(self, held, @deductions.size + @added.size)
   claim (result is :walk_away) == (@walk_away_at is some(point) and off >= point.units)
   claim if result is :sale(price) { price.units == max(0, @price.units - off) }
 
@@ -46,10 +68,22 @@ pub fn Terms.outcome(self, held: [Bool]) -> Outcome {
 
 // What the failures among the first `count` claims take off.
 spec fn cents_off(terms: Terms, held: [Bool], count: Int) -> Int {
-  if count <= 0 or count > terms.deductions.size { return 0 }
+  if count <= 0 or count > terms.deductions.size + terms.added.size { return 0 }
   last = count - 1
   has_failed = last < held.size and not held[last]
-  cents_off(terms, held, last) + if has_failed { terms.deductions[last].units } else { 0 }
+  cents_off(terms, held, last) + if has_failed { deduction_at(terms, last).units } else { 0 }
+}
+
+// The deduction that goes with the tick at this position.
+spec fn deduction_at(terms: Terms, position: Int) -> Amount {
+  require 0 <= position < terms.deductions.size + terms.added.size
+
+  listed = terms.deductions.size
+  if position < listed {
+    terms.deductions[position]
+  } else {
+    terms.added[position - listed].deduction
+  }
 }
 
 // An honest seller gets the whole price, and is never walked away from.
@@ -57,7 +91,7 @@ pub proof fn full_price_if_all_held(terms: Terms, held: [Bool]) {
   require held.all(it => it)
   claim terms.outcome(held) == :sale(terms.price)
 
-  nothing_off(terms, held, terms.deductions.size)
+  nothing_off(terms, held, terms.deductions.size + terms.added.size)
 }
 
 proof fn nothing_off(terms: Terms, held: [Bool], count: Int) {

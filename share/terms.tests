@@ -3,6 +3,26 @@ pub fn bike_terms() -> Terms {
   Terms { price: 180, deductions: [50, 30, 4.50], walk_away_at: 80 }
 }
 
+pub const frame = PricedClaim { text: "The frame has no cracks", deduction: 100 }
+pub const lock = PricedClaim { text: "The lock is included", deduction: 15 }
+
+pub fn adding(added: AddedClaims) -> Terms { Terms { ..bike_terms(), added } }
+
+pub fn frame_and_lock() -> Terms { adding([frame, lock]) }
+
+// Six added claims of 120 characters, and every amount at $1,000,000, for a listing with 12 claims.
+pub fn largest_terms() -> Terms {
+  Terms {
+    price: 1_000_000,
+    deductions: List.filled(12, Amount(1_000_000)),
+    walk_away_at: none,
+    added: List.filled_by(6, i => PricedClaim {
+      text: "{i}{"é".repeat(119)}",
+      deduction: 1_000_000,
+    }),
+  }
+}
+
 test "each failed claim takes off its own deduction" {
   expect bike_terms().outcome([true, true, true]) == :sale(180)
   expect bike_terms().outcome([false, true, true]) == :sale(130)
@@ -29,4 +49,16 @@ test "the largest terms that anyone can offer add up" {
   }
 
   expect largest.deducted([false; 12]) == 12_000_000
+  expect largest_terms().deducted([false; 18]) == 18_000_000
+}
+
+test "an added claim that fails comes off the price, and counts toward the walk-away point" {
+  expect frame_and_lock().outcome([true, true, true, true, true]) == :sale(180)
+  expect frame_and_lock().outcome([true, true, false, true, false]) == :sale(160.50)
+  expect frame_and_lock().outcome([true, true, true, false, true]) == :walk_away
+
+  brakes_and_lock = [false, true, true, false]
+  expect adding([PricedClaim { ..lock, deduction: 30 }]).outcome(brakes_and_lock) == :walk_away
+  expect adding([PricedClaim { ..lock, deduction: 29.99 }]).outcome(brakes_and_lock)
+    == :sale(100.01)
 }

@@ -52,7 +52,7 @@ fn row(db: State, user: User, id: Str) -> DealRow {
     other_name: account.name_of(db, deal.id_of(my_side.other())),
     status,
     price: current_price(deal.bargain, status),
-    most_off: terms.deductions.sum(),
+    most_off: terms.all_deductions().sum(),
     walk_away_at: terms.walk_away_at,
     changed_at: latest.at,
     has_message: latest.act is :said(_) and latest.by != my_side,

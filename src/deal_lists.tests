@@ -1,8 +1,8 @@
 import test_tabs { BrowserTab, css }
 import server/scenarios { wait }
-import ../share/terms { Terms }
+import ../share/terms { frame_and_lock, Terms }
 import ./account { joined }
-import ./deals { offer_on, offered_sale, seen_by }
+import ./deals { offer_on, offered_at, offered_sale, seen_by }
 import ./listings { bicycle }
 import ./main { play }
 import ./history
@@ -57,6 +57,13 @@ test "a seller compares the offers on one listing, and a buyer doesn't see them"
     expect column(tab, 1) == ["cy", "bo"] and column(tab, 3) == ["$195", "$180"]
     expect column(tab, 4) == ["$150", "$84.50"] and column(tab, 5) == ["None", "$80"]
     expect sale.bo.open_tab("/listings/{sale.listing_id}").count(css("table")) == 0
+  })
+}
+
+test "an offer's total includes its added claims" with test_tabs {
+  play(() => {
+    sale = offered_at(frame_and_lock())
+    expect column(sale.ann.open_tab("/listings/{sale.listing_id}"), 4) == ["$199.50"]
   })
 }
 

@@ -58,7 +58,8 @@ pub fn Step.keeps_accepted_terms(self) -> Bool {
 // A claim with no tick would be priced as if it had held.
 pub fn Step.ticks_each_claim(self) -> Bool {
   :ticked(inspection) = @later.bargain.stage else return true
-  @later.bargain.stage == @earlier.bargain.stage or inspection.held.size == @later.item.claims.size
+  @later.bargain.stage == @earlier.bargain.stage
+    or inspection.held.size == @later.item.claims.size + @later.bargain.offer.terms.added.size
 }
 
 pub fn Step.is_fair_confirmation(self) -> Bool {

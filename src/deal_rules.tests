@@ -7,7 +7,7 @@ import server/saved_state
 import ../share/acts { Act, Meeting, Move }
 import ../share/bargain { Bargain, Inspection, Offer, Stage }
 import ../share/item { Availability }
-import ../share/terms { bike_terms }
+import ../share/terms { adding, AddedClaims, bike_terms, frame, lock, PricedClaim }
 import ./listings { bicycle }
 import ./moves { dearer_terms }
 import ./roles { Role }
@@ -28,6 +28,10 @@ fn deal_at(stage: Stage) -> Deal {
 
 fn repriced(stage: Stage, by: Side) -> Deal {
   Deal { ..deal_at(stage), bargain: Bargain { offer: Offer { by, terms: dearer_terms() }, stage } }
+}
+
+fn with_added(stage: Stage, by: Side, added: AddedClaims) -> Deal {
+  Deal { ..deal_at(stage), bargain: Bargain { offer: Offer { by, terms: adding(added) }, stage } }
 }
 
 // Names the first rule that's broken if this user replaces one deal with another. As a mutation
@@ -147,6 +151,28 @@ test "there's one tick for each claim" {
   uneven = Inspection { by: :buyer, held: List.filled(each(0, 2, 4), true) }
   expect objection("bo", deal_at(:agreed), deal_at(:ticked(uneven)))
     == "there's one tick for each claim"
+}
+
+test "an added claim needs a tick too" {
+  count = each(3, 4, 5)
+  ticked = Stage.ticked(Inspection { by: :buyer, held: List.filled(count, true) })
+  broken = objection("bo", with_added(:agreed, :buyer, [lock]), with_added(ticked, :buyer, [lock]))
+  expect if count == 4 { broken is none } else { broken == "there's one tick for each claim" }
+}
+
+test "no claim is added, removed, changed or moved at acceptance or after it" {
+  added: AddedClaims = each(
+    [frame],
+    [lock, frame],
+    [frame, PricedClaim { ..lock, text: "The lock has a key" }],
+    [frame, PricedClaim { ..lock, deduction: 14 }],
+    [frame, lock, PricedClaim { ..lock, text: "The lock has a key" }],
+  )
+  changed = with_added(:agreed, :seller, added)
+  expect objection("ann", with_added(:agreed, :seller, [frame, lock]), changed)
+    == "terms can't change after acceptance"
+  expect objection("ann", with_added(:offered, :buyer, [frame, lock]), changed)
+    == "an offer is accepted as it is, by the other side"
 }
 
 test "an offer is accepted as it is, by the other side" {

@@ -14,15 +14,19 @@ with scenarios
 // Ann is selling a bicycle, and Bo is buying it.
 pub data Sale { ann: TestClient, bo: TestClient, listing_id: Text, id: Text }
 
-pub fn offered_sale() -> Sale {
+pub fn offered_sale() -> Sale { offered_at(bike_terms()) }
+
+pub fn offered_at(offered: Terms) -> Sale {
   (ann, bo) = (joined("ann"), joined("bo"))
   listing_id = ann.send(Server.listings.add(bicycle()))
-  id = offer_on(bo, listing_id)
+  id = bo.send(Server.deals.offer(listing_id, Seen.of(bicycle()), offered))
   Sale { ann, bo, listing_id, id }
 }
 
-pub fn agreed_sale() -> Sale {
-  sale = offered_sale()
+pub fn agreed_sale() -> Sale { agreed_at(bike_terms()) }
+
+pub fn agreed_at(offered: Terms) -> Sale {
+  sale = offered_at(offered)
   sale.ann.send(Server.deals.accept(sale.id, sale.seen()))
   sale
 }

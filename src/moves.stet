@@ -58,7 +58,8 @@ pub spec fn may_counter(current: Bargain, sent: Terms) -> Bool {
 }
 
 pub spec fn may_tick(current: Bargain, sent: Ticks) -> Bool {
-  current.stage is :agreed | :ticked(_) and sent.size == current.offer.terms.deductions.size
+  current.stage is :agreed | :ticked(_)
+    and sent.size == current.offer.terms.deductions.size + current.offer.terms.added.size
 }
 
 pub fn check_fit(offered: Terms, claim_count: Int) {
@@ -91,7 +92,7 @@ fn tick(current: Bargain, side: Side, held: Ticks) -> Stage {
     fail calls.invalid("Agree on the terms before you check the claims.")
   }
 
-  if held.size != current.offer.terms.deductions.size {
+  if held.size != current.offer.terms.all_deductions().size {
     fail calls.invalid("Say whether each claim held.")
   }
 
