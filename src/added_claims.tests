@@ -1,17 +1,19 @@
 // These scenes send added claims straight to the server, as anyone could.
-import calls { Seen }
+import calls { Edit, Seen }
 import test_tabs
 import server/scenarios { checkpoint }
-import ../share/item { Claim, Item }
+import ../share/item { Claim, ClaimText, Item }
 import ../share/terms {
   adding, bike_terms, frame, frame_and_lock, largest_terms, lock, PricedClaim, Terms,
 }
 import ./account { joined }
+import ./deal_lists
 import ./deal_mail { subjects }
-import ./deals { agreed_at, offered_at, Sale }
+import ./deals { agreed_at, offered_at, offered_sale, Sale }
 import ./listings { bicycle }
 import ./main { play }
 import ./board
+import ./deal_pages
 
 with scenarios
 
@@ -65,5 +67,89 @@ test "neither side can add or remove a claim after acceptance" {
           and e.message == "The terms have been accepted, so they can't change."
       }
     }
+  })
+}
+
+// ## Refusals
+
+fn worded(texts: [ClaimText]) -> Terms {
+  adding(texts.map(text => PricedClaim { text, deduction: 40 }))
+}
+
+test "a first offer or a counter that repeats a claim is refused, and saves and mails nothing" {
+  play(() => {
+    (sale, cy) = (offered_at(frame_and_lock()), joined("cy"))
+    _ = subjects("ann", checkpoint())  // so that the first offer's mail has gone
+    (before, since) = (sale.seen().value, checkpoint())
+    for (offered, reason) in [
+      (worded([" the BRAKES  work "]), "Added claim 1 repeats a listed claim."),
+      (worded(["It has a lock", "it has a LOCK"]), "Added claim 2 repeats another added claim."),
+      (adding([frame, frame]), "Added claim 2 repeats another added claim."),
+      (adding([frame, lock, lock]), "Added claim 3 repeats another added claim."),
+    ] {
+      expect sale.counter(offered) fails e and e.message == reason
+      expect cy.send(Server.deals.offer(sale.listing_id, Seen.of(bicycle()), offered)) fails e
+        and e.message == reason
+    }
+
+    expect sale.seen().value == before and cy.send(Server.deal_lists.mine()).is_empty()
+    expect subjects("ann", since).is_empty() and subjects("bo", since).is_empty()
+  })
+}
+
+test "a seventh claim, a blank one, a long one and one with no deduction are refused" {
+  play(() => {
+    (sale, cy) = (offered_sale(), joined("cy"))
+    one = `{"text":"One","deduction":40.00}`
+    seven = List.filled_by(7, i => one.replace("One", "No. {i}")).join(",")
+    for (member, call) in [
+      (cy, cy.new_call(Server.deals.offer(sale.listing_id, Seen.of(bicycle()), worded(["One"])))),
+      (sale.ann, sale.ann.new_call(Server.deals.counter(sale.id, sale.seen(), worded(["One"])))),
+    ] {
+      for (added, reason) in [
+        (copy seven, "Add up to 6 claims."),
+        (one.replace("One", " "), "Write a claim of up to 120 characters."),
+        (one.replace("One", "x".repeat(121)), "Write a claim of up to 120 characters."),
+        (Text(`{"text":"One"}`), "deduction: is needed"),
+      ] {
+        reply = member.post(call.path, call.body.replace(one, added))
+        expect reply.status() == 400 and reply.contains(reason)
+      }
+    }
+
+    expect sale.seen().value.revision == 1 and cy.send(Server.deal_lists.mine()).is_empty()
+  })
+}
+
+test "a new order of the added claims is no change, but is kept if it comes with one" {
+  play(() => {
+    sale = offered_at(frame_and_lock())
+    expect sale.counter(adding([lock, frame])) fails e
+      and e.message.starts_with("Those terms are already on offer.")
+
+    // These swap the deductions, and keep the wordings where they are.
+    swapped =
+      adding([PricedClaim { ..frame, deduction: 15 }, PricedClaim { ..lock, deduction: 100 }])
+    changed = each(swapped, Terms { ..adding([lock, frame]), price: 185 })
+    sale.counter(changed)
+    expect sale.seen().value.offer.terms == changed
+  })
+}
+
+// The seller drops the bell from the listing, and claims the frame in its place.
+pub fn swap_bell_for_frame(sale: Sale) {
+  var edited = bicycle()
+  edited.claims[2].text = frame.text
+  _ = sale.ann.send(Server.listings.update(sale.listing_id, Edit.of(bicycle(), edited)))
+}
+
+test "a repeat goes by the claims that the deal began with, and not by the listing's now" {
+  play(() => {
+    sale = offered_sale()
+    swap_bell_for_frame(sale)
+    expect sale.counter(worded(["The bell rings"])) fails e
+      and e.message == "Added claim 1 repeats a listed claim."
+    sale.counter(worded([frame.text]))
+    expect sale.bo.send(Server.deal_pages.one(sale.id)).item == bicycle()
   })
 }

@@ -112,6 +112,14 @@ test "a buyer starts only so many deals on a listing" {
   }
 }
 
+test "an added claim doesn't repeat another" {
+  earlier: Deal? = each(none, deal_at(:offered), with_added(:offered, :seller, [frame]))
+  expect objection("bo", earlier, with_added(:offered, :buyer, [lock])) is none
+  repeat = PricedClaim { text: each("the BELL rings", "The lock  is included"), deduction: 1 }
+  expect objection("bo", earlier, with_added(:offered, :buyer, [lock, repeat]))
+    == "an added claim doesn't repeat another"
+}
+
 test "a stranger can't change a deal, and nobody can delete one" {
   rule = "only its buyer and seller can change a deal"
   expect objection("cy", deal_at(:offered), deal_at(:agreed)) == rule

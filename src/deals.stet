@@ -10,6 +10,7 @@ import ../share/terms { Terms, Ticks }
 import ./access
 import ./history
 import ./moves
+import ./repeats
 import ./state { Deal, deal_owner, max_tries, State }
 
 export query item_to_buy(user: User, db: State, listing_id: Text) -> Item {
@@ -32,6 +33,7 @@ export mutation offer(
       and (old db).availability(listing_id) is :for_sale
       and listed.item == seen.value
       and terms.deductions.size == listed.item.claims.size
+      and not repeats.has_any(listed.item.claims, terms.added)
       and access.unfinished_deal_id(old db, user, listing_id) is none
       and access.tries(old db, user, listing_id) < 20)
 
@@ -54,6 +56,7 @@ export mutation offer(
     message: "The seller has changed this listing. Read it again before you offer.",
   )
   moves.check_fit(terms, listing.item.claims.size)
+  repeats.check(listing.item.claims, terms.added)
   if access.unfinished_deal_id(db, user, listing_id) is not none {
     fail calls.invalid("You already have an offer on this. You'll find it under Deals.")
   }
@@ -93,6 +96,8 @@ export mutation counter(
     == (is_current(old db, user, id, seen)
       and is_on_board(old db, id)
       and moves.may_counter(seen.value, terms)
+      and (old db).deal(id) is some(earlier)
+      and not repeats.has_any(earlier.item.claims, terms.added)
       and history.used(old db, user, old tx.now, id, :counters) < 100)
   claim if succeeds {
     db.deal(id) is some(deal)
@@ -202,6 +207,7 @@ fn make_move(user: User, edit db: State, edit tx: Tx, id: Str, seen: Seen<Bargai
   if deal.bargain.stage is :offered and move is not :end { check_for_sale(db, deal.listing_id) }
 
   next = moves.apply(deal.bargain, access.side(user, deal), move)
+  if move is :offer(terms) { repeats.check(deal.item.claims, terms.added) }
   db.deals.put(id, Private(deal_owner, Deal { ..deal, bargain: next }))
   history.record(user, edit db, edit tx, id, :moved(move))
 }

@@ -52,9 +52,13 @@ pub fn apply(current: Bargain, side: Side, move: Move) -> Bargain {
 }
 
 pub spec fn may_counter(current: Bargain, sent: Terms) -> Bool {
+  on_table = current.offer.terms
+  has_same_added = sent.added.size == on_table.added.size
+    and (every added in sent.added { on_table.added.has(added) })
+    and (every added in on_table.added { sent.added.has(added) })
   current.stage is :offered
-    and sent.deductions.size == current.offer.terms.deductions.size
-    and sent != current.offer.terms
+    and sent.deductions.size == on_table.deductions.size
+    and not (has_same_added and Terms { ..sent, added: on_table.added } == on_table)
 }
 
 pub spec fn may_tick(current: Bargain, sent: Ticks) -> Bool {
@@ -74,11 +78,21 @@ fn counter(current: Bargain, side: Side, offered: Terms) -> Offer {
   }
 
   check_fit(offered, current.offer.terms.deductions.size)
-  if offered == current.offer.terms {
+  if is_unchanged(offered, current.offer.terms) {
     fail calls.invalid("Those terms are already on offer. Change an amount first.")
   }
 
   Offer { by: side, terms: offered }
+}
+
+// The order of the added claims makes no difference.
+fn is_unchanged(offered: Terms, on_table: Terms) -> Bool {
+  offered.price == on_table.price
+    and offered.deductions == on_table.deductions
+    and offered.walk_away_at == on_table.walk_away_at
+    and offered.added.size == on_table.added.size
+    and offered.added.all(it => on_table.added.has(it))
+    and on_table.added.all(it => offered.added.has(it))
 }
 
 fn accept(current: Bargain, side: Side) -> Stage {

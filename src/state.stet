@@ -12,6 +12,7 @@ import ../share/item { Availability, has_distinct_ids, Item }
 import ./deal_rules { NewLine, Step }
 import ./limits
 import ./promises
+import ./repeats
 import ./roles { Role }
 
 // A form shows the message that follows each `where`.
@@ -309,6 +310,16 @@ pub State is saved_state.Stored {
 
     kept_tries = tx.keeps_rule("a buyer starts only so many deals on a listing", has_tries_left)
     proved require kept_tries
+
+    has_no_repeats = deals.all_changes(before.deals, (_, old_row, new_row) => {
+      later = new_row?.read(reader) else return true
+      added = later.bargain.offer.terms.added
+      old_row?.read(reader)?.bargain.offer.terms.added == added
+        or not repeats.has_any(later.item.claims, added)
+    })
+
+    kept_no_repeats = tx.keeps_rule("an added claim doesn't repeat another", has_no_repeats)
+    proved require kept_no_repeats
 
     is_by_a_side = all_steps(before, after, reader, tx.user_id, step => step.is_by_a_side())
     kept_sides = tx.keeps_rule("only its buyer and seller can change a deal", is_by_a_side)
