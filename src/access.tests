@@ -111,7 +111,7 @@ test "no rival, admin or visitor can tell what has been ticked" with scenarios {
   keeps_ticks_secret([true, true, true], [false, false, true], answer: none)
 }
 
-// The board does show that it sold, and the seller's record whether every claim held.
+// The board does show that it sold, and the seller's record whether every listed claim held.
 test "no rival, admin or visitor can tell which claims failed, or the final price" with scenarios {
   set_time_limit(5m)
   keeps_ticks_secret([false, true, true], [true, false, false], answer: :confirm)

@@ -77,7 +77,7 @@ export query taken_down(_: Staff, db: State) -> List<Card> {
   cards
 }
 
-// How many of a seller's meetings were confirmed, and at how many of those every claim held.
+// How many of a seller's meetings were confirmed, and at how many of those every listed claim held.
 // `called_off` is how many deals they called off after ticks, and those aren't among the meetings.
 pub data Record { meetings: Int, as_described: Int, called_off: Int }
 

@@ -2,8 +2,9 @@ import test_tabs { css, open_tab }
 import server/scenarios { anonymous, kill, start }
 import ../share/bargain { Side }
 import ../share/item { Claim }
+import ../share/terms { adding, frame, frame_and_lock, lock, Outcome, PricedClaim, Terms, Ticks }
 import ./account { join_by_form, joined }
-import ./deals { agreed_sale, offer_on, offered_sale, Sale }
+import ./deals { agreed_at, agreed_sale, offer_on, offered_sale, Sale }
 import ./listings { bicycle }
 import ./main { play }
 import ./history
@@ -83,7 +84,7 @@ test "a seller's record counts confirmed meetings, walk-aways too" with scenario
 
     sale.settle([true, true, true])
     tab.reload()
-    expect tab.is_visible("Every claim held at 1 of 3 meetings")
+    expect tab.is_visible("Every listed claim held at 1 of 3 meetings")
     expect tab.is_visible("Sold") and not tab.is_visible("Make an offer")
   })
 }
@@ -95,6 +96,27 @@ test "ticks that were never confirmed don't count in a seller's record" with sce
     if each(false, true) { sale.bo.send(Server.deals.end(sale.id, sale.seen())) }
     expect sale.bo.send(Server.board.listing(sale.listing_id)).record
       == Record { meetings: 0, as_described: 0, called_off: 0 }
+  })
+}
+
+test "an added claim that fails costs the seller money or the sale, but not their record"
+    with scenarios, test_tabs {
+  play(() => {
+    dear_lock = adding([frame, PricedClaim { ..lock, deduction: 30 }])
+    cheap = Terms { ..frame_and_lock(), price: 90, walk_away_at: none }
+    (offered, held, outcome, as_described): (Terms, Ticks, Outcome, Int) = each(
+      (frame_and_lock(), [true, true, true, true, false], :sale(165), 1),
+      (frame_and_lock(), [true, true, true, false, true], :walk_away, 1),
+      (dear_lock, [false, true, true, true, false], :walk_away, 0),
+      (cheap, [true, true, true, false, true], :sale(0), 1),
+      (frame_and_lock(), [true, true, false, true, true], :sale(175.50), 0),
+    )
+    sale = agreed_at(offered)
+    sale.settle(held)
+    expect sale.seen().value.stage is :settled(_, reached) and reached == outcome
+    expect record_on(sale.listing_id) == ["Every listed claim held at {as_described} of 1 meeting"]
+    expect anonymous().send(Server.board.browse("", none, none)).cards.map(it => it.item)
+      == if outcome is :walk_away { [bicycle()] } else { List<Item>() }
   })
 }
 
@@ -143,7 +165,7 @@ test "declining, calling off before ticks and a buyer's calling off leave no mar
     sale.bo.send(Server.deals.end(sale.id, sale.seen()))
     agree_again(edit sale)
     sale.settle([true, true, true])
-    expect record_on(sale.listing_id) == ["Every claim held at 1 of 1 meeting"]
+    expect record_on(sale.listing_id) == ["Every listed claim held at 1 of 1 meeting"]
     expect record_on(sale.bo.send(Server.listings.add(bicycle()))) == ["No confirmed meetings yet"]
   })
 }

@@ -66,6 +66,14 @@ pub fn Deal.id_of(self, side: Side) -> Text {
   if side is :buyer { @buyer_id } else { @seller_id }
 }
 
+// The listed claims' ticks come first. A seller answers to the public for those alone.
+fn Deal.has_listed_claims_held(self, held: [Bool]) -> Bool {
+  claim result == every i in 0..@item.claims.size { held.get(i) != false }
+
+  first_failure = held.find(false) else return true
+  first_failure >= @item.claims.size
+}
+
 // How many deals a buyer may start on one listing. Each mails the seller, and stays in their list.
 pub const max_tries = 20
 
@@ -86,7 +94,7 @@ pub data DealIndexes {
   unfinished: store.Index<(Text, Text)>,
   // By listing and buyer, finished or not.
   tries: store.Index<(Text, Text)>,
-  // Confirmed deals, by their seller and whether every claim held.
+  // Confirmed deals, by their seller and whether every listed claim held.
   record: store.Index<(Text, Bool)>,
   // By seller, the deals that they called off after ticks.
   called_off: store.Index<Text>,
@@ -101,7 +109,7 @@ pub DealIndexes is store.Indexes<Text, Private<Deal>> {
     stage = deal.bargain.stage
     if stage.holds_item() { @holder.add(deal.listing_id) }
     if stage is :settled(inspection, _) {
-      @record.add((deal.seller_id, not inspection.held.has(false)))
+      @record.add((deal.seller_id, deal.has_listed_claims_held(inspection.held)))
     }
 
     if stage is :called_off(:seller) and deal.bargain.is_called_off_after_ticks {

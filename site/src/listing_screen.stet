@@ -62,7 +62,7 @@ view ClaimsCard(seller: Str, record: Record, claims: [Claim]) {
           if record.meetings == 0 {
             "No confirmed meetings yet"
           } else {
-            "Every claim held at {record.as_described} of {record.meetings.with_noun("meeting", "meetings")}"
+            "Every listed claim held at {record.as_described} of {record.meetings.with_noun("meeting", "meetings")}"
           }
         </small>
         if record.called_off > 0 {
