@@ -1,6 +1,6 @@
 // What the two sides agree, and the price that follows from it. The page previews a price with the
 // same code that the server settles one with.
-import ./item { ClaimText, max_claims }
+import ./item { Claim, ClaimText, max_claims }
 import ./money { Amount, Money }
 
 pub type WalkAwayPoint = Money
@@ -34,6 +34,18 @@ pub fn Terms.all_deductions(self) -> List<Amount> {
   claim every i in 0..result.size { result[i] == deduction_at(self, i) }
 
   @deductions + @added.map(it => it.deduction)
+}
+
+// Gives each claim that's ticked, with the deduction that its tick decides.
+pub fn Terms.all_claims(self, listed: [Claim]) -> List<PricedClaim> {
+  require listed.size == @deductions.size
+  claim result.size == listed.size + @added.size
+  claim every i in 0..listed.size { result[i].text == listed[i].text }
+  claim every i in 0..@added.size { result[listed.size + i] == @added[i] }
+  claim every i in 0..result.size { result[i].deduction == deduction_at(self, i) }
+
+  List.filled_by(listed.size, i => PricedClaim { text: listed[i].text, deduction: @deductions[i] })
+    + @added
 }
 
 // Adds up the deductions for the claims that failed.

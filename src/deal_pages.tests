@@ -13,9 +13,9 @@ import ./main { play }
 
 with scenarios
 
-fn figures(tab: BrowserTab) -> List<Text> { tab.texts(css(".sheet .line > b")) }
+pub fn figures(tab: BrowserTab) -> List<Text> { tab.texts(css(".sheet .line > b")) }
 
-fn shows(tab: BrowserTab, text: Str) -> Bool { tab.has_text(css("body"), text) }
+pub fn shows(tab: BrowserTab, text: Str) -> Bool { tab.has_text(css("body"), text) }
 
 // Opens the deal for Ann and for Bo.
 pub fn tabs_of(sale: Sale) -> (BrowserTab, BrowserTab) {
@@ -277,7 +277,7 @@ fn send_ticks(tab: BrowserTab, held: [Bool]) {
   wait(1s)
 }
 
-fn confirm(tab: BrowserTab) {
+pub fn confirm(tab: BrowserTab) {
   tab.click("Confirm these ticks")
   tab.click(css("dialog .primary"))
   wait(1s)

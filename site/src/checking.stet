@@ -8,7 +8,7 @@ import ../../src/deal_pages { MyDeal }
 import ../../src/deals
 import ./end_button { EndButton }
 import ./format { dollars }
-import ./sheets { AgreedPrice, DealBreaker, Receipt, Totals, WalkAwayLine }
+import ./sheets { AddedHeading, AgreedPrice, DealBreaker, Receipt, Totals, WalkAwayLine }
 
 pub view Checking(deal: MyDeal) {
   var is_correcting = false
@@ -51,12 +51,13 @@ view Checklist(deal: MyDeal, edit answers: List<Bool?>, on.close) {
   <div class="sheet">
     <AgreedPrice terms={@terms}/>
     <h3>"Did it hold?"</h3>
-    for i, stated in deal.item.claims key i {
+    for i, stated in @terms.all_claims(deal.item.claims) key i {
+      if i == deal.item.claims.size { <AddedHeading/> }
       <div class="line question">
         <span>
           {stated.text}
-          if @terms.is_walk_away(@terms.deductions[i]) { <DealBreaker/> }
-          <small>"{dollars(@terms.deductions[i])} off if it's false"</small>
+          if @terms.is_walk_away(stated.deduction) { <DealBreaker/> }
+          <small>"{dollars(stated.deduction)} off if it's false"</small>
         </span>
         <Answer about={stated.text} answer={edit @answers[i]}/>
       </div>
@@ -87,7 +88,9 @@ view Checklist(deal: MyDeal, edit answers: List<Bool?>, on.close) {
 }
 
 // No claim starts out answered, so that none is passed or failed by oversight.
-fn no_answers(deal: MyDeal) -> List<Bool?> { List.filled(deal.item.claims.size, none) }
+fn no_answers(deal: MyDeal) -> List<Bool?> {
+  List.filled(deal.bargain.offer.terms.all_deductions().size, none)
+}
 
 view Answer(about: Str, edit answer: Bool?) {
   <div class="answer">

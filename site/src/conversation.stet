@@ -60,7 +60,7 @@ view HistoryRow(other_name: Str, line: HistoryLine) {
 
 fn describe(move: Move) -> Text {
   match move {
-    :offer(terms) => "proposed {dollars(terms.price)}, with {dollars(terms.deductions.sum())} in possible deductions"
+    :offer(terms) => "proposed {dollars(terms.price)}, with {dollars(terms.all_deductions().sum())} in possible deductions"
     :accept => "accepted the terms"
     :tick(held) => "ticked {held.count(it => it)} of {held.size} as held"
     :confirm => "confirmed the ticks"

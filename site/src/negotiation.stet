@@ -51,15 +51,21 @@ view AcceptButton(deal: MyDeal, is_hidden: Bool) {
     class="primary"
     hidden={is_hidden}
     on.click={
-      question = "Accept {dollars(deal.bargain.offer.terms.price)}, with these deductions?"
-      detail = "Neither of you can change the terms afterward."
-      if await dialog.confirm(question, detail, accept: "Accept the terms") {
+      terms = deal.bargain.offer.terms
+      question = "Accept {dollars(terms.price)}, with these deductions?"
+      if await dialog.confirm(question, detail: acceptance_detail(terms.added.size), accept: "Accept the terms") {
         await Server.deals.accept(deal.id, @decision.seen)
       }
     }
   >
     "Accept"
   </button>
+}
+
+fn acceptance_detail(added_count: Int) -> Text {
+  warning = "Neither of you can change the terms afterward."
+  if added_count == 0 { return warning }
+  "This includes {added_count.with_noun("added claim", "added claims")}. {warning}"
 }
 
 // Says why an offer can't be answered, if it can't.

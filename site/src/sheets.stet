@@ -27,9 +27,25 @@ pub view TermsSheet(claims: [Claim], terms: Terms, earlier: Terms? = none) {
         <b>{dollars(terms.deductions[i])}</b>
       </p>
     }
+    <AddedLines terms={terms}/>
     <WalkAwayLine terms={terms} earlier={earlier}/>
   </div>
 }
+
+view AddedLines(terms: Terms) {
+  if not terms.added.is_empty() { <AddedHeading/> }
+  for i, added in terms.added key i {
+    <p class="line">
+      <span>
+        {added.text}
+        if terms.is_walk_away(added.deduction) { <DealBreaker/> }
+      </span>
+      <b>{dollars(added.deduction)}</b>
+    </p>
+  }
+}
+
+pub view AddedHeading() { <h3>"Added to this deal"</h3> }
 
 view Was(earlier: Money?, now: Money?) {
   if earlier != now {
@@ -58,12 +74,13 @@ pub view Receipt(claims: [Claim], terms: Terms, held: [Bool], is_final: Bool) {
   <div class="sheet">
     <AgreedPrice terms={terms}/>
     <h3>"What was found"</h3>
-    for i, stated in claims key i {
+    for i, stated in terms.all_claims(claims) key i {
+      if i == claims.size { <AddedHeading/> }
       <p class="line finding" class.failed={not held[i]}>
         <Icon name={if held[i] { icons.circle_check } else { icons.circle_x }}/>
         <span>{stated.text}</span>
         <b>
-          if held[i] { "Held" } else { "Failed: −{dollars(terms.deductions[i])}" }
+          if held[i] { "Held" } else { "Failed: −{dollars(stated.deduction)}" }
         </b>
       </p>
     }

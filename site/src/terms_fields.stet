@@ -51,7 +51,7 @@ pub view TermsFields(edit terms: Draft<Terms>, item: Item) {
 
 pub view WorstCase(terms: Terms) {
   <p class="worst-case muted">
-    match terms.outcome(terms.deductions.map(_ => false)) {
+    match terms.outcome(terms.all_deductions().map(_ => false)) {
       :walk_away => "If every claim fails, there's no sale."
       :sale(price) => {
         "If every claim fails, it still sells, for {dollars(price)}."

@@ -1,0 +1,87 @@
+// These scenes read added claims back from the terms, the checklist and the receipt.
+import test_tabs { BrowserTab, css, open_tab }
+import server/scenarios { kill, start, wait }
+import ../share/terms { adding, AddedClaims, frame, frame_and_lock, lock, Terms }
+import ./deal_pages { confirm, figures, shows, tabs_of }
+import ./deals { offered_at }
+import ./main { play }
+
+with scenarios
+
+// The heading for added claims, and each line from there to the next heading, a part at a time.
+pub fn added_part(tab: BrowserTab) -> List<Text> {
+  (headings, parts) = (tab.texts(css(".sheet h3")), tab.texts(css(".sheet h3, .line > *:not(svg)")))
+  from = parts.find("Added to this deal") else return []
+  parts[from..from + 1 + (parts[from + 1..].find_where(it => headings.has(it)) else never)]
+}
+
+test "added claims are accepted, ticked and priced, with a restart in the middle" with test_tabs {
+  play(() => {
+    sale = offered_at(frame_and_lock())
+    (ann, bo) = tabs_of(sale)
+    expect figures(ann) == ["$180", "$50", "$30", "$4.50", "$100", "$15", "$80"]
+    expect added_part(ann) == [
+      "Added to this deal",
+      "The frame has no cracks Deal-breaker",
+      "$100",
+      "The lock is included",
+      "$15",
+    ]
+    expect ann.is_visible("bo proposed $180, with $199.50 in possible deductions")
+    ann.click("Accept")
+    expect ann.has_text(css("dialog"), "This includes 2 added claims.")
+    ann.click("Accept the terms")
+    wait(1s)
+
+    expect bo.texts(css(".sheet h3, .question small")) == [
+      "Did it hold?",
+      "$50 off if it's false",
+      "$30 off if it's false",
+      "$4.50 off if it's false",
+      "Added to this deal",
+      "$100 off if it's false",
+      "$15 off if it's false",
+      "Walk-away point",
+    ]
+    expect bo.count(css(".badge")) == 1 and bo.has_text(css(".question:has(.badge)"), frame.text)
+    for button in [
+      "Held: The brakes work",
+      "Held: The tires are new",
+      "Failed: The bell rings",
+      "Held: {frame.text}",
+    ] {
+      bo.click(button)
+    }
+
+    expect bo.is_disabled("Send ticks to confirm")
+    bo.click("Failed: {lock.text}")
+    bo.click("Send ticks to confirm")
+    expect bo.is_visible("You ticked 3 of 5 as held")
+
+    kill()
+    start([])
+    for tab in [ann, bo] { tab.reload() }
+    confirm(ann)
+    expect ann.is_visible("bo pays you $160.50") and bo.is_visible("You pay ann $160.50")
+    for tab in [ann, bo] {
+      expect added_part(tab)
+        == ["Added to this deal", frame.text, "Held", lock.text, "Failed: −$15"]
+      expect figures(tab)[6..] == ["$19.50", "$80", "$160.50"]
+    }
+
+    expect open_tab("/listings/{sale.listing_id}", browser: "phone")
+      .is_visible("Every listed claim held at 0 of 1 meeting")
+  })
+}
+
+test "the heading, the worst case and the question go by the added claims, if any" with test_tabs {
+  play(() => {
+    (added, worst_price, sentence): (AddedClaims, Str, Str) =
+      each(([], "$95.50", ""), ([lock], "$80.50", "This includes 1 added claim. "))
+    (ann, _) = tabs_of(offered_at(Terms { ..adding(added), walk_away_at: none }))
+    expect ann.is_visible("Added to this deal") == not added.is_empty()
+    expect ann.is_visible("If every claim fails, it still sells, for {worst_price}.")
+    ann.click("Accept")
+    expect ann.is_visible("{sentence}Neither of you can change the terms afterward.")
+  })
+}
