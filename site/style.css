@@ -102,7 +102,7 @@ main form { max-width: none }
 .sheet .field-error { text-align: end }
 .line { display: flex; margin: 0; align-items: center; gap: .75rem; max-width: none; font-size: 1rem; font-weight: normal }
 .line > span:first-of-type { flex: 1 }
-.line > b { font-variant-numeric: tabular-nums; white-space: nowrap }
+.line > :is(b, del) { font-variant-numeric: tabular-nums; white-space: nowrap }
 .line > .money { flex: none; width: 7.5rem }
 .line small { color: var(--muted-foreground) }
 .line input { text-align: end }

@@ -17,8 +17,6 @@ import ./deal_pages
 
 with scenarios
 
-fn Sale.counter(self, offered: Terms) { @ann.send(Server.deals.counter(@id, @seen(), offered)) }
-
 pub fn twelve_claims() -> Item {
   Item { ..bicycle(), claims: List.filled_by(12, i => Claim { id: i, text: "Part {i + 1} works" }) }
 }
@@ -51,7 +49,7 @@ test "adding, removing, rewording or repricing a claim is a counter by itself, a
       )
     )
     (sale, since) = (offered_at(frame_and_lock()), checkpoint())
-    sale.counter(changed)
+    sale.counter(:seller, changed)
     expect sale.seen().value.offer.terms == changed
     expect subjects("bo", since) == ["You have an offer"]
     expect sale.bo.send(Server.board.listing(sale.listing_id)).card.item == bicycle()
@@ -87,7 +85,7 @@ test "a first offer or a counter that repeats a claim is refused, and saves and 
       (adding([frame, frame]), "Added claim 2 repeats another added claim."),
       (adding([frame, lock, lock]), "Added claim 3 repeats another added claim."),
     ] {
-      expect sale.counter(offered) fails e and e.message == reason
+      expect sale.counter(:seller, offered) fails e and e.message == reason
       expect cy.send(Server.deals.offer(sale.listing_id, Seen.of(bicycle()), offered)) fails e
         and e.message == reason
     }
@@ -124,14 +122,14 @@ test "a seventh claim, a blank one, a long one and one with no deduction are ref
 test "a new order of the added claims is no change, but is kept if it comes with one" {
   play(() => {
     sale = offered_at(frame_and_lock())
-    expect sale.counter(adding([lock, frame])) fails e
+    expect sale.counter(:seller, adding([lock, frame])) fails e
       and e.message.starts_with("Those terms are already on offer.")
 
     // These swap the deductions, and keep the wordings where they are.
     swapped =
       adding([PricedClaim { ..frame, deduction: 15 }, PricedClaim { ..lock, deduction: 100 }])
     changed = each(swapped, Terms { ..adding([lock, frame]), price: 185 })
-    sale.counter(changed)
+    sale.counter(:seller, changed)
     expect sale.seen().value.offer.terms == changed
   })
 }
@@ -147,9 +145,9 @@ test "a repeat goes by the claims that the deal began with, and not by the listi
   play(() => {
     sale = offered_sale()
     swap_bell_for_frame(sale)
-    expect sale.counter(worded(["The bell rings"])) fails e
+    expect sale.counter(:seller, worded(["The bell rings"])) fails e
       and e.message == "Added claim 1 repeats a listed claim."
-    sale.counter(worded([frame.text]))
+    sale.counter(:seller, worded([frame.text]))
     expect sale.bo.send(Server.deal_pages.one(sale.id)).item == bicycle()
   })
 }

@@ -1,7 +1,7 @@
 // These scenes read added claims back from the terms, the checklist and the receipt.
 import test_tabs { BrowserTab, css, open_tab }
 import server/scenarios { kill, start, wait }
-import ../share/terms { adding, AddedClaims, frame, frame_and_lock, lock, Terms }
+import ../share/terms { adding, AddedClaims, frame, frame_and_lock, lock, PricedClaim, Terms }
 import ./deal_pages { confirm, figures, shows, tabs_of }
 import ./deals { offered_at }
 import ./main { play }
@@ -83,5 +83,79 @@ test "the heading, the worst case and the question go by the added claims, if an
     expect ann.is_visible("If every claim fails, it still sells, for {worst_price}.")
     ann.click("Accept")
     expect ann.is_visible("{sentence}Neither of you can change the terms afterward.")
+  })
+}
+
+// ## Marks
+
+// Each mark on the page, after the words of its line.
+pub fn marks_on(tab: BrowserTab) -> List<Text> {
+  wait(1s)
+  tab.texts(css(".line:has(.was) > span"))
+}
+
+test "what counters did to the added claims is marked, until the terms are accepted"
+    with test_tabs {
+  play(() => {
+    sale = offered_at(frame_and_lock())
+    (cheap_lock, gears) = (
+      PricedClaim { ..lock, deduction: 10 },
+      PricedClaim { text: "The gears shift", deduction: 20 },
+    )
+    sale.counter(:seller, adding([cheap_lock, gears]))
+    (ann, bo) = tabs_of(sale)
+    three_marks: List<Text> = [lock.text, "was $15", gears.text, "New", frame.text, "Removed"]
+    expect marks_on(bo) == three_marks and bo.texts(css(".line del")) == [frame.text, "$100"]
+    expect bo.is_visible("ann proposed $180, with $114.50 in possible deductions")
+    expect bo.count(css(".badge")) == 0
+
+    dearer = Terms { ..adding([cheap_lock, gears]), price: 185 }
+    sale.counter(:seller, dearer)
+    expect marks_on(bo)[..2] == ["Price", "was $180"] and marks_on(bo)[2..] == three_marks
+
+    keyed_lock = PricedClaim { ..cheap_lock, text: "The lock has a key" }
+    sale.counter(:buyer, Terms { ..dearer, added: [keyed_lock, gears] })
+    expect marks_on(ann) == [keyed_lock.text, "New", lock.text, "Removed"]
+
+    sale.counter(:seller, Terms { ..dearer, added: [] })
+    expect marks_on(bo) == [keyed_lock.text, "Removed", gears.text, "Removed"]
+    expect bo.is_visible("Added to this deal")
+    bo.reload()
+    bo.click("Accept")
+    expect not bo.has_text(css("dialog"), "added claim")
+    bo.click("Accept the terms")
+    expect marks_on(bo).is_empty() and bo.count(css(".question")) == 3
+    expect not shows(bo, "Added to this deal") and not shows(bo, gears.text)
+  })
+}
+
+test "a claim that has only moved isn't marked, but one with a letter's case changed is"
+    with test_tabs {
+  play(() => {
+    sale = offered_at(frame_and_lock())
+    sale.counter(:seller, Terms { ..adding([lock, frame]), price: 185 })
+    (_, bo) = tabs_of(sale)
+    expect marks_on(bo) == ["Price", "was $180"] and figures(bo)[4..6] == ["$15", "$100"]
+    sale.counter(:seller, adding([frame, PricedClaim { ..lock, text: "The Lock is included" }]))
+    expect marks_on(bo) == ["The Lock is included", "New", lock.text, "Removed"]
+  })
+}
+
+test "a claim that's reworded on the seller's screen needs a second look" with test_tabs {
+  play(() => {
+    sale = offered_at(frame_and_lock())
+    (ann, _) = tabs_of(sale)
+    scratches = PricedClaim { ..frame, text: "The frame has no scratches" }
+    sale.counter(:buyer, adding([scratches, lock]))
+    expect marks_on(ann) == ["{scratches.text} Deal-breaker", "New", frame.text, "Removed"]
+    ann.click("Accept")
+    ann.click("Accept the terms")
+    expect shows(ann, "changed") and sale.seen().value.stage is :offered
+    ann.click("Accept")
+    ann.click("Accept the terms")
+
+    sale.settle([true, true, true, true, true])
+    wait(1s)
+    expect added_part(ann) == ["Added to this deal", scratches.text, "Held", lock.text, "Held"]
   })
 }

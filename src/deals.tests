@@ -45,6 +45,10 @@ pub fn Sale.member(self, side: Side) -> TestClient {
   if side is :buyer { @bo } else { @ann }
 }
 
+pub fn Sale.counter(self, side: Side, offered: Terms) {
+  @member(side).send(Server.deals.counter(@id, @seen(), offered))
+}
+
 pub fn Sale.settle(self, held: Ticks) {
   @bo.send(Server.deals.tick(@id, @seen(), held))
   @ann.send(Server.deals.confirm(@id, @seen()))

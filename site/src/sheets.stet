@@ -1,12 +1,13 @@
 // Terms and ticks, set out as on a receipt.
 import icons { Icon }
 import ../../share/item { Claim }
+import ../../share/marks
 import ../../share/money { Money }
-import ../../share/terms { Terms }
+import ../../share/terms { PricedClaim, Terms }
 import ./format { dollars }
 
-// Each amount that differs from `earlier` is marked, so that a counter can't slip one past its
-// reader.
+// Each amount or added claim that differs from `earlier` is marked, so that a counter can't slip one
+// past its reader.
 pub view TermsSheet(claims: [Claim], terms: Terms, earlier: Terms? = none) {
   <div class="sheet">
     <p class="line total">
@@ -27,20 +28,34 @@ pub view TermsSheet(claims: [Claim], terms: Terms, earlier: Terms? = none) {
         <b>{dollars(terms.deductions[i])}</b>
       </p>
     }
-    <AddedLines terms={terms}/>
+    <AddedLines terms={terms} earlier={earlier?.added else terms.added}/>
     <WalkAwayLine terms={terms} earlier={earlier}/>
   </div>
 }
 
-view AddedLines(terms: Terms) {
-  if not terms.added.is_empty() { <AddedHeading/> }
+view AddedLines(terms: Terms, earlier: [PricedClaim]) {
+  removed = marks.removed(earlier, terms.added)
+
+  if not terms.added.is_empty() or not removed.is_empty() { <AddedHeading/> }
   for i, added in terms.added key i {
     <p class="line">
       <span>
         {added.text}
         if terms.is_walk_away(added.deduction) { <DealBreaker/> }
       </span>
+      match marks.mark_for(added, earlier) {
+        :unchanged => {}
+        :new => <span class="was">"New"</span>
+        :was(deduction) => <Was earlier={deduction} now={added.deduction}/>
+      }
       <b>{dollars(added.deduction)}</b>
+    </p>
+  }
+  for i, gone in removed key i {
+    <p class="line muted">
+      <span><del>{gone.text}</del></span>
+      <span class="was">"Removed"</span>
+      <del>{dollars(gone.deduction)}</del>
     </p>
   }
 }
