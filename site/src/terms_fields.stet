@@ -2,6 +2,7 @@
 import editing { Draft }
 import ../../share/item { Item }
 import ../../share/terms { Terms }
+import ./added_fields { AddedFields }
 import ./format { dollars }
 import ./layout { MoneyInput }
 import ./sheets { DealBreaker }
@@ -35,6 +36,7 @@ pub view TermsFields(edit terms: Draft<Terms>, item: Item) {
         </label>
       </div>
     }
+    <AddedFields terms={edit @terms}/>
     <h3>"Walk-away point"</h3>
     <div>
       <label class="line">
