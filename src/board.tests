@@ -1,5 +1,5 @@
 import test_tabs { css, open_tab }
-import server/scenarios { anonymous, kill, start }
+import server/scenarios { anonymous, kill, start, wait }
 import ../share/bargain { Side }
 import ../share/item { Claim }
 import ../share/terms { adding, frame, frame_and_lock, lock, Outcome, PricedClaim, Terms, Ticks }
@@ -188,5 +188,43 @@ test "a calling off counts just if it's the seller's and follows ticks, and outl
     called_off = if ender is :seller and not tickers.is_empty() { 1 } else { 0 }
     expect anonymous().send(Server.board.listing(id)).record
       == Record { meetings: 0, as_described: 0, called_off }
+  })
+}
+
+test "the question before ending a deal warns just when that will show" with scenarios, test_tabs {
+  set_time_limit(2m)
+  play(() => {
+    (is_accepted, ticker): (Bool, Side?) =
+      each((false, none), (true, none), (true, :buyer), (true, :seller))
+    (sale, ender) = (if is_accepted { agreed_sale() } else { offered_sale() }, each(Side.all))
+    if ticker is some(side) {
+      sale.member(side).send(Server.deals.tick(sale.id, sale.seen(), [true, true, true]))
+    }
+
+    tab = sale.member(ender).open_tab("/deals/{sale.id}")
+    tab.click(css("button.end"))
+    is_warned = tab.has_text(css("dialog"), "This will show on your listings.")
+    expect is_warned == (ender is :seller and ticker is not none)
+    tab.click("End it")
+    expect anonymous().send(Server.board.listing(sale.listing_id)).record.called_off
+      == if is_warned { 1 } else { 0 }
+  })
+}
+
+test "ticks that arrive after the question don't put an unwarned seller on record"
+    with scenarios, test_tabs {
+  play(() => {
+    sale = agreed_sale()
+    ann = sale.ann.open_tab("/deals/{sale.id}")
+    ann.click("Call off")
+    is_answer_on_its_way = each(false, true)
+    if is_answer_on_its_way {
+      ann.set_network(:late_request(5s))
+      ann.click("End it")
+    }
+
+    sale.bo.send(Server.deals.tick(sale.id, sale.seen(), [false, true, true]))
+    wait(15s)
+    expect not ann.is_visible("End it") and sale.seen().value.stage is :ticked(_)
   })
 }

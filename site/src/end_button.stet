@@ -11,7 +11,8 @@ pub view EndButton(deal: MyDeal) {
   <button
     class="ghost end"
     on.click={
-      detail = "That ends it with no sale."
+      warning = if goes_on_record(deal) { " This will show on your listings." } else { "" }
+      detail = "That ends it with no sale.{warning}"
       if await dialog.confirm(
         @ending.question,
         detail: detail,
@@ -35,4 +36,9 @@ table Ending | label: Str | question: Str {
 fn ending_for(deal: MyDeal) -> Ending {
   if deal.bargain.stage is not :offered { return :call_off }
   if deal.bargain.offer.by == deal.my_side { :withdraw } else { :decline }
+}
+
+// A seller's record counts the deals that they called off once either side had sent ticks.
+fn goes_on_record(deal: MyDeal) -> Bool {
+  deal.my_side is :seller and deal.bargain.stage is :ticked(_)
 }
