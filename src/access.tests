@@ -4,9 +4,9 @@ import server/request_search
 import server/scenarios { TestClient, anonymous }
 import server/two_worlds
 import ../share/acts { Meeting, Move }
-import ../share/bargain { Bargain, Side }
+import ../share/bargain { Bargain, Offer, Side }
 import ../share/item { Item }
-import ../share/terms { bike_terms, Ticks }
+import ../share/terms { adding, bike_terms, PricedClaim, Ticks }
 import ./account { joined, signed_in }
 import ./deal_lists
 import ./deals { agreed_sale, offer_on, offered_sale, Sale, seen_by }
@@ -16,6 +16,7 @@ import ./moves { dearer_terms, played }
 import ./people { invited }
 import ./photos { tiny_picture, upload }
 import ./history
+import ./board
 
 // This fails if a user can see or change what's another's, or use what's only for staff. It finds
 // each export by itself, and the list has what the app is meant to share.
@@ -64,6 +65,34 @@ test "no rival, admin or visitor can tell what a buyer has offered" with scenari
 
     sale = Sale { ann, bo, listing_id: id, id: bo.send(Server.deal_lists.mine())[0].id }
     pry(outsiders, sale, played([]))
+  })
+}
+
+test "no rival, admin or visitor can tell an added claim's wording or deduction" with scenarios {
+  set_time_limit(5m)
+  two_worlds.run(play, worlds => {
+    (ann, bo) = (joined("ann"), joined("bo"))
+    id = ann.send(Server.listings.add(bicycle()))
+    rival = joined("cy")
+    rival_id = offer_on(rival, id)
+    outsiders = [copy rival, signed_in("admin"), anonymous()]
+    serial = adding([PricedClaim { text: "Its serial number is 4471", deduction: 25 }])
+    pump = adding([PricedClaim { text: "It has a pump", deduction: 90 }])
+    _ = worlds.secretly_either(
+      owner: bo,
+      outsiders: outsiders,
+      () => bo.post_call(Server.deals.offer(id, Seen.of(bicycle()), serial)),
+      () => bo.post_call(Server.deals.offer(id, Seen.of(bicycle()), pump)),
+    )
+
+    // A right guess isn't found by a search, and isn't a repeat in the rival's own deal.
+    for outsider in outsiders {
+      expect outsider.send(Server.board.browse("4471", none, none)).cards.is_empty()
+    }
+
+    rival.send(Server.deals.counter(rival_id, seen_by(rival, rival_id), serial))
+    sale = Sale { ann, bo, listing_id: id, id: bo.send(Server.deal_lists.mine())[0].id }
+    pry(outsiders, sale, Bargain { offer: Offer { by: :buyer, terms: serial } })
   })
 }
 

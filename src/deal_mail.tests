@@ -3,12 +3,12 @@ import test_tabs
 import server/scenarios { Checkpoint, TestClient, checkpoint, last_as_reply, wait }
 import ../share/acts { Meeting }
 import ../share/bargain { Side }
-import ../share/terms { bike_terms, Terms }
+import ../share/terms { adding, bike_terms, PricedClaim, Terms }
 import ../share/item { Item }
 import ./account { joined, signed_in }
 import ./deal_lists
 import ./deal_pages
-import ./deals { agreed_sale, offer_on, offered_sale, Sale, seen_by }
+import ./deals { agreed_sale, offer_on, offered_at, offered_sale, Sale, seen_by }
 import ./history
 import ./listings { bicycle }
 import ./main { play }
@@ -111,6 +111,25 @@ test "each act is mailed to the other side alone, with no amount, place or messa
       "You have a message",
       () => sale.bo.send(Server.history.say(id, "Sorry!")),
     )
+  })
+}
+
+test "an added claim's wording and deduction reach no mail and no log" {
+  play(() => {
+    (serial, since) =
+      (PricedClaim { text: "Its serial number is 4471", deduction: 6283.17 }, checkpoint())
+    sale = offered_at(adding([serial]))
+    expect sale.counter(:seller, adding([serial, serial])) fails _
+    sale.counter(:seller, Terms { ..adding([serial]), price: 185 })
+    sale.bo.send(Server.deals.accept(sale.id, sale.seen()))
+    sale.bo.send(Server.deals.end(sale.id, sale.seen()))
+    expect subjects("ann", since)[1..]
+      == ["You have an offer", "Your offer was accepted", "A deal has ended"]
+    expect subjects("bo", since)[1..] == ["You have an offer"]
+    since.check_places_reached([("a wording", "serial number"), ("a deduction", "283.17")], """
+      a deduction: nowhere
+      a wording: nowhere
+      """)
   })
 }
 
