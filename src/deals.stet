@@ -33,7 +33,7 @@ export mutation offer(
       and (old db).availability(listing_id) is :for_sale
       and listed.item == seen.value
       and terms.deductions.size == listed.item.claims.size
-      and not repeats.has_any(listed.item.claims, terms.added)
+      and repeats.find(listed.item.claims, terms.added) is none
       and access.unfinished_deal_id(old db, user, listing_id) is none
       and access.tries(old db, user, listing_id) < 20)
 
@@ -97,7 +97,7 @@ export mutation counter(
       and is_on_board(old db, id)
       and moves.may_counter(seen.value, terms)
       and (old db).deal(id) is some(earlier)
-      and not repeats.has_any(earlier.item.claims, terms.added)
+      and repeats.find(earlier.item.claims, terms.added) is none
       and history.used(old db, user, old tx.now, id, :counters) < 100)
   claim if succeeds {
     db.deal(id) is some(deal)

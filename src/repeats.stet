@@ -5,31 +5,39 @@ import ../share/item { Claim }
 import ../share/terms { PricedClaim }
 
 // Two wordings repeat each other if they have the same key.
-pub fn wording_key(wording: Str) -> Text { unicode.words(unicode.name_key(wording)).join(" ") }
+fn wording_key(wording: Str) -> Text { unicode.words(unicode.name_key(wording)).join(" ") }
 
-// The refusal is shown at the added claim that repeats. Listed claims may repeat each other, since
-// nobody in the deal can change those.
-pub fn check(listed: [Claim], added: [PricedClaim]) {
-  claim fails == has_any(listed, added)
+// Gives the position of an added claim that repeats a listed one or an earlier added one. Listed
+// claims may repeat each other, since nobody in the deal can change those.
+pub fn find(listed: [Claim], added: [PricedClaim]) -> Int? {
+  claim (result is none) == every i in 0..added.size { not is_repeat(listed, added, i) }
+  claim if result is some(i) { 0 <= i < added.size and is_repeat(listed, added, i) }
 
   for i, later in added {
-    (wording, field) = (wording_key(later.text), "added[{i}].text")
-    if listed.any(it => wording_key(it.text) == wording) {
-      fail calls.invalid("Added claim {i + 1} repeats a listed claim.", field)
-    }
+    invariant every j in 0..i { not is_repeat(listed, added, j) }
 
-    if added[..i].any(it => wording_key(it.text) == wording) {
-      fail calls.invalid("Added claim {i + 1} repeats another added claim.", field)
-    }
+    wording = wording_key(later.text)
+    if listed.any(it => wording_key(it.text) == wording) { return i }
+    if added[..i].any(it => wording_key(it.text) == wording) { return i }
   }
+
+  none
 }
 
-// This is what the rules and the claims go by, so it mustn't call `check`.
-pub fn has_any(listed: [Claim], added: [PricedClaim]) -> Bool {
-  for i, later in added {
-    earlier = listed.map(it => it.text) + added[..i].map(it => it.text)
-    if earlier.any(it => wording_key(it) == wording_key(later.text)) { return true }
-  }
+spec fn is_repeat(listed: [Claim], added: [PricedClaim], position: Int) -> Bool {
+  require 0 <= position < added.size
 
-  false
+  wording = wording_key(added[position].text)
+  (any other in listed { wording_key(other.text) == wording })
+    or any i in 0..position { wording_key(added[i].text) == wording }
+}
+
+// A form shows the refusal at the claim's own field.
+pub fn check(listed: [Claim], added: [PricedClaim]) {
+  claim succeeds == (find(listed, added) is none)
+
+  i = find(listed, added) else return
+  is_listed = find(listed, added[i..=i]) is not none
+  original = if is_listed { "a listed claim" } else { "another added claim" }
+  fail calls.invalid("Added claim {i + 1} repeats {original}.", field: "added[{i}].text")
 }

@@ -3,12 +3,7 @@ import ../share/item { ClaimText }
 fn is_refused(listed_texts: [ClaimText], added_texts: [ClaimText]) -> Bool {
   listed = listed_texts.map(text => Claim { id: 0, text })
   added = added_texts.map(text => PricedClaim { text, deduction: 1 })
-  check(listed, added) catch _ {
-    expect has_any(listed, added)
-    return true
-  }
-
-  expect not has_any(listed, added)
+  check(listed, added) catch _ { return true }
   false
 }
 

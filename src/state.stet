@@ -323,7 +323,7 @@ pub State is saved_state.Stored {
       later = new_row?.read(reader) else return true
       added = later.bargain.offer.terms.added
       old_row?.read(reader)?.bargain.offer.terms.added == added
-        or not repeats.has_any(later.item.claims, added)
+        or repeats.find(later.item.claims, added) is none
     })
 
     kept_no_repeats = tx.keeps_rule("an added claim doesn't repeat another", has_no_repeats)
