@@ -53,7 +53,11 @@ view AcceptButton(deal: MyDeal, is_hidden: Bool) {
     on.click={
       terms = deal.bargain.offer.terms
       question = "Accept {dollars(terms.price)}, with these deductions?"
-      if await dialog.confirm(question, detail: acceptance_detail(terms.added.size), accept: "Accept the terms") {
+      if await dialog.confirm(
+        question,
+        detail: acceptance_detail(terms.added.size),
+        accept: "Accept the terms",
+      ) {
         await Server.deals.accept(deal.id, @decision.seen)
       }
     }

@@ -6,8 +6,8 @@ import ../../share/money { Money }
 import ../../share/terms { PricedClaim, Terms }
 import ./format { dollars }
 
-// Each amount or added claim that differs from `earlier` is marked, so that a counter can't slip one
-// past its reader.
+// Each amount or added claim that differs from `earlier` is marked, so that a counter can't slip
+// one past its reader.
 pub view TermsSheet(claims: [Claim], terms: Terms, earlier: Terms? = none) {
   <div class="sheet">
     <p class="line total">
