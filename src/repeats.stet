@@ -13,12 +13,13 @@ pub fn find(listed: [Claim], added: [PricedClaim]) -> Int? {
   claim (result is none) == every i in 0..added.size { not is_repeat(listed, added, i) }
   claim if result is some(i) { 0 <= i < added.size and is_repeat(listed, added, i) }
 
-  for i, later in added {
+  if added.is_empty() { return none }
+  listed_keys = listed.map(it => wording_key(it.text))
+  added_keys = added.map(it => wording_key(it.text))
+  for i, wording in added_keys {
     invariant every j in 0..i { not is_repeat(listed, added, j) }
 
-    wording = wording_key(later.text)
-    if listed.any(it => wording_key(it.text) == wording) { return i }
-    if added[..i].any(it => wording_key(it.text) == wording) { return i }
+    if listed_keys.has(wording) or added_keys[..i].has(wording) { return i }
   }
 
   none
