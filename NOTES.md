@@ -37,6 +37,7 @@ There are none.
 - A first offer, or a counter from either side, may add up to 6 claims, however many are listed. Each has a wording of up to 120 characters that isn't blank, and a deduction, which starts blank and may be $0.
 - The terms, the checklist and the receipt show added claims after the listed ones, in the order sent, under "Added to this deal". With none to show, there's no such heading. Each needs a tick, and counts like a listed one toward the walk-away point, the Deal-breaker badge, the worst case and every total.
 - A claim repeats another if they differ only in case, in white space at the ends or in their runs of white space, in any script. An accented letter is the same however it was typed. Two listed claims that repeat each other stop no offer. A refusal says what's wrong, saves nothing, and leaves what was typed in the form.
+- If the seller edits the listing's claims while a first offer is being filled in, the form starts over, added claims included.
 - A counter starts from the added claims on the table, and may add, remove, reword or reprice any of them. That alone makes it a counter. One that only changes their order is refused, like one that changes nothing.
 - A buyer has one unfinished deal on a listing at a time, and can start 20 on it in all. Counters don't count toward that.
 - In any 24 hours, a member may add 50 listings. Withdrawing one, selling it or having it taken down frees no place, and edits don't count.

@@ -1,6 +1,6 @@
 # Price It As Described
 
-A used goods board where nobody haggles on the doorstep. A seller lists something with plain claims. A buyer offers a price, a deduction for each claim, and a walk-away point, and the two counter until one accepts. When they meet, one ticks which claims held and the other confirms. Both then see the same receipt: the final price, or no sale.
+A used goods board where nobody haggles on the doorstep. A seller lists something with plain claims. A buyer offers a price, a deduction for each claim, and a walk-away point, and the two counter until one accepts. Either may add up to 6 claims of their own to an offer, which belong to that deal alone. When they meet, one ticks which claims held and the other confirms. Both then see the same receipt: the final price, or no sale.
 
 Listings have photos and search, and each deal has messages, a plan to meet and mail. The app takes no payments. NOTES.md has its rules.
 
@@ -15,18 +15,22 @@ These hold on the server for every input. Those in `State.rules` cover every mut
 
 | Rule | Where |
 |-|-|
-| The final price is the agreed price less the failed claims' deductions, and is never below zero or above the agreed price. There's no sale exactly when the walk-away point is reached. If every claim held, it sells at the full price. | share/terms.stet, and `State.rules` for what's saved |
-| An offer or a counter saves the terms that were sent, and ticking saves the ticks that were. An acceptance is of just the terms that were sent with it, and a confirmation of just the ticks that were. | src/deals.stet |
-| An offer, a counter, an acceptance, ticks, a confirmation and an ending each go through exactly when they're allowed. None does if the deal, or for a first offer the item, differs from the one that was sent as seen. No limit stops an acceptance, a confirmation or an ending. | src/deals.stet |
+| The final price is the agreed price less the deductions for the failed claims, listed or added, and is never below zero or above the agreed price. There's no sale exactly when the walk-away point is reached. If every claim held, it sells at the full price. | share/terms.stet, and `State.rules` for what's saved |
+| The list from which the checklist and the receipt are drawn has the deal's listed claims and then its added ones, word for word, each with the deduction that its tick takes off. | share/terms.stet |
+| An added claim is marked new exactly when the earlier offer lacks its wording, and removed exactly when the later one does. One with no mark was there at the same deduction, and "was" gives the one that it had. | share/marks.stet |
+| No offer is saved with an added claim that repeats another, or one that the deal began with, and none is refused as a repeat otherwise. Which wordings count as the same is only tested. | src/repeats.stet, src/deals.stet, `State.rules` |
+| An offer or a counter saves the terms that were sent, added claims included, and ticking saves the ticks that were. An acceptance is of just the terms that were sent with it, and a confirmation of just the ticks that were. | src/deals.stet |
+| An offer, a counter, an acceptance, ticks, a confirmation and an ending each go through exactly when they're allowed, so a counter that only reorders the added claims doesn't. None does if the deal, or for a first offer the item, differs from the one that was sent as seen. No limit stops an acceptance, a confirmation or an ending. | src/deals.stet |
 | Either side can always open a deal, and is sent its own claims, terms and ticks, whatever the listing now says. | src/deal_pages.stet |
 | A new deal notes which photos its listing has, and that never changes. Each side is sent the notice exactly when the deal is unfinished and the listing's photos differ from those. | `State.rules`, src/deal_pages.stet |
 | A buyer can't start a deal on a listing if they have an unfinished one there, or have had 20. | src/deals.stet, src/access.stet, and `State.rules` for the 20 |
 | Each move raises the deal's revision, so ticks that are changed and changed back don't pass for the old ones. | `State.rules` |
-| Nothing changes terms after acceptance, changes a deal's people or claims, changes a finished deal or deletes a deal. There's one tick for each claim. | `State.rules` |
+| Nothing changes terms or added claims after acceptance, changes a deal's people or listed claims, changes a finished deal or deletes a deal. There's one tick for each claim, listed or added. | `State.rules` |
 | Only its two sides can make a move in a deal. Nobody offers, ticks or ends it in the other's name, accepts their own offer or confirms their own ticks. | `State.rules` |
 | Each change to a deal adds a line to the end of its history, with what happened and when. Only its two sides add lines, each in their own name, and no line is ever rewritten. | `State.rules` |
 | Either side can send a message whenever they're under the daily limit, and it's saved as it was sent. A plan to meet goes through exactly when it's allowed. | src/history.stet |
 | A plan that sets or changes the meeting queues a mail to the other side, unless they've turned mail off. | src/history.stet |
+| Whether every listed claim held at a meeting goes by the listed claims' ticks alone. Counting those meetings for a seller's record is only tested. | src/state.stet |
 | A deal that's called off says whether it had ticks. A seller's count of those can't go down, given that finished deals never change. | `State.rules`, src/board.stet |
 | No listing, plan, message, counter or set of ticks is saved once its count has reached the daily limit, and the limit refuses none before that. | `State.rules`, src/listings.stet, src/history.stet, src/deals.stet |
 | The listings that are counted are just that member's from the last 24 hours, whatever has become of them. In a deal, nothing is counted that's the other side's or another deal's. | src/limits.stet |
@@ -45,15 +49,15 @@ These hold on the server for every input. Those in `State.rules` cover every mut
 - For the daily limits, it's only tested that nothing is counted twice, which kind a line is, and that a deal's count has all of the last 24 hours and nothing older.
 - That a seller's count leaves out no deal that they called off after ticks is only tested. So are a mail's subject, and its being sent once it's queued.
 - src/privacy.stet covers the calls that it lists, so add each new one that takes a deal's id. It's only tested that the other queries ask as the real caller, and that they leave out hidden listings.
-- Nothing is proved of the page. That it sends the terms and ticks that it showed, and warns when they've been replaced, is only tested.
+- Nothing is proved of the page, apart from what it calls in share/. That it sends the terms and ticks that it showed, and warns when they've been replaced, is only tested.
 
 ## What's checked at run time
 That a name, or a title in a mail, has no line break or change of direction left in it is checked each time that one is shown (share/inline_text.stet). That a new deal's id has no history yet is checked at each first offer.
 
 ## What's only tested
-Everything else. That includes every screen and its figures, which earlier offer a counter's marks compare with, that a history shows its latest lines in order, when an edit to a listing goes through, search, and the rest of a seller's record, photos and mail. The scenes cover screens and questions that are out of date, two people acting at once, lost replies, strangers and crashes. Each rule in `State.rules` is also broken on purpose, to see that it objects. src/limits.tests compares the daily limits with a plain list, to the millisecond.
+Everything else. That includes every screen and its figures, which earlier offer a counter's marks compare with, the warning before calling off, that a history shows its latest lines in order, when an edit to a listing goes through, search, and the rest of a seller's record, photos and mail. The scenes cover screens and questions that are out of date, two people acting at once, lost replies, strangers and crashes. Each rule in `State.rules` is also broken on purpose, to see that it objects. src/limits.tests compares the daily limits with a plain list, to the millisecond. src/old_data.tests starts this build on a journal that was saved before there were added claims.
 
-src/access.tests plays scenes that differ only in a secret, and finds no difference in what an outsider is sent. The secrets are an offer's amounts, a message, ticks (even in a deal that's called off), a final price, a meeting's place, a withdrawn listing and an email address.
+src/access.tests plays scenes that differ only in a secret, and finds no difference in what an outsider is sent. The secrets are an offer's amounts, an added claim's wording and deduction, a message, ticks (even in a deal that's called off), a final price, a meeting's place, a withdrawn listing and an email address.
 
 It's the page that removes a photo's location and shrinks it, so one that's sent straight to the server keeps its location, and may have any number of pixels. The daily limits are for each account or deal, so they don't stop someone who has many.
 
@@ -62,8 +66,8 @@ Start with share/terms.stet, which works out the price, and src/moves.stet, whic
 
 The page uses Stet's look, data_table, zoomable, uploads, icons, dialog, toasts, tabs and tooltips. These parts were left:
 - data_table for the terms and the receipt, which are a form and a sum in a fixed order, and not rows to sort.
-- diff_view for counters, since it compares text, and a counter only changes amounts.
-- sortable, since the order of claims means nothing, and photos stay in the order that they were added.
+- diff_view for counters, since it marks changed words, and a counter's marks are for amounts and whole claims.
+- sortable, since the order of claims means nothing to the price, and photos stay in the order that they were added.
 - combobox, menus and shortcuts, since every choice is short enough to show at once.
 
 ## Putting it online
