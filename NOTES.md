@@ -1,7 +1,7 @@
 # Notes
 
 ## Open questions
-There are none.
+- Should a counter to every buyer reach a deal that began before the seller edited the listing's claims, or after? Deductions go by position, so they'd land on other claims there. For now, a deal is left out, and the seller is told why, unless its listed claims are word for word those of the deal in which the counter was typed, in the same order.
 
 ## Rules that must always hold
 ### Who may see and do what
@@ -24,6 +24,8 @@ There are none.
 - Nobody confirms their own ticks, and a confirmation counts only for the exact ticks that the person saw.
 - A finished deal never changes, and no deal is ever deleted. Nor is a deal's history ever rewritten.
 - Each move and each plan to meet adds a true line to the end of the deal's history. Only its two sides add lines, each in their own name.
+- No other buyer is sent a counter unless the seller ticked the box, and then only on that listing. Each of its deductions stays with the claim that it was typed for.
+- One press gives each deal one counter at most, even if it's sent again, and what the seller is told about who was sent it is true.
 - An item is never promised or sold to two buyers at once.
 - No limit ever stops someone accepting, confirming or ending a deal, and nothing that the other side sends uses up their allowance.
 - Every change of meeting is mailed to the other side, unless they've turned mail off or been disabled.
@@ -38,7 +40,11 @@ There are none.
 - The terms, the checklist and the receipt show added claims after the listed ones, in the order sent, under "Added to this deal". With none to show, there's no such heading. Each needs a tick, and counts like a listed one toward the walk-away point, the Deal-breaker badge, the worst case and every total.
 - A claim repeats another if they differ only in case, in white space at the ends or in their runs of white space, in any script. An accented letter is the same however it was typed. Two listed claims that repeat each other stop no offer. A refusal says what's wrong, saves nothing, and leaves what was typed in the form.
 - If the seller edits the listing's claims while a first offer is being filled in, the form starts over, added claims included.
-- A counter starts from the added claims on the table, and may add, remove, reword or reprice any of them. That alone makes it a counter. One that only changes their order is refused, like one that changes nothing.
+- A counter starts from the added claims on the table, and may add, remove, reword or reprice any of them. That alone makes it a counter. One that only changes their order is refused, like one that changes nothing, and the refusal ends "Change something first."
+- A seller's form for a counter, or for changing their own offer, has a box: "Send this to my 2 other buyers too". It counts the listing's other deals that are on offer, whoever's offer that is, and starts unticked each time that the form is opened. There's no box at zero, and a buyer is sent neither the box nor the count.
+- With it ticked, the counter also goes to each deal that's on offer there when it arrives, as an ordinary counter, and replaces even an offer that the seller hasn't read. If this deal's counter is refused, nobody is sent anything, and the box stays ticked.
+- Another deal is left as it was, and doesn't stop the rest, if its listed claims differ, it already has those terms or the seller has reached its daily limit. Other edits to the listing make no difference.
+- The seller is then told, by name, who else was sent it, and who wasn't and why. That stays, whatever becomes of the deal, until they dismiss it, leave the page or send another counter to every buyer, whose report takes its place. It gives the counter's price, and calls it "earlier" once this deal has another offer.
 - A buyer has one unfinished deal on a listing at a time, and can start 20 on it in all. Counters don't count toward that.
 - In any 24 hours, a member may add 50 listings. Withdrawing one, selling it or having it taken down frees no place, and edits don't count.
 - In any 24 hours, each side of a deal may send 10 plans to meet, 100 messages, 100 counters and 100 sets of ticks in it. Each kind is counted apart. The first offer isn't a counter, but replacing one's own offer is, and a plan that changes nothing is still a plan.
