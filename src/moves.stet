@@ -79,7 +79,7 @@ fn counter(current: Bargain, side: Side, offered: Terms) -> Offer {
 
   check_fit(offered, current.offer.terms.deductions.size)
   if is_unchanged(offered, current.offer.terms) {
-    fail calls.invalid("Those terms are already on offer. Change an amount first.")
+    fail calls.invalid("Those terms are already on offer. Change something first.")
   }
 
   Offer { by: side, terms: offered }

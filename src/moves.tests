@@ -53,5 +53,6 @@ test "terms and ticks have to cover every claim, and no more" {
 }
 
 test "a counter has to change something" {
-  expect refusal([(:seller, :offer(bike_terms()))]).starts_with("Those terms are already on offer.")
+  expect refusal([(:seller, :offer(bike_terms()))])
+    == "Those terms are already on offer. Change something first."
 }
