@@ -91,6 +91,12 @@ pub fn deal(db: State, user: User, id: Str) -> Deal {
   find_deal(db, user, id) else fail calls.not_found("That isn't one of your deals.")
 }
 
+pub fn deal_as_seller(db: State, user: User, id: Str) -> Deal {
+  saved = deal(db, user, id)
+  if saved.seller_id != user.id { fail calls.forbidden("Only the seller can do that.") }
+  saved
+}
+
 pub fn deal_ids(db: State, user: User) -> List<Text> {
   db.deals.all_with_key(it => it.member, user.id).keys()
 }

@@ -13,6 +13,7 @@ import ./deals { agreed_sale, offer_on, offered_sale, Sale, seen_by }
 import ./listings { bicycle }
 import ./main { play }
 import ./moves { dearer_terms, played }
+import ./other_buyers
 import ./people { invited }
 import ./photos { tiny_picture, upload }
 import ./history
@@ -93,6 +94,23 @@ test "no rival, admin or visitor can tell an added claim's wording or deduction"
     rival.send(Server.deals.counter(rival_id, seen_by(rival, rival_id), serial))
     sale = Sale { ann, bo, listing_id: id, id: bo.send(Server.deal_lists.mine())[0].id }
     pry(outsiders, sale, Bargain { offer: Offer { by: :buyer, terms: serial } })
+  })
+}
+
+test "a buyer can't tell whether a counter went to other buyers too" with scenarios {
+  set_time_limit(5m)
+  two_worlds.run(play, worlds => {
+    sale = offered_sale()
+    _ = offer_on(joined("cy"), sale.listing_id)
+    (outsiders, seen) = ([copy sale.bo, signed_in("admin"), anonymous()], sale.seen())
+    _ = worlds.secretly_either(
+      owner: sale.ann,
+      outsiders: outsiders,
+      () => sale.ann.post_call(Server.deals.counter(sale.id, seen, dearer_terms())),
+      () => sale.ann.post_call(Server.other_buyers.counter_all(sale.id, seen, dearer_terms())),
+    )
+
+    pry(outsiders, sale, sale.seen().value)
   })
 }
 
@@ -187,6 +205,7 @@ fn pry(outsiders: [TestClient], sale: Sale, guess: Bargain) {
   (id, seen) = (sale.id, Seen.of(guess))
   meeting = Meeting { place: "The park", at: Clock.now() + 48h }
   for outsider in outsiders {
+    _ = outsider.post_call(Server.other_buyers.counter_all(id, seen, bike_terms()))
     for call in [
       Server.deals.counter(id, seen, bike_terms()),
       Server.deals.accept(id, seen),
@@ -249,10 +268,10 @@ fn set_up_users(name: Str) -> Customer {
   expect signed_out.post("/_calls/sign_out", "").status() == 204
   ((clerk, _), (leaver, leaver_id)) =
     (invited("clerk-{name}", :staff), invited("left-{name}", :staff))
-  buyer = joined("buyer-{name}")
-  make_every_move(user, buyer, name)
+  (buyer, rival) = (joined("buyer-{name}"), joined("rival-{name}"))
+  make_every_move(user, buyer, rival, name)
   Customer {
-    people: [user, buyer],
+    people: [user, buyer, rival],
     staff: [copy admin, copy clerk],  // They may see every user's data.
     staff_only: ["/_calls/people/*", "/_calls/listings/set_taken_down", "/_calls/board/taken_down"],
     refused: [(signed_out, "/_calls/account/my_name"), (clerk, only_for_admins)],
@@ -260,8 +279,8 @@ fn set_up_users(name: Str) -> Customer {
   }
 }
 
-// Leaves one deal that was declined, one that was walked away from, and one that's on offer.
-fn make_every_move(seller: TestClient, buyer: TestClient, name: Str) {
+// Leaves one deal that was declined, one that was walked away from, and two that are on offer.
+fn make_every_move(seller: TestClient, buyer: TestClient, rival: TestClient, name: Str) {
   listed = Item { ..bicycle(), title: "{name}'s bicycle" }
   first_draft = Item { ..listed, asking_price: 250 }
   listing_id = seller.send(Server.listings.add(first_draft))
@@ -279,4 +298,7 @@ fn make_every_move(seller: TestClient, buyer: TestClient, name: Str) {
   buyer.send(Server.deals.tick(id, seen_by(buyer, id), [false, false, false]))
   seller.send(Server.deals.confirm(id, seen_by(seller, id)))
   _ = buyer.send(offering)
+  last = rival.send(offering)
+  _ = seller.send(Server.other_buyers.counter_all(last, seen_by(seller, last), dearer_terms()))
+  rival.send(Server.deals.counter(last, seen_by(rival, last), bike_terms()))
 }

@@ -86,7 +86,7 @@ fn counter(current: Bargain, side: Side, offered: Terms) -> Offer {
 }
 
 // The order of the added claims makes no difference.
-fn is_unchanged(offered: Terms, on_table: Terms) -> Bool {
+pub fn is_unchanged(offered: Terms, on_table: Terms) -> Bool {
   offered.price == on_table.price
     and offered.deductions == on_table.deductions
     and offered.walk_away_at == on_table.walk_away_at

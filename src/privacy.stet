@@ -8,12 +8,14 @@ import ../share/terms { Terms, Ticks }
 import ./deal_pages
 import ./deals
 import ./history
+import ./other_buyers
 import ./state { State }
 
 // Each export that takes a deal's id, with its other arguments. Add a case for each new one.
 pub type DealCall =
   | open
   | counter(seen: Seen<Bargain>, terms: Terms)
+  | counter_all(seen: Seen<Bargain>, terms: Terms)
   | accept(seen: Seen<Bargain>)
   | tick(seen: Seen<Bargain>, held: Ticks)
   | confirm(seen: Seen<Bargain>)
@@ -25,6 +27,7 @@ fn send(user: User, edit db: State, edit tx: Tx, id: Text, call: DealCall) {
   match call {
     :open => _ = deal_pages.one(user, db, id)
     :counter(seen, terms) => deals.counter(user, edit db, edit tx, id, seen, terms)
+    :counter_all(seen, terms) => _ = other_buyers.counter_all(user, edit db, edit tx, id, seen, terms)
     :accept(seen) => deals.accept(user, edit db, edit tx, id, seen)
     :tick(seen, held) => deals.tick(user, edit db, edit tx, id, seen, held)
     :confirm(seen) => deals.confirm(user, edit db, edit tx, id, seen)

@@ -11,6 +11,7 @@ import ./deal_pages
 import ./deals
 import ./history
 import ./listings
+import ./other_buyers
 import ./people
 import ./photos
 import ./reset
@@ -33,6 +34,7 @@ pub fn add(edit router: backend.Router) {
   deals.add_routes(edit router)
   history.add_routes(edit router)
   listings.add_routes(edit router)
+  other_buyers.add_routes(edit router)
   people.add_routes(edit router)
   photos.add_routes(edit router)
   reset.add_routes(edit router)

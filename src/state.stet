@@ -90,6 +90,8 @@ pub data DealIndexes {
   holder: store.Index<Text>,
   // By listing, the deal in which it was sold.
   sale: store.Index<Text>,
+  // By listing, the deals that are still on offer.
+  on_offer: store.Index<Text>,
   // By listing and buyer. There can only be one.
   unfinished: store.Index<(Text, Text)>,
   // By listing and buyer, finished or not.
@@ -107,6 +109,7 @@ pub DealIndexes is store.Indexes<Text, Private<Deal>> {
     @member.add(deal.seller_id)
     @tries.add((deal.listing_id, deal.buyer_id))
     stage = deal.bargain.stage
+    if stage is :offered { @on_offer.add(deal.listing_id) }
     if stage.holds_item() { @holder.add(deal.listing_id) }
     if stage is :settled(inspection, _) {
       @record.add((deal.seller_id, deal.has_listed_claims_held(inspection.held)))

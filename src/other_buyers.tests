@@ -1,0 +1,219 @@
+// These scenes call the server directly, as anyone could.
+import calls { Edit }
+import tasks
+import server/scenarios { checkpoint, kill, start, TestClient, wait }
+import ../share/item { Claim }
+import ../share/money { Money }
+import ../share/terms { adding, frame, lock }
+import ./account { joined, signed_in }
+import ./deal_mail { subjects }
+import ./deal_pages
+import ./deals { offer_on, offered_sale, Sale, seen_by }
+import ./listings { bicycle }
+import ./main { play }
+
+with scenarios
+
+// Ann's bicycle has offers from Bo, Cy and Di, who are the ticket's A, B and C.
+pub fn three_offers() -> (Sale, Sale, Sale) {
+  a = offered_sale()
+  b = rival(a, "cy", Terms { price: 150, deductions: [60, 20, 0], walk_away_at: none })
+  c = rival(a, "di", Terms { price: 170, deductions: [50, 30, 10], walk_away_at: 80 })
+  (a, b, c)
+}
+
+// A new member's offer on the same listing, as that now stands.
+pub fn rival(sale: Sale, name: Str, offered: Terms) -> Sale {
+  buyer = joined(name)
+  listed = buyer.send(Server.deals.item_to_buy(sale.listing_id))
+  Sale {
+    ..sale,
+    bo: buyer,
+    id: buyer.send(Server.deals.offer(sale.listing_id, Seen.of(listed), offered)),
+  }
+}
+
+pub fn usual_counter() -> Terms {
+  Terms { price: 190, deductions: [40, 20, 0], walk_away_at: 60 }
+}
+
+pub fn edit_listing(sale: Sale, edited: Item) {
+  _ = sale.ann.send(Server.listings.update(sale.listing_id, Edit.of(bicycle(), edited)))
+}
+
+// Uses up the seller's counters in this deal, and leaves it at $155.
+pub fn use_up_counters(sale: Sale) {
+  for dollars in 56..=155 {
+    sale.counter(:seller, Terms { ..usual_counter(), price: Money.units(dollars * 100) })
+  }
+}
+
+// The price on the table in each deal, and how many lines its history has.
+pub fn standings(sales: [Sale]) -> List<Text> {
+  sales.map(sale => {
+    deal = sale.bo.send(Server.deal_pages.one(sale.id))
+    "{deal.bargain.offer.terms.price} in {deal.history.size}"
+  })
+}
+
+// How many mails Bo, Cy and Di have had.
+pub fn mail_counts(since: scenarios.Checkpoint) -> List<Int> {
+  ["bo", "cy", "di"].map(name => subjects(name, since).size)
+}
+
+fn counter_all_from(sale: Sale, sent: Terms) -> List<(Text, Obstacle?)> {
+  report = sale.ann.send(Server.other_buyers.counter_all(sale.id, sale.seen(), sent))
+  expect report.terms == sent
+  report.deliveries.map(it => (it.buyer_name, it.obstacle))
+}
+
+test "every deal on offer gets the counter, with its added claims, whoever's offer it had" {
+  play(() => {
+    (a, b, c) = three_offers()
+    b.counter(:seller, adding([lock]))
+    wait(1h)
+    (sent, since) = (Terms { ..usual_counter(), added: [frame] }, checkpoint())
+    expect counter_all_from(a, sent) == [("cy", none), ("di", none)]
+    for sale in [a, b, c] {
+      offer = sale.seen().value.offer
+      expect offer.terms == sent and offer.by is :seller
+    }
+
+    expect standings([a, b, c]) == ["190.00 in 2", "190.00 in 3", "190.00 in 2"]
+    expect mail_counts(since) == [1, 1, 1]
+  })
+}
+
+test "a buyer who has just heard from the seller isn't mailed again" {
+  play(() => {
+    (a, b, _) = three_offers()
+    since = checkpoint()
+    b.counter(:seller, adding([lock]))
+    expect counter_all_from(a, usual_counter()) == [("cy", none), ("di", none)]
+    expect mail_counts(since) == [1, 1, 1]
+  })
+}
+
+test "a buyer, a rival and an admin can't counter to all" {
+  play(() => {
+    (a, b, c) = three_offers()
+    call = Server.other_buyers.counter_all(a.id, a.seen(), usual_counter())
+    expect a.bo.send(call) fails e and e.message == "Only the seller can do that."
+    for outsider in [copy b.bo, signed_in("admin")] {
+      expect outsider.send(call) fails e and e.kind is :not_found
+    }
+
+    expect standings([a, b, c]) == ["180.00 in 1", "150.00 in 1", "170.00 in 1"]
+  })
+}
+
+type Refusal = out_of_date | repeat | too_few | off_the_board | reserved | used_up
+
+test "if this deal's counter is refused, nobody is sent anything" {
+  set_time_limit(2m)
+  play(() => {
+    (a, b, c) = three_offers()
+    var seen = a.seen(), sent = usual_counter()
+    match each(Refusal.all) {
+      :out_of_date => a.counter(:buyer, adding([lock]))
+      :repeat => sent.added = [lock, lock]
+      :too_few => sent.deductions = [40, 20]
+      :off_the_board => a.ann.send(Server.listings.set_withdrawn(a.listing_id, true))
+      :reserved => c.ann.send(Server.deals.accept(c.id, c.seen()))
+      :used_up => {
+        use_up_counters(a)
+        seen = a.seen()
+      }
+    }
+
+    wait(1h)
+    (before, since) = (standings([a, b, c]), checkpoint())
+    expect a.ann.send(Server.other_buyers.counter_all(a.id, seen, sent)) fails _
+    expect standings([a, b, c]) == before and mail_counts(since) == [0, 0, 0]
+  })
+}
+
+test "a deal whose buyer has offered those terms, in any order, is left as it was" {
+  play(() => {
+    (a, b, c) = three_offers()
+    b.counter(:buyer, adding([lock, frame]))
+    before = b.seen().value
+    expect counter_all_from(a, adding([frame, lock])) == [("cy", :same_terms), ("di", none)]
+    expect b.seen().value == before and standings([c]) == ["180.00 in 2"]
+  })
+}
+
+test "a deal at its daily limit is left as it was, until a place is free" {
+  set_time_limit(2m)
+  play(() => {
+    (a, b, c) = three_offers()
+    use_up_counters(b)
+    wait(1h)
+    (before, since) = (b.seen().value, checkpoint())
+    expect counter_all_from(a, usual_counter()) == [("cy", :daily_limit(100)), ("di", none)]
+    expect b.seen().value == before and mail_counts(since) == [1, 0, 1]
+    wait(23h)
+    expect counter_all_from(a, adding([lock])) == [("cy", none), ("di", none)]
+    expect standings([a, b, c]) == ["180.00 in 3", "180.00 in 102", "180.00 in 3"]
+  })
+}
+
+test "deductions don't slide onto other claims in a deal from before or after an edit" {
+  play(() => {
+    a = offered_sale()
+    [brakes, tires, bell] = bicycle().claims else never
+    seat = Claim { id: 3, text: "The seat is leather" }
+    claims: List<Claim> = each([brakes, tires, seat], [tires, brakes, bell], [brakes, tires])
+    edit_listing(a, Item { ..bicycle(), claims })
+    offered = Terms { price: 150, deductions: claims.map(_ => 5), walk_away_at: none }
+    (b, c) = (rival(a, "cy", offered), rival(a, "di", offered))
+    expect counter_all_from(a, usual_counter()) == [("cy", :other_claims), ("di", :other_claims)]
+    expect counter_all_from(b, Terms { ..offered, price: 160 })
+      == [("bo", :other_claims), ("di", none)]
+    expect standings([a, b, c]) == ["190.00 in 2", "160.00 in 2", "160.00 in 2"]
+  })
+}
+
+test "an edit that keeps the claims' words leaves nobody out" {
+  play(() => {
+    a = offered_sale()
+    claims = bicycle().claims.map(it => Claim { ..it, id: it.id + 10 })
+    edit_listing(a, Item { ..bicycle(), title: "Bike", asking_price: 210, claims })
+    _ = rival(a, "cy", adding([]))
+    expect counter_all_from(a, usual_counter()) == [("cy", none)]
+  })
+}
+
+test "a counter to all that races with a buyer's moves reports what it did" {
+  play(() => {
+    (a, b, c) = three_offers()
+    seen = [a, b, c].map(it => it.seen())
+    simulate(only: [], () => {
+      replies = tasks.map_index(3, i => match i {
+        0 => a.ann.post_call(Server.other_buyers.counter_all(a.id, seen[0], usual_counter()))
+        1 => b.bo.post_call(Server.deals.end(b.id, seen[1]))
+        else => c.bo.post_call(Server.deals.counter(c.id, seen[2], usual_counter()))
+      })
+
+      // A buyer's move is out of date if it comes second.
+      (is_b_first, is_c_first) = (replies[1].status() < 300, replies[2].status() < 300)
+      expect replies[0].contains(b.id) != is_b_first
+      expect replies[0].contains("same_terms") == is_c_first
+      expect (c.seen().value.offer.by is :buyer) == is_c_first
+      expect standings([a, b, c])
+        == ["190.00 in 2", if is_b_first { "150.00 in 2" } else { "190.00 in 2" }, "190.00 in 2"]
+    })
+  })
+}
+
+test "a counter to all is saved once, with the same report, even if the server crashes" {
+  play(() => {
+    (a, b, c) = three_offers()
+    same_call = a.ann.with_header("idempotency-key", "k1")
+    countering = Server.other_buyers.counter_all(a.id, a.seen(), usual_counter())
+    _ = simulate(() => same_call.post_call(countering))
+    expect same_call.send(countering).deliveries.map(it => (it.buyer_name, it.obstacle))
+      == [("cy", none), ("di", none)]
+    expect standings([a, b, c]) == ["190.00 in 2", "190.00 in 2", "190.00 in 2"]
+  })
+}
