@@ -44,7 +44,7 @@
 - A seller's form for a counter, or for changing their own offer, has a box: "Send this to my 2 other buyers too". It counts the listing's other deals that are on offer, whoever's offer that is, and starts unticked each time that the form is opened. There's no box at zero, and a buyer is sent neither the box nor the count.
 - With it ticked, the counter also goes to each deal that's on offer there when it arrives, as an ordinary counter, and replaces even an offer that the seller hasn't read. If this deal's counter is refused, nobody is sent anything, and the box stays ticked.
 - Another deal is left as it was, and doesn't stop the rest, if its listed claims differ, it already has those terms or the seller has reached its daily limit. Other edits to the listing make no difference.
-- The seller is then told, by name, who else was sent it, and who wasn't and why. That stays, whatever becomes of the deal, until they dismiss it, leave the page or send another counter to every buyer, whose report takes its place. It gives the counter's price, and calls it "earlier" once this deal has another offer.
+- The seller is then told, by name, who else was sent it, and who wasn't and why. That stays, whatever becomes of the deal, until they dismiss it, leave the page or send another counter to every buyer, whose report takes its place. It gives the counter's price, and calls it "earlier" while this deal has other terms.
 - A buyer has one unfinished deal on a listing at a time, and can start 20 on it in all. Counters don't count toward that.
 - In any 24 hours, a member may add 50 listings. Withdrawing one, selling it or having it taken down frees no place, and edits don't count.
 - In any 24 hours, each side of a deal may send 10 plans to meet, 100 messages, 100 counters and 100 sets of ticks in it. Each kind is counted apart. The first offer isn't a counter, but replacing one's own offer is, and a plan that changes nothing is still a plan.

@@ -97,6 +97,13 @@ pub fn deal_as_seller(db: State, user: User, id: Str) -> Deal {
   saved
 }
 
+// How many other deals on this one's listing are still on offer. Only the seller may know that.
+pub fn other_buyer_count(db: State, user: User, own_deal: Deal) -> Int {
+  if own_deal.seller_id != user.id { return 0 }
+  on_offer = db.deals.count_by(it => it.on_offer, own_deal.listing_id)
+  if own_deal.bargain.stage is :offered { on_offer - 1 } else { on_offer }
+}
+
 pub fn deal_ids(db: State, user: User) -> List<Text> {
   db.deals.all_with_key(it => it.member, user.id).keys()
 }

@@ -20,6 +20,8 @@ pub data MyDeal {
   answered_terms: Terms?,
   my_side: Side,
   other_name: Text,
+  // This is 0 for a buyer.
+  other_buyer_count: Int,
   availability: Availability,
   is_listing_edited: Bool,
   has_photo_notice: Bool,
@@ -65,6 +67,7 @@ fn shown(db: State, user: User, id: Str, deal: Deal) -> MyDeal {
     answered_terms: access.answered_terms(db, user, id),
     my_side,
     other_name: account.name_of(db, deal.id_of(my_side.other())),
+    other_buyer_count: access.other_buyer_count(db, user, deal),
     availability: db.availability(deal.listing_id),
     is_listing_edited: listing.item != deal.item,
     has_photo_notice: not deal.bargain.stage.is_finished()

@@ -10,6 +10,7 @@ import ./deal_lists
 import ./deal_pages { confirm, figures, tabs_of }
 import ./deals { Sale }
 import ./main { play }
+import ./other_buyers { rival, usual_counter }
 
 const journal: [u8] = embed "../test/data/before_added_claims.journal"
 
@@ -38,5 +39,19 @@ test "deals from before added claims open as they were, and go on" with scenario
     expect marks_on(tabs_of(offered).1) == [lock.text, "New"]
     listing.reload()
     expect listing.is_visible("Every listed claim held at 1 of 2 meetings")
+  })
+}
+
+test "a deal from an earlier release is counted among the other buyers, and is sent their counter"
+    with scenarios {
+  play(files: [("data/state.0", journal)], () => {
+    wait(72h)
+    (ann, bo) = (signed_in("ann"), signed_in("bo"))
+    row = ann.send(Server.deal_lists.mine()).min_by(it => it.changed_at) else never
+    earlier = Sale { ann, bo, listing_id: row.listing_id, id: row.id }
+    later = rival(earlier, "cy", bike_terms())
+    expect ann.send(Server.deal_pages.one(later.id)).other_buyer_count == 1
+    _ = ann.send(Server.other_buyers.counter_all(later.id, later.seen(), usual_counter()))
+    expect earlier.seen().value.offer.terms == usual_counter()
   })
 }

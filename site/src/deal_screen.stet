@@ -4,11 +4,13 @@ import ../../share/bargain { Inspection, Side, Stage }
 import ../../share/inline_text { inlined }
 import ../../share/terms { Outcome }
 import ../../src/deal_pages { MyDeal }
+import ../../src/other_buyers { Report }
 import ./checking { Checking }
 import ./conversation { Conversation, MeetingCard }
 import ./format { dollars }
 import ./layout { Layout }
 import ./negotiation { Negotiation }
+import ./other_buyers_parts { ReportCard }
 import ./sheets { Receipt, TermsSheet }
 
 view DealScreen(id: Text) at "/deals/{id}" in Layout {
@@ -38,13 +40,19 @@ view DealScreen(id: Text) at "/deals/{id}" in Layout {
 }
 
 view CurrentStage(deal: MyDeal) {
+  // It's kept here, so that it stays even if this deal is accepted or ended.
+  var report: Report? = none
+
   <div class="stack">
+    if @report is some(report) {
+      <ReportCard report={report} on_table={deal.bargain.offer.terms} on.dismiss={@report = none}/>
+    }
     if deal.is_listing_edited { <EditedNotice description={deal.item.description}/> }
     if deal.has_photo_notice {
       <p class="alert warning">"The listing's photos have changed since this deal began."</p>
     }
     match deal.bargain.stage {
-      :offered => <Negotiation deal={deal}/>
+      :offered => <Negotiation deal={deal} on.report={@report = value}/>
       :agreed | :ticked(_) => <Checking deal={deal}/>
       :settled(inspection, outcome) => <Settled
         deal={deal}

@@ -5,12 +5,14 @@ import widgets/dialog
 import ../../share/terms { Terms }
 import ../../src/deal_pages { MyDeal }
 import ../../src/deals
+import ../../src/other_buyers { Report }
 import ./end_button { EndButton }
 import ./format { dollars }
+import ./other_buyers_parts { OtherBuyersBox }
 import ./sheets { TermsSheet }
 import ./terms_fields { TermsFields, WorstCase }
 
-pub view Negotiation(deal: MyDeal) {
+pub view Negotiation(deal: MyDeal, on.report: Report) {
   live offer = deal.bargain.offer
   live is_mine = @offer.by == deal.my_side
   live is_for_sale = deal.availability is :for_sale
@@ -21,7 +23,7 @@ pub view Negotiation(deal: MyDeal) {
     <h2>
       if @is_mine { "Change your offer" } else { "Your counter" }
     </h2>
-    <CounterForm deal={deal} on.close={@is_countering = false}/>
+    <CounterForm deal={deal} on.close={@is_countering = false} on.report={await on.report(value)}/>
   }
   <div class="stack" hidden={@has_form}>
     <h2>
@@ -86,19 +88,34 @@ view Obstacle(deal: MyDeal) {
   }
 }
 
-view CounterForm(deal: MyDeal, on.close) {
+view CounterForm(deal: MyDeal, on.close, on.report: Report) {
   live decision = calls.deciding_on(deal.bargain)
   var draft = Draft<Terms>.blank().preset((edit new) => new.set(deal.bargain.offer.terms))
+  var is_ticked = false
+  live has_box = deal.other_buyer_count > 0
+
+  // A tick mustn't outlast its box, or it would be for a buyer who comes later.
+  task untick {
+    run while not @has_box
+
+    @is_ticked = false
+  }
 
   <form
     edits={edit @draft}
     key={deal.id}
     on.submit={
-      await Server.deals.counter(deal.id, @decision.seen, form)
+      if @is_ticked {
+        report = await Server.other_buyers.counter_all(deal.id, @decision.seen, form)
+        await on.report(report)
+      } else {
+        await Server.deals.counter(deal.id, @decision.seen, form)
+      }
       on.close()
     }
   >
     <TermsFields terms={edit @draft} item={deal.item}/>
+    if @has_box { <OtherBuyersBox count={deal.other_buyer_count} is_ticked={edit @is_ticked}/> }
     <div class="row actions">
       <button class="primary">"Send these terms"</button>
       <button type="button" on.click={on.close()}>"Cancel"</button>

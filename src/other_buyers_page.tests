@@ -1,0 +1,344 @@
+// These scenes send a counter to every buyer through the page, and read back what each is shown.
+import test_server
+import test_tabs { BrowserTab, css }
+import server/scenarios { checkpoint, kill, start, wait }
+import ../share/terms { bike_terms, Terms }
+import ./account { joined }
+import ./added_sheets { marks_on }
+import ./deal_pages { shows, tabs_of }
+import ./deals { offer_on, offered_sale, Sale }
+import ./listings { bicycle }
+import ./main { play }
+import ./other_buyers {
+  edit_listing, mail_counts, rival, standings, three_offers, use_up_counters, usual_counter,
+}
+
+with scenarios, test_tabs
+
+const box = "Send this to my 2 other buyers too"
+const box_for_one = "Send this to my 1 other buyer too"
+const sent_to_both: List<Text> = ["Your counter of $190", "Also sent to", "cy", "di"]
+
+// Opens the seller's form in this deal, and types the usual counter.
+fn typed_counter(sale: Sale) -> BrowserTab {
+  tab = sale.ann.open_tab("/deals/{sale.id}")
+  tab.click("Counter")
+  tab.type("Price", "190")
+  tab.type("Deduction: The brakes work", "40")
+  tab.type("Deduction: The tires are new", "20")
+  tab.type("Deduction: The bell rings", "0")
+  tab.type("Walk-away point", "60")
+  tab
+}
+
+fn send_ticked(tab: BrowserTab, label: Str = box) {
+  tab.click(label)
+  tab.click("Send these terms")
+}
+
+fn report_on(tab: BrowserTab) -> List<Text> { tab.texts(css(".report :is(h2, h3, b, p)")) }
+
+fn has_box(tab: BrowserTab) -> Bool { tab.count(css("input[type=checkbox]")) > 0 }
+
+fn withdraw(sale: Sale) { sale.bo.send(Server.deals.end(sale.id, sale.seen())) }
+
+fn buyer_tab(sale: Sale) -> BrowserTab { sale.bo.open_tab("/deals/{sale.id}") }
+
+// ## The ticket's cases
+
+test "each buyer gets the counter, with their own marks, one line and one mail" {
+  play(() => {
+    (a, b, c) = three_offers()
+    (tab, since) = (typed_counter(a), checkpoint())
+    expect not tab.is_checked(box)
+    send_ticked(tab)
+    expect report_on(tab) == sent_to_both and tab.is_focused(css(".report"))
+    expect mail_counts(since) == [1, 1, 1]
+    for sale in [a, b, c] {
+      expect buyer_tab(sale).texts(css(".history p"))[1..]
+        == ["ann proposed $190, with $60 in possible deductions"]
+    }
+
+    expect buyer_tab(b).texts(css(".was, .line > b"))
+      == ["was $150", "$190", "was $60", "$40", "$20", "$0", "was none", "$60"]
+    expect buyer_tab(c).texts(css(".was"))
+      == ["was $170", "was $50", "was $30", "was $10", "was $80"]
+  })
+}
+
+test "after a restart, the first to accept reserves the item, and settles on the counter" {
+  play(() => {
+    (a, b, c) = three_offers()
+    send_ticked(typed_counter(a))
+    kill()
+    start([])
+    tab = buyer_tab(c)
+    tab.click("Accept")
+    tab.click("Accept the terms")
+    for sale in [a, b] {
+      late = buyer_tab(sale)
+      expect shows(late, "This is promised to another buyer.") and not late.is_visible("Accept")
+      expect sale.bo.send(Server.deals.accept(sale.id, sale.seen())) fails e
+        and e.message == "This is promised to another buyer for now."
+    }
+
+    c.settle([true, false, true])
+    expect buyer_tab(c).is_visible("You pay ann $170")
+  })
+}
+
+test "unticked, it goes to one deal, and there's no box for a buyer or with no other buyer" {
+  play(() => {
+    (a, b, c) = three_offers()
+    (tab, since) = (typed_counter(a), checkpoint())
+    tab.click("Send these terms")
+    expect standings([a, b, c]) == ["190.00 in 2", "150.00 in 1", "170.00 in 1"]
+    expect mail_counts(since) == [1, 0, 0] and report_on(tab).is_empty()
+
+    buying = buyer_tab(a)
+    buying.click("Counter")
+    expect not has_box(buying) and a.bo.send(Server.deal_pages.one(a.id)).other_buyer_count == 0
+    tab.click("Change it")
+    expect tab.is_visible(box)
+    for sale in [b, c] { withdraw(sale) }
+    wait(2s)
+    expect tab.is_visible("Send these terms") and not has_box(tab)
+  })
+}
+
+test "a deal that's over, or is on another listing, isn't counted or sent it" {
+  play(() => {
+    (a, b, c) = three_offers()
+    withdraw(b)
+    listing_id = a.ann.send(Server.listings.add(bicycle()))
+    elsewhere = Sale { ..b, listing_id, id: offer_on(b.bo, listing_id) }
+    tab = typed_counter(a)
+    send_ticked(tab, label: box_for_one)
+    expect report_on(tab) == ["Your counter of $190", "Also sent to", "di"]
+    expect standings([a, b, c, elsewhere])
+      == ["190.00 in 2", "150.00 in 2", "190.00 in 2", "180.00 in 1"]
+  })
+}
+
+test "a deal that already has those terms is left out, and the seller is told" {
+  play(() => {
+    (a, b, c) = three_offers()
+    since = checkpoint()
+    c.counter(:seller, usual_counter())
+    wait(1h)
+    tab = typed_counter(a)
+    send_ticked(tab)
+    expect report_on(tab)[1..]
+      == ["Also sent to", "cy", "Not sent to", "di", "Those terms are already on offer."]
+    expect standings([a, b, c]) == ["190.00 in 2", "190.00 in 2", "190.00 in 2"]
+    expect mail_counts(since) == [1, 1, 1]
+  })
+}
+
+test "unchanged terms are refused, nobody is sent them, and the box stays ticked" {
+  play(() => {
+    (a, b, c) = three_offers()
+    (tab, since) = (tabs_of(a).0, checkpoint())
+    tab.click("Counter")
+    send_ticked(tab)
+    expect tab.is_visible("Those terms are already on offer. Change something first.")
+    expect tab.is_checked(box) and report_on(tab).is_empty()
+    expect standings([a, b, c]) == ["180.00 in 1", "150.00 in 1", "170.00 in 1"]
+    expect mail_counts(since) == [0, 0, 0]
+  })
+}
+
+test "a deal at its daily limit is left out, and the seller is told the limit" {
+  set_time_limit(2m)
+  play(() => {
+    (a, b, c) = three_offers()
+    use_up_counters(b)
+    tab = typed_counter(a)
+    send_ticked(tab)
+    limit = "You can send up to 100 counters in one deal in any 24 hours."
+    expect report_on(tab)[1..] == ["Also sent to", "di", "Not sent to", "cy", limit]
+    expect standings([a, b, c]) == ["190.00 in 2", "155.00 in 101", "190.00 in 2"]
+  })
+}
+
+test "one press gives each deal one counter, and a true report, on a bad network" {
+  set_time_limit(2m)
+  play(() => {
+    (a, b, c) = three_offers()
+    (tab, since) = (typed_counter(a), checkpoint())
+    tab.set_network(
+      each(:lost_reply(1), :lost_reply(3), :lost_request(1), :late_request(5s), :repeat(5s))
+    )
+    send_ticked(tab)
+    wait(1m)
+    expect report_on(tab) == sent_to_both
+    expect standings([a, b, c]) == ["190.00 in 2", "190.00 in 2", "190.00 in 2"]
+    expect mail_counts(since) == [1, 1, 1]
+  })
+}
+
+test "if no reply ever comes, pressing again sends nobody a second counter" {
+  play(() => {
+    (a, b, c) = three_offers()
+    tab = typed_counter(a)
+    tab.set_network(:lost_reply(test_server.every_time))
+    send_ticked(tab)
+    wait(2m)
+    tab.set_network(:ok)
+    b.counter(:buyer, bike_terms())
+    for refusal in ["Your earlier try was saved", "Change something first."] {
+      wait(5s)
+      tab.click("Send these terms")
+      expect shows(tab, refusal) and report_on(tab).is_empty()
+    }
+
+    expect standings([a, b, c]) == ["190.00 in 2", "180.00 in 3", "190.00 in 2"]
+  })
+}
+
+// ## The box
+
+test "the box is unticked whenever the form is opened again" {
+  set_time_limit(2m)
+  play(() => {
+    (a, _, _) = three_offers()
+    tab = typed_counter(a)
+    tab.click(box)
+    match each("cancel", "send", "reload", "leave") {
+      "cancel" => tab.click("Cancel")
+      "send" => tab.click("Send these terms")
+      "reload" => tab.reload()
+      else => {
+        tab.click("See the listing")
+        tab.back()
+      }
+    }
+
+    wait(2s)
+    tab.click(if tab.is_visible("Counter") { "Counter" } else { "Change it" })
+    wait(2s)
+    expect not tab.is_checked(box)
+  })
+}
+
+test "a counter that's stopped or refused keeps what was typed and ticked" {
+  play(() => {
+    (a, b, c) = three_offers()
+    tab = typed_counter(a)
+    tab.click("Add a claim")
+    tab.type("Added claim 1", "The bell rings")
+    tab.type("Deduction: added claim 1", "5")
+    send_ticked(tab)
+    expect shows(tab, "Added claim 1 repeats a listed claim.") and tab.is_checked(box)
+
+    tab.type("Added claim 1", "The seat is dry")
+    a.counter(:buyer, Terms { ..bike_terms(), price: 185 })
+    wait(2s)
+    tab.click("Send these terms")
+    expect shows(tab, "changed") and tab.is_checked(box) and tab.value("Price") == "190"
+    expect standings([a, b, c]) == ["185.00 in 2", "150.00 in 1", "170.00 in 1"]
+    tab.click("Send these terms")
+    expect report_on(tab) == sent_to_both and marks_on(buyer_tab(b)).has("The seat is dry")
+  })
+}
+
+test "a tick whose box has gone sends nothing to a buyer who comes later" {
+  play(() => {
+    a = offered_sale()
+    b = rival(a, "cy", bike_terms())
+    tab = typed_counter(a)
+    tab.click(box_for_one)
+    withdraw(b)
+    wait(2s)
+    expect not has_box(tab)
+    c = rival(a, "di", bike_terms())
+    wait(2s)
+    expect not tab.is_checked(box_for_one)
+    tab.click("Send these terms")
+    expect standings([a, c]) == ["190.00 in 2", "180.00 in 1"]
+  })
+}
+
+// ## The report
+
+test "the report stays, whatever becomes of the deal, until it's dismissed or left" {
+  set_time_limit(2m)
+  play(() => {
+    (a, _, _) = three_offers()
+    tab = typed_counter(a)
+    send_ticked(tab)
+    wait(10m)
+    tab.click("Change it")
+    tab.type("Price", "185")
+    tab.click("Send these terms")
+    a.bo.send(Server.deals.accept(a.id, a.seen()))
+    wait(2s)
+    expect tab.is_visible("The agreed terms")
+    expect report_on(tab) == ["Your earlier counter of $190", "Also sent to", "cy", "di"]
+    if each(true, false) {
+      tab.click("Dismiss")
+    } else {
+      tab.click("See the listing")
+      tab.back()
+    }
+
+    expect report_on(tab).is_empty() and tab.is_visible("The agreed terms")
+  })
+}
+
+test "the report comes even if a buyer accepts while the reply is lost" {
+  play(() => {
+    (a, _, c) = three_offers()
+    tab = typed_counter(a)
+    tab.set_network(:lost_reply(3))
+    send_ticked(tab)
+    first = each(a, c)
+    first.bo.send(Server.deals.accept(first.id, first.seen()))
+    wait(1m)
+    expect report_on(tab) == sent_to_both
+  })
+}
+
+test "the report says so if the other buyers left while the counter was on its way" {
+  play(() => {
+    (a, b, c) = three_offers()
+    tab = typed_counter(a)
+    tab.set_network(:lost_request(1))
+    send_ticked(tab)
+    for sale in [b, c] { withdraw(sale) }
+    wait(1m)
+    expect report_on(tab)[1..] == ["It went to this deal alone, since no other was still on offer."]
+  })
+}
+
+test "the report names a buyer whose deal has other claims" {
+  play(() => {
+    a = offered_sale()
+    var edited = bicycle()
+    edited.claims[0].text = "The seat is leather"
+    edit_listing(a, edited)
+    _ = rival(a, "cy", bike_terms())
+    tab = typed_counter(a)
+    send_ticked(tab, label: box_for_one)
+    expect report_on(tab)[1..] == [
+      "Not sent to",
+      "cy",
+      "Their deal has different listed claims, since the listing was edited.",
+    ]
+  })
+}
+
+test "on a phone, the report comes into view, and a long name fits in it" {
+  set_time_limit(2m)
+  play(() => {
+    a = offered_sale()
+    _ = offer_on(joined("cy", shown_as: "W".repeat(100)), a.listing_id)
+    tab = typed_counter(a)
+    tab.resize(360, 560)
+    send_ticked(tab, label: box_for_one)
+    wait(2s)
+    card = tab.bounding_box(css(".report"))
+    expect card.y >= 50 and card.y + card.height <= 510
+    expect not tab.overflows_horizontally(css("main"))
+  })
+}
