@@ -1,6 +1,5 @@
 // These scenes send added claims straight to the server, as anyone could.
 import calls { Edit, Seen }
-import test_tabs
 import server/scenarios { checkpoint }
 import ../share/item { Claim, ClaimText, Item }
 import ../share/terms {

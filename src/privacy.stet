@@ -27,7 +27,8 @@ fn send(user: User, edit db: State, edit tx: Tx, id: Text, call: DealCall) {
   match call {
     :open => _ = deal_pages.one(user, db, id)
     :counter(seen, terms) => deals.counter(user, edit db, edit tx, id, seen, terms)
-    :counter_all(seen, terms) => _ = other_buyers.counter_all(user, edit db, edit tx, id, seen, terms)
+    :counter_all(seen, terms) =>
+      _ = other_buyers.counter_all(user, edit db, edit tx, id, seen, terms)
     :accept(seen) => deals.accept(user, edit db, edit tx, id, seen)
     :tick(seen, held) => deals.tick(user, edit db, edit tx, id, seen, held)
     :confirm(seen) => deals.confirm(user, edit db, edit tx, id, seen)

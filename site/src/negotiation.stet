@@ -115,7 +115,9 @@ view CounterForm(deal: MyDeal, on.close, on.report: Report) {
     }
   >
     <TermsFields terms={edit @draft} item={deal.item}/>
-    if @has_box { <OtherBuyersBox count={deal.other_buyer_count} is_ticked={edit @is_ticked}/> }
+    if @has_box {
+      <OtherBuyersBox count={deal.other_buyer_count} is_ticked={edit @is_ticked}/>
+    }
     <div class="row actions">
       <button class="primary">"Send these terms"</button>
       <button type="button" on.click={on.close()}>"Cancel"</button>

@@ -8,7 +8,12 @@ pub view OtherBuyersBox(count: Int, edit is_ticked: Bool) {
   <div>
     <label>
       // A tick that the page had stored would come back when the form is next opened.
-      <input type="checkbox" aria-describedby="other-buyers-hint" data-never-store="" checked={edit @is_ticked}/>
+      <input
+        type="checkbox"
+        aria-describedby="other-buyers-hint"
+        data-never-store=""
+        checked={edit @is_ticked}
+      />
       "Send this to my {count.with_noun("other buyer", "other buyers")} too"
     </label>
     <small id="other-buyers-hint" class="muted">
@@ -36,7 +41,9 @@ pub view ReportCard(report: Report, on_table: Terms, on.dismiss) {
     if not sent.is_empty() {
       <h3>"Also sent to"</h3>
       <ul class="claims">
-        for delivery in sent { <li><Icon name={icons.check}/><b>{delivery.buyer_name}</b></li> }
+        for delivery in sent {
+          <li><Icon name={icons.check}/><b>{delivery.buyer_name}</b></li>
+        }
       </ul>
     }
     if sent.size < report.deliveries.size {
@@ -44,7 +51,9 @@ pub view ReportCard(report: Report, on_table: Terms, on.dismiss) {
       <ul class="claims unsent">
         for delivery in report.deliveries {
           obstacle = delivery.obstacle else continue
-          <li><Icon name={icons.x}/><div><b>{delivery.buyer_name}</b><p>{reason(obstacle)}</p></div></li>
+          <li>
+            <Icon name={icons.x}/><div><b>{delivery.buyer_name}</b><p>{reason(obstacle)}</p></div>
+          </li>
         }
       </ul>
     }
