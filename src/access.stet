@@ -99,6 +99,8 @@ pub fn deal_as_seller(db: State, user: User, id: Str) -> Deal {
 
 // How many other deals on this one's listing are still on offer. Only the seller may know that.
 pub fn other_buyer_count(db: State, user: User, own_deal: Deal) -> Int {
+  claim if own_deal.seller_id != user.id { result == 0 }
+
   if own_deal.seller_id != user.id { return 0 }
   on_offer = db.deals.count_by(it => it.on_offer, own_deal.listing_id)
   if own_deal.bargain.stage is :offered { on_offer - 1 } else { on_offer }

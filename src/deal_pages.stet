@@ -50,6 +50,9 @@ export query one(user: User, db: State, id: Text) -> MyDeal {
         and at_first != listed.photos.map(it => it.id))
   }
 
+  // A buyer isn't told how many rivals they have.
+  claim if succeeds and result.my_side is :buyer { result.other_buyer_count == 0 }
+
   claim succeeds
     == (db.deal(id) is some(deal) and (user.id == deal.buyer_id or user.id == deal.seller_id))
 

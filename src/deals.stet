@@ -10,6 +10,7 @@ import ../share/terms { Terms, Ticks }
 import ./access
 import ./history
 import ./moves
+import ./promises
 import ./repeats
 import ./state { Deal, deal_owner, max_tries, State }
 
@@ -92,13 +93,14 @@ export mutation counter(
   seen: Seen<Bargain>,
   terms: Terms,
 ) {
-  claim succeeds
-    == (is_current(old db, user, id, seen)
-      and is_on_board(old db, id)
-      and moves.may_counter(seen.value, terms)
-      and (old db).deal(id) is some(earlier)
-      and repeats.find(earlier.item.claims, terms.added) is none
-      and history.used(old db, user, old tx.now, id, :counters) < 100)
+  claim succeeds == may_counter(old db, user, old tx.now, id, seen, terms)
+
+  // No other buyer is sent it.
+  claim if succeeds {
+    db.deals.differs_only_at(old db.deals, id)
+      and history.has_added(old db, db, user, old tx.now, id, :moved(:offer(terms)))
+  }
+
   claim if succeeds {
     db.deal(id) is some(deal)
       and deal.bargain.offer.terms == terms
@@ -171,6 +173,22 @@ export mutation end(user: User, edit db: State, edit tx: Tx, id: Text, seen: See
   make_move(user, edit db, edit tx, id, seen, :end)
 }
 
+pub spec fn may_counter(
+  db: State,
+  user: User,
+  now: Moment,
+  id: Str,
+  seen: Seen<Bargain>,
+  terms: Terms,
+) -> Bool {
+  is_current(db, user, id, seen)
+    and is_on_board(db, id)
+    and moves.may_counter(seen.value, terms)
+    and db.deal(id) is some(earlier)
+    and repeats.find(earlier.item.claims, terms.added) is none
+    and history.used(db, user, now, id, :counters) < 100
+}
+
 spec fn is_side(db: State, user: User, id: Str, side: Side) -> Bool {
   db.deal(id) is some(deal)
     and user.id == if side is :buyer { deal.buyer_id } else { deal.seller_id }
@@ -183,7 +201,14 @@ spec fn is_current(db: State, user: User, id: Str, seen: Seen<Bargain>) -> Bool 
 }
 
 spec fn is_on_board(db: State, id: Str) -> Bool {
-  db.deal(id) is some(deal) and db.availability(deal.listing_id) is :for_sale
+  db.deal(id) is some(deal) and is_for_sale(db, deal.listing_id)
+}
+
+// This says the same as `State.availability`, but can't panic, so other proofs can rest on it.
+spec fn is_for_sale(db: State, listing_id: Str) -> Bool {
+  db.listings.row(listing_id) is some(listed)
+    and listed.is_public()
+    and not promises.is_promised(db, listing_id)
 }
 
 fn make_move(user: User, edit db: State, edit tx: Tx, id: Str, seen: Seen<Bargain>, move: Move) {
@@ -208,12 +233,13 @@ fn make_move(user: User, edit db: State, edit tx: Tx, id: Str, seen: Seen<Bargai
 
   next = moves.apply(deal.bargain, access.side(user, deal), move)
   if move is :offer(terms) { repeats.check(deal.item.claims, terms.added) }
-  db.deals.put(id, Private(deal_owner, Deal { ..deal, bargain: next }))
   history.record(user, edit db, edit tx, id, :moved(move))
+  db.deals.put(id, Private(deal_owner, Deal { ..deal, bargain: next }))
 }
 
 fn check_for_sale(db: State, listing_id: Str) {
   claim succeeds == (db.availability(listing_id) is :for_sale)
+  claim succeeds == is_for_sale(db, listing_id)
   claim if succeeds { not db.is_held(listing_id) }
 
   match db.availability(listing_id) {

@@ -100,8 +100,12 @@ pub fn record(user: User, edit db: State, edit tx: Tx, id: Str, act: Act) {
 
 // How much of an allowance this user has used in one of their deals.
 pub spec fn used(db: State, user: User, now: Moment, id: Str, allowance: Allowance) -> Int {
+  claim if result > 0 { db.events.count_under(id) > 0 }
+
   side: Side = if db.deal(id)?.buyer_id == user.id { :buyer } else { :seller }
-  limits.counted_lines(db, id, side, allowance, now).size
+  keys = limits.counted_lines(db, id, side, allowance, now)
+  prove if keys.size > 0 { db.events.row(keys[0]) is not none }
+  keys.size
 }
 
 // Whether the histories differ by just this line, at the end of this deal's.
