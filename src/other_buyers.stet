@@ -1,5 +1,5 @@
 // A seller's one counter to every buyer whose deal on a listing is still on offer.
-import calls { Seen }
+import calls { CallError, Seen }
 import server/backend { Tx, User }
 import ../share/bargain { Bargain, Offer }
 import ../share/item { Item }
@@ -53,7 +53,13 @@ export mutation counter_all(
     }
   }
 
-  deliveries = plan(db, user, tx.now, id, terms)
+  // An outsider learns nothing from the refusal.
+  claim if access.find_deal(old db, user, id) is none {
+    fails CallError(sent) and identical(sent, calls.not_found("That isn't one of your deals."))
+  }
+
+  deal = access.deal_as_seller(db, user, id)
+  deliveries = plan(db, user, tx.now, id, deal, terms)
   send(user, edit db, edit tx, id, seen, terms)
   for done, delivery in deliveries {
     invariant identical(db, State { ..old db, deals: db.deals, events: db.events })
@@ -86,11 +92,10 @@ fn send(user: User, edit db: State, edit tx: Tx, id: Text, seen: Seen<Bargain>, 
 }
 
 // Works out what will become of the counter in each other deal, before anything is saved.
-fn plan(db: State, user: User, now: Moment, id: Str, terms: Terms) -> List<Delivery> {
-  claim succeeds == (db.deal(id)?.seller_id == user.id)
-  claim if succeeds { is_plan(result, db, user, now, id, terms) }
+fn plan(db: State, user: User, now: Moment, id: Str, deal: Deal, terms: Terms) -> List<Delivery> {
+  proved require identical(db.deal(id), some(deal))
+  claim is_plan(result, db, user, now, id, terms)
 
-  deal = access.deal_as_seller(db, user, id)
   on_offer = db.deals.all_with_key(it => it.on_offer, deal.listing_id).keys()
   prove every other: Text {
     if is_other_offer(db, id, other) { on_offer.has(other) }
