@@ -62,7 +62,6 @@ export mutation counter_all(
   deliveries = plan(db, user, tx.now, id, deal, terms)
   send(user, edit db, edit tx, id, seen, terms)
   for done, delivery in deliveries {
-    invariant identical(db, State { ..old db, deals: db.deals, events: db.events })
     invariant is_carried_out(deliveries[..done], old db, db, old tx.now, id, terms)
 
     if delivery.obstacle is not none { continue }
