@@ -2,6 +2,7 @@
 
 ## Open questions
 - Should a counter to every buyer reach a deal that began before the seller edited the listing's claims, or after? Deductions go by position, so they'd land on other claims there. For now, a deal is left out, and the seller is told why, unless its listed claims are word for word those of the deal in which the counter was typed, in the same order.
+- Should a counter to every buyer carry the added claims in its form, even one that this deal's buyer wrote? For now it does, since it's "the same counter". They reach the others as the seller's own terms, in place of any that those buyers had added, and a line under the box says so.
 
 ## Rules that must always hold
 ### Who may see and do what
@@ -17,7 +18,7 @@
 - Nobody makes an offer, ticks or ends a deal in someone else's name.
 - Nobody accepts their own offer, or an offer other than the one that they saw.
 - Terms can't change after acceptance. Added claims are part of them, so none is added, removed or changed after that.
-- A deal's listed claims are those that the buyer saw when they first offered, whatever happens to the listing later. Added claims belong to their deal alone, and never change the listing.
+- A deal's listed claims are those that the buyer saw when they first offered, whatever happens to the listing later. Added claims belong to their deal alone, and never change the listing. One reaches another deal only in a counter that the seller sends there.
 - The claims that are ticked and priced are exactly the deal's listed ones and the added ones that the accepter saw, word for word, each with its own deduction.
 - No added claim repeats another claim of the same offer, listed or added.
 - An added claim that fails never counts against its seller's record of meetings.

@@ -1,6 +1,6 @@
 # Price It As Described
 
-A used goods board where nobody haggles on the doorstep. A seller lists something with plain claims. A buyer offers a price, a deduction for each claim, and a walk-away point, and the two counter until one accepts. Either may add up to 6 claims of their own to an offer, which belong to that deal alone. When they meet, one ticks which claims held and the other confirms. Both then see the same receipt: the final price, or no sale.
+A used goods board where nobody haggles on the doorstep. A seller lists something with plain claims. A buyer offers a price, a deduction for each claim, and a walk-away point, and the two counter until one accepts. Either may add up to 6 claims of their own to an offer, which belong to that deal alone. A seller with several offers can send one counter to every buyer. When they meet, one ticks which claims held and the other confirms. Both then see the same receipt: the final price, or no sale.
 
 Listings have photos and search, and each deal has messages, a plan to meet and mail. The app takes no payments. NOTES.md has its rules.
 
@@ -21,6 +21,9 @@ These hold on the server for every input. Those in `State.rules` cover every mut
 | No offer is saved with an added claim that repeats another, or one that the deal began with, and none is refused as a repeat otherwise. Which wordings count as the same is only tested. | src/repeats.stet, src/deals.stet, `State.rules` |
 | An offer or a counter saves the terms that were sent, added claims included, and ticking saves the ticks that were. An acceptance is of just the terms that were sent with it, and a confirmation of just the ticks that were. | src/deals.stet |
 | An offer, a counter, an acceptance, ticks, a confirmation and an ending each go through exactly when they're allowed, so a counter that only reorders the added claims doesn't. None does if the deal, or for a first offer the item, differs from the one that was sent as seen. No limit stops an acceptance, a confirmation or an ending. | src/deals.stet |
+| An ordinary counter changes no other deal. A counter to all goes through only for the seller, and only if this deal's own counter may. It gives this deal, and each that it reports as sent, one counter from the seller with those terms and one line, and touches no other deal. | src/deals.stet, src/other_buyers.stet |
+| Its report has each of that listing's other deals on offer once, and no others. A deal is sent it exactly when it has the same listed claims, word for word and in order, has other terms and is under its limit, and otherwise the reason that's given is true. | src/other_buyers.stet |
+| A buyer is sent 0 as the count of other buyers. The seller's count is only tested. | src/deal_pages.stet |
 | Either side can always open a deal, and is sent its own claims, terms and ticks, whatever the listing now says. | src/deal_pages.stet |
 | A new deal notes which photos its listing has, and that never changes. Each side is sent the notice exactly when the deal is unfinished and the listing's photos differ from those. | `State.rules`, src/deal_pages.stet |
 | A buyer can't start a deal on a listing if they have an unfinished one there, or have had 20. | src/deals.stet, src/access.stet, and `State.rules` for the 20 |
@@ -47,17 +50,18 @@ These hold on the server for every input. Those in `State.rules` cover every mut
 - `State.rules` is about this build's changes, and not about rows that an earlier one saved. A listing that already has two claims with the same id keeps them until it's edited.
 - The limit of 20 deals goes by an index, and the rule about photos by whether a listing is called reserved or sold. That the index counts the right deals, and which of those two it's called, are only tested.
 - For the daily limits, it's only tested that nothing is counted twice, which kind a line is, and that a deal's count has all of the last 24 hours and nothing older.
+- That a counter to all does go through when this deal's may, whatever the other deals are like, is only tested, on generated mixes in src/mixed_buyers.tests. So are its mails, and that a repeat of the call sends nothing and gets the same report. If every reply is lost until the page gives up, the seller is told to check, and gets no report.
 - That a seller's count leaves out no deal that they called off after ticks is only tested. So are a mail's subject, and its being sent once it's queued.
 - src/privacy.stet covers the calls that it lists, so add each new one that takes a deal's id. It's only tested that the other queries ask as the real caller, and that they leave out hidden listings.
-- Nothing is proved of the page, apart from what it calls in share/. That it sends the terms and ticks that it showed, and warns when they've been replaced, is only tested.
+- Nothing is proved of the page, apart from what it calls in share/. That it sends the terms and ticks that it showed, warns when they've been replaced, and counters to all only when the box is ticked, is only tested.
 
 ## What's checked at run time
-That a name, or a title in a mail, has no line break or change of direction left in it is checked each time that one is shown (share/inline_text.stet). That a new deal's id has no history yet is checked at each first offer.
+That a name, or a title in a mail, has no line break or change of direction left in it is checked each time that one is shown (share/inline_text.stet). That a new deal's id has no history yet is checked at each first offer, and that a listing's deals have one seller at each counter to all.
 
 ## What's only tested
 Everything else. That includes every screen and its figures, which earlier offer a counter's marks compare with, the warning before calling off, that a history shows its latest lines in order, when an edit to a listing goes through, search, and the rest of a seller's record, photos and mail. The scenes cover screens and questions that are out of date, two people acting at once, lost replies, strangers and crashes. Each rule in `State.rules` is also broken on purpose, to see that it objects. src/limits.tests compares the daily limits with a plain list, to the millisecond. src/old_data.tests starts this build on a journal that was saved before there were added claims.
 
-src/access.tests plays scenes that differ only in a secret, and finds no difference in what an outsider is sent. The secrets are an offer's amounts, an added claim's wording and deduction, a message, ticks (even in a deal that's called off), a final price, a meeting's place, a withdrawn listing and an email address.
+src/access.tests plays scenes that differ only in a secret, and finds no difference in what an outsider is sent. The secrets are an offer's amounts, an added claim's wording and deduction, a message, ticks (even in a deal that's called off), a final price, a meeting's place, whether a counter went to other buyers too, a withdrawn listing and an email address.
 
 It's the page that removes a photo's location and shrinks it, so one that's sent straight to the server keeps its location, and may have any number of pixels. The daily limits are for each account or deal, so they don't stop someone who has many.
 
@@ -67,6 +71,7 @@ Start with share/terms.stet, which works out the price, and src/moves.stet, whic
 The page uses Stet's look, data_table, zoomable, uploads, icons, dialog, toasts, tabs and tooltips. These parts were left:
 - data_table for the terms and the receipt, which are a form and a sum in a fixed order, and not rows to sort.
 - diff_view for counters, since it marks changed words, and a counter's marks are for amounts and whole claims.
+- toasts for the report of a counter to all, since that's two lists, and has to go when the seller leaves the page.
 - sortable, since the order of claims means nothing to the price, and photos stay in the order that they were added.
 - combobox, menus and shortcuts, since every choice is short enough to show at once.
 
