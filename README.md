@@ -11,55 +11,66 @@ Listings have photos and search, and each deal has messages, a plan to meet and 
 Anyone can browse and join. Staff take listings down and disable members, and admins also give roles, and can demote or disable each other. ADMIN_EMAIL, below, adds the first admin.
 
 ## What's proved
-These hold on the server for every input. Those in `State.rules` cover every mutation and job, even one that's added later, and are also checked on each change.
+These hold for every input. They're about the server, and the code in share/ that the page also runs. Those in `State.rules` (src/state.stet) cover every change to the saved data, even by code that's added later, and are also checked on each change.
 
-| Rule | Where |
+| The price and the terms | Where |
 |-|-|
-| The final price is the agreed price less the deductions for the failed claims, listed or added, and is never below zero or above the agreed price. There's no sale exactly when the walk-away point is reached. If every claim held, it sells at the full price. | share/terms.stet, and `State.rules` for what's saved |
-| The list from which the checklist and the receipt are drawn has the deal's listed claims and then its added ones, word for word, each with the deduction that its tick takes off. | share/terms.stet |
-| An added claim is marked new exactly when the earlier offer lacks its wording, and removed exactly when the later one does. One with no mark was there at the same deduction, and "was" gives the one that it had. | share/marks.stet |
-| No offer is saved with an added claim that repeats another, or one that the deal began with, and none is refused as a repeat otherwise. Which wordings count as the same is only tested. | src/repeats.stet, src/deals.stet, `State.rules` |
-| An offer or a counter saves the terms that were sent, added claims included, and ticking saves the ticks that were. An acceptance is of just the terms that were sent with it, and a confirmation of just the ticks that were. | src/deals.stet |
-| An offer, a counter, an acceptance, ticks, a confirmation and an ending each go through exactly when they're allowed, so a counter that only reorders the added claims doesn't. None does if the deal, or for a first offer the item, differs from the one that was sent as seen. No limit stops an acceptance, a confirmation or an ending. | src/deals.stet |
-| An ordinary counter changes no other deal. A counter to all goes through only for the seller, and only if this deal's own counter may. It gives this deal, and each that it reports as sent, one counter from the seller with those terms and one line, and touches no other deal. | src/deals.stet, src/other_buyers.stet |
-| Its report has each of that listing's other deals on offer once, and no others. A deal is sent it exactly when it has the same listed claims, word for word and in order, has other terms and is under its limit, and otherwise the reason that's given is true. | src/other_buyers.stet |
-| A buyer is sent 0 as the count of other buyers. The seller's count is only tested. | src/deal_pages.stet |
-| Either side can always open a deal, and is sent its own claims, terms and ticks, whatever the listing now says. | src/deal_pages.stet |
-| A new deal notes which photos its listing has, and that never changes. Each side is sent the notice exactly when the deal is unfinished and the listing's photos differ from those. | `State.rules`, src/deal_pages.stet |
-| A buyer can't start a deal on a listing if they have an unfinished one there, or have had 20. | src/deals.stet, src/access.stet, and `State.rules` for the 20 |
-| Each move raises the deal's revision, so ticks that are changed and changed back don't pass for the old ones. | `State.rules` |
-| Nothing changes terms or added claims after acceptance, changes a deal's people or listed claims, changes a finished deal or deletes a deal. There's one tick for each claim, listed or added. | `State.rules` |
-| Only its two sides can make a move in a deal. Nobody offers, ticks or ends it in the other's name, accepts their own offer or confirms their own ticks. | `State.rules` |
-| Each change to a deal adds a line to the end of its history, with what happened and when. Only its two sides add lines, each in their own name, and no line is ever rewritten. | `State.rules` |
-| Either side can send a message whenever they're under the daily limit, and it's saved as it was sent. A plan to meet goes through exactly when it's allowed. | src/history.stet |
-| A plan that sets or changes the meeting queues a mail to the other side, unless they've turned mail off. | src/history.stet |
-| Whether every listed claim held at a meeting goes by the listed claims' ticks alone. Counting those meetings for a seller's record is only tested. | src/state.stet |
-| A deal that's called off says whether it had ticks. A seller's count of those can't go down, given that finished deals never change. | `State.rules`, src/board.stet |
-| No listing, plan, message, counter or set of ticks is saved once its count has reached the daily limit, and the limit refuses none before that. | `State.rules`, src/listings.stet, src/history.stet, src/deals.stet |
-| The listings that are counted are just that member's from the last 24 hours, whatever has become of them. In a deal, nothing is counted that's the other side's or another deal's. | src/limits.stet |
-| Of the deals on one listing, at most one is accepted, ticked or sold. | src/promises.stet, `State.rules` |
+| The final price is the agreed price less the deductions for the failed claims, listed or added. It's never below zero or above the agreed price. | share/terms.stet, `State.rules` |
+| There's no sale exactly when the walk-away point is reached. If every claim held, it sells at the full price. | share/terms.stet, `State.rules` |
+| Each claim, listed or added, gets one tick. The list behind the checklist and the receipt has each claim's own wording and deduction. | share/terms.stet, `State.rules` |
+| Terms can't change after acceptance, added claims included. A deal's people and listed claims never change. A finished deal never changes, and no deal is deleted. | `State.rules` |
+| An offer is refused as a repeat only if an added claim repeats a listed one or another added one, and no such offer is saved. Which wordings count as the same is only tested. | src/repeats.stet, src/deals.stet, `State.rules` |
+| Given two offers, the added claims that are new, removed or repriced are marked so, and no others are. Choosing the earlier offer, and the marks on the other amounts, are only tested. | share/marks.stet |
+
+| Moves: offering, countering, accepting, ticking, confirming and ending | Where |
+|-|-|
+| Only a deal's two sides can move in it, each in their own name. Nobody accepts their own offer or confirms their own ticks. | `State.rules` |
+| Offers and ticks are saved as they were sent. An acceptance or a confirmation counts only for the terms or ticks that the page sent with it. | src/deals.stet |
+| A move is refused if the deal has had another since the version that the page sent, even one that was then undone. A first offer is refused if the listing's text or price has changed. | src/deals.stet, `State.rules` |
+| A counter has to change something, and reordering the added claims doesn't count. | src/deals.stet |
 | No offer is made, countered or accepted while its listing is reserved, sold, withdrawn or taken down. | `State.rules` |
+| An item is never promised or sold to two buyers at once. | src/promises.stet, `State.rules` |
+| A buyer can't start a deal on a listing if they have an unfinished one there, or have had 20. | src/deals.stet, src/access.stet, `State.rules` |
+| A move that's in turn and breaks no rule goes through, as does such a message or plan to meet. No daily limit stops accepting, confirming or ending. | src/deals.stet, src/history.stet |
+
+| A counter to every buyer | Where |
+|-|-|
+| An ordinary counter changes no other deal. Only the seller can send one to every buyer, and nobody gets it if it's refused in the deal where it was typed. | src/deals.stet, src/other_buyers.stet |
+| That deal, and each that's reported as sent it, gets one counter with those terms and one line of history. No other deal changes. | src/other_buyers.stet |
+| The report lists each of the listing's other deals on offer once, and no others. Looking up their buyers' names is only tested. | src/other_buyers.stet |
+| A deal is left out exactly when its listed claims differ, it already has those terms or the seller is at its daily limit. The reason that's given is true. | src/other_buyers.stet |
+
+| History, listings and limits | Where |
+|-|-|
+| Each change to a deal adds a true line to the end of its history, with its time. Only its two sides add lines, each in their own name. A message is saved as it was sent, and no line is rewritten. | `State.rules`, src/history.stet |
+| Setting or changing the meeting queues a mail to the other side, unless they've turned mail off. Its subject and its delivery are only tested. | src/history.stet |
 | Only its seller edits a listing, and only staff take one down or restore it. One that's reserved or sold isn't edited or withdrawn, apart from a sold one's photos. No listing is given two claims with the same id. | `State.rules` |
+| Both sides are told that the photos have changed exactly when their deal is unfinished and the listing's photos aren't those that it began with. Deals from before the app noted photos get no notice. | `State.rules`, src/deal_pages.stet |
+| A failed added claim doesn't stop a meeting from being one where every listed claim held. A seller's count of deals called off after ticks never goes down. | src/state.stet, src/board.stet, `State.rules` |
+| A listing is refused for the daily limit exactly when its seller has 50 from the last 24 hours, whatever has become of them. | `State.rules`, src/listings.stet, src/limits.stet |
+| A plan, message, counter or set of ticks is refused for its daily limit exactly when the sender's count has reached it. Nothing from the other side or another deal is in that count. | `State.rules`, src/history.stet, src/deals.stet, src/limits.stet |
+
+| Who sees and sets what | Where |
+|-|-|
+| Either side can always open a deal, and is sent its own claims, terms and ticks, whatever the listing now says. | src/deal_pages.stet |
+| Anyone else who tries to open it, move in it, write in it or plan its meeting gets the same refusal, whether or not it exists. | src/privacy.stet |
+| Apart from the store's rules and indexes, only three functions can read a deal or its history. They give an outsider nothing, and never give another deal's lines or terms. | src/main.stet, src/access.stet |
+| A buyer's deal doesn't come with the number of other buyers. | src/deal_pages.stet |
+| Anyone can look up a listing unless it's withdrawn or taken down. Then only its seller can, and staff if it's taken down. | src/access.stet |
 | Only staff set someone else's name, and nobody turns someone else's mail on or off. | `State.rules` |
-| Anyone but a deal's two sides who tries to open it, move in it, write in it or plan its meeting gets the same refusal, whatever is in it and whether or not it exists. | src/privacy.stet |
-| Outside the rules and the indexes, three functions can look inside a deal or its history. They give an outsider nothing, and the lines and the earlier terms that they give are that deal's own. | src/main.stet, src/access.stet |
-| Looking up a listing finds it for anyone if it isn't withdrawn or taken down. Otherwise only its seller finds it, and staff if it's taken down. | src/access.stet |
 
 ### Where the proofs stop
-- They trust Stet's own store and sign-in, and say nothing of a call that panics or a disk that fails.
-- `State.rules` is about this build's changes, and not about rows that an earlier one saved. A listing that already has two claims with the same id keeps them until it's edited.
-- The limit of 20 deals goes by an index, and the rule about photos by whether a listing is called reserved or sold. That the index counts the right deals, and which of those two it's called, are only tested.
-- For the daily limits, it's only tested that nothing is counted twice, which kind a line is, and that a deal's count has all of the last 24 hours and nothing older.
-- That a counter to all does go through when this deal's may, whatever the other deals are like, is only tested, on generated mixes in src/mixed_buyers.tests. So are its mails, and that a repeat of the call sends nothing and gets the same report. If every reply is lost until the page gives up, the seller is told to check, and gets no report.
-- That a seller's count leaves out no deal that they called off after ticks is only tested. So are a mail's subject, and its being sent once it's queued.
-- src/privacy.stet covers the calls that it lists, so add each new one that takes a deal's id. It's only tested that the other queries ask as the real caller, and that they leave out hidden listings.
-- Nothing is proved of the page, apart from what it calls in share/. That it sends the terms and ticks that it showed, warns when they've been replaced, and counters to all only when the box is ticked, is only tested.
+- **The screens aren't proved.** It's only tested that the page sends what it showed, and counters to every buyer only when the box is ticked. The page updates by itself, so what it sends may be newer than what the person read. Its warning about that is only tested, and REVIEWS.md has two cases where it's missing.
+- **Most counting is only tested.** That covers a seller's record, their number of other buyers, a buyer's 20 deals, and that no listing is counted twice. It also covers whether a daily count in a deal has all that the sender sent of that kind in the last 24 hours, and nothing more. Telling a reserved listing from a sold one, which decides whether its photos may change, is only tested too.
+- **A counter to every buyer is proved right when it goes through.** It's only tested that no other deal can stop it, that it's mailed, and that sending it again after a lost reply adds nothing and gets the same report. If every reply is lost, or the seller leaves the page first, they get no report.
+- **Privacy is proved for reading a deal, and not for what's copied out of one,** as into a mail or a count. A counter to every buyer does copy added claims to the other buyers, even those that one buyer wrote. It's only tested that the board and the lists go by the real caller, and leave out hidden listings. src/privacy.stet covers the calls that it lists, so add each new one that takes a deal's id.
+- **The proofs trust Stet's own store and sign-in,** and say nothing of a call that panics or a disk that fails. Nor do they cover rows that an earlier build saved, so an old listing may have two claims with the same id until it's edited.
 
 ## What's checked at run time
 That a name, or a title in a mail, has no line break or change of direction left in it is checked each time that one is shown (share/inline_text.stet). That a new deal's id has no history yet is checked at each first offer, and that a listing's deals have one seller at each counter to all.
 
 ## What's only tested
-Everything else. That includes every screen and its figures, which earlier offer a counter's marks compare with, the warning before calling off, that a history shows its latest lines in order, when an edit to a listing goes through, search, and the rest of a seller's record, photos and mail. The scenes cover screens and questions that are out of date, two people acting at once, lost replies, strangers and crashes. Each rule in `State.rules` is also broken on purpose, to see that it objects. src/limits.tests compares the daily limits with a plain list, to the millisecond. src/old_data.tests starts this build on a journal that was saved before there were added claims.
+Everything else. That includes every screen and its figures, the warning before calling off, that a history shows its latest lines in order, when an edit to a listing goes through, search, and the rest of photos and mail. The scenes cover screens and questions that are out of date, two people acting at once, lost replies, strangers and crashes. Each rule in `State.rules` is also broken on purpose, to see that it objects. src/limits.tests compares the daily limits with a plain list, to the millisecond. src/mixed_buyers.tests sends a counter to generated mixes of other buyers. src/old_data.tests starts this build on a journal that was saved before there were added claims.
 
 src/access.tests plays scenes that differ only in a secret, and finds no difference in what an outsider is sent. The secrets are an offer's amounts, an added claim's wording and deduction, a message, ticks (even in a deal that's called off), a final price, a meeting's place, whether a counter went to other buyers too, a withdrawn listing and an email address.
 
