@@ -23,12 +23,16 @@ const sent_to_both: List<Text> = ["Your counter of $190", "Also sent to", "cy", 
 fn typed_counter(sale: Sale) -> BrowserTab {
   tab = sale.ann.open_tab("/deals/{sale.id}")
   tab.click("Counter")
+  type_usual_counter(tab)
+  tab
+}
+
+pub fn type_usual_counter(tab: BrowserTab) {
   tab.type("Price", "190")
   tab.type("Deduction: The brakes work", "40")
   tab.type("Deduction: The tires are new", "20")
   tab.type("Deduction: The bell rings", "0")
   tab.type("Walk-away point", "60")
-  tab
 }
 
 fn send_ticked(tab: BrowserTab, label: Str = box) {

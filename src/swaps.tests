@@ -1,0 +1,176 @@
+// Ann sends ticks or an offer, Bo reads that, and she swaps it for one that suits her better. These
+// scenes compare what he's told, and what's saved, with figures that were worked out by hand.
+import test_tabs { BrowserTab, css }
+import server/scenarios { checkpoint, wait }
+import ../share/terms { bike_terms, Terms }
+import ./account { sign_in_by_form, signed_in }
+import ./deal_pages { confirm, shows }
+import ./deals { agreed_sale, offered_sale, Sale }
+import ./main { play }
+import ./other_buyers { mail_counts, standings, three_offers, usual_counter }
+import ./other_buyers_page { type_usual_counter }
+
+with scenarios, test_tabs
+
+// What Bo does between reading and answering.
+pub type Errand =
+  | slow_message
+  | offline_message
+  | reload
+  | listing_afterward
+  | listing_meanwhile
+  | sign_in
+  | late_plan
+
+// Ann has her chance to swap during the errand, or just before it.
+pub fn run_errand(tab: BrowserTab, errand: Errand, chance: fn()) {
+  match errand {
+    :slow_message | :offline_message => {
+      tab.type("Message", "That looks fair")
+      tab.set_network(if errand is :slow_message { :late_request(1500ms) } else { :offline })
+      tab.click("Send")
+      chance()
+      if errand is :offline_message { wait(15s) }
+      tab.set_network(:ok)
+      wait(15s)
+    }
+    :reload => {
+      chance()
+      wait(2s)
+      tab.reload()
+    }
+    :listing_afterward => {
+      chance()
+      wait(2s)
+      tab.click("See the listing")
+      tab.back()
+    }
+    :listing_meanwhile => {
+      tab.click("See the listing")
+      chance()
+      wait(2s)
+      tab.back()
+    }
+    :sign_in => {
+      elsewhere = signed_in("bo")
+      elsewhere.send(Server.account.change_password("a-password", "a-password"))
+      wait(5s)
+      expect shows(tab, "Your session has ended.")
+      chance()
+      sign_in_by_form(tab, "bo", "a-password")
+    }
+    :late_plan => {
+      chance()
+      wait(11m)
+      tab.type("Where", "The park")
+      tab.type("When", "2027-04-01T12:00")
+      tab.click("Set the meeting")
+    }
+  }
+
+  wait(2s)
+}
+
+fn tick_brakes(sale: Sale, did_hold: Bool) {
+  sale.ann.send(Server.deals.tick(sale.id, sale.seen(), [did_hold, true, true]))
+}
+
+const fair = Terms { price: 190, deductions: [40, 30, 4.50], walk_away_at: 80 }
+const sly = Terms { ..fair, deductions: [4, 30, 4.50] }
+
+fn accept(tab: BrowserTab) {
+  tab.click("Accept")
+  tab.click("Accept the terms")
+  wait(1s)
+}
+
+test "swapped ticks stop a confirmation once, whatever came between" {
+  set_time_limit(5m)
+  play(() => {
+    (sale, is_swapped) = (agreed_sale(), each(true, false))
+    tick_brakes(sale, false)
+    bo = sale.bo.open_tab("/deals/{sale.id}")
+    run_errand(bo, each(Errand.all), () => {
+      if is_swapped { tick_brakes(sale, true) }
+    })
+
+    before = sale.seen().value
+    confirm(bo)
+    if is_swapped {
+      expect sale.seen().value == before and shows(bo, "changed")
+      confirm(bo)
+    }
+
+    expect bo.is_visible(if is_swapped { "You pay ann $180" } else { "You pay ann $130" })
+  })
+}
+
+test "a swapped offer stops an acceptance once, whatever came between" {
+  set_time_limit(5m)
+  play(() => {
+    sale = offered_sale()
+    sale.counter(:seller, fair)
+    bo = sale.bo.open_tab("/deals/{sale.id}")
+    run_errand(bo, each(Errand.all.filter(it => it is not :late_plan)), () => {
+      sale.counter(:seller, sly)
+    })
+
+    accept(bo)
+    expect sale.seen().value.stage is :offered and shows(bo, "changed")
+    accept(bo)
+    expect sale.seen().value.stage is :agreed and sale.seen().value.offer.terms == sly
+  })
+}
+
+test "a counter that's begun after the swap is stopped once, and kept" {
+  play(() => {
+    sale = offered_sale()
+    sale.counter(:seller, fair)
+    bo = sale.bo.open_tab("/deals/{sale.id}")
+    sale.counter(:seller, sly)
+    wait(2s)
+    bo.click("Counter")
+    bo.type("Price", "185")
+    bo.click("Send these terms")
+    expect sale.seen().value.offer.terms == sly and shows(bo, "changed")
+    expect bo.value("Price") == "185"
+    bo.click("Send these terms")
+    expect sale.seen().value.offer.terms == Terms { ..sly, price: 185 }
+  })
+}
+
+test "ticks that are begun after the swap are stopped once, and kept" {
+  play(() => {
+    sale = agreed_sale()
+    tick_brakes(sale, false)
+    bo = sale.bo.open_tab("/deals/{sale.id}")
+    tick_brakes(sale, true)
+    wait(2s)
+    bo.click("Tick differently")
+    bo.click("Failed: The bell rings")
+    before = sale.seen().value
+    bo.click("Send ticks to confirm")
+    expect sale.seen().value == before and shows(bo, "changed")
+    wait(1s)
+    bo.click("Send ticks to confirm")
+    expect sale.seen().value.stage is :ticked(sent) and sent.held == [true, true, false]
+  })
+}
+
+test "a counter to every buyer that's begun after the swap reaches nobody until the second try" {
+  play(() => {
+    (a, b, c) = three_offers()
+    ann = a.ann.open_tab("/deals/{a.id}")
+    a.counter(:buyer, Terms { ..bike_terms(), walk_away_at: none })
+    wait(1m)
+    since = checkpoint()
+    ann.click("Counter")
+    type_usual_counter(ann)
+    ann.click("Send this to my 2 other buyers too")
+    ann.click("Send these terms")
+    expect standings([a, b, c]) == ["180.00 in 2", "150.00 in 1", "170.00 in 1"]
+    expect shows(ann, "changed") and mail_counts(since) == [0, 0, 0]
+    ann.click("Send these terms")
+    for sale in [a, b, c] { expect sale.seen().value.offer.terms == usual_counter() }
+  })
+}
