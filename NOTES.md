@@ -17,6 +17,7 @@
 - There's no sale if the walk-away point was reached, and no walk-away if it wasn't.
 - Nobody makes an offer, ticks or ends a deal in someone else's name.
 - Nobody accepts their own offer, or an offer other than the one that they saw.
+- Once a tab has shown the other side's offer or ticks and they replace them, its next answer in that deal is stopped once, whatever came between. That covers accepting, confirming, countering, ticking and ending.
 - Terms can't change after acceptance. Added claims are part of them, so none is added, removed or changed after that.
 - A deal's listed claims are those that the buyer saw when they first offered, whatever happens to the listing later. Added claims belong to their deal alone, and never change the listing. One reaches another deal only in a counter that the seller sends there.
 - The claims that are ticked and priced are exactly the deal's listed ones and the added ones that the accepter saw, word for word, each with its own deduction.
@@ -54,7 +55,7 @@
 - An offer marks each amount that differs from the other side's last offer, however long ago that was. If they've made none, it's compared with the deal's first.
 - Added claims are compared with that same offer, by their exact wording, wherever they stand. One that it lacked is marked "New", and one whose deduction differs "was $15". One that's gone is struck through and marked "Removed", after the rest, and counts for nothing. That's shown under the heading even if none is left, and only while the deal is on offer.
 - The question before accepting says how many added claims the terms have, unless there are none.
-- If the other side replaces their offer or their ticks while a deal is open on someone's screen, that person's next answer is stopped once, and they're told why.
+- A stopped answer keeps what was typed, and says what has changed. An answer is also stopped once if the deal has had a move since its form or its question was opened. Otherwise taking turns stops nobody. So a tab that shows someone's own answer to a replacement, which they sent from elsewhere, no longer warns of it.
 - Answers that haven't been sent are kept if the other side's ticks arrive first, and "Tick differently" brings them back. Cancel or a reload drops them.
 - Accepting an offer reserves the item and takes it off the board. Other offers on it can't be accepted or countered until that deal is called off or walked away from, which puts the item back.
 - Either side can set or change the meeting's place and time, from acceptance until the deal is over. The time can't be in the past. Ticks needn't wait for it.

@@ -31,6 +31,15 @@ pub data Bargain {
   is_called_off_after_ticks: Bool = false,
 }
 
+// The side that can accept the offer, or confirm the ticks.
+pub fn Bargain.awaits(self) -> Side? {
+  match @stage {
+    :offered => @offer.by.other()
+    :ticked(inspection) => inspection.by.other()
+    else => none
+  }
+}
+
 pub fn Stage.is_finished(self) -> Bool { self is :settled(_, _) | :dropped(_) | :called_off(_) }
 
 pub fn Stage.is_meeting(self) -> Bool { self is :agreed | :ticked(_) }

@@ -11,25 +11,25 @@ import ./deals { agreed_sale, offered_sale, Sale }
 import ./main { play }
 import ./swaps { Errand, run_errand }
 
-// What's sent meanwhile. Bo sends his from another device.
+// What's sent during an errand. The tab may or may not show the first of two.
 table Traffic | senders: List<Side> {
   quiet       | []
   ann         | [:seller]
-  ann_twice   | [:seller, :seller]
   turns       | [:buyer, :seller]
-  swap_first  | [:seller, :buyer, :seller]
 }
 
-type Step = watch(Traffic) | hide(Traffic) | run(Errand, Traffic) | send_own
+type Senders = List<Side> where it.size <= 3
+type Step = watch(Side) | hide(Senders) | run(Errand, Traffic) | send_own
 type Steps = List<Step> where it.size <= 5
 type Ending = agree | send_own | end
 
 // Bo's tab shows the latest version before and after each step.
 data Model { latest_by: Side = :seller, is_owed: Bool = false }
 
-fn Model.pass(edit self, traffic: Traffic) {
-  if @latest_by is :seller and traffic.senders.first() is some(:seller) { @is_owed = true }
-  @latest_by = traffic.senders.last() else @latest_by
+fn Model.pass(edit self, senders: [Side]) {
+  if @latest_by is :seller and senders.first() is some(:seller) { @is_owed = true }
+  @latest_by = senders.last() else @latest_by
+  if @latest_by is :buyer { @is_owed = false }
 }
 
 test "a tab's next answer is stopped once, just if what it showed was replaced" (
@@ -40,25 +40,26 @@ test "a tab's next answer is stopped once, just if what it showed was replaced" 
   set_time_limit(5m)
   play(() => {
     sale = if is_agreed { agreed_sale() } else { offered_sale() }
-    send_traffic(sale, :ann)
+    send_from(sale, [:seller])
     tab = sale.bo.open_tab("/deals/{sale.id}")
     var model = Model {}
     for step in steps {
       match step {
-        :watch(traffic) => {
-          send_traffic(sale, traffic)
-          model.pass(traffic)
+        :watch(side) => {
+          send_from(sale, [side])
+          model.pass([side])
         }
-        :hide(traffic) => {
+        :hide(senders) => {
           tab.hide()
-          send_traffic(sale, traffic)
+          send_from(sale, senders)
           tab.show()
-          model.pass(traffic)
+          model.pass(senders)
         }
         :run(errand, traffic) => {
           if errand is :late_plan and not tab.is_visible("Set the meeting") { continue }
-          run_errand(tab, errand, () => send_traffic(sale, traffic))
-          model.pass(traffic)
+          if traffic is :turns and model.is_owed { continue }
+          run_errand(tab, errand, () => send_from(sale, traffic.senders))
+          model.pass(traffic.senders)
         }
         :send_own => {
           answer(sale, tab, :send_own, model.is_owed)
@@ -69,15 +70,15 @@ test "a tab's next answer is stopped once, just if what it showed was replaced" 
       wait(2s)
     }
 
-    if model.latest_by is :buyer { send_traffic(sale, :ann) }
+    if model.latest_by is :buyer { send_from(sale, [:seller]) }
     wait(2s)
     answer(sale, tab, ending, model.is_owed)
   })
 }
 
-// Each offer has a price of its own, so that none is refused as unchanged.
-fn send_traffic(sale: Sale, traffic: Traffic) {
-  for side in traffic.senders {
+// Bo sends from another device. Each offer has its own price, so none is refused as unchanged.
+fn send_from(sale: Sale, senders: [Side]) {
+  for side in senders {
     seen = sale.seen()
     sender = if side is :buyer { signed_in("bo") } else { sale.ann }
     price = Money.units(seen.value.revision * 100)

@@ -6,6 +6,7 @@ import ../share/terms { bike_terms, Terms }
 import ./account { sign_in_by_form, signed_in }
 import ./deal_pages { confirm, shows }
 import ./deals { agreed_sale, offered_sale, Sale }
+import ./history
 import ./main { play }
 import ./other_buyers { mail_counts, standings, three_offers, usual_counter }
 import ./other_buyers_page { type_usual_counter }
@@ -119,6 +120,103 @@ test "a swapped offer stops an acceptance once, whatever came between" {
     expect sale.seen().value.stage is :offered and shows(bo, "changed")
     accept(bo)
     expect sale.seen().value.stage is :agreed and sale.seen().value.offer.terms == sly
+  })
+}
+
+test "a swap that only the server has heard of stops the answer once too" {
+  play(() => {
+    sale = agreed_sale()
+    tick_brakes(sale, false)
+    bo = sale.bo.open_tab("/deals/{sale.id}")
+    bo.set_network(:late_request(1500ms))
+    confirm(bo)
+    tick_brakes(sale, true)
+    wait(5s)
+    expect sale.seen().value.stage is :ticked(_) and shows(bo, "nothing was saved")
+    if each(true, false) { bo.reload() }
+    confirm(bo)
+    expect bo.is_visible("You pay ann $180")
+  })
+}
+
+type Hazard = signed_out | storage_full | flood
+
+test "neither signing out, full storage nor a flood of messages hides a swap" {
+  set_time_limit(2m)
+  play(() => {
+    (sale, hazard) = (agreed_sale(), each(Hazard.all))
+    tick_brakes(sale, false)
+    bo = sale.bo.open_tab("/")
+    bo.set_storage_full(hazard is :storage_full)
+    bo.visit("/deals/{sale.id}")
+    bo.click(if hazard is :signed_out { "Sign out" } else { "See the listing" })
+    bo.hide()
+    tick_brakes(sale, true)
+    for _ in 0..if hazard is :flood { 5 } else { 0 } {
+      for _ in 0..100 { sale.ann.send(Server.history.say(sale.id, "Hello?")) }
+      wait(24h)
+    }
+
+    bo.show()
+    if hazard is :signed_out {
+      bo.visit("/deals/{sale.id}")
+      sign_in_by_form(bo, "bo", "a-password")
+    } else {
+      bo.back()
+    }
+
+    confirm(bo)
+    expect sale.seen().value.stage is :ticked(_) and shows(bo, "changed")
+    confirm(bo)
+    expect bo.is_visible("You pay ann $180")
+  })
+}
+
+test "each tab that showed the earlier ticks is stopped, and no other" {
+  play(() => {
+    sale = agreed_sale()
+    tick_brakes(sale, false)
+    (first, second) = (sale.bo.open_tab("/deals/{sale.id}"), sale.bo.open_tab("/deals/{sale.id}"))
+    tick_brakes(sale, true)
+    wait(2s)
+    for tab in [first, second] {
+      confirm(tab)
+      expect shows(tab, "That wasn't saved, because ann's list of ticks has changed")
+    }
+
+    confirm(sale.bo.open_tab("/deals/{sale.id}"))
+    expect sale.seen().value.stage is :settled(_, _)
+  })
+}
+
+test "a counter that arrives behind one's own form stops that once" {
+  play(() => {
+    sale = offered_sale()
+    bo = sale.bo.open_tab("/deals/{sale.id}")
+    bo.click("Change it")
+    bo.type("Price", "195")
+    run_errand(bo, :slow_message, () => sale.counter(:seller, fair))
+    bo.click("Send these terms")
+    expect sale.seen().value.offer.terms == fair and shows(bo, "changed")
+    bo.click("Send these terms")
+    expect sale.seen().value.offer.terms.price == 195
+  })
+}
+
+test "a double click doesn't get past the stop" {
+  play(() => {
+    is_agreed = each(false, true)
+    sale = if is_agreed { agreed_sale() } else { offered_sale() }
+    if is_agreed { tick_brakes(sale, false) } else { sale.counter(:seller, fair) }
+    bo = sale.bo.open_tab("/deals/{sale.id}")
+    if is_agreed { tick_brakes(sale, true) } else { sale.counter(:seller, sly) }
+    wait(2s)
+    bo.click(if is_agreed { "Tick differently" } else { "Counter" })
+    if not is_agreed { bo.type("Price", "185") }
+    before = sale.seen().value
+    bo.double_click(if is_agreed { "Send ticks to confirm" } else { "Send these terms" })
+    wait(2s)
+    expect sale.seen().value == before and shows(bo, "changed")
   })
 }
 

@@ -3,7 +3,10 @@
 import calls { CallError }
 import site
 import ./layout { Layout }
+import ../../src/deals
+import ../../src/other_buyers
 import ./account_screen
+import ./answers
 import ./board_screen
 import ./deal_screen
 import ./deals_screen
@@ -15,6 +18,14 @@ import ./sell_screens
 import ./selling_screen
 import ./sign_in { SignInForm }
 import ./taken_down_screen
+
+// No screen can answer in a deal without the check for a replaced offer or replaced ticks.
+claim before Server.deals.counter(_, seen, _) { answers.check returned seen }
+claim before Server.other_buyers.counter_all(_, seen, _) { answers.check returned seen }
+claim before Server.deals.accept(_, seen) { answers.check returned seen }
+claim before Server.deals.tick(_, seen, _) { answers.check returned seen }
+claim before Server.deals.confirm(_, seen) { answers.check returned seen }
+claim before Server.deals.end(_, seen) { answers.check returned seen }
 
 const config = site.Config {}
 

@@ -1,11 +1,10 @@
 // A deal at the meeting: one side ticks which claims held, and the other confirms.
-import calls
 import icons { Icon }
 import widgets/dialog
 import ../../share/bargain { Inspection }
 import ../../share/terms { Outcome, Ticks }
 import ../../src/deal_pages { MyDeal }
-import ../../src/deals
+import ./answers { answering, SendButton }
 import ./end_button { EndButton }
 import ./format { dollars }
 import ./sheets { AddedHeading, AgreedPrice, DealBreaker, Receipt, Totals, WalkAwayLine }
@@ -35,7 +34,7 @@ pub view Checking(deal: MyDeal) {
 
 view Checklist(deal: MyDeal, edit answers: List<Bool?>, on.close) {
   live terms = deal.bargain.offer.terms
-  live decision = calls.deciding_on(deal.bargain)
+  live reply = answering(deal, is_form: true)
   live held: Ticks? = if @answers.has(none) {
     none
   } else {
@@ -68,23 +67,21 @@ view Checklist(deal: MyDeal, edit answers: List<Bool?>, on.close) {
       <WalkAwayLine terms={@terms}/>
     }
   </div>
-  <div class="row actions">
-    <button
-      class="primary"
-      disabled={@held is none}
-      on.click={
-        await Server.deals.tick(deal.id, @decision.seen, @held else return)
-        await on.close()
-      }
-    >
-      "Send ticks to confirm"
-    </button>
-    if deal.bargain.stage is :agreed {
-      <EndButton deal={deal}/>
-    } else {
-      <button on.click={on.close()}>"Cancel"</button>
+  <form
+    on.submit={
+      await @reply.send(:tick(@held else return))
+      await on.close()
     }
-  </div>
+  >
+    <div class="row actions">
+      <SendButton disabled={@held is none}>"Send ticks to confirm"</SendButton>
+      if deal.bargain.stage is :agreed {
+        <EndButton deal={deal}/>
+      } else {
+        <button type="button" on.click={on.close()}>"Cancel"</button>
+      }
+    </div>
+  </form>
 }
 
 // No claim starts out answered, so that none is passed or failed by oversight.
@@ -136,10 +133,8 @@ view SentTicks(deal: MyDeal, inspection: Inspection, on.correct) {
   </div>
 }
 
-// If the ticks are replaced, the next press is stopped and explained. A new button wouldn't know of
-// that, so while the ticks are the other side's, hide this one and don't remove it.
 view ConfirmButton(deal: MyDeal, outcome: Outcome) {
-  live decision = calls.deciding_on(deal.bargain)
+  live reply = answering(deal)
   live question: Text = match outcome {
     :sale(price) => "Settle at {dollars(price)}?"
     :walk_away => "Confirm that there's no sale?"
@@ -149,7 +144,7 @@ view ConfirmButton(deal: MyDeal, outcome: Outcome) {
     class="primary"
     on.click={
       if await dialog.confirm(@question, detail: "This can't be undone.", accept: "Confirm") {
-        await Server.deals.confirm(deal.id, @decision.seen)
+        await @reply.send(:confirm)
       }
     }
   >

@@ -5,6 +5,7 @@ import ../../share/inline_text { inlined }
 import ../../share/terms { Outcome }
 import ../../src/deal_pages { MyDeal }
 import ../../src/other_buyers { Report }
+import ./answers
 import ./checking { Checking }
 import ./conversation { Conversation, MeetingCard }
 import ./format { dollars }
@@ -42,6 +43,12 @@ view DealScreen(id: Text) at "/deals/{id}" in Layout {
 view CurrentStage(deal: MyDeal) {
   // It's kept here, so that it stays even if this deal is accepted or ended.
   var report: Report? = none
+
+  task note_shown {
+    restart on deal.bargain.revision
+
+    answers.note_shown(deal)
+  }
 
   <div class="stack">
     if @report is some(report) {

@@ -1,14 +1,14 @@
-import calls
 import widgets/dialog
 import ../../src/deal_pages { MyDeal }
-import ../../src/deals
+import ./answers { answering }
 
 // Withdraws, declines or calls off a deal, after asking.
 pub view EndButton(deal: MyDeal) {
-  live decision = calls.deciding_on(deal.bargain)
+  live reply = answering(deal)
   live ending = ending_for(deal)
 
   <button
+    type="button"
     class="ghost end"
     on.click={
       warning = if goes_on_record(deal) { " This will show on your listings." } else { "" }
@@ -19,7 +19,7 @@ pub view EndButton(deal: MyDeal) {
         accept: "End it",
         is_destructive: true,
       ) {
-        await Server.deals.end(deal.id, @decision.seen)
+        await @reply.send(:end)
       }
     }
   >

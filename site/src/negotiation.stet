@@ -1,11 +1,10 @@
 // A deal before acceptance: the offer on the table, and the answers to it.
-import calls
 import editing { Draft }
 import widgets/dialog
 import ../../share/terms { Terms }
 import ../../src/deal_pages { MyDeal }
-import ../../src/deals
 import ../../src/other_buyers { Report }
+import ./answers { answering, SendButton }
 import ./end_button { EndButton }
 import ./format { dollars }
 import ./other_buyers_parts { OtherBuyersBox }
@@ -33,8 +32,8 @@ pub view Negotiation(deal: MyDeal, on.report: Report) {
     <TermsSheet claims={deal.item.claims} terms={@offer.terms} earlier={deal.answered_terms}/>
     <WorstCase terms={@offer.terms}/>
     <div class="row actions">
-      if not @is_mine { <AcceptButton deal={deal} is_hidden={not @is_for_sale}/> }
       if @is_for_sale {
+        if not @is_mine { <AcceptButton deal={deal}/> }
         <button on.click={@is_countering = true}>
           if @is_mine { "Change it" } else { "Counter" }
         </button>
@@ -44,14 +43,11 @@ pub view Negotiation(deal: MyDeal, on.report: Report) {
   </div>
 }
 
-// If the offer is replaced, the next press is stopped and explained. A new button wouldn't know of
-// that, so while the offer is the other side's, hide this one and don't remove it.
-view AcceptButton(deal: MyDeal, is_hidden: Bool) {
-  live decision = calls.deciding_on(deal.bargain)
+view AcceptButton(deal: MyDeal) {
+  live reply = answering(deal)
 
   <button
     class="primary"
-    hidden={is_hidden}
     on.click={
       terms = deal.bargain.offer.terms
       question = "Accept {dollars(terms.price)}, with these deductions?"
@@ -60,7 +56,7 @@ view AcceptButton(deal: MyDeal, is_hidden: Bool) {
         detail: acceptance_detail(terms.added.size),
         accept: "Accept the terms",
       ) {
-        await Server.deals.accept(deal.id, @decision.seen)
+        await @reply.send(:accept)
       }
     }
   >
@@ -89,7 +85,7 @@ view Obstacle(deal: MyDeal) {
 }
 
 view CounterForm(deal: MyDeal, on.close, on.report: Report) {
-  live decision = calls.deciding_on(deal.bargain)
+  live reply = answering(deal, is_form: true)
   var draft = Draft<Terms>.blank().preset((edit new) => new.set(deal.bargain.offer.terms))
   var is_ticked = false
   live has_box = deal.other_buyer_count > 0
@@ -101,25 +97,24 @@ view CounterForm(deal: MyDeal, on.close, on.report: Report) {
     @is_ticked = false
   }
 
-  <form
-    edits={edit @draft}
-    key={deal.id}
-    on.submit={
-      if @is_ticked {
-        report = await Server.other_buyers.counter_all(deal.id, @decision.seen, form)
-        await on.report(report)
-      } else {
-        await Server.deals.counter(deal.id, @decision.seen, form)
-      }
-      on.close()
+  fn send(terms: Terms) {
+    if @is_ticked {
+      report = await @reply.send_to_all(terms)
+      await on.report(report)
+    } else {
+      await @reply.send(:offer(terms))
     }
-  >
+
+    on.close()
+  }
+
+  <form edits={edit @draft} key={deal.id} on.submit={await send(form)}>
     <TermsFields terms={edit @draft} item={deal.item}/>
     if @has_box {
       <OtherBuyersBox count={deal.other_buyer_count} is_ticked={edit @is_ticked}/>
     }
     <div class="row actions">
-      <button class="primary">"Send these terms"</button>
+      <SendButton>"Send these terms"</SendButton>
       <button type="button" on.click={on.close()}>"Cancel"</button>
     </div>
   </form>
