@@ -2,11 +2,11 @@
 import test_server
 import test_tabs { BrowserTab, css }
 import server/scenarios { checkpoint, kill, start, wait }
-import ../share/terms { bike_terms, Terms }
+import ../share/terms { adding, bike_terms, lock, PricedClaim, Terms }
 import ./account { joined }
-import ./added_sheets { marks_on }
+import ./added_sheets { added_part, marks_on }
 import ./deal_pages { shows, tabs_of }
-import ./deals { offer_on, offered_sale, Sale }
+import ./deals { offer_on, offered_at, offered_sale, Sale }
 import ./listings { bicycle }
 import ./main { play }
 import ./other_buyers {
@@ -197,6 +197,62 @@ test "if no reply ever comes, pressing again sends nobody a second counter" {
     }
 
     expect standings([a, b, c]) == ["190.00 in 2", "180.00 in 3", "190.00 in 2"]
+  })
+}
+
+// ## Added claims
+
+const shed = PricedClaim { text: "It fits in the shed at 14 Elm Street", deduction: 25 }
+
+test "each deal keeps its own added claims, and no other buyer reads them" {
+  play(() => {
+    a = offered_at(adding([shed]))
+    b = rival(a, "cy", Terms {
+      price: 150,
+      deductions: [60, 20, 0],
+      walk_away_at: none,
+      added: [lock],
+    })
+
+    c = rival(a, "di", Terms { price: 170, deductions: [50, 30, 10], walk_away_at: 80 })
+    tab = typed_counter(a)
+    tab.click("Add a claim")
+    tab.type("Added claim 2", "The seat is dry")
+    tab.type("Deduction: added claim 2", "5")
+    send_ticked(tab)
+    expect report_on(tab) == sent_to_both
+
+    (bo, cy, di) = (buyer_tab(a), buyer_tab(b), buyer_tab(c))
+    expect a.seen().value.offer.terms.added
+      == [shed, PricedClaim { text: "The seat is dry", deduction: 5 }]
+    expect added_part(cy) == ["Added to this deal", lock.text, "$15"]
+    expect not marks_on(cy).has(lock.text) and not shows(di, "Added to this deal")
+    for (buyer, total) in [(bo, 90), (cy, 75), (di, 60)] {
+      expect buyer.is_visible("ann proposed $190, with ${total} in possible deductions")
+    }
+
+    for buyer in [cy, di] {
+      expect not buyer.received_text().contains("shed")
+        and not buyer.received_text().contains("seat")
+    }
+
+    b.bo.send(Server.deals.accept(b.id, b.seen()))
+    b.settle([true, true, true, false])
+    expect buyer_tab(b).is_visible("You pay ann $175")
+  })
+}
+
+test "a deal already has those terms if it has them with its own added claims" {
+  play(() => {
+    (a, b, c) = three_offers()
+    b.counter(:buyer, Terms { ..b.seen().value.offer.terms, added: [lock] })
+    b.counter(:seller, Terms { ..usual_counter(), added: [lock] })
+    tab = typed_counter(a)
+    expect shows(tab, "Each keeps its own added claims")
+    send_ticked(tab)
+    expect report_on(tab)[1..]
+      == ["Also sent to", "di", "Not sent to", "cy", "Those terms are already on offer."]
+    expect standings([a, b, c]) == ["190.00 in 2", "190.00 in 3", "190.00 in 2"]
   })
 }
 
