@@ -6,7 +6,7 @@ import server/two_worlds
 import ../share/acts { Meeting, Move }
 import ../share/bargain { Bargain, Offer, Side }
 import ../share/item { Item }
-import ../share/terms { adding, bike_terms, PricedClaim, Ticks }
+import ../share/terms { adding, bike_terms, PricedClaim, Terms, Ticks }
 import ./account { joined, signed_in }
 import ./deal_lists
 import ./deals { agreed_sale, offer_on, offered_sale, Sale, seen_by }
@@ -94,6 +94,25 @@ test "no rival, admin or visitor can tell an added claim's wording or deduction"
     rival.send(Server.deals.counter(rival_id, seen_by(rival, rival_id), serial))
     sale = Sale { ann, bo, listing_id: id, id: bo.send(Server.deal_lists.mine())[0].id }
     pry(outsiders, sale, Bargain { offer: Offer { by: :buyer, terms: serial } })
+  })
+}
+
+test "no rival can tell what was added in the deal where a counter to all was typed"
+    with scenarios {
+  set_time_limit(5m)
+  two_worlds.run(play, worlds => {
+    (sale, rival) = (offered_sale(), joined("cy"))
+    _ = offer_on(rival, sale.listing_id)
+    (outsiders, seen) = ([rival, signed_in("admin"), anonymous()], sale.seen())
+    serial = Terms { ..dearer_terms(), added: [PricedClaim { text: "No. 4471", deduction: 25 }] }
+    _ = worlds.secretly_either(
+      owner: sale.ann,
+      outsiders: outsiders,
+      () => sale.ann.post_call(Server.other_buyers.counter_all(sale.id, seen, serial)),
+      () => sale.ann.post_call(Server.other_buyers.counter_all(sale.id, seen, dearer_terms())),
+    )
+
+    pry(outsiders, sale, Bargain { offer: Offer { by: :seller, terms: serial }, revision: 2 })
   })
 }
 

@@ -45,6 +45,14 @@ export mutation counter_all(
     is_carried_out(result.deliveries, old db, db, old tx.now, id, terms)
   }
 
+  // No other deal gains, loses or changes an added claim, so no buyer reads another's.
+  claim if succeeds {
+    every other: Text {
+      other == id
+        or db.deal(other)?.bargain.offer.terms.added == (old db).deal(other)?.bargain.offer.terms.added
+    }
+  }
+
   // Nothing reaches another listing.
   claim if succeeds {
     every other: Text {
