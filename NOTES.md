@@ -1,8 +1,7 @@
 # Notes
 
 ## Open questions
-- Should a counter to every buyer reach a deal that began before the seller edited the listing's claims, or after? Deductions go by position, so they'd land on other claims there. For now, a deal is left out, and the seller is told why, unless its listed claims are word for word those of the deal in which the counter was typed, in the same order.
-- Should a counter to every buyer carry the added claims in its form, even one that this deal's buyer wrote? For now it does, since it's "the same counter". They reach the others as the seller's own terms, in place of any that those buyers had added, and a line under the box says so.
+- A counter to every buyer makes each buyer's added claims part of the seller's offer, even ones that she has never read, and that buyer can accept at once. Should such a deal be left out? For now it isn't.
 
 ## Rules that must always hold
 ### Who may see and do what
@@ -19,7 +18,7 @@
 - Nobody accepts their own offer, or an offer other than the one that they saw.
 - Once a tab has shown the other side's offer or ticks and they replace them, its next answer in that deal is stopped once, whatever came between. That covers accepting, confirming, countering, ticking and ending.
 - Terms can't change after acceptance. Added claims are part of them, so none is added, removed or changed after that.
-- A deal's listed claims are those that the buyer saw when they first offered, whatever happens to the listing later. Added claims belong to their deal alone, and never change the listing. One reaches another deal only in a counter that the seller sends there.
+- A deal's listed claims are those that the buyer saw when they first offered, whatever happens to the listing later. Added claims belong to their deal alone, whoever typed them. They never change the listing, and a counter that's typed in another deal never changes them.
 - The claims that are ticked and priced are exactly the deal's listed ones and the added ones that the accepter saw, word for word, each with its own deduction.
 - No added claim repeats another claim of the same offer, listed or added.
 - An added claim that fails never counts against its seller's record of meetings.
@@ -44,8 +43,8 @@
 - If the seller edits the listing's claims while a first offer is being filled in, the form starts over, added claims included.
 - A counter starts from the added claims on the table, and may add, remove, reword or reprice any of them. That alone makes it a counter. One that only changes their order is refused, like one that changes nothing, and the refusal ends "Change something first."
 - A seller's form for a counter, or for changing their own offer, has a box: "Send this to my 2 other buyers too". It counts the listing's other deals that are on offer, whoever's offer that is, and starts unticked each time that the form is opened. There's no box at zero, and a buyer is sent neither the box nor the count.
-- With it ticked, the counter also goes to each deal that's on offer there when it arrives, as an ordinary counter, and replaces even an offer that the seller hasn't read. If this deal's counter is refused, nobody is sent anything, and the box stays ticked.
-- Another deal is left as it was, and doesn't stop the rest, if its listed claims differ, it already has those terms or the seller has reached its daily limit. Other edits to the listing make no difference.
+- With it ticked, the counter also goes to each deal that's on offer there when it arrives, as an ordinary counter, and replaces even an offer that the seller hasn't read. Those deals get the price, the listed claims' deductions and the walk-away point. Each keeps the added claims on its own table, with their deductions, and a line under the box says so. If this deal's counter is refused, nobody is sent anything, and the box stays ticked.
+- Another deal is left as it was, and doesn't stop the rest, if it already has the terms that it would get, the seller has reached its daily limit, or its listed claims aren't word for word those of this deal, in the same order. Other edits to the listing make no difference.
 - The seller is then told, by name, who else was sent it, and who wasn't and why. That stays, whatever becomes of the deal, until they dismiss it, leave the page or send another counter to every buyer, whose report takes its place. It gives the counter's price, and calls it "earlier" while this deal has other terms.
 - A buyer has one unfinished deal on a listing at a time, and can start 20 on it in all. Counters don't count toward that.
 - In any 24 hours, a member may add 50 listings. Withdrawing one, selling it or having it taken down frees no place, and edits don't count.

@@ -4,10 +4,11 @@ import calls { Edit, Seen }
 import server/backend { fake_user }
 import server/saved_state { fake_tx }
 import ../share/bargain { Bargain }
-import ../share/terms { bike_terms, lock, Terms }
+import ../share/terms { bike_terms, frame, lock, Terms }
 import ./access
 import ./deals
 import ./listings { bicycle }
+import ./moves { dearer_terms }
 import ./other_buyers { Obstacle, usual_counter }
 import ./state { State }
 
@@ -16,7 +17,9 @@ table Situation  | is_other_buyer: Bool | obstacle: Obstacle? {
   first_offer    | true                 | none
   nearly_used_up | true                 | none
   used_up        | true                 | :daily_limit(100)
+  own_claim      | true                 | none
   same_terms     | true                 | :same_terms
+  same_amounts   | true                 | :same_terms
   fewer_claims   | true                 | :other_claims
   lock_is_listed | true                 | :other_claims
   withdrawn      | false                | none
@@ -43,7 +46,9 @@ fn start_deal(
   var selling = fake_tx("ann", now), buying = fake_tx(buyer, now)
   var listed = bicycle(), offered = bike_terms(), target = Text(listing_id)
   match situation {
+    :own_claim => offered.added = [frame]
     :same_terms => offered = sent_terms()
+    :same_amounts => offered = Terms { ..sent_terms(), added: [frame] }
     :fewer_claims => {
       listed.claims = bicycle().claims[1..]
       offered.deductions = [5, 5]
@@ -62,7 +67,7 @@ fn start_deal(
 
   if situation is :nearly_used_up | :used_up {
     for i in 0..if situation is :used_up { 100 } else { 99 } {
-      next = if i % 2 == 0 { usual_counter() } else { bike_terms() }
+      next = if i % 2 == 0 { dearer_terms() } else { bike_terms() }
       deals.counter(ann, edit db, edit selling, id, seen_in(db, id), next)
     }
   }
@@ -93,7 +98,8 @@ test "whatever the other deals are like, each that can take the counter gets it"
   for (other, situation) in others {
     (earlier, later) = (seen_in(before, other).value, seen_in(db, other).value)
     if situation.is_other_buyer and situation.obstacle is none {
-      expect later.offer.terms == sent_terms() and later.revision == earlier.revision + 1
+      expect later.offer.terms == Terms { ..sent_terms(), added: earlier.offer.terms.added }
+      expect later.revision == earlier.revision + 1
     } else {
       expect later == earlier
     }

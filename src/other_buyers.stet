@@ -49,7 +49,8 @@ export mutation counter_all(
   claim if succeeds {
     every other: Text {
       other == id
-        or db.deal(other)?.bargain.offer.terms.added == (old db).deal(other)?.bargain.offer.terms.added
+        or db.deal(other)?.bargain.offer.terms.added
+          == (old db).deal(other)?.bargain.offer.terms.added
     }
   }
 
@@ -73,11 +74,16 @@ export mutation counter_all(
     invariant is_carried_out(deliveries[..done], old db, db, old tx.now, id, terms)
 
     if delivery.obstacle is not none { continue }
-    current = Seen.of(access.deal(db, user, delivery.deal_id).bargain)
-    send(user, edit db, edit tx, delivery.deal_id, current, terms)
+    current = access.deal(db, user, delivery.deal_id).bargain
+    send(user, edit db, edit tx, delivery.deal_id, Seen.of(current), terms_for(current, terms))
   }
 
   Report { terms, deliveries }
+}
+
+// Added claims belong to their deal alone, so another deal gets the amounts and keeps its own.
+fn terms_for(other: Bargain, typed: Terms) -> Terms {
+  Terms { ..typed, added: other.offer.terms.added }
 }
 
 // An ordinary counter, with the claims that a loop over several deals needs.
@@ -151,7 +157,7 @@ fn delivery_to(
   has_same_claims = deal.item.claims.map(it => it.text) == typed_for.claims.map(it => it.text)
   obstacle: Obstacle? = if not has_same_claims {
     :other_claims
-  } else if moves.is_unchanged(terms, deal.bargain.offer.terms) {
+  } else if moves.is_unchanged(terms_for(deal.bargain, terms), deal.bargain.offer.terms) {
     :same_terms
   } else if limits.counted_lines(db, id, :seller, :counters, now).size >= limit {
     :daily_limit(limit)
@@ -202,7 +208,10 @@ spec fn is_true(
   (theirs, typed) = (deal.item.claims, typed_for.claims)
   has_same_claims = theirs.size == typed.size
     and every i in 0..typed.size { theirs[i].text == typed[i].text }
-  has_those_terms = moves.is_unchanged(terms, deal.bargain.offer.terms)
+  on_table = deal.bargain.offer.terms
+  has_those_terms = on_table.price == terms.price
+    and on_table.deductions == terms.deductions
+    and on_table.walk_away_at == terms.walk_away_at
   is_at_limit = history.used(db, user, now, told.deal_id, :counters) >= 100
   deal.seller_id == user.id
     and told.buyer_name == account.name_of(db, deal.buyer_id)
@@ -223,8 +232,11 @@ spec fn is_carried_out(
   terms: Terms,
 ) -> Bool {
   every other: Text {
-    if other == id or any it in deliveries { it.deal_id == other and it.obstacle is none } {
-      was_countered(before, after, now, other, terms)
+    if other == id {
+      was_countered(before, after, now, id, terms)
+    } else if any it in deliveries { it.deal_id == other and it.obstacle is none } {
+      before.deal(other)?.bargain.offer.terms.added is some(added)
+        and was_countered(before, after, now, other, Terms { ..terms, added })
     } else {
       is_untouched(before, after, other)
     }

@@ -67,17 +67,18 @@ fn counter_all_from(sale: Sale, sent: Terms) -> List<(Text, Obstacle?)> {
   report.deliveries.map(it => (it.buyer_name, it.obstacle))
 }
 
-test "every deal on offer gets the counter, with its added claims, whoever's offer it had" {
+test "every deal on offer gets the counter, and keeps its added claims, whoever's offer it had" {
   play(() => {
     (a, b, c) = three_offers()
     b.counter(:seller, adding([lock]))
     wait(1h)
     (sent, since) = (Terms { ..usual_counter(), added: [frame] }, checkpoint())
     expect counter_all_from(a, sent) == [("cy", none), ("di", none)]
-    for sale in [a, b, c] {
-      offer = sale.seen().value.offer
-      expect offer.terms == sent and offer.by is :seller
-    }
+    expect [a, b, c].map(it => it.seen().value.offer)
+      == [sent, Terms { ..sent, added: [lock] }, usual_counter()].map(it => Offer {
+        by: :seller,
+        terms: it,
+      })
 
     expect standings([a, b, c]) == ["190.00 in 2", "190.00 in 3", "190.00 in 2"]
     expect mail_counts(since) == [1, 1, 1]
@@ -133,12 +134,13 @@ test "if this deal's counter is refused, nobody is sent anything" {
   })
 }
 
-test "a deal whose buyer has offered those terms, in any order, is left as it was" {
+test "a deal whose buyer has offered those amounts, whatever they've added, is left as it was" {
   play(() => {
     (a, b, c) = three_offers()
     b.counter(:buyer, adding([lock, frame]))
     before = b.seen().value
-    expect counter_all_from(a, adding([frame, lock])) == [("cy", :same_terms), ("di", none)]
+    expect counter_all_from(a, adding(each([frame, lock], [frame])))
+      == [("cy", :same_terms), ("di", none)]
     expect b.seen().value == before and standings([c]) == ["180.00 in 2"]
   })
 }

@@ -232,8 +232,8 @@ test "each deal keeps its own added claims, and no other buyer reads them" {
     }
 
     for buyer in [cy, di] {
-      expect not buyer.received_text().contains("shed")
-        and not buyer.received_text().contains("seat")
+      expect not buyer.received_text().contains("the shed")
+        and not buyer.received_text().contains("The seat")
     }
 
     b.bo.send(Server.deals.accept(b.id, b.seen()))
@@ -298,7 +298,7 @@ test "a counter that's stopped or refused keeps what was typed and ticked" {
     expect shows(tab, "changed") and tab.is_checked(box) and tab.value("Price") == "190"
     expect standings([a, b, c]) == ["185.00 in 2", "150.00 in 1", "170.00 in 1"]
     tab.click("Send these terms")
-    expect report_on(tab) == sent_to_both and marks_on(buyer_tab(b)).has("The seat is dry")
+    expect report_on(tab) == sent_to_both and marks_on(buyer_tab(a)).has("The seat is dry")
   })
 }
 

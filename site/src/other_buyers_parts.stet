@@ -17,7 +17,7 @@ pub view OtherBuyersBox(count: Int, edit is_ticked: Bool) {
       "Send this to my {count.with_noun("other buyer", "other buyers")} too"
     </label>
     <small id="other-buyers-hint" class="muted">
-      "It replaces the whole offer in each deal, added claims included."
+      "Their deals get this price, the listed claims' deductions and the walk-away point. Each keeps its own added claims, with their deductions."
     </small>
   </div>
 }
