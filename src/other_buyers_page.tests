@@ -2,6 +2,8 @@
 import test_server
 import test_tabs { BrowserTab, css }
 import server/scenarios { checkpoint, kill, start, wait }
+import ../share/bargain { Side }
+import ../share/money { Amount }
 import ../share/terms { adding, bike_terms, lock, PricedClaim, Terms }
 import ./account { joined }
 import ./added_sheets { added_part, marks_on }
@@ -197,6 +199,39 @@ test "if no reply ever comes, pressing again sends nobody a second counter" {
     }
 
     expect standings([a, b, c]) == ["190.00 in 2", "180.00 in 3", "190.00 in 2"]
+  })
+}
+
+// ## Higher offers
+
+fn raise(sale: Sale, side: Side, price: Amount) {
+  sale.counter(side, Terms { ..sale.seen().value.offer.terms, price })
+}
+
+test "a buyer's higher offer is left on the table, and the seller is told its price" {
+  play(() => {
+    (a, b, c) = three_offers()
+    tab = typed_counter(a)
+    raise(b, :buyer, 250)
+    raise(c, :buyer, 190)
+    since = checkpoint()
+    send_ticked(tab)
+    expect standings([a, b, c]) == ["190.00 in 2", "250.00 in 2", "190.00 in 3"]
+    expect report_on(tab)[1..]
+      == ["Also sent to", "di", "Not sent to", "cy", "They have offered $250, which is higher."]
+    expect mail_counts(since) == [1, 0, 1]
+  })
+}
+
+test "the seller's own higher offer is replaced, and so is one in the deal where she typed" {
+  play(() => {
+    (a, b, c) = three_offers()
+    raise(a, :buyer, 250)
+    raise(b, :seller, 250)
+    tab = typed_counter(a)
+    send_ticked(tab)
+    expect report_on(tab) == sent_to_both
+    expect standings([a, b, c]) == ["190.00 in 3", "190.00 in 3", "190.00 in 2"]
   })
 }
 
