@@ -54,6 +54,18 @@ export mutation counter_all(
     }
   }
 
+  // The seller never loses a better price than the one that she typed.
+  claim if succeeds {
+    every other: Text {
+      if other != id
+          and (old db).deal(other)?.bargain.offer is some(theirs)
+          and theirs.by is :buyer
+          and theirs.terms.price > terms.price {
+        is_untouched(old db, db, other)
+      }
+    }
+  }
+
   // Nothing reaches another listing.
   claim if succeeds {
     every other: Text {
