@@ -26,6 +26,7 @@
 - A finished deal never changes, and no deal is ever deleted. Nor is a deal's history ever rewritten.
 - Each move and each plan to meet adds a true line to the end of the deal's history. Only its two sides add lines, each in their own name.
 - No other buyer is sent a counter unless the seller ticked the box, and then only on that listing. Each of its deductions stays with the claim that it was typed for.
+- A counter to every buyer never replaces another buyer's own offer at a higher price.
 - One press gives each deal one counter at most, even if it's sent again, and what the seller is told about who was sent it is true.
 - An item is never promised or sold to two buyers at once.
 - No limit ever stops someone accepting, confirming or ending a deal, and nothing that the other side sends uses up their allowance.
@@ -44,8 +45,8 @@
 - A counter starts from the added claims on the table, and may add, remove, reword or reprice any of them. That alone makes it a counter. One that only changes their order is refused, like one that changes nothing, and the refusal ends "Change something first."
 - A seller's form for a counter, or for changing their own offer, has a box: "Send this to my 2 other buyers too". It counts the listing's other deals that are on offer, whoever's offer that is, and starts unticked each time that the form is opened. There's no box at zero, and a buyer is sent neither the box nor the count.
 - With it ticked, the counter also goes to each deal that's on offer there when it arrives, as an ordinary counter, and replaces even an offer that the seller hasn't read. Those deals get the price, the listed claims' deductions and the walk-away point. Each keeps the added claims on its own table, with their deductions, and a line under the box says so. If this deal's counter is refused, nobody is sent anything, and the box stays ticked.
-- Another deal is left as it was, and doesn't stop the rest, if it already has the terms that it would get, the seller has reached its daily limit, or its listed claims aren't word for word those of this deal, in the same order. Other edits to the listing make no difference.
-- The seller is then told, by name, who else was sent it, and who wasn't and why. That stays, whatever becomes of the deal, until they dismiss it, leave the page or send another counter to every buyer, whose report takes its place. It gives the counter's price, and calls it "earlier" while this deal has other terms.
+- Another deal is left as it was, and doesn't stop the rest, if its buyer's own offer has a higher price, it already has the terms that it would get, the seller has reached its daily limit, or its listed claims aren't word for word those of this deal, in the same order. Other edits to the listing make no difference.
+- The seller is then told, by name, who else was sent it, and who wasn't and why. A higher offer comes before any other reason, and is given with its price. That stays, whatever becomes of the deal, until they dismiss it, leave the page or send another counter to every buyer, whose report takes its place. It gives the counter's price, and calls it "earlier" while this deal has other terms.
 - A buyer has one unfinished deal on a listing at a time, and can start 20 on it in all. Counters don't count toward that.
 - In any 24 hours, a member may add 50 listings. Withdrawing one, selling it or having it taken down frees no place, and edits don't count.
 - In any 24 hours, each side of a deal may send 10 plans to meet, 100 messages, 100 counters and 100 sets of ticks in it. Each kind is counted apart. The first offer isn't a counter, but replacing one's own offer is, and a plan that changes nothing is still a plan.

@@ -18,6 +18,8 @@ table Situation  | is_other_buyer: Bool | obstacle: Obstacle? {
   nearly_used_up | true                 | none
   used_up        | true                 | :daily_limit(100)
   own_claim      | true                 | none
+  same_price     | true                 | none
+  cent_higher    | true                 | :higher_offer(190.01)
   same_terms     | true                 | :same_terms
   same_amounts   | true                 | :same_terms
   fewer_claims   | true                 | :other_claims
@@ -47,6 +49,8 @@ fn start_deal(
   var listed = bicycle(), offered = bike_terms(), target = Text(listing_id)
   match situation {
     :own_claim => offered.added = [frame]
+    :same_price => offered.price = 190
+    :cent_higher => offered.price = 190.01
     :same_terms => offered = sent_terms()
     :same_amounts => offered = Terms { ..sent_terms(), added: [frame] }
     :fewer_claims => {

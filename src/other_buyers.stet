@@ -3,6 +3,7 @@ import calls { CallError, Seen }
 import server/backend { Tx, User }
 import ../share/bargain { Bargain, Offer }
 import ../share/item { Item }
+import ../share/money { Amount }
 import ../share/terms { Terms }
 import ./access
 import ./account
@@ -14,7 +15,11 @@ import ./repeats
 import ./state { Deal, Event, State }
 
 // Why a deal can't take the counter.
-pub type Obstacle = other_claims | same_terms | daily_limit(limit: Int)
+pub type Obstacle =
+  | higher_offer(price: Amount)
+  | other_claims
+  | same_terms
+  | daily_limit(limit: Int)
 
 // What became of the counter in one of the other deals. It was sent if there's no obstacle.
 pub data Delivery { key deal_id: Text, buyer_name: Text, obstacle: Obstacle? }
@@ -163,13 +168,15 @@ fn delivery_to(
   claim result.deal_id == id and is_true(result, db, user, now, typed_for, terms)
 
   deal = access.deal_as_seller(db, user, id) catch _ { panic("a listing's deals have one seller") }
-  limit = Allowance.counters.limit
+  (theirs, limit) = (deal.bargain.offer, Allowance.counters.limit)
 
   // Deductions go by position, so beside any other claims they'd be for the wrong flaws.
   has_same_claims = deal.item.claims.map(it => it.text) == typed_for.claims.map(it => it.text)
-  obstacle: Obstacle? = if not has_same_claims {
+  obstacle: Obstacle? = if theirs.by is :buyer and theirs.terms.price > terms.price {
+    :higher_offer(theirs.terms.price)
+  } else if not has_same_claims {
     :other_claims
-  } else if moves.is_unchanged(terms_for(deal.bargain, terms), deal.bargain.offer.terms) {
+  } else if moves.is_unchanged(terms_for(deal.bargain, terms), theirs.terms) {
     :same_terms
   } else if limits.counted_lines(db, id, :seller, :counters, now).size >= limit {
     :daily_limit(limit)
@@ -224,11 +231,14 @@ spec fn is_true(
   has_those_terms = on_table.price == terms.price
     and on_table.deductions == terms.deductions
     and on_table.walk_away_at == terms.walk_away_at
+  is_higher = deal.bargain.offer.by is :buyer and on_table.price > terms.price
   is_at_limit = history.used(db, user, now, told.deal_id, :counters) >= 100
   deal.seller_id == user.id
     and told.buyer_name == account.name_of(db, deal.buyer_id)
+    and (told.obstacle is some(:higher_offer(_))) == is_higher
     and match told.obstacle {
       none => has_same_claims and not has_those_terms and not is_at_limit
+      some(:higher_offer(price)) => price == on_table.price
       some(:other_claims) => not has_same_claims
       some(:same_terms) => has_same_claims and has_those_terms
       some(:daily_limit(limit)) => is_at_limit and limit == 100

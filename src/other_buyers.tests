@@ -208,6 +208,23 @@ test "a counter to all that races with a buyer's moves reports what it did" {
   })
 }
 
+test "a raise that races with a counter to all is never replaced" {
+  play(() => {
+    (a, b, _) = three_offers()
+    (seen, raised) = ([a, b].map(it => it.seen()), Terms { ..usual_counter(), price: 250 })
+    simulate(only: [], () => {
+      replies = tasks.map_index(2, i => match i {
+        0 => a.ann.post_call(Server.other_buyers.counter_all(a.id, seen[0], usual_counter()))
+        else => b.bo.post_call(Server.deals.counter(b.id, seen[1], raised))
+      })
+
+      is_raised = replies[1].status() < 300
+      expect replies[0].contains("higher_offer") == is_raised
+      expect standings([b]) == [if is_raised { "250.00 in 2" } else { "190.00 in 2" }]
+    })
+  })
+}
+
 test "a counter to all is saved once, with the same report, even if the server crashes" {
   play(() => {
     (a, b, c) = three_offers()

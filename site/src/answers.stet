@@ -58,9 +58,11 @@ fn replacement(deal: MyDeal) -> Text? {
 
 const changed = "changed_elsewhere"
 
-// Gives the Seen for an answer that was begun at this revision, or fails with the reason to stop it.
+// Gives the Seen for an answer that was begun at this revision, or fails with the reason to stop
+// it.
 pub fn check(deal: MyDeal, begun_at: Int) -> Seen<Bargain> {
   replaced = replacement(deal)
+
   // allow(unchecked-edit): `deciding_on` forgets a change at a reload, a link or another save.
   if replaced is none and begun_at == deal.bargain.revision { return Seen.of(deal.bargain) }
   subject = replaced else "this deal"
@@ -75,8 +77,9 @@ pub helper answering(deal: MyDeal, is_form: Bool = false) {
   live begun_at = if is_form { @opened_at } else { deal.bargain.revision }
   var failure: CallError? = none
 
-  // This is a task since a handler keeps the deal that it began with. The server's refusal counts as
-  // the one stop too. After an uncertain try, Stet itself stops the next press if that was saved.
+  // This is a task since a handler keeps the deal that it began with. The server's refusal counts
+  // as the one stop too. After an uncertain try, Stet itself stops the next press if that was
+  // saved.
   task catch_up {
     run while @failure is some(error)
 

@@ -63,6 +63,7 @@ pub view ReportCard(report: Report, on_table: Terms, on.dismiss) {
 
 fn reason(obstacle: Obstacle) -> Text {
   match obstacle {
+    :higher_offer(price) => "They have offered {dollars(price)}, which is higher."
     :other_claims => "Their deal has different listed claims, since the listing was edited."
     :same_terms => "Those terms are already on offer."
     :daily_limit(limit) => "You can send up to {limit} counters in one deal in any 24 hours."
