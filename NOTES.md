@@ -1,7 +1,7 @@
 # Notes
 
 ## Open questions
-- A counter to every buyer makes each buyer's added claims part of the seller's offer, even ones that she has never read, and that buyer can accept at once. Should such a deal be left out? For now it isn't.
+- A counter to every buyer makes each buyer's added claims part of the seller's offer, even ones that her tab has never shown, and that buyer can accept at once. Should such a deal be left out? For now it isn't.
 
 ## Rules that must always hold
 ### Who may see and do what
@@ -56,6 +56,7 @@
 - Added claims are compared with that same offer, by their exact wording, wherever they stand. One that it lacked is marked "New", and one whose deduction differs "was $15". One that's gone is struck through and marked "Removed", after the rest, and counts for nothing. That's shown under the heading even if none is left, and only while the deal is on offer.
 - The question before accepting says how many added claims the terms have, unless there are none.
 - A stopped answer keeps what was typed, and says what has changed. An answer is also stopped once if the deal has had a move since its form or its question was opened. Otherwise taking turns stops nobody. So a tab that shows someone's own answer to a replacement, which they sent from elsewhere, no longer warns of it.
+- A counter to every buyer is also stopped once if the tab has shown another buyer's offer, and they've since replaced it with one whose added claims differ.
 - Answers that haven't been sent are kept if the other side's ticks arrive first, and "Tick differently" brings them back. Cancel or a reload drops them.
 - Accepting an offer reserves the item and takes it off the board. Other offers on it can't be accepted or countered until that deal is called off or walked away from, which puts the item back.
 - Either side can set or change the meeting's place and time, from acceptance until the deal is over. The time can't be in the past. Ticks needn't wait for it.

@@ -2,7 +2,7 @@
 // scenes compare what he's told, and what's saved, with figures that were worked out by hand.
 import test_tabs { BrowserTab, css }
 import server/scenarios { checkpoint, wait }
-import ../share/terms { bike_terms, Terms }
+import ../share/terms { adding, bike_terms, frame, Terms }
 import ./account { sign_in_by_form, signed_in }
 import ./deal_pages { confirm, shows }
 import ./deals { agreed_sale, offered_sale, Sale }
@@ -270,5 +270,29 @@ test "a counter to every buyer that's begun after the swap reaches nobody until 
     expect shows(ann, "changed") and mail_counts(since) == [0, 0, 0]
     ann.click("Send these terms")
     for sale in [a, b, c] { expect sale.seen().value.offer.terms == usual_counter() }
+  })
+}
+
+test "a counter to every buyer is stopped once if added claims that she read elsewhere are swapped" {
+  play(() => {
+    (a, b, c) = three_offers()
+    ann = a.ann.open_tab("/deals/{b.id}")
+    for sale in [c, a] { ann.visit("/deals/{sale.id}") }
+    ann.click("Counter")
+    type_usual_counter(ann)
+    ann.click("Send this to my 2 other buyers too")
+
+    // A new price alone stops nothing, since the counter doesn't take that over.
+    is_swapped = each(true, false)
+    b.counter(:buyer, adding(if is_swapped { [frame] } else { [] }))
+    c.counter(:buyer, bike_terms())
+    ann.click("Send these terms")
+    if is_swapped {
+      expect standings([a, b, c]) == ["180.00 in 1", "180.00 in 2", "180.00 in 2"]
+      expect shows(ann, "That wasn't saved, because the offer from cy has changed")
+      ann.click("Send these terms")
+    }
+
+    expect standings([a, b, c]) == ["190.00 in 2", "190.00 in 3", "190.00 in 3"]
   })
 }

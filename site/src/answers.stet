@@ -18,7 +18,9 @@ Readings is Json
 // This outlasts a reload and a sign-out, so it mustn't hold anything that was said in a deal.
 live readings = storage.slot("readings", Readings {}, area: :tab, shows_notice: false)
 
-fn reading_key(deal: MyDeal) -> Text { "{deal.id} {deal.my_side.name}" }
+fn reading_key(deal: MyDeal) -> Text { "{key_prefix(deal)}{deal.id}" }
+
+fn key_prefix(deal: MyDeal) -> Text { "{deal.listing_id} {deal.my_side.name} " }
 
 // Call this whenever a deal is shown, and whenever it changes.
 pub fn note_shown(deal: MyDeal) {
@@ -40,14 +42,18 @@ fn note_read(deal: MyDeal) {
   })
 }
 
+// Gives the move that this tab showed, if `later` is 0, or one after it. It's none if there's no
+// such move, or if a flood of messages has pushed it out of the history that's sent.
+fn move_after_reading(deal: MyDeal, later: Int) -> HistoryLine? {
+  revision = later + try @readings.value.revisions.get(reading_key(deal))
+  moves = deal.history.filter(it => it.act is :moved(_))
+  moves.get(moves.size - 1 - (deal.bargain.revision - revision))
+}
+
 // Names what the other side has replaced since this tab showed it, unless the person has been told.
 fn replacement(deal: MyDeal) -> Text? {
-  moves_since = deal.bargain.revision - try @readings.value.revisions.get(reading_key(deal))
-  if moves_since <= 0 { return none }
-  moves = deal.history.filter(it => it.act is :moved(_))
-
-  // A flood of messages can push the move out of the history that's sent.
-  next = moves.get(moves.size - moves_since) else return "this deal"
+  if deal.bargain.revision <= try @readings.value.revisions.get(reading_key(deal)) { return none }
+  next = move_after_reading(deal, 1) else return "this deal"
   if next.is_mine { return none }
   match next.act {
     :moved(:offer(_)) => "{deal.other_name}'s offer"
@@ -58,16 +64,37 @@ fn replacement(deal: MyDeal) -> Text? {
 
 const changed = "changed_elsewhere"
 
-// Gives the Seen for an answer that was begun at this revision, or fails with the reason to stop
-// it.
+// Gives the Seen for an answer that was begun at this revision, or fails with why it's stopped.
 pub fn check(deal: MyDeal, begun_at: Int) -> Seen<Bargain> {
   replaced = replacement(deal)
 
   // allow(unchecked-edit): `deciding_on` forgets a change at a reload, a link or another save.
   if replaced is none and begun_at == deal.bargain.revision { return Seen.of(deal.bargain) }
-  subject = replaced else "this deal"
+  fail stop(replaced else "this deal").with_code(changed)
+}
+
+// A counter to all makes the other deals' added claims part of the seller's offer, so it's stopped
+// once if a buyer has swapped those that this tab showed.
+fn check_other_deals(deal: MyDeal) {
+  var swapped = List<MyDeal>()
+  for name in @readings.value.revisions.keys() {
+    id = name.strip_prefix(key_prefix(deal)) else continue
+    if id == deal.id { continue }
+    other = await Server.deal_pages.one(id)
+    if other.bargain.stage is not :offered or other.bargain.offer.by is :seller { continue }
+    has_same_added = move_after_reading(other, 0)?.act is some(:moved(:offer(read)))
+      and read.added == other.bargain.offer.terms.added
+    if not has_same_added and replacement(other) is not none { swapped.push(other) }
+  }
+
+  if swapped.is_empty() { return }
+  for other in swapped { note_read(other) }
+  fail stop("the offer from {swapped.map(it => it.other_name).join(" and from ")}")
+}
+
+fn stop(subject: Str) -> CallError {
   reason = "That wasn't saved, because {subject} has changed since you opened it."
-  fail calls.invalid("{reason} Please check it and try again.").with_code(changed)
+  calls.invalid("{reason} Please check it and try again.")
 }
 
 // Sends a button's answer, which is about the deal as it was at the press, or a form's, which is
@@ -78,8 +105,7 @@ pub helper answering(deal: MyDeal, is_form: Bool = false) {
   var failure: CallError? = none
 
   // This is a task since a handler keeps the deal that it began with. The server's refusal counts
-  // as the one stop too. After an uncertain try, Stet itself stops the next press if that was
-  // saved.
+  // as the one stop too, and Stet has its own stop for the press after an uncertain try.
   task catch_up {
     run while @failure is some(error)
 
@@ -96,7 +122,11 @@ pub helper answering(deal: MyDeal, is_form: Bool = false) {
   }
 
   pub fn send_to_all(terms: Terms) -> Report {
-    await Server.other_buyers.counter_all(deal.id, check(deal, @begun_at), terms) catch error {
+    {
+      seen = check(deal, @begun_at)
+      await check_other_deals(deal)
+      await Server.other_buyers.counter_all(deal.id, seen, terms)
+    } catch error {
       @failure = error
       fail error
     }
