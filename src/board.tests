@@ -1,4 +1,4 @@
-import test_tabs { css, open_tab }
+import test_tabs { BrowserTab, css, open_tab }
 import server/scenarios { anonymous, kill, start, wait }
 import ../share/bargain { Side }
 import ../share/item { Claim }
@@ -45,6 +45,46 @@ test "the second page starts where the first ends, and a search starts over"
     expect tab.texts(css(".tile h2")) == ["No. 2", "No. 1"]
     tab.type("Search", "26")
     expect tab.texts(css(".tile h2")) == ["No. 26"]
+  })
+}
+
+// Whether a listing's title is clear of the bars at the window's top and foot.
+fn is_in_view(tab: BrowserTab, title: Str, height: Int) -> Bool {
+  place = tab.bounding_box(title)
+  place.y >= 60 and place.y + place.height <= F64(height - 60)
+}
+
+test "turning the page brings its first listing into view" with scenarios, test_tabs {
+  set_time_limit(3m)
+  play(() => {
+    ann = joined("ann")
+    for number in 0..50 {
+      _ = ann.send(Server.listings.add(Item { ..bicycle(), title: "Bike {number}" }))
+    }
+
+    (width, height) = each((360, 740), (1280, 800))
+    tab = open_tab("/")
+    tab.resize(width, height)
+    for (button, first) in [
+      ("Older listings", "Bike 25"),
+      ("Older listings", "Bike 1"),
+      ("Newest listings", "Bike 49"),
+      ("Older listings", "Bike 25"),
+      ("Newest listings", "Bike 49"),
+    ] {
+      tab.click(button)
+      wait(2s)
+      expect tab.texts(css(".tile h2"))[0] == first and is_in_view(tab, first, height)
+    }
+
+    // Neither a new listing nor a search moves the page.
+    tab.hover("Bike 30")
+    _ = joined("bo").send(Server.listings.add(bicycle()))
+    wait(2s)
+    expect not is_in_view(tab, "Blue bicycle", height)
+    tab.type("Search", "Bike 4")
+    wait(2s)
+    expect tab.is_focused("Search") and is_in_view(tab, "Search", height + 60)
   })
 }
 
