@@ -65,6 +65,7 @@
 - While a listing is withdrawn or taken down, only its seller can read it, and staff if they took it down. So staff may read a withdrawn listing by taking it down. Its offers wait. A deal that was already accepted goes on.
 - Anyone can see whether a listing is reserved or sold, and at how many of its seller's confirmed meetings every listed claim held, even if an added one caused a walk-away. A deal that was called off doesn't count in that, even if it had ticks.
 - Under that, anyone can see how many deals the seller called off once either side had sent ticks, whatever those said. Nothing is shown at zero. A buyer's calling off doesn't count, nor does one from before the app kept this count. The question before calling off says "This will show on your listings." just when it would count.
+- "Older listings" and "Newest listings" bring the new page's first listing into view.
 - A listing has up to 6 photos, and a member up to 600, or 200 MB. A seller can't add or remove photos while the listing is reserved, and can again after a sale.
 - A deal doesn't keep photos. While it's unfinished, and the listing's photos aren't exactly those that it had when the deal began, both sides are told so above the terms. A counter or an acceptance doesn't clear that, and it stops no move. A picture that's removed and uploaded again is a new photo. A deal from before the app noted photos shows no such notice.
 - The other side is mailed about an offer, an acceptance, a meeting, a message or an ending, unless they've turned that off. An offer or a message isn't mailed if the deal's last line is the same person's, and is under 15 minutes old.

@@ -27,8 +27,8 @@ fn card(db: State, id: Str, saved: Listing) -> Card {
   }
 }
 
-// `next` is what to pass as `before` for the following page, if there is one.
-pub data BoardPage { cards: List<Card>, next: Text? }
+// `before` is what this page was asked for by. `next` is that for the following page, if any.
+pub data BoardPage { before: Text?, cards: List<Card>, next: Text? }
 
 const page_size = 24
 
@@ -50,7 +50,7 @@ export query browse(
     card(db, id, saved)
   })
 
-  BoardPage { cards: page.items, next: page.next }
+  BoardPage { before, cards: page.items, next: page.next }
 }
 
 // `words` has already been folded, which takes away case and accents.

@@ -88,6 +88,27 @@ test "turning the page brings its first listing into view" with scenarios, test_
   })
 }
 
+test "the newest listing comes into view, even if the two pages now overlap"
+    with scenarios, test_tabs {
+  set_time_limit(3m)
+  play(() => {
+    ann = joined("ann")
+    ids = List.filled_by(50, i => {
+      ann.send(Server.listings.add(Item { ..bicycle(), title: "Bike {i}" }))
+    })
+
+    tab = open_tab("/")
+    tab.resize(360, 740)
+    tab.click("Older listings")
+    for id in ids[30..40] { ann.send(Server.listings.set_withdrawn(id, true)) }
+    wait(2s)
+    tab.set_network(:late_reply(1500ms), only: "/_calls/board/browse")
+    tab.click("Newest listings")
+    wait(5s)
+    expect is_in_view(tab, "Bike 49", 740)
+  })
+}
+
 test "a visitor joins from an empty board, and signs out again" with scenarios, test_tabs {
   play(() => {
     tab = open_tab("/")

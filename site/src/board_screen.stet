@@ -10,6 +10,17 @@ view BoardScreen(
   edit before: Text? = none,
 ) at "/" in Layout {
   live page = await Server.board.browse(@search, @category, @before)
+  var is_turning = false
+
+  fn turn_to(cursor: Text?) { (@before, @is_turning) = (cursor, true) }
+
+  // This waits for the new page, or the browser would follow a listing that's on both.
+  task show_first_listing {
+    run while @is_turning and @page.before == @before
+
+    Window.scroll_to("listings")
+    @is_turning = false
+  }
 
   <title>"As Described: used goods without the doorstep haggle"</title>
   <main class="flow">
@@ -33,15 +44,15 @@ view BoardScreen(
         }
       </p>
     }
-    <ul class="tiles">
+    <ul id="listings" class="tiles">
       for card in @page.cards { <Tile card={card}/> }
     </ul>
     <nav class="row" aria-label="Pages">
       if @before is not none {
-        <button on.click={@before = none}>"Newest listings"</button>
+        <button on.click={turn_to(none)}>"Newest listings"</button>
       }
       if @page.next is some(next) {
-        <button class="end" on.click={@before = next}>"Older listings"</button>
+        <button class="end" on.click={turn_to(next)}>"Older listings"</button>
       }
     </nav>
   </main>
