@@ -1,17 +1,18 @@
-// The journal here was written in a scene, by the last release that had no added claims. In it, Bo
-// has offered `bike_terms` on three of Ann's bicycles. One deal is on offer, one is ticked with
-// just the tires failed, and one was sold with every claim held.
+// Each journal here was written in a scene, by an earlier release.
 import test_tabs { css }
 import server/scenarios { kill, start, wait }
-import ../share/terms { adding, bike_terms, lock }
+import ../share/terms { adding, bike_terms, lock, Terms }
 import ./account { signed_in }
 import ./added_sheets { marks_on }
 import ./deal_lists
+import ./listings
 import ./deal_pages { confirm, figures, tabs_of }
 import ./deals { Sale }
 import ./main { play }
 import ./other_buyers { rival, usual_counter }
 
+// From before added claims. Bo has offered `bike_terms` on three of Ann's bicycles. One deal is on
+// offer, one is ticked with just the tires failed, and one was sold with every claim held.
 const journal: [u8] = embed "../test/data/before_added_claims.journal"
 
 test "deals from before added claims open as they were, and go on" with scenarios, test_tabs {
@@ -53,5 +54,62 @@ test "a deal from an earlier release is counted among the other buyers, and is s
     expect ann.send(Server.deal_pages.one(later.id)).other_buyer_count == 1
     _ = ann.send(Server.other_buyers.counter_all(later.id, later.seen(), usual_counter()))
     expect earlier.seen().value.offer.terms == usual_counter()
+  })
+}
+
+// From before unseen text was refused. Bo's name is just U+200E. He has offered `bike_terms`,
+// adding a claim of just U+200E at $50, and "The brakes work" with a U+200B at $10. In a later
+// deal, which is accepted at $20, the title, the area, the $5 claim, a message and the place are
+// all unseen.
+const unseen_journal: [u8] = embed "../test/data/before_unseen_text.journal"
+
+fn with_unseen_text(scene: fn(Sale, Sale)) {
+  play(files: [("data/state.0", unseen_journal)], () => {
+    wait(72h)
+    (ann, bo) = (signed_in("ann"), signed_in("bo"))
+    rows = ann.send(Server.deal_lists.mine()).sorted_by(it => it.changed_at)
+    [offered, agreed] =
+      rows.map(it => Sale { ann, bo, listing_id: it.listing_id, id: it.id }) else never
+    scene(offered, agreed)
+  })
+}
+
+test "deals that have unseen or repeated text open, and can be finished" with scenarios, test_tabs {
+  with_unseen_text((offered, agreed) => {
+    (ann, bo) = tabs_of(offered)
+    for tab in [ann, bo] {
+      expect figures(tab) == ["$180", "$50", "$30", "$4.50", "$50", "$10", "$80"]
+    }
+
+    ann.click("Accept")
+    ann.click("Accept the terms")
+    offered.settle([true, true, true, true, false])
+    wait(1s)
+    expect bo.is_visible("You pay ann $170")
+
+    agreed.settle([false])
+    expect tabs_of(agreed).1.is_visible("You pay ann $15")
+  })
+}
+
+test "such added claims don't stop a counter to all, and are kept" with scenarios {
+  with_unseen_text((offered, _) => {
+    (added, later) = (offered.seen().value.offer.terms.added, rival(offered, "cy", bike_terms()))
+    _ = later.ann.send(Server.other_buyers.counter_all(later.id, later.seen(), usual_counter()))
+    expect offered.seen().value.offer.terms == Terms { ..usual_counter(), added }
+  })
+}
+
+test "a listing that has unseen text can still be withdrawn, taken down and offered on"
+    with scenarios {
+  with_unseen_text((_, agreed) => {
+    agreed.bo.send(Server.deals.end(agreed.id, agreed.seen()))
+    for is_hidden in [true, false] {
+      agreed.ann.send(Server.listings.set_withdrawn(agreed.listing_id, is_hidden))
+      signed_in("admin").send(Server.listings.set_taken_down(agreed.listing_id, is_hidden))
+    }
+
+    offered = Terms { price: 10, deductions: [1], walk_away_at: none }
+    expect rival(agreed, "cy", offered).seen().value.offer.terms == offered
   })
 }

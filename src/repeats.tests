@@ -21,8 +21,25 @@ test "case and white space don't make a claim a different one, in any script" {
   expect is_refused(["It rolls"], [first, "It stops", second])
 }
 
+test "nor do unseen characters, the four letters I or the two apostrophes" {
+  (first, second): (ClaimText, ClaimText) = each(
+    ("Zil iyi", "ZİL İYİ"),
+    ("Işık çalışıyor", "IŞIK ÇALIŞIYOR"),
+    ("It's new", "It’s new"),
+    ("The brakes work", "The brakes work\u{200b}"),
+  )
+  expect is_refused([first], [second]) and is_refused([second], [first])
+  expect is_refused(["It rolls"], [first, second])
+}
+
 test "any other difference does" {
-  other: ClaimText = each("The brakes work.", "The brakeswork", "The brakes", "The brákes work")
+  other: ClaimText = each(
+    "The front brakes work",
+    "The brakes work.",
+    "The brakeswork",
+    "The brakes",
+    "The brákes work",
+  )
   expect not is_refused(["The brakes work"], [other])
   expect not is_refused(["It rolls"], ["The brakes work", other])
 }
