@@ -1,6 +1,7 @@
 // The rules about a saved deal, which `State.rules` applies to every change. They're written apart
 // from moves.stet, and mustn't call it, so that a slip there breaks a rule here.
 import ../share/bargain { Side }
+import ../share/unseen { reads_as_blank }
 import ./limits
 import ./state { Deal, Event, State }
 
@@ -110,6 +111,14 @@ pub fn NewLine.is_latest(self, now: Moment) -> Bool {
 pub fn NewLine.is_within_limit(self, before: State) -> Bool {
   allowance = limits.allowance_for(@event) else return true
   limits.counted_lines(before, @deal_id, @event.by, allowance, @event.at).size < allowance.limit
+}
+
+pub fn NewLine.has_seen_text(self) -> Bool {
+  match @event.act {
+    :said(text) => not reads_as_blank(text)
+    :planned(meeting) => not reads_as_blank(meeting.place)
+    :moved(_) => true
+  }
 }
 
 pub fn NewLine.is_true(self) -> Bool {

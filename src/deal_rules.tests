@@ -120,6 +120,13 @@ test "an added claim doesn't repeat another" {
     == "an added claim doesn't repeat another"
 }
 
+test "an added claim doesn't read as blank" {
+  earlier: Deal? = each(none, deal_at(:offered))
+  blank = PricedClaim { text: "\u{200e}", deduction: 1 }
+  expect objection("bo", earlier, with_added(:offered, :buyer, [lock, blank]))
+    == "an added claim doesn't read as blank"
+}
+
 test "a stranger can't change a deal, and nobody can delete one" {
   rule = "only its buyer and seller can change a deal"
   expect objection("cy", deal_at(:offered), deal_at(:agreed)) == rule
@@ -388,6 +395,22 @@ test "a move can't carry a change that its line doesn't tell of" {
   expect objection("ann", deal_at(:offered), planned) == rule
   expect objection("bo", planned, deal_at(:ticked(bad_tires))) == rule
   expect objection("ann", deal_at(:ticked(bad_tires)), deal_at(:agreed)) == rule
+}
+
+test "a message or a place doesn't read as blank" {
+  (nowhere, is_plan) = (Meeting { ..on_the_porch, place: "\u{200e}" }, each(false, true))
+  broken = broken_rule("ann", state_with(deal_at(:agreed)), after => {
+    if is_plan {
+      save(edit after, "1", Deal { ..deal_at(:agreed), meeting: nowhere })
+    }
+
+    add_line(
+      edit after,
+      line_by(:seller, if is_plan { :planned(nowhere) } else { :said("\u{200e}") }),
+    )
+  })
+
+  expect broken == "a message or a place doesn't read as blank"
 }
 
 test "each change to a deal is in its history" {

@@ -1,4 +1,5 @@
 import ../share/item { ClaimText }
+import ../share/unseen { unseen_characters }
 
 fn is_refused(listed_texts: [ClaimText], added_texts: [ClaimText]) -> Bool {
   listed = listed_texts.map(text => Claim { id: 0, text })
@@ -30,6 +31,51 @@ test "nor do unseen characters, the four letters I or the two apostrophes" {
   )
   expect is_refused([first], [second]) and is_refused([second], [first])
   expect is_refused(["It rolls"], [first, second])
+}
+
+// Each row has ways to type what counts as one letter or mark.
+const spellings: List<List<Text>> = [
+  ["i", "I", "İ", "ı", "I\u{307}", "i\u{307}"],
+  ["í", "Í", "i\u{301}", "ı\u{301}", "İ\u{301}"],
+  ["ị", "Ị", "İ\u{323}"],
+  ["'", "’"],
+  ["‘"],
+  ["l", "L"],
+  ["z", "Z"],
+  ["ż", "Ż", "z\u{307}"],
+]
+
+const ignorables = unseen_characters()
+
+type Row = Int where 0 <= it < 8
+
+// One letter of a wording, how it's typed, and an unseen character that follows it or is inside it.
+data Stroke { row: Row, spelling: u8, unseen: u16? }
+
+type Strokes = List<Stroke> where 1 <= it.size <= 12
+
+fn typed(strokes: [Stroke]) -> ClaimText {
+  var wording = ""
+  for stroke in strokes {
+    ways = spellings[stroke.row]
+    for character in ways[Int(stroke.spelling) % ways.size].chars {
+      wording.push_char(character)
+      if stroke.unseen is some(i) { wording.push_char(ignorables[Int(i) % ignorables.size]) }
+    }
+  }
+
+  ClaimText.of(wording) else never
+}
+
+test "a wording is a repeat just if it has the same letters, however they're typed" (
+  strokes: Strokes,
+  last: Stroke,
+) {
+  plain = strokes.map(it => Stroke { row: it.row, spelling: 0, unseen: none })
+  for row in 0..8 {
+    listed = typed(plain + [Stroke { row, spelling: 0, unseen: none }])
+    expect is_refused([listed], [typed(strokes + [last])]) == (row == last.row)
+  }
 }
 
 test "any other difference does" {

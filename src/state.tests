@@ -42,6 +42,20 @@ test "no two of a listing's claims have the same id" {
   expect not is_allowed("ann", current => current.listings.put(id, twins))
 }
 
+test "no new name, title, area or listed claim reads as blank" {
+  expect not is_allowed("ann", current => current.names.put("ann", "\u{200e}"))
+
+  var unseen = listing_by("ann")
+  match each(0..3) {
+    0 => unseen.item.title = "\u{200e}"
+    1 => unseen.item.area = "\u{200e}"
+    else => unseen.item.claims[2].text = "\u{200e}"
+  }
+
+  id = each("bike", "another")
+  expect not is_allowed("ann", current => current.listings.put(id, unseen))
+}
+
 test "staff can take down a listing that was saved with the same id twice" {
   var twins = listing_by("ann"), before = State {}
   twins.item.claims[2].id = twins.item.claims[0].id
