@@ -20,7 +20,7 @@
 - Terms can't change after acceptance. Added claims are part of them, so none is added, removed or changed after that.
 - A deal's listed claims are those that the buyer saw when they first offered, whatever happens to the listing later. Added claims belong to their deal alone, whoever typed them. They never change the listing, and a counter that's typed in another deal never changes them.
 - The claims that are ticked and priced are exactly the deal's listed ones and the added ones that the accepter saw, word for word, each with its own deduction.
-- No added claim repeats another claim of the same offer, listed or added.
+- No offer is typed with an added claim that repeats another of its claims, listed or added, and no new text reads as blank where blank text is refused.
 - An added claim that fails never counts against its seller's record of meetings.
 - Nobody confirms their own ticks, and a confirmation counts only for the exact ticks that the person saw.
 - A finished deal never changes, and no deal is ever deleted. Nor is a deal's history ever rewritten.
@@ -40,7 +40,9 @@
 - A listing makes from 1 to 12 claims, and is refused if two have the same id. An offer needs a deduction for each, which may be $0.
 - A first offer, or a counter from either side, may add up to 6 claims, however many are listed. Each has a wording of up to 120 characters that isn't blank, and a deduction, which starts blank and may be $0.
 - The terms, the checklist and the receipt show added claims after the listed ones, in the order sent, under "Added to this deal". With none to show, there's no such heading. Each needs a tick, and counts like a listed one toward the walk-away point, the Deal-breaker badge, the worst case and every total.
-- A claim repeats another if they differ only in case, in white space at the ends or in their runs of white space, in any script. An accented letter is the same however it was typed. Two listed claims that repeat each other stop no offer. A refusal says what's wrong, saves nothing, and leaves what was typed in the form.
+- A claim repeats another if they differ only in case, in white space at the ends or in their runs of white space, in any script. An accented letter is the same however it was typed. I, i, İ and ı are one letter, and ' and ’ are one mark. Two listed claims that repeat each other stop no offer. A refusal says what's wrong, saves nothing, and leaves what was typed in the form.
+- Characters that Unicode calls default-ignorable count for nothing in whether a claim is a repeat, or whether a name, a title, an area, a claim, a message or a place is blank. Text is still saved as typed.
+- Text that was saved before it counted as blank or as a repeat stays, and its deal can be accepted, finished or sent a counter to every buyer. A counter that's typed in that deal, or an edit to that listing, is refused until the text is mended.
 - If the seller edits the listing's claims while a first offer is being filled in, the form starts over, added claims included.
 - A counter starts from the added claims on the table, and may add, remove, reword or reprice any of them. That alone makes it a counter. One that only changes their order is refused, like one that changes nothing, and the refusal ends "Change something first."
 - A seller's form for a counter, or for changing their own offer, has a box: "Send this to my 2 other buyers too". It counts the listing's other deals that are on offer, whoever's offer that is, and starts unticked each time that the form is opened. There's no box at zero, and a buyer is sent neither the box nor the count.

@@ -8,6 +8,7 @@ import ../share/acts { Move }
 import ../share/item { Item }
 import ../share/terms { Terms, Ticks }
 import ./access
+import ./blanks
 import ./history
 import ./moves
 import ./promises
@@ -34,6 +35,7 @@ export mutation offer(
       and (old db).availability(listing_id) is :for_sale
       and listed.item == seen.value
       and terms.deductions.size == listed.item.claims.size
+      and blanks.are_seen(terms.added)
       and repeats.find(listed.item.claims, terms.added) is none
       and access.unfinished_deal_id(old db, user, listing_id) is none
       and access.tries(old db, user, listing_id) < 20)
@@ -57,6 +59,7 @@ export mutation offer(
     message: "The seller has changed this listing. Read it again before you offer.",
   )
   moves.check_fit(terms, listing.item.claims.size)
+  blanks.check_added(terms.added)
   repeats.check(listing.item.claims, terms.added)
   if access.unfinished_deal_id(db, user, listing_id) is not none {
     fail calls.invalid("You already have an offer on this. You'll find it under Deals.")
@@ -107,6 +110,9 @@ export mutation counter(
       and deal.bargain.stage is :offered
   }
 
+  deal = access.deal(db, user, id)
+  blanks.check_added(terms.added)
+  repeats.check(deal.item.claims, terms.added)
   make_move(user, edit db, edit tx, id, seen, :offer(terms))
 }
 
@@ -185,6 +191,7 @@ pub spec fn may_counter(
     and is_on_board(db, id)
     and moves.may_counter(seen.value, terms)
     and db.deal(id) is some(earlier)
+    and blanks.are_seen(terms.added)
     and repeats.find(earlier.item.claims, terms.added) is none
     and history.used(db, user, now, id, :counters) < 100
 }
@@ -211,7 +218,15 @@ spec fn is_for_sale(db: State, listing_id: Str) -> Bool {
     and not promises.is_promised(db, listing_id)
 }
 
-fn make_move(user: User, edit db: State, edit tx: Tx, id: Str, seen: Seen<Bargain>, move: Move) {
+// This leaves it to the caller to check any added claims that are new.
+pub fn make_move(
+  user: User,
+  edit db: State,
+  edit tx: Tx,
+  id: Str,
+  seen: Seen<Bargain>,
+  move: Move,
+) {
   claim if succeeds { db.deals.differs_only_at(old db.deals, id) }
   claim if succeeds {
     history.has_added(old db, db, user, old tx.now, id, :moved(move))
@@ -232,7 +247,6 @@ fn make_move(user: User, edit db: State, edit tx: Tx, id: Str, seen: Seen<Bargai
   if deal.bargain.stage is :offered and move is not :end { check_for_sale(db, deal.listing_id) }
 
   next = moves.apply(deal.bargain, access.side(user, deal), move)
-  if move is :offer(terms) { repeats.check(deal.item.claims, terms.added) }
   history.record(user, edit db, edit tx, id, :moved(move))
   db.deals.put(id, Private(deal_owner, Deal { ..deal, bargain: next }))
 }

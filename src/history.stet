@@ -2,9 +2,11 @@
 import calls { Seen }
 import server/backend { Tx, User }
 import server/private_rows { Private }
-import ../share/acts { Act, Meeting, Message }
+import ../share/acts { Act, Meeting, NewMessage }
 import ../share/bargain { Side }
+import ../share/unseen { reads_as_blank }
 import ./access
+import ./blanks
 import ./deal_mail { Notice }
 import ./limits { Allowance }
 import ./state { Deal, deal_owner, Event, State }
@@ -12,7 +14,7 @@ import ./state { Deal, deal_owner, Event, State }
 const follow_up_time = 15m
 
 // The two sides can still write to each other once their deal is over.
-export mutation say(user: User, edit db: State, edit tx: Tx, id: Text, text: Message) {
+export mutation say(user: User, edit db: State, edit tx: Tx, id: Text, text: NewMessage) {
   claim succeeds
     == ((old db).deal(id) is some(deal)
       and (user.id == deal.buyer_id or user.id == deal.seller_id)
@@ -36,8 +38,13 @@ export mutation plan(
       and (user.id == earlier.buyer_id or user.id == earlier.seller_id)
       and earlier.bargain.stage is :agreed | :ticked(_)
       and earlier.meeting == seen.value
+      and not reads_as_blank(meeting.place)
       and meeting.at >= old tx.now
       and used(old db, user, old tx.now, id, :plans) < 10)
+
+  claim if succeeds and (old db).deal(id) is some(earlier) {
+    identical(db.deal(id), some(Deal { ..earlier, meeting }))
+  }
 
   // Nobody is left to turn up at the old place or time.
   claim if succeeds and (old db).deal(id) is some(earlier) and earlier.meeting != meeting {
@@ -52,6 +59,7 @@ export mutation plan(
     fail calls.invalid("You can only plan a meeting for a deal that's accepted and isn't over.")
   }
 
+  blanks.check_meeting(meeting)
   if meeting.at < tx.now {
     fail calls.invalid("That time has already passed.", field: "at")
   }

@@ -3,14 +3,17 @@ import calls { Edit }
 import server/backend { Staff, Tx, User }
 import ../share/item { has_distinct_ids, Item }
 import ./access
+import ./blanks
 import ./limits { max_listings }
 import ./state { Listing, State }
 
 export mutation add(user: User, edit db: State, edit tx: Tx, item: Item) -> Text {
   claim succeeds
     == (has_distinct_ids(item.claims)
+      and blanks.is_seen_item(item)
       and limits.counted_listings(old db, user.id, old tx.now).size < 50)
 
+  blanks.check_item(item)
   check_claim_ids(item)
   if limits.counted_listings(db, user.id, tx.now).size >= max_listings {
     fail calls.invalid("You can add up to {max_listings} listings in any 24 hours.")
@@ -28,6 +31,7 @@ export query own_item(user: User, db: State, id: Text) -> Item {
 export mutation update(user: User, edit db: State, id: Text, change: Edit<Item>) -> Item {
   saved = access.listing_to_edit(db, user, id)
   edited = change.over(saved.item)
+  blanks.check_item(edited)
   check_claim_ids(edited)
   db.listings.put(id, Listing { ..saved, item: edited })
   edited

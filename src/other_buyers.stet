@@ -11,7 +11,6 @@ import ./deals
 import ./history
 import ./limits { Allowance }
 import ./moves
-import ./repeats
 import ./state { Deal, Event, State }
 
 // Why a deal can't take the counter.
@@ -91,8 +90,7 @@ export mutation counter_all(
     invariant is_carried_out(deliveries[..done], old db, db, old tx.now, id, terms)
 
     if delivery.obstacle is not none { continue }
-    current = access.deal(db, user, delivery.deal_id).bargain
-    send(user, edit db, edit tx, delivery.deal_id, Seen.of(current), terms_for(current, terms))
+    pass_on(user, edit db, edit tx, delivery.deal_id, terms)
   }
 
   Report { terms, deliveries }
@@ -119,6 +117,25 @@ fn send(user: User, edit db: State, edit tx: Tx, id: Text, seen: Seen<Bargain>, 
   }
 
   deals.counter(user, edit db, edit tx, id, seen, terms)
+}
+
+// The deal's own added claims aren't checked again, so one that was saved under looser rules can't
+// stop the counter.
+fn pass_on(user: User, edit db: State, edit tx: Tx, id: Text, terms: Terms) {
+  claim if succeeds {
+    identical(db, State { ..old db, deals: db.deals, events: db.events })
+  }
+
+  claim if succeeds and (old db).deal(id)?.seller_id == user.id {
+    was_passed_on(old db, db, old tx.now, id, terms)
+  }
+
+  claim if succeeds {
+    every other: Text { other == id or is_untouched(old db, db, other) }
+  }
+
+  current = access.deal(db, user, id).bargain
+  deals.make_move(user, edit db, edit tx, id, Seen.of(current), :offer(terms_for(current, terms)))
 }
 
 // Works out what will become of the counter in each other deal, before anything is saved.
@@ -257,12 +274,16 @@ spec fn is_carried_out(
     if other == id {
       was_countered(before, after, now, id, terms)
     } else if any it in deliveries { it.deal_id == other and it.obstacle is none } {
-      before.deal(other)?.bargain.offer.terms.added is some(added)
-        and was_countered(before, after, now, other, Terms { ..terms, added })
+      was_passed_on(before, after, now, other, terms)
     } else {
       is_untouched(before, after, other)
     }
   }
+}
+
+spec fn was_passed_on(before: State, after: State, now: Moment, id: Str, terms: Terms) -> Bool {
+  before.deal(id)?.bargain.offer.terms.added is some(added)
+    and was_countered(before, after, now, id, Terms { ..terms, added })
 }
 
 // Whether all that has happened in this deal is one move and its line: the seller's offer of these
@@ -274,7 +295,6 @@ spec fn was_countered(before: State, after: State, now: Moment, id: Str, terms: 
   identical(later, Deal { ..earlier, bargain: later.bargain })
     and later.bargain.revision == earlier.bargain.revision + 1
     and later.bargain.stage is :offered
-    and repeats.find(earlier.item.claims, terms.added) is none
     and identical(later.bargain.offer, Offer { by: :seller, terms })
     and before.events.row((id, number)) is none
     and after.event(id, number) is some(line)

@@ -2,7 +2,7 @@
 // Nothing runs this code. access.tests looks for leaks in the server's other replies.
 import calls { CallError, Seen }
 import server/backend { Tx, User }
-import ../share/acts { Meeting, Message }
+import ../share/acts { Meeting, NewMessage }
 import ../share/bargain { Bargain }
 import ../share/terms { Terms, Ticks }
 import ./deal_pages
@@ -20,7 +20,7 @@ pub type DealCall =
   | tick(seen: Seen<Bargain>, held: Ticks)
   | confirm(seen: Seen<Bargain>)
   | end(seen: Seen<Bargain>)
-  | say(text: Message)
+  | say(text: NewMessage)
   | plan(seen: Seen<Meeting?>, meeting: Meeting)
 
 fn send(user: User, edit db: State, edit tx: Tx, id: Text, call: DealCall) {

@@ -3,9 +3,24 @@ import calls
 import unicode
 import ../share/item { Claim }
 import ../share/terms { PricedClaim }
+import ../share/unseen { without_unseen }
 
 // Two wordings repeat each other if they have the same key.
-fn wording_key(wording: Str) -> Text { unicode.words(unicode.name_key(wording)).join(" ") }
+fn wording_key(wording: Str) -> Text {
+  var folded = "", is_on_i = false
+  for character in unicode.nfd(unicode.name_key(without_unseen(wording))).chars {
+    // By now İ is an i, then any accents that go under it, and then a dot.
+    if unicode.mark_category(character) is none { is_on_i = character is 'i' | 'ı' }
+    match character {
+      '\u{307}' if is_on_i => {}
+      'ı' => folded.push('i')
+      '’' => folded.push('\'')
+      else => folded.push_char(character)
+    }
+  }
+
+  unicode.words(folded).join(" ")
+}
 
 // Gives the position of an added claim that repeats a listed one or an earlier added one. Listed
 // claims may repeat each other, since nobody in the deal can change those.
