@@ -2,13 +2,14 @@
 
 ## Open questions
 - A counter to every buyer makes each buyer's added claims part of the seller's offer, even ones that her tab has never shown, and that buyer can accept at once. Should such a deal be left out? For now it isn't.
+- Does a row in Deals, or in a listing's Offers, count as showing an offer? It has the price, and not each claim's deduction. For now only a deal's own page counts.
 
 ## Rules that must always hold
 ### Who may see and do what
 - A **visitor** can read the board and its listings, and can change nothing.
 - A **member** can list things, and make offers on other people's. Only its seller can edit a listing.
 - Only **a deal's buyer and seller** can see it or act on it. That covers its amounts, its added claims, its ticks, its messages and where they meet. No mail has an added claim's wording or deduction.
-- **Staff** can also take a listing down and restore it, and manage accounts. They can't see other people's deals. A seller can't put back what staff have taken down.
+- **Staff** can also take a listing down and restore it, and manage accounts. They can't see other people's deals. Only staff can put back what staff have taken down, and they may restore even their own listing.
 - Members see each other's names, and never their email addresses.
 
 ### Deals
@@ -60,7 +61,7 @@
 - A stopped answer keeps what was typed, and says what has changed. An answer is also stopped once if the deal has had a move since its form or its question was opened. Otherwise taking turns stops nobody. So a tab that shows someone's own answer to a replacement, which they sent from elsewhere, no longer warns of it.
 - A counter to every buyer is also stopped once if the tab has shown another buyer's offer, and they've since replaced it with one whose added claims differ.
 - Answers that haven't been sent are kept if the other side's ticks arrive first, and "Tick differently" brings them back. Cancel or a reload drops them.
-- Accepting an offer reserves the item and takes it off the board. Other offers on it can't be accepted or countered until that deal is called off or walked away from, which puts the item back.
+- Accepting an offer reserves the item and takes it off the board. Other offers on it can't be accepted or countered until that deal is called off or walked away from, which puts the item back. A counter's form that's open in one of those is lost, with what was typed and ticked in it.
 - Either side can set or change the meeting's place and time, from acceptance until the deal is over. The time can't be in the past. Ticks needn't wait for it.
 - Messages can be sent even after a deal is over. A deal shows its latest 500 moves and messages.
 - A listing can't be edited or withdrawn while it's reserved, or once it's sold. Listings are never deleted.

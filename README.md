@@ -1,6 +1,6 @@
 # Price It As Described
 
-A used goods board where nobody haggles on the doorstep. A seller lists something with plain claims. A buyer offers a price, a deduction for each claim, and a walk-away point, and the two counter until one accepts. Either may add up to 6 claims of their own to an offer, which belong to that deal alone. A seller with several offers can send one counter to every buyer. When they meet, one ticks which claims held and the other confirms. Both then see the same receipt: the final price, or no sale.
+A used goods board where nobody haggles on the doorstep. A seller lists something with plain claims. A buyer offers a price, a deduction for each claim, and a walk-away point, and the two counter until one accepts. Either may add up to 6 claims of their own to an offer, which belong to that deal alone. A seller with several offers can send one counter's amounts to every buyer. When they meet, one ticks which claims held and the other confirms. Both then see the same receipt: the final price, or no sale.
 
 Listings have photos and search, and each deal has messages, a plan to meet and mail. The app takes no payments. NOTES.md has its rules.
 
@@ -19,12 +19,13 @@ These hold for every input. They're about the server, and the code in share/ tha
 | There's no sale exactly when the walk-away point is reached. If every claim held, it sells at the full price. | share/terms.stet, `State.rules` |
 | Each claim, listed or added, gets one tick. The list behind the checklist and the receipt has each claim's own wording and deduction. | share/terms.stet, `State.rules` |
 | Terms can't change after acceptance, added claims included. A deal's people and listed claims never change. A finished deal never changes, and no deal is deleted. | `State.rules` |
-| An offer is refused as a repeat only if an added claim repeats a listed one or another added one, and no such offer is saved. Which wordings count as the same is only tested. | src/repeats.stet, src/deals.stet, `State.rules` |
+| An offer is refused as a repeat only if an added claim repeats a listed one or another added one, and no new repeat is saved. Which wordings count as the same is only tested. | src/repeats.stet, src/deals.stet, `State.rules` |
 | Given two offers, the added claims that are new, removed or repriced are marked so, and no others are. Choosing the earlier offer, and the marks on the other amounts, are only tested. | share/marks.stet |
 
 | Moves: offering, countering, accepting, ticking, confirming and ending | Where |
 |-|-|
 | Only a deal's two sides can move in it, each in their own name. Nobody accepts their own offer or confirms their own ticks. | `State.rules` |
+| No screen sends an acceptance, a confirmation, a counter, ticks or an ending without passing the page's check for a replaced offer or replaced ticks. What that check decides is only tested. | site/src/app.stet |
 | Offers and ticks are saved as they were sent. An acceptance or a confirmation counts only for the terms or ticks that the page sent with it. | src/deals.stet |
 | A move is refused if the deal has had another since the version that the page sent, even one that was then undone. A first offer is refused if the listing's text or price has changed. | src/deals.stet, `State.rules` |
 | A counter has to change something, and reordering the added claims doesn't count. | src/deals.stet |
@@ -36,15 +37,18 @@ These hold for every input. They're about the server, and the code in share/ tha
 | A counter to every buyer | Where |
 |-|-|
 | An ordinary counter changes no other deal. Only the seller can send one to every buyer, and nobody gets it if it's refused in the deal where it was typed. | src/deals.stet, src/other_buyers.stet |
-| That deal, and each that's reported as sent it, gets one counter with those terms and one line of history. No other deal changes. | src/other_buyers.stet |
+| That deal gets one counter with those terms, and each that's reported as sent it gets one with those amounts. Each gets one line of history, and no other deal changes. | src/other_buyers.stet |
+| No other deal gains, loses or changes an added claim. | src/other_buyers.stet |
+| It never replaces another buyer's own offer at a higher price. | src/other_buyers.stet |
 | The report lists each of the listing's other deals on offer once, and no others. Looking up their buyers' names is only tested. | src/other_buyers.stet |
-| A deal is left out exactly when its listed claims differ, it already has those terms or the seller is at its daily limit. The reason that's given is true. | src/other_buyers.stet |
+| A deal is left out exactly when its buyer has offered more, its listed claims differ, it already has those amounts or the seller is at its daily limit. The reason that's given is true, and so is a higher offer's price. | src/other_buyers.stet |
 
 | History, listings and limits | Where |
 |-|-|
 | Each change to a deal adds a true line to the end of its history, with its time. Only its two sides add lines, each in their own name. A message is saved as it was sent, and no line is rewritten. | `State.rules`, src/history.stet |
 | Setting or changing the meeting queues a mail to the other side, unless they've turned mail off. Its subject and its delivery are only tested. | src/history.stet |
 | Only its seller edits a listing, and only staff take one down or restore it. One that's reserved or sold isn't edited or withdrawn, apart from a sold one's photos. No listing is given two claims with the same id. | `State.rules` |
+| No new name, title, area, claim, message or place reads as blank. Which text reads so is only tested. | `State.rules` |
 | Both sides are told that the photos have changed exactly when their deal is unfinished and the listing's photos aren't those that it began with. Deals from before the app noted photos get no notice. | `State.rules`, src/deal_pages.stet |
 | A failed added claim doesn't stop a meeting from being one where every listed claim held. A seller's count of deals called off after ticks never goes down. | src/state.stet, src/board.stet, `State.rules` |
 | A listing is refused for the daily limit exactly when its seller has 50 from the last 24 hours, whatever has become of them. | `State.rules`, src/listings.stet, src/limits.stet |
@@ -60,24 +64,29 @@ These hold for every input. They're about the server, and the code in share/ tha
 | Only staff set someone else's name, and nobody turns someone else's mail on or off. | `State.rules` |
 
 ### Where the proofs stop
-- **The screens aren't proved.** It's only tested that the page sends what it showed, and counters to every buyer only when the box is ticked. The page updates by itself, so what it sends may be newer than what the person read. Its warning about that is only tested, and REVIEWS.md has two cases where it's missing.
+- **What the screens show isn't proved.** It's only tested that the page sends what it showed, and counters to every buyer only when the box is ticked. The page updates by itself, so what it sends may be newer than what the person read. Its warning about that is only tested, and has the limits below.
 - **Most counting is only tested.** That covers a seller's record, their number of other buyers, a buyer's 20 deals, and that no listing is counted twice. It also covers whether a daily count in a deal has all that the sender sent of that kind in the last 24 hours, and nothing more. Telling a reserved listing from a sold one, which decides whether its photos may change, is only tested too.
 - **A counter to every buyer is proved right when it goes through.** It's only tested that no other deal can stop it, that it's mailed, and that sending it again after a lost reply adds nothing and gets the same report. If every reply is lost, or the seller leaves the page first, they get no report.
-- **Privacy is proved for reading a deal, and not for what's copied out of one,** as into a mail or a count. A counter to every buyer does copy added claims to the other buyers, even those that one buyer wrote. It's only tested that the board and the lists go by the real caller, and leave out hidden listings. src/privacy.stet covers the calls that it lists, so add each new one that takes a deal's id.
-- **The proofs trust Stet's own store and sign-in,** and say nothing of a call that panics or a disk that fails. Nor do they cover rows that an earlier build saved, so an old listing may have two claims with the same id until it's edited.
+- **Privacy is proved for reading a deal, and not for what's copied out of one,** as into a mail or a count. It's only tested that the board and the lists go by the real caller, and leave out hidden listings. src/privacy.stet covers the calls that it lists, so add each new one that takes a deal's id.
+- **The proofs trust Stet's own store and sign-in,** and say nothing of a call that panics or a disk that fails. Nor do they cover rows that an earlier build saved, so an old listing may have two claims with the same id until it's edited, and old text may read as blank or as a repeat.
+
+### Limits
+- **A tab warns of a replaced offer or replaced ticks only if it showed the earlier version,** on the deal's own page. A new tab or another device doesn't. Each tab keeps a version number for each deal in its own storage, so if the browser refuses that, a reload drops the warning.
+- **A counter to every buyer compares only prices.** It replaces an offer at the same price or less, even one whose deductions or walk-away point suit the seller better. It also takes over each deal's added claims unread. The tab warns of a swap in those only if it showed that deal, and the swap came before the press.
+- **Other look-alikes are allowed.** Blanks and repeats ignore Unicode's default-ignorable characters, and repeats also take I, i, İ and ı as one, and ' and ’. A Cyrillic "а" for a Latin "a", or a blank Braille cell, gets through.
 
 ## What's checked at run time
 That a name, or a title in a mail, has no line break or change of direction left in it is checked each time that one is shown (share/inline_text.stet). That a new deal's id has no history yet is checked at each first offer, and that a listing's deals have one seller at each counter to all.
 
 ## What's only tested
-Everything else. That includes every screen and its figures, the warning before calling off, that a history shows its latest lines in order, when an edit to a listing goes through, search, and the rest of photos and mail. The scenes cover screens and questions that are out of date, two people acting at once, lost replies, strangers and crashes. Each rule in `State.rules` is also broken on purpose, to see that it objects. src/limits.tests compares the daily limits with a plain list, to the millisecond. src/mixed_buyers.tests sends a counter to generated mixes of other buyers. src/old_data.tests starts this build on a journal that was saved before there were added claims.
+Everything else. That includes every screen and its figures, the warning before calling off, that a history shows its latest lines in order, when an edit to a listing goes through, search, and the rest of photos and mail. The scenes cover screens and questions that are out of date, two people acting at once, lost replies, strangers and crashes. Each rule in `State.rules` is also broken on purpose, to see that it objects. src/limits.tests compares the daily limits with a plain list, to the millisecond. src/mixed_buyers.tests sends a counter to generated mixes of other buyers. src/swap_model.tests compares the warning about replaced offers and ticks with a model, across reloads, links, outages and sign-ins. src/old_data.tests starts this build on journals from before there were added claims, and from before unseen text was refused.
 
-src/access.tests plays scenes that differ only in a secret, and finds no difference in what an outsider is sent. The secrets are an offer's amounts, an added claim's wording and deduction, a message, ticks (even in a deal that's called off), a final price, a meeting's place, whether a counter went to other buyers too, a withdrawn listing and an email address.
+src/access.tests plays scenes that differ only in a secret, and finds no difference in what an outsider is sent. The secrets are an offer's amounts, an added claim's wording and deduction (even in a counter to every buyer), a message, ticks (even in a deal that's called off), a final price, a meeting's place, whether a counter went to other buyers too, a withdrawn listing and an email address.
 
 It's the page that removes a photo's location and shrinks it, so one that's sent straight to the server keeps its location, and may have any number of pixels. The daily limits are for each account or deal, so they don't stop someone who has many.
 
 ## Reading the code
-Start with share/terms.stet, which works out the price, and src/moves.stet, which says who may do what to a deal. src/state.stet has the saved data and, with src/deal_rules.stet, its rules. src/access.stet says who may see what, and src/limits.stet how much they may send. The page starts in site/src/app.stet.
+Start with share/terms.stet, which works out the price, and src/moves.stet, which says who may do what to a deal. src/state.stet has the saved data and, with src/deal_rules.stet, its rules. src/access.stet says who may see what, and src/limits.stet how much they may send. The page starts in site/src/app.stet, and sends each answer in a deal through site/src/answers.stet.
 
 The page uses Stet's look, data_table, zoomable, uploads, icons, dialog, toasts, tabs and tooltips. These parts were left:
 - data_table for the terms and the receipt, which are a form and a sum in a fixed order, and not rows to sort.

@@ -1,5 +1,7 @@
 # Reviews
 
+Of the bugs below, 1, 2 and 4 to 8 have been fixed, and the owner has kept 3 as it is. NOTES.md has today's rules.
+
 ## 2027-01-08, at f9474e7
 
 I played scenes on the real page: offers and ticks that are replaced at each moment of an answer, lost and slow replies, outages, restarts, double clicks, edited listings, odd wordings, amounts and dates, and a phone's width. On the built server, I sent the largest terms to 199 buyers, four times at once under one key and again after a kill, raced their 199 acceptances, called as a stranger, and searched 9,800 listings (0.3 s). The server gave no wrong price, second counter, second sale or leak.
