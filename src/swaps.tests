@@ -53,6 +53,7 @@ pub fn run_errand(tab: BrowserTab, errand: Errand, chance: fn()) {
       tab.back()
     }
     :sign_in => {
+      tab.click("Message")  // A page that nobody has touched may just reload as a visitor's.
       elsewhere = signed_in("bo")
       elsewhere.send(Server.account.change_password("a-password", "a-password"))
       wait(5s)
