@@ -58,7 +58,7 @@
 - An offer marks each amount that differs from the other side's last offer, however long ago that was. If they've made none, it's compared with the deal's first.
 - Added claims are compared with that same offer, by their exact wording, wherever they stand. One that it lacked is marked "New", and one whose deduction differs "was $15". One that's gone is struck through and marked "Removed", after the rest, and counts for nothing. That's shown under the heading even if none is left, and only while the deal is on offer.
 - The question before accepting says how many added claims the terms have, unless there are none.
-- A stopped answer keeps what was typed, and says what has changed. An answer is also stopped once if the deal has had a move since its form or its question was opened. Otherwise taking turns stops nobody. So a tab that shows someone's own answer to a replacement, which they sent from elsewhere, no longer warns of it.
+- A stopped answer keeps what was typed, and the person is told why. An answer is also stopped once if the deal has had a move since its form or its question was opened. Otherwise taking turns stops nobody. So a tab that shows someone's own answer to a replacement, which they sent from elsewhere, no longer warns of it.
 - A counter to every buyer is also stopped once if the tab has shown another buyer's offer, and they've since replaced it with one whose added claims differ.
 - Answers that haven't been sent are kept if the other side's ticks arrive first, and "Tick differently" brings them back. Cancel or a reload drops them.
 - Accepting an offer reserves the item and takes it off the board. Other offers on it can't be accepted or countered until that deal is called off or walked away from, which puts the item back. A counter's form that's open in one of those is lost, with what was typed and ticked in it.
