@@ -1,6 +1,6 @@
 # Price It As Described
 
-A used goods board where nobody haggles on the doorstep. A seller lists something with plain claims. A buyer offers a price, a deduction for each claim, and a walk-away point, and the two counter until one accepts. Either may add up to 6 claims of their own to an offer, which belong to that deal alone. A seller with several offers can send one counter's amounts to every buyer. When they meet, one ticks which claims held and the other confirms. Both then see the same receipt: the final price, or no sale.
+A used goods board where nobody haggles on the doorstep. A seller lists something with plain claims. A buyer offers a price, a deduction for each claim, and a walk-away point, which is the total of deductions at which there's no sale. The two counter until one accepts. Either may add up to 6 claims of their own to an offer, which belong to that deal alone. A seller with several offers can send one counter's amounts to every buyer. When they meet, one ticks which claims held and the other confirms. Both then see the same receipt: the final price, or no sale.
 
 Listings have photos and search, and each deal has messages, a plan to meet and mail. The app takes no payments. NOTES.md has its rules.
 
@@ -71,8 +71,8 @@ These hold for every input. They're about the server, and the code in share/ tha
 - **The proofs trust Stet's own store and sign-in,** and say nothing of a call that panics or a disk that fails. Nor do they cover rows that an earlier build saved, so an old listing may have two claims with the same id until it's edited, and old text may read as blank or as a repeat.
 
 ### Limits
-- **A tab warns of a replaced offer or replaced ticks only if it showed the earlier version,** on the deal's own page. A new tab or another device doesn't. Each tab keeps a version number for each deal in its own storage, so if the browser refuses that, a reload drops the warning.
-- **A counter to every buyer compares only prices.** It replaces an offer at the same price or less, even one whose deductions or walk-away point suit the seller better. It also takes over each deal's added claims unread. The tab warns of a swap in those only if it showed that deal, and the swap came before the press.
+- **A tab warns of a replaced offer or replaced ticks only if it showed the earlier version,** on the deal's own page. A row in Deals or in a listing's Offers doesn't count, and a new tab or another device doesn't warn. Each tab keeps a version number for each deal in its own storage, so if the browser refuses that, a reload drops the warning.
+- **A counter to every buyer compares only prices.** It replaces an offer at the same price or less, even one whose deductions or walk-away point suit the seller better. It also takes over each deal's added claims, even unread, and that buyer can accept at once. The tab warns of a swap in those only if it showed that deal, and the swap came before the press.
 - **Other look-alikes are allowed.** Blanks and repeats ignore Unicode's default-ignorable characters, and repeats also take I, i, İ and ı as one, and ' and ’. A Cyrillic "а" for a Latin "a", or a blank Braille cell, gets through.
 
 ## What's checked at run time
