@@ -8,30 +8,36 @@ import ./deal_lists
 import ./listings
 import ./deal_pages { confirm, figures, tabs_of }
 import ./deals { Sale }
-import ./main { play }
+import ./main { play_with_files }
 import ./other_buyers { rival, usual_counter }
 
-// From before added claims. Bo has offered `bike_terms` on three of Ann's bicycles. One deal is on
-// offer, one is ticked with just the tires failed, and one was sold with every claim held.
-const journal: [u8] = embed "../test/data/before_added_claims.journal"
-
-test "deals from before added claims open as they were, and go on" with scenarios, test_tabs {
-  play(files: [("data/state.0", journal)], () => {
+// Starts the server on a journal, and gives the scene Ann's deals with Bo, least recent first.
+fn play_journal(journal: [u8], scene: fn([Sale])) {
+  play_with_files([("data/state.0", journal)], () => {
     // Every scene starts at the same time and uses the same idempotency keys, so the journal's have
     // to expire first.
     wait(72h)
     (ann, bo) = (signed_in("ann"), signed_in("bo"))
     rows = ann.send(Server.deal_lists.mine()).sorted_by(it => it.changed_at)
-    [offered, ticked, sold] =
-      rows.map(it => Sale { ann, bo, listing_id: it.listing_id, id: it.id }) else never
+    scene(rows.map(it => Sale { ann, bo, listing_id: it.listing_id, id: it.id }))
+  })
+}
+
+// From before added claims. Bo has offered `bike_terms` on three of Ann's bicycles. One deal is on
+// offer, one is ticked with just the tires failed, and one was sold with every claim held.
+const before_added_claims: [u8] = embed "../test/data/before_added_claims.journal"
+
+test "deals from before added claims open as they were, and go on" with scenarios, test_tabs {
+  play_journal(before_added_claims, sales => {
+    [offered, ticked, sold] = sales else never
     for sale in [offered, ticked, sold] { expect sale.seen().value.offer.terms == bike_terms() }
     expect figures(tabs_of(offered).0) == ["$180", "$50", "$30", "$4.50", "$80"]
     expect figures(tabs_of(sold).0) == ["$180", "Held", "Held", "Held", "$0", "$80", "$180"]
-    listing = bo.open_tab("/listings/{offered.listing_id}")
+    listing = offered.bo.open_tab("/listings/{offered.listing_id}")
     expect listing.is_visible("Every listed claim held at 1 of 1 meeting")
 
     offered.counter(:seller, adding([lock]))
-    tab = ann.open_tab("/deals/{ticked.id}")
+    tab = ticked.ann.open_tab("/deals/{ticked.id}")
     confirm(tab)
     expect tab.is_visible("bo pays you $150")
 
@@ -45,14 +51,11 @@ test "deals from before added claims open as they were, and go on" with scenario
 
 test "a deal from an earlier release is counted among the other buyers, and is sent their counter"
     with scenarios {
-  play(files: [("data/state.0", journal)], () => {
-    wait(72h)
-    (ann, bo) = (signed_in("ann"), signed_in("bo"))
-    row = ann.send(Server.deal_lists.mine()).min_by(it => it.changed_at) else never
-    earlier = Sale { ann, bo, listing_id: row.listing_id, id: row.id }
+  play_journal(before_added_claims, sales => {
+    earlier = sales[0]
     later = rival(earlier, "cy", bike_terms())
-    expect ann.send(Server.deal_pages.one(later.id)).other_buyer_count == 1
-    _ = ann.send(Server.other_buyers.counter_all(later.id, later.seen(), usual_counter()))
+    expect later.ann.send(Server.deal_pages.one(later.id)).other_buyer_count == 1
+    _ = later.ann.send(Server.other_buyers.counter_all(later.id, later.seen(), usual_counter()))
     expect earlier.seen().value.offer.terms == usual_counter()
   })
 }
@@ -61,21 +64,11 @@ test "a deal from an earlier release is counted among the other buyers, and is s
 // adding a claim of just U+200E at $50, and "The brakes work" with a U+200B at $10. In a later
 // deal, which is accepted at $20, the title, the area, the $5 claim, a message and the place are
 // all unseen.
-const unseen_journal: [u8] = embed "../test/data/before_unseen_text.journal"
-
-fn with_unseen_text(scene: fn(Sale, Sale)) {
-  play(files: [("data/state.0", unseen_journal)], () => {
-    wait(72h)
-    (ann, bo) = (signed_in("ann"), signed_in("bo"))
-    rows = ann.send(Server.deal_lists.mine()).sorted_by(it => it.changed_at)
-    [offered, agreed] =
-      rows.map(it => Sale { ann, bo, listing_id: it.listing_id, id: it.id }) else never
-    scene(offered, agreed)
-  })
-}
+const before_unseen_text: [u8] = embed "../test/data/before_unseen_text.journal"
 
 test "deals that have unseen or repeated text open, and can be finished" with scenarios, test_tabs {
-  with_unseen_text((offered, agreed) => {
+  play_journal(before_unseen_text, sales => {
+    [offered, agreed] = sales else never
     (ann, bo) = tabs_of(offered)
     for tab in [ann, bo] {
       expect figures(tab) == ["$180", "$50", "$30", "$4.50", "$50", "$10", "$80"]
@@ -93,7 +86,8 @@ test "deals that have unseen or repeated text open, and can be finished" with sc
 }
 
 test "such added claims don't stop a counter to all, and are kept" with scenarios {
-  with_unseen_text((offered, _) => {
+  play_journal(before_unseen_text, sales => {
+    [offered, _] = sales else never
     (added, later) = (offered.seen().value.offer.terms.added, rival(offered, "cy", bike_terms()))
     _ = later.ann.send(Server.other_buyers.counter_all(later.id, later.seen(), usual_counter()))
     expect offered.seen().value.offer.terms == Terms { ..usual_counter(), added }
@@ -102,7 +96,8 @@ test "such added claims don't stop a counter to all, and are kept" with scenario
 
 test "a listing that has unseen text can still be withdrawn, taken down and offered on"
     with scenarios {
-  with_unseen_text((_, agreed) => {
+  play_journal(before_unseen_text, sales => {
+    [_, agreed] = sales else never
     agreed.bo.send(Server.deals.end(agreed.id, agreed.seen()))
     for is_hidden in [true, false] {
       agreed.ann.send(Server.listings.set_withdrawn(agreed.listing_id, is_hidden))
