@@ -1,27 +1,4 @@
-// The brakes take off $50, the tires $30 and the bell $4.50.
-pub fn bike_terms() -> Terms {
-  Terms { price: 180, deductions: [50, 30, 4.50], walk_away_at: 80 }
-}
-
-pub const frame = PricedClaim { text: "The frame has no cracks", deduction: 100 }
-pub const lock = PricedClaim { text: "The lock is included", deduction: 15 }
-
-pub fn adding(added: AddedClaims) -> Terms { Terms { ..bike_terms(), added } }
-
-pub fn frame_and_lock() -> Terms { adding([frame, lock]) }
-
-// Six added claims of 120 characters, and every amount at $1,000,000, for a listing with 12 claims.
-pub fn largest_terms() -> Terms {
-  Terms {
-    price: 1_000_000,
-    deductions: List.filled(12, Amount(1_000_000)),
-    walk_away_at: none,
-    added: List.filled_by(6, i => PricedClaim {
-      text: "{i}{"é".repeat(119)}",
-      deduction: 1_000_000,
-    }),
-  }
-}
+import ../src/helpers/samples { adding, bike_terms, frame_and_lock, largest_terms, lock }
 
 test "each failed claim takes off its own deduction" {
   expect bike_terms().outcome([true, true, true]) == :sale(180)

@@ -1,12 +1,4 @@
-pub fn unseen_characters() -> List<Char> {
-  ranges = unicode.property_ranges("Default_Ignorable_Code_Point") else never
-  var found = List<Char>()
-  for i in 0..ranges.size by 2 {
-    for code in ranges[i]..=ranges[i + 1] { found.push(Char.of(u32(code)) else never) }
-  }
-
-  found
-}
+import ../src/helpers/samples { unseen_characters }
 
 test "every default-ignorable character reads as blank, alone or among spaces, but not by a letter" {
   expect unseen_characters().size == 4_174

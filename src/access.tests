@@ -1,23 +1,24 @@
 import calls { Edit, Seen }
 import server/access_test { Customer }
 import server/request_search
-import server/scenarios { TestClient, anonymous }
+import server/scenarios { anonymous, TestClient }
 import server/two_worlds
 import ../share/acts { Meeting, Move }
 import ../share/bargain { Bargain, Offer, Side }
 import ../share/item { Item }
-import ../share/terms { adding, bike_terms, PricedClaim, Terms, Ticks }
+import ../share/terms { PricedClaim, Terms, Ticks }
 import ./account { joined, signed_in }
+import ./board
 import ./deal_lists
-import ./deals { agreed_sale, offer_on, offered_sale, Sale, seen_by }
-import ./listings { bicycle }
+import ./deals
+import ./helpers/sales { agreed_sale, offer_on, offered_sale, Sale, seen_by }
+import ./helpers/samples { adding, bicycle, bike_terms, dearer_terms, played, tiny_picture, upload }
+import ./history
+import ./listings
 import ./main { play }
-import ./moves { dearer_terms, played }
 import ./other_buyers
 import ./people { invited }
-import ./photos { tiny_picture, upload }
-import ./history
-import ./board
+import ./photos
 
 // This fails if a user can see or change what's another's, or use what's only for staff. It finds
 // each export by itself, and the list has what the app is meant to share.

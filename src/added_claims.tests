@@ -1,24 +1,22 @@
 // These scenes send added claims straight to the server, as anyone could.
-import calls { Edit, Seen }
+import calls { Seen }
 import server/scenarios { checkpoint }
-import ../share/item { Claim, ClaimText, Item }
-import ../share/terms {
-  adding, bike_terms, frame, frame_and_lock, largest_terms, lock, PricedClaim, Terms,
-}
+import ../share/item { ClaimText }
+import ../share/terms { PricedClaim, Terms }
 import ./account { joined }
-import ./deal_lists
-import ./deal_mail { subjects }
-import ./deals { agreed_at, offered_at, offered_sale, Sale }
-import ./listings { bicycle }
-import ./main { play }
 import ./board
+import ./deal_lists
 import ./deal_pages
+import ./deals
+import ./helpers/inbox { subjects }
+import ./helpers/sales { agreed_at, offered_at, offered_sale, Sale, swap_bell_for_frame }
+import ./helpers/samples {
+  adding, bicycle, bike_terms, frame, frame_and_lock, largest_terms, lock, twelve_claims,
+}
+import ./listings
+import ./main { play }
 
 with scenarios
-
-pub fn twelve_claims() -> Item {
-  Item { ..bicycle(), claims: List.filled_by(12, i => Claim { id: i, text: "Part {i + 1} works" }) }
-}
 
 test "twelve listed claims and six added ones need eighteen ticks, and can settle at $0" {
   play(() => {
@@ -131,13 +129,6 @@ test "a new order of the added claims is no change, but is kept if it comes with
     sale.counter(:seller, changed)
     expect sale.seen().value.offer.terms == changed
   })
-}
-
-// The seller drops the bell from the listing, and claims the frame in its place.
-pub fn swap_bell_for_frame(sale: Sale) {
-  var edited = bicycle()
-  edited.claims[2].text = frame.text
-  _ = sale.ann.send(Server.listings.update(sale.listing_id, Edit.of(bicycle(), edited)))
 }
 
 test "a repeat goes by the claims that the deal began with, and not by the listing's now" {

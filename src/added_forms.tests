@@ -1,14 +1,15 @@
 // These scenes add, change and remove claims in the forms for an offer and a counter.
 import test_tabs { BrowserTab, css }
 import server/scenarios { wait }
-import ../share/terms { adding, frame, frame_and_lock, largest_terms, lock, PricedClaim }
+import ../share/terms { PricedClaim }
 import ./account { joined }
-import ./added_claims { swap_bell_for_frame, twelve_claims }
-import ./added_sheets { added_part, marks_on }
 import ./deal_lists
-import ./deal_pages { figures, shows, tabs_of }
-import ./deals { offered_at, offered_sale, Sale, seen_by }
-import ./listings { bicycle }
+import ./helpers/pages { add_claim, added_part, figures, marks_on, shows, tabs_of }
+import ./helpers/sales { offered_at, offered_sale, Sale, seen_by, swap_bell_for_frame }
+import ./helpers/samples {
+  adding, bicycle, frame, frame_and_lock, largest_terms, lock, twelve_claims,
+}
+import ./listings
 import ./main { play }
 
 with scenarios
@@ -31,13 +32,6 @@ fn counter_form(sale: Sale) -> BrowserTab {
   tab = sale.ann.open_tab("/deals/{sale.id}")
   tab.click("Counter")
   tab
-}
-
-fn add_claim(tab: BrowserTab, wording: Str, deduction: Str) {
-  tab.click("Add a claim")
-  number = tab.count(css(".added-row"))
-  tab.type("Added claim {number}", wording)
-  tab.type("Deduction: added claim {number}", deduction)
 }
 
 fn rows(tab: BrowserTab) -> List<(Text, Text)> {

@@ -1,19 +1,13 @@
 // These scenes read added claims back from the terms, the checklist and the receipt.
-import test_tabs { BrowserTab, css, open_tab }
+import test_tabs { css, open_tab }
 import server/scenarios { kill, start, wait }
-import ../share/terms { adding, AddedClaims, frame, frame_and_lock, lock, PricedClaim, Terms }
-import ./deal_pages { confirm, figures, shows, tabs_of }
-import ./deals { offered_at }
+import ../share/terms { AddedClaims, PricedClaim, Terms }
+import ./helpers/pages { added_part, confirm, figures, marks_on, shows, tabs_of }
+import ./helpers/sales { offered_at }
+import ./helpers/samples { adding, frame, frame_and_lock, lock }
 import ./main { play }
 
 with scenarios
-
-// The heading for added claims, and each line from there to the next heading, a part at a time.
-pub fn added_part(tab: BrowserTab) -> List<Text> {
-  (headings, parts) = (tab.texts(css(".sheet h3")), tab.texts(css(".sheet h3, .line > *:not(svg)")))
-  from = parts.find("Added to this deal") else return []
-  parts[from..from + 1 + (parts[from + 1..].find_where(it => headings.has(it)) else never)]
-}
 
 test "added claims are accepted, ticked and priced, with a restart in the middle" with test_tabs {
   play(() => {
@@ -87,12 +81,6 @@ test "the heading, the worst case and the question go by the added claims, if an
 }
 
 // ## Marks
-
-// Each mark on the page, after the words of its line.
-pub fn marks_on(tab: BrowserTab) -> List<Text> {
-  wait(1s)
-  tab.texts(css(".line:has(.was) > span"))
-}
 
 test "what counters did to the added claims is marked, until the terms are accepted"
     with test_tabs {

@@ -2,12 +2,14 @@ import test_tabs { BrowserTab, css, open_tab }
 import server/scenarios { anonymous, kill, start, wait }
 import ../share/bargain { Side }
 import ../share/item { Claim }
-import ../share/terms { adding, frame, frame_and_lock, lock, Outcome, PricedClaim, Terms, Ticks }
+import ../share/terms { Outcome, PricedClaim, Terms, Ticks }
 import ./account { join_by_form, joined }
-import ./deals { agreed_at, agreed_sale, offer_on, offered_sale, Sale }
-import ./listings { bicycle }
-import ./main { play }
+import ./deals
+import ./helpers/sales { agreed_at, agreed_sale, offer_on, offered_sale, Sale }
+import ./helpers/samples { adding, bicycle, frame, frame_and_lock, lock }
 import ./history
+import ./listings
+import ./main { play }
 
 fn cafe_table() -> Item {
   claims = [Claim { id: 1, text: "It doesn't wobble" }]

@@ -1,11 +1,13 @@
 import test_tabs { BrowserTab, css }
 import server/scenarios { wait }
-import ../share/terms { frame_and_lock, Terms }
+import ../share/terms { Terms }
 import ./account { joined }
-import ./deals { offer_on, offered_at, offered_sale, seen_by }
-import ./listings { bicycle }
-import ./main { play }
+import ./deals
+import ./helpers/sales { offer_on, offered_at, offered_sale, seen_by }
+import ./helpers/samples { bicycle, frame_and_lock }
 import ./history
+import ./listings
+import ./main { play }
 
 with scenarios
 

@@ -1,16 +1,18 @@
 import calls { Seen }
 import test_tabs
-import server/scenarios { Checkpoint, TestClient, checkpoint, last_as_reply, wait }
+import server/scenarios { Checkpoint, checkpoint, last_as_reply, wait }
 import ../share/acts { Meeting }
 import ../share/bargain { Side }
-import ../share/terms { adding, bike_terms, PricedClaim, Terms }
 import ../share/item { Item }
+import ../share/terms { PricedClaim, Terms }
 import ./account { joined, signed_in }
 import ./deal_lists
-import ./deal_pages
-import ./deals { agreed_sale, offer_on, offered_at, offered_sale, Sale, seen_by }
+import ./deals
+import ./helpers/inbox { subjects }
+import ./helpers/sales { agreed_sale, offer_on, offered_at, offered_sale, Sale, seen_by, send_plan }
+import ./helpers/samples { adding, bicycle, bike_terms }
 import ./history
-import ./listings { bicycle }
+import ./listings
 import ./main { play }
 import ./people { invited }
 
@@ -157,17 +159,6 @@ test "someone who turns mail off gets none" with test_tabs {
 }
 
 // ## Meetings
-
-// What they've been mailed about, in order. A mail's text begins with its subject.
-pub fn subjects(name: Str, since: Checkpoint) -> List<Text> {
-  wait(20s)
-  since.outgoing_calls("MAIL {name}@example.com").map(it => Text(it.body.cut(':').0))
-}
-
-pub fn send_plan(member: TestClient, id: Str, meeting: Meeting) {
-  seen = Seen.of(member.send(Server.deal_pages.one(id)).meeting)
-  member.send(Server.history.plan(id, seen, meeting))
-}
 
 test "a meeting that's moved at once is mailed again, unless it's the same or mail is off" {
   play(() => {

@@ -1,26 +1,20 @@
 // These scenes go through the page, and compare its figures with ones that were worked out by hand.
 import calls { Edit }
-import test_tabs { BrowserTab, css, open_tab }
+import test_tabs { css, open_tab }
 import server/scenarios { wait }
 import ../share/item { Claim, ClaimText }
 import ../share/money { Amount }
-import ../share/terms { bike_terms, Terms, Ticks }
+import ../share/terms { Terms, Ticks }
 import ./account { join_by_form, joined }
-import ./deals { agreed_sale, offer_on, offered_sale, Sale, seen_by }
+import ./deals
+import ./helpers/pages { confirm, figures, send_ticks, shows, tabs_of, tick_claims }
+import ./helpers/sales { agreed_sale, offer_on, offered_sale, Sale, seen_by }
+import ./helpers/samples { bicycle, bike_terms }
 import ./history
-import ./listings { bicycle }
+import ./listings
 import ./main { play }
 
 with scenarios
-
-pub fn figures(tab: BrowserTab) -> List<Text> { tab.texts(css(".sheet .line > b")) }
-
-pub fn shows(tab: BrowserTab, text: Str) -> Bool { tab.has_text(css("body"), text) }
-
-// Opens the deal for Ann and for Bo.
-pub fn tabs_of(sale: Sale) -> (BrowserTab, BrowserTab) {
-  (sale.ann.open_tab("/deals/{sale.id}"), sale.bo.open_tab("/deals/{sale.id}"))
-}
 
 // ## Offers
 
@@ -265,24 +259,6 @@ test "both sides are told who ended a deal, and how" with test_tabs {
 
 // ## The meeting
 
-fn answer(tab: BrowserTab, held: [Bool]) {
-  for i, stated in bicycle().claims {
-    tab.click("{if held[i] { "Held" } else { "Failed" }}: {stated.text}")
-  }
-}
-
-fn send_ticks(tab: BrowserTab, held: [Bool]) {
-  answer(tab, held)
-  tab.click("Send ticks to confirm")
-  wait(1s)
-}
-
-pub fn confirm(tab: BrowserTab) {
-  tab.click("Confirm these ticks")
-  tab.click(css("dialog .primary"))
-  wait(1s)
-}
-
 test "one side ticks, the other corrects, and both see the same final price" with test_tabs {
   play(() => {
     (ann, bo) = tabs_of(agreed_sale())
@@ -292,7 +268,7 @@ test "one side ticks, the other corrects, and both see the same final price" wit
     expect not ann.is_visible("Confirm these ticks")
 
     bo.click("Tick differently")
-    answer(bo, [true, false, false])
+    tick_claims(bo, [true, false, false])
     expect figures(bo) == ["$180", "$34.50", "$80", "$145.50"]
     send_ticks(bo, [true, false, false])
     expect not ann.is_visible("Final price")
@@ -312,7 +288,7 @@ test "one side ticks, the other corrects, and both see the same final price" wit
 test "a buyer's findings aren't replaced by the seller's ticks that arrive first" with test_tabs {
   play(() => {
     (ann, bo) = tabs_of(agreed_sale())
-    answer(bo, [false, true, false])
+    tick_claims(bo, [false, true, false])
     send_ticks(ann, [true, true, true])
     bo.click("Tick differently")
     expect figures(bo) == ["$180", "$54.50", "$80", "$125.50"]

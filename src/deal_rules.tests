@@ -7,9 +7,8 @@ import server/saved_state
 import ../share/acts { Act, Meeting, Move }
 import ../share/bargain { Bargain, Inspection, Offer, Stage }
 import ../share/item { Availability }
-import ../share/terms { adding, AddedClaims, bike_terms, frame, lock, PricedClaim }
-import ./listings { bicycle }
-import ./moves { dearer_terms }
+import ../share/terms { AddedClaims, PricedClaim }
+import ./helpers/samples { adding, bicycle, bike_terms, dearer_terms, frame, lock }
 import ./roles { Role }
 import ./state { deal_owner, Listing, listing_by, Photo, State }
 

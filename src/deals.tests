@@ -1,58 +1,15 @@
 // These scenes call the server directly, as anyone could.
 import tasks
-import server/scenarios { TestClient, kill, start }
+import server/scenarios { kill, start }
 import ../share/bargain { Inspection }
-import ../share/terms { bike_terms }
 import ./account { joined, signed_in }
 import ./deal_pages
-import ./listings { bicycle }
+import ./helpers/sales { agreed_sale, offer_on, offered_sale, seen_by }
+import ./helpers/samples { bicycle, bike_terms, dearer_terms }
+import ./listings
 import ./main { play }
-import ./moves { dearer_terms }
 
 with scenarios
-
-// Ann is selling a bicycle, and Bo is buying it.
-pub data Sale { ann: TestClient, bo: TestClient, listing_id: Text, id: Text }
-
-pub fn offered_sale() -> Sale { offered_at(bike_terms()) }
-
-pub fn offered_at(offered: Terms) -> Sale {
-  (ann, bo) = (joined("ann"), joined("bo"))
-  listing_id = ann.send(Server.listings.add(bicycle()))
-  id = bo.send(Server.deals.offer(listing_id, Seen.of(bicycle()), offered))
-  Sale { ann, bo, listing_id, id }
-}
-
-pub fn agreed_sale() -> Sale { agreed_at(bike_terms()) }
-
-pub fn agreed_at(offered: Terms) -> Sale {
-  sale = offered_at(offered)
-  sale.ann.send(Server.deals.accept(sale.id, sale.seen()))
-  sale
-}
-
-pub fn offer_on(buyer: TestClient, listing_id: Str) -> Text {
-  buyer.send(Server.deals.offer(listing_id, Seen.of(bicycle()), bike_terms()))
-}
-
-pub fn seen_by(member: TestClient, id: Str) -> Seen<Bargain> {
-  Seen.of(member.send(Server.deal_pages.one(id)).bargain)
-}
-
-pub fn Sale.seen(self) -> Seen<Bargain> { seen_by(@ann, @id) }
-
-pub fn Sale.member(self, side: Side) -> TestClient {
-  if side is :buyer { @bo } else { @ann }
-}
-
-pub fn Sale.counter(self, side: Side, offered: Terms) {
-  @member(side).send(Server.deals.counter(@id, @seen(), offered))
-}
-
-pub fn Sale.settle(self, held: Ticks) {
-  @bo.send(Server.deals.tick(@id, @seen(), held))
-  @ann.send(Server.deals.confirm(@id, @seen()))
-}
 
 fn is_out_of_date(refusal: calls.CallError) -> Bool { refusal.code == "changed_elsewhere" }
 

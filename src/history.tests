@@ -3,14 +3,16 @@ import test_tabs { css, open_blank_tab }
 import time
 import server/scenarios { checkpoint, wait }
 import ../share/money { Money }
-import ../share/terms { bike_terms, Terms }
+import ../share/terms { Terms }
 import ./account { joined, sign_in_by_form }
-import ./deal_mail { send_plan, subjects }
-import ./deal_pages { tabs_of }
-import ./deals { agreed_sale, offer_on, offered_sale }
-import ./listings { bicycle }
+import ./deal_pages
+import ./deals
+import ./helpers/inbox { subjects }
+import ./helpers/pages { tabs_of }
+import ./helpers/sales { agreed_sale, offer_on, offered_sale, send_plan }
+import ./helpers/samples { bicycle, bike_terms, dearer_terms }
+import ./listings
 import ./main { play }
-import ./moves { dearer_terms }
 
 with scenarios
 

@@ -3,12 +3,11 @@ import calls { CallError, Seen }
 import server/backend { fake_user, Tx }
 import server/saved_state { fake_tx }
 import ../share/acts { Meeting }
-import ../share/terms { bike_terms }
 import ./access
 import ./deals
+import ./helpers/samples { bicycle, bike_terms, dearer_terms }
 import ./history
-import ./listings { bicycle }
-import ./moves { dearer_terms }
+import ./listings
 
 // Some of these add up to just 24 hours, and some fall a millisecond short.
 table Pause    | length: Duration {

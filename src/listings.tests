@@ -1,27 +1,13 @@
 import tasks
 import test_tabs { css, open_tab }
 import server/scenarios { anonymous, kill, start, wait }
-import ../share/item { Claim }
 import ./account { joined, signed_in }
 import ./board
 import ./deal_pages
-import ./deals { agreed_sale, offer_on, offered_sale }
+import ./deals
+import ./helpers/sales { agreed_sale, offer_on, offered_sale }
+import ./helpers/samples { bicycle }
 import ./main { play }
-
-pub fn bicycle() -> Item {
-  Item {
-    title: "Blue bicycle",
-    category: :bikes,
-    asking_price: 200,
-    area: "Riverside",
-    description: "Kept indoors.",
-    claims: [
-      Claim { id: 1, text: "The brakes work" },
-      Claim { id: 2, text: "The tires are new" },
-      Claim { id: 3, text: "The bell rings" },
-    ],
-  }
-}
 
 test "a listing is added once, even if it's sent again after the server is killed" with scenarios {
   play(() => {

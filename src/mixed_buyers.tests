@@ -4,12 +4,12 @@ import calls { Edit, Seen }
 import server/backend { fake_user }
 import server/saved_state { fake_tx }
 import ../share/bargain { Bargain }
-import ../share/terms { bike_terms, frame, lock, Terms }
+import ../share/terms { Terms }
 import ./access
 import ./deals
-import ./listings { bicycle }
-import ./moves { dearer_terms }
-import ./other_buyers { Obstacle, usual_counter }
+import ./helpers/samples { bicycle, bike_terms, dearer_terms, frame, lock, usual_counter }
+import ./listings
+import ./other_buyers { Obstacle }
 import ./state { State }
 
 // Where another buyer's deal stands, and what the seller should be told of it.

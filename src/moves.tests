@@ -1,19 +1,10 @@
 import ../share/money { Amount }
-import ../share/terms { bike_terms }
-
-// Plays some moves, starting from the buyer's offer of `bike_terms`.
-pub fn played(steps: [(Side, Move)]) -> Bargain {
-  var current = Bargain { offer: Offer { by: :buyer, terms: bike_terms() } }
-  for (side, move) in steps { current = apply(current, side, move) }
-  current
-}
+import ./helpers/samples { bike_terms, dearer_terms, played }
 
 fn refusal(steps: [(Side, Move)]) -> Text {
   _ = played(steps) catch e { return e.message }
   "nothing was refused"
 }
-
-pub fn dearer_terms() -> Terms { Terms { ..bike_terms(), price: 195 } }
 
 test "a counter is accepted, the ticks are corrected, and the last ones set the price" {
   ended = played([

@@ -1,15 +1,17 @@
 // Each journal here was written in a scene, by an earlier release.
-import test_tabs { css }
+import test_tabs
 import server/scenarios { kill, start, wait }
-import ../share/terms { adding, bike_terms, lock, Terms }
+import ../share/terms { Terms }
 import ./account { signed_in }
-import ./added_sheets { marks_on }
 import ./deal_lists
+import ./deal_pages
+import ./deals
+import ./helpers/pages { confirm, figures, marks_on, tabs_of }
+import ./helpers/sales { rival, Sale }
+import ./helpers/samples { adding, bike_terms, lock, usual_counter }
 import ./listings
-import ./deal_pages { confirm, figures, tabs_of }
-import ./deals { Sale }
 import ./main { play_with_files }
-import ./other_buyers { rival, usual_counter }
+import ./other_buyers
 
 // Starts the server on a journal, and gives the scene Ann's deals with Bo, least recent first.
 fn play_journal(journal: [u8], scene: fn([Sale])) {

@@ -1,65 +1,18 @@
 // These scenes call the server directly, as anyone could.
-import calls { Edit }
 import tasks
-import server/scenarios { checkpoint, kill, start, TestClient, wait }
+import server/scenarios { checkpoint, wait }
 import ../share/item { Claim }
-import ../share/money { Money }
-import ../share/terms { adding, frame, lock }
-import ./account { joined, signed_in }
-import ./deal_mail { subjects }
-import ./deal_pages
-import ./deals { offer_on, offered_sale, Sale, seen_by }
-import ./listings { bicycle }
+import ./account { signed_in }
+import ./deals
+import ./helpers/inbox { mail_counts }
+import ./helpers/sales {
+  edit_listing, offered_sale, rival, Sale, standings, three_offers, use_up_counters,
+}
+import ./helpers/samples { adding, bicycle, frame, lock, usual_counter }
+import ./listings
 import ./main { play }
 
 with scenarios
-
-// Ann's bicycle has offers from Bo, Cy and Di, who are the ticket's A, B and C.
-pub fn three_offers() -> (Sale, Sale, Sale) {
-  a = offered_sale()
-  b = rival(a, "cy", Terms { price: 150, deductions: [60, 20, 0], walk_away_at: none })
-  c = rival(a, "di", Terms { price: 170, deductions: [50, 30, 10], walk_away_at: 80 })
-  (a, b, c)
-}
-
-// A new member's offer on the same listing, as that now stands.
-pub fn rival(sale: Sale, name: Str, offered: Terms) -> Sale {
-  buyer = joined(name)
-  listed = buyer.send(Server.deals.item_to_buy(sale.listing_id))
-  Sale {
-    ..sale,
-    bo: buyer,
-    id: buyer.send(Server.deals.offer(sale.listing_id, Seen.of(listed), offered)),
-  }
-}
-
-pub fn usual_counter() -> Terms {
-  Terms { price: 190, deductions: [40, 20, 0], walk_away_at: 60 }
-}
-
-pub fn edit_listing(sale: Sale, edited: Item) {
-  _ = sale.ann.send(Server.listings.update(sale.listing_id, Edit.of(bicycle(), edited)))
-}
-
-// Uses up the seller's counters in this deal, and leaves it at $155.
-pub fn use_up_counters(sale: Sale) {
-  for dollars in 56..=155 {
-    sale.counter(:seller, Terms { ..usual_counter(), price: Money.units(dollars * 100) })
-  }
-}
-
-// The price on the table in each deal, and how many lines its history has.
-pub fn standings(sales: [Sale]) -> List<Text> {
-  sales.map(sale => {
-    deal = sale.bo.send(Server.deal_pages.one(sale.id))
-    "{deal.bargain.offer.terms.price} in {deal.history.size}"
-  })
-}
-
-// How many mails Bo, Cy and Di have had.
-pub fn mail_counts(since: scenarios.Checkpoint) -> List<Int> {
-  ["bo", "cy", "di"].map(name => subjects(name, since).size)
-}
 
 fn counter_all_from(sale: Sale, sent: Terms) -> List<(Text, Obstacle?)> {
   report = sale.ann.send(Server.other_buyers.counter_all(sale.id, sale.seen(), sent))

@@ -4,16 +4,19 @@ import test_tabs { BrowserTab, css }
 import server/scenarios { checkpoint, kill, start, wait }
 import ../share/bargain { Side }
 import ../share/money { Amount }
-import ../share/terms { adding, bike_terms, lock, PricedClaim, Terms }
+import ../share/terms { PricedClaim, Terms }
 import ./account { joined }
-import ./added_sheets { added_part, marks_on }
-import ./deal_pages { shows, tabs_of }
-import ./deals { offer_on, offered_at, offered_sale, Sale }
-import ./listings { bicycle }
-import ./main { play }
-import ./other_buyers {
-  edit_listing, mail_counts, rival, standings, three_offers, use_up_counters, usual_counter,
+import ./deal_pages
+import ./deals
+import ./helpers/inbox { mail_counts }
+import ./helpers/pages { added_part, marks_on, shows, tabs_of, type_usual_counter }
+import ./helpers/sales {
+  edit_listing, offer_on, offered_at, offered_sale, rival, Sale, standings, three_offers,
+  use_up_counters,
 }
+import ./helpers/samples { adding, bicycle, bike_terms, lock, usual_counter }
+import ./listings
+import ./main { play }
 
 with scenarios, test_tabs
 
@@ -29,14 +32,6 @@ fn typed_counter(sale: Sale) -> BrowserTab {
   tab
 }
 
-pub fn type_usual_counter(tab: BrowserTab) {
-  tab.type("Price", "190")
-  tab.type("Deduction: The brakes work", "40")
-  tab.type("Deduction: The tires are new", "20")
-  tab.type("Deduction: The bell rings", "0")
-  tab.type("Walk-away point", "60")
-}
-
 fn send_ticked(tab: BrowserTab, label: Str = box) {
   tab.click(label)
   tab.click("Send these terms")
@@ -50,7 +45,7 @@ fn withdraw(sale: Sale) { sale.bo.send(Server.deals.end(sale.id, sale.seen())) }
 
 fn buyer_tab(sale: Sale) -> BrowserTab { sale.bo.open_tab("/deals/{sale.id}") }
 
-// ## The ticket's cases
+// ## Who is sent it
 
 test "each buyer gets the counter, with their own marks, one line and one mail" {
   play(() => {

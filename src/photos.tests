@@ -1,27 +1,16 @@
-import codec
 import test_tabs { BrowserTab, css, open_tab }
-import server/scenarios { TestClient, anonymous, becomes_true, wait }
+import server/scenarios { anonymous, becomes_true, TestClient, wait }
 import ./account { joined }
-import ./deal_pages { tabs_of }
-import ./deals { agreed_sale, offer_on, offered_sale, Sale }
-import ./listings { bicycle }
-import ./main { play }
-import ./moves { dearer_terms }
 import ./board
+import ./deal_pages
+import ./deals
+import ./helpers/pages { tabs_of }
+import ./helpers/sales { agreed_sale, offer_on, offered_sale, Sale }
+import ./helpers/samples { bicycle, dearer_terms, tiny_picture, upload }
+import ./listings
+import ./main { play }
 
 with scenarios
-
-// A GIF of one pixel, with a comment that says where it was taken.
-pub fn tiny_picture() -> List<u8> {
-  pixel = codec.from_hex(
-    "47494638396101000100800000ff0000ffffff2c00000000010001000002024401" + "0021fe0c"
-  ) else never
-  concat([pixel, "12 Elm Close", [0, ';']])
-}
-
-pub fn upload(bytes: [u8]) -> calls.Upload<2_000_000> {
-  calls.Upload { client_file_name: "a.gif", client_content_type: "image/gif", bytes }
-}
 
 fn photo_ids(member: TestClient, id: Str) -> List<Text> {
   member.send(Server.board.listing(id)).card.photo_ids

@@ -1,5 +1,5 @@
 import ../share/item { ClaimText }
-import ../share/unseen { unseen_characters }
+import ./helpers/samples { unseen_characters }
 
 fn is_refused(listed_texts: [ClaimText], added_texts: [ClaimText]) -> Bool {
   listed = listed_texts.map(text => Claim { id: 0, text })

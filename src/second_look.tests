@@ -4,10 +4,12 @@ import calls { Edit }
 import test_tabs { BrowserTab, css }
 import server/scenarios { wait }
 import ../share/item { Item }
-import ../share/terms { bike_terms, Terms }
+import ../share/terms { Terms }
 import ./account { joined, signed_in }
-import ./deals { agreed_sale, offer_on, offered_sale, Sale, seen_by }
-import ./listings { bicycle }
+import ./deals
+import ./helpers/sales { agreed_sale, offer_on, offered_sale, Sale, seen_by }
+import ./helpers/samples { bicycle, bike_terms }
+import ./listings
 import ./main { play }
 
 with scenarios

@@ -1,6 +1,6 @@
 // These tests break each rule in `State.rules` on purpose. The mutations never do, so nothing else
 // would notice if a rule were weakened or removed.
-import ./listings { bicycle }
+import ./helpers/samples { bicycle }
 
 pub fn listing_by(seller_id: Str) -> Listing {
   Listing { seller_id, item: bicycle(), listed_at: Moment.epoch() }

@@ -1,13 +1,15 @@
 // Plays generated stories in Bo's tab, and compares each of his answers with a plain model of when
 // he's owed a warning.
 import test_tabs { BrowserTab, css }
-import server/scenarios { TestClient, wait }
+import server/scenarios { wait }
 import ../share/bargain { Side }
 import ../share/money { Money }
-import ../share/terms { bike_terms, Terms }
+import ../share/terms { Terms }
 import ./account { signed_in }
-import ./deal_pages { shows }
-import ./deals { agreed_sale, offered_sale, Sale }
+import ./deals
+import ./helpers/pages { shows }
+import ./helpers/sales { agreed_sale, offered_sale, Sale }
+import ./helpers/samples { bike_terms }
 import ./main { play }
 import ./swaps { Errand, run_errand }
 

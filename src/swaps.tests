@@ -1,15 +1,16 @@
 // Ann sends ticks or an offer, Bo reads that, and she swaps it for one that suits her better. These
 // scenes compare what he's told, and what's saved, with figures that were worked out by hand.
-import test_tabs { BrowserTab, css }
+import test_tabs { BrowserTab }
 import server/scenarios { checkpoint, wait }
-import ../share/terms { adding, bike_terms, frame, Terms }
+import ../share/terms { Terms }
 import ./account { sign_in_by_form, signed_in }
-import ./deal_pages { confirm, shows }
-import ./deals { agreed_sale, offered_sale, Sale }
+import ./deals
+import ./helpers/inbox { mail_counts }
+import ./helpers/pages { confirm, shows, type_usual_counter }
+import ./helpers/sales { agreed_sale, offered_sale, Sale, standings, three_offers }
+import ./helpers/samples { adding, bike_terms, frame, usual_counter }
 import ./history
 import ./main { play }
-import ./other_buyers { mail_counts, standings, three_offers, usual_counter }
-import ./other_buyers_page { type_usual_counter }
 
 with scenarios, test_tabs
 

@@ -4,11 +4,13 @@ import test_tabs { BrowserTab, css, open_tab }
 import server/scenarios { anonymous, Call, TestClient }
 import ../share/acts { Meeting }
 import ../share/item { Item }
-import ../share/terms { adding, PricedClaim }
+import ../share/terms { PricedClaim }
 import ./account { joined, signed_in }
-import ./deals { agreed_sale, offered_sale, Sale }
+import ./deals
+import ./helpers/sales { agreed_sale, offered_sale }
+import ./helpers/samples { adding, bicycle }
 import ./history
-import ./listings { bicycle }
+import ./listings
 import ./main { play }
 import ./other_buyers
 import ./people

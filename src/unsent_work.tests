@@ -3,11 +3,12 @@ import calls { Seen }
 import test_tabs { BrowserTab, css }
 import server/scenarios { wait }
 import ../share/acts { Meeting }
-import ./deals { agreed_sale, Sale }
-import ./history
-import ./listings { bicycle }
-import ./main { play }
 import ./deal_pages
+import ./deals
+import ./helpers/sales { agreed_sale, Sale }
+import ./helpers/samples { bicycle }
+import ./history
+import ./main { play }
 
 with scenarios
 

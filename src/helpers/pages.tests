@@ -1,0 +1,64 @@
+// Reads a deal's page, and takes the steps on it that several scenes need.
+import test_tabs { BrowserTab, css }
+import server/scenarios { wait }
+import ./sales { Sale }
+import ./samples { bicycle }
+
+// Opens the deal for Ann and for Bo.
+pub fn tabs_of(sale: Sale) -> (BrowserTab, BrowserTab) {
+  (sale.ann.open_tab("/deals/{sale.id}"), sale.bo.open_tab("/deals/{sale.id}"))
+}
+
+// ## Reading
+
+pub fn shows(tab: BrowserTab, text: Str) -> Bool { tab.has_text(css("body"), text) }
+
+pub fn figures(tab: BrowserTab) -> List<Text> { tab.texts(css(".sheet .line > b")) }
+
+// The heading for added claims, and each line from there to the next heading, a part at a time.
+pub fn added_part(tab: BrowserTab) -> List<Text> {
+  (headings, parts) = (tab.texts(css(".sheet h3")), tab.texts(css(".sheet h3, .line > *:not(svg)")))
+  from = parts.find("Added to this deal") else return []
+  parts[from..from + 1 + (parts[from + 1..].find_where(it => headings.has(it)) else never)]
+}
+
+// Each mark on the page, after the words of its line.
+pub fn marks_on(tab: BrowserTab) -> List<Text> {
+  wait(1s)
+  tab.texts(css(".line:has(.was) > span"))
+}
+
+// ## Steps
+
+pub fn type_usual_counter(tab: BrowserTab) {
+  tab.type("Price", "190")
+  tab.type("Deduction: The brakes work", "40")
+  tab.type("Deduction: The tires are new", "20")
+  tab.type("Deduction: The bell rings", "0")
+  tab.type("Walk-away point", "60")
+}
+
+pub fn add_claim(tab: BrowserTab, wording: Str, deduction: Str) {
+  tab.click("Add a claim")
+  number = tab.count(css(".added-row"))
+  tab.type("Added claim {number}", wording)
+  tab.type("Deduction: added claim {number}", deduction)
+}
+
+pub fn tick_claims(tab: BrowserTab, held: [Bool]) {
+  for i, stated in bicycle().claims {
+    tab.click("{if held[i] { "Held" } else { "Failed" }}: {stated.text}")
+  }
+}
+
+pub fn send_ticks(tab: BrowserTab, held: [Bool]) {
+  tick_claims(tab, held)
+  tab.click("Send ticks to confirm")
+  wait(1s)
+}
+
+pub fn confirm(tab: BrowserTab) {
+  tab.click("Confirm these ticks")
+  tab.click(css("dialog .primary"))
+  wait(1s)
+}
