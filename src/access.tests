@@ -11,7 +11,7 @@ import ./account { joined, signed_in }
 import ./board
 import ./deal_lists
 import ./deals
-import ./helpers/sales { agreed_sale, offer_on, offered_sale, Sale, seen_by }
+import ./helpers/sales { agreed_sale, offer_on, offered_sale, Sale, sale_between }
 import ./helpers/samples { adding, bicycle, bike_terms, dearer_terms, played, tiny_picture, upload }
 import ./history
 import ./listings
@@ -65,7 +65,13 @@ test "no rival, admin or visitor can tell what a buyer has offered" with scenari
       () => bo.post_call(Server.deals.offer(id, Seen.of(bicycle()), dearer_terms())),
     )
 
-    sale = Sale { ann, bo, listing_id: id, id: bo.send(Server.deal_lists.mine())[0].id }
+    sale = Sale {
+      seller: ann,
+      buyer: bo,
+      listing_id: id,
+      id: bo.send(Server.deal_lists.mine())[0].id,
+    }
+
     pry(outsiders, sale, played([]))
   })
 }
@@ -76,7 +82,7 @@ test "no rival, admin or visitor can tell an added claim's wording or deduction"
     (ann, bo) = (joined("ann"), joined("bo"))
     id = ann.send(Server.listings.add(bicycle()))
     rival = joined("cy")
-    rival_id = offer_on(rival, id)
+    rivals_sale = sale_between(ann, rival, id)
     outsiders = [copy rival, signed_in("admin"), anonymous()]
     serial = adding([PricedClaim { text: "Its serial number is 4471", deduction: 25 }])
     pump = adding([PricedClaim { text: "It has a pump", deduction: 90 }])
@@ -92,8 +98,14 @@ test "no rival, admin or visitor can tell an added claim's wording or deduction"
       expect outsider.send(Server.board.browse("4471", none, none)).cards.is_empty()
     }
 
-    rival.send(Server.deals.counter(rival_id, seen_by(rival, rival_id), serial))
-    sale = Sale { ann, bo, listing_id: id, id: bo.send(Server.deal_lists.mine())[0].id }
+    rivals_sale.counter(:buyer, serial)
+    sale = Sale {
+      seller: ann,
+      buyer: bo,
+      listing_id: id,
+      id: bo.send(Server.deal_lists.mine())[0].id,
+    }
+
     pry(outsiders, sale, Bargain { offer: Offer { by: :buyer, terms: serial } })
   })
 }
@@ -107,10 +119,10 @@ test "no rival can tell what was added in the deal where a counter to all was ty
     (outsiders, seen) = ([rival, signed_in("admin"), anonymous()], sale.seen())
     serial = Terms { ..dearer_terms(), added: [PricedClaim { text: "No. 4471", deduction: 25 }] }
     _ = worlds.secretly_either(
-      owner: sale.ann,
+      owner: sale.seller,
       outsiders: outsiders,
-      () => sale.ann.post_call(Server.other_buyers.counter_all(sale.id, seen, serial)),
-      () => sale.ann.post_call(Server.other_buyers.counter_all(sale.id, seen, dearer_terms())),
+      () => sale.seller.post_call(Server.other_buyers.counter_all(sale.id, seen, serial)),
+      () => sale.seller.post_call(Server.other_buyers.counter_all(sale.id, seen, dearer_terms())),
     )
 
     pry(outsiders, sale, Bargain { offer: Offer { by: :seller, terms: serial }, revision: 2 })
@@ -122,15 +134,15 @@ test "a buyer can't tell whether a counter went to other buyers too" with scenar
   two_worlds.run(play, worlds => {
     sale = offered_sale()
     _ = offer_on(joined("cy"), sale.listing_id)
-    (outsiders, seen) = ([copy sale.bo, signed_in("admin"), anonymous()], sale.seen())
+    (outsiders, seen) = ([copy sale.buyer, signed_in("admin"), anonymous()], sale.seen())
     _ = worlds.secretly_either(
-      owner: sale.ann,
+      owner: sale.seller,
       outsiders: outsiders,
-      () => sale.ann.post_call(Server.deals.counter(sale.id, seen, dearer_terms())),
-      () => sale.ann.post_call(Server.other_buyers.counter_all(sale.id, seen, dearer_terms())),
+      () => sale.seller.post_call(Server.deals.counter(sale.id, seen, dearer_terms())),
+      () => sale.seller.post_call(Server.other_buyers.counter_all(sale.id, seen, dearer_terms())),
     )
 
-    pry(outsiders, sale, sale.seen().value)
+    pry(outsiders, sale, sale.bargain())
   })
 }
 
@@ -142,10 +154,10 @@ test "no stranger, admin or visitor can tell where two people will meet" with sc
     at_home = Server.history.plan(sale.id, Seen.of(none), Meeting { place: "12 Elm Close", at })
     at_work = Server.history.plan(sale.id, Seen.of(none), Meeting { place: "40 Mill Lane", at })
     _ = worlds.secretly_either(
-      owner: sale.ann,
+      owner: sale.seller,
       outsiders: outsiders,
-      () => sale.ann.post_call(at_home),
-      () => sale.ann.post_call(at_work),
+      () => sale.seller.post_call(at_home),
+      () => sale.seller.post_call(at_work),
     )
 
     // A refusal mustn't say whether this guess at the plan is right.
@@ -164,9 +176,9 @@ test "no rival, admin or visitor can tell that a message was sent, or what it sa
     sale = offered_sale()
     outsiders = outsiders_to(sale)
     _ = worlds.secretly(
-      owner: sale.ann,
+      owner: sale.seller,
       outsiders: outsiders,
-      () => sale.ann.post_call(Server.history.say(sale.id, "The key is under the mat")),
+      () => sale.seller.post_call(Server.history.say(sale.id, "The key is under the mat")),
     )
 
     pry(outsiders, sale, played([]))
@@ -195,18 +207,18 @@ fn keeps_ticks_secret(first: Ticks, second: Ticks, answer: Move?) {
   two_worlds.run(play, worlds => {
     sale = offered_sale()
     outsiders = outsiders_to(sale)
-    sale.ann.send(Server.deals.accept(sale.id, sale.seen()))
+    sale.accept(:seller)
     agreed = sale.seen()
     _ = worlds.secretly_either(
-      owner: sale.bo,
+      owner: sale.buyer,
       outsiders: outsiders,
-      () => sale.bo.post_call(Server.deals.tick(sale.id, agreed, first)),
-      () => sale.bo.post_call(Server.deals.tick(sale.id, agreed, second)),
+      () => sale.buyer.post_call(Server.deals.tick(sale.id, agreed, first)),
+      () => sale.buyer.post_call(Server.deals.tick(sale.id, agreed, second)),
     )
 
     var steps: List<(Side, Move)> = [(:seller, :accept), (:buyer, :tick(first))]
-    if answer is some(:confirm) { sale.ann.send(Server.deals.confirm(sale.id, sale.seen())) }
-    if answer is some(:end) { sale.ann.send(Server.deals.end(sale.id, sale.seen())) }
+    if answer is some(:confirm) { sale.confirm(:seller) }
+    if answer is some(:end) { sale.end(:seller) }
     if answer is some(move) { steps.push((:seller, move)) }
     pry(outsiders, sale, played(steps))
   })
@@ -247,17 +259,17 @@ test "nobody else can tell what a withdrawn listing now says" with scenarios {
     play,
     worlds => {
       sale = offered_sale()
-      outsiders = [copy sale.bo, joined("cy"), signed_in("admin"), anonymous()]
-      sale.ann.send(Server.listings.set_withdrawn(sale.listing_id, true))
+      outsiders = [copy sale.buyer, joined("cy"), signed_in("admin"), anonymous()]
+      sale.set_withdrawn(true)
       (tandem, tricycle) =
         (Item { ..bicycle(), title: "Tandem" }, Item { ..bicycle(), title: "Tricycle" })
       _ = worlds.secretly_either(
-        owner: sale.ann,
+        owner: sale.seller,
         outsiders: outsiders,
-        () => sale.ann.post_call(
+        () => sale.seller.post_call(
           Server.listings.update(sale.listing_id, Edit.of(bicycle(), tandem))
         ),
-        () => sale.ann.post_call(
+        () => sale.seller.post_call(
           Server.listings.update(sale.listing_id, Edit.of(bicycle(), tricycle))
         ),
       )
@@ -307,18 +319,16 @@ fn make_every_move(seller: TestClient, buyer: TestClient, rival: TestClient, nam
   _ = seller.send(Server.listings.update(listing_id, Edit.of(first_draft, listed)))
   seller.send(Server.photos.add(listing_id, upload(tiny_picture())))
   offering = Server.deals.offer(listing_id, Seen.of(listed), bike_terms())
-  declined = buyer.send(offering)
-  seller.send(Server.deals.end(declined, seen_by(seller, declined)))
+  declined = Sale { seller, buyer, listing_id, id: buyer.send(offering) }
+  declined.end(:seller)
 
-  id = buyer.send(offering)
-  seller.send(Server.deals.counter(id, seen_by(seller, id), dearer_terms()))
-  buyer.send(Server.deals.accept(id, seen_by(buyer, id)))
-  meeting = Meeting { place: "{name}'s porch", at: Clock.now() + 48h }
-  seller.send(Server.history.plan(id, Seen.of(none), meeting))
-  buyer.send(Server.deals.tick(id, seen_by(buyer, id), [false, false, false]))
-  seller.send(Server.deals.confirm(id, seen_by(seller, id)))
+  walked_away = Sale { ..declined, id: buyer.send(offering) }
+  walked_away.counter(:seller, dearer_terms())
+  walked_away.accept(:buyer)
+  walked_away.plan(:seller, Meeting { place: "{name}'s porch", at: Clock.now() + 48h })
+  walked_away.settle([false, false, false])
   _ = buyer.send(offering)
-  last = rival.send(offering)
-  _ = seller.send(Server.other_buyers.counter_all(last, seen_by(seller, last), dearer_terms()))
-  rival.send(Server.deals.counter(last, seen_by(rival, last), bike_terms()))
+  last = Sale { ..declined, buyer: rival, id: rival.send(offering) }
+  _ = last.counter_all(dearer_terms())
+  last.counter(:buyer, bike_terms())
 }

@@ -1,37 +1,33 @@
 // These scenes send added claims straight to the server, as anyone could.
 import calls { Seen }
 import server/scenarios { checkpoint }
+import ../share/bargain { Side }
 import ../share/item { ClaimText }
 import ../share/terms { PricedClaim, Terms }
 import ./account { joined }
 import ./board
 import ./deal_lists
-import ./deal_pages
 import ./deals
 import ./helpers/inbox { subjects }
-import ./helpers/sales { agreed_at, offered_at, offered_sale, Sale, swap_bell_for_frame }
+import ./helpers/sales { agreed_at, offered_at, offered_sale }
 import ./helpers/samples {
   adding, bicycle, bike_terms, frame, frame_and_lock, largest_terms, lock, twelve_claims,
 }
-import ./listings
 import ./main { play }
 
 with scenarios
 
 test "twelve listed claims and six added ones need eighteen ticks, and can settle at $0" {
   play(() => {
-    (ann, bo) = (joined("ann"), joined("bo"))
-    listing_id = ann.send(Server.listings.add(twelve_claims()))
-    id = bo.send(Server.deals.offer(listing_id, Seen.of(twelve_claims()), largest_terms()))
-    sale = Sale { ann, bo, listing_id, id }
-    sale.ann.send(Server.deals.accept(sale.id, sale.seen()))
+    sale = offered_at(largest_terms(), listed: twelve_claims())
+    sale.accept(:seller)
     for count in [12, 17] {
       expect sale.settle(List.filled(count, false)) fails e
         and e.message == "Say whether each claim held."
     }
 
     sale.settle(List.filled(18, false))
-    expect sale.seen().value.stage is :settled(_, outcome) and outcome == :sale(0)
+    expect sale.bargain().stage is :settled(_, outcome) and outcome == :sale(0)
   })
 }
 
@@ -47,18 +43,18 @@ test "adding, removing, rewording or repricing a claim is a counter by itself, a
     )
     (sale, since) = (offered_at(frame_and_lock()), checkpoint())
     sale.counter(:seller, changed)
-    expect sale.seen().value.offer.terms == changed
+    expect sale.bargain().offer.terms == changed
     expect subjects("bo", since) == ["You have an offer"]
-    expect sale.bo.send(Server.board.listing(sale.listing_id)).card.item == bicycle()
+    expect sale.buyer.send(Server.board.listing(sale.listing_id)).card.item == bicycle()
   })
 }
 
 test "neither side can add or remove a claim after acceptance" {
   play(() => {
     sale = agreed_at(adding([frame]))
-    for member in [sale.ann, sale.bo] {
+    for side in Side.all {
       for changed in [frame_and_lock(), bike_terms()] {
-        expect member.send(Server.deals.counter(sale.id, sale.seen(), changed)) fails e
+        expect sale.counter(side, changed) fails e
           and e.message == "The terms have been accepted, so they can't change."
       }
     }
@@ -75,7 +71,7 @@ test "a first offer or a counter that repeats a claim is refused, and saves and 
   play(() => {
     (sale, cy) = (offered_at(frame_and_lock()), joined("cy"))
     _ = subjects("ann", checkpoint())  // so that the first offer's mail has gone
-    (before, since) = (sale.seen().value, checkpoint())
+    (before, since) = (sale.bargain(), checkpoint())
     for (offered, reason) in [
       (worded([" the BRAKES  work "]), "Added claim 1 repeats a listed claim."),
       (worded(["It has a lock", "it has a LOCK"]), "Added claim 2 repeats another added claim."),
@@ -87,7 +83,7 @@ test "a first offer or a counter that repeats a claim is refused, and saves and 
         and e.message == reason
     }
 
-    expect sale.seen().value == before and cy.send(Server.deal_lists.mine()).is_empty()
+    expect sale.bargain() == before and cy.send(Server.deal_lists.mine()).is_empty()
     expect subjects("ann", since).is_empty() and subjects("bo", since).is_empty()
   })
 }
@@ -99,7 +95,10 @@ test "a seventh claim, a blank one, a long one and one with no deduction are ref
     seven = List.filled_by(7, i => one.replace("One", "No. {i}")).join(",")
     for (member, call) in [
       (cy, cy.new_call(Server.deals.offer(sale.listing_id, Seen.of(bicycle()), worded(["One"])))),
-      (sale.ann, sale.ann.new_call(Server.deals.counter(sale.id, sale.seen(), worded(["One"])))),
+      (
+        sale.seller,
+        sale.seller.new_call(Server.deals.counter(sale.id, sale.seen(), worded(["One"]))),
+      ),
     ] {
       for (added, reason) in [
         (copy seven, "Add up to 6 claims."),
@@ -112,7 +111,7 @@ test "a seventh claim, a blank one, a long one and one with no deduction are ref
       }
     }
 
-    expect sale.seen().value.revision == 1 and cy.send(Server.deal_lists.mine()).is_empty()
+    expect sale.bargain().revision == 1 and cy.send(Server.deal_lists.mine()).is_empty()
   })
 }
 
@@ -127,17 +126,17 @@ test "a new order of the added claims is no change, but is kept if it comes with
       adding([PricedClaim { ..frame, deduction: 15 }, PricedClaim { ..lock, deduction: 100 }])
     changed = each(swapped, Terms { ..adding([lock, frame]), price: 185 })
     sale.counter(:seller, changed)
-    expect sale.seen().value.offer.terms == changed
+    expect sale.bargain().offer.terms == changed
   })
 }
 
 test "a repeat goes by the claims that the deal began with, and not by the listing's now" {
   play(() => {
     sale = offered_sale()
-    swap_bell_for_frame(sale)
+    sale.swap_bell_for_frame()
     expect sale.counter(:seller, worded(["The bell rings"])) fails e
       and e.message == "Added claim 1 repeats a listed claim."
     sale.counter(:seller, worded([frame.text]))
-    expect sale.bo.send(Server.deal_pages.one(sale.id)).item == bicycle()
+    expect sale.shown_to(:buyer).item == bicycle()
   })
 }

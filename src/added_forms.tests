@@ -4,8 +4,9 @@ import server/scenarios { wait }
 import ../share/terms { PricedClaim }
 import ./account { joined }
 import ./deal_lists
-import ./helpers/pages { add_claim, added_part, figures, marks_on, shows, tabs_of }
-import ./helpers/sales { offered_at, offered_sale, Sale, seen_by, swap_bell_for_frame }
+import ./deal_pages
+import ./helpers/pages { add_claim, added_part, figures, marks_on, shows, tab_of, tabs_of }
+import ./helpers/sales { offered_at, offered_sale, Sale }
 import ./helpers/samples {
   adding, bicycle, frame, frame_and_lock, largest_terms, lock, twelve_claims,
 }
@@ -29,7 +30,7 @@ fn offer_form() -> BrowserTab {
 
 // Ann's form for a counter.
 fn counter_form(sale: Sale) -> BrowserTab {
-  tab = sale.ann.open_tab("/deals/{sale.id}")
+  tab = tab_of(sale, :seller)
   tab.click("Counter")
   tab
 }
@@ -75,7 +76,7 @@ test "a counter starts from the added claims on the table, and can change any of
     add_claim(ann, "The gears shift", "20")
     send(ann)
     gears = PricedClaim { text: "The gears shift", deduction: 20 }
-    expect sale.seen().value.offer.terms == adding([PricedClaim { ..lock, deduction: 10 }, gears])
+    expect sale.bargain().offer.terms == adding([PricedClaim { ..lock, deduction: 10 }, gears])
 
     (_, bo) = tabs_of(sale)
     bo.click("Counter")
@@ -86,7 +87,7 @@ test "a counter starts from the added claims on the table, and can change any of
     ann.click("Counter")
     for _ in 0..2 { ann.click("Remove added claim 1") }
     send(ann)
-    expect sale.seen().value.offer.terms == adding([])
+    expect sale.bargain().offer.terms == adding([])
   })
 }
 
@@ -137,7 +138,7 @@ test "a counter that only puts the lock before the frame is refused, and kept" w
     tab.click("Remove added claim 1")
     add_claim(tab, frame.text, "100")
     send(tab)
-    expect shows(tab, "Those terms are already on offer.") and sale.seen().value.revision == 1
+    expect shows(tab, "Those terms are already on offer.") and sale.bargain().revision == 1
     expect rows(tab).map(it => it.0) == [lock.text, frame.text]
   })
 }
@@ -153,7 +154,8 @@ test "six claims can be added to twelve, and not a seventh" with test_tabs {
     expect tab.is_visible("An offer can add up to 6 claims.") and not tab.is_visible("Add a claim")
     send(tab)
     expect tab.is_visible("You proposed $1,000,000, with $18,000,000 in possible deductions")
-    expect seen_by(bo, bo.send(Server.deal_lists.mine())[0].id).value.offer.terms == largest_terms()
+    deal_id = bo.send(Server.deal_lists.mine())[0].id
+    expect bo.send(Server.deal_pages.one(deal_id)).bargain.offer.terms == largest_terms()
   })
 }
 
@@ -161,7 +163,7 @@ test "a seller can add what they've since put in the listing, but not what they'
     with test_tabs {
   play(() => {
     sale = offered_sale()
-    swap_bell_for_frame(sale)
+    sale.swap_bell_for_frame()
     tab = counter_form(sale)
     add_claim(tab, "The bell rings", "40")
     send(tab)
@@ -183,9 +185,9 @@ test "added claims that are being typed when a counter arrives are stopped once,
     sale.counter(:buyer, adding([]))
     wait(1s)
     send(tab)
-    expect shows(tab, "changed") and sale.seen().value.offer.terms == adding([])
+    expect shows(tab, "changed") and sale.bargain().offer.terms == adding([])
     send(tab)
-    expect sale.seen().value.offer.terms == frame_and_lock()
+    expect sale.bargain().offer.terms == frame_and_lock()
   })
 }
 

@@ -138,7 +138,7 @@ test "a claim that's reworded on the seller's screen needs a second look" with t
     expect marks_on(ann) == ["{scratches.text} Deal-breaker", "New", frame.text, "Removed"]
     ann.click("Accept")
     ann.click("Accept the terms")
-    expect shows(ann, "changed") and sale.seen().value.stage is :offered
+    expect shows(ann, "changed") and sale.bargain().stage is :offered
     ann.click("Accept")
     ann.click("Accept the terms")
 

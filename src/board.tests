@@ -4,10 +4,9 @@ import ../share/bargain { Side }
 import ../share/item { Claim }
 import ../share/terms { Outcome, PricedClaim, Terms, Ticks }
 import ./account { join_by_form, joined }
-import ./deals
+import ./helpers/pages { tab_of }
 import ./helpers/sales { agreed_at, agreed_sale, offer_on, offered_sale, Sale }
 import ./helpers/samples { adding, bicycle, frame, frame_and_lock, lock }
-import ./history
 import ./listings
 import ./main { play }
 
@@ -127,10 +126,10 @@ test "a seller's own page has just their listings, and says which are off the bo
     with scenarios, test_tabs {
   play(() => {
     sale = agreed_sale()
-    _ = sale.ann.send(Server.listings.add(cafe_table()))
-    tab = sale.ann.open_tab("/selling")
+    _ = sale.seller.send(Server.listings.add(cafe_table()))
+    tab = sale.seller.open_tab("/selling")
     expect tab.texts(css(".tile h2, .ribbon")) == ["Café table", "Reserved", "Blue bicycle"]
-    expect sale.bo.open_tab("/selling").is_visible("You haven't listed anything yet.")
+    expect sale.buyer.open_tab("/selling").is_visible("You haven't listed anything yet.")
   })
 }
 
@@ -141,8 +140,8 @@ test "a seller's record counts confirmed meetings, walk-aways too" with scenario
     expect tab.is_visible("No confirmed meetings yet")
     for _ in 0..2 {
       sale.settle([false, false, true])
-      sale.id = offer_on(sale.bo, sale.listing_id)
-      sale.ann.send(Server.deals.accept(sale.id, sale.seen()))
+      sale.id = offer_on(sale.buyer, sale.listing_id)
+      sale.accept(:seller)
     }
 
     sale.settle([true, true, true])
@@ -155,9 +154,9 @@ test "a seller's record counts confirmed meetings, walk-aways too" with scenario
 test "ticks that were never confirmed don't count in a seller's record" with scenarios {
   play(() => {
     sale = agreed_sale()
-    sale.ann.send(Server.deals.tick(sale.id, sale.seen(), [true, true, each(true, false)]))
-    if each(false, true) { sale.bo.send(Server.deals.end(sale.id, sale.seen())) }
-    expect sale.bo.send(Server.board.listing(sale.listing_id)).record
+    sale.tick(:seller, [true, true, each(true, false)])
+    if each(false, true) { sale.end(:buyer) }
+    expect sale.buyer.send(Server.board.listing(sale.listing_id)).record
       == Record { meetings: 0, as_described: 0, called_off: 0 }
   })
 }
@@ -176,7 +175,7 @@ test "an added claim that fails costs the seller money or the sale, but not thei
     )
     sale = agreed_at(offered)
     sale.settle(held)
-    expect sale.seen().value.stage is :settled(_, reached) and reached == outcome
+    expect sale.bargain().stage is :settled(_, reached) and reached == outcome
     expect record_on(sale.listing_id) == ["Every listed claim held at {as_described} of 1 meeting"]
     expect anonymous().send(Server.board.browse("", none, none)).cards.map(it => it.item)
       == if outcome is :walk_away { [bicycle()] } else { List<Item>() }
@@ -191,19 +190,19 @@ fn record_on(listing_id: Str) -> List<Text> {
 }
 
 fn agree_again(edit sale: Sale) {
-  sale.id = offer_on(sale.bo, sale.listing_id)
-  sale.ann.send(Server.deals.accept(sale.id, sale.seen()))
+  sale.id = offer_on(sale.buyer, sale.listing_id)
+  sale.accept(:seller)
 }
 
 test "a seller who calls off after ticks has that on each of their listings"
     with scenarios, test_tabs {
   play(() => {
     var sale = agreed_sale()
-    other_listing = sale.ann.send(Server.listings.add(cafe_table()))
-    sale.bo.send(Server.deals.tick(sale.id, sale.seen(), [false, true, true]))
+    other_listing = sale.seller.send(Server.listings.add(cafe_table()))
+    sale.tick(:buyer, [false, true, true])
     for deals in ["1 deal", "2 deals"] {
-      sale.ann.send(Server.deals.tick(sale.id, sale.seen(), [true, true, true]))
-      sale.ann.send(Server.deals.end(sale.id, sale.seen()))
+      sale.tick(:seller, [true, true, true])
+      sale.end(:seller)
       for id in [copy sale.listing_id, copy other_listing] {
         expect record_on(id)
           == ["No confirmed meetings yet", "Called off {deals} after the claims were checked"]
@@ -212,7 +211,8 @@ test "a seller who calls off after ticks has that on each of their listings"
       agree_again(edit sale)
     }
 
-    expect record_on(sale.bo.send(Server.listings.add(bicycle()))) == ["No confirmed meetings yet"]
+    expect record_on(sale.buyer.send(Server.listings.add(bicycle())))
+      == ["No confirmed meetings yet"]
   })
 }
 
@@ -220,16 +220,17 @@ test "declining, calling off before ticks and a buyer's calling off leave no mar
     with scenarios, test_tabs {
   play(() => {
     var sale = offered_sale()
-    sale.ann.send(Server.deals.end(sale.id, sale.seen()))
+    sale.end(:seller)
     agree_again(edit sale)
-    sale.ann.send(Server.deals.end(sale.id, sale.seen()))
+    sale.end(:seller)
     agree_again(edit sale)
-    sale.bo.send(Server.deals.tick(sale.id, sale.seen(), [false, true, true]))
-    sale.bo.send(Server.deals.end(sale.id, sale.seen()))
+    sale.tick(:buyer, [false, true, true])
+    sale.end(:buyer)
     agree_again(edit sale)
     sale.settle([true, true, true])
     expect record_on(sale.listing_id) == ["Every listed claim held at 1 of 1 meeting"]
-    expect record_on(sale.bo.send(Server.listings.add(bicycle()))) == ["No confirmed meetings yet"]
+    expect record_on(sale.buyer.send(Server.listings.add(bicycle())))
+      == ["No confirmed meetings yet"]
   })
 }
 
@@ -238,16 +239,14 @@ test "a calling off counts just if it's the seller's and follows ticks, and outl
   play(() => {
     tickers: List<Side> = each([], [:buyer], [:seller], [:seller, :buyer])
     (sale, ender, has_held) = (agreed_sale(), each(Side.all), each(false, true))
-    for side in tickers {
-      sale.member(side).send(Server.deals.tick(sale.id, sale.seen(), [has_held, has_held, true]))
-    }
+    for side in tickers { sale.tick(side, [has_held, has_held, true]) }
 
-    sale.member(ender).send(Server.history.say(sale.id, "Never mind."))
-    sale.member(ender).send(Server.deals.end(sale.id, sale.seen()))
-    sale.ann.send(Server.listings.set_withdrawn(sale.listing_id, true))
+    sale.say(ender, "Never mind.")
+    sale.end(ender)
+    sale.set_withdrawn(true)
     kill()
     start([])
-    id = sale.ann.send(Server.listings.add(cafe_table()))
+    id = sale.seller.send(Server.listings.add(cafe_table()))
     called_off = if ender is :seller and not tickers.is_empty() { 1 } else { 0 }
     expect anonymous().send(Server.board.listing(id)).record
       == Record { meetings: 0, as_described: 0, called_off }
@@ -260,11 +259,9 @@ test "the question before ending a deal warns just when that will show" with sce
     (is_accepted, ticker): (Bool, Side?) =
       each((false, none), (true, none), (true, :buyer), (true, :seller))
     (sale, ender) = (if is_accepted { agreed_sale() } else { offered_sale() }, each(Side.all))
-    if ticker is some(side) {
-      sale.member(side).send(Server.deals.tick(sale.id, sale.seen(), [true, true, true]))
-    }
+    if ticker is some(side) { sale.tick(side, [true, true, true]) }
 
-    tab = sale.member(ender).open_tab("/deals/{sale.id}")
+    tab = tab_of(sale, ender)
     tab.click(css("button.end"))
     is_warned = tab.has_text(css("dialog"), "This will show on your listings.")
     expect is_warned == (ender is :seller and ticker is not none)
@@ -278,7 +275,7 @@ test "ticks that arrive after the question don't put an unwarned seller on recor
     with scenarios, test_tabs {
   play(() => {
     sale = agreed_sale()
-    ann = sale.ann.open_tab("/deals/{sale.id}")
+    ann = tab_of(sale, :seller)
     ann.click("Call off")
     is_answer_on_its_way = each(false, true)
     if is_answer_on_its_way {
@@ -286,8 +283,8 @@ test "ticks that arrive after the question don't put an unwarned seller on recor
       ann.click("End it")
     }
 
-    sale.bo.send(Server.deals.tick(sale.id, sale.seen(), [false, true, true]))
+    sale.tick(:buyer, [false, true, true])
     wait(15s)
-    expect not ann.is_visible("End it") and sale.seen().value.stage is :ticked(_)
+    expect not ann.is_visible("End it") and sale.bargain().stage is :ticked(_)
   })
 }

@@ -2,10 +2,8 @@ import test_tabs { BrowserTab, css }
 import server/scenarios { wait }
 import ../share/terms { Terms }
 import ./account { joined }
-import ./deals
-import ./helpers/sales { offer_on, offered_at, offered_sale, seen_by }
+import ./helpers/sales { offer_on, offered_at, offered_sale, sale_between }
 import ./helpers/samples { bicycle, frame_and_lock }
-import ./history
 import ./listings
 import ./main { play }
 
@@ -22,20 +20,20 @@ test "each person's list follows a deal, and counts the moves that wait for them
     (sale, rival) = (offered_sale(), joined("cy"))
     _ = offer_on(rival, sale.listing_id)
     (ann, bo, cy) =
-      (sale.ann.open_tab("/deals"), sale.bo.open_tab("/deals"), rival.open_tab("/deals"))
+      (sale.seller.open_tab("/deals"), sale.buyer.open_tab("/deals"), rival.open_tab("/deals"))
     expect column(ann, 2) == ["cy (buyer)", "bo (buyer)"] and nav_count(ann) == ["2"]
     expect column(bo, 3) == ["Offer sent"] and nav_count(bo).is_empty()
 
-    sale.ann.send(Server.deals.accept(sale.id, sale.seen()))
+    sale.accept(:seller)
     wait(1s)
     expect column(ann, 3) == ["Ready to meet", "On hold"] and nav_count(ann).is_empty()
 
-    sale.bo.send(Server.deals.tick(sale.id, sale.seen(), [true, false, true]))
+    sale.tick(:buyer, [true, false, true])
     wait(1s)
     expect column(ann, 3) == ["Confirm the ticks", "On hold"] and nav_count(ann) == ["1"]
     expect column(bo, 3) == ["Ticks sent"] and column(bo, 4) == ["$180"]
 
-    sale.ann.send(Server.deals.confirm(sale.id, sale.seen()))
+    sale.confirm(:seller)
     wait(1s)
     expect bo.is_visible("Offers that you make or get will be here.")
     for tab in [bo, cy] { tab.click("Finished (1)") }
@@ -47,35 +45,30 @@ test "each person's list follows a deal, and counts the moves that wait for them
 test "a seller compares the offers on one listing, and a buyer doesn't see them" with test_tabs {
   play(() => {
     (sale, cy) = (offered_sale(), joined("cy"))
-    _ = offer_on(cy, sale.ann.send(Server.listings.add(bicycle())))
-    id = offer_on(cy, sale.listing_id)
-    cy.send(Server.deals.counter(id, seen_by(cy, id), Terms {
-      price: 195,
-      deductions: [100, 50, 0],
-      walk_away_at: none,
-    }))
-
-    tab = sale.ann.open_tab("/listings/{sale.listing_id}")
+    _ = offer_on(cy, sale.seller.send(Server.listings.add(bicycle())))
+    other = sale_between(sale.seller, cy, sale.listing_id)
+    other.counter(:buyer, Terms { price: 195, deductions: [100, 50, 0], walk_away_at: none })
+    tab = sale.seller.open_tab("/listings/{sale.listing_id}")
     expect column(tab, 1) == ["cy", "bo"] and column(tab, 3) == ["$195", "$180"]
     expect column(tab, 4) == ["$150", "$84.50"] and column(tab, 5) == ["None", "$80"]
-    expect sale.bo.open_tab("/listings/{sale.listing_id}").count(css("table")) == 0
+    expect sale.buyer.open_tab("/listings/{sale.listing_id}").count(css("table")) == 0
   })
 }
 
 test "an offer's total includes its added claims" with test_tabs {
   play(() => {
     sale = offered_at(frame_and_lock())
-    expect column(sale.ann.open_tab("/listings/{sale.listing_id}"), 4) == ["$199.50"]
+    expect column(sale.seller.open_tab("/listings/{sale.listing_id}"), 4) == ["$199.50"]
   })
 }
 
 test "a message is flagged for the one who got it, until they answer" with test_tabs {
   play(() => {
     sale = offered_sale()
-    sale.bo.send(Server.history.say(sale.id, "Is Saturday good?"))
-    (ann, bo) = (sale.ann.open_tab("/deals"), sale.bo.open_tab("/deals"))
+    sale.say(:buyer, "Is Saturday good?")
+    (ann, bo) = (sale.seller.open_tab("/deals"), sale.buyer.open_tab("/deals"))
     expect ann.is_visible("Message") and not bo.is_visible("Message")
-    sale.ann.send(Server.history.say(sale.id, "Yes."))
+    sale.say(:seller, "Yes.")
     wait(1s)
     expect bo.is_visible("Message") and not ann.is_visible("Message")
   })

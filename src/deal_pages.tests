@@ -6,11 +6,9 @@ import ../share/item { Claim, ClaimText }
 import ../share/money { Amount }
 import ../share/terms { Terms, Ticks }
 import ./account { join_by_form, joined }
-import ./deals
-import ./helpers/pages { confirm, figures, send_ticks, shows, tabs_of, tick_claims }
-import ./helpers/sales { agreed_sale, offer_on, offered_sale, Sale, seen_by }
+import ./helpers/pages { confirm, figures, send_ticks, shows, tab_of, tabs_of, tick_claims }
+import ./helpers/sales { agreed_sale, offered_sale, rival, sale_between }
 import ./helpers/samples { bicycle, bike_terms }
-import ./history
 import ./listings
 import ./main { play }
 
@@ -107,7 +105,7 @@ test "a buyer can still read what they offered on after the listing is edited" w
     notice = "The listing has been edited since the first offer."
     expect not bo.is_visible(notice)
     edited = Item { ..bicycle(), description: "Kept outside.", claims: bicycle().claims[1..] }
-    _ = sale.ann.send(Server.listings.update(sale.listing_id, Edit.of(bicycle(), edited)))
+    sale.edit_listing(edited)
     wait(2s)
     bo.click(notice)
     expect bo.is_visible("The description said: “Kept indoors.”")
@@ -141,9 +139,7 @@ test "everything that a counter changed is marked, even if it came in two parts"
   play(() => {
     sale = offered_sale()
     first = Terms { price: 180, deductions: [50, 3, 4.50], walk_away_at: none }
-    for sent in [copy first, Terms { ..first, price: 175 }] {
-      sale.ann.send(Server.deals.counter(sale.id, sale.seen(), sent))
-    }
+    for sent in [copy first, Terms { ..first, price: 175 }] { sale.counter(:seller, sent) }
 
     (_, bo) = tabs_of(sale)
     expect bo.texts(css(".was, .line > b"))
@@ -156,16 +152,12 @@ test "a counter's changes are marked after the offer has left the history that's
   set_time_limit(2m)
   play(() => {
     sale = offered_sale()
-    for _ in 0..5 {
-      for _ in 0..100 { sale.ann.send(Server.history.say(sale.id, "Hello?")) }
-      wait(24h)
-    }
-
+    sale.flood_with_messages()
     smaller = Terms { ..bike_terms(), deductions: [5, 30, 4.50] }
-    sale.ann.send(Server.deals.counter(sale.id, sale.seen(), smaller))
-    lines = sale.bo.send(Server.deal_pages.one(sale.id)).history
+    sale.counter(:seller, smaller)
+    lines = sale.shown_to(:buyer).history
     expect lines.size == 500 and lines[0].number == 2
-    expect sale.bo.open_tab("/deals/{sale.id}").texts(css(".was, .line > b"))
+    expect tab_of(sale, :buyer).texts(css(".was, .line > b"))
       == ["$180", "was $50", "$5", "$30", "$4.50", "$80"]
   })
 }
@@ -173,7 +165,7 @@ test "a counter's changes are marked after the offer has left the history that's
 test "an offer is compared with the other side's last in the same deal, or else with the first" {
   play(() => {
     sale = offered_sale()
-    rival = offer_on(joined("cy"), sale.listing_id)
+    other = rival(sale, "cy", bike_terms())
     steps: List<(Side, Amount, Amount)> = [
       (:buyer, 181, 180),
       (:buyer, 182, 180),
@@ -183,13 +175,9 @@ test "an offer is compared with the other side's last in the same deal, or else 
       (:seller, 197, 183),
     ]
     for (side, price, was) in steps {
-      sender = if side is :buyer { sale.bo } else { sale.ann }
-      sender.send(Server.deals.counter(sale.id, sale.seen(), Terms { ..bike_terms(), price }))
-      to_rival = Terms { ..bike_terms(), price: price + 100 }
-      sale.ann.send(Server.deals.counter(rival, seen_by(sale.ann, rival), to_rival))
-      for reader in [sale.ann, sale.bo] {
-        expect reader.send(Server.deal_pages.one(sale.id)).answered_terms?.price == was
-      }
+      sale.counter(side, Terms { ..bike_terms(), price })
+      other.counter(:seller, Terms { ..bike_terms(), price: price + 100 })
+      for reader in Side.all { expect sale.shown_to(reader).answered_terms?.price == was }
     }
   })
 }
@@ -199,10 +187,10 @@ test "an offer that's swapped while the seller is deciding isn't accepted" with 
     sale = offered_sale()
     (ann, _) = tabs_of(sale)
     ann.click("Accept")
-    sale.bo.send(Server.deals.counter(sale.id, sale.seen(), Terms { ..bike_terms(), price: 18 }))
+    sale.counter(:buyer, Terms { ..bike_terms(), price: 18 })
     wait(1s)
     ann.click("Accept the terms")
-    expect shows(ann, "changed") and sale.seen().value.stage is :offered
+    expect shows(ann, "changed") and sale.bargain().stage is :offered
   })
 }
 
@@ -210,18 +198,18 @@ test "a seller can't hide a swapped offer by taking the listing off the board" w
   play(() => {
     sale = offered_sale()
     fair = Terms { ..bike_terms(), price: 190 }
-    sale.ann.send(Server.deals.counter(sale.id, sale.seen(), fair))
-    bo = sale.bo.open_tab("/deals/{sale.id}")
+    sale.counter(:seller, fair)
+    bo = tab_of(sale, :buyer)
     sly = Terms { ..fair, deductions: [5, 30, 4.50] }
-    sale.ann.send(Server.deals.counter(sale.id, sale.seen(), sly))
+    sale.counter(:seller, sly)
     for is_withdrawn in [true, false] {
-      sale.ann.send(Server.listings.set_withdrawn(sale.listing_id, is_withdrawn))
+      sale.set_withdrawn(is_withdrawn)
       wait(2s)
     }
 
     bo.click("Accept")
     bo.click("Accept the terms")
-    expect shows(bo, "changed") and sale.seen().value.stage is :offered
+    expect shows(bo, "changed") and sale.bargain().stage is :offered
   })
 }
 
@@ -231,12 +219,12 @@ test "a counter that's being typed when another arrives is stopped once, and kep
     (ann, _) = tabs_of(sale)
     ann.click("Counter")
     ann.type("Price", "190")
-    sale.bo.send(Server.deals.counter(sale.id, sale.seen(), Terms { ..bike_terms(), price: 185 }))
+    sale.counter(:buyer, Terms { ..bike_terms(), price: 185 })
     wait(1s)
     ann.click("Send these terms")
-    expect shows(ann, "changed") and sale.seen().value.offer.terms.price == 185
+    expect shows(ann, "changed") and sale.bargain().offer.terms.price == 185
     ann.click("Send these terms")
-    expect sale.seen().value.offer.terms.price == 190
+    expect sale.bargain().offer.terms.price == 190
   })
 }
 
@@ -311,8 +299,8 @@ test "at the walk-away point there's no sale, and the item goes back on the boar
 test "deductions that are more than the price leave nothing to pay" with test_tabs {
   play(() => {
     sale = offered_sale()
-    sale.bo.send(Server.deals.counter(sale.id, sale.seen(), Terms { ..bike_terms(), price: 40 }))
-    sale.ann.send(Server.deals.accept(sale.id, sale.seen()))
+    sale.counter(:buyer, Terms { ..bike_terms(), price: 40 })
+    sale.accept(:seller)
     sale.settle([false, true, true])
     (_, bo) = tabs_of(sale)
     expect bo.is_visible("You pay ann $0") and bo.is_visible("It never drops below zero.")
@@ -322,11 +310,10 @@ test "deductions that are more than the price leave nothing to pay" with test_ta
 test "a seller's name can't turn the price after it back to front" with test_tabs {
   play(() => {
     (ann, bo) = (joined("ann", shown_as: "Ann\u{202e}"), joined("bo"))
-    listing_id = ann.send(Server.listings.add(bicycle()))
-    sale = Sale { ann, bo, listing_id, id: offer_on(bo, listing_id) }
-    sale.ann.send(Server.deals.accept(sale.id, sale.seen()))
+    sale = sale_between(ann, bo, ann.send(Server.listings.add(bicycle())))
+    sale.accept(:seller)
     sale.settle([true, false, false])
-    expect sale.bo.open_tab("/deals/{sale.id}").texts(css("h2"))[0] == "You pay Ann $145.50"
+    expect tab_of(sale, :buyer).texts(css("h2"))[0] == "You pay Ann $145.50"
   })
 }
 
@@ -338,7 +325,7 @@ test "ticks that are swapped on someone's screen need a second look" with test_t
     bo.click("Tick differently")
     send_ticks(bo, [false, true, true])
     confirm(ann)
-    expect shows(ann, "changed") and sale.seen().value.stage is :ticked(_)
+    expect shows(ann, "changed") and sale.bargain().stage is :ticked(_)
     confirm(ann)
     expect ann.is_visible("bo pays you $130")
   })
@@ -350,11 +337,11 @@ test "ticks that are swapped behind someone's checklist need a second look" with
     (ann, bo) = tabs_of(sale)
     send_ticks(bo, [true, true, false])
     ann.click("Tick differently")
-    sale.bo.send(Server.deals.tick(sale.id, sale.seen(), [false, true, false]))
+    sale.tick(:buyer, [false, true, false])
     wait(2s)
     ann.click("Cancel")
     confirm(ann)
-    expect shows(ann, "changed") and sale.seen().value.stage is :ticked(_)
+    expect shows(ann, "changed") and sale.bargain().stage is :ticked(_)
   })
 }
 
@@ -367,16 +354,16 @@ test "ticks that are swapped while the question is open aren't confirmed" with t
     (ann, bo) = tabs_of(sale)
     send_ticks(bo, [true, true, true])
     ann.click("Confirm these ticks")
-    for held in swaps { sale.bo.send(Server.deals.tick(sale.id, sale.seen(), held)) }
+    for held in swaps { sale.tick(:buyer, held) }
     wait(1s)
-    swapped = sale.seen().value
+    swapped = sale.bargain()
     expect ann.is_visible("Settle at $180?")
     ann.click(css("dialog .primary"))
     wait(1s)
-    expect shows(ann, "changed") and sale.seen().value == swapped
+    expect shows(ann, "changed") and sale.bargain() == swapped
 
     confirm(ann)
-    expect sale.seen().value.stage is :settled(inspection, _) and inspection.held == swaps.last()
+    expect sale.bargain().stage is :settled(inspection, _) and inspection.held == swaps.last()
   })
 }
 
@@ -388,14 +375,14 @@ test "an open question goes away with the button that asked it" with test_tabs {
     (ann, bo) = tabs_of(sale)
     send_ticks(bo, [true, true, true])
     ann.click("Confirm these ticks")
-    sale.ann.send(Server.deals.tick(sale.id, sale.seen(), [true, true, false]))
+    sale.tick(:seller, [true, true, false])
     wait(2s)
     expect shows(ann, "Your ticks")
-    sale.bo.send(Server.deals.tick(sale.id, sale.seen(), [false, true, true]))
+    sale.tick(:buyer, [false, true, true])
     wait(2s)
     expect ann.is_visible("This page changed before you could answer “Settle at $180?”")
     expect not ann.is_visible(css("dialog .primary"))
-    expect sale.seen().value.stage is :ticked(_)
+    expect sale.bargain().stage is :ticked(_)
   })
 }
 
@@ -406,9 +393,9 @@ test "a confirmation that new ticks overtake on the network doesn't count" with 
     send_ticks(bo, [true, true, true])
     ann.set_network(:late_request(5s))
     confirm(ann)
-    sale.bo.send(Server.deals.tick(sale.id, sale.seen(), [false, true, true]))
+    sale.tick(:buyer, [false, true, true])
     wait(15s)
-    expect shows(ann, "nothing was saved") and sale.seen().value.stage is :ticked(_)
+    expect shows(ann, "nothing was saved") and sale.bargain().stage is :ticked(_)
   })
 }
 

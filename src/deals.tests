@@ -4,7 +4,7 @@ import server/scenarios { kill, start }
 import ../share/bargain { Inspection }
 import ./account { joined, signed_in }
 import ./deal_pages
-import ./helpers/sales { agreed_sale, offer_on, offered_sale, seen_by }
+import ./helpers/sales { agreed_sale, offer_on, offered_sale, rival }
 import ./helpers/samples { bicycle, bike_terms, dearer_terms }
 import ./listings
 import ./main { play }
@@ -19,7 +19,7 @@ test "a deal goes from offer to sale, with a restart in the middle" {
     kill()
     start([])
     sale.settle([true, false, false])
-    expect sale.seen().value.stage
+    expect sale.bargain().stage
       == :settled(Inspection { by: :buyer, held: [true, false, false] }, :sale(145.50))
     expect offer_on(joined("cy"), sale.listing_id) fails e and e.message == "This has been sold."
   })
@@ -28,15 +28,15 @@ test "a deal goes from offer to sale, with a restart in the middle" {
 test "nobody offers on their own listing, twice at once, or on claims that they haven't read" {
   play(() => {
     sale = offered_sale()
-    expect offer_on(sale.ann, sale.listing_id) fails e and e.kind is :forbidden
-    expect offer_on(sale.bo, sale.listing_id) fails e
+    expect offer_on(sale.seller, sale.listing_id) fails e and e.kind is :forbidden
+    expect offer_on(sale.buyer, sale.listing_id) fails e
       and e.message.contains("already have an offer")
 
     var reworded = bicycle()
     reworded.claims[0].text = "It has brakes"
-    _ = sale.ann.send(Server.listings.update(sale.listing_id, calls.Edit.of(bicycle(), reworded)))
+    sale.edit_listing(reworded)
     expect offer_on(joined("cy"), sale.listing_id) fails e and is_out_of_date(e)
-    expect sale.bo.send(Server.deal_pages.one(sale.id)).item == bicycle()
+    expect sale.shown_to(:buyer).item == bicycle()
   })
 }
 
@@ -45,17 +45,17 @@ test "a buyer's twentieth deal on a listing is their last, and holds up nobody e
   play(() => {
     var sale = offered_sale()
     for _ in 2..=20 {
-      sale.ann.send(Server.deals.end(sale.id, sale.seen()))
-      sale.id = offer_on(sale.bo, sale.listing_id)
+      sale.end(:seller)
+      sale.id = offer_on(sale.buyer, sale.listing_id)
     }
 
-    sale.ann.send(Server.deals.counter(sale.id, sale.seen(), dearer_terms()))
-    sale.bo.send(Server.deals.accept(sale.id, sale.seen()))
-    sale.bo.send(Server.deals.end(sale.id, sale.seen()))
-    expect offer_on(sale.bo, sale.listing_id) fails e
+    sale.counter(:seller, dearer_terms())
+    sale.accept(:buyer)
+    sale.end(:buyer)
+    expect offer_on(sale.buyer, sale.listing_id) fails e
       and e.message == "You've had 20 deals on this listing, so you can't start another."
     _ = offer_on(joined("cy"), sale.listing_id)
-    _ = offer_on(sale.bo, sale.ann.send(Server.listings.add(bicycle())))
+    _ = offer_on(sale.buyer, sale.seller.send(Server.listings.add(bicycle())))
   })
 }
 
@@ -63,19 +63,19 @@ test "an offer that has been replaced can't be accepted" {
   play(() => {
     sale = offered_sale()
     first = sale.seen()
-    sale.bo.send(Server.deals.counter(sale.id, first, Terms { ..bike_terms(), price: 1 }))
-    expect sale.ann.send(Server.deals.accept(sale.id, first)) fails e and is_out_of_date(e)
+    sale.counter(:buyer, Terms { ..bike_terms(), price: 1 })
+    expect sale.seller.send(Server.deals.accept(sale.id, first)) fails e and is_out_of_date(e)
   })
 }
 
 test "a confirmation is refused once the ticks have changed, even if they've changed back" {
   play(() => {
     sale = agreed_sale()
-    sale.bo.send(Server.deals.tick(sale.id, sale.seen(), [true, true, true]))
+    sale.tick(:buyer, [true, true, true])
     confirming = Server.deals.confirm(sale.id, sale.seen())
     for do_brakes_work in [false, true] {
-      sale.bo.send(Server.deals.tick(sale.id, sale.seen(), [do_brakes_work, true, true]))
-      expect sale.ann.send(confirming) fails e and is_out_of_date(e)
+      sale.tick(:buyer, [do_brakes_work, true, true])
+      expect sale.seller.send(confirming) fails e and is_out_of_date(e)
     }
   })
 }
@@ -83,13 +83,13 @@ test "a confirmation is refused once the ticks have changed, even if they've cha
 test "nobody can confirm ticks that they've made up" {
   play(() => {
     sale = agreed_sale()
-    sale.bo.send(Server.deals.tick(sale.id, sale.seen(), [false, true, true]))
+    sale.tick(:buyer, [false, true, true])
     forged = Bargain {
-      ..sale.seen().value,
+      ..sale.bargain(),
       stage: :ticked(Inspection { by: :buyer, held: [true, true, true] }),
     }
 
-    expect sale.ann.send(Server.deals.confirm(sale.id, Seen.of(forged))) fails e
+    expect sale.seller.send(Server.deals.confirm(sale.id, Seen.of(forged))) fails e
       and is_out_of_date(e)
   })
 }
@@ -116,35 +116,28 @@ test "neither a stranger nor an admin can read a deal or act on it" {
 test "a second offer waits while the item is promised, and can be taken if that falls through" {
   play(() => {
     sale = offered_sale()
-    second = offer_on(joined("cy"), sale.listing_id)
-    accepting = Server.deals.accept(second, seen_by(sale.ann, second))
-    sale.ann.send(Server.deals.accept(sale.id, sale.seen()))
-    expect sale.ann.send(accepting) fails e
+    second = rival(sale, "cy", bike_terms())
+    accepting = Server.deals.accept(second.id, second.seen())
+    sale.accept(:seller)
+    expect sale.seller.send(accepting) fails e
       and e.message == "This is promised to another buyer for now."
 
-    if each(true, false) {
-      sale.settle([false, false, true])
-    } else {
-      sale.bo.send(Server.deals.end(sale.id, sale.seen()))
-    }
+    if each(true, false) { sale.settle([false, false, true]) } else { sale.end(:buyer) }
 
-    sale.ann.send(accepting)
+    sale.seller.send(accepting)
   })
 }
 
 test "of three offers that are accepted at once, just one is" {
   play(() => {
     sale = offered_sale()
-    ids = [
-      copy sale.id,
-      offer_on(joined("cy"), sale.listing_id),
-      offer_on(joined("di"), sale.listing_id),
-    ]
+    offers = [copy sale, rival(sale, "cy", bike_terms()), rival(sale, "di", bike_terms())]
     seen = sale.seen()
     simulate(only: [], () => {
-      replies = tasks.map_index(3, i => sale.ann.post_call(Server.deals.accept(ids[i], seen)))
+      replies =
+        tasks.map_index(3, i => sale.seller.post_call(Server.deals.accept(offers[i].id, seen)))
       expect replies.count(reply => reply.contains("promised to another buyer")) == 2
-      expect ids.count(id => seen_by(sale.ann, id).value.stage is :agreed) == 1
+      expect offers.count(it => it.bargain().stage is :agreed) == 1
     })
   })
 }
@@ -152,18 +145,18 @@ test "of three offers that are accepted at once, just one is" {
 test "a confirmation that races with new ticks never settles on the new ones" {
   play(() => {
     sale = agreed_sale()
-    sale.bo.send(Server.deals.tick(sale.id, sale.seen(), [true, true, true]))
+    sale.tick(:buyer, [true, true, true])
     seen = sale.seen()
     simulate(only: [], () => {
       _ = tasks.map_index(2, i => {
         if i == 0 {
-          return sale.ann.post_call(Server.deals.confirm(sale.id, seen))
+          return sale.seller.post_call(Server.deals.confirm(sale.id, seen))
         }
 
-        sale.bo.post_call(Server.deals.tick(sale.id, seen, [false, true, true]))
+        sale.buyer.post_call(Server.deals.tick(sale.id, seen, [false, true, true]))
       })
 
-      stage = sale.seen().value.stage
+      stage = sale.bargain().stage
       expect stage == :settled(Inspection { by: :buyer, held: [true, true, true] }, :sale(180))
         or stage == :ticked(Inspection { by: :buyer, held: [false, true, true] })
     })
@@ -174,9 +167,9 @@ test "an acceptance is saved once, even if the server crashes or its disk fails"
   play(() => {
     sale = offered_sale()
     (same_call, accepting) =
-      (sale.ann.with_header("idempotency-key", "k1"), Server.deals.accept(sale.id, sale.seen()))
+      (sale.seller.with_header("idempotency-key", "k1"), Server.deals.accept(sale.id, sale.seen()))
     _ = simulate(() => same_call.post_call(accepting))
     same_call.send(accepting)
-    expect sale.seen().value.stage is :agreed and sale.seen().value.revision == 2
+    expect sale.bargain().stage is :agreed and sale.bargain().revision == 2
   })
 }

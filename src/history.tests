@@ -5,11 +5,10 @@ import server/scenarios { checkpoint, wait }
 import ../share/money { Money }
 import ../share/terms { Terms }
 import ./account { joined, sign_in_by_form }
-import ./deal_pages
 import ./deals
 import ./helpers/inbox { subjects }
-import ./helpers/pages { tabs_of }
-import ./helpers/sales { agreed_sale, offer_on, offered_sale, send_plan }
+import ./helpers/pages { tab_of, tabs_of }
+import ./helpers/sales { agreed_sale, offer_on, offered_sale, sale_between }
 import ./helpers/samples { bicycle, bike_terms, dearer_terms }
 import ./listings
 import ./main { play }
@@ -22,8 +21,8 @@ test "each side reads their own deal's moves and messages, in order" with test_t
   play(() => {
     sale = offered_sale()
     other_deal = offer_on(joined("cy"), sale.listing_id)
-    sale.ann.send(Server.history.say(other_deal, "This is for Cy."))
-    sale.ann.send(Server.deals.accept(sale.id, sale.seen()))
+    sale.seller.send(Server.history.say(other_deal, "This is for Cy."))
+    sale.accept(:seller)
     (ann, bo) = tabs_of(sale)
     bo.type("Message", "I'm outside")
     bo.click("Send")
@@ -45,12 +44,12 @@ test "messages that race with a move each get their own line" {
     seen = sale.seen()
     simulate(only: [], () => {
       _ = tasks.map_index(3, i => match i {
-        0 => sale.ann.post_call(Server.deals.accept(sale.id, seen))
-        1 => sale.ann.post_call(Server.history.say(sale.id, "Done"))
-        else => sale.bo.post_call(Server.history.say(sale.id, "Well?"))
+        0 => sale.seller.post_call(Server.deals.accept(sale.id, seen))
+        1 => sale.seller.post_call(Server.history.say(sale.id, "Done"))
+        else => sale.buyer.post_call(Server.history.say(sale.id, "Well?"))
       })
 
-      lines = sale.ann.send(Server.deal_pages.one(sale.id)).history
+      lines = sale.shown_to(:seller).history
       expect lines.map(it => it.number) == [0, 1, 2, 3]
       added = lines.map(it => (it.is_mine, it.act))
       expect added.has((true, :moved(:accept)))
@@ -73,16 +72,15 @@ test "a meeting can't be in the past, and goes by the person's own clock" with t
     bo.type("When", "2027-03-06T15:00")
     bo.click("Set the meeting")
     expect bo.texts(css(".plan li")) == ["Saturday, March 6, 2027 at 3:00 PM", "The library steps"]
-    expect sale.ann.send(Server.deal_pages.one(sale.id)).meeting?.at
-      == time.parse("2027-03-06T14:00:00Z")
+    expect sale.shown_to(:seller).meeting?.at == time.parse("2027-03-06T14:00:00Z")
   })
 }
 
 test "a plan isn't replaced by someone who hasn't seen it" {
   play(() => {
     sale = agreed_sale()
-    sale.ann.send(Server.history.plan(sale.id, Seen.of(none), tomorrow_at("Mine")))
-    expect sale.bo.send(
+    sale.seller.send(Server.history.plan(sale.id, Seen.of(none), tomorrow_at("Mine")))
+    expect sale.buyer.send(
       Server.history.plan(sale.id, Seen.of(none), tomorrow_at("No, mine"))
     ) fails e and e.code == "changed_elsewhere"
   })
@@ -92,7 +90,7 @@ test "there's no meeting before acceptance, and a stranger can neither plan nor 
   play(() => {
     (sale, cy) = (offered_sale(), joined("cy"))
     planning = Server.history.plan(sale.id, Seen.of(none), tomorrow_at("The park"))
-    expect sale.bo.send(planning) fails e and e.message.contains("only plan a meeting")
+    expect sale.buyer.send(planning) fails e and e.message.contains("only plan a meeting")
     expect cy.send(planning) fails e and e.kind is :not_found
     expect cy.send(Server.history.say(sale.id, "Hi")) fails e and e.kind is :not_found
   })
@@ -107,26 +105,23 @@ test "a buyer's 101st message and 11th plan are refused, and nothing else is" {
   set_time_limit(2m)
   play(() => {
     sale = agreed_sale()
-    (ann, bo, id) = (sale.ann, sale.bo, sale.id)
-    for _ in 0..100 { bo.send(Server.history.say(id, "Hello?")) }
-    for number in 1..=10 { send_plan(bo, id, tomorrow_at("Gate {number}")) }
+    for _ in 0..100 { sale.say(:buyer, "Hello?") }
+    for number in 1..=10 { sale.plan(:buyer, tomorrow_at("Gate {number}")) }
     wait(15m)
-    (before, since) = (ann.send(Server.deal_pages.one(id)), checkpoint())
-    expect bo.send(Server.history.say(id, "Hello?")) fails e
+    (before, since) = (sale.shown_to(:seller), checkpoint())
+    expect sale.say(:buyer, "Hello?") fails e
       and e.message == "You can send up to 100 messages in one deal in any 24 hours."
-    expect send_plan(bo, id, tomorrow_at("Gate 11")) fails e
+    expect sale.plan(:buyer, tomorrow_at("Gate 11")) fails e
       and e.message == "You can send up to 10 plans to meet in one deal in any 24 hours."
-    expect ann.send(Server.deal_pages.one(id)) == before and before.meeting?.place == "Gate 10"
+    expect sale.shown_to(:seller) == before and before.meeting?.place == "Gate 10"
     expect subjects("ann", since).is_empty()
 
-    ann.send(Server.history.say(id, "I'm here."))
-    send_plan(ann, id, tomorrow_at("The park"))
-    bo.send(Server.history.say(offer_on(bo, ann.send(Server.listings.add(bicycle()))), "Hello?"))
-    for member in [copy bo, copy ann] {
-      member.send(Server.deals.tick(id, sale.seen(), [true, true, true]))
-    }
-
-    bo.send(each(Server.deals.confirm(id, sale.seen()), Server.deals.end(id, sale.seen())))
+    sale.say(:seller, "I'm here.")
+    sale.plan(:seller, tomorrow_at("The park"))
+    second_listing = sale.seller.send(Server.listings.add(bicycle()))
+    sale_between(sale.seller, sale.buyer, second_listing).say(:buyer, "Hello?")
+    for side in [Side.buyer, :seller] { sale.tick(side, [true, true, true]) }
+    if each(true, false) { sale.confirm(:buyer) } else { sale.end(:buyer) }
   })
 }
 
@@ -134,14 +129,11 @@ test "a buyer's 101st counter is refused, and they can still accept the seller's
   set_time_limit(2m)
   play(() => {
     sale = offered_sale()
-    for number in 1..=100 {
-      sale.bo.send(Server.deals.counter(sale.id, sale.seen(), numbered_terms(number)))
-    }
+    for number in 1..=100 { sale.counter(:buyer, numbered_terms(number)) }
 
-    countering = Server.deals.counter(sale.id, sale.seen(), dearer_terms())
-    expect sale.bo.send(countering) fails e
+    expect sale.counter(:buyer, dearer_terms()) fails e
       and e.message == "You can send up to 100 counters in one deal in any 24 hours."
-    tab = sale.bo.open_tab("/deals/{sale.id}")
+    tab = tab_of(sale, :buyer)
     tab.click("Change it")
     tab.type("Price", "170")
     tab.click("Send these terms")
@@ -149,11 +141,11 @@ test "a buyer's 101st counter is refused, and they can still accept the seller's
     expect tab.value("Price") == "170"
 
     tab.click("Cancel")
-    sale.ann.send(countering)
+    sale.counter(:seller, dearer_terms())
     wait(2s)
     tab.click("Accept")
     tab.click("Accept the terms")
-    expect sale.seen().value.stage is :agreed
+    expect sale.bargain().stage is :agreed
   })
 }
 
@@ -161,13 +153,13 @@ test "a refused message, plan or set of ticks stays in its form" with test_tabs 
   set_time_limit(2m)
   play(() => {
     sale = agreed_sale()
-    for _ in 0..10 { send_plan(sale.bo, sale.id, tomorrow_at("The park")) }
+    for _ in 0..10 { sale.plan(:buyer, tomorrow_at("The park")) }
     for _ in 0..100 {
-      sale.bo.send(Server.history.say(sale.id, "Hello?"))
-      sale.bo.send(Server.deals.tick(sale.id, sale.seen(), [true, true, true]))
+      sale.say(:buyer, "Hello?")
+      sale.tick(:buyer, [true, true, true])
     }
 
-    tab = sale.bo.open_tab("/deals/{sale.id}")
+    tab = tab_of(sale, :buyer)
     for button in ["Change the plan", "Tick differently", "Failed: The bell rings"] {
       tab.click(button)
     }

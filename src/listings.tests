@@ -3,7 +3,6 @@ import test_tabs { css, open_tab }
 import server/scenarios { anonymous, kill, start, wait }
 import ./account { joined, signed_in }
 import ./board
-import ./deal_pages
 import ./deals
 import ./helpers/sales { agreed_sale, offer_on, offered_sale }
 import ./helpers/samples { bicycle }
@@ -114,16 +113,16 @@ test "a withdrawn listing is hidden, and its offers wait until it's back"
     with scenarios, test_tabs {
   play(() => {
     sale = offered_sale()
-    tab = sale.ann.open_tab("/listings/{sale.listing_id}")
+    tab = sale.seller.open_tab("/listings/{sale.listing_id}")
     tab.click("Take it off the board")
     expect anonymous().send(Server.board.browse("", none, none)).cards.is_empty()
-    expect sale.bo.send(Server.board.listing(sale.listing_id)) fails e and e.kind is :not_found
+    expect sale.buyer.send(Server.board.listing(sale.listing_id)) fails e and e.kind is :not_found
     expect offer_on(joined("cy"), sale.listing_id) fails e and e.kind is :not_found
     accepting = Server.deals.accept(sale.id, sale.seen())
-    expect sale.ann.send(accepting) fails e and e.message == "This has been taken off the board."
+    expect sale.seller.send(accepting) fails e and e.message == "This has been taken off the board."
 
     tab.click("Put it back on the board")
-    sale.ann.send(accepting)
+    sale.seller.send(accepting)
   })
 }
 
@@ -133,10 +132,9 @@ test "a reserved or sold listing can't be edited or withdrawn" with scenarios {
     if each(false, true) { sale.settle([true, true, true]) }
     reason = "You've accepted an offer on this, so the listing can't change."
     renamed = Edit.of(bicycle(), Item { ..bicycle(), title: "Bike" })
-    expect sale.ann.send(Server.listings.update(sale.listing_id, renamed)) fails e
+    expect sale.seller.send(Server.listings.update(sale.listing_id, renamed)) fails e
       and e.message == reason
-    expect sale.ann.send(Server.listings.set_withdrawn(sale.listing_id, true)) fails e
-      and e.message == reason
+    expect sale.set_withdrawn(true) fails e and e.message == reason
   })
 }
 
@@ -166,8 +164,7 @@ test "a deal that was accepted goes on after staff take its listing down" with s
     sale = agreed_sale()
     signed_in("admin").send(Server.listings.set_taken_down(sale.listing_id, true))
     sale.settle([true, false, true])
-    expect sale.bo.send(Server.deal_pages.one(sale.id)).bargain.stage is :settled(_, :sale(price))
-      and price == 150
+    expect sale.shown_to(:buyer).bargain.stage is :settled(_, :sale(price)) and price == 150
   })
 }
 
@@ -207,10 +204,10 @@ test "selling or taking down frees no place, and a refused listing stays in its 
   set_time_limit(2m)
   play(() => {
     sale = agreed_sale()
-    ids = List.filled_by(49, _ => sale.ann.send(Server.listings.add(bicycle())))
+    ids = List.filled_by(49, _ => sale.seller.send(Server.listings.add(bicycle())))
     sale.settle([true, true, true])
     signed_in("admin").send(Server.listings.set_taken_down(ids[0], true))
-    tab = sale.ann.open_tab("/sell")
+    tab = sale.seller.open_tab("/sell")
     typed: [(Str, Str)] = [
       ("What is it?", "Red tandem"), ("Asking price", "350"), ("Area", "Old Town"),
       ("Claim 1", "It's red"),

@@ -4,14 +4,11 @@ import server/scenarios { kill, start, wait }
 import ../share/terms { Terms }
 import ./account { signed_in }
 import ./deal_lists
-import ./deal_pages
-import ./deals
-import ./helpers/pages { confirm, figures, marks_on, tabs_of }
+import ./helpers/pages { confirm, figures, marks_on, tab_of, tabs_of }
 import ./helpers/sales { rival, Sale }
 import ./helpers/samples { adding, bike_terms, lock, usual_counter }
 import ./listings
 import ./main { play_with_files }
-import ./other_buyers
 
 // Starts the server on a journal, and gives the scene Ann's deals with Bo, least recent first.
 fn play_journal(journal: [u8], scene: fn([Sale])) {
@@ -19,9 +16,9 @@ fn play_journal(journal: [u8], scene: fn([Sale])) {
     // Every scene starts at the same time and uses the same idempotency keys, so the journal's have
     // to expire first.
     wait(72h)
-    (ann, bo) = (signed_in("ann"), signed_in("bo"))
-    rows = ann.send(Server.deal_lists.mine()).sorted_by(it => it.changed_at)
-    scene(rows.map(it => Sale { ann, bo, listing_id: it.listing_id, id: it.id }))
+    (seller, buyer) = (signed_in("ann"), signed_in("bo"))
+    rows = seller.send(Server.deal_lists.mine()).sorted_by(it => it.changed_at)
+    scene(rows.map(it => Sale { seller, buyer, listing_id: it.listing_id, id: it.id }))
   })
 }
 
@@ -32,14 +29,14 @@ const before_added_claims: [u8] = embed "../test/data/before_added_claims.journa
 test "deals from before added claims open as they were, and go on" with scenarios, test_tabs {
   play_journal(before_added_claims, sales => {
     [offered, ticked, sold] = sales else never
-    for sale in [offered, ticked, sold] { expect sale.seen().value.offer.terms == bike_terms() }
+    for sale in [offered, ticked, sold] { expect sale.bargain().offer.terms == bike_terms() }
     expect figures(tabs_of(offered).0) == ["$180", "$50", "$30", "$4.50", "$80"]
     expect figures(tabs_of(sold).0) == ["$180", "Held", "Held", "Held", "$0", "$80", "$180"]
-    listing = offered.bo.open_tab("/listings/{offered.listing_id}")
+    listing = offered.buyer.open_tab("/listings/{offered.listing_id}")
     expect listing.is_visible("Every listed claim held at 1 of 1 meeting")
 
     offered.counter(:seller, adding([lock]))
-    tab = ticked.ann.open_tab("/deals/{ticked.id}")
+    tab = tab_of(ticked, :seller)
     confirm(tab)
     expect tab.is_visible("bo pays you $150")
 
@@ -56,9 +53,9 @@ test "a deal from an earlier release is counted among the other buyers, and is s
   play_journal(before_added_claims, sales => {
     earlier = sales[0]
     later = rival(earlier, "cy", bike_terms())
-    expect later.ann.send(Server.deal_pages.one(later.id)).other_buyer_count == 1
-    _ = later.ann.send(Server.other_buyers.counter_all(later.id, later.seen(), usual_counter()))
-    expect earlier.seen().value.offer.terms == usual_counter()
+    expect later.shown_to(:seller).other_buyer_count == 1
+    _ = later.counter_all(usual_counter())
+    expect earlier.bargain().offer.terms == usual_counter()
   })
 }
 
@@ -90,9 +87,9 @@ test "deals that have unseen or repeated text open, and can be finished" with sc
 test "such added claims don't stop a counter to all, and are kept" with scenarios {
   play_journal(before_unseen_text, sales => {
     [offered, _] = sales else never
-    (added, later) = (offered.seen().value.offer.terms.added, rival(offered, "cy", bike_terms()))
-    _ = later.ann.send(Server.other_buyers.counter_all(later.id, later.seen(), usual_counter()))
-    expect offered.seen().value.offer.terms == Terms { ..usual_counter(), added }
+    (added, later) = (offered.bargain().offer.terms.added, rival(offered, "cy", bike_terms()))
+    _ = later.counter_all(usual_counter())
+    expect offered.bargain().offer.terms == Terms { ..usual_counter(), added }
   })
 }
 
@@ -100,13 +97,13 @@ test "a listing that has unseen text can still be withdrawn, taken down and offe
     with scenarios {
   play_journal(before_unseen_text, sales => {
     [_, agreed] = sales else never
-    agreed.bo.send(Server.deals.end(agreed.id, agreed.seen()))
+    agreed.end(:buyer)
     for is_hidden in [true, false] {
-      agreed.ann.send(Server.listings.set_withdrawn(agreed.listing_id, is_hidden))
+      agreed.set_withdrawn(is_hidden)
       signed_in("admin").send(Server.listings.set_taken_down(agreed.listing_id, is_hidden))
     }
 
     offered = Terms { price: 10, deductions: [1], walk_away_at: none }
-    expect rival(agreed, "cy", offered).seen().value.offer.terms == offered
+    expect rival(agreed, "cy", offered).bargain().offer.terms == offered
   })
 }

@@ -6,13 +6,10 @@ import ../share/bargain { Side }
 import ../share/money { Amount }
 import ../share/terms { PricedClaim, Terms }
 import ./account { joined }
-import ./deal_pages
-import ./deals
 import ./helpers/inbox { mail_counts }
-import ./helpers/pages { added_part, marks_on, shows, tabs_of, type_usual_counter }
+import ./helpers/pages { added_part, marks_on, shows, tab_of, tabs_of, type_usual_counter }
 import ./helpers/sales {
-  edit_listing, offer_on, offered_at, offered_sale, rival, Sale, standings, three_offers,
-  use_up_counters,
+  offer_on, offered_at, offered_sale, rival, Sale, sale_between, standings, three_offers,
 }
 import ./helpers/samples { adding, bicycle, bike_terms, lock, usual_counter }
 import ./listings
@@ -26,7 +23,7 @@ const sent_to_both: List<Text> = ["Your counter of $190", "Also sent to", "cy", 
 
 // Opens the seller's form in this deal, and types the usual counter.
 fn typed_counter(sale: Sale) -> BrowserTab {
-  tab = sale.ann.open_tab("/deals/{sale.id}")
+  tab = tab_of(sale, :seller)
   tab.click("Counter")
   type_usual_counter(tab)
   tab
@@ -41,10 +38,6 @@ fn report_on(tab: BrowserTab) -> List<Text> { tab.texts(css(".report :is(h2, h3,
 
 fn has_box(tab: BrowserTab) -> Bool { tab.count(css("input[type=checkbox]")) > 0 }
 
-fn withdraw(sale: Sale) { sale.bo.send(Server.deals.end(sale.id, sale.seen())) }
-
-fn buyer_tab(sale: Sale) -> BrowserTab { sale.bo.open_tab("/deals/{sale.id}") }
-
 // ## Who is sent it
 
 test "each buyer gets the counter, with their own marks, one line and one mail" {
@@ -56,13 +49,13 @@ test "each buyer gets the counter, with their own marks, one line and one mail" 
     expect report_on(tab) == sent_to_both and tab.is_focused(css(".report"))
     expect mail_counts(since) == [1, 1, 1]
     for sale in [a, b, c] {
-      expect buyer_tab(sale).texts(css(".history p"))[1..]
+      expect tab_of(sale, :buyer).texts(css(".history p"))[1..]
         == ["ann proposed $190, with $60 in possible deductions"]
     }
 
-    expect buyer_tab(b).texts(css(".was, .line > b"))
+    expect tab_of(b, :buyer).texts(css(".was, .line > b"))
       == ["was $150", "$190", "was $60", "$40", "$20", "$0", "was none", "$60"]
-    expect buyer_tab(c).texts(css(".was"))
+    expect tab_of(c, :buyer).texts(css(".was"))
       == ["was $170", "was $50", "was $30", "was $10", "was $80"]
   })
 }
@@ -73,18 +66,18 @@ test "after a restart, the first to accept reserves the item, and settles on the
     send_ticked(typed_counter(a))
     kill()
     start([])
-    tab = buyer_tab(c)
+    tab = tab_of(c, :buyer)
     tab.click("Accept")
     tab.click("Accept the terms")
     for sale in [a, b] {
-      late = buyer_tab(sale)
+      late = tab_of(sale, :buyer)
       expect shows(late, "This is promised to another buyer.") and not late.is_visible("Accept")
-      expect sale.bo.send(Server.deals.accept(sale.id, sale.seen())) fails e
+      expect sale.accept(:buyer) fails e
         and e.message == "This is promised to another buyer for now."
     }
 
     c.settle([true, false, true])
-    expect buyer_tab(c).is_visible("You pay ann $170")
+    expect tab_of(c, :buyer).is_visible("You pay ann $170")
   })
 }
 
@@ -96,12 +89,12 @@ test "unticked, it goes to one deal, and there's no box for a buyer or with no o
     expect standings([a, b, c]) == ["190.00 in 2", "150.00 in 1", "170.00 in 1"]
     expect mail_counts(since) == [1, 0, 0] and report_on(tab).is_empty()
 
-    buying = buyer_tab(a)
+    buying = tab_of(a, :buyer)
     buying.click("Counter")
-    expect not has_box(buying) and a.bo.send(Server.deal_pages.one(a.id)).other_buyer_count == 0
+    expect not has_box(buying) and a.shown_to(:buyer).other_buyer_count == 0
     tab.click("Change it")
     expect tab.is_visible(box)
-    for sale in [b, c] { withdraw(sale) }
+    for sale in [b, c] { sale.end(:buyer) }
     wait(2s)
     expect tab.is_visible("Send these terms") and not has_box(tab)
   })
@@ -110,9 +103,9 @@ test "unticked, it goes to one deal, and there's no box for a buyer or with no o
 test "a deal that's over, or is on another listing, isn't counted or sent it" {
   play(() => {
     (a, b, c) = three_offers()
-    withdraw(b)
-    listing_id = a.ann.send(Server.listings.add(bicycle()))
-    elsewhere = Sale { ..b, listing_id, id: offer_on(b.bo, listing_id) }
+    b.end(:buyer)
+    listing_id = a.seller.send(Server.listings.add(bicycle()))
+    elsewhere = sale_between(a.seller, b.buyer, listing_id)
     tab = typed_counter(a)
     send_ticked(tab, label: box_for_one)
     expect report_on(tab) == ["Your counter of $190", "Also sent to", "di"]
@@ -153,7 +146,7 @@ test "a deal at its daily limit is left out, and the seller is told the limit" {
   set_time_limit(2m)
   play(() => {
     (a, b, c) = three_offers()
-    use_up_counters(b)
+    b.use_up_counters()
     tab = typed_counter(a)
     send_ticked(tab)
     limit = "You can send up to 100 counters in one deal in any 24 hours."
@@ -200,7 +193,7 @@ test "if no reply ever comes, pressing again sends nobody a second counter" {
 // ## Higher offers
 
 fn raise(sale: Sale, side: Side, price: Amount) {
-  sale.counter(side, Terms { ..sale.seen().value.offer.terms, price })
+  sale.counter(side, Terms { ..sale.bargain().offer.terms, price })
 }
 
 test "a buyer's higher offer is left on the table, and the seller is told its price" {
@@ -252,8 +245,8 @@ test "each deal keeps its own added claims, and no other buyer reads them" {
     send_ticked(tab)
     expect report_on(tab) == sent_to_both
 
-    (bo, cy, di) = (buyer_tab(a), buyer_tab(b), buyer_tab(c))
-    expect a.seen().value.offer.terms.added
+    (bo, cy, di) = (tab_of(a, :buyer), tab_of(b, :buyer), tab_of(c, :buyer))
+    expect a.bargain().offer.terms.added
       == [shed, PricedClaim { text: "The seat is dry", deduction: 5 }]
     expect added_part(cy) == ["Added to this deal", lock.text, "$15"]
     expect not marks_on(cy).has(lock.text) and not shows(di, "Added to this deal")
@@ -266,16 +259,16 @@ test "each deal keeps its own added claims, and no other buyer reads them" {
         and not buyer.received_text().contains("The seat")
     }
 
-    b.bo.send(Server.deals.accept(b.id, b.seen()))
+    b.accept(:buyer)
     b.settle([true, true, true, false])
-    expect buyer_tab(b).is_visible("You pay ann $175")
+    expect tab_of(b, :buyer).is_visible("You pay ann $175")
   })
 }
 
 test "a deal already has those terms if it has them with its own added claims" {
   play(() => {
     (a, b, c) = three_offers()
-    b.counter(:buyer, Terms { ..b.seen().value.offer.terms, added: [lock] })
+    b.counter(:buyer, Terms { ..b.bargain().offer.terms, added: [lock] })
     b.counter(:seller, Terms { ..usual_counter(), added: [lock] })
     tab = typed_counter(a)
     expect shows(tab, "Each keeps its own added claims")
@@ -328,7 +321,7 @@ test "a counter that's stopped or refused keeps what was typed and ticked" {
     expect shows(tab, "changed") and tab.is_checked(box) and tab.value("Price") == "190"
     expect standings([a, b, c]) == ["185.00 in 2", "150.00 in 1", "170.00 in 1"]
     tab.click("Send these terms")
-    expect report_on(tab) == sent_to_both and marks_on(buyer_tab(a)).has("The seat is dry")
+    expect report_on(tab) == sent_to_both and marks_on(tab_of(a, :buyer)).has("The seat is dry")
   })
 }
 
@@ -338,7 +331,7 @@ test "a tick whose box has gone sends nothing to a buyer who comes later" {
     b = rival(a, "cy", bike_terms())
     tab = typed_counter(a)
     tab.click(box_for_one)
-    withdraw(b)
+    b.end(:buyer)
     wait(2s)
     expect not has_box(tab)
     c = rival(a, "di", bike_terms())
@@ -361,7 +354,7 @@ test "the report stays, whatever becomes of the deal, until it's dismissed or le
     tab.click("Change it")
     tab.type("Price", "185")
     tab.click("Send these terms")
-    a.bo.send(Server.deals.accept(a.id, a.seen()))
+    a.accept(:buyer)
     wait(2s)
     expect tab.is_visible("The agreed terms")
     expect report_on(tab) == ["Your earlier counter of $190", "Also sent to", "cy", "di"]
@@ -383,7 +376,7 @@ test "the report comes even if a buyer accepts while the reply is lost" {
     tab.set_network(:lost_reply(3))
     send_ticked(tab)
     first = each(a, c)
-    first.bo.send(Server.deals.accept(first.id, first.seen()))
+    first.accept(:buyer)
     wait(1m)
     expect report_on(tab) == sent_to_both
   })
@@ -395,7 +388,7 @@ test "the report says so if the other buyers left while the counter was on its w
     tab = typed_counter(a)
     tab.set_network(:lost_request(1))
     send_ticked(tab)
-    for sale in [b, c] { withdraw(sale) }
+    for sale in [b, c] { sale.end(:buyer) }
     wait(1m)
     expect report_on(tab)[1..] == ["It went to this deal alone, since no other was still on offer."]
   })
@@ -406,7 +399,7 @@ test "the report names a buyer whose deal has other claims" {
     a = offered_sale()
     var edited = bicycle()
     edited.claims[0].text = "The seat is leather"
-    edit_listing(a, edited)
+    a.edit_listing(edited)
     _ = rival(a, "cy", bike_terms())
     tab = typed_counter(a)
     send_ticked(tab, label: box_for_one)

@@ -2,10 +2,8 @@ import test_tabs { BrowserTab, css, open_tab }
 import server/scenarios { anonymous, becomes_true, TestClient, wait }
 import ./account { joined }
 import ./board
-import ./deal_pages
-import ./deals
 import ./helpers/pages { tabs_of }
-import ./helpers/sales { agreed_sale, offer_on, offered_sale, Sale }
+import ./helpers/sales { agreed_sale, offer_on, offered_sale, sale_between }
 import ./helpers/samples { bicycle, dearer_terms, tiny_picture, upload }
 import ./listings
 import ./main { play }
@@ -65,11 +63,11 @@ test "a seller can't swap the photos between acceptance and the meeting" with te
   set_time_limit(2m)
   play(() => {
     sale = offered_sale()
-    (ann, id) = (sale.ann, sale.listing_id)
+    (ann, id) = (sale.seller, sale.listing_id)
     adding = Server.photos.add(id, upload(tiny_picture()))
     ann.send(adding)
     removing = Server.photos.remove(id, photo_ids(ann, id)[0])
-    ann.send(Server.deals.accept(sale.id, sale.seen()))
+    sale.accept(:seller)
     for call in [copy adding, copy removing] {
       expect ann.send(call) fails e
         and e.message == "The photos can't change while this is reserved."
@@ -77,7 +75,7 @@ test "a seller can't swap the photos between acceptance and the meeting" with te
 
     tab = ann.open_tab("/listings/{id}")
     expect not tab.is_visible("Remove this photo") and not tab.is_visible(css(".drop-zone"))
-    ann.send(Server.deals.end(sale.id, sale.seen()))
+    sale.end(:seller)
     expect becomes_true(
       5s,
       () => tab.is_visible("Remove this photo") and tab.is_visible(css(".drop-zone")),
@@ -90,7 +88,7 @@ test "a seller can add and remove photos after a sale" {
   play(() => {
     sale = agreed_sale()
     sale.settle([true, true, true])
-    (ann, id) = (sale.ann, sale.listing_id)
+    (ann, id) = (sale.seller, sale.listing_id)
     ann.send(Server.photos.add(id, upload(tiny_picture())))
     ann.send(Server.photos.remove(id, photo_ids(ann, id)[0]))
     expect photo_ids(ann, id).is_empty()
@@ -114,7 +112,7 @@ test "both sides are told that the photos have changed, until their deal is over
     adding = Server.photos.add(listing_id, upload(tiny_picture()))
     ann.send(adding)
     first = photo_ids(ann, listing_id)[0]
-    sale = Sale { ann, bo, listing_id, id: offer_on(bo, listing_id) }
+    sale = sale_between(ann, bo, listing_id)
     (seller, buyer) = tabs_of(sale)
     expect not is_warned(seller) and not is_warned(buyer)
     ann.send(adding)
@@ -140,13 +138,12 @@ test "both sides are told that the photos have changed, until their deal is over
 test "a first photo is a change too, which no counter or ticks clear" {
   play(() => {
     sale = offered_sale()
-    (ann, bo, id) = (sale.ann, sale.bo, sale.id)
-    ann.send(Server.photos.add(sale.listing_id, upload(tiny_picture())))
-    bo.send(Server.deals.counter(id, sale.seen(), dearer_terms()))
-    ann.send(Server.deals.accept(id, sale.seen()))
-    bo.send(Server.deals.tick(id, sale.seen(), [true, true, true]))
-    expect bo.send(Server.deal_pages.one(id)).has_photo_notice
-    bo.send(Server.deals.end(id, sale.seen()))
-    expect not bo.send(Server.deal_pages.one(id)).has_photo_notice
+    sale.seller.send(Server.photos.add(sale.listing_id, upload(tiny_picture())))
+    sale.counter(:buyer, dearer_terms())
+    sale.accept(:seller)
+    sale.tick(:buyer, [true, true, true])
+    expect sale.shown_to(:buyer).has_photo_notice
+    sale.end(:buyer)
+    expect not sale.shown_to(:buyer).has_photo_notice
   })
 }

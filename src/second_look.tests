@@ -5,9 +5,9 @@ import test_tabs { BrowserTab, css }
 import server/scenarios { wait }
 import ../share/item { Item }
 import ../share/terms { Terms }
-import ./account { joined, signed_in }
-import ./deals
-import ./helpers/sales { agreed_sale, offer_on, offered_sale, Sale, seen_by }
+import ./account { signed_in }
+import ./helpers/pages { tab_of }
+import ./helpers/sales { agreed_sale, offered_sale, rival, Sale }
 import ./helpers/samples { bicycle, bike_terms }
 import ./listings
 import ./main { play }
@@ -43,13 +43,13 @@ test "taking turns stops nobody" with test_tabs {
   play(() => {
     sale = offered_sale()
     propose(sale, is_swap: false)
-    bo = sale.bo.open_tab("/deals/{sale.id}")
+    bo = tab_of(sale, :buyer)
     bo.click("Counter")
     bo.type("Price", "170")
     bo.click("Send these terms")
     propose(sale, is_swap: true)
     press(bo, "Accept")
-    expect sale.seen().value.stage is :agreed
+    expect sale.bargain().stage is :agreed
 
     propose(sale, is_swap: false)
     bo.click("Tick differently")
@@ -57,34 +57,34 @@ test "taking turns stops nobody" with test_tabs {
     bo.click("Send ticks to confirm")
     propose(sale, is_swap: true)
     press(bo, "Confirm these ticks")
-    expect sale.seen().value.stage is :settled(_, _)
+    expect sale.bargain().stage is :settled(_, _)
   })
 }
 
 fn decide(sale: Sale, button: Str, interruption: Interruption, is_swapped: Bool) {
   propose(sale, is_swap: false)
-  bo = sale.bo.open_tab("/deals/{sale.id}")
+  bo = tab_of(sale, :buyer)
   interrupt(sale, bo, interruption, () => {
     if is_swapped { propose(sale, is_swap: true) }
   })
 
   wait(2s)
-  latest = sale.seen().value
+  latest = sale.bargain()
   if is_swapped {
     press(bo, button)
-    expect sale.seen().value == latest and bo.has_text(css("body"), "changed")
+    expect sale.bargain() == latest and bo.has_text(css("body"), "changed")
   }
 
   press(bo, button)
-  expect sale.seen().value.revision == latest.revision + 1
+  expect sale.bargain().revision == latest.revision + 1
 }
 
 fn propose(sale: Sale, is_swap: Bool) {
-  if sale.seen().value.stage is :offered {
+  if sale.bargain().stage is :offered {
     sent = Terms { ..bike_terms(), deductions: [if is_swap { 4 } else { 40 }, 30, 4.50] }
-    sale.ann.send(Server.deals.counter(sale.id, sale.seen(), sent))
+    sale.counter(:seller, sent)
   } else {
-    sale.ann.send(Server.deals.tick(sale.id, sale.seen(), [is_swap, true, true]))
+    sale.tick(:seller, [is_swap, true, true])
   }
 
   wait(2s)
@@ -92,7 +92,7 @@ fn propose(sale: Sale, is_swap: Bool) {
 
 // Ann gets her chance during the interruption, or just before one that makes her offers wait.
 fn interrupt(sale: Sale, bo: BrowserTab, interruption: Interruption, chance: fn()) {
-  (ann, listing_id) = (sale.ann, sale.listing_id)
+  (ann, listing_id) = (sale.seller, sale.listing_id)
   match interruption {
     :form => {
       bo.click(if bo.is_visible("Counter") { "Counter" } else { "Tick differently" })
@@ -123,11 +123,11 @@ fn interrupt(sale: Sale, bo: BrowserTab, interruption: Interruption, chance: fn(
       ann.send(Server.listings.set_withdrawn(listing_id, false))
     }
     :rival => {
-      id = offer_on(joined("cy"), listing_id)
+      other = rival(sale, "cy", bike_terms())
       chance()
-      ann.send(Server.deals.accept(id, seen_by(ann, id)))
+      other.accept(:seller)
       wait(2s)
-      ann.send(Server.deals.end(id, seen_by(ann, id)))
+      other.end(:seller)
     }
     :listing_edit => {
       renamed = Item { ..bicycle(), title: "Bike" }

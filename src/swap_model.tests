@@ -7,7 +7,7 @@ import ../share/money { Money }
 import ../share/terms { Terms }
 import ./account { signed_in }
 import ./deals
-import ./helpers/pages { shows }
+import ./helpers/pages { shows, tab_of }
 import ./helpers/sales { agreed_sale, offered_sale, Sale }
 import ./helpers/samples { bike_terms }
 import ./main { play }
@@ -43,7 +43,7 @@ test "a tab's next answer is stopped once, just if what it showed was replaced" 
   play(() => {
     sale = if is_agreed { agreed_sale() } else { offered_sale() }
     send_from(sale, [:seller])
-    tab = sale.bo.open_tab("/deals/{sale.id}")
+    tab = tab_of(sale, :buyer)
     var model = Model {}
     for step in steps {
       match step {
@@ -82,7 +82,7 @@ test "a tab's next answer is stopped once, just if what it showed was replaced" 
 fn send_from(sale: Sale, senders: [Side]) {
   for side in senders {
     seen = sale.seen()
-    sender = if side is :buyer { signed_in("bo") } else { sale.ann }
+    sender = if side is :buyer { signed_in("bo") } else { sale.seller }
     price = Money.units(seen.value.revision * 100)
     sender.send(
       if seen.value.stage is :offered {
@@ -95,7 +95,7 @@ fn send_from(sale: Sale, senders: [Side]) {
 }
 
 fn answer(sale: Sale, tab: BrowserTab, ending: Ending, is_owed: Bool) {
-  before = sale.seen().value
+  before = sale.bargain()
   is_offered = before.stage is :offered
   if ending is :send_own and is_offered {
     tab.click(if before.offer.by is :buyer { "Change it" } else { "Counter" })
@@ -106,11 +106,11 @@ fn answer(sale: Sale, tab: BrowserTab, ending: Ending, is_owed: Bool) {
 
   if is_owed {
     press(tab, ending, is_offered)
-    expect sale.seen().value == before and shows(tab, "changed")
+    expect sale.bargain() == before and shows(tab, "changed")
   }
 
   press(tab, ending, is_offered)
-  expect sale.seen().value.revision == before.revision + 1
+  expect sale.bargain().revision == before.revision + 1
 }
 
 fn press(tab: BrowserTab, ending: Ending, is_offered: Bool) {

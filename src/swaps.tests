@@ -4,12 +4,10 @@ import test_tabs { BrowserTab }
 import server/scenarios { checkpoint, wait }
 import ../share/terms { Terms }
 import ./account { sign_in_by_form, signed_in }
-import ./deals
 import ./helpers/inbox { mail_counts }
-import ./helpers/pages { confirm, shows, type_usual_counter }
+import ./helpers/pages { confirm, shows, tab_of, type_usual_counter }
 import ./helpers/sales { agreed_sale, offered_sale, Sale, standings, three_offers }
 import ./helpers/samples { adding, bike_terms, frame, usual_counter }
-import ./history
 import ./main { play }
 
 with scenarios, test_tabs
@@ -74,9 +72,7 @@ pub fn run_errand(tab: BrowserTab, errand: Errand, chance: fn()) {
   wait(2s)
 }
 
-fn tick_brakes(sale: Sale, did_hold: Bool) {
-  sale.ann.send(Server.deals.tick(sale.id, sale.seen(), [did_hold, true, true]))
-}
+fn tick_brakes(sale: Sale, did_hold: Bool) { sale.tick(:seller, [did_hold, true, true]) }
 
 const fair = Terms { price: 190, deductions: [40, 30, 4.50], walk_away_at: 80 }
 const sly = Terms { ..fair, deductions: [4, 30, 4.50] }
@@ -92,15 +88,15 @@ test "swapped ticks stop a confirmation once, whatever came between" {
   play(() => {
     (sale, is_swapped) = (agreed_sale(), each(true, false))
     tick_brakes(sale, false)
-    bo = sale.bo.open_tab("/deals/{sale.id}")
+    bo = tab_of(sale, :buyer)
     run_errand(bo, each(Errand.all), () => {
       if is_swapped { tick_brakes(sale, true) }
     })
 
-    before = sale.seen().value
+    before = sale.bargain()
     confirm(bo)
     if is_swapped {
-      expect sale.seen().value == before and shows(bo, "changed")
+      expect sale.bargain() == before and shows(bo, "changed")
       confirm(bo)
     }
 
@@ -113,15 +109,15 @@ test "a swapped offer stops an acceptance once, whatever came between" {
   play(() => {
     sale = offered_sale()
     sale.counter(:seller, fair)
-    bo = sale.bo.open_tab("/deals/{sale.id}")
+    bo = tab_of(sale, :buyer)
     run_errand(bo, each(Errand.all.filter(it => it is not :late_plan)), () => {
       sale.counter(:seller, sly)
     })
 
     accept(bo)
-    expect sale.seen().value.stage is :offered and shows(bo, "changed")
+    expect sale.bargain().stage is :offered and shows(bo, "changed")
     accept(bo)
-    expect sale.seen().value.stage is :agreed and sale.seen().value.offer.terms == sly
+    expect sale.bargain().stage is :agreed and sale.bargain().offer.terms == sly
   })
 }
 
@@ -129,12 +125,12 @@ test "a swap that only the server has heard of stops the answer once too" {
   play(() => {
     sale = agreed_sale()
     tick_brakes(sale, false)
-    bo = sale.bo.open_tab("/deals/{sale.id}")
+    bo = tab_of(sale, :buyer)
     bo.set_network(:late_request(1500ms))
     confirm(bo)
     tick_brakes(sale, true)
     wait(5s)
-    expect sale.seen().value.stage is :ticked(_) and shows(bo, "nothing was saved")
+    expect sale.bargain().stage is :ticked(_) and shows(bo, "nothing was saved")
     if each(true, false) { bo.reload() }
     confirm(bo)
     expect bo.is_visible("You pay ann $180")
@@ -148,17 +144,13 @@ test "neither signing out, full storage nor a flood of messages hides a swap" {
   play(() => {
     (sale, hazard) = (agreed_sale(), each(Hazard.all))
     tick_brakes(sale, false)
-    bo = sale.bo.open_tab("/")
+    bo = sale.buyer.open_tab("/")
     bo.set_storage_full(hazard is :storage_full)
     bo.visit("/deals/{sale.id}")
     bo.click(if hazard is :signed_out { "Sign out" } else { "See the listing" })
     bo.hide()
     tick_brakes(sale, true)
-    for _ in 0..if hazard is :flood { 5 } else { 0 } {
-      for _ in 0..100 { sale.ann.send(Server.history.say(sale.id, "Hello?")) }
-      wait(24h)
-    }
-
+    if hazard is :flood { sale.flood_with_messages() }
     bo.show()
     if hazard is :signed_out {
       bo.visit("/deals/{sale.id}")
@@ -168,7 +160,7 @@ test "neither signing out, full storage nor a flood of messages hides a swap" {
     }
 
     confirm(bo)
-    expect sale.seen().value.stage is :ticked(_) and shows(bo, "changed")
+    expect sale.bargain().stage is :ticked(_) and shows(bo, "changed")
     confirm(bo)
     expect bo.is_visible("You pay ann $180")
   })
@@ -178,7 +170,7 @@ test "each tab that showed the earlier ticks is stopped, and no other" {
   play(() => {
     sale = agreed_sale()
     tick_brakes(sale, false)
-    (first, second) = (sale.bo.open_tab("/deals/{sale.id}"), sale.bo.open_tab("/deals/{sale.id}"))
+    (first, second) = (tab_of(sale, :buyer), tab_of(sale, :buyer))
     tick_brakes(sale, true)
     wait(2s)
     for tab in [first, second] {
@@ -186,22 +178,22 @@ test "each tab that showed the earlier ticks is stopped, and no other" {
       expect shows(tab, "That wasn't saved, because ann's list of ticks has changed")
     }
 
-    confirm(sale.bo.open_tab("/deals/{sale.id}"))
-    expect sale.seen().value.stage is :settled(_, _)
+    confirm(tab_of(sale, :buyer))
+    expect sale.bargain().stage is :settled(_, _)
   })
 }
 
 test "a counter that arrives behind one's own form stops that once" {
   play(() => {
     sale = offered_sale()
-    bo = sale.bo.open_tab("/deals/{sale.id}")
+    bo = tab_of(sale, :buyer)
     bo.click("Change it")
     bo.type("Price", "195")
     run_errand(bo, :slow_message, () => sale.counter(:seller, fair))
     bo.click("Send these terms")
-    expect sale.seen().value.offer.terms == fair and shows(bo, "changed")
+    expect sale.bargain().offer.terms == fair and shows(bo, "changed")
     bo.click("Send these terms")
-    expect sale.seen().value.offer.terms.price == 195
+    expect sale.bargain().offer.terms.price == 195
   })
 }
 
@@ -210,15 +202,15 @@ test "a double click doesn't get past the stop" {
     is_agreed = each(false, true)
     sale = if is_agreed { agreed_sale() } else { offered_sale() }
     if is_agreed { tick_brakes(sale, false) } else { sale.counter(:seller, fair) }
-    bo = sale.bo.open_tab("/deals/{sale.id}")
+    bo = tab_of(sale, :buyer)
     if is_agreed { tick_brakes(sale, true) } else { sale.counter(:seller, sly) }
     wait(2s)
     bo.click(if is_agreed { "Tick differently" } else { "Counter" })
     if not is_agreed { bo.type("Price", "185") }
-    before = sale.seen().value
+    before = sale.bargain()
     bo.double_click(if is_agreed { "Send ticks to confirm" } else { "Send these terms" })
     wait(2s)
-    expect sale.seen().value == before and shows(bo, "changed")
+    expect sale.bargain() == before and shows(bo, "changed")
   })
 }
 
@@ -226,16 +218,16 @@ test "a counter that's begun after the swap is stopped once, and kept" {
   play(() => {
     sale = offered_sale()
     sale.counter(:seller, fair)
-    bo = sale.bo.open_tab("/deals/{sale.id}")
+    bo = tab_of(sale, :buyer)
     sale.counter(:seller, sly)
     wait(2s)
     bo.click("Counter")
     bo.type("Price", "185")
     bo.click("Send these terms")
-    expect sale.seen().value.offer.terms == sly and shows(bo, "changed")
+    expect sale.bargain().offer.terms == sly and shows(bo, "changed")
     expect bo.value("Price") == "185"
     bo.click("Send these terms")
-    expect sale.seen().value.offer.terms == Terms { ..sly, price: 185 }
+    expect sale.bargain().offer.terms == Terms { ..sly, price: 185 }
   })
 }
 
@@ -243,24 +235,24 @@ test "ticks that are begun after the swap are stopped once, and kept" {
   play(() => {
     sale = agreed_sale()
     tick_brakes(sale, false)
-    bo = sale.bo.open_tab("/deals/{sale.id}")
+    bo = tab_of(sale, :buyer)
     tick_brakes(sale, true)
     wait(2s)
     bo.click("Tick differently")
     bo.click("Failed: The bell rings")
-    before = sale.seen().value
+    before = sale.bargain()
     bo.click("Send ticks to confirm")
-    expect sale.seen().value == before and shows(bo, "changed")
+    expect sale.bargain() == before and shows(bo, "changed")
     wait(1s)
     bo.click("Send ticks to confirm")
-    expect sale.seen().value.stage is :ticked(sent) and sent.held == [true, true, false]
+    expect sale.bargain().stage is :ticked(sent) and sent.held == [true, true, false]
   })
 }
 
 test "a counter to every buyer that's begun after the swap reaches nobody until the second try" {
   play(() => {
     (a, b, c) = three_offers()
-    ann = a.ann.open_tab("/deals/{a.id}")
+    ann = tab_of(a, :seller)
     a.counter(:buyer, Terms { ..bike_terms(), walk_away_at: none })
     wait(1m)
     since = checkpoint()
@@ -271,14 +263,14 @@ test "a counter to every buyer that's begun after the swap reaches nobody until 
     expect standings([a, b, c]) == ["180.00 in 2", "150.00 in 1", "170.00 in 1"]
     expect shows(ann, "changed") and mail_counts(since) == [0, 0, 0]
     ann.click("Send these terms")
-    for sale in [a, b, c] { expect sale.seen().value.offer.terms == usual_counter() }
+    for sale in [a, b, c] { expect sale.bargain().offer.terms == usual_counter() }
   })
 }
 
 test "a counter to every buyer is stopped once if added claims that she read elsewhere are swapped" {
   play(() => {
     (a, b, c) = three_offers()
-    ann = a.ann.open_tab("/deals/{b.id}")
+    ann = a.seller.open_tab("/deals/{b.id}")
     for sale in [c, a] { ann.visit("/deals/{sale.id}") }
     ann.click("Counter")
     type_usual_counter(ann)

@@ -7,6 +7,7 @@ import ../share/item { Item }
 import ../share/terms { PricedClaim }
 import ./account { joined, signed_in }
 import ./deals
+import ./helpers/pages { tab_of }
 import ./helpers/sales { agreed_sale, offered_sale }
 import ./helpers/samples { adding, bicycle }
 import ./history
@@ -44,7 +45,7 @@ fn call_for(way: Way) -> (TestClient, Call) {
     :join => anonymous()
     :invite => signed_in("admin")
     :offer => joined("cy")
-    else => sale.ann
+    else => sale.seller
   }
 
   call = match way {
@@ -100,10 +101,10 @@ fn form_for(way: Way) -> (BrowserTab, Str, Str) {
       else => "Claim 2"
     }
 
-    return (sale.ann.open_tab("/listings/{sale.listing_id}/edit"), field, "Save")
+    return (sale.seller.open_tab("/listings/{sale.listing_id}/edit"), field, "Save")
   }
 
-  tab = sale.ann.open_tab("/deals/{sale.id}")
+  tab = tab_of(sale, :seller)
   if way is :message { return (tab, "Message", "Send") }
   if way is :place {
     tab.type("When", "2027-04-01T12:00")

@@ -1,13 +1,10 @@
 // Both sides have the deal open at a meeting, and neither may lose their work to the other's.
-import calls { Seen }
 import test_tabs { BrowserTab, css }
 import server/scenarios { wait }
 import ../share/acts { Meeting }
-import ./deal_pages
-import ./deals
+import ./helpers/pages { tab_of }
 import ./helpers/sales { agreed_sale, Sale }
 import ./helpers/samples { bicycle }
-import ./history
 import ./main { play }
 
 with scenarios
@@ -15,15 +12,11 @@ with scenarios
 type Deed = ticks | plan | message
 
 fn have_ann_send(sale: Sale, deed: Deed) {
-  planned = sale.ann.send(Server.deal_pages.one(sale.id)).meeting
-  sale.ann.send(match deed {
-    :ticks => Server.deals.tick(sale.id, sale.seen(), [true, false, true])
-    :plan => Server.history.plan(sale.id, Seen.of(planned), Meeting {
-      place: "The park",
-      at: Clock.now() + 24h,
-    })
-    :message => Server.history.say(sale.id, "Well?")
-  })
+  match deed {
+    :ticks => sale.tick(:seller, [true, false, true])
+    :plan => sale.plan(:seller, Meeting { place: "The park", at: Clock.now() + 24h })
+    :message => sale.say(:seller, "Well?")
+  }
 
   wait(2s)
 }
@@ -40,7 +33,7 @@ test "answers and a message that aren't sent yet outlast whatever the other side
   play(() => {
     sale = agreed_sale()
     have_ann_send(sale, each(Deed.all))
-    bo = sale.bo.open_tab("/deals/{sale.id}")
+    bo = tab_of(sale, :buyer)
     open_checklist(bo)
     bo.click("Failed: The brakes work")
     bo.click("Held: The tires are new")
@@ -59,7 +52,7 @@ test "once answers are sent or canceled, the checklist starts from the latest ti
   play(() => {
     sale = agreed_sale()
     have_ann_send(sale, :ticks)
-    bo = sale.bo.open_tab("/deals/{sale.id}")
+    bo = tab_of(sale, :buyer)
     open_checklist(bo)
     bo.click("Failed: The brakes work")
     bo.click(each("Send ticks to confirm", "Cancel"))
@@ -72,7 +65,7 @@ test "once answers are sent or canceled, the checklist starts from the latest ti
 test "the first ticks that are sent don't linger as answers either" with test_tabs {
   play(() => {
     sale = agreed_sale()
-    bo = sale.bo.open_tab("/deals/{sale.id}")
+    bo = tab_of(sale, :buyer)
     for stated in bicycle().claims { bo.click("Failed: {stated.text}") }
     bo.click("Send ticks to confirm")
     have_ann_send(sale, :ticks)

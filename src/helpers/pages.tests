@@ -1,12 +1,17 @@
 // Reads a deal's page, and takes the steps on it that several scenes need.
 import test_tabs { BrowserTab, css }
 import server/scenarios { wait }
+import ../../share/bargain { Side }
 import ./sales { Sale }
 import ./samples { bicycle }
 
-// Opens the deal for Ann and for Bo.
+pub fn tab_of(sale: Sale, side: Side) -> BrowserTab {
+  sale.member(side).open_tab("/deals/{sale.id}")
+}
+
+// Opens the deal for its seller and for its buyer.
 pub fn tabs_of(sale: Sale) -> (BrowserTab, BrowserTab) {
-  (sale.ann.open_tab("/deals/{sale.id}"), sale.bo.open_tab("/deals/{sale.id}"))
+  (tab_of(sale, :seller), tab_of(sale, :buyer))
 }
 
 // ## Reading

@@ -1,35 +1,38 @@
-// Sets up deals and moves in them by calling the server directly, as anyone could.
+// Sets up deals, and moves in them by calling the server directly, as anyone could.
 import calls { Edit, Seen }
-import server/scenarios { TestClient }
-import ../../share/acts { Meeting }
+import server/scenarios { TestClient, wait }
+import ../../share/acts { Meeting, NewMessage }
 import ../../share/bargain { Bargain, Side }
 import ../../share/item { Item }
 import ../../share/money { Money }
 import ../../share/terms { Terms, Ticks }
 import ../account { joined }
-import ../deal_pages
+import ../deal_pages { MyDeal }
 import ../deals
 import ./samples { bicycle, bike_terms, frame, usual_counter }
 import ../history
 import ../listings
+import ../other_buyers { Report }
 
-// Ann is selling a bicycle, and Bo is buying it.
-pub data Sale { ann: TestClient, bo: TestClient, listing_id: Text, id: Text }
+// One deal, and a client for each side. The seller is Ann, and the first buyer is Bo.
+pub data Sale { seller: TestClient, buyer: TestClient, listing_id: Text, id: Text }
+
+// ## Setting up
 
 pub fn offered_sale() -> Sale { offered_at(bike_terms()) }
 
-pub fn offered_at(offered: Terms) -> Sale {
-  (ann, bo) = (joined("ann"), joined("bo"))
-  listing_id = ann.send(Server.listings.add(bicycle()))
-  id = bo.send(Server.deals.offer(listing_id, Seen.of(bicycle()), offered))
-  Sale { ann, bo, listing_id, id }
+pub fn offered_at(offered: Terms, listed: Item = bicycle()) -> Sale {
+  (seller, buyer) = (joined("ann"), joined("bo"))
+  listing_id = seller.send(Server.listings.add(listed))
+  id = buyer.send(Server.deals.offer(listing_id, Seen.of(listed), offered))
+  Sale { seller, buyer, listing_id, id }
 }
 
 pub fn agreed_sale() -> Sale { agreed_at(bike_terms()) }
 
 pub fn agreed_at(offered: Terms) -> Sale {
   sale = offered_at(offered)
-  sale.ann.send(Server.deals.accept(sale.id, sale.seen()))
+  sale.accept(:seller)
   sale
 }
 
@@ -45,63 +48,108 @@ pub fn three_offers() -> (Sale, Sale, Sale) {
 pub fn rival(sale: Sale, name: Str, offered: Terms) -> Sale {
   buyer = joined(name)
   listed = buyer.send(Server.deals.item_to_buy(sale.listing_id))
-  Sale {
-    ..sale,
-    bo: buyer,
-    id: buyer.send(Server.deals.offer(sale.listing_id, Seen.of(listed), offered)),
-  }
+  id = buyer.send(Server.deals.offer(sale.listing_id, Seen.of(listed), offered))
+  Sale { ..sale, buyer, id }
 }
 
+// Offers `bike_terms` on a listing of the bicycle, and gives the deal's id.
 pub fn offer_on(buyer: TestClient, listing_id: Str) -> Text {
   buyer.send(Server.deals.offer(listing_id, Seen.of(bicycle()), bike_terms()))
 }
 
-pub fn seen_by(member: TestClient, id: Str) -> Seen<Bargain> {
-  Seen.of(member.send(Server.deal_pages.one(id)).bargain)
+// The same, for a scene that has made its own members and listing.
+pub fn sale_between(seller: TestClient, buyer: TestClient, listing_id: Str) -> Sale {
+  Sale { seller, buyer, listing_id, id: offer_on(buyer, listing_id) }
 }
 
-pub fn Sale.seen(self) -> Seen<Bargain> { seen_by(@ann, @id) }
+// ## Reading
 
 pub fn Sale.member(self, side: Side) -> TestClient {
-  if side is :buyer { @bo } else { @ann }
+  if side is :buyer { @buyer } else { @seller }
 }
 
+pub fn Sale.shown_to(self, side: Side) -> MyDeal { @member(side).send(Server.deal_pages.one(@id)) }
+
+pub fn Sale.bargain(self) -> Bargain { @shown_to(:seller).bargain }
+
+// For a call that's made now and sent later, or by someone else.
+pub fn Sale.seen(self) -> Seen<Bargain> { @seen_by(:seller) }
+
+fn Sale.seen_by(self, side: Side) -> Seen<Bargain> { Seen.of(@shown_to(side).bargain) }
+
 // The price on the table in each deal, and how many lines its history has.
-pub fn standings(sales: [Sale]) -> List<Text> {
-  sales.map(sale => {
-    deal = sale.bo.send(Server.deal_pages.one(sale.id))
+pub fn standings(deals: [Sale]) -> List<Text> {
+  deals.map(sale => {
+    deal = sale.shown_to(:buyer)
     "{deal.bargain.offer.terms.price} in {deal.history.size}"
   })
 }
 
+// ## Moves, each on the deal as it now stands
+
 pub fn Sale.counter(self, side: Side, offered: Terms) {
-  @member(side).send(Server.deals.counter(@id, @seen(), offered))
+  @member(side).send(Server.deals.counter(@id, @seen_by(side), offered))
 }
+
+pub fn Sale.counter_all(self, offered: Terms) -> Report {
+  @seller.send(Server.other_buyers.counter_all(@id, @seen(), offered))
+}
+
+pub fn Sale.accept(self, side: Side) {
+  @member(side).send(Server.deals.accept(@id, @seen_by(side)))
+}
+
+pub fn Sale.tick(self, side: Side, held: Ticks) {
+  @member(side).send(Server.deals.tick(@id, @seen_by(side), held))
+}
+
+pub fn Sale.confirm(self, side: Side) {
+  @member(side).send(Server.deals.confirm(@id, @seen_by(side)))
+}
+
+pub fn Sale.end(self, side: Side) { @member(side).send(Server.deals.end(@id, @seen_by(side))) }
 
 pub fn Sale.settle(self, held: Ticks) {
-  @bo.send(Server.deals.tick(@id, @seen(), held))
-  @ann.send(Server.deals.confirm(@id, @seen()))
+  @tick(:buyer, held)
+  @confirm(:seller)
 }
 
-pub fn send_plan(member: TestClient, id: Str, meeting: Meeting) {
-  seen = Seen.of(member.send(Server.deal_pages.one(id)).meeting)
-  member.send(Server.history.plan(id, seen, meeting))
+pub fn Sale.say(self, side: Side, text: NewMessage) {
+  @member(side).send(Server.history.say(@id, text))
+}
+
+pub fn Sale.plan(self, side: Side, meeting: Meeting) {
+  @member(side).send(Server.history.plan(@id, Seen.of(@shown_to(side).meeting), meeting))
 }
 
 // Uses up the seller's counters in this deal, and leaves it at $155.
-pub fn use_up_counters(sale: Sale) {
+pub fn Sale.use_up_counters(self) {
   for dollars in 56..=155 {
-    sale.counter(:seller, Terms { ..usual_counter(), price: Money.units(dollars * 100) })
+    @counter(:seller, Terms { ..usual_counter(), price: Money.units(dollars * 100) })
   }
 }
 
-pub fn edit_listing(sale: Sale, edited: Item) {
-  _ = sale.ann.send(Server.listings.update(sale.listing_id, Edit.of(bicycle(), edited)))
+// The seller's 500 messages, over five days, push all else out of the history that's shown.
+pub fn Sale.flood_with_messages(self) {
+  for _ in 0..5 {
+    for _ in 0..100 { @say(:seller, "Hello?") }
+    wait(24h)
+  }
+}
+
+// ## The listing
+
+pub fn Sale.edit_listing(self, edited: Item) {
+  _ = @seller.send(Server.listings.update(@listing_id, Edit.of(bicycle(), edited)))
 }
 
 // The seller drops the bell from the listing, and claims the frame in its place.
-pub fn swap_bell_for_frame(sale: Sale) {
+pub fn Sale.swap_bell_for_frame(self) {
   var edited = bicycle()
   edited.claims[2].text = frame.text
-  _ = sale.ann.send(Server.listings.update(sale.listing_id, Edit.of(bicycle(), edited)))
+  @edit_listing(edited)
+}
+
+pub fn Sale.set_withdrawn(self, is_withdrawn: Bool) {
+  @seller.send(Server.listings.set_withdrawn(@listing_id, is_withdrawn))
 }
