@@ -5,8 +5,8 @@ import ../share/terms { PricedClaim }
 import ./account { joined }
 import ./deal_lists
 import ./deal_pages
-import ./helpers/pages { add_claim, added_part, figures, marks_on, shows, tab_of, tabs_of }
-import ./helpers/sales { offered_at, offered_sale, Sale }
+import ./helpers/pages { add_claim, added_part, counter_form, figures, marks_on, shows, tabs_of }
+import ./helpers/sales { offered_at, offered_sale }
 import ./helpers/samples {
   adding, bicycle, frame, frame_and_lock, largest_terms, lock, twelve_claims,
 }
@@ -25,13 +25,6 @@ fn offer_form() -> BrowserTab {
   }
 
   tab.type("Walk-away point", "80")
-  tab
-}
-
-// Ann's form for a counter.
-fn counter_form(sale: Sale) -> BrowserTab {
-  tab = tab_of(sale, :seller)
-  tab.click("Counter")
   tab
 }
 

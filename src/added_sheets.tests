@@ -2,7 +2,9 @@
 import test_tabs { css, open_tab }
 import server/scenarios { kill, start, wait }
 import ../share/terms { AddedClaims, PricedClaim, Terms }
-import ./helpers/pages { added_part, confirm, figures, marks_on, shows, tabs_of }
+import ./helpers/pages {
+  accept_offer, added_part, confirm_ticks, figures, marks_on, shows, tabs_of,
+}
 import ./helpers/sales { offered_at }
 import ./helpers/samples { adding, frame, frame_and_lock, lock }
 import ./main { play }
@@ -55,7 +57,7 @@ test "added claims are accepted, ticked and priced, with a restart in the middle
     kill()
     start([])
     for tab in [ann, bo] { tab.reload() }
-    confirm(ann)
+    confirm_ticks(ann)
     expect ann.is_visible("bo pays you $160.50") and bo.is_visible("You pay ann $160.50")
     for tab in [ann, bo] {
       expect added_part(tab)
@@ -136,11 +138,9 @@ test "a claim that's reworded on the seller's screen needs a second look" with t
     scratches = PricedClaim { ..frame, text: "The frame has no scratches" }
     sale.counter(:buyer, adding([scratches, lock]))
     expect marks_on(ann) == ["{scratches.text} Deal-breaker", "New", frame.text, "Removed"]
-    ann.click("Accept")
-    ann.click("Accept the terms")
+    accept_offer(ann)
     expect shows(ann, "changed") and sale.bargain().stage is :offered
-    ann.click("Accept")
-    ann.click("Accept the terms")
+    accept_offer(ann)
 
     sale.settle([true, true, true, true, true])
     wait(1s)

@@ -1,5 +1,5 @@
 import test_tabs
-import server/scenarios { Checkpoint, checkpoint, last_as_reply, wait }
+import server/scenarios { checkpoint, last_as_reply, wait }
 import ../share/acts { Meeting }
 import ../share/bargain { Side }
 import ../share/item { Item }
@@ -15,16 +15,11 @@ import ./people { invited }
 
 with scenarios
 
-fn mail_count(name: Str, since: Checkpoint) -> Int {
-  wait(20s)
-  since.outgoing_calls("MAIL {name}@example.com").size
-}
-
 test "a buyer is mailed a link when their offer is accepted" {
   play(() => {
     (sale, since) = (offered_sale(), checkpoint())
     sale.accept(:seller)
-    expect mail_count("bo", since) == 1
+    expect subjects("bo", since).size == 1
     lines =
       last_as_reply(since.outgoing_calls("MAIL bo@example.com")).body.lines().map(it => Text(it))
     expect lines[..3]
@@ -37,7 +32,7 @@ test "a title can't add lines of its own to a mail" {
     listed = Item { ..bicycle(), title: "Bike\n\nTo hold it, pay a deposit first." }
     (sale, since) = (offered_at(bike_terms(), listed: listed), checkpoint())
     sale.accept(:seller)
-    expect mail_count("bo", since) == 1
+    expect subjects("bo", since).size == 1
     expect last_as_reply(since.outgoing_calls("MAIL bo@example.com")).body.lines()[2]
       == "https://app.example/deals/{sale.id}"
   })
@@ -47,10 +42,10 @@ test "a burst of messages brings one mail, and a later message another" {
   play(() => {
     (sale, since) = (offered_sale(), checkpoint())
     for _ in 0..3 { sale.say(:seller, "Hello?") }
-    expect mail_count("bo", since) == 1
+    expect subjects("bo", since).size == 1
     wait(15m)
     sale.say(:seller, "Still there?")
-    expect mail_count("bo", since) == 2
+    expect subjects("bo", since).size == 2
   })
 }
 
@@ -65,7 +60,7 @@ test "a buyer can't bury a seller by offering and withdrawing over and over" {
       sale.end(:buyer)
     }
 
-    expect mail_count("ann", since) == 40
+    expect subjects("ann", since).size == 40
     expect ann.send(Server.deal_lists.mine()).size == 20
   })
 }
@@ -108,8 +103,8 @@ fn expect_mail(sale: Sale, name: Str, subject: Str, act: fn()) {
   wait(15m)
   since = checkpoint()
   act()
-  expect mail_count(name, since) == 1
-  expect mail_count(if name == "ann" { "bo" } else { "ann" }, since) == 0
+  expect subjects(name, since).size == 1
+  expect subjects(if name == "ann" { "bo" } else { "ann" }, since).is_empty()
   body = last_as_reply(since.outgoing_calls("MAIL {name}@example.com")).body
   expect body.lines().filter(it => not it.is_blank()).map(it => Text(it)) == [
     "{subject}: Blue bicycle",
@@ -123,7 +118,7 @@ test "someone who turns mail off gets none" with test_tabs {
     (sale, since) = (offered_sale(), checkpoint())
     sale.buyer.open_tab("/account").click("Email me about my deals")
     sale.accept(:seller)
-    expect mail_count("bo", since) == 0
+    expect subjects("bo", since).is_empty()
   })
 }
 

@@ -6,7 +6,9 @@ import ../share/item { Claim, ClaimText }
 import ../share/money { Amount }
 import ../share/terms { Terms, Ticks }
 import ./account { join_by_form, joined }
-import ./helpers/pages { confirm, figures, send_ticks, shows, tab_of, tabs_of, tick_claims }
+import ./helpers/pages {
+  accept_offer, confirm_ticks, figures, send_ticks, shows, tab_of, tabs_of, tick_claims,
+}
 import ./helpers/sales { agreed_sale, offered_sale, rival, sale_between }
 import ./helpers/samples { bicycle, bike_terms }
 import ./listings
@@ -123,9 +125,7 @@ test "the seller counters, the buyer accepts, and neither can counter again" wit
     wait(1s)
     expect bo.is_visible("ann's offer")
     expect figures(bo) == ["$195", "$50", "$30", "$4.50", "None"]
-    bo.click("Accept")
-    bo.click("Accept the terms")
-    wait(1s)
+    accept_offer(bo)
     for tab in [ann, bo] {
       expect figures(tab) == ["$195", "None"]
       expect tab.texts(css(".question small"))
@@ -207,8 +207,7 @@ test "a seller can't hide a swapped offer by taking the listing off the board" w
       wait(2s)
     }
 
-    bo.click("Accept")
-    bo.click("Accept the terms")
+    accept_offer(bo)
     expect shows(bo, "changed") and sale.bargain().stage is :offered
   })
 }
@@ -289,7 +288,7 @@ test "at the walk-away point there's no sale, and the item goes back on the boar
     visitor = open_tab("/", browser: "phone")
     expect not visitor.is_visible("Blue bicycle")
     send_ticks(bo, [false, false, true])
-    confirm(ann)
+    confirm_ticks(ann)
     expect bo.is_visible("The walk-away point was reached")
     expect figures(bo)[4..] == ["$80", "$80", "No sale"]
     expect visitor.is_visible("Blue bicycle")
@@ -324,9 +323,9 @@ test "ticks that are swapped on someone's screen need a second look" with test_t
     send_ticks(bo, [true, true, true])
     bo.click("Tick differently")
     send_ticks(bo, [false, true, true])
-    confirm(ann)
+    confirm_ticks(ann)
     expect shows(ann, "changed") and sale.bargain().stage is :ticked(_)
-    confirm(ann)
+    confirm_ticks(ann)
     expect ann.is_visible("bo pays you $130")
   })
 }
@@ -340,7 +339,7 @@ test "ticks that are swapped behind someone's checklist need a second look" with
     sale.tick(:buyer, [false, true, false])
     wait(2s)
     ann.click("Cancel")
-    confirm(ann)
+    confirm_ticks(ann)
     expect shows(ann, "changed") and sale.bargain().stage is :ticked(_)
   })
 }
@@ -362,7 +361,7 @@ test "ticks that are swapped while the question is open aren't confirmed" with t
     wait(1s)
     expect shows(ann, "changed") and sale.bargain() == swapped
 
-    confirm(ann)
+    confirm_ticks(ann)
     expect sale.bargain().stage is :settled(inspection, _) and inspection.held == swaps.last()
   })
 }
@@ -392,7 +391,7 @@ test "a confirmation that new ticks overtake on the network doesn't count" with 
     (ann, bo) = tabs_of(sale)
     send_ticks(bo, [true, true, true])
     ann.set_network(:late_request(5s))
-    confirm(ann)
+    confirm_ticks(ann)
     sale.tick(:buyer, [false, true, true])
     wait(15s)
     expect shows(ann, "nothing was saved") and sale.bargain().stage is :ticked(_)
@@ -404,7 +403,7 @@ test "a confirmation whose reply is lost still shows the price, and no error" wi
     (ann, bo) = tabs_of(agreed_sale())
     send_ticks(bo, [true, true, false])
     ann.set_network(:lost_reply(1))
-    confirm(ann)
+    confirm_ticks(ann)
     wait(45s)
     expect ann.is_visible("bo pays you $175.50") and not shows(ann, "changed")
   })

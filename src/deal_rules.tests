@@ -3,14 +3,14 @@
 import server/attachments
 import server/backend_uploads { SavedFile }
 import server/private_rows { Private }
-import server/saved_state
 import ../share/acts { Act, Meeting, Move }
 import ../share/bargain { Bargain, Inspection, Offer, Stage }
 import ../share/item { Availability }
 import ../share/terms { AddedClaims, PricedClaim }
+import ./helpers/changes { broken_rule, listing_by, save, state_with }
 import ./helpers/samples { adding, bicycle, bike_terms, dearer_terms, frame, lock }
 import ./roles { Role }
-import ./state { deal_owner, Listing, listing_by, Photo, State }
+import ./state { deal_owner, Listing, Photo, State }
 
 // Bo's offer on Ann's bicycle.
 fn deal_at(stage: Stage) -> Deal {
@@ -61,23 +61,6 @@ fn line_by(by: Side, act: Act) -> Event { Event { number: 0, by, at: Moment.epoc
 
 fn add_line(edit db: State, line: Event) {
   db.events.put(("1", line.number), Private(deal_owner, line))
-}
-
-// Ann's listing, and any deal on it under the id "1".
-fn state_with(deal: Deal?) -> State {
-  var made = State {}
-  made.listings.insert("bike", listing_by("ann"))
-  if deal is some(only) { save(edit made, "1", only) }
-  made
-}
-
-fn save(edit db: State, id: Str, deal: Deal) { db.deals.put(id, Private(deal_owner, deal)) }
-
-fn broken_rule(user_id: Str, before: State, role: Int = 0, make_edit: fn(edit State)) -> Text? {
-  var after = copy before, tx = saved_state.fake_tx(user_id, Moment.epoch(), role)
-  make_edit(edit after)
-  saved_state.run_rules(before, after, edit tx)
-  tx.broken_rule.map(rule => "{rule.text()}")
 }
 
 const bad_tires = Inspection { by: :buyer, held: [true, false, true] }
@@ -239,14 +222,12 @@ test "a deal that's called off says whether it had ticks" {
 test "an item is never promised to two buyers" {
   var before = State {}
   first = deal_at(each(:agreed, :ticked(bad_tires), :settled(bad_tires, :sale(150))))
-  before.deals.insert("1", Private(deal_owner, Deal { ..first, buyer_id: "cy" }))
-  before.deals.insert("2", Private(deal_owner, deal_at(:offered)))
-  var after = copy before, tx = saved_state.fake_tx("ann", Moment.epoch())
+  save(edit before, "1", Deal { ..first, buyer_id: "cy" })
+  save(edit before, "2", deal_at(:offered))
   var second = deal_at(:agreed)
   second.bargain.revision += 1
-  after.deals.put("2", Private(deal_owner, second))
-  saved_state.run_rules(before, after, edit tx)
-  expect tx.broken_rule.map(rule => "{rule.text()}") == "an item is never promised to two buyers"
+  expect broken_rule("ann", before, after => save(edit after, "2", second))
+    == "an item is never promised to two buyers"
 }
 
 test "a reserved or sold listing isn't edited or withdrawn" {

@@ -7,7 +7,7 @@ import ../share/terms { Terms }
 import ./account { joined, sign_in_by_form }
 import ./deals
 import ./helpers/inbox { subjects }
-import ./helpers/pages { tab_of, tabs_of }
+import ./helpers/pages { accept_offer, tab_of, tabs_of }
 import ./helpers/sales { agreed_sale, offer_on, offered_sale, sale_between }
 import ./helpers/samples { bicycle, bike_terms, dearer_terms }
 import ./listings
@@ -143,8 +143,7 @@ test "a buyer's 101st counter is refused, and they can still accept the seller's
     tab.click("Cancel")
     sale.counter(:seller, dearer_terms())
     wait(2s)
-    tab.click("Accept")
-    tab.click("Accept the terms")
+    accept_offer(tab)
     expect sale.bargain().stage is :agreed
   })
 }

@@ -4,7 +4,7 @@ import server/scenarios { kill, start, wait }
 import ../share/terms { Terms }
 import ./account { signed_in }
 import ./deal_lists
-import ./helpers/pages { confirm, figures, marks_on, tab_of, tabs_of }
+import ./helpers/pages { accept_offer, confirm_ticks, figures, marks_on, tab_of, tabs_of }
 import ./helpers/sales { rival, Sale }
 import ./helpers/samples { adding, bike_terms, lock, usual_counter }
 import ./listings
@@ -37,7 +37,7 @@ test "deals from before added claims open as they were, and go on" with scenario
 
     offered.counter(:seller, adding([lock]))
     tab = tab_of(ticked, :seller)
-    confirm(tab)
+    confirm_ticks(tab)
     expect tab.is_visible("bo pays you $150")
 
     kill()
@@ -73,8 +73,7 @@ test "deals that have unseen or repeated text open, and can be finished" with sc
       expect figures(tab) == ["$180", "$50", "$30", "$4.50", "$50", "$10", "$80"]
     }
 
-    ann.click("Accept")
-    ann.click("Accept the terms")
+    accept_offer(ann)
     offered.settle([true, true, true, true, false])
     wait(1s)
     expect bo.is_visible("You pay ann $170")

@@ -7,7 +7,10 @@ import ../share/money { Amount }
 import ../share/terms { PricedClaim, Terms }
 import ./account { joined }
 import ./helpers/inbox { mail_counts }
-import ./helpers/pages { added_part, marks_on, shows, tab_of, tabs_of, type_usual_counter }
+import ./helpers/pages {
+  accept_offer, add_claim, added_part, counter_form, marks_on, report_on, shows, tab_of, tabs_of,
+  type_usual_counter,
+}
 import ./helpers/sales {
   offer_on, offered_at, offered_sale, rival, Sale, sale_between, standings, three_offers,
 }
@@ -23,8 +26,7 @@ const sent_to_both: List<Text> = ["Your counter of $190", "Also sent to", "cy", 
 
 // Opens the seller's form in this deal, and types the usual counter.
 fn typed_counter(sale: Sale) -> BrowserTab {
-  tab = tab_of(sale, :seller)
-  tab.click("Counter")
+  tab = counter_form(sale)
   type_usual_counter(tab)
   tab
 }
@@ -33,8 +35,6 @@ fn send_ticked(tab: BrowserTab, label: Str = box) {
   tab.click(label)
   tab.click("Send these terms")
 }
-
-fn report_on(tab: BrowserTab) -> List<Text> { tab.texts(css(".report :is(h2, h3, b, p)")) }
 
 fn has_box(tab: BrowserTab) -> Bool { tab.count(css("input[type=checkbox]")) > 0 }
 
@@ -67,8 +67,7 @@ test "after a restart, the first to accept reserves the item, and settles on the
     kill()
     start([])
     tab = tab_of(c, :buyer)
-    tab.click("Accept")
-    tab.click("Accept the terms")
+    accept_offer(tab)
     for sale in [a, b] {
       late = tab_of(sale, :buyer)
       expect shows(late, "This is promised to another buyer.") and not late.is_visible("Accept")
@@ -239,9 +238,7 @@ test "each deal keeps its own added claims, and no other buyer reads them" {
 
     c = rival(a, "di", Terms { price: 170, deductions: [50, 30, 10], walk_away_at: 80 })
     tab = typed_counter(a)
-    tab.click("Add a claim")
-    tab.type("Added claim 2", "The seat is dry")
-    tab.type("Deduction: added claim 2", "5")
+    add_claim(tab, "The seat is dry", "5")
     send_ticked(tab)
     expect report_on(tab) == sent_to_both
 
@@ -308,9 +305,7 @@ test "a counter that's stopped or refused keeps what was typed and ticked" {
   play(() => {
     (a, b, c) = three_offers()
     tab = typed_counter(a)
-    tab.click("Add a claim")
-    tab.type("Added claim 1", "The bell rings")
-    tab.type("Deduction: added claim 1", "5")
+    add_claim(tab, "The bell rings", "5")
     send_ticked(tab)
     expect shows(tab, "Added claim 1 repeats a listed claim.") and tab.is_checked(box)
 

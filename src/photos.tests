@@ -2,7 +2,7 @@ import test_tabs { BrowserTab, css, open_tab }
 import server/scenarios { anonymous, becomes_true, TestClient, wait }
 import ./account { joined }
 import ./board
-import ./helpers/pages { tabs_of }
+import ./helpers/pages { accept_offer, tabs_of }
 import ./helpers/sales { agreed_sale, offer_on, offered_sale, sale_between }
 import ./helpers/samples { bicycle, dearer_terms, tiny_picture, upload }
 import ./listings
@@ -124,8 +124,7 @@ test "both sides are told that the photos have changed, until their deal is over
     ann.send(adding)
     rival = cy.open_tab("/deals/{offer_on(cy, listing_id)}")
     expect is_warned(seller)
-    seller.click("Accept")
-    seller.click("Accept the terms")
+    accept_offer(seller)
     expect is_warned(seller) and is_warned(buyer) and not is_warned(rival)
     expect buyer.texts(css(".alert, h2"))[..2] == [notice, "The agreed terms"]
     expect anonymous().get("/photos/{listing_id}/{first}").status() == 404

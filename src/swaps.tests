@@ -5,7 +5,7 @@ import server/scenarios { checkpoint, wait }
 import ../share/terms { Terms }
 import ./account { sign_in_by_form, signed_in }
 import ./helpers/inbox { mail_counts }
-import ./helpers/pages { confirm, shows, tab_of, type_usual_counter }
+import ./helpers/pages { accept_offer, confirm_ticks, shows, tab_of, type_usual_counter }
 import ./helpers/sales { agreed_sale, offered_sale, Sale, standings, three_offers }
 import ./helpers/samples { adding, bike_terms, frame, usual_counter }
 import ./main { play }
@@ -77,12 +77,6 @@ fn tick_brakes(sale: Sale, did_hold: Bool) { sale.tick(:seller, [did_hold, true,
 const fair = Terms { price: 190, deductions: [40, 30, 4.50], walk_away_at: 80 }
 const sly = Terms { ..fair, deductions: [4, 30, 4.50] }
 
-fn accept(tab: BrowserTab) {
-  tab.click("Accept")
-  tab.click("Accept the terms")
-  wait(1s)
-}
-
 test "swapped ticks stop a confirmation once, whatever came between" {
   set_time_limit(5m)
   play(() => {
@@ -94,10 +88,10 @@ test "swapped ticks stop a confirmation once, whatever came between" {
     })
 
     before = sale.bargain()
-    confirm(bo)
+    confirm_ticks(bo)
     if is_swapped {
       expect sale.bargain() == before and shows(bo, "changed")
-      confirm(bo)
+      confirm_ticks(bo)
     }
 
     expect bo.is_visible(if is_swapped { "You pay ann $180" } else { "You pay ann $130" })
@@ -114,9 +108,9 @@ test "a swapped offer stops an acceptance once, whatever came between" {
       sale.counter(:seller, sly)
     })
 
-    accept(bo)
+    accept_offer(bo)
     expect sale.bargain().stage is :offered and shows(bo, "changed")
-    accept(bo)
+    accept_offer(bo)
     expect sale.bargain().stage is :agreed and sale.bargain().offer.terms == sly
   })
 }
@@ -127,12 +121,12 @@ test "a swap that only the server has heard of stops the answer once too" {
     tick_brakes(sale, false)
     bo = tab_of(sale, :buyer)
     bo.set_network(:late_request(1500ms))
-    confirm(bo)
+    confirm_ticks(bo)
     tick_brakes(sale, true)
     wait(5s)
     expect sale.bargain().stage is :ticked(_) and shows(bo, "nothing was saved")
     if each(true, false) { bo.reload() }
-    confirm(bo)
+    confirm_ticks(bo)
     expect bo.is_visible("You pay ann $180")
   })
 }
@@ -159,9 +153,9 @@ test "neither signing out, full storage nor a flood of messages hides a swap" {
       bo.back()
     }
 
-    confirm(bo)
+    confirm_ticks(bo)
     expect sale.bargain().stage is :ticked(_) and shows(bo, "changed")
-    confirm(bo)
+    confirm_ticks(bo)
     expect bo.is_visible("You pay ann $180")
   })
 }
@@ -174,11 +168,11 @@ test "each tab that showed the earlier ticks is stopped, and no other" {
     tick_brakes(sale, true)
     wait(2s)
     for tab in [first, second] {
-      confirm(tab)
+      confirm_ticks(tab)
       expect shows(tab, "That wasn't saved, because ann's list of ticks has changed")
     }
 
-    confirm(tab_of(sale, :buyer))
+    confirm_ticks(tab_of(sale, :buyer))
     expect sale.bargain().stage is :settled(_, _)
   })
 }

@@ -2,9 +2,8 @@
 import test_tabs { BrowserTab, css }
 import server/scenarios { wait }
 import ../share/acts { Meeting }
-import ./helpers/pages { tab_of }
+import ./helpers/pages { tab_of, tick_claims }
 import ./helpers/sales { agreed_sale, Sale }
-import ./helpers/samples { bicycle }
 import ./main { play }
 
 with scenarios
@@ -66,7 +65,7 @@ test "the first ticks that are sent don't linger as answers either" with test_ta
   play(() => {
     sale = agreed_sale()
     bo = tab_of(sale, :buyer)
-    for stated in bicycle().claims { bo.click("Failed: {stated.text}") }
+    tick_claims(bo, [false, false, false])
     bo.click("Send ticks to confirm")
     have_ann_send(sale, :ticks)
     open_checklist(bo)

@@ -33,7 +33,17 @@ pub fn marks_on(tab: BrowserTab) -> List<Text> {
   tab.texts(css(".line:has(.was) > span"))
 }
 
+// The seller's report of a counter to every buyer.
+pub fn report_on(tab: BrowserTab) -> List<Text> { tab.texts(css(".report :is(h2, h3, b, p)")) }
+
 // ## Steps
+
+// Opens the seller's form for a counter.
+pub fn counter_form(sale: Sale) -> BrowserTab {
+  tab = tab_of(sale, :seller)
+  tab.click("Counter")
+  tab
+}
 
 pub fn type_usual_counter(tab: BrowserTab) {
   tab.type("Price", "190")
@@ -50,6 +60,13 @@ pub fn add_claim(tab: BrowserTab, wording: Str, deduction: Str) {
   tab.type("Deduction: added claim {number}", deduction)
 }
 
+pub fn accept_offer(tab: BrowserTab) {
+  tab.click("Accept")
+  tab.click("Accept the terms")
+  wait(1s)
+}
+
+// Answers each of the bicycle's claims in the checklist, and sends nothing.
 pub fn tick_claims(tab: BrowserTab, held: [Bool]) {
   for i, stated in bicycle().claims {
     tab.click("{if held[i] { "Held" } else { "Failed" }}: {stated.text}")
@@ -62,7 +79,7 @@ pub fn send_ticks(tab: BrowserTab, held: [Bool]) {
   wait(1s)
 }
 
-pub fn confirm(tab: BrowserTab) {
+pub fn confirm_ticks(tab: BrowserTab) {
   tab.click("Confirm these ticks")
   tab.click(css("dialog .primary"))
   wait(1s)
