@@ -3,7 +3,7 @@ import calls { Seen }
 import server/scenarios { checkpoint }
 import ../share/bargain { Side }
 import ../share/item { ClaimText }
-import ../share/terms { PricedClaim, Terms }
+import ../share/terms { AddedClaims, PricedClaim, Terms }
 import ./account { joined }
 import ./board
 import ./deal_lists
@@ -12,8 +12,10 @@ import ./helpers/inbox { subjects }
 import ./helpers/sales { agreed_at, offered_at, offered_sale }
 import ./helpers/samples {
   adding, bicycle, bike_terms, frame, frame_and_lock, largest_terms, lock, twelve_claims,
+  usual_counter,
 }
 import ./main { play }
+import ./other_buyers
 
 with scenarios
 
@@ -85,6 +87,38 @@ test "a first offer or a counter that repeats a claim is refused, and saves and 
 
     expect sale.bargain() == before and cy.send(Server.deal_lists.mine()).is_empty()
     expect subjects("ann", since).is_empty() and subjects("bo", since).is_empty()
+  })
+}
+
+test "a counter is refused first for a blank claim, then for a repeat, and then as out of date" {
+  play(() => {
+    sale = offered_sale()
+    (id, stale) = (copy sale.id, sale.seen())
+    sale.counter(:buyer, Terms { ..bike_terms(), price: 185 })
+    bell = PricedClaim { text: "The bell rings", deduction: 5 }
+    refusals: List<(AddedClaims, Text)> = [
+      ([bell, PricedClaim { ..bell, text: "\u{200e}" }], "Write a claim of up to 120 characters."),
+      ([bell], "Added claim 1 repeats a listed claim."),
+      ([], "This deal has changed since you saw it, so nothing was saved. Please look again."),
+    ]
+    for (added, reason) in refusals {
+      sent = Terms { ..usual_counter(), added }
+      field: Text? = if added.is_empty() { none } else { "added[{added.size - 1}].text" }
+      expect sale.seller.send(Server.deals.counter(id, stale, sent)) fails e
+        and (e.message, e.field) == (reason, field)
+      expect sale.seller.send(Server.other_buyers.counter_all(id, stale, sent)) fails e
+        and (e.message, e.field) == (reason, field)
+    }
+  })
+}
+
+test "a look-alike in another script isn't a repeat, and a blank Braille cell isn't blank" {
+  play(() => {
+    offered = adding([
+      PricedClaim { text: "The br\u{430}kes work", deduction: 5 },
+      PricedClaim { text: "\u{2800}", deduction: 5 },
+    ])
+    expect offered_at(offered).bargain().offer.terms == offered
   })
 }
 

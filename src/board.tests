@@ -32,6 +32,24 @@ test "a visitor browses the board, newest first, and narrows it" with scenarios,
   })
 }
 
+test "a search looks for each word anywhere in a listing, up to its first 100 bytes"
+    with scenarios {
+  play(() => {
+    _ = joined("ann").send(Server.listings.add(bicycle()))
+    searches: List<(Text, Bool)> = [
+      ("riverside", true),
+      ("INDOORS bell", true),
+      ("indoors tandem", false),
+      ("blue ".repeat(18) + "tandem", false),
+      ("blue ".repeat(20) + "tandem", true),
+    ]
+    for (search, is_found) in searches {
+      cards = anonymous().send(Server.board.browse(search, none, none)).cards
+      expect cards.size == if is_found { 1 } else { 0 }
+    }
+  })
+}
+
 test "the second page starts where the first ends, and a search starts over"
     with scenarios, test_tabs {
   play(() => {

@@ -7,6 +7,7 @@ import ./deals
 import ./helpers/sales { agreed_sale, offer_on, offered_sale }
 import ./helpers/samples { bicycle }
 import ./main { play }
+import ./people { invited }
 
 test "a listing is added once, even if it's sent again after the server is killed" with scenarios {
   play(() => {
@@ -156,6 +157,17 @@ test "what staff take down stays down until they restore it" with scenarios, tes
     office.click("Blue bicycle")
     office.click("Restore")
     expect anonymous().send(Server.board.browse("", none, none)).cards.size == 2
+  })
+}
+
+test "staff can restore their own listing, even if an admin took it down" with scenarios {
+  play(() => {
+    (ann, _) = invited("ann", :staff)
+    id = ann.send(Server.listings.add(bicycle()))
+    signed_in("admin").send(Server.listings.set_taken_down(id, true))
+    expect anonymous().send(Server.board.listing(id)) fails e and e.kind is :not_found
+    ann.send(Server.listings.set_taken_down(id, false))
+    expect anonymous().send(Server.board.listing(id)).card.item == bicycle()
   })
 }
 

@@ -1,6 +1,8 @@
 // Each journal here was written in a scene, by an earlier release.
+import calls { Edit }
 import test_tabs
 import server/scenarios { kill, start, wait }
+import ../share/item { Item }
 import ../share/terms { Terms }
 import ./account { signed_in }
 import ./deal_lists
@@ -89,6 +91,33 @@ test "such added claims don't stop a counter to all, and are kept" with scenario
     (added, later) = (offered.bargain().offer.terms.added, rival(offered, "cy", bike_terms()))
     _ = later.counter_all(usual_counter())
     expect offered.bargain().offer.terms == Terms { ..usual_counter(), added }
+  })
+}
+
+test "a counter that's typed in such a deal is refused until its added claims are mended"
+    with scenarios {
+  play_journal(before_unseen_text, sales => {
+    offered = sales[0]
+    [blank, repeat] = offered.bargain().offer.terms.added else never
+    expect blank.text == "\u{200e}" and repeat.text == "The brakes work\u{200b}"
+    expect offered.counter(:seller, Terms { ..usual_counter(), added: [blank, repeat] }) fails e
+      and e.message == "Write a claim of up to 120 characters."
+    expect offered.counter(:seller, Terms { ..usual_counter(), added: [repeat] }) fails e
+      and e.message == "Added claim 1 repeats a listed claim."
+    offered.counter(:seller, usual_counter())
+    expect offered.bargain().offer.terms == usual_counter()
+  })
+}
+
+test "a listing whose title is unseen refuses an edit of just its price" with scenarios {
+  play_journal(before_unseen_text, sales => {
+    agreed = sales[1]
+    agreed.end(:buyer)
+    listed = agreed.seller.send(Server.listings.own_item(agreed.listing_id))
+    expect listed.title == "\u{200e}"
+    repriced = Edit.of(listed, Item { ..listed, asking_price: 1 })
+    expect agreed.seller.send(Server.listings.update(agreed.listing_id, repriced)) fails e
+      and e.message == "Say what it is, in up to 80 characters."
   })
 }
 

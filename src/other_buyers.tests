@@ -126,6 +126,17 @@ test "deductions don't slide onto other claims in a deal from before or after an
   })
 }
 
+test "a higher offer is the reason that's given, even if the deal's claims differ too" {
+  play(() => {
+    a = offered_sale()
+    a.edit_listing(Item { ..bicycle(), claims: bicycle().claims[..2] })
+    (price, reason): (Amount, Obstacle) = each((250, :higher_offer(250)), (150, :other_claims))
+    b = rival(a, "cy", Terms { price, deductions: [60, 20], walk_away_at: none })
+    expect counter_all_from(a, usual_counter()) == [("cy", reason)]
+    expect standings([a, b]) == ["190.00 in 2", "{price} in 1"]
+  })
+}
+
 test "an edit that keeps the claims' words leaves nobody out" {
   play(() => {
     a = offered_sale()

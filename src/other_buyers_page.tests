@@ -337,6 +337,25 @@ test "a tick whose box has gone sends nothing to a buyer who comes later" {
   })
 }
 
+test "a form that gives way to another buyer's acceptance comes back afresh" {
+  play(() => {
+    (a, b, _) = three_offers()
+    tab = counter_form(a)
+    tab.type("Price", "195")
+    tab.click(box)
+    b.accept(:seller)
+    wait(2s)
+    expect not tab.is_visible("Send these terms")
+      and tab.is_visible(
+        "This is promised to another buyer. The offer can be taken up again if that falls through."
+      )
+
+    b.end(:buyer)
+    wait(2s)
+    expect tab.value("Price") == "180.00" and not tab.is_checked(box_for_one)
+  })
+}
+
 // ## The report
 
 test "the report stays, whatever becomes of the deal, until it's dismissed or left" {

@@ -1,6 +1,6 @@
 // Ann sends ticks or an offer, Bo reads that, and she swaps it for one that suits her better. These
 // scenes compare what he's told, and what's saved, with figures that were worked out by hand.
-import test_tabs { BrowserTab }
+import test_tabs { BrowserTab, css }
 import server/scenarios { checkpoint, wait }
 import ../share/terms { Terms }
 import ./account { sign_in_by_form, signed_in }
@@ -174,6 +174,21 @@ test "each tab that showed the earlier ticks is stopped, and no other" {
 
     confirm_ticks(tab_of(sale, :buyer))
     expect sale.bargain().stage is :settled(_, _)
+  })
+}
+
+test "a row in Deals or in a listing's Offers doesn't count as showing an offer" {
+  play(() => {
+    sale = offered_sale()
+    (address, link): (Text, Str) =
+      each(("/deals", "Blue bicycle"), ("/listings/{sale.listing_id}", "bo"))
+    ann = sale.seller.open_tab(address)
+    expect ann.has_text(css("tbody"), "$180")
+    sale.counter(:buyer, Terms { ..bike_terms(), price: 170 })
+    wait(2s)
+    ann.click(link)
+    accept_offer(ann)
+    expect sale.bargain().stage is :agreed and sale.bargain().offer.terms.price == 170
   })
 }
 
