@@ -169,21 +169,6 @@ test "a seller can add what they've since put in the listing, but not what they'
   })
 }
 
-test "added claims that are being typed when a counter arrives are stopped once, and kept"
-    with test_tabs {
-  play(() => {
-    sale = offered_at(adding([frame]))
-    tab = counter_form(sale)
-    add_claim(tab, lock.text, "15")
-    sale.counter(:buyer, adding([]))
-    wait(1s)
-    send(tab)
-    expect shows(tab, "changed") and sale.bargain().offer.terms == adding([])
-    send(tab)
-    expect sale.bargain().offer.terms == frame_and_lock()
-  })
-}
-
 test "a counter that hasn't been begun follows the added claims on the table" with test_tabs {
   play(() => {
     sale = offered_at(frame_and_lock())

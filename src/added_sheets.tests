@@ -2,9 +2,7 @@
 import test_tabs { css, open_tab }
 import server/scenarios { kill, start, wait }
 import ../share/terms { AddedClaims, PricedClaim, Terms }
-import ./helpers/pages {
-  accept_offer, added_part, confirm_ticks, figures, marks_on, shows, tabs_of,
-}
+import ./helpers/pages { added_part, confirm_ticks, figures, marks_on, shows, tabs_of }
 import ./helpers/sales { offered_at }
 import ./helpers/samples { adding, frame, frame_and_lock, lock }
 import ./main { play }
@@ -128,22 +126,5 @@ test "a claim that has only moved isn't marked, but one with a letter's case cha
     expect marks_on(bo) == ["Price", "was $180"] and figures(bo)[4..6] == ["$15", "$100"]
     sale.counter(:seller, adding([frame, PricedClaim { ..lock, text: "The Lock is included" }]))
     expect marks_on(bo) == ["The Lock is included", "New", lock.text, "Removed"]
-  })
-}
-
-test "a claim that's reworded on the seller's screen needs a second look" with test_tabs {
-  play(() => {
-    sale = offered_at(frame_and_lock())
-    (ann, _) = tabs_of(sale)
-    scratches = PricedClaim { ..frame, text: "The frame has no scratches" }
-    sale.counter(:buyer, adding([scratches, lock]))
-    expect marks_on(ann) == ["{scratches.text} Deal-breaker", "New", frame.text, "Removed"]
-    accept_offer(ann)
-    expect shows(ann, "changed") and sale.bargain().stage is :offered
-    accept_offer(ann)
-
-    sale.settle([true, true, true, true, true])
-    wait(1s)
-    expect added_part(ann) == ["Added to this deal", scratches.text, "Held", lock.text, "Held"]
   })
 }

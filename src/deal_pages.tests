@@ -4,7 +4,7 @@ import test_tabs { css, open_tab }
 import server/scenarios { wait }
 import ../share/item { Claim, ClaimText }
 import ../share/money { Amount }
-import ../share/terms { Terms, Ticks }
+import ../share/terms { Terms }
 import ./account { join_by_form, joined }
 import ./helpers/pages {
   accept_offer, confirm_ticks, figures, send_ticks, shows, tab_of, tabs_of, tick_claims,
@@ -182,51 +182,6 @@ test "an offer is compared with the other side's last in the same deal, or else 
   })
 }
 
-test "an offer that's swapped while the seller is deciding isn't accepted" with test_tabs {
-  play(() => {
-    sale = offered_sale()
-    (ann, _) = tabs_of(sale)
-    ann.click("Accept")
-    sale.counter(:buyer, Terms { ..bike_terms(), price: 18 })
-    wait(1s)
-    ann.click("Accept the terms")
-    expect shows(ann, "changed") and sale.bargain().stage is :offered
-  })
-}
-
-test "a seller can't hide a swapped offer by taking the listing off the board" with test_tabs {
-  play(() => {
-    sale = offered_sale()
-    fair = Terms { ..bike_terms(), price: 190 }
-    sale.counter(:seller, fair)
-    bo = tab_of(sale, :buyer)
-    sly = Terms { ..fair, deductions: [5, 30, 4.50] }
-    sale.counter(:seller, sly)
-    for is_withdrawn in [true, false] {
-      sale.set_withdrawn(is_withdrawn)
-      wait(2s)
-    }
-
-    accept_offer(bo)
-    expect shows(bo, "changed") and sale.bargain().stage is :offered
-  })
-}
-
-test "a counter that's being typed when another arrives is stopped once, and kept" with test_tabs {
-  play(() => {
-    sale = offered_sale()
-    (ann, _) = tabs_of(sale)
-    ann.click("Counter")
-    ann.type("Price", "190")
-    sale.counter(:buyer, Terms { ..bike_terms(), price: 185 })
-    wait(1s)
-    ann.click("Send these terms")
-    expect shows(ann, "changed") and sale.bargain().offer.terms.price == 185
-    ann.click("Send these terms")
-    expect sale.bargain().offer.terms.price == 190
-  })
-}
-
 test "both sides are told who ended a deal, and how" with test_tabs {
   play(() => {
     (button, heading) = each(
@@ -313,88 +268,6 @@ test "a seller's name can't turn the price after it back to front" with test_tab
     sale.accept(:seller)
     sale.settle([true, false, false])
     expect tab_of(sale, :buyer).texts(css("h2"))[0] == "You pay Ann $145.50"
-  })
-}
-
-test "ticks that are swapped on someone's screen need a second look" with test_tabs {
-  play(() => {
-    sale = agreed_sale()
-    (ann, bo) = tabs_of(sale)
-    send_ticks(bo, [true, true, true])
-    bo.click("Tick differently")
-    send_ticks(bo, [false, true, true])
-    confirm_ticks(ann)
-    expect shows(ann, "changed") and sale.bargain().stage is :ticked(_)
-    confirm_ticks(ann)
-    expect ann.is_visible("bo pays you $130")
-  })
-}
-
-test "ticks that are swapped behind someone's checklist need a second look" with test_tabs {
-  play(() => {
-    sale = agreed_sale()
-    (ann, bo) = tabs_of(sale)
-    send_ticks(bo, [true, true, false])
-    ann.click("Tick differently")
-    sale.tick(:buyer, [false, true, false])
-    wait(2s)
-    ann.click("Cancel")
-    confirm_ticks(ann)
-    expect shows(ann, "changed") and sale.bargain().stage is :ticked(_)
-  })
-}
-
-test "ticks that are swapped while the question is open aren't confirmed" with test_tabs {
-  play(() => {
-    // The last of these puts the first ticks back.
-    swaps: List<Ticks> =
-      each([[false, true, true]], [[false, false, true]], [[false, true, true], [true, true, true]])
-    sale = agreed_sale()
-    (ann, bo) = tabs_of(sale)
-    send_ticks(bo, [true, true, true])
-    ann.click("Confirm these ticks")
-    for held in swaps { sale.tick(:buyer, held) }
-    wait(1s)
-    swapped = sale.bargain()
-    expect ann.is_visible("Settle at $180?")
-    ann.click(css("dialog .primary"))
-    wait(1s)
-    expect shows(ann, "changed") and sale.bargain() == swapped
-
-    confirm_ticks(ann)
-    expect sale.bargain().stage is :settled(inspection, _) and inspection.held == swaps.last()
-  })
-}
-
-// Ann's own ticks, from her phone, take away the button that asked. Bo's bring a new one, which has
-// seen no change.
-test "an open question goes away with the button that asked it" with test_tabs {
-  play(() => {
-    sale = agreed_sale()
-    (ann, bo) = tabs_of(sale)
-    send_ticks(bo, [true, true, true])
-    ann.click("Confirm these ticks")
-    sale.tick(:seller, [true, true, false])
-    wait(2s)
-    expect shows(ann, "Your ticks")
-    sale.tick(:buyer, [false, true, true])
-    wait(2s)
-    expect ann.is_visible("This page changed before you could answer “Settle at $180?”")
-    expect not ann.is_visible(css("dialog .primary"))
-    expect sale.bargain().stage is :ticked(_)
-  })
-}
-
-test "a confirmation that new ticks overtake on the network doesn't count" with test_tabs {
-  play(() => {
-    sale = agreed_sale()
-    (ann, bo) = tabs_of(sale)
-    send_ticks(bo, [true, true, true])
-    ann.set_network(:late_request(5s))
-    confirm_ticks(ann)
-    sale.tick(:buyer, [false, true, true])
-    wait(15s)
-    expect shows(ann, "nothing was saved") and sale.bargain().stage is :ticked(_)
   })
 }
 

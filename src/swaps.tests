@@ -1,171 +1,304 @@
-// Ann sends ticks or an offer, Bo reads that, and she swaps it for one that suits her better. These
-// scenes compare what he's told, and what's saved, with figures that were worked out by hand.
+// A swap is when one side replaces an offer or ticks that the other has read. The reader's next
+// answer has to be stopped once, and site/src/answers.stet does that. These scenes compare what the
+// reader is told, and what's saved, with figures that were worked out by hand.
+//
+// To try something new that can come between reading and answering, add a case to `Interruption` in
+// helpers/swapping.tests, and the first section plays it with each answer. Any other scene goes in
+// the section for its moment. swap_model.tests strings several swaps and interruptions together,
+// and deals.tests has the server's own refusal of an answer that's out of date.
 import test_tabs { BrowserTab, css }
 import server/scenarios { checkpoint, wait }
-import ../share/terms { Terms }
-import ./account { sign_in_by_form, signed_in }
+import ../share/bargain { Side, Stage }
+import ../share/terms { PricedClaim, Terms, Ticks }
+import ./account { sign_in_by_form }
 import ./helpers/inbox { mail_counts }
-import ./helpers/pages { accept_offer, confirm_ticks, shows, tab_of, type_usual_counter }
-import ./helpers/sales { agreed_sale, offered_sale, Sale, standings, three_offers }
-import ./helpers/samples { adding, bike_terms, frame, usual_counter }
+import ./helpers/pages {
+  accept_offer, add_claim, added_part, confirm_ticks, counter_form, marks_on, send_ticks, shows,
+  tab_of, tabs_of, type_usual_counter,
+}
+import ./helpers/sales { agreed_sale, offered_at, offered_sale, Sale, standings, three_offers }
+import ./helpers/samples { adding, bike_terms, frame, frame_and_lock, lock, usual_counter }
+import ./helpers/swapping {
+  Answer, expect_move, expect_stop, fair, interrupt, Interruption, open_form, propose, sly,
+}
 import ./main { play }
 
 with scenarios, test_tabs
 
-// What Bo does between reading and answering.
-pub type Errand =
-  | slow_message
-  | offline_message
-  | reload
-  | listing_afterward
-  | listing_meanwhile
-  | sign_in
-  | late_plan
+// ## Whatever comes between reading and answering
 
-// Ann has her chance to swap during the errand, or just before it.
-pub fn run_errand(tab: BrowserTab, errand: Errand, chance: fn()) {
-  match errand {
-    :slow_message | :offline_message => {
-      tab.type("Message", "That looks fair")
-      tab.set_network(if errand is :slow_message { :late_request(1500ms) } else { :offline })
-      tab.click("Send")
-      chance()
-      if errand is :offline_message { wait(15s) }
-      tab.set_network(:ok)
-      wait(15s)
-    }
-    :reload => {
-      chance()
-      wait(2s)
-      tab.reload()
-    }
-    :listing_afterward => {
-      chance()
-      wait(2s)
-      tab.click("See the listing")
-      tab.back()
-    }
-    :listing_meanwhile => {
-      tab.click("See the listing")
-      chance()
-      wait(2s)
-      tab.back()
-    }
-    :sign_in => {
-      tab.click("Message")  // A page that nobody has touched may just reload as a visitor's.
-      elsewhere = signed_in("bo")
-      elsewhere.send(Server.account.change_password("a-password", "a-password"))
-      wait(5s)
-      expect shows(tab, "Your session has ended.")
-      chance()
-      sign_in_by_form(tab, "bo", "a-password")
-    }
-    :late_plan => {
-      chance()
-      wait(11m)
-      tab.type("Where", "The park")
-      tab.type("When", "2027-04-01T12:00")
-      tab.click("Set the meeting")
-    }
-  }
+// Ann proposes, Bo reads that, and she may swap it during the interruption. He then answers.
+fn answer_after(
+  sale: Sale,
+  interruption: Interruption,
+  is_swapped: Bool,
+  answer: Answer,
+) -> BrowserTab {
+  propose(sale, :seller, fair)
+  bo = tab_of(sale, :buyer)
+  interrupt(sale, bo, interruption, () => {
+    if is_swapped { propose(sale, :seller, sly) }
+  })
 
-  wait(2s)
+  if is_swapped { expect_stop(sale, bo, answer) }
+  expect_move(sale, bo, answer)
+  bo
 }
 
-fn tick_brakes(sale: Sale, did_hold: Bool) { sale.tick(:seller, [did_hold, true, true]) }
-
-const fair = Terms { price: 190, deductions: [40, 30, 4.50], walk_away_at: 80 }
-const sly = Terms { ..fair, deductions: [4, 30, 4.50] }
-
-test "swapped ticks stop a confirmation once, whatever came between" {
-  set_time_limit(5m)
+test "an answer to an offer is stopped once, just if the offer was swapped" {
+  set_time_limit(10m)
   play(() => {
-    (sale, is_swapped) = (agreed_sale(), each(true, false))
-    tick_brakes(sale, false)
-    bo = tab_of(sale, :buyer)
-    run_errand(bo, each(Errand.all), () => {
-      if is_swapped { tick_brakes(sale, true) }
-    })
-
-    before = sale.bargain()
-    confirm_ticks(bo)
-    if is_swapped {
-      expect sale.bargain() == before and shows(bo, "changed")
-      confirm_ticks(bo)
-    }
-
-    expect bo.is_visible(if is_swapped { "You pay ann $180" } else { "You pay ann $130" })
+    (sale, is_swapped, answer) = (offered_sale(), each(true, false), each(Answer.agree, Answer.end))
+    _ = answer_after(sale, each(Interruption.all.filter(it => it.fits_offer)), is_swapped, answer)
+    expect sale.bargain().stage == if answer is :agree { Stage.agreed } else { :dropped(:buyer) }
+    expect sale.bargain().offer.terms == if is_swapped { sly.terms } else { fair.terms }
   })
 }
 
-test "a swapped offer stops an acceptance once, whatever came between" {
-  set_time_limit(5m)
+test "an answer to ticks is stopped once, just if the ticks were swapped" {
+  set_time_limit(10m)
+  play(() => {
+    (sale, is_swapped, answer) = (agreed_sale(), each(true, false), each(Answer.agree, Answer.end))
+    bo = answer_after(sale, each(Interruption.all.filter(it => it.fits_ticks)), is_swapped, answer)
+    if answer is :agree {
+      expect bo.is_visible(if is_swapped { "You pay ann $180" } else { "You pay ann $130" })
+    } else {
+      expect bo.is_visible("You called off this deal")
+    }
+  })
+}
+
+test "taking turns stops nobody" {
+  set_time_limit(2m)
   play(() => {
     sale = offered_sale()
-    sale.counter(:seller, fair)
+    propose(sale, :seller, fair)
     bo = tab_of(sale, :buyer)
-    run_errand(bo, each(Errand.all.filter(it => it is not :late_plan)), () => {
-      sale.counter(:seller, sly)
-    })
+    bo.click("Counter")
+    bo.type("Price", "170")
+    expect_move(sale, bo, :send_own)
+    propose(sale, :seller, sly)
+    wait(2s)
+    expect_move(sale, bo, :agree)
+    expect sale.bargain().stage is :agreed
 
-    accept_offer(bo)
-    expect sale.bargain().stage is :offered and shows(bo, "changed")
-    accept_offer(bo)
-    expect sale.bargain().stage is :agreed and sale.bargain().offer.terms == sly
+    propose(sale, :seller, fair)
+    wait(2s)
+    bo.click("Tick differently")
+    bo.click("Failed: The bell rings")
+    expect_move(sale, bo, :send_own)
+    propose(sale, :seller, sly)
+    wait(2s)
+    expect_move(sale, bo, :agree)
+    expect sale.bargain().stage is :settled(_, _)
   })
 }
+
+// ## The seller is stopped too
+
+test "a claim that's reworded on the seller's screen stops her once, and is marked" {
+  play(() => {
+    sale = offered_at(frame_and_lock())
+    ann = tab_of(sale, :seller)
+    scratches = PricedClaim { ..frame, text: "The frame has no scratches" }
+    sale.counter(:buyer, adding([scratches, lock]))
+    expect marks_on(ann) == ["{scratches.text} Deal-breaker", "New", frame.text, "Removed"]
+    expect_stop(sale, ann, :agree)
+    accept_offer(ann)
+
+    sale.settle([true, true, true, true, true])
+    wait(1s)
+    expect added_part(ann) == ["Added to this deal", scratches.text, "Held", lock.text, "Held"]
+  })
+}
+
+test "ticks that are swapped on the seller's screen, or behind her checklist, stop her once" {
+  play(() => {
+    (sale, is_behind_form) = (agreed_sale(), each(false, true))
+    (ann, bo) = tabs_of(sale)
+    send_ticks(bo, [true, true, true])
+    if is_behind_form { open_form(ann) }
+    open_form(bo)
+    send_ticks(bo, [false, true, true])
+    if is_behind_form { ann.click("Cancel") }
+    expect_stop(sale, ann, :agree)
+    confirm_ticks(ann)
+    expect ann.is_visible("bo pays you $130")
+  })
+}
+
+// ## While a question is open
+
+test "an offer that's swapped while the seller is deciding isn't accepted" {
+  play(() => {
+    sale = offered_sale()
+    (ann, _) = tabs_of(sale)
+    ann.click("Accept")
+    sale.counter(:buyer, Terms { ..bike_terms(), price: 18 })
+    wait(1s)
+    ann.click("Accept the terms")
+    expect shows(ann, "changed") and sale.bargain().stage is :offered
+  })
+}
+
+test "ticks that are swapped while the question is open aren't confirmed" {
+  play(() => {
+    // The last of these puts the first ticks back.
+    swaps: List<Ticks> =
+      each([[false, true, true]], [[false, false, true]], [[false, true, true], [true, true, true]])
+    sale = agreed_sale()
+    (ann, bo) = tabs_of(sale)
+    send_ticks(bo, [true, true, true])
+    ann.click("Confirm these ticks")
+    for held in swaps { sale.tick(:buyer, held) }
+    wait(1s)
+    swapped = sale.bargain()
+    expect ann.is_visible("Settle at $180?")
+    ann.click(css("dialog .primary"))
+    wait(1s)
+    expect shows(ann, "changed") and sale.bargain() == swapped
+
+    confirm_ticks(ann)
+    expect sale.bargain().stage is :settled(inspection, _) and inspection.held == swaps.last()
+  })
+}
+
+// Ann's own ticks, from her phone, take away the button that asked. Bo's bring a new one.
+test "an open question goes away with the button that asked it" {
+  play(() => {
+    sale = agreed_sale()
+    (ann, bo) = tabs_of(sale)
+    send_ticks(bo, [true, true, true])
+    ann.click("Confirm these ticks")
+    sale.tick(:seller, [true, true, false])
+    wait(2s)
+    expect shows(ann, "Your ticks")
+    sale.tick(:buyer, [false, true, true])
+    wait(2s)
+    expect ann.is_visible("This page changed before you could answer “Settle at $180?”")
+    expect not ann.is_visible(css("dialog .primary"))
+    expect sale.bargain().stage is :ticked(_)
+  })
+}
+
+// ## In a form
+
+test "a counter that's being typed when another arrives is stopped once, and kept" {
+  play(() => {
+    sale = offered_sale()
+    ann = counter_form(sale)
+    ann.type("Price", "190")
+    sale.counter(:buyer, Terms { ..bike_terms(), price: 185 })
+    wait(1s)
+    expect_stop(sale, ann, :send_own)
+    expect_move(sale, ann, :send_own)
+    expect sale.bargain().offer.terms.price == 190
+  })
+}
+
+test "added claims that are being typed when a counter arrives are stopped once, and kept" {
+  play(() => {
+    sale = offered_at(adding([frame]))
+    ann = counter_form(sale)
+    add_claim(ann, lock.text, "15")
+    sale.counter(:buyer, adding([]))
+    wait(1s)
+    expect_stop(sale, ann, :send_own)
+    expect_move(sale, ann, :send_own)
+    expect sale.bargain().offer.terms == frame_and_lock()
+  })
+}
+
+test "a counter that arrives behind one's own form stops that once" {
+  play(() => {
+    sale = offered_sale()
+    bo = tab_of(sale, :buyer)
+    bo.click("Change it")
+    bo.type("Price", "195")
+    interrupt(sale, bo, :slow_message, () => propose(sale, :seller, fair))
+    expect_stop(sale, bo, :send_own)
+    expect_move(sale, bo, :send_own)
+    expect sale.bargain().offer.terms.price == 195
+  })
+}
+
+// Bo's tab, once it has shown Ann's proposal and then her swap.
+fn tab_after_swap(sale: Sale) -> BrowserTab {
+  propose(sale, :seller, fair)
+  bo = tab_of(sale, :buyer)
+  propose(sale, :seller, sly)
+  wait(2s)
+  bo
+}
+
+test "a counter that's begun after the swap is stopped once, and kept" {
+  play(() => {
+    sale = offered_sale()
+    bo = tab_after_swap(sale)
+    bo.click("Counter")
+    bo.type("Price", "185")
+    expect_stop(sale, bo, :send_own)
+    expect bo.value("Price") == "185"
+    expect_move(sale, bo, :send_own)
+    expect sale.bargain().offer.terms == Terms { ..sly.terms, price: 185 }
+  })
+}
+
+test "ticks that are begun after the swap are stopped once, and kept" {
+  play(() => {
+    sale = agreed_sale()
+    bo = tab_after_swap(sale)
+    bo.click("Tick differently")
+    bo.click("Failed: The bell rings")
+    expect_stop(sale, bo, :send_own)
+    wait(1s)
+    expect_move(sale, bo, :send_own)
+    expect sale.bargain().stage is :ticked(sent) and sent.held == [true, true, false]
+  })
+}
+
+test "a double click doesn't get past the stop" {
+  play(() => {
+    is_agreed = each(false, true)
+    sale = if is_agreed { agreed_sale() } else { offered_sale() }
+    bo = tab_after_swap(sale)
+    open_form(bo)
+    if not is_agreed { bo.type("Price", "185") }
+    before = sale.bargain()
+    bo.double_click(if is_agreed { "Send ticks to confirm" } else { "Send these terms" })
+    wait(2s)
+    expect sale.bargain() == before and shows(bo, "changed")
+  })
+}
+
+// ## While the answer is on its way
 
 test "a swap that only the server has heard of stops the answer once too" {
   play(() => {
     sale = agreed_sale()
-    tick_brakes(sale, false)
-    bo = tab_of(sale, :buyer)
-    bo.set_network(:late_request(1500ms))
-    confirm_ticks(bo)
-    tick_brakes(sale, true)
-    wait(5s)
-    expect sale.bargain().stage is :ticked(_) and shows(bo, "nothing was saved")
-    if each(true, false) { bo.reload() }
-    confirm_ticks(bo)
-    expect bo.is_visible("You pay ann $180")
+    (reader, delay, heading): (Side, Duration, Str) =
+      each((:buyer, 1500ms, "You pay ann $180"), (:seller, 5s, "bo pays you $180"))
+    propose(sale, reader.other(), fair)
+    tab = tab_of(sale, reader)
+    tab.set_network(:late_request(delay))
+    confirm_ticks(tab)
+    propose(sale, reader.other(), sly)
+    wait(delay * 3)
+    expect sale.bargain().stage is :ticked(_) and shows(tab, "nothing was saved")
+    if each(true, false) { tab.reload() }
+    confirm_ticks(tab)
+    expect tab.is_visible(heading)
   })
 }
 
-type Hazard = signed_out | storage_full | flood
-
-test "neither signing out, full storage nor a flood of messages hides a swap" {
-  set_time_limit(2m)
-  play(() => {
-    (sale, hazard) = (agreed_sale(), each(Hazard.all))
-    tick_brakes(sale, false)
-    bo = sale.buyer.open_tab("/")
-    bo.set_storage_full(hazard is :storage_full)
-    bo.visit("/deals/{sale.id}")
-    bo.click(if hazard is :signed_out { "Sign out" } else { "See the listing" })
-    bo.hide()
-    tick_brakes(sale, true)
-    if hazard is :flood { sale.flood_with_messages() }
-    bo.show()
-    if hazard is :signed_out {
-      bo.visit("/deals/{sale.id}")
-      sign_in_by_form(bo, "bo", "a-password")
-    } else {
-      bo.back()
-    }
-
-    confirm_ticks(bo)
-    expect sale.bargain().stage is :ticked(_) and shows(bo, "changed")
-    confirm_ticks(bo)
-    expect bo.is_visible("You pay ann $180")
-  })
-}
+// ## What a tab remembers
 
 test "each tab that showed the earlier ticks is stopped, and no other" {
   play(() => {
     sale = agreed_sale()
-    tick_brakes(sale, false)
+    propose(sale, :seller, fair)
     (first, second) = (tab_of(sale, :buyer), tab_of(sale, :buyer))
-    tick_brakes(sale, true)
+    propose(sale, :seller, sly)
     wait(2s)
     for tab in [first, second] {
       confirm_ticks(tab)
@@ -192,71 +325,35 @@ test "a row in Deals or in a listing's Offers doesn't count as showing an offer"
   })
 }
 
-test "a counter that arrives behind one's own form stops that once" {
+type Hazard = signed_out | storage_full | flood
+
+test "neither signing out, full storage nor a flood of messages hides a swap" {
+  set_time_limit(2m)
   play(() => {
-    sale = offered_sale()
-    bo = tab_of(sale, :buyer)
-    bo.click("Change it")
-    bo.type("Price", "195")
-    run_errand(bo, :slow_message, () => sale.counter(:seller, fair))
-    bo.click("Send these terms")
-    expect sale.bargain().offer.terms == fair and shows(bo, "changed")
-    bo.click("Send these terms")
-    expect sale.bargain().offer.terms.price == 195
+    (sale, hazard) = (agreed_sale(), each(Hazard.all))
+    propose(sale, :seller, fair)
+    bo = sale.buyer.open_tab("/")
+    bo.set_storage_full(hazard is :storage_full)
+    bo.visit("/deals/{sale.id}")
+    bo.click(if hazard is :signed_out { "Sign out" } else { "See the listing" })
+    bo.hide()
+    propose(sale, :seller, sly)
+    if hazard is :flood { sale.flood_with_messages() }
+    bo.show()
+    if hazard is :signed_out {
+      bo.visit("/deals/{sale.id}")
+      sign_in_by_form(bo, "bo", "a-password")
+    } else {
+      bo.back()
+    }
+
+    expect_stop(sale, bo, :agree)
+    confirm_ticks(bo)
+    expect bo.is_visible("You pay ann $180")
   })
 }
 
-test "a double click doesn't get past the stop" {
-  play(() => {
-    is_agreed = each(false, true)
-    sale = if is_agreed { agreed_sale() } else { offered_sale() }
-    if is_agreed { tick_brakes(sale, false) } else { sale.counter(:seller, fair) }
-    bo = tab_of(sale, :buyer)
-    if is_agreed { tick_brakes(sale, true) } else { sale.counter(:seller, sly) }
-    wait(2s)
-    bo.click(if is_agreed { "Tick differently" } else { "Counter" })
-    if not is_agreed { bo.type("Price", "185") }
-    before = sale.bargain()
-    bo.double_click(if is_agreed { "Send ticks to confirm" } else { "Send these terms" })
-    wait(2s)
-    expect sale.bargain() == before and shows(bo, "changed")
-  })
-}
-
-test "a counter that's begun after the swap is stopped once, and kept" {
-  play(() => {
-    sale = offered_sale()
-    sale.counter(:seller, fair)
-    bo = tab_of(sale, :buyer)
-    sale.counter(:seller, sly)
-    wait(2s)
-    bo.click("Counter")
-    bo.type("Price", "185")
-    bo.click("Send these terms")
-    expect sale.bargain().offer.terms == sly and shows(bo, "changed")
-    expect bo.value("Price") == "185"
-    bo.click("Send these terms")
-    expect sale.bargain().offer.terms == Terms { ..sly, price: 185 }
-  })
-}
-
-test "ticks that are begun after the swap are stopped once, and kept" {
-  play(() => {
-    sale = agreed_sale()
-    tick_brakes(sale, false)
-    bo = tab_of(sale, :buyer)
-    tick_brakes(sale, true)
-    wait(2s)
-    bo.click("Tick differently")
-    bo.click("Failed: The bell rings")
-    before = sale.bargain()
-    bo.click("Send ticks to confirm")
-    expect sale.bargain() == before and shows(bo, "changed")
-    wait(1s)
-    bo.click("Send ticks to confirm")
-    expect sale.bargain().stage is :ticked(sent) and sent.held == [true, true, false]
-  })
-}
+// ## A counter to every buyer
 
 test "a counter to every buyer that's begun after the swap reaches nobody until the second try" {
   play(() => {
