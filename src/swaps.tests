@@ -19,7 +19,7 @@ import ./helpers/pages {
 import ./helpers/sales { agreed_sale, offered_at, offered_sale, Sale, standings, three_offers }
 import ./helpers/samples { adding, bike_terms, frame, frame_and_lock, lock, usual_counter }
 import ./helpers/swapping {
-  Answer, expect_move, expect_stop, fair, interrupt, Interruption, open_form, propose, sly,
+  Answer, expect_move, expect_stop, fair, interrupt, Interruption, open_form, press, propose, sly,
 }
 import ./main { play }
 
@@ -291,6 +291,24 @@ test "a swap that only the server has heard of stops the answer once too" {
   })
 }
 
+// The button is only hidden while the form is open, so it's still there to hear the refusal.
+test "that refusal is the one stop, even if a form was opened meanwhile" {
+  play(() => {
+    sale = if each(false, true) { agreed_sale() } else { offered_sale() }
+    propose(sale, :seller, fair)
+    bo = tab_of(sale, :buyer)
+    bo.set_network(:late_request(1500ms))
+    press(sale, bo, :agree)
+    propose(sale, :seller, sly)
+    open_form(bo)
+    wait(5s)
+    expect shows(bo, "nothing was saved")
+    bo.set_network(:ok)
+    bo.click("Cancel")
+    expect_move(sale, bo, :agree)
+  })
+}
+
 // ## What a tab remembers
 
 test "each tab that showed the earlier ticks is stopped, and no other" {
@@ -307,6 +325,22 @@ test "each tab that showed the earlier ticks is stopped, and no other" {
 
     confirm_ticks(tab_of(sale, :buyer))
     expect sale.bargain().stage is :settled(_, _)
+  })
+}
+
+// A tab that's open during a deploy has to keep its warning, so this form mustn't change.
+test "a tab stores just ids, its side and a revision, and is stopped by what it finds stored" {
+  play(() => {
+    sale = agreed_sale()
+    propose(sale, :seller, fair)
+    stored = `{"revisions":{"DEAL":3}}`.replace("DEAL", "{sale.listing_id} buyer {sale.id}")
+    expect tab_of(sale, :buyer).stored(:tab, "readings") == stored
+
+    propose(sale, :seller, sly)
+    bo = sale.buyer.open_tab("/")
+    bo.store(:tab, "readings", stored)
+    bo.visit("/deals/{sale.id}")
+    expect_stop(sale, bo, :agree)
   })
 }
 
@@ -394,5 +428,30 @@ test "a counter to every buyer is stopped once if added claims that she read els
     }
 
     expect standings([a, b, c]) == ["190.00 in 2", "190.00 in 3", "190.00 in 3"]
+  })
+}
+
+test "a stop for another buyer's swap doesn't use up the one for a swap in this deal" {
+  play(() => {
+    (a, b, c) = three_offers()
+    ann = tab_of(b, :seller)
+    ann.visit("/deals/{a.id}")
+    ann.click("Counter")
+    type_usual_counter(ann)
+    ann.click("Send this to my 2 other buyers too")
+    b.counter(:buyer, adding([frame]))
+    wait(2s)
+
+    // Bo's swap reaches the tab while it's still looking up Cy's deal.
+    ann.set_network(:late_request(5s), only: "/_calls/deal_pages/one")
+    ann.click("Send these terms")
+    ann.set_network(:ok)
+    a.counter(:buyer, adding([lock]))
+    wait(10s)
+    expect shows(ann, "That wasn't saved, because the offer from cy has changed")
+    expect_stop(a, ann, :send_own)
+    expect shows(ann, "That wasn't saved, because bo's offer has changed")
+    expect_move(a, ann, :send_own)
+    expect standings([a, b, c]) == ["190.00 in 3", "190.00 in 3", "190.00 in 2"]
   })
 }

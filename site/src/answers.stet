@@ -89,6 +89,9 @@ fn check_other_deals(deal: MyDeal) {
 
   if swapped.is_empty() { return }
   for other in swapped { note_read(other) }
+
+  // This has no `changed` code, since that would also use up the stop for a swap in this deal that
+  // came while the others were being looked up.
   fail stop("the offer from {swapped.map(it => it.other_name).join(" and from ")}")
 }
 

@@ -22,6 +22,8 @@ pub view Checking(deal: MyDeal) {
 
   fn close_checklist() { (@is_correcting, @answers) = (false, no_answers(deal)) }
 
+  // The buttons are hidden and not removed, since an answer of theirs may still be on its way. If
+  // the server refuses it, its button has to be there to count that as the one stop.
   if deal.bargain.stage is :ticked(inspection) {
     <div class="stack" hidden={@is_correcting}>
       <SentTicks deal={deal} inspection={inspection} on.correct={open_checklist(inspection.held)}/>

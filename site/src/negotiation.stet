@@ -24,6 +24,9 @@ pub view Negotiation(deal: MyDeal, on.report: Report) {
     </h2>
     <CounterForm deal={deal} on.close={@is_countering = false} on.report={await on.report(value)}/>
   }
+
+  // The buttons are hidden and not removed, since an answer of theirs may still be on its way. If
+  // the server refuses it, its button has to be there to count that as the one stop.
   <div class="stack" hidden={@has_form}>
     <h2>
       if @is_mine { "Your offer" } else { "{deal.other_name}'s offer" }
