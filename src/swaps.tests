@@ -328,19 +328,34 @@ test "each tab that showed the earlier ticks is stopped, and no other" {
   })
 }
 
-// A tab that's open during a deploy has to keep its warning, so this form mustn't change.
-test "a tab stores just ids, its side and a revision, and is stopped by what it finds stored" {
+test "a tab stores just ids, its side and a revision" {
   play(() => {
     sale = agreed_sale()
     propose(sale, :seller, fair)
-    stored = `{"revisions":{"DEAL":3}}`.replace("DEAL", "{sale.listing_id} buyer {sale.id}")
-    expect tab_of(sale, :buyer).stored(:tab, "readings") == stored
+    stored = tab_of(sale, :buyer).stored(:tab, "readings") else never
+    expect stored.replace(sale.listing_id, "L").replace(sale.id, "D")
+      == `{"stet_version":2,"revisions":[[{"listing_id":"L","side":"buyer","deal_id":"D"},3]]}`
+  })
+}
 
-    propose(sale, :seller, sly)
-    bo = sale.buyer.open_tab("/")
-    bo.store(:tab, "readings", stored)
-    bo.visit("/deals/{sale.id}")
-    expect_stop(sale, bo, :agree)
+test "a tab that was open before this release is still stopped, in each deal that it showed" {
+  play(() => {
+    (a, b, _) = three_offers()
+    for sale in [a, b] { sale.counter(:buyer, adding([frame])) }
+    ann = a.seller.open_tab("/")
+    readings = [a, b].map(it => "\"{it.listing_id} seller {it.id}\":1").join(",")
+    ann.store(:tab, "readings", `{"revisions":{READINGS}}`.replace("READINGS", readings))
+    ann.reload()
+    ann.visit("/deals/{a.id}")
+    ann.click("Counter")
+    type_usual_counter(ann)
+    ann.click("Send this to my 2 other buyers too")
+    for subject in ["bo's offer", "the offer from cy"] {
+      expect_stop(a, ann, :send_own)
+      expect shows(ann, "That wasn't saved, because {subject} has changed")
+    }
+
+    expect_move(a, ann, :send_own)
   })
 }
 

@@ -1,72 +1,19 @@
 // Every answer in a deal is sent from here. The server can tell that one is about the latest offer
 // or ticks, but only the tab knows whether those replaced the ones that the person had read.
 import calls { CallError, Seen }
-import json { Json }
-import storage
 import ../../share/acts { Move }
 import ../../share/bargain { Bargain }
 import ../../share/terms { Terms }
-import ../../src/deal_pages { HistoryLine, MyDeal }
+import ../../src/deal_pages { MyDeal }
 import ../../src/deals
 import ../../src/other_buyers { Report }
-
-// For each deal and side, the revision at which this tab showed the other side's offer or ticks. If
-// those are replaced, it stays as it is until the person has been told.
-data Readings { revisions: Map<Text, Int> = Map() }
-Readings is Json
-
-// This outlasts a reload and a sign-out, so it mustn't hold anything that was said in a deal.
-live readings = storage.slot("readings", Readings {}, area: :tab, shows_notice: false)
-
-fn reading_key(deal: MyDeal) -> Text { "{key_prefix(deal)}{deal.id}" }
-
-fn key_prefix(deal: MyDeal) -> Text { "{deal.listing_id} {deal.my_side.name} " }
-
-// Call this whenever a deal is shown, and whenever it changes.
-pub fn note_shown(deal: MyDeal) {
-  // Back can show an older version for a moment.
-  if @readings.value.revisions.get(reading_key(deal)) is some(revision)
-      and revision > deal.bargain.revision {
-    return
-  }
-
-  // If it isn't their turn, they've already answered from elsewhere.
-  if replacement(deal) is none or deal.bargain.awaits() != deal.my_side { note_read(deal) }
-}
-
-fn note_read(deal: MyDeal) {
-  (name, revision) = (reading_key(deal), deal.bargain.revision)
-  is_theirs = deal.bargain.awaits() == deal.my_side
-  @readings.change(it => {
-    if is_theirs { it.revisions[name] = revision } else { _ = it.revisions.swap_remove(name) }
-  })
-}
-
-// Gives the move that this tab showed, if `later` is 0, or one after it. It's none if there's no
-// such move, or if a flood of messages has pushed it out of the history that's sent.
-fn move_after_reading(deal: MyDeal, later: Int) -> HistoryLine? {
-  revision = later + try @readings.value.revisions.get(reading_key(deal))
-  moves = deal.history.filter(it => it.act is :moved(_))
-  moves.get(moves.size - 1 - (deal.bargain.revision - revision))
-}
-
-// Names what the other side has replaced since this tab showed it, unless the person has been told.
-fn replacement(deal: MyDeal) -> Text? {
-  if deal.bargain.revision <= try @readings.value.revisions.get(reading_key(deal)) { return none }
-  next = move_after_reading(deal, 1) else return "this deal"
-  if next.is_mine { return none }
-  match next.act {
-    :moved(:offer(_)) => "{deal.other_name}'s offer"
-    :moved(:tick(_)) => "{deal.other_name}'s list of ticks"
-    else => none
-  }
-}
+import ./readings
 
 const changed = "changed_elsewhere"
 
 // Gives the Seen for an answer that was begun at this revision, or fails with why it's stopped.
 pub fn check(deal: MyDeal, begun_at: Int) -> Seen<Bargain> {
-  replaced = replacement(deal)
+  replaced = readings.replacement(deal)
 
   // allow(unchecked-edit): `deciding_on` forgets a change at a reload, a link or another save.
   if replaced is none and begun_at == deal.bargain.revision { return Seen.of(deal.bargain) }
@@ -77,18 +24,13 @@ pub fn check(deal: MyDeal, begun_at: Int) -> Seen<Bargain> {
 // once if a buyer has swapped those that this tab showed.
 fn check_other_deals(deal: MyDeal) {
   var swapped = List<MyDeal>()
-  for name in @readings.value.revisions.keys() {
-    id = name.strip_prefix(key_prefix(deal)) else continue
-    if id == deal.id { continue }
+  for id in readings.other_deals_shown(deal) {
     other = await Server.deal_pages.one(id)
-    if other.bargain.stage is not :offered or other.bargain.offer.by is :seller { continue }
-    has_same_added = move_after_reading(other, 0)?.act is some(:moved(:offer(read)))
-      and read.added == other.bargain.offer.terms.added
-    if not has_same_added and replacement(other) is not none { swapped.push(other) }
+    if readings.has_swapped_added_claims(other) { swapped.push(other) }
   }
 
   if swapped.is_empty() { return }
-  for other in swapped { note_read(other) }
+  for other in swapped { readings.note_read(other) }
 
   // This has no `changed` code, since that would also use up the stop for a swap in this deal that
   // came while the others were being looked up.
@@ -112,7 +54,7 @@ pub helper answering(deal: MyDeal, is_form: Bool = false) {
   task catch_up {
     run while @failure is some(error)
 
-    if error.code == changed { note_read(deal) }
+    if error.code == changed { readings.note_read(deal) }
     if error.code == changed or error.kind is :uncertain { @opened_at = deal.bargain.revision }
     @failure = none
   }

@@ -5,13 +5,13 @@ import ../../share/inline_text { inlined }
 import ../../share/terms { Outcome }
 import ../../src/deal_pages { MyDeal }
 import ../../src/other_buyers { Report }
-import ./answers
 import ./checking { Checking }
 import ./conversation { Conversation, MeetingCard }
 import ./format { dollars }
 import ./layout { Layout }
 import ./negotiation { Negotiation }
 import ./other_buyers_parts { ReportCard }
+import ./readings
 import ./sheets { Receipt, TermsSheet }
 
 view DealScreen(id: Text) at "/deals/{id}" in Layout {
@@ -47,7 +47,7 @@ view CurrentStage(deal: MyDeal) {
   task note_shown {
     restart on deal.bargain.revision
 
-    answers.note_shown(deal)
+    readings.note_shown(deal)
   }
 
   <div class="stack">
