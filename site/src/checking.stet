@@ -4,7 +4,7 @@ import widgets/dialog
 import ../../share/bargain { Inspection }
 import ../../share/terms { Outcome, Ticks }
 import ../../src/deal_pages { MyDeal }
-import ./answers { answering, SendButton }
+import ./answers { button_answer, form_answer, SendButton }
 import ./end_button { EndButton }
 import ./format { dollars }
 import ./sheets { AddedHeading, AgreedPrice, DealBreaker, Receipt, Totals, WalkAwayLine }
@@ -36,7 +36,7 @@ pub view Checking(deal: MyDeal) {
 
 view Checklist(deal: MyDeal, edit answers: List<Bool?>, on.close) {
   live terms = deal.bargain.offer.terms
-  live reply = answering(deal, is_form: true)
+  live reply = form_answer(deal)
   live held: Ticks? = if @answers.has(none) {
     none
   } else {
@@ -136,7 +136,7 @@ view SentTicks(deal: MyDeal, inspection: Inspection, on.correct) {
 }
 
 view ConfirmButton(deal: MyDeal, outcome: Outcome) {
-  live reply = answering(deal)
+  live reply = button_answer(deal)
   live question: Text = match outcome {
     :sale(price) => "Settle at {dollars(price)}?"
     :walk_away => "Confirm that there's no sale?"

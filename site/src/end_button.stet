@@ -1,10 +1,10 @@
 import widgets/dialog
 import ../../src/deal_pages { MyDeal }
-import ./answers { answering }
+import ./answers { button_answer }
 
 // Withdraws, declines or calls off a deal, after asking.
 pub view EndButton(deal: MyDeal) {
-  live reply = answering(deal)
+  live reply = button_answer(deal)
   live ending = ending_for(deal)
 
   <button

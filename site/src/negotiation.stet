@@ -4,7 +4,7 @@ import widgets/dialog
 import ../../share/terms { Terms }
 import ../../src/deal_pages { MyDeal }
 import ../../src/other_buyers { Report }
-import ./answers { answering, SendButton }
+import ./answers { button_answer, form_answer, SendButton }
 import ./end_button { EndButton }
 import ./format { dollars }
 import ./other_buyers_parts { OtherBuyersBox }
@@ -47,7 +47,7 @@ pub view Negotiation(deal: MyDeal, on.report: Report) {
 }
 
 view AcceptButton(deal: MyDeal) {
-  live reply = answering(deal)
+  live reply = button_answer(deal)
 
   <button
     class="primary"
@@ -88,7 +88,7 @@ view Obstacle(deal: MyDeal) {
 }
 
 view CounterForm(deal: MyDeal, on.close, on.report: Report) {
-  live reply = answering(deal, is_form: true)
+  live reply = form_answer(deal)
   var draft = Draft<Terms>.blank().preset((edit new) => new.set(deal.bargain.offer.terms))
   var is_ticked = false
   live has_box = deal.other_buyer_count > 0
