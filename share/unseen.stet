@@ -10,5 +10,3 @@ pub fn without_unseen(text: Str) -> Text {
 
   kept
 }
-
-pub fn reads_as_blank(text: Str) -> Bool { without_unseen(text).is_blank() }

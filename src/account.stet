@@ -1,16 +1,12 @@
 // Joining, signing in, and a user's own account.
 import calls
 import server/backend { Password, Session, User }
+import ../share/blanks { NewName }
 import ../share/inline_text { inlined, InlineText }
 import ../share/joining { anyone_may_join }
-import ../share/unseen { reads_as_blank }
 import ./account_mail
 import ./roles { Role }
 import ./state { database, State }
-
-// A name that was saved earlier may read as blank, but a new one can't.
-pub type UserName = state.UserName
-  where not reads_as_blank(it), "Enter a name of up to 100 characters."
 
 pub fn name_of(db: State, user_id: Str) -> InlineText { inlined(db.names.get(user_id) else "") }
 
@@ -30,7 +26,7 @@ export query is_admin(user: User) -> Bool { user.role >= Role.admin.rank() }
 // save rows.
 export mutation join(
   edit session: Session,
-  name: UserName,
+  name: NewName,
   email: Text,
   password: Password,
   code: Text?,

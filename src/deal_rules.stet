@@ -1,7 +1,7 @@
 // The rules about a saved deal, which `State.rules` applies to every change. They're written apart
 // from moves.stet, and mustn't call it, so that a slip there breaks a rule here.
 import ../share/bargain { Side }
-import ../share/unseen { reads_as_blank }
+import ../share/blanks { reads_as_blank }
 import ./limits
 import ./state { Deal, Event, State }
 
@@ -113,7 +113,7 @@ pub fn NewLine.is_within_limit(self, before: State) -> Bool {
   limits.counted_lines(before, @deal_id, @event.by, allowance, @event.at).size < allowance.limit
 }
 
-pub fn NewLine.has_seen_text(self) -> Bool {
+pub fn NewLine.has_no_blank_text(self) -> Bool {
   match @event.act {
     :said(text) => not reads_as_blank(text)
     :planned(meeting) => not reads_as_blank(meeting.place)

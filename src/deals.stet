@@ -5,10 +5,10 @@ import server/backend { Tx, User }
 import server/private_rows { Private }
 import ../share/bargain { Bargain, Offer, Side }
 import ../share/acts { Move }
+import ../share/blanks
 import ../share/item { Item }
 import ../share/terms { Terms, Ticks }
 import ./access
-import ./blanks
 import ./history
 import ./moves
 import ./promises
@@ -35,7 +35,7 @@ export mutation offer(
       and (old db).availability(listing_id) is :for_sale
       and listed.item == seen.value
       and terms.deductions.size == listed.item.claims.size
-      and blanks.are_seen(terms.added)
+      and blanks.none_in_added(terms.added)
       and repeats.find(listed.item.claims, terms.added) is none
       and access.unfinished_deal_id(old db, user, listing_id) is none
       and access.tries(old db, user, listing_id) < 20)
@@ -191,7 +191,7 @@ pub spec fn may_counter(
     and is_on_board(db, id)
     and moves.may_counter(seen.value, terms)
     and db.deal(id) is some(earlier)
-    and blanks.are_seen(terms.added)
+    and blanks.none_in_added(terms.added)
     and repeats.find(earlier.item.claims, terms.added) is none
     and history.used(db, user, now, id, :counters) < 100
 }

@@ -2,11 +2,10 @@
 import calls { Seen }
 import server/backend { Tx, User }
 import server/private_rows { Private }
-import ../share/acts { Act, Meeting, NewMessage }
+import ../share/acts { Act, Meeting }
 import ../share/bargain { Side }
-import ../share/unseen { reads_as_blank }
+import ../share/blanks { NewMessage, reads_as_blank }
 import ./access
-import ./blanks
 import ./deal_mail { Notice }
 import ./limits { Allowance }
 import ./state { Deal, deal_owner, Event, State }

@@ -1,16 +1,16 @@
 // Adding and changing listings.
 import calls { Edit }
 import server/backend { Staff, Tx, User }
+import ../share/blanks
 import ../share/item { has_distinct_ids, Item }
 import ./access
-import ./blanks
 import ./limits { max_listings }
 import ./state { Listing, State }
 
 export mutation add(user: User, edit db: State, edit tx: Tx, item: Item) -> Text {
   claim succeeds
     == (has_distinct_ids(item.claims)
-      and blanks.is_seen_item(item)
+      and blanks.none_in_item(item)
       and limits.counted_listings(old db, user.id, old tx.now).size < 50)
 
   blanks.check_item(item)

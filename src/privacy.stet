@@ -2,8 +2,9 @@
 // Nothing runs this code. access.tests looks for leaks in the server's other replies.
 import calls { CallError, Seen }
 import server/backend { Tx, User }
-import ../share/acts { Meeting, NewMessage }
+import ../share/acts { Meeting }
 import ../share/bargain { Bargain }
+import ../share/blanks { NewMessage }
 import ../share/terms { Terms, Ticks }
 import ./deal_pages
 import ./deals

@@ -8,17 +8,14 @@ import server/saved_state
 import server/store
 import ../share/bargain { Bargain, Side }
 import ../share/acts { Act, Meeting }
+import ../share/blanks { reads_as_blank }
 import ../share/item { Availability, has_distinct_ids, Item }
-import ../share/unseen { reads_as_blank }
+import ../share/user_name { UserName }
 import ./deal_rules { NewLine, Step }
 import ./limits
 import ./promises
 import ./repeats
 import ./roles { Role }
-
-// A form shows the message that follows each `where`.
-pub type UserName = Text
-  where not it.is_blank() and it.char_count() <= 100, "Enter a name of up to 100 characters."
 
 pub data Photo { id: Text, file: SavedFile }
 
@@ -235,9 +232,9 @@ pub State is saved_state.Stored {
     )
     proved require kept_names
 
-    has_seen_names = names.all_new_values(before.names, it => it, it => not reads_as_blank(it))
-    kept_seen_names = tx.keeps_rule("a new name doesn't read as blank", has_seen_names)
-    proved require kept_seen_names
+    no_blank_names = names.all_new_values(before.names, it => it, it => not reads_as_blank(it))
+    kept_no_blank_names = tx.keeps_rule("a new name doesn't read as blank", no_blank_names)
+    proved require kept_no_blank_names
 
     only_own_choice = wants_mail.all_changes(before.wants_mail, (id, _, _) => id == tx.user_id)
     kept_choice = tx.keeps_rule("nobody turns someone else's mail on or off", only_own_choice)
@@ -288,7 +285,7 @@ pub State is saved_state.Stored {
     kept_own_ids = tx.keeps_rule("no two of a listing's claims have the same id", has_own_ids)
     proved require kept_own_ids
 
-    has_seen_item = listings.all_new_values(
+    no_blank_items = listings.all_new_values(
       before.listings,
       it => it.item,
       item => {
@@ -298,9 +295,9 @@ pub State is saved_state.Stored {
       },
     )
 
-    kept_seen_item =
-      tx.keeps_rule("a listing's title, area and claims don't read as blank", has_seen_item)
-    proved require kept_seen_item
+    kept_no_blank_items =
+      tx.keeps_rule("a listing's title, area and claims don't read as blank", no_blank_items)
+    proved require kept_no_blank_items
 
     has_real_time = listings.all_changes(before.listings, (_, earlier, later) => {
       later?.listed_at == (earlier?.listed_at else tx.now)
@@ -351,14 +348,14 @@ pub State is saved_state.Stored {
     kept_no_repeats = tx.keeps_rule("an added claim doesn't repeat another", has_no_repeats)
     proved require kept_no_repeats
 
-    has_seen_added = deals.all_changes(before.deals, (_, old_row, new_row) => {
+    no_blank_added = deals.all_changes(before.deals, (_, old_row, new_row) => {
       added = new_row?.read(reader)?.bargain.offer.terms.added else return true
       old_row?.read(reader)?.bargain.offer.terms.added == added
         or added.all(it => not reads_as_blank(it.text))
     })
 
-    kept_seen_added = tx.keeps_rule("an added claim doesn't read as blank", has_seen_added)
-    proved require kept_seen_added
+    kept_no_blank_added = tx.keeps_rule("an added claim doesn't read as blank", no_blank_added)
+    proved require kept_no_blank_added
 
     is_by_a_side = all_steps(before, after, reader, tx.user_id, step => step.is_by_a_side())
     kept_sides = tx.keeps_rule("only its buyer and seller can change a deal", is_by_a_side)
@@ -450,9 +447,10 @@ pub State is saved_state.Stored {
     kept_truth = tx.keeps_rule("a line of history says what happened to the deal", is_true)
     proved require kept_truth
 
-    has_seen_lines = all_new_lines(before, after, reader, line => line.has_seen_text())
-    kept_seen_lines = tx.keeps_rule("a message or a place doesn't read as blank", has_seen_lines)
-    proved require kept_seen_lines
+    no_blank_lines = all_new_lines(before, after, reader, line => line.has_no_blank_text())
+    kept_no_blank_lines =
+      tx.keeps_rule("a message or a place doesn't read as blank", no_blank_lines)
+    proved require kept_no_blank_lines
 
     has_allowance_left = all_new_lines(before, after, reader, line => line.is_within_limit(before))
     kept_allowance =

@@ -1,8 +1,9 @@
 // Sets up deals, and moves in them by calling the server directly, as anyone could.
 import calls { Edit, Seen }
 import server/scenarios { TestClient, wait }
-import ../../share/acts { Meeting, NewMessage }
+import ../../share/acts { Meeting }
 import ../../share/bargain { Bargain, Side }
+import ../../share/blanks { NewMessage }
 import ../../share/item { Item }
 import ../../share/money { Money }
 import ../../share/terms { Terms, Ticks }
