@@ -35,8 +35,7 @@ export mutation offer(
       and (old db).availability(listing_id) is :for_sale
       and listed.item == seen.value
       and terms.deductions.size == listed.item.claims.size
-      and blanks.none_in_added(terms.added)
-      and repeats.find(listed.item.claims, terms.added) is none
+      and may_add(listed.item, terms)
       and access.unfinished_deal_id(old db, user, listing_id) is none
       and access.tries(old db, user, listing_id) < 20)
 
@@ -59,8 +58,7 @@ export mutation offer(
     message: "The seller has changed this listing. Read it again before you offer.",
   )
   moves.check_fit(terms, listing.item.claims.size)
-  blanks.check_added(terms.added)
-  repeats.check(listing.item.claims, terms.added)
+  check_added(listing.item, terms)
   if access.unfinished_deal_id(db, user, listing_id) is not none {
     fail calls.invalid("You already have an offer on this. You'll find it under Deals.")
   }
@@ -110,16 +108,14 @@ export mutation counter(
       and deal.bargain.stage is :offered
   }
 
-  deal = access.deal(db, user, id)
-  blanks.check_added(terms.added)
-  repeats.check(deal.item.claims, terms.added)
+  check_added(access.deal(db, user, id).item, terms)
   make_move(user, edit db, edit tx, id, seen, :offer(terms))
 }
 
 export mutation accept(user: User, edit db: State, edit tx: Tx, id: Text, seen: Seen<Bargain>) {
   claim succeeds
     == (is_current(old db, user, id, seen)
-      and is_on_board(old db, id)
+      and has_item_for_sale(old db, id)
       and seen.value.stage is :offered
       and not is_side(old db, user, id, seen.value.offer.by))
 
@@ -188,12 +184,15 @@ pub spec fn may_counter(
   terms: Terms,
 ) -> Bool {
   is_current(db, user, id, seen)
-    and is_on_board(db, id)
+    and has_item_for_sale(db, id)
     and moves.may_counter(seen.value, terms)
     and db.deal(id) is some(earlier)
-    and blanks.none_in_added(terms.added)
-    and repeats.find(earlier.item.claims, terms.added) is none
+    and may_add(earlier.item, terms)
     and history.used(db, user, now, id, :counters) < 100
+}
+
+pub spec fn may_add(listed: Item, terms: Terms) -> Bool {
+  blanks.none_in_added(terms.added) and repeats.find(listed.claims, terms.added) is none
 }
 
 spec fn is_side(db: State, user: User, id: Str, side: Side) -> Bool {
@@ -207,8 +206,8 @@ spec fn is_current(db: State, user: User, id: Str, seen: Seen<Bargain>) -> Bool 
     and db.deal(id)?.bargain == seen.value
 }
 
-spec fn is_on_board(db: State, id: Str) -> Bool {
-  db.deal(id) is some(deal) and is_for_sale(db, deal.listing_id)
+spec fn has_item_for_sale(db: State, deal_id: Str) -> Bool {
+  db.deal(deal_id) is some(deal) and is_for_sale(db, deal.listing_id)
 }
 
 // This says the same as `State.availability`, but can't panic, so other proofs can rest on it.
@@ -218,7 +217,15 @@ spec fn is_for_sale(db: State, listing_id: Str) -> Bool {
     and not promises.is_promised(db, listing_id)
 }
 
-// This leaves it to the caller to check any added claims that are new.
+// Refuses typed terms if an added claim reads as blank, or else if one is a repeat.
+pub fn check_added(listed: Item, terms: Terms) {
+  claim succeeds == may_add(listed, terms)
+
+  blanks.check_added(terms.added)
+  repeats.check(listed.claims, terms.added)
+}
+
+// If the move has terms that someone has typed, call `check_added` first.
 pub fn make_move(
   user: User,
   edit db: State,

@@ -41,7 +41,7 @@ export mutation counter_all(
   }
 
   claim if succeeds {
-    result.terms == terms and is_plan(result.deliveries, old db, user, old tx.now, id, terms)
+    result.terms == terms and is_true_report(result.deliveries, old db, user, old tx.now, id, terms)
   }
 
   // This deal and those that are reported as sent it get one counter each, and no other is touched.
@@ -84,13 +84,19 @@ export mutation counter_all(
   }
 
   deal = access.deal_as_seller(db, user, id)
-  deliveries = plan(db, user, tx.now, id, deal, terms)
+  deliveries = decide_deliveries(db, user, tx.now, id, deal, terms)
+  deals.check_added(deal.item, terms)
   send(user, edit db, edit tx, id, seen, terms)
+
+  // The other deals' own added claims aren't checked again, so one that was saved under looser
+  // rules can't stop the counter.
   for done, delivery in deliveries {
     invariant is_carried_out(deliveries[..done], old db, db, old tx.now, id, terms)
 
     if delivery.obstacle is not none { continue }
-    pass_on(user, edit db, edit tx, delivery.deal_id, terms)
+    theirs = access.deal(db, user, delivery.deal_id).bargain
+    send(user, edit db, edit tx, delivery.deal_id, Seen.of(theirs), terms_for(theirs, terms))
+    prove was_passed_on(old db, db, old tx.now, delivery.deal_id, terms)
   }
 
   Report { terms, deliveries }
@@ -101,9 +107,13 @@ fn terms_for(other: Bargain, typed: Terms) -> Terms {
   Terms { ..typed, added: other.offer.terms.added }
 }
 
-// An ordinary counter, with the claims that a loop over several deals needs.
+// Saves the seller's counter in one deal. Its claims are those that a loop over several deals
+// needs.
 fn send(user: User, edit db: State, edit tx: Tx, id: Text, seen: Seen<Bargain>, terms: Terms) {
-  claim if succeeds { deals.may_counter(old db, user, old tx.now, id, seen, terms) }
+  claim if succeeds and (old db).deal(id) is some(deal) and deals.may_add(deal.item, terms) {
+    deals.may_counter(old db, user, old tx.now, id, seen, terms)
+  }
+
   claim if succeeds {
     identical(db, State { ..old db, deals: db.deals, events: db.events })
   }
@@ -116,32 +126,20 @@ fn send(user: User, edit db: State, edit tx: Tx, id: Text, seen: Seen<Bargain>, 
     every other: Text { other == id or is_untouched(old db, db, other) }
   }
 
-  deals.counter(user, edit db, edit tx, id, seen, terms)
-}
-
-// The deal's own added claims aren't checked again, so one that was saved under looser rules can't
-// stop the counter.
-fn pass_on(user: User, edit db: State, edit tx: Tx, id: Text, terms: Terms) {
-  claim if succeeds {
-    identical(db, State { ..old db, deals: db.deals, events: db.events })
-  }
-
-  claim if succeeds and (old db).deal(id)?.seller_id == user.id {
-    was_passed_on(old db, db, old tx.now, id, terms)
-  }
-
-  claim if succeeds {
-    every other: Text { other == id or is_untouched(old db, db, other) }
-  }
-
-  current = access.deal(db, user, id).bargain
-  deals.make_move(user, edit db, edit tx, id, Seen.of(current), :offer(terms_for(current, terms)))
+  deals.make_move(user, edit db, edit tx, id, seen, :offer(terms))
 }
 
 // Works out what will become of the counter in each other deal, before anything is saved.
-fn plan(db: State, user: User, now: Moment, id: Str, deal: Deal, terms: Terms) -> List<Delivery> {
+fn decide_deliveries(
+  db: State,
+  user: User,
+  now: Moment,
+  id: Str,
+  deal: Deal,
+  terms: Terms,
+) -> List<Delivery> {
   proved require identical(db.deal(id), some(deal))
-  claim is_plan(result, db, user, now, id, terms)
+  claim is_true_report(result, db, user, now, id, terms)
 
   on_offer = db.deals.all_with_key(it => it.on_offer, deal.listing_id).keys()
   prove every other: Text {
@@ -163,7 +161,8 @@ fn plan(db: State, user: User, now: Moment, id: Str, deal: Deal, terms: Terms) -
 
     invariant every it in deliveries { on_offer[..done].has(it.deal_id) }
     invariant every it in deliveries {
-      is_other_offer(db, id, it.deal_id) and is_true(it, db, user, now, deal.item, terms)
+      is_other_offer(db, id, it.deal_id)
+        and is_true_of_its_deal(it, db, user, now, deal.item, terms)
     }
 
     if other != id {
@@ -182,7 +181,7 @@ fn delivery_to(
   typed_for: Item,
   terms: Terms,
 ) -> Delivery {
-  claim result.deal_id == id and is_true(result, db, user, now, typed_for, terms)
+  claim result.deal_id == id and is_true_of_its_deal(result, db, user, now, typed_for, terms)
 
   deal = access.deal_as_seller(db, user, id) catch _ { panic("a listing's deals have one seller") }
   (theirs, limit) = (deal.bargain.offer, Allowance.counters.limit)
@@ -205,7 +204,7 @@ fn delivery_to(
 }
 
 // Whether these name each of the listing's other deals on offer once, and say what's so of each.
-spec fn is_plan(
+spec fn is_true_report(
   deliveries: [Delivery],
   db: State,
   user: User,
@@ -221,7 +220,8 @@ spec fn is_plan(
       }
     })
     and every it in deliveries {
-      is_other_offer(db, id, it.deal_id) and is_true(it, db, user, now, deal.item, terms)
+      is_other_offer(db, id, it.deal_id)
+        and is_true_of_its_deal(it, db, user, now, deal.item, terms)
     }
 }
 
@@ -232,7 +232,8 @@ spec fn is_other_offer(db: State, id: Str, other_id: Str) -> Bool {
     and other.bargain.stage is :offered
 }
 
-spec fn is_true(
+// Whether the buyer's name, and the obstacle or the lack of one, are right for that deal.
+spec fn is_true_of_its_deal(
   told: Delivery,
   db: State,
   user: User,

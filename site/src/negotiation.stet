@@ -31,7 +31,7 @@ pub view Negotiation(deal: MyDeal, on.report: Report) {
     <h2>
       if @is_mine { "Your offer" } else { "{deal.other_name}'s offer" }
     </h2>
-    <Obstacle deal={deal}/>
+    <OffTheBoardNotice deal={deal}/>
     <TermsSheet claims={deal.item.claims} terms={@offer.terms} earlier={deal.answered_terms}/>
     <WorstCase terms={@offer.terms}/>
     <div class="row actions">
@@ -74,7 +74,7 @@ fn acceptance_detail(added_count: Int) -> Text {
 }
 
 // Says why an offer can't be answered, if it can't.
-view Obstacle(deal: MyDeal) {
+view OffTheBoardNotice(deal: MyDeal) {
   match deal.availability {
     :for_sale => {}
     :reserved => <p class="alert warning">
