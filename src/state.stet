@@ -1,20 +1,21 @@
-// What the server saves, and the rules that it follows. Rows are held in memory, and each change is
-// synced to a log on disk before the reply is sent.
+// What the server saves. Rows are held in memory, and each change is synced to a log on disk before
+// the reply is sent. `State.rules`, at the end, leads to the rules that every change follows.
 import server/attachments
 import server/backend_uploads { SavedFile }
 import server/members
-import server/private_rows { Private, Reader }
+import server/private_rows { Private }
 import server/saved_state
 import server/store
 import ../share/bargain { Bargain, Side }
 import ../share/acts { Act, Meeting }
-import ../share/blanks { reads_as_blank }
-import ../share/item { Availability, has_distinct_ids, Item }
+import ../share/item { Availability, Item }
 import ../share/user_name { UserName }
-import ./deal_rules { NewLine, Step }
+import ./deal_rules
+import ./history_rules
 import ./limits
+import ./listing_rules
+import ./member_rules
 import ./promises
-import ./repeats
 import ./roles { Role }
 
 pub data Photo { id: Text, file: SavedFile }
@@ -143,11 +144,13 @@ pub EventIndexes is store.Indexes<(Text, Int), Private<Event>> {
 pub type State {
   // By user id. Show these to others, and not email addresses.
   pub names: store.Table<Text, UserName> = store.Table(),
-  // by id
-  pub wants_mail: store.Table<Text, Bool> = store.Table(),  // by user id, and true if it's missing
+  // By user id, and true if it's missing.
+  pub wants_mail: store.Table<Text, Bool> = store.Table(),
+  // By id.
   pub listings: store.Table<Text, Listing, store.InMemory, ListingIndexes> = store.Table(),
+  // By id.
   pub deals: store.Table<Text, Private<Deal>, store.InMemory, DealIndexes> = store.Table(),
-  // by deal and number
+  // By deal and number.
   pub events: store.Table<(Text, Int), Private<Event>, store.InMemory, EventIndexes> =
     store.Table(),
 }
@@ -221,296 +224,34 @@ pub State is saved_state.Stored {
   staff_role = Role.staff.rank()  // The lowest rank for an export that takes `Staff`.
 
   // This runs after every change, whichever mutation, job or sign-up made it. If a rule is broken,
-  // nothing is saved.
+  // nothing is saved. Each line below has the rules on one subject, and all of them are proved.
   fn rules(before: State, after: State, edit tx: saved_state.Tx) {
-    State { names, wants_mail, listings, deals, events } = after
+    // A new table won't compile until it's listed here, so that its rules aren't forgotten.
+    State { names: _, wants_mail: _, listings: _, deals: _, events: _ } = after
 
-    only_own_name = names.all_changes(before.names, (member_id, _, _) => member_id == tx.user_id)
-    kept_names = tx.keeps_rule(
-      "only staff can set someone else's name",
-      only_own_name or tx.role >= Role.staff.rank(),
-    )
-    proved require kept_names
+    member_rules.keep_names_and_mail(before, after, edit tx)
 
-    no_blank_names = names.all_new_values(before.names, it => it, it => not reads_as_blank(it))
-    kept_no_blank_names = tx.keeps_rule("a new name doesn't read as blank", no_blank_names)
-    proved require kept_no_blank_names
-
-    only_own_choice = wants_mail.all_changes(before.wants_mail, (id, _, _) => id == tx.user_id)
-    kept_choice = tx.keeps_rule("nobody turns someone else's mail on or off", only_own_choice)
-    proved require kept_choice
-
-    only_own_listings = listings.all_changes(before.listings, (_, old_row, new_row) => {
-      later = new_row else return false
-      earlier = old_row else return later.seller_id == tx.user_id
-      is_own = earlier.seller_id == tx.user_id and later.seller_id == tx.user_id
-      is_own or later == Listing { ..earlier, is_taken_down: later.is_taken_down }
-    })
-
-    kept_listings = tx.keeps_rule("only its seller can add or edit a listing", only_own_listings)
-    proved require kept_listings
-
-    is_unmoderated = listings.all_changes(before.listings, (_, earlier, later) => {
-      later?.is_taken_down == (earlier?.is_taken_down else false)
-    })
-
-    kept_moderation = tx.keeps_rule(
-      "only staff take down or restore a listing",
-      is_unmoderated or tx.role >= Role.staff.rank(),
-    )
-    proved require kept_moderation
-
-    is_held_item_fixed = listings.all_changes(before.listings, (id, old_row, new_row) => {
-      earlier = old_row else return true
-      later = new_row else return false
-      (later.item == earlier.item and later.is_withdrawn == earlier.is_withdrawn)
-        or not (before.is_held(id) or after.is_held(id))
-    })
-
-    kept_held_item =
-      tx.keeps_rule("a reserved or sold listing isn't edited or withdrawn", is_held_item_fixed)
-    proved require kept_held_item
-
-    are_photos_fixed = listings.all_changes(before.listings, (id, earlier, later) => {
-      earlier is none
-        or later?.photos == earlier?.photos
-        or before.availability(id) is not :reserved
-    })
-
-    kept_photos = tx.keeps_rule("a reserved listing's photos don't change", are_photos_fixed)
-    proved require kept_photos
-
-    has_own_ids =
-      listings.all_new_values(before.listings, it => it.item.claims, it => has_distinct_ids(it))
-    kept_own_ids = tx.keeps_rule("no two of a listing's claims have the same id", has_own_ids)
-    proved require kept_own_ids
-
-    no_blank_items = listings.all_new_values(
-      before.listings,
-      it => it.item,
-      item => {
-        not reads_as_blank(item.title)
-          and not reads_as_blank(item.area)
-          and item.claims.all(it => not reads_as_blank(it.text))
-      },
-    )
-
-    kept_no_blank_items =
-      tx.keeps_rule("a listing's title, area and claims don't read as blank", no_blank_items)
-    proved require kept_no_blank_items
-
-    has_real_time = listings.all_changes(before.listings, (_, earlier, later) => {
-      later?.listed_at == (earlier?.listed_at else tx.now)
-    })
-
-    kept_time = tx.keeps_rule("a listing keeps the time at which it was added", has_real_time)
-    proved require kept_time
-
-    has_listings_left = listings.size() <= before.listings.size()
-      or limits.counted_listings(before, tx.user_id, tx.now).size
-          + listings.size()
-          - before.listings.size()
-        <= limits.max_listings
-    kept_listing_limit =
-      tx.keeps_rule("a member adds only so many listings a day", has_listings_left)
-    proved require kept_listing_limit
-
-    is_history_kept = events.all_old_rows(before.events, _ => false)
-    kept_history = tx.keeps_rule("a deal's history is never rewritten", is_history_kept)
-    proved require kept_history
+    listing_rules.keep_who_may_edit(before, after, edit tx)
+    listing_rules.keep_promised_item(before, after, edit tx)
+    listing_rules.keep_contents(before, after, edit tx)
+    listing_rules.keep_daily_limit(before, after, edit tx)
 
     reader = private_rows.read_as(deal_owner)
-    begins_as_offer = deals.all_changes(before.deals, (_, earlier, later) => {
-      earlier is not none
-        or (later?.read(reader) is some(deal) and before.is_first_offer(deal, tx.user_id))
-    })
+    deal_rules.keep_beginning(before, after, reader, edit tx)
+    deal_rules.keep_added_claims(before, after, reader, edit tx)
+    deal_rules.keep_every_edit(before, after, reader, edit tx)
+    deal_rules.keep_acceptance(before, after, reader, edit tx)
+    deal_rules.keep_meeting(before, after, reader, edit tx)
+    deal_rules.keep_ending(before, after, reader, edit tx)
+    deal_rules.keep_one_buyer(before, after, reader, edit tx)
 
-    kept_beginning =
-      tx.keeps_rule("a deal begins as its buyer's offer on a listing", begins_as_offer)
-    proved require kept_beginning
+    history_rules.keep_history(before, after, reader, edit tx)
 
-    has_tries_left = deals.all_changes(before.deals, (_, earlier, later) => {
-      earlier is not none
-        or (later?.read(reader) is some(deal)
-          and deals.count_by(it => it.tries, (deal.listing_id, deal.buyer_id)) <= max_tries)
-    })
-
-    kept_tries = tx.keeps_rule("a buyer starts only so many deals on a listing", has_tries_left)
-    proved require kept_tries
-
-    has_no_repeats = deals.all_changes(before.deals, (_, old_row, new_row) => {
-      later = new_row?.read(reader) else return true
-      added = later.bargain.offer.terms.added
-      old_row?.read(reader)?.bargain.offer.terms.added == added
-        or repeats.find(later.item.claims, added) is none
-    })
-
-    kept_no_repeats = tx.keeps_rule("an added claim doesn't repeat another", has_no_repeats)
-    proved require kept_no_repeats
-
-    no_blank_added = deals.all_changes(before.deals, (_, old_row, new_row) => {
-      added = new_row?.read(reader)?.bargain.offer.terms.added else return true
-      old_row?.read(reader)?.bargain.offer.terms.added == added
-        or added.all(it => not reads_as_blank(it.text))
-    })
-
-    kept_no_blank_added = tx.keeps_rule("an added claim doesn't read as blank", no_blank_added)
-    proved require kept_no_blank_added
-
-    is_by_a_side = all_steps(before, after, reader, tx.user_id, step => step.is_by_a_side())
-    kept_sides = tx.keeps_rule("only its buyer and seller can change a deal", is_by_a_side)
-    proved require kept_sides
-
-    keeps_people_and_item =
-      all_steps(before, after, reader, tx.user_id, step => step.keeps_people_and_item())
-    kept_subject = tx.keeps_rule("a deal's people and claims never change", keeps_people_and_item)
-    proved require kept_subject
-
-    is_in_own_name = all_steps(before, after, reader, tx.user_id, step => step.is_in_own_name())
-    kept_own_name =
-      tx.keeps_rule("nobody offers, ticks or ends a deal in someone else's name", is_in_own_name)
-    proved require kept_own_name
-
-    raises_revision = all_steps(before, after, reader, tx.user_id, step => step.raises_revision())
-    kept_revision = tx.keeps_rule("each move raises the revision", raises_revision)
-    proved require kept_revision
-
-    is_fair_acceptance =
-      all_steps(before, after, reader, tx.user_id, step => step.is_fair_acceptance())
-    kept_acceptance =
-      tx.keeps_rule("an offer is accepted as it is, by the other side", is_fair_acceptance)
-    proved require kept_acceptance
-
-    keeps_accepted_terms =
-      all_steps(before, after, reader, tx.user_id, step => step.keeps_accepted_terms())
-    kept_terms = tx.keeps_rule("terms can't change after acceptance", keeps_accepted_terms)
-    proved require kept_terms
-
-    ticks_each_claim = all_steps(before, after, reader, tx.user_id, step => step.ticks_each_claim())
-    kept_ticks = tx.keeps_rule("there's one tick for each claim", ticks_each_claim)
-    proved require kept_ticks
-
-    is_fair_confirmation =
-      all_steps(before, after, reader, tx.user_id, step => step.is_fair_confirmation())
-    kept_confirmation =
-      tx.keeps_rule("ticks are confirmed as they are, by the other side", is_fair_confirmation)
-    proved require kept_confirmation
-
-    has_right_outcome =
-      all_steps(before, after, reader, tx.user_id, step => step.has_right_outcome())
-    kept_outcome =
-      tx.keeps_rule("the outcome follows from the terms and the ticks", has_right_outcome)
-    proved require kept_outcome
-
-    was_unfinished = all_steps(before, after, reader, tx.user_id, step => step.was_unfinished())
-    kept_finished = tx.keeps_rule("a finished deal never changes", was_unfinished)
-    proved require kept_finished
-
-    marks_late_call_off =
-      all_steps(before, after, reader, tx.user_id, step => step.marks_late_call_off())
-    kept_mark =
-      tx.keeps_rule("a deal that's called off says whether it had ticks", marks_late_call_off)
-    proved require kept_mark
-
-    has_one_holder = all_steps(before, after, reader, tx.user_id, step => {
-      not step.takes_item() or deals.count_by(it => it.holder, step.later.listing_id) <= 1
-    })
-
-    kept_one_holder = tx.keeps_rule("an item is never promised to two buyers", has_one_holder)
-    proved require kept_one_holder
-
-    // The guard above trusts the index, and this doesn't.
+    // The rule that an item is never promised to two buyers trusts an index, and this doesn't. It
+    // has to stay here: only a function with a `proved require` of its own hands those in the files
+    // above on to each mutation's proof.
     if not tx.skips_proof {
       proved require if promises.none_twice(before) { promises.none_twice(after) }
     }
-
-    offers_wait = deals.all_changes(before.deals, (_, old_row, new_row) => {
-      later = new_row?.read(reader) else return false
-      was_on_offer = old_row is none or old_row?.read(reader)?.bargain.stage is some(:offered)
-      not was_on_offer or later.bargain.stage is :dropped(_) or before.is_on_board(later.listing_id)
-    })
-
-    kept_waiting = tx.keeps_rule("offers wait while their listing is off the board", offers_wait)
-    proved require kept_waiting
-
-    is_by_its_author = all_new_lines(before, after, reader, line => line.is_by(tx.user_id))
-    kept_author =
-      tx.keeps_rule("a line of history is one side's, in their own name", is_by_its_author)
-    proved require kept_author
-
-    is_latest = all_new_lines(before, after, reader, line => line.is_latest(tx.now))
-    kept_order =
-      tx.keeps_rule("a line of history is added at the end, with its real time", is_latest)
-    proved require kept_order
-
-    is_true = all_new_lines(before, after, reader, line => line.is_true())
-    kept_truth = tx.keeps_rule("a line of history says what happened to the deal", is_true)
-    proved require kept_truth
-
-    no_blank_lines = all_new_lines(before, after, reader, line => line.has_no_blank_text())
-    kept_no_blank_lines =
-      tx.keeps_rule("a message or a place doesn't read as blank", no_blank_lines)
-    proved require kept_no_blank_lines
-
-    has_allowance_left = all_new_lines(before, after, reader, line => line.is_within_limit(before))
-    kept_allowance =
-      tx.keeps_rule("a side sends only so much in a deal in a day", has_allowance_left)
-    proved require kept_allowance
-
-    is_recorded = deals.all_changes(before.deals, (id, _, _) => {
-      events.get((id, before.events.count_under(id)))?.read(reader) is some(line)
-        and line.act is not :said(_)
-    })
-
-    kept_record = tx.keeps_rule("each change to a deal is in its history", is_recorded)
-    proved require kept_record
   }
-}
-
-fn State.is_on_board(self, listing_id: Str) -> Bool {
-  @listings.get(listing_id) is some(listing) and listing.is_public() and not @is_held(listing_id)
-}
-
-fn State.is_first_offer(self, deal: Deal, user_id: Str) -> Bool {
-  listing = @listings.get(deal.listing_id) else return false
-  deal.buyer_id == user_id
-    and deal.seller_id == listing.seller_id
-    and deal.item == listing.item
-    and deal.photo_ids == listing.photo_ids()
-    and deal.bargain.stage is :offered
-    and deal.bargain.offer.by is :buyer
-}
-
-// Whether every edit to a deal follows `rule`. Deleting a deal breaks all of them.
-fn all_steps(
-  before: State,
-  after: State,
-  reader: Reader,
-  user_id: Str,
-  rule: fn(Step) -> Bool,
-) -> Bool {
-  after.deals.all_changes(before.deals, (_, old_row, new_row) => {
-    if old_row is none { return true }
-    earlier = old_row?.read(reader) else return false
-    later = new_row?.read(reader) else return false
-    rule(Step { earlier, later, user_id })
-  })
-}
-
-// Whether every line that's added to a history follows `rule`. One with no deal breaks all of them.
-fn all_new_lines(before: State, after: State, reader: Reader, rule: fn(NewLine) -> Bool) -> Bool {
-  after.events.all_changes(before.events, (key, _, new_row) => {
-    (id, position) = key
-    event = new_row?.read(reader) else return false
-    later = after.deals.get(id)?.read(reader) else return false
-    earlier = before.deals.get(id)?.read(reader)
-    rule(NewLine {
-      deal_id: id,
-      event,
-      position,
-      lines_before: before.events.count_under(id),
-      earlier,
-      later,
-    })
-  })
 }
