@@ -36,11 +36,11 @@
 
 ### Offers and counters
 - Amounts are US dollars, from $0 to $1,000,000. An offer needs a deduction for each claim, which starts blank and may be $0.
-- The walk-away point is optional. Without one, the sale always goes ahead, even at a price of zero.
+- Without a walk-away point, the sale always goes ahead, even at a price of zero.
 - A buyer has one unfinished deal on a listing at a time, and can start 20 on it in all. Counters don't count toward that.
 - If the seller edits the listing's claims while a first offer is being filled in, the form starts over, added claims included.
 - Before acceptance, either side can replace the offer on the table, even their own. The form starts from that offer, and adding, removing, rewording or repricing an added claim is a counter by itself. One that changes nothing, or only the added claims' order, is refused, and the refusal ends "Change something first."
-- An added claim has up to 120 characters, and 6 may be added however many are listed. The terms, the checklist and the receipt show them after the listed ones, in the order sent, under "Added to this deal", a heading that's left out if there's nothing to show. Each needs a tick, and counts like a listed one toward the walk-away point, the Deal-breaker badge, the worst case and every total. The question before accepting says how many there are, unless there are none.
+- An offer may add up to 6 claims, however many are listed, each of up to 120 characters. The terms, the checklist and the receipt show them after the listed ones, in the order sent, under "Added to this deal", a heading that's left out if there's nothing to show. Each needs a tick, and counts like a listed one toward the walk-away point, the Deal-breaker badge, the worst case and every total. The question before accepting says how many there are, unless there are none.
 - While a deal is on offer, it marks what differs from the other side's last offer, however long ago that was, or from the deal's first if they've made none. A changed amount is marked as in "was $15". Added claims are matched by their exact wording, wherever they stand. One that's new is marked "New". One that's gone comes after the rest, even if none is left, is struck through and marked "Removed", and counts for nothing.
 - Accepting an offer reserves the item and takes it off the board. Other offers on it can't be accepted or countered until that deal is called off or walked away from, which puts the item back. A counter's form that's open in one of those loses what was typed and ticked in it, and comes back with the item.
 

@@ -1,94 +1,64 @@
 # Price It As Described
 
-A used goods board where nobody haggles on the doorstep. A seller lists something with plain claims. A buyer offers a price, a deduction for each claim, and a walk-away point, which is the total of deductions at which there's no sale. The two counter until one accepts. Either may add up to 6 claims of their own to an offer, which belong to that deal alone. A seller with several offers can send one counter's amounts to every buyer. When they meet, one ticks which claims held and the other confirms. Both then see the same receipt: the final price, or no sale.
+This is a board for used goods, where nobody haggles on the doorstep. A seller lists something with plain claims, such as that the brakes work. A buyer offers a price, and says what each claim takes off it if it's false. They can also name a walk-away point: if the deductions reach that, there's no sale. The two counter until one accepts. When they meet, one ticks which claims held, the other confirms, and both see the same receipt.
 
-Listings have photos and search, and each deal has messages, a plan to meet and mail. The app takes no payments. NOTES.md has its rules.
+Either side may add claims of their own to an offer, and a seller can send one counter to every buyer. Listings have photos and search, and each deal has messages, a plan to meet and mail. The app takes no payments. Anyone can browse and join. Staff take listings down and disable members, and admins also give roles, and can demote or disable each other. NOTES.md has the rules in full.
 
-    stet run --watch    # serves it at http://127.0.0.1:8081, and prints the code that it would mail you to join
-    stet test           # needs Node 22.15 or later, and Chromium
-    stet prove
+## Try a deal
+Start the server from this folder, and wait for it to print `ready`. It saves its data in data/.
 
-Anyone can browse and join. Staff take listings down and disable members, and admins also give roles, and can demote or disable each other. ADMIN_EMAIL, below, adds the first admin.
+    stet run --watch
+
+Open http://127.0.0.1:8081 in one window for Ann, and in a private window for Bo.
+
+1. In each window, press **Sign in or join** and then **Create an account**. Enter `ann@example.com` and `Ann`, or `bo@example.com` and `Bo`, with the password `a-password`, and press **Join**. The server prints the mail that it would have sent. Enter the code from that, which looks like `mkvg-z72y-fgxz`, and press **Join** again.
+2. Ann presses **Sell**. She calls it `Blue bicycle`, asks `200`, and gives the area as `Riverside`. She presses the suggested claims **The brakes work** and **The tires are new**, and then **Put it on the board**.
+3. Bo opens the bicycle on the board, and presses **Make an offer**. He enters a price of `180`, `50` for the brakes, `30` for the tires and a walk-away point of `80`, and presses **Send offer**.
+4. Ann opens the bicycle under **Deals**, and presses **Accept** and then **Accept the terms**.
+5. They meet, and the tires are worn. Bo presses **Held** for the brakes and **Failed** for the tires, and then **Send ticks to confirm**.
+6. Ann presses **Confirm these ticks** and then **Confirm**.
+
+Ann now reads "Bo pays you $150", and Bo "You pay Ann $150". The receipt has the agreed $180, less $30 for the tires. If the brakes had failed too, the deductions would have reached $80, and there would have been no sale.
 
 ## What's proved
-These hold for every input. They're about the server, and the code in share/ that the page also runs. Those in `State.rules` (src/state.stet) cover every change to the saved data, even by code that's added later, and are also checked on each change.
+`stet prove` shows that these hold for every input. They're about the server and the code in share/, apart from the one about screens.
 
-| The price and the terms | Where |
-|-|-|
-| The final price is the agreed price less the deductions for the failed claims, listed or added. It's never below zero or above the agreed price. | share/terms.stet, `State.rules` |
-| There's no sale exactly when the walk-away point is reached. If every claim held, it sells at the full price. | share/terms.stet, `State.rules` |
-| Each claim, listed or added, gets one tick. The list behind the checklist and the receipt has each claim's own wording and deduction. | share/terms.stet, `State.rules` |
-| Terms can't change after acceptance, added claims included. A deal's people and listed claims never change. A finished deal never changes, and no deal is deleted. | `State.rules` |
-| An offer is refused as a repeat only if an added claim repeats a listed one or another added one, and no new repeat is saved. Which wordings count as the same is only tested. | src/repeats.stet, src/deals.stet, `State.rules` |
-| Given two offers, the added claims that are new, removed or repriced are marked so, and no others are. Choosing the earlier offer, and the marks on the other amounts, are only tested. | share/marks.stet |
+- **The price is right.** It's the agreed price less the deductions for the failed claims, and is never below zero or above what was agreed. There's no sale exactly when the walk-away point is reached. Each claim, listed or added, gets one tick and its own deduction.
+- **What's agreed stays agreed.** Terms can't change after acceptance, a deal's people and listed claims never change, and nor does a finished deal. Each change adds a true line to the deal's history, and no line is rewritten.
+- **An answer counts only for what the page sent with it.** A move is refused if the deal has had another since, and a first offer if the listing's text or price has changed. No screen can answer in a deal without the page's check for a replaced offer or replaced ticks. What that check decides is only tested.
+- **Nobody moves for someone else.** Only a deal's two sides move or write in it, each in their own name, and nobody accepts their own offer or confirms their own ticks. A move that's in turn and breaks no rule goes through, and is saved as it was sent.
+- **An item goes to one buyer.** It's never promised or sold to two at once, and its offers wait while it's off the board. Only its seller edits a listing, and not while it's reserved or sold, apart from a sold one's photos. Only staff take one down or restore it.
+- **A counter to every buyer does what its report says,** when it goes through. The report has each of the listing's other deals on offer once, with a true reason for any that's left out. The rest get one counter each, and keep their own added claims. A buyer's higher offer in another deal is never replaced.
+- **A deal is private.** Only its two sides can read it, and anyone else who asks for it or acts on it gets the same refusal, whether or not it exists. A buyer's deal doesn't come with the number of other buyers. Only its seller can look up a listing that's withdrawn or taken down, and staff if it's taken down.
+- **New text isn't blank, and an added claim doesn't repeat another.** Which text reads as blank, and which wordings count as the same, is only tested.
+- **A daily limit refuses something exactly when the sender's count has reached it.** The other side adds nothing to that count, and no limit stops accepting, confirming or ending. The rest of the counting is only tested.
+- **Changes are flagged.** An unfinished deal comes with a notice exactly when its listing's photos differ from those that it noted when it began. A new or changed meeting queues a mail to the other side, unless they've turned mail off. Given two offers, just the added claims that differ are marked.
 
-| Moves: offering, countering, accepting, ticking, confirming and ending | Where |
-|-|-|
-| Only a deal's two sides can move in it, each in their own name. Nobody accepts their own offer or confirms their own ticks. | `State.rules` |
-| No screen sends an acceptance, a confirmation, a counter, ticks or an ending without passing the page's check for a replaced offer or replaced ticks. What that check decides is only tested. | site/src/app.stet |
-| Offers and ticks are saved as they were sent. An acceptance or a confirmation counts only for the terms or ticks that the page sent with it. | src/deals.stet |
-| A move is refused if the deal has had another since the version that the page sent, even one that was then undone. A first offer is refused if the listing's text or price has changed. | src/deals.stet, `State.rules` |
-| A counter has to change something, and reordering the added claims doesn't count. | src/deals.stet |
-| No offer is made, countered or accepted while its listing is reserved, sold, withdrawn or taken down. | `State.rules` |
-| An item is never promised or sold to two buyers at once. | src/promises.stet, `State.rules` |
-| A buyer can't start a deal on a listing if they have an unfinished one there, or have had 20. | src/deals.stet, src/access.stet, `State.rules` |
-| A move that's in turn and breaks no rule goes through, as does such a message or plan to meet. No daily limit stops accepting, confirming or ending. | src/deals.stet, src/history.stet |
-
-| A counter to every buyer | Where |
-|-|-|
-| An ordinary counter changes no other deal. Only the seller can send one to every buyer, and nobody gets it if it's refused in the deal where it was typed. | src/deals.stet, src/other_buyers.stet |
-| That deal gets one counter with those terms, and each that's reported as sent it gets one with those amounts. Each gets one line of history, and no other deal changes. | src/other_buyers.stet |
-| No other deal gains, loses or changes an added claim. | src/other_buyers.stet |
-| It never replaces another buyer's own offer at a higher price. | src/other_buyers.stet |
-| The report lists each of the listing's other deals on offer once, and no others. Looking up their buyers' names is only tested. | src/other_buyers.stet |
-| A deal is left out exactly when its buyer has offered more, its listed claims differ, it already has those amounts or the seller is at its daily limit. The reason that's given is true, and so is a higher offer's price. | src/other_buyers.stet |
-
-| History, listings and limits | Where |
-|-|-|
-| Each change to a deal adds a true line to the end of its history, with its time. Only its two sides add lines, each in their own name. A message is saved as it was sent, and no line is rewritten. | `State.rules`, src/history.stet |
-| Setting or changing the meeting queues a mail to the other side, unless they've turned mail off. Its subject and its delivery are only tested. | src/history.stet |
-| Only its seller edits a listing, and only staff take one down or restore it. One that's reserved or sold isn't edited or withdrawn, apart from a sold one's photos. No listing is given two claims with the same id. | `State.rules` |
-| No new name, title, area, claim, message or place reads as blank. Which text reads so is only tested. | `State.rules` |
-| Both sides are told that the photos have changed exactly when their deal is unfinished and the listing's photos aren't those that it began with. Deals from before the app noted photos get no notice. | `State.rules`, src/deal_pages.stet |
-| A failed added claim doesn't stop a meeting from being one where every listed claim held. A seller's count of deals called off after ticks never goes down. | src/state.stet, src/board.stet, `State.rules` |
-| A listing is refused for the daily limit exactly when its seller has 50 from the last 24 hours, whatever has become of them. | `State.rules`, src/listings.stet, src/limits.stet |
-| A plan, message, counter or set of ticks is refused for its daily limit exactly when the sender's count has reached it. Nothing from the other side or another deal is in that count. | `State.rules`, src/history.stet, src/deals.stet, src/limits.stet |
-
-| Who sees and sets what | Where |
-|-|-|
-| Either side can always open a deal, and is sent its own claims, terms and ticks, whatever the listing now says. | src/deal_pages.stet |
-| Anyone else who tries to open it, move in it, write in it or plan its meeting gets the same refusal, whether or not it exists. | src/privacy.stet |
-| Apart from the store's rules and indexes, only three functions can read a deal or its history. They give an outsider nothing, and never give another deal's lines or terms. | src/main.stet, src/access.stet |
-| A buyer's deal doesn't come with the number of other buyers. | src/deal_pages.stet |
-| Anyone can look up a listing unless it's withdrawn or taken down. Then only its seller can, and staff if it's taken down. | src/access.stet |
-| Only staff set someone else's name, and nobody turns someone else's mail on or off. | `State.rules` |
-
-### Where the proofs stop
-- **What the screens show isn't proved.** It's only tested that the page sends what it showed, and counters to every buyer only when the box is ticked. The page updates by itself, so what it sends may be newer than what the person read. Its warning about that is only tested, and has the limits below.
-- **Most counting is only tested.** That covers a seller's record, their number of other buyers, a buyer's 20 deals, and that no listing is counted twice. It also covers whether a daily count in a deal has all that the sender sent of that kind in the last 24 hours, and nothing more. Telling a reserved listing from a sold one, which decides whether its photos may change, is only tested too.
-- **A counter to every buyer is proved right when it goes through.** It's only tested that no other deal can stop it, that it's mailed, and that sending it again after a lost reply adds nothing and gets the same report. If every reply is lost, or the seller leaves the page first, they get no report.
-- **Privacy is proved for reading a deal, and not for what's copied out of one,** as into a mail or a count. It's only tested that the board and the lists go by the real caller, and leave out hidden listings. src/privacy.stet covers the calls that it lists, so add each new one that takes a deal's id.
-- **The proofs trust Stet's own store and sign-in,** and say nothing of a call that panics or a disk that fails. Nor do they cover rows that an earlier build saved, so an old listing may have two claims with the same id until it's edited, and old text may read as blank or as a repeat.
-
-### Limits
-- **A tab warns of a replaced offer or replaced ticks only if it showed the earlier version,** on the deal's own page. A row in Deals or in a listing's Offers doesn't count, and a new tab or another device doesn't warn. Each tab keeps a version number for each deal in its own storage, so if the browser refuses that, a reload drops the warning.
-- **A counter to every buyer compares only prices.** It replaces an offer at the same price or less, even one whose deductions or walk-away point suit the seller better. It also takes over each deal's added claims, even unread, and that buyer can accept at once. The tab warns of a swap in those only if it showed that deal, and the swap came before the press.
-- **Other look-alikes are allowed.** Blanks and repeats ignore Unicode's default-ignorable characters, and repeats also take I, i, İ and ı as one, and ' and ’. A Cyrillic "а" for a Latin "a", or a blank Braille cell, gets through.
-
-## What's checked at run time
-That a name, or a title in a mail, has no line break or change of direction left in it is checked each time that one is shown (share/inline_text.stet). That a new deal's id has no history yet is checked at each first offer, and that a listing's deals have one seller at each counter to all.
+The proofs trust Stet's own store and sign-in. They say nothing of a call that panics, a disk that fails, or rows that an earlier build saved. The store's rules also cover code that's added later, and are checked again on each change. Three more things are checked on every call, and aren't proved: that a name, or a title in a mail, has no line break or change of direction left in it, that a new deal has no history, and that a listing's deals have one seller.
 
 ## What's only tested
-Everything else. That includes every screen and its figures, the warning before calling off, that a history shows its latest lines in order, when an edit to a listing goes through, search, and the rest of photos and mail. The scenes cover screens and questions that are out of date, two people acting at once, lost replies, strangers and crashes. Each rule in `State.rules` is also broken on purpose, to see that it objects. src/limits.tests compares the daily limits with a plain list, to the millisecond. src/mixed_buyers.tests sends a counter to generated mixes of other buyers. src/swap_model.tests compares the warning about replaced offers and ticks with a model, across reloads, links, outages and sign-ins. src/old_data.tests starts this build on journals from before there were added claims, and from before unseen text was refused.
+Everything else is only tested, by `stet test`, which needs Node 22.15 or later and Chromium.
 
-src/access.tests plays scenes that differ only in a secret, and finds no difference in what an outsider is sent. The secrets are an offer's amounts, an added claim's wording and deduction (even in a counter to every buyer), a message, ticks (even in a deal that's called off), a final price, a meeting's place, whether a counter went to other buyers too, a withdrawn listing and an email address.
+- **The screens.** Scenes read back their figures, and check that the page sends what it showed, and counters to every buyer only when the box is ticked. They include the deal above, two people acting at once, lost replies, crashes and data from earlier releases. The warning about replaced offers and ticks is also compared with a model.
+- **Most counting.** That covers a seller's record, their number of other buyers, a buyer's 20 deals on a listing, and what a daily count includes. It also covers telling a reserved listing from a sold one, which decides whether its photos may change.
+- **Privacy of what's copied out of a deal,** as into a mail, a list or a count. src/access.tests plays scenes that differ only in a secret, and finds no difference in what an outsider is sent. It's also only tested that the board leaves out hidden listings.
+- **The rest of a counter to every buyer.** No other deal can stop it, it's mailed, and sending it again after a lost reply adds nothing and gets the same report.
+- **Search, photos, the wording and delivery of mail,** and the choice of which earlier offer the marks compare with.
 
-It's the page that removes a photo's location and shrinks it, so one that's sent straight to the server keeps its location, and may have any number of pixels. The daily limits are for each account or deal, so they don't stop someone who has many.
+## Limits
+- **A tab warns of a replaced offer or replaced ticks only if it showed the earlier version,** on the deal's own page. A row in Deals or in a listing's Offers doesn't count, and a new tab or another device doesn't warn. If the browser refuses to store anything, a reload drops the warning.
+- **A counter to every buyer doesn't leave out a deal because its added claims are unread.** They become part of the seller's offer, which that buyer can accept at once. The tab warns of a swap in them only if it showed that deal, and the swap came before the press.
+- **That counter compares only prices.** It replaces an offer at the same price or less, even an unread one whose deductions or walk-away point suit the seller better. If every reply is lost, or the seller leaves the page first, they get no report.
+- **Some look-alikes get through.** A Cyrillic "а" for a Latin "a" isn't a repeat, and a blank Braille cell isn't blank. Text from an earlier release may read as blank or as a repeat, and an old listing may have two claims with the same id until it's edited.
+- **It's the page that shrinks a photo and removes its location.** One that's sent straight to the server keeps its location, and may have any number of pixels.
+- **The daily limits are for each account or deal,** so they don't stop someone who has many.
 
 ## Reading the code
-Start with share/terms.stet, which works out the price, and src/moves.stet, which says who may do what to a deal. src/state.stet has the saved data and, with src/deal_rules.stet, its rules. src/access.stet says who may see what, and src/limits.stet how much they may send. The page starts in site/src/app.stet, and sends each answer in a deal through site/src/answers.stet.
+Start with share/terms.stet, which works out the price, and src/moves.stet, which says who may do what to a deal. src/state.stet has the saved data, and its `State.rules` lists the store's rules by subject. src/access.stet says who may see what, src/limits.stet how much they may send, and share/blanks.stet what text is refused as blank. When you add a call that takes a deal's id, list it in src/privacy.stet, whose proof covers only those.
 
-The page uses Stet's look, data_table, zoomable, uploads, icons, dialog, toasts, tabs and tooltips. These parts were left:
+The page starts in site/src/app.stet, and sends each answer in a deal through site/src/answers.stet. The tests are beside the code, and share the helpers in src/helpers/. src/example.tests plays the deal above, and src/swaps.tests tests the warning about replaced offers and ticks.
+
+The page uses Stet's look, data_table, zoomable, uploads, icons, dialog, toasts, tabs and tooltips. It leaves out these parts:
 - data_table for the terms and the receipt, which are a form and a sum in a fixed order, and not rows to sort.
 - diff_view for counters, since it marks changed words, and a counter's marks are for amounts and whole claims.
 - toasts for the report of a counter to all, since that's two lists, and has to go when the seller leaves the page.
