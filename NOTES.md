@@ -25,9 +25,9 @@
 
 ## Other rules that a user would notice
 ### Listings
-- A listing makes from 1 to 12 claims, and is refused if two have the same id. It can't be edited or withdrawn while it's reserved, or once it's sold.
+- A listing makes from 1 to 12 claims, and is refused if two have the same id.
 - A listing has up to 6 photos, and a member up to 600, or 200 MB. A seller can't add or remove photos while the listing is reserved, and can again after a sale.
-- While a listing is withdrawn or taken down, only its seller can read it, and staff if they took it down. So staff may read a withdrawn listing by taking it down. Its offers wait, and a deal that was already accepted goes on.
+- Staff may read a withdrawn listing by taking it down. A deal that was already accepted goes on if its listing is taken down.
 - Disabling a member doesn't take down their listings or end their deals.
 - A search finds the listings that have all of its words in their title, area, description or claims, whatever the case or accents. Only its first 100 bytes count.
 - "Older listings" and "Newest listings" bring the new page's first listing into view.

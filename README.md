@@ -27,7 +27,7 @@ Ann now reads "Bo pays you $150", and Bo "You pay Ann $150". The receipt has the
 - **What's agreed stays agreed.** Terms can't change after acceptance, a deal's people and listed claims never change, and nor does a finished deal. Each change adds a true line to the deal's history, and no line is rewritten.
 - **An answer counts only for what the page sent with it.** A move is refused if the deal has had another since, and a first offer if the listing's text or price has changed. No screen can answer in a deal without the page's check for a replaced offer or replaced ticks. What that check decides is only tested.
 - **Nobody moves for someone else.** Only a deal's two sides move or write in it, each in their own name, and nobody accepts their own offer or confirms their own ticks. A move that's in turn and breaks no rule goes through, and is saved as it was sent.
-- **An item goes to one buyer.** It's never promised or sold to two at once, and its offers wait while it's off the board. Only its seller edits a listing, and not while it's reserved or sold, apart from a sold one's photos. Only staff take one down or restore it.
+- **An item goes to one buyer.** It's never promised or sold to two at once, and its offers wait while it's off the board. Only its seller edits or withdraws a listing, and not while it's reserved or sold, though a sold one's photos may change. Only staff take one down or restore it.
 - **A counter to every buyer does what its report says,** when it goes through. The report has each of the listing's other deals on offer once, with a true reason for any that's left out. The rest get one counter each, and keep their own added claims. A buyer's higher offer in another deal is never replaced.
 - **A deal is private.** Only its two sides can read it, and anyone else who asks for it or acts on it gets the same refusal, whether or not it exists. A buyer's deal doesn't come with the number of other buyers. Only its seller can look up a listing that's withdrawn or taken down, and staff if it's taken down.
 - **New text isn't blank, and an added claim doesn't repeat another.** Which text reads as blank, and which wordings count as the same, is only tested.

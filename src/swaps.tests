@@ -3,9 +3,10 @@
 // reader is told, and what's saved, with figures that were worked out by hand.
 //
 // To try something new that can come between reading and answering, add a case to `Interruption` in
-// helpers/swapping.tests, and the first section plays it with each answer. Any other scene goes in
-// the section for its moment. swap_model.tests strings several swaps and interruptions together,
-// and deals.tests has the server's own refusal of an answer that's out of date.
+// helpers/swapping.tests. The first section then plays it before agreeing and before ending, with a
+// swap and without. Any other scene goes in the section for its moment. swap_model.tests strings
+// several swaps and interruptions together, and deals.tests has the server's own refusal of an
+// answer that's out of date.
 import test_tabs { BrowserTab, css }
 import server/scenarios { checkpoint, wait }
 import ../share/bargain { Side, Stage }

@@ -4,8 +4,8 @@ import server/private_rows { Private }
 import server/saved_state
 import ../../share/acts { Act, Move }
 import ../../share/bargain { Bargain, Inspection, Offer, Side, Stage }
-import ./samples { bicycle, bike_terms, dearer_terms }
 import ../state { Deal, deal_owner, Event, Listing, State }
+import ./samples { bicycle, bike_terms, dearer_terms }
 
 // Names the first rule that's broken if this user makes this edit.
 pub fn broken_rule(user_id: Str, before: State, role: Int = 0, make_edit: fn(edit State)) -> Text? {

@@ -10,10 +10,10 @@ import ../../share/terms { Terms, Ticks }
 import ../account { joined }
 import ../deal_pages { MyDeal }
 import ../deals
-import ./samples { bicycle, bike_terms, frame, usual_counter }
 import ../history
 import ../listings
 import ../other_buyers { Report }
+import ./samples { bicycle, bike_terms, frame, usual_counter }
 
 // One deal, and a client for each side. The seller is Ann, and the first buyer is Bo.
 pub data Sale { seller: TestClient, buyer: TestClient, listing_id: Text, id: Text }
